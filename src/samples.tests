@@ -1,0 +1,13 @@
+// What the tests share.
+import ./layouts { Layout, Spacing }
+
+// Every letter is 10 wide, so a line has three words of two letters at normal spacing, and four
+// when it's as tight as it can be.
+pub fn small_layout() -> Layout {
+  Layout {
+    line_width: 95,
+    lines_per_page: 3,
+    space: Spacing { tightest: 5, normal: 15, loosest: 30 },
+    widths: Map.of("abcdefghijklmnopqrstuvwxyz0123456789".char_list(), c => ("{c}", 10)),
+  }
+}
