@@ -1,0 +1,68 @@
+// Turns what people write into measured words, which are all that the typesetting sees.
+import json { Json }
+import unicode
+import ./layouts { Layout, Width }
+
+pub type Kind = prose | exercise
+pub Kind is Json
+
+// Paragraphs are numbered from 1, and keep their numbers in every printing of an edition.
+pub data Paragraph { number: Int, kind: Kind }
+
+pub data Word { text: Text, width: Width, paragraph: Paragraph }
+
+pub fn Word.is_in_exercise(self) -> Bool { @paragraph.kind is :exercise }
+
+pub type Unsettable = blank | no_width(Char) | too_wide(word_number: Int)
+
+// Returns at least one word, and each fits on a line by itself.
+pub fn measure(layout: Layout, text: Str, paragraph: Paragraph) -> List<Word> {
+  claim if succeeds {
+    result.size > 0 and every word in result {
+      word.width <= layout.line_width and word.paragraph == paragraph
+    }
+  }
+
+  var words = List<Word>()
+  for index, spelling in split(text) {
+    width = width_of(layout, spelling)
+    if width > layout.line_width { fail Unsettable.too_wide(index + 1) }
+    words.push(Word { text: spelling, width, paragraph })
+  }
+
+  if words.is_empty() { fail Unsettable.blank }
+  words
+}
+
+fn width_of(layout: Layout, spelling: Str) -> Int {
+  var width = 0
+  for (at, c) in unicode.char_indices(spelling) {
+    width += layout.widths.get(spelling[at..at + c.utf8_size()]) else fail Unsettable.no_width(c)
+  }
+
+  width
+}
+
+// Only ASCII white space separates words, so a no-break space holds two together. Ethiopic text may
+// have no spaces at all, so a word also ends at a wordspace (፡) or a stop that a letter follows.
+// That leaves a time such as 2፡30 whole.
+pub fn split(text: Str) -> List<Str> {
+  var spellings = List<Str>()
+  for run in text.words() {
+    var start = 0, follows_mark = false
+    for (at, c) in unicode.char_indices(run) {
+      if follows_mark and unicode.is_letter(c) {
+        spellings.push(run[start..at])
+        start = at
+      }
+
+      follows_mark = c is '፡'..='፨'
+    }
+
+    spellings.push(run[start..])
+  }
+
+  spellings
+}
+
+pub fn joined(words: [Word]) -> Text { words.map(word => word.text[..]).join(" ") }
