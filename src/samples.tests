@@ -1,5 +1,7 @@
 // What the tests share.
 import ./layouts { Layout, Spacing }
+import ./lines { Line }
+import ./words { Paragraph, Word }
 
 // Every letter is 10 wide, so a line has three words of two letters at normal spacing, and four
 // when it's as tight as it can be.
@@ -11,3 +13,9 @@ pub fn small_layout() -> Layout {
     widths: Map.of("abcdefghijklmnopqrstuvwxyz0123456789".char_list(), c => ("{c}", 10)),
   }
 }
+
+pub fn prose(text: Str) -> List<Word> {
+  words.measure(small_layout(), text, Paragraph { number: 1, kind: :prose })
+}
+
+pub fn shown(lines: [Line]) -> Text { lines.map(line => words.joined(line.words)).join(" / ") }
