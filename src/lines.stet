@@ -7,6 +7,8 @@ pub data Line { words: List<Word>, space: Width }
 
 pub fn Line.width(self) -> Int { @words.sum(word => word.width) + (@words.size - 1) * @space }
 
+pub spec fn words_on(lines: [Line]) -> [Word] { lines.flat_map(line => line.words) }
+
 pub spec fn is_allowed(layout: Layout, line: Line) -> Bool {
   line.words.size > 0
     and layout.space.tightest <= line.space <= layout.space.loosest
@@ -93,7 +95,7 @@ pub fn break_lines(
   require fewest_lines(layout, words) <= max_lines
   claim result.size <= max_lines
   claim every line in result { is_allowed(layout, line) }
-  claim result.flat_map(line => line.words) == words
+  claim words_on(result) == words
 
   starts = tight_starts(layout, words)
   var lines = List<Line>(), start: Size = 0
@@ -101,7 +103,7 @@ pub fn break_lines(
     invariant start <= words.size and lines.size <= max_lines
     invariant start >= (starts.get(max_lines - lines.size) else 0)
     invariant every line in lines { is_allowed(layout, line) }
-    invariant lines.flat_map(line => line.words) == words[..start]
+    invariant words_on(lines) == words[..start]
 
     // However it would look best, this line has to take whatever won't fit on those after it.
     needed_end = starts.get(max_lines - lines.size - 1) else 0

@@ -1,0 +1,71 @@
+// Makes lines up into pages.
+import ./layouts { Layout }
+import ./lines { Line, words_on }
+import ./words { Word }
+
+pub data Page { lines: List<Line> }
+
+pub fn Page.words(self) -> List<Word> {
+  claim result == words_on(@lines)
+
+  @lines.flat_map(line => line.words)
+}
+
+// The paragraph numbers of the exercises on this page.
+pub fn Page.exercises(self) -> List<Int> {
+  var numbers = @words().filter(word => word.is_in_exercise()).map(word => word.paragraph.number)
+  numbers.dedup()
+  numbers
+}
+
+pub spec fn is_allowed(layout: Layout, page: Page) -> Bool {
+  page.lines.size <= layout.lines_per_page
+    and every line in page.lines { lines.is_allowed(layout, line) }
+}
+
+pub spec fn words_in(book: [Page]) -> [Word] { book.flat_map(page => words_on(page.lines)) }
+
+pub data ExerciseTooLong { index: Size }
+
+// Sets a book for its first printing, at normal spacing, which leaves room to tighten it later. An
+// exercise is never split, so that it has one page number.
+pub fn set_book(layout: Layout, paragraphs: [List<Word>]) -> List<Page> {
+  claim if succeeds {
+    every page in result { is_allowed(layout, page) }
+  }
+
+  claim if succeeds { words_in(result) == paragraphs.flat_map(words => words) }
+
+  var book = List<Page>(), page = Page { lines: [] }
+  for index, words in paragraphs {
+    invariant words_in(book) + words_on(page.lines) == paragraphs[..index].flat_map(each => each)
+
+    new_lines = lines.break_lines(layout, words, max_lines: words.size)
+    if words.any(word => word.is_in_exercise()) {
+      if new_lines.size > layout.lines_per_page { fail ExerciseTooLong { index } }
+      if page.lines.size + new_lines.size > layout.lines_per_page { turn(edit book, edit page) }
+    }
+
+    spec earlier = paragraphs[..index].flat_map(each => each)
+    for at, line in new_lines {
+      invariant words_in(book) + words_on(page.lines) == earlier + words_on(new_lines[..at])
+
+      if page.lines.size == layout.lines_per_page { turn(edit book, edit page) }
+      page.lines.push(line)
+    }
+
+    prove words_in(book) + words_on(page.lines) == earlier + words
+    prove paragraphs[..index + 1].flat_map(each => each)
+      == paragraphs[..index].flat_map(each => each) + words
+  }
+
+  book.push(page)
+  book
+}
+
+fn turn(edit book: List<Page>, edit page: Page) {
+  claim page.lines.is_empty() and book == old book + [old page]
+  claim words_in(book) + words_on(page.lines) == words_in(old book) + words_on(old page.lines)
+
+  book.push(replace(edit page, Page { lines: [] }))
+}
