@@ -1,20 +1,106 @@
-// The routes for editions.
+// The routes for editions. Adding one sets and releases its first printing.
+import error
 import json { Json }
 import server/http { Created, Reply, Request, Response }
 import server/verbs { Verbs }
-import ./access { Chair }
+import ./access { Chair, Teacher }
+import ./inputs { Listing }
 import ./layouts { Layout }
-import ./state { database, Edition, Title }
+import ./pages { Page }
+import ./state { database, Edition, Printing, State, Title }
+import ./words { Kind, Paragraph, Word }
 
-pub fn add_routes(edit router: http.Router<Text>) { router.write("POST /editions", create) }
+const max_words = 250_000
+const max_pages = 2_000
 
-data NewEdition is Json { title: Title, layout: Layout }
-data EditionSummary is Json { id: Text, title: Text }
+pub fn add_routes(edit router: http.Router<Text>) {
+  router.with(http.Options { max_body: 8 << 20, cpu: 2s }, group => {
+    group.write("POST /editions", create)
+  })
+
+  router.read("GET /editions", list)
+  router.read("GET /editions/:id", show)
+}
+
+data NewParagraph { text: Text, kind: Kind = :prose }
+data NewEdition is Json { title: Title, layout: Layout, paragraphs: List<NewParagraph> }
 
 fn create(chair: Chair, request: Request, new: NewEdition) -> Response {
+  book = request.compute(() => Frozen.of(first_printing(new)))
+  edition = Edition {
+    title: new.title,
+    layout: new.layout,
+    exercises_by_page: book.value.map(page => page.exercises()),
+  }
+
   database.write(request, chair, (state, tx) => {
     id = tx.new_id()
-    state.editions.insert(id, Edition { title: new.title, layout: new.layout })
-    Created(EditionSummary { id, title: new.title }).respond()
+    state.editions.insert(id, edition)
+    state.printings.insert((id, 1), Printing { released_at: tx.now })
+    for index, page in book.value { state.page_versions.insert((id, index + 1, 1), page) }
+    Created(details(state, id, edition)).respond()
   })
+}
+
+fn first_printing(new: NewEdition) -> List<Page> {
+  error.check(not new.paragraphs.is_empty(), "a book needs a paragraph")
+  var paragraphs = List<List<Word>>(), word_count = 0
+  for index, given in new.paragraphs {
+    word_count += words.split(given.text).size
+    error.check(word_count <= max_words, "a book may have {max_words} words", code: "too_long")
+    paragraph = Paragraph { number: index + 1, kind: given.kind }
+    paragraphs.push(inputs.measure("paragraphs[{index}].text", new.layout, given.text, paragraph))
+  }
+
+  book = pages.set_book(new.layout, paragraphs) catch e {
+    refusal = error.bad_request("an exercise has to fit on one page", code: "exercise_too_long")
+    fail error.with_field(refusal, "paragraphs[{e.index}].text")
+  }
+
+  error.check(book.size <= max_pages, "a book may have {max_pages} pages", code: "too_long")
+  book
+}
+
+data Summary { id: Text, title: Text, latest_printing: Int }
+data Summaries is Json { editions: List<Summary>, next: Text? }
+
+fn list(_: Teacher, request: Request, wanted: Listing) -> Summaries {
+  database.read(request, state => {
+    found = state.editions.all().page(wanted.from, wanted.limit, (id, edition) => {
+      Summary { id, title: edition.title, latest_printing: state.latest_printing(id) }
+    })
+
+    Summaries { editions: found.items, next: found.next }
+  })
+}
+
+data Exercise { paragraph: Int, page: Int }
+
+data Details is Json {
+  id: Text,
+  title: Text,
+  latest_printing: Int,
+  page_count: Int,
+  exercises: List<Exercise>,
+  layout: Layout,
+}
+
+fn show(_: Teacher, request: Request, id: Str) -> Details {
+  database.read(request, state => details(state, id, error.found(state.editions.get(id))))
+}
+
+fn details(state: State, id: Str, edition: Edition) -> Details {
+  var exercises = List<Exercise>()
+  for index, paragraphs in edition.exercises_by_page {
+    for paragraph in paragraphs { exercises.push(Exercise { paragraph, page: index + 1 }) }
+  }
+
+  Details {
+    id,
+    title: edition.title,
+    latest_printing: state.latest_printing(id),
+    page_count: edition.page_count(),
+    exercises,
+    layout: edition.layout,
+  }
 }

@@ -12,11 +12,13 @@ import server/saved_state
 import ./access
 import ./accounts
 import ./editions
+import ./printings
 import ./state { database }
 
 fn add_routes(edit router: http.Router<Text>) {
   accounts.add_routes(edit router)
   editions.add_routes(edit router)
+  printings.add_routes(edit router)
   router.health("/healthz", () => true)
 }
 

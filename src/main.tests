@@ -4,6 +4,7 @@ import server/access_test { Customer }
 import server/request_search
 import server/scenarios { Reply, TestClient, anonymous, as_user, kill, start }
 import ./samples { small_layout }
+import ./words
 
 with scenarios
 
@@ -18,8 +19,30 @@ fn enter(path: Str, name: Str) -> TestClient {
 fn the_chair() -> TestClient { enter("/login", "almaz") }
 fn new_teacher(name: Str) -> TestClient { enter("/join", name) }
 
-fn edition_body() -> Text {
-  json.object().put("title", "Maths").put("layout", small_layout()).finish()
+// Its pages are:
+// 1. aa bb cc / dd ee ff / gg hh ii
+// 2. jj kk ll / 11 mm nn / oo pp qq
+// 3. 22222222 / rrrrrrrr / ssssssss
+const sample_book: [Str] = [
+  "aa bb cc dd ee ff gg hh ii jj kk ll",
+  "11 mm nn",
+  "oo pp qq",
+  "22222222 rrrrrrrr ssssssss",
+]
+
+data SentParagraph is json.Json { text: Text, kind: words.Kind }
+
+fn edition_body(texts: [Str] = sample_book) -> Text {
+  json.object()
+    .put("title", "Maths")
+    .put("layout", small_layout())
+    .put("paragraphs", texts.map(text => SentParagraph { text, kind: samples.kind_of(text) }))
+    .finish()
+}
+
+// Returns the new edition's path.
+fn add_edition(chair: TestClient) -> Text {
+  "/editions/{chair.post("/editions", edition_body()).text_at("id")}"
 }
 
 test "the chair adds an edition, once for each idempotency key" {
@@ -44,6 +67,47 @@ test "measurements that make no sense are refused" {
       (`"a":10`, `"a":10,"ab":10`),
     ] {
       expect chair.post("/editions", edition_body().replace(good, bad)).status() == 400
+    }
+  })
+}
+
+test "a book that can't be set is refused, with the place and the reason" {
+  with_server(() => {
+    chair = the_chair()
+    for (text, code) in [
+      (" ", "blank"),
+      ("aሀ", "no_width"),
+      ("abcdefghij", "too_wide"),
+      ("11111111 aaaaaaaa bbbbbbbb cccccccc", "exercise_too_long"),
+    ] {
+      reply = chair.post("/editions", edition_body(["aa", text]))
+      expect reply.status() == 400 and reply.text_at("error") == code
+      expect reply.text_at("field") == "paragraphs[1].text"
+    }
+
+    expect chair.post("/editions", edition_body(["ሀ"])).contains("U+1200")
+    expect chair.post("/editions", edition_body([])).status() == 400
+    expect chair.get("/editions").int_at("editions.size") == 0
+  })
+}
+
+test "a teacher reads the first printing" {
+  with_server(() => {
+    (edition, teacher) = (add_edition(the_chair()), new_teacher("tigist"))
+    expect teacher.get("/editions").text_at("editions.0.title") == "Maths"
+    expect teacher.get(edition).json_at("exercises")
+      == `[{"paragraph":2,"page":2},{"paragraph":4,"page":3}]`
+    expect teacher.get("{edition}/printings/1/pages/2").json_at("lines.1")
+      == `{"paragraph":2,"kind":"exercise","text":"11 mm nn","space":15,"width":90}`
+
+    first = teacher.get("{edition}/printings/1/pages?limit=2")
+    expect first.int_at("pages.size") == 2 and first.int_at("next") == 3
+    rest = teacher.get("{edition}/printings/1/pages?from=3")
+    expect rest.int_at("pages.0.number") == 3 and not rest.contains("next")
+    expect teacher.get("{edition}/printings/1/pages?from=9").int_at("pages.size") == 0
+
+    for path in ["1/pages/0", "1/pages/4", "2/pages/1", "0/pages", "2/pages"] {
+      expect teacher.get("{edition}/printings/{path}").status() == 404
     }
   })
 }

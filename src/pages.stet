@@ -18,6 +18,10 @@ pub fn Page.exercises(self) -> List<Int> {
   numbers
 }
 
+pub fn Page.is_within(self, layout: Layout) -> Bool {
+  @lines.size <= layout.lines_per_page and @lines.all(line => line.width() <= layout.line_width)
+}
+
 pub spec fn is_allowed(layout: Layout, page: Page) -> Bool {
   page.lines.size <= layout.lines_per_page
     and every line in page.lines { lines.is_allowed(layout, line) }

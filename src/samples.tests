@@ -22,12 +22,18 @@ pub fn prose(text: Str) -> List<Word> {
 pub fn shown(lines: [Line]) -> Text { lines.map(line => words.joined(line.words)).join(" / ") }
 
 // A text that begins with a digit is an exercise.
-pub fn kind_of(text: Str) -> words.Kind { if text[0].is_digit() { :exercise } else { :prose } }
+pub fn kind_of(text: Str) -> words.Kind {
+  if text[0].is_digit() { :exercise } else { :prose }
+}
 
 pub fn book_of(texts: [Str], layout: Layout = small_layout()) -> List<Page> {
   paragraphs = List.filled_by(texts.size, index => {
-    words.measure(layout, texts[index], Paragraph { number: index + 1, kind: kind_of(texts[index]) })
+    words.measure(layout, texts[index], Paragraph {
+      number: index + 1,
+      kind: kind_of(texts[index]),
+    })
   })
+
   pages.set_book(layout, paragraphs)
 }
 

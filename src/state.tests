@@ -1,26 +1,60 @@
 // These break each rule in `State.rules` on purpose. The routes never do, so nothing else would
 // notice if a rule were weakened.
-import ./samples { small_layout }
+import ./samples { book_of, small_layout }
 
-fn edition() -> Edition { Edition { title: "Maths", layout: small_layout() } }
+fn edition() -> Edition {
+  Edition { title: "Maths", layout: small_layout(), exercises_by_page: [[], [4]] }
+}
+
+fn first_page() -> Page { book()[0] }
+fn exercise_page() -> Page { book()[1] }
+fn book() -> List<Page> { book_of(["aa bb cc", "dd", "ee", "11 ff"]) }
+fn printing() -> Printing { Printing { released_at: Moment.epoch() } }
 
 // Returns the rule that an edit by someone in this role breaks, in a State that has one edition.
 fn broken_by(role: Int, make_edit: fn(edit State)) -> Text? {
   var before = State {}
   before.editions.insert("maths", edition())
+  before.printings.insert(("maths", 1), printing())
+  for index, page in book() { before.page_versions.insert(("maths", index + 1, 1), page) }
   var after = copy before, tx = saved_state.fake_tx("ann", Moment.epoch(), role)
   make_edit(edit after)
   saved_state.run_rules(before, after, edit tx)
   tx.broken_rule.map(rule => "{rule.text()}")
 }
 
+fn broken_by_reprinting(number: Int, page: Page) -> Text? {
+  broken_by(access.chair_role, state => state.page_versions.insert(("maths", number, 2), page))
+}
+
+test "every exercise stays on its page" {
+  rule = "every exercise stays on its page"
+  expect broken_by_reprinting(2, exercise_page()) is none
+  expect broken_by_reprinting(1, exercise_page()) == rule
+  expect broken_by_reprinting(2, first_page()) == rule
+  expect broken_by_reprinting(3, first_page()) == rule
+}
+
+test "no line or page is too large" {
+  rule = "no line or page is too large"
+  var wide = first_page(), long = first_page()
+  wide.lines[0].space = 18  // That makes the line 96 wide.
+  long.lines.push(long.lines[0])
+  expect broken_by_reprinting(1, wide) == rule
+  expect broken_by_reprinting(1, long) == rule
+}
+
 test "what's released never changes" {
   rule = "what's released never changes"
   expect broken_by(2, state => state.editions.remove("maths")) == rule
+  expect broken_by(2, state => state.printings.remove(("maths", 1))) == rule
+  expect broken_by(2, state => state.page_versions.put(("maths", 1, 1), Page { lines: [] })) == rule
 }
 
 test "only the chair releases" {
   rule = "only the chair releases"
   expect broken_by(2, state => state.editions.insert("civics", edition())) is none
   expect broken_by(1, state => state.editions.insert("civics", edition())) == rule
+  expect broken_by(1, state => state.printings.insert(("maths", 2), printing())) == rule
+  expect broken_by(1, state => state.page_versions.insert(("maths", 1, 2), first_page())) == rule
 }

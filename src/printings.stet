@@ -1,0 +1,69 @@
+// The routes by which teachers get what has been released.
+import error
+import json { Json }
+import server/http { Request }
+import server/verbs { Verbs }
+import ./access { Teacher }
+import ./inputs { Limit }
+import ./pages { Page }
+import ./state { database, State }
+import ./words { Kind }
+
+pub fn add_routes(edit router: http.Router<Text>) {
+  router.read("GET /editions/:id/printings/:printing/pages", list_pages)
+  router.read("GET /editions/:id/printings/:printing/pages/:number", show_page)
+}
+
+pub data LineView { paragraph: Int, kind: Kind, text: Text, space: Int, width: Int }
+pub data PageView { number: Int, lines: List<LineView> }
+pub PageView is Json
+
+pub fn page_view(number: Int, page: Page) -> PageView {
+  lines = page.lines.map(line => {
+    paragraph = line.words[0].paragraph
+    LineView {
+      paragraph: paragraph.number,
+      kind: paragraph.kind,
+      text: words.joined(line.words),
+      space: line.space,
+      width: line.width(),
+    }
+  })
+
+  PageView { number, lines }
+}
+
+// Fails with 404 unless this printing has been released.
+fn released_page_count(state: State, id: Str, printing: Int) -> Size {
+  if not state.printings.has((id, printing)) { fail error.not_found() }
+  error.found(state.editions.read(id, edition => edition.page_count()))
+}
+
+fn show_page(_: Teacher, request: Request, id: Str, printing: Int, number: Int) -> PageView {
+  database.read(request, state => {
+    if not (1 <= number <= released_page_count(state, id, printing)) { fail error.not_found() }
+    page_view(number, state.page(id, printing, number))
+  })
+}
+
+type PageNumber = Int where it >= 1
+data PagesWanted is http.Query { from: PageNumber = 1, limit: Limit = 50 }
+data PageViews is Json { pages: List<PageView>, next: Int? }
+
+fn list_pages(
+  _: Teacher,
+  request: Request,
+  id: Str,
+  printing: Int,
+  wanted: PagesWanted,
+) -> PageViews {
+  database.read(request, state => {
+    var views = List<PageView>()
+    for number in wanted.from..=released_page_count(state, id, printing) {
+      if views.size == wanted.limit { return PageViews { pages: views, next: number } }
+      views.push(page_view(number, state.page(id, printing, number)))
+    }
+
+    PageViews { pages: views, next: none }
+  })
+}
