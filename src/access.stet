@@ -1,8 +1,12 @@
 // Who may do what. Each role includes those below it, and a route names the lowest that may call
 // it.
 import server/http
+import server/verbs
 
+pub const teacher_role = 0
+pub const committee_role = 1
 pub const chair_role = 2
 
 pub type Teacher = http.SignedIn<Text>
+pub type CommitteeMember = verbs.HasRole<Text, committee_role>
 pub type Chair = http.Staff<Text>

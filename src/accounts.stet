@@ -1,11 +1,15 @@
-// Signing up, and logging in and out.
+// Signing up, logging in and out, and who is on the committee.
+import error
 import server/http { Anyone, NoLimit, Request, Response, SignedIn }
 import server/members
 import server/verbs { Verbs }
+import ./access { Chair }
 import ./state { database }
 
 pub fn add_routes(edit router: http.Router<Text>) {
   router.write("POST /logout", log_out)
+  router.write("PUT /committee/:id", appoint)
+  router.write("DELETE /committee/:id", dismiss)
 
   // These hash a password, so they get a longer time limit.
   router.with(members.slow, group => {
@@ -25,4 +29,20 @@ fn log_in(_: Anyone<NoLimit>, request: Request) -> Response {
 
 fn log_out(caller: SignedIn<Text>, request: Request) -> Response {
   members.log_out(request, caller, database)
+}
+
+fn appoint(chair: Chair, request: Request, id: Str) -> Response {
+  give_role(chair, request, id, access.committee_role)
+}
+
+fn dismiss(chair: Chair, request: Request, id: Str) -> Response {
+  give_role(chair, request, id, access.teacher_role)
+}
+
+fn give_role(chair: Chair, request: Request, id: Str, role: Int) -> Response {
+  database.write(request, chair, (_, tx) => {
+    _ = error.found(tx.members.get(id))
+    members.set_role(edit tx, id, role, members.as_staff(chair), database)
+    http.empty(204)
+  })
 }

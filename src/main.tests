@@ -12,12 +12,20 @@ fn with_server(scene: fn()) {
   scenarios.run(main, settings: ["CHAIR_NAME=almaz", "CHAIR_PASSWORD=almaz password"], scene)
 }
 
-fn enter(path: Str, name: Str) -> TestClient {
-  as_user(name).with_login(anonymous().post(path, "name={name}&password={name}+password", :form))
+fn account_of(name: Str, path: Str = "/login") -> Reply {
+  anonymous().post(path, "name={name}&password={name}+password", :form)
 }
 
-fn the_chair() -> TestClient { enter("/login", "almaz") }
-fn new_teacher(name: Str) -> TestClient { enter("/join", name) }
+fn the_chair() -> TestClient { as_user("almaz").with_login(account_of("almaz")) }
+fn new_teacher(name: Str) -> TestClient { as_user(name).with_login(account_of(name, "/join")) }
+
+// Also returns the path of their seat on the committee.
+fn new_member(chair: TestClient, name: Str) -> (TestClient, Text) {
+  joined = account_of(name, "/join")
+  seat = "/committee/{joined.text_at("id")}"
+  expect chair.put(seat, "").status() == 204
+  (as_user(name).with_login(joined), seat)
+}
 
 // Its pages are:
 // 1. aa bb cc / dd ee ff / gg hh ii
@@ -112,10 +120,28 @@ test "a teacher reads the first printing" {
   })
 }
 
+test "the chair appoints and dismisses members, and stays the chair" {
+  with_server(() => {
+    chair = the_chair()
+    (member, seat) = new_member(chair, "bekele")
+    expect account_of("bekele").int_at("role") == 1
+    expect member.delete(seat).status() == 403
+    expect chair.delete(seat).status() == 204
+    expect account_of("bekele").int_at("role") == 0
+    expect chair.put("/committee/nobody", "").status() == 404
+    expect chair.delete("/committee/{account_of("almaz").text_at("id")}").status() == 403
+  })
+}
+
 fn set_up_school(name: Str) -> Customer {
   (chair, teacher) = (the_chair(), new_teacher(name))
-  expect chair.post("/editions", edition_body()).status() == 201
-  Customer { people: [teacher], staff: [chair], staff_only: ["POST /editions"] }
+  (member, _) = new_member(chair, "{name}member")
+  _ = add_edition(chair)
+  Customer {
+    people: [member, teacher],
+    staff: [chair],
+    staff_only: ["POST /editions", "/committee/*"],
+  }
 }
 
 // Everyone shares the same books, so this tests the roles.
