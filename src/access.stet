@@ -1,6 +1,7 @@
 // Who may do what. Each role includes those below it, and a route names the lowest that may call
 // it.
 import server/http
+import server/saved_state { Tx }
 import server/verbs
 
 pub const teacher_role = 0
@@ -10,3 +11,7 @@ pub const chair_role = 2
 pub type Teacher = http.SignedIn<Text>
 pub type CommitteeMember = verbs.HasRole<Text, committee_role>
 pub type Chair = http.Staff<Text>
+
+pub fn may_change_correction(tx: Tx, author: Str) -> Bool {
+  tx.role >= chair_role or (tx.role >= committee_role and tx.user_id == author)
+}

@@ -11,6 +11,7 @@ import server/members
 import server/saved_state
 import ./access
 import ./accounts
+import ./corrections
 import ./editions
 import ./printings
 import ./state { database }
@@ -18,6 +19,7 @@ import ./state { database }
 fn add_routes(edit router: http.Router<Text>) {
   accounts.add_routes(edit router)
   editions.add_routes(edit router)
+  corrections.add_routes(edit router)
   printings.add_routes(edit router)
   router.health("/healthz", () => true)
 }
@@ -35,7 +37,7 @@ fn main() {
   http_config = http.Config {
     max_body: 65_536,
     staff_role: access.chair_role,
-    logged_params: ["id"],  // The log shows each write's :id, so it mustn't be a secret.
+    logged_params: ["id", "correction_id"],
   }
 
   // Check the settings first, since opening the data may upgrade it, and that can't be undone.

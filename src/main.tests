@@ -1,5 +1,6 @@
 // These tests run the real server on a simulated network, disk and clock.
 import json
+import tasks
 import server/access_test { Customer }
 import server/request_search
 import server/scenarios { Reply, TestClient, anonymous, as_user, kill, start }
@@ -133,14 +134,65 @@ test "the chair appoints and dismisses members, and stays the chair" {
   })
 }
 
+fn draft(member: TestClient, edition: Str, paragraph: Int, find: Str, replacement: Str) -> Reply {
+  body = json.object().put("paragraph", paragraph).put("find", find).put("replace", replacement)
+  member.post("{edition}/corrections", body.put("reason", "misprint").finish())
+}
+
+test "a correction has to name one place in the book, and be fit to set" {
+  with_server(() => {
+    chair = the_chair()
+    edition = add_edition(chair)
+    expect draft(chair, edition, 1, "ii jj", "xx").text_at("status") == "open"
+    expect draft(chair, edition, 1, "jj kk", "xx").text_at("error") == "overlaps"
+    expect draft(chair, edition, 1, "mm", "xx").text_at("error") == "no_match"
+    expect draft(chair, edition, 1, "aa", "aa").text_at("error") == "no_change"
+    expect draft(chair, edition, 1, "aa", "").text_at("error") == "blank"
+    expect draft(chair, edition, 1, "aa", "ሀ").text_at("error") == "no_width"
+    expect draft(chair, edition, 5, "aa", "xx").text_at("field") == "paragraph"
+    expect draft(chair, "/editions/none", 1, "aa", "xx").status() == 404
+    expect chair.get("{edition}/corrections").int_at("corrections.size") == 1
+  })
+}
+
+test "its author or the chair withdraws a correction, which frees its words" {
+  with_server(() => {
+    chair = the_chair()
+    edition = add_edition(chair)
+    (author, other) = (new_member(chair, "bekele").0, new_member(chair, "chaltu").0)
+    for client in [author, chair] {
+      path = "{edition}/corrections/{draft(author, edition, 1, "aa", "xx").text_at("id")}"
+      expect other.delete(path).status() == 403
+      expect client.delete(path).status() == 204
+      expect client.delete(path).text_at("error") == "not_open"
+    }
+
+    expect other.get("{edition}/corrections").text_at("corrections.1.status") == "withdrawn"
+  })
+}
+
+test "when two members correct the same word at once, one is refused" {
+  with_server(() => {
+    chair = the_chair()
+    (edition, clients) = (add_edition(chair), [chair, new_member(chair, "bekele").0])
+    statuses = simulate(only: [], () => {
+      tasks.map_index(2, i => draft(clients[i], edition, 1, "aa", "x{i}").status())
+    })
+
+    expect statuses.sorted() == [201, 409]
+  })
+}
+
 fn set_up_school(name: Str) -> Customer {
   (chair, teacher) = (the_chair(), new_teacher(name))
   (member, _) = new_member(chair, "{name}member")
-  _ = add_edition(chair)
+  edition = add_edition(chair)
+  expect draft(member, edition, 1, "aa", "xx").status() == 201
   Customer {
     people: [member, teacher],
     staff: [chair],
     staff_only: ["POST /editions", "/committee/*"],
+    refused: [(teacher, "/editions/:id/corrections/*")],
   }
 }
 

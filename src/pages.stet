@@ -11,6 +11,10 @@ pub fn Page.words(self) -> List<Word> {
   @lines.flat_map(line => line.words)
 }
 
+pub fn Page.lines_of(self, paragraph: Int) -> List<Line> {
+  @lines.filter(line => line.words[0].paragraph.number == paragraph)
+}
+
 // The paragraph numbers of the exercises on this page.
 pub fn Page.exercises(self) -> List<Int> {
   var numbers = @words().filter(word => word.is_in_exercise()).map(word => word.paragraph.number)

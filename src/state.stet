@@ -2,8 +2,10 @@
 import server/saved_state { Tx }
 import server/store
 import ./access
+import ./changes { Change }
 import ./layouts { Layout }
 import ./pages { Page }
+import ./words { Word }
 
 pub type Title = Text where 1 <= it.char_count() <= 200
 
@@ -17,10 +19,24 @@ pub fn Edition.page_count(self) -> Size { @exercises_by_page.size }
 
 pub data Printing { released_at: Moment }
 
-// Pages and printings are numbered from 1.
+pub type Reason = Text where it.char_count() <= 500
+pub type Status = open | printed(printing: Int) | withdrawn
+pub data Correction { author: Text, reason: Reason, change: Change, status: Status }
+
+pub data CorrectionIndexes { open_in: store.Index<Text> }
+
+pub CorrectionIndexes is store.Indexes<(Text, Text), Correction> {
+  fn add_keys(edit self, key: (Text, Text), correction: Correction) {
+    if correction.status is :open { @open_in.add(key.0) }
+  }
+}
+
+// Every key begins with the edition's id. Pages and printings are numbered from 1.
 pub type State {
   pub editions: store.Table<Text, Edition> = store.Table(),
   pub printings: store.Table<(Text, Int), Printing> = store.Table(),
+  pub corrections: store.Table<(Text, Text), Correction, store.InMemory, CorrectionIndexes> =
+    store.Table(),
 
   // By edition, page and printing. A reprint has rows only for the pages that it changed.
   pub page_versions: store.Table<(Text, Int, Int), Page> = store.Table(),
@@ -33,8 +49,43 @@ pub const database = saved_state.Database<State>.new()
 pub fn State.latest_printing(self, id: Str) -> Int { @printings.count_under(id) }
 
 pub fn State.page(self, id: Str, printing: Int, number: Int) -> Page {
+  @read_page(id, printing, number, page => copy page)
+}
+
+fn State.read_page<R: Owned>(
+  self,
+  id: Str,
+  printing: Int,
+  number: Int,
+  reader: fn(Page) -> R,
+) -> R {
   versions = @page_versions.all().under((id, number)).through((id, number, printing))
-  versions.reversed().limit(1).values().first() else panic("the first printing has every page")
+  for newest in versions.reversed() { return reader(newest.value()) }
+  panic("the first printing has every page")
+}
+
+// A paragraph's words in the latest printing, of which there are none if it doesn't exist.
+pub fn State.latest_words(self, id: Str, paragraph: Int) -> List<Word> {
+  page_count = @editions.read(id, edition => edition.page_count()) else return []
+  printing = @latest_printing(id)
+  var found = List<Word>()
+  for number in 1..=page_count {
+    for line in @read_page(id, printing, number, page => page.lines_of(paragraph)) {
+      found.extend(line.words)
+    }
+  }
+
+  found
+}
+
+pub fn State.open_count(self, id: Str) -> Int { @corrections.count_by(it => it.open_in, id) }
+
+pub fn State.has_overlap(self, id: Str, change: Change) -> Bool {
+  for row in @corrections.all_with_key(it => it.open_in, id) {
+    if row.value().change.overlaps(change) { return true }
+  }
+
+  false
 }
 
 pub State is saved_state.Stored {
@@ -42,7 +93,7 @@ pub State is saved_state.Stored {
 
   fn rules(before: State, after: State, edit tx: Tx) {
     // A new table won't compile until it's listed here.
-    State { editions, printings, page_versions } = after
+    State { editions, printings, corrections, page_versions } = after
 
     exercises_stay = all_new_pages(before, after, (edition, number, page) => {
       edition.exercises_by_page.get(number - 1) == page.exercises()
@@ -65,6 +116,20 @@ pub State is saved_state.Stored {
       and printings.all_changes(before.printings, (_, _, _) => false)
       and page_versions.all_changes(before.page_versions, (_, _, _) => false)
     tx.guard_rule("only the chair releases", tx.role >= access.chair_role or releases_nothing)
+
+    by_author = corrections.all_old_rows(
+      before.corrections,
+      row => access.may_change_correction(tx, row.author),
+    )
+      and corrections.all_new_values(
+        before.corrections,
+        row => row.author,
+        author => access.may_change_correction(tx, author),
+      )
+    tx.guard_rule("only its author on the committee, or the chair, changes a correction", by_author)
+
+    was_open = corrections.all_old_rows(before.corrections, row => row.status is :open)
+    tx.guard_rule("a printed or withdrawn correction never changes", was_open)
   }
 }
 

@@ -1,6 +1,6 @@
 // These break each rule in `State.rules` on purpose. The routes never do, so nothing else would
 // notice if a rule were weakened.
-import ./samples { book_of, small_layout }
+import ./samples { book_of, prose, small_layout }
 
 fn edition() -> Edition {
   Edition { title: "Maths", layout: small_layout(), exercises_by_page: [[], [4]] }
@@ -11,12 +11,19 @@ fn exercise_page() -> Page { book()[1] }
 fn book() -> List<Page> { book_of(["aa bb cc", "dd", "ee", "11 ff"]) }
 fn printing() -> Printing { Printing { released_at: Moment.epoch() } }
 
-// Returns the rule that an edit by someone in this role breaks, in a State that has one edition.
+fn correction(author: Str, status: Status) -> Correction {
+  change = Change { at: 0, found: prose("aa"), replacement: prose("zz") }
+  Correction { author, reason: "", change, status }
+}
+
+// Returns the rule that an edit by Ann in this role breaks, in a State that has one edition.
 fn broken_by(role: Int, make_edit: fn(edit State)) -> Text? {
   var before = State {}
   before.editions.insert("maths", edition())
   before.printings.insert(("maths", 1), printing())
   for index, page in book() { before.page_versions.insert(("maths", index + 1, 1), page) }
+  before.corrections.insert(("maths", "open"), correction("bo", :open))
+  before.corrections.insert(("maths", "closed"), correction("ann", :withdrawn))
   var after = copy before, tx = saved_state.fake_tx("ann", Moment.epoch(), role)
   make_edit(edit after)
   saved_state.run_rules(before, after, edit tx)
@@ -57,4 +64,21 @@ test "only the chair releases" {
   expect broken_by(1, state => state.editions.insert("civics", edition())) == rule
   expect broken_by(1, state => state.printings.insert(("maths", 2), printing())) == rule
   expect broken_by(1, state => state.page_versions.insert(("maths", 1, 2), first_page())) == rule
+}
+
+fn broken_by_saving(role: Int, id: Str, row: Correction) -> Text? {
+  broken_by(role, state => state.corrections.put(("maths", id), row))
+}
+
+test "only its author on the committee, or the chair, changes a correction" {
+  rule = "only its author on the committee, or the chair, changes a correction"
+  expect broken_by_saving(1, "new", correction("ann", :open)) is none
+  expect broken_by_saving(0, "new", correction("ann", :open)) == rule
+  expect broken_by_saving(2, "open", correction("bo", :withdrawn)) is none
+  expect broken_by_saving(1, "open", correction("bo", :withdrawn)) == rule
+}
+
+test "a printed or withdrawn correction never changes" {
+  rule = "a printed or withdrawn correction never changes"
+  expect broken_by_saving(2, "closed", correction("ann", :open)) == rule
 }
