@@ -7,6 +7,7 @@ import ./access { Chair, Teacher }
 import ./inputs { Listing }
 import ./layouts { Layout }
 import ./pages { Page }
+import ./plates { Plating }
 import ./state { database, Edition, Printing, State, Title }
 import ./words { Kind, Paragraph, Word }
 
@@ -23,13 +24,20 @@ pub fn add_routes(edit router: http.Router<Text>) {
 }
 
 data NewParagraph { text: Text, kind: Kind = :prose }
-data NewEdition is Json { title: Title, layout: Layout, paragraphs: List<NewParagraph> }
+
+data NewEdition is Json {
+  title: Title,
+  layout: Layout,
+  plating: Plating,
+  paragraphs: List<NewParagraph>,
+}
 
 fn create(chair: Chair, request: Request, new: NewEdition) -> Response {
   book = request.compute(() => Frozen.of(first_printing(new)))
   edition = Edition {
     title: new.title,
     layout: new.layout,
+    plating: new.plating,
     exercises_by_page: book.value.map(page => page.exercises()),
   }
 
@@ -83,6 +91,7 @@ data Details is Json {
   page_count: Int,
   exercises: List<Exercise>,
   layout: Layout,
+  plating: Plating,
 }
 
 fn show(_: Teacher, request: Request, id: Str) -> Details {
@@ -102,5 +111,6 @@ fn details(state: State, id: Str, edition: Edition) -> Details {
     page_count: edition.page_count(),
     exercises,
     layout: edition.layout,
+    plating: edition.plating,
   }
 }

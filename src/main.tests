@@ -4,7 +4,7 @@ import tasks
 import server/access_test { Customer }
 import server/request_search
 import server/scenarios { Reply, TestClient, anonymous, as_user, kill, start }
-import ./samples { small_layout }
+import ./samples { small_layout, two_up }
 import ./words
 
 with scenarios
@@ -45,6 +45,7 @@ fn edition_body(texts: [Str] = sample_book) -> Text {
   json.object()
     .put("title", "Maths")
     .put("layout", small_layout())
+    .put("plating", two_up)
     .put("paragraphs", texts.map(text => SentParagraph { text, kind: samples.kind_of(text) }))
     .finish()
 }
@@ -72,6 +73,8 @@ test "measurements that make no sense are refused" {
       (`"line_width":95`, `"line_width":2501`),
       (`"lines_per_page":3`, `"lines_per_page":0`),
       (`"tightest":5`, `"tightest":16`),
+      (`"pages_per_plate":2`, `"pages_per_plate":0`),
+      (`2,"imposition":"consecutive"`, `3,"imposition":"folded"`),
       (`"a":10`, `"a":-1`),
       (`"a":10`, `"a":10,"ab":10`),
     ] {
@@ -187,6 +190,7 @@ fn set_up_school(name: Str) -> Customer {
   (chair, teacher) = (the_chair(), new_teacher(name))
   (member, _) = new_member(chair, "{name}member")
   edition = add_edition(chair)
+  expect chair.post("/editions", edition_body().replace("consecutive", "folded")).status() == 201
   expect draft(member, edition, 1, "aa", "xx").status() == 201
   Customer {
     people: [member, teacher],

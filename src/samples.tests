@@ -2,6 +2,7 @@
 import ./layouts { Layout, Spacing }
 import ./lines { Line }
 import ./pages { Page }
+import ./plates { Plating }
 import ./words { Paragraph, Word }
 
 // Every letter is 10 wide, so a line has three words of two letters at normal spacing, and four
@@ -14,6 +15,8 @@ pub fn small_layout() -> Layout {
     widths: Map.of("abcdefghijklmnopqrstuvwxyz0123456789".char_list(), c => ("{c}", 10)),
   }
 }
+
+pub const two_up = Plating { pages_per_plate: 2, imposition: :consecutive }
 
 pub fn prose(text: Str) -> List<Word> {
   words.measure(small_layout(), text, Paragraph { number: 1, kind: :prose })

@@ -5,6 +5,7 @@ import ./access
 import ./changes { Change }
 import ./layouts { Layout }
 import ./pages { Page }
+import ./plates { Plating }
 import ./words { Word }
 
 pub type Title = Text where 1 <= it.char_count() <= 200
@@ -12,6 +13,7 @@ pub type Title = Text where 1 <= it.char_count() <= 200
 pub data Edition {
   title: Title,
   layout: Layout,
+  plating: Plating,
   exercises_by_page: List<List<Int>>,  // As they were first printed.
 }
 

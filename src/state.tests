@@ -1,9 +1,9 @@
 // These break each rule in `State.rules` on purpose. The routes never do, so nothing else would
 // notice if a rule were weakened.
-import ./samples { book_of, prose, small_layout }
+import ./samples { book_of, prose, small_layout, two_up }
 
 fn edition() -> Edition {
-  Edition { title: "Maths", layout: small_layout(), exercises_by_page: [[], [4]] }
+  Edition { title: "Maths", layout: small_layout(), plating: two_up, exercises_by_page: [[], [4]] }
 }
 
 fn first_page() -> Page { book()[0] }

@@ -1,0 +1,83 @@
+// Which plate carries which page. Both are numbered from 1.
+import json { Json }
+import ./pages { Page }
+
+// With `folded`, each sheet is printed from two plates and folded into a section of the book. At
+// four pages to a plate, plate 1 has pages 1, 4, 5 and 8, and plate 2 has 2, 3, 6 and 7.
+pub type Imposition = consecutive | folded
+pub type PagesPerPlate = Int where 1 <= it <= 64
+
+pub data Plating { pages_per_plate: PagesPerPlate, imposition: Imposition }
+  where imposition is :consecutive or pages_per_plate % 2 == 0,
+    "needs an even pages_per_plate for folded sheets"
+
+pub Plating is Json
+
+pub spec fn carries(plating: Plating, plate: Int, page: Int) -> Bool {
+  per_plate = plating.pages_per_plate
+  match plating.imposition {
+    :consecutive => (plate - 1) * per_plate < page <= plate * per_plate
+    :folded => {
+      sheet = (plate + 1) / 2
+      (sheet - 1) * 2 * per_plate < page <= sheet * 2 * per_plate
+        and (plate % 2 == 1) == (page % 4 <= 1)
+    }
+  }
+}
+
+pub fn Plating.plate_of(self, page: Int) -> Int {
+  require page >= 1
+  claim every plate: Int { carries(self, plate, page) == (plate == result) }
+
+  earlier = page - 1
+  match @imposition {
+    :consecutive => earlier / @pages_per_plate + 1
+    :folded => 2 * (earlier / (2 * @pages_per_plate)) + if earlier % 4 is 0 | 3 { 1 } else { 2 }
+  }
+}
+
+pub fn Plating.pages_on(self, plate: Int, page_count: Size) -> List<Int> {
+  var numbers = List<Int>()
+  for page in 1..=page_count {
+    if @plate_of(page) == plate { numbers.push(page) }
+  }
+
+  numbers
+}
+
+pub fn changed_pages(before: [Page], after: [Page]) -> List<Int> {
+  require before.size == after.size
+  claim every page: Int {
+    result.has(page) == (1 <= page <= after.size and before[page - 1] != after[page - 1])
+  }
+
+  var numbers = List<Int>()
+  for index in 0..after.size {
+    invariant every page: Int {
+      numbers.has(page) == (1 <= page <= index and before[page - 1] != after[page - 1])
+    }
+
+    if before[index] != after[index] { numbers.push(index + 1) }
+  }
+
+  numbers
+}
+
+pub fn Plating.to_replace(self, changed: [Int]) -> List<Int> {
+  require every page in changed { page >= 1 }
+
+  // No changed page is printed from an old plate, and no plate is made needlessly or twice.
+  claim every plate: Int {
+    result.has(plate) == any page in changed { carries(self, plate, page) }
+  }
+
+  claim every page in changed {
+    any plate in result { carries(self, plate, page) }
+  }
+
+  claim every plate in result { result.count(each => each == plate) == 1 }
+
+  var plates = List<Int>()
+  for page in changed { plates.push_unique(@plate_of(page)) }
+  plates.sorted()
+}
