@@ -41,3 +41,5 @@ pub fn book_of(texts: [Str], layout: Layout = small_layout()) -> List<Page> {
 }
 
 pub fn shown_pages(book: [Page]) -> List<Text> { book.map(page => shown(page.lines)) }
+
+pub fn words_of(texts: [Str]) -> List<Word> { book_of(texts).flat_map(page => page.words()) }

@@ -1,0 +1,75 @@
+// Sets a page again after its words have changed, disturbing as little of it as possible.
+import ./layouts { Layout }
+import ./lines { Line, words_on }
+import ./pages { Page }
+import ./words { Word }
+
+// The parts of paragraphs that these words make up.
+pub fn passages_of(words: [Word]) -> List<[Word]> { words.chunks_by(word => word.paragraph) }
+
+// The words have to fit on a page at the tightest spacing. `runs_on` says that their last paragraph
+// continues on the next page.
+pub fn reset(layout: Layout, printed: Page, words: [Word], runs_on: Bool) -> Page {
+  claim pages.is_allowed(layout, result)
+  claim words_on(result.lines) == words
+
+  passages = passages_of(words)
+  old_lines = passages.map(passage => printed.lines_of(passage[0].paragraph.number))
+  budgets = line_budgets(
+    layout.lines_per_page,
+    fewest: passages.map(passage => lines.fewest_lines(layout, passage)),
+    printed: old_lines.map(each => Size(each.size)),
+  )
+
+  var new_lines = List<Line>()
+  for index, passage in passages {
+    invariant new_lines.size <= budgets[..index].sum()
+    invariant every line in new_lines { lines.is_allowed(layout, line) }
+    invariant words_on(new_lines) == passages[..index].flat_map(each => each)
+
+    old_breaks = surviving_breaks(old_lines[index], passage)
+    is_last = index == passages.size - 1
+    new_lines += lines.break_lines(layout, passage, budgets[index], old_breaks, runs_on and is_last)
+  }
+
+  Page { lines: new_lines }
+}
+
+// Each passage may have as many lines as it was printed with, or more if it can't do without. If
+// the page hasn't room for that, those nearest to one that grew give up lines first.
+fn line_budgets(available: Size, fewest: [Size], printed: [Size]) -> List<Size> {
+  require fewest.sum() <= available
+  claim result.size == fewest.size and result.sum() <= available
+
+  indexes = List.filled_by(fewest.size, index => index)
+  grown = indexes.filter(index => fewest[index] > printed[index])
+  nearest_first = indexes.sorted_by(index => grown.map(other => (index - other).abs()).min() else 0)
+
+  var budgets = copy fewest, spare = available - fewest.sum()
+  for index in reverse nearest_first {
+    invariant budgets.size == fewest.size and spare >= 0 and budgets.sum() + spare == available
+
+    returned = (printed[index] - fewest[index]).clamp(0, spare)
+    budgets[index] += returned
+    spare -= returned
+  }
+
+  budgets
+}
+
+// Where the old lines that are still whole begin and end among the new words.
+fn surviving_breaks(old_lines: [Line], words: [Word]) -> List<Size> {
+  var breaks = List<Size>(), searched: Size = 0
+  for line in old_lines {
+    for start in searched..=words.size - line.words.size {
+      if words[start..start + line.words.size] == line.words {
+        searched = start + line.words.size
+        breaks.extend([start, searched])
+        break
+      }
+    }
+  }
+
+  if not old_lines.is_empty() { breaks.push(words.size) }
+  breaks
+}
