@@ -1,0 +1,121 @@
+// Moves prose across page breaks, when a page can't hold its words even at the tightest spacing.
+// Here a page is only its words, which are broken into lines once they've settled.
+import ./layouts { Layout }
+import ./lines
+import ./resetting { passages_of }
+import ./words { Word }
+
+pub type Obstacle = exercise_would_move | no_room
+
+pub spec fn has_exercise(words: [Word], number: Int) -> Bool {
+  any word in words {
+    word.paragraph.kind is :exercise and word.paragraph.number == number
+  }
+}
+
+pub spec fn same_exercises(before: [Word], after: [Word]) -> Bool {
+  every number: Int { has_exercise(before, number) == has_exercise(after, number) }
+}
+
+pub spec fn exercises_stay(before: [List<Word>], after: [List<Word>]) -> Bool {
+  before.size == after.size
+    and every index in 0..after.size { same_exercises(before[index], after[index]) }
+}
+
+pub spec fn whole_text(pages: [List<Word>]) -> [Word] { pages.flat_map(page => page) }
+
+// Shares the words out so that each of these pages can hold its own, or says why there's no way to.
+// What doesn't fit is pushed toward the last page, and what's stuck then toward the first.
+pub fn share_out(layout: Layout, edit pages: [List<Word>]) -> Obstacle? {
+  claim exercises_stay(old pages, pages)
+  claim whole_text(pages) == whole_text(old pages)
+
+  for index in 1..pages.size {
+    invariant exercises_stay(old pages, pages)
+    invariant whole_text(pages) == whole_text(old pages)
+
+    spec before = pages
+
+    push_forward(layout, edit pages[index - 1], edit pages[index])
+    proof moving_a_break_keeps_the_text(before, pages, index)
+  }
+
+  is_exercise_stuck = pages.any(page => {
+    page[leading_that_fit(layout, page)..].any(word => word.is_in_exercise())
+  })
+
+  for index in reverse 1..pages.size {
+    invariant exercises_stay(old pages, pages)
+    invariant whole_text(pages) == whole_text(old pages)
+
+    spec before = pages
+
+    pull_back(layout, edit pages[index - 1], edit pages[index])
+    proof moving_a_break_keeps_the_text(before, pages, index)
+  }
+
+  if pages.all(page => leading_that_fit(layout, page) == page.size) { return none }
+  if is_exercise_stuck { :exercise_would_move } else { :no_room }
+}
+
+fn push_forward(layout: Layout, edit earlier: List<Word>, edit later: List<Word>) {
+  claim earlier + later == old earlier + old later
+  claim same_exercises(old earlier, earlier) and same_exercises(old later, later)
+
+  held = if earlier.find_last_where(word => word.is_in_exercise()) is some(at) { at + 1 } else { 0 }
+  kept = max(leading_that_fit(layout, earlier), held)
+  if kept < earlier.size { later = earlier.split_off(kept) + later }
+}
+
+fn pull_back(layout: Layout, edit earlier: List<Word>, edit later: List<Word>) {
+  claim earlier + later == old earlier + old later
+  claim same_exercises(old earlier, earlier) and same_exercises(old later, later)
+
+  free = later.find_where(word => word.is_in_exercise()) else later.size
+  moved = min(later.size - trailing_that_fit(layout, later), free)
+  earlier.extend(later[..moved])
+  later.remove_range(0, moved)
+}
+
+// How many of the first words one page can hold.
+fn leading_that_fit(layout: Layout, words: [Word]) -> Size {
+  var count = 0, lines_left: Int = layout.lines_per_page
+  for passage in passages_of(words) {
+    var placed = 0
+    while placed < passage.size and lines_left > 0 {
+      placed += lines.leading_count(layout, passage[placed..], layout.space.tightest)
+      lines_left -= 1
+    }
+
+    count += placed
+  }
+
+  count
+}
+
+// How many of the last words one page can hold.
+fn trailing_that_fit(layout: Layout, words: [Word]) -> Size {
+  var count = 0, lines_left: Int = layout.lines_per_page
+  for passage in reverse passages_of(words) {
+    starts = lines.tight_starts(layout, passage)
+    if starts.get(lines_left) is some(start) { return count + passage.size - start }
+    count += passage.size
+    lines_left -= starts.size - 1
+  }
+
+  count
+}
+
+proof fn moving_a_break_keeps_the_text(before: [List<Word>], after: [List<Word>], at: Int) {
+  require before.size == after.size and 1 <= at < after.size
+  require every other in 0..after.size {
+    other == at - 1 or other == at or before[other] == after[other]
+  }
+
+  require before[at - 1] + before[at] == after[at - 1] + after[at]
+  claim whole_text(before) == whole_text(after)
+
+  prove before[..at - 1] == after[..at - 1] and before[at + 1..] == after[at + 1..]
+  prove before == before[..at - 1] + [before[at - 1]] + [before[at]] + before[at + 1..]
+  prove after == after[..at - 1] + [after[at - 1]] + [after[at]] + after[at + 1..]
+}
