@@ -3,7 +3,10 @@ import ./words { Word }
 
 // `at` counts the paragraph's words before the change, as they are in the latest printing.
 pub data Change { at: Size, found: List<Word>, replacement: List<Word> }
-  where found.size > 0 and replacement.size > 0
+  where found.size > 0
+    and replacement.size > 0
+    and found.all(word => word.paragraph == found[0].paragraph)
+    and replacement.all(word => word.paragraph == found[0].paragraph)
 
 pub fn Change.paragraph(self) -> Int { @found[0].paragraph.number }
 pub fn Change.end(self) -> Int { @at + @found.size }
