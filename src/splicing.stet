@@ -12,7 +12,8 @@ pub fn place_of(pages: [List<Word>], change: Change) -> Place {
   Place { first_page, last_page, start }
 }
 
-fn position(pages: [List<Word>], paragraph: Int, at: Size) -> (Size, Size) {
+// The index of the page that has this word of the paragraph, and its index on that page.
+pub fn position(pages: [List<Word>], paragraph: Int, at: Size) -> (Size, Size) {
   var left = at
   for index, page in pages {
     start = page.partition_point(word => word.paragraph.number < paragraph)

@@ -1,0 +1,139 @@
+import random
+import ./samples { book_of, shown_pages, small_layout, two_up }
+import ./words
+
+fn paragraph_in(book: [Page], number: Int) -> List<Word> {
+  book.flat_map(page => page.words()).filter(word => word.paragraph.number == number)
+}
+
+// Each correction is a paragraph's number, the words to find and their replacement.
+fn planned(texts: [Str], corrections: [(Int, Str, Str)]) -> Plan {
+  (layout, book) = (small_layout(), book_of(texts))
+  located = corrections.map(((number, found, replacement)) => {
+    printed = paragraph_in(book, number)
+    paragraph = printed[0].paragraph
+    changes.locate(
+      printed,
+      words.measure(layout, found, paragraph),
+      words.measure(layout, replacement, paragraph),
+    )
+  })
+
+  plan(layout, two_up, book, located)
+}
+
+// No two of these words can share a line.
+const full_page = "aaaaaaaaa bbbbbbbbb ccccccccc"
+const loose_page = "aa bb cc dd ee ff gg"
+const last_word = "ccccccccc"
+const two_words = "ccccccccc xx"
+
+test "a correction is contained on its own page if it can be" {
+  result = planned([full_page, full_page, loose_page, "11"], [(3, "bb", "bb xx yy zz")])
+  expect shown_pages(result.pages)[2] == "aa bb xx yy / zz cc dd / ee ff gg"
+  expect result.outcomes == [Outcome { page: 3, obstacle: none }]
+  expect result.changed_pages == [3] and result.plates == [2]
+}
+
+test "prose spills toward the page that's on the same plate" {
+  back = planned([loose_page, full_page, loose_page], [(2, last_word, two_words)])
+  expect back.changed_pages == [1, 2] and back.plates == [1]
+  on = planned([full_page, loose_page, full_page, loose_page], [(3, last_word, "xx {last_word}")])
+  expect on.changed_pages == [3, 4] and on.plates == [2]
+}
+
+test "room is taken from two pages away, and no further" {
+  near = planned([full_page, full_page, loose_page], [(1, last_word, "xx {last_word}")])
+  expect near.changed_pages == [1, 2, 3]
+  far = planned([full_page, full_page, full_page, loose_page], [(1, last_word, two_words)])
+  expect far.outcomes == [Outcome { page: 1, obstacle: :no_room }] and far.plates.is_empty()
+}
+
+test "a page whose new words all go overleaf hasn't changed" {
+  result = planned([full_page, full_page, loose_page], [(2, last_word, two_words)])
+  expect result.changed_pages == [3] and result.plates == [2]
+}
+
+test "a correction waits rather than move an exercise" {
+  result = planned(["aaaaaaaaa ccccccccc", "11", "dd"], [(1, last_word, two_words)])
+  expect result.outcomes == [Outcome { page: 1, obstacle: :exercise_would_move }]
+  expect result.changed_pages.is_empty()
+}
+
+test "the older of two corrections gets the last room" {
+  result =
+    planned(["aaaaaaaaa ccccccccc"], [(1, last_word, two_words), (1, "aaaaaaaaa", "x aaaaaaaaa")])
+  expect result.outcomes.map(outcome => outcome.obstacle) == [none, some(:no_room)]
+}
+
+test "a later cut makes room for an earlier addition" {
+  result = planned([full_page], [(1, last_word, two_words), (1, "aaaaaaaaa bbbbbbbbb", "a")])
+  expect shown_pages(result.pages) == ["a / ccccccccc / xx"]
+}
+
+test "corrections that cancel out replace no plate" {
+  result = planned([loose_page], [(1, "aa bb", "aa"), (1, "cc", "bb cc")])
+  expect result.outcomes.all(outcome => outcome.obstacle is none) and result.plates.is_empty()
+}
+
+fn random_words(edit rng: random.Rng, most: Int) -> Text {
+  List
+    .filled_by(1 + rng.below(most), _ => ["a", "b", "c"][rng.below(3)].repeat(1 + rng.below(5)))
+    .join(" ")
+}
+
+fn random_changes(edit rng: random.Rng, book: [Page], paragraph_count: Int) -> List<Change> {
+  var drawn = List<Change>()
+  for number in 1..=paragraph_count {
+    printed = paragraph_in(book, number)
+    var at = rng.below(12)
+    while at < printed.size {
+      end = min(at + 1 + rng.below(6), printed.size)
+      replacement = words.measure(small_layout(), random_words(edit rng, 10), printed[0].paragraph)
+      drawn.push(Change { at, found: printed[at..end], replacement })
+      at = end + rng.below(12)
+    }
+  }
+
+  rng.shuffle(edit drawn)
+  drawn
+}
+
+// Makes the changes from the last to the first, so that none shifts another.
+fn corrected(book: [Page], number: Int, made: [Change]) -> List<Word> {
+  var text = paragraph_in(book, number)
+  for change in made.filter(each => each.paragraph() == number).sorted_by(each => -each.at) {
+    text = text[..change.at] + change.replacement + text[change.at + change.found.size..]
+  }
+
+  text
+}
+
+test "printing after printing, the text has just the corrections that fit" (seed: u64) {
+  var rng = random.new(seed)
+  layout = Layout { ..small_layout(), lines_per_page: 3 + rng.below(6) }
+  texts = List.filled_by(1 + rng.below(12), _ => {
+    if rng.below(3) == 0 { "1 {random_words(edit rng, 2)}" } else { random_words(edit rng, 25) }
+  })
+
+  var book = book_of(texts.map(text => text[..]), layout)
+  var open = random_changes(edit rng, book, texts.size)
+  exercises = book.map(page => page.exercises())
+
+  for _ in 0..3 {
+    result = plan(layout, two_up, book, open)
+    var made = List<Change>(), waiting = List<Change>()
+    for index, outcome in result.outcomes {
+      change = open[index]
+      if outcome.obstacle is none { made.push(change) } else { waiting.push(change) }
+      first_word = if outcome.obstacle is none { change.replacement[0] } else { change.found[0] }
+      expect result.pages[outcome.page - 1].words().has(first_word)
+    }
+
+    expected = List.filled_by(texts.size, index => corrected(book, index + 1, made))
+    expect result.pages.flat_map(page => page.words()) == expected.flat_map(each => each)
+    expect result.pages.map(page => page.exercises()) == exercises
+    book = result.pages
+    open = waiting.map(change => change.after(made))
+  }
+}
