@@ -14,12 +14,14 @@ import ./accounts
 import ./corrections
 import ./editions
 import ./printings
+import ./reprints
 import ./state { database }
 
 fn add_routes(edit router: http.Router<Text>) {
   accounts.add_routes(edit router)
   editions.add_routes(edit router)
   corrections.add_routes(edit router)
+  reprints.add_routes(edit router)
   printings.add_routes(edit router)
   router.health("/healthz", () => true)
 }

@@ -186,6 +186,30 @@ test "when two members correct the same word at once, one is refused" {
   })
 }
 
+// The first has to wait, since the exercise fills its page. The second fits on page 1.
+fn draft_two(member: TestClient, edition: Str) {
+  expect draft(member, edition, 4, "ssssssss", "ssssssss xx").status() == 201
+  expect draft(member, edition, 1, "ee", "ee yy").status() == 201
+}
+
+test "the chair sees which corrections fit, and which plates to replace" {
+  with_server(() => {
+    chair = the_chair()
+    edition = add_edition(chair)
+    draft_two(new_member(chair, "bekele").0, edition)
+
+    plan = chair.get("{edition}/plan")
+    expect plan.int_at("fitted.size") == 1 and plan.text_at("fitted.0.replace") == "ee yy"
+    expect plan.int_at("waiting.size") == 1 and plan.int_at("waiting.0.page") == 3
+    expect plan.text_at("waiting.0.obstacle") == "exercise_would_move"
+    expect plan.json_at("changed_pages") == "[1]"
+    expect plan.json_at("plates") == `[{"number":1,"pages":[1,2]}]`
+    expect chair.get("{edition}/plan/pages/1").text_at("lines.1.text") == "dd ee yy ff"
+    expect chair.get("{edition}/plan/pages/4").status() == 404
+    expect chair.get("{edition}/printings/1/pages/1").text_at("lines.1.text") == "dd ee ff"
+  })
+}
+
 fn set_up_school(name: Str) -> Customer {
   (chair, teacher) = (the_chair(), new_teacher(name))
   (member, _) = new_member(chair, "{name}member")
@@ -196,7 +220,7 @@ fn set_up_school(name: Str) -> Customer {
     people: [member, teacher],
     staff: [chair],
     staff_only: ["POST /editions", "/committee/*"],
-    refused: [(teacher, "/editions/:id/corrections/*")],
+    refused: [(teacher, "/editions/:id/corrections/*"), (teacher, "/editions/:id/plan/*")],
   }
 }
 

@@ -82,6 +82,19 @@ pub fn State.latest_words(self, id: Str, paragraph: Int) -> List<Word> {
 
 pub fn State.open_count(self, id: Str) -> Int { @corrections.count_by(it => it.open_in, id) }
 
+// With their ids, oldest first.
+pub fn State.open_corrections(self, id: Str) -> List<(Text, Correction)> {
+  @corrections.all_with_key(it => it.open_in, id).to_list().map(((key, row)) => (key.1, row))
+}
+
+// Counts what has happened to an edition: releases, and corrections drafted or closed. None of
+// those is ever undone, so the same revision always means the same plan.
+pub fn State.revision(self, id: Str) -> Int {
+  drafted = @corrections.count_under(id)
+  closed = drafted - @open_count(id)
+  @latest_printing(id) + drafted + closed
+}
+
 pub fn State.has_overlap(self, id: Str, change: Change) -> Bool {
   for row in @corrections.all_with_key(it => it.open_in, id) {
     if row.value().change.overlaps(change) { return true }
