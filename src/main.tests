@@ -210,16 +210,140 @@ test "the chair sees which corrections fit, and which plates to replace" {
   })
 }
 
+fn revision_of(client: TestClient, edition: Str) -> Int {
+  client.get("{edition}/plan").int_at("revision")
+}
+
+fn release_at(client: TestClient, edition: Str, revision: Int) -> Reply {
+  client.post("{edition}/printings", json.object().put("revision", revision).finish())
+}
+
+fn release(client: TestClient, edition: Str) -> Reply {
+  release_at(client, edition, revision_of(client, edition))
+}
+
+test "teachers get the released pages and the corrections that had to wait" {
+  with_server(() => {
+    (chair, teacher) = (the_chair(), new_teacher("tigist"))
+    (edition, member) = (add_edition(chair), new_member(chair, "bekele").0)
+    first = teacher.get("{edition}/printings/1/pages")
+    draft_two(member, edition)
+    plan = chair.get("{edition}/plan")
+    expect teacher.get("{edition}/printings/2").status() == 404
+    expect release(member, edition).status() == 403
+    expect release(chair, edition).status() == 201
+
+    kill()
+    start([])
+    printing = teacher.get("{edition}/printings/2")
+    for part in ["fitted", "waiting", "changed_pages", "plates"] {
+      expect printing.json_at(part) == plan.json_at(part)
+    }
+
+    second = teacher.get("{edition}/printings/2/pages")
+    expect second.text_at("pages.0.lines.1.text") == "dd ee yy ff"
+    expect second.json_at("pages.1") == first.json_at("pages.1")
+    expect second.json_at("pages.2") == first.json_at("pages.2")
+    expect teacher.get("{edition}/printings/1/pages").body == first.body
+
+    listed = member.get("{edition}/corrections")
+    expect listed.text_at("corrections.0.status") == "open"
+    expect listed.int_at("corrections.1.printing") == 2
+  })
+}
+
+test "a correction that waited goes in once later ones have made room" {
+  with_server(() => {
+    chair = the_chair()
+    edition = add_edition(chair)
+    draft_two(chair, edition)
+
+    // This moves the waiting correction's words along, but frees no line.
+    _ = draft(chair, edition, 4, "rrrrrrrr", "rrrr tttt")
+    expect release(chair, edition).int_at("waiting.size") == 1
+
+    _ = draft(chair, edition, 4, "22222222 rrrr", "22")
+    expect release(chair, edition).int_at("fitted.size") == 2
+    page = chair.get("{edition}/printings/3/pages/3")
+    expect [0, 1, 2].map(i => page.text_at("lines.{i}.text")) == ["22 tttt", "ssssssss", "xx"]
+    expect chair.get("{edition}/printings/3/pages/1").contains("ee yy")
+  })
+}
+
+test "a plan can't be released once a correction has been drafted or withdrawn" {
+  with_server(() => {
+    chair = the_chair()
+    edition = add_edition(chair)
+    empty = revision_of(chair, edition)
+    id = draft(chair, edition, 1, "aa", "xx").text_at("id")
+    drafted = revision_of(chair, edition)
+    expect release_at(chair, edition, empty).text_at("error") == "plan_changed"
+    expect chair.delete("{edition}/corrections/{id}").status() == 204
+    for stale in [empty, drafted] { expect release_at(chair, edition, stale).status() == 409 }
+    expect release(chair, edition).json_at("plates") == "[]"
+  })
+}
+
+test "one edition's corrections don't touch another" {
+  with_server(() => {
+    chair = the_chair()
+    (corrected, other) = (add_edition(chair), add_edition(chair))
+    revision = revision_of(chair, other)
+    draft_two(chair, corrected)
+    released = release_at(chair, other, revision)
+    expect released.int_at("fitted.size") == 0 and released.int_at("waiting.size") == 0
+  })
+}
+
+test "when two releases race with a draft, at most one goes out, as the chair saw it" {
+  with_server(() => {
+    chair = the_chair()
+    edition = add_edition(chair)
+    draft_two(chair, edition)
+    revision = revision_of(chair, edition)
+    replies = simulate(only: [], () => tasks.map_index(3, i => {
+      if i == 2 {
+        draft(chair, edition, 3, "pp", "zz")
+      } else {
+        release_at(chair, edition, revision)
+      }
+    }))
+
+    released = replies[..2].filter(reply => reply.status() != 409)
+    expect replies[2].status() == 201 and released.size <= 1
+    expect released.all(reply => reply.json_at("changed_pages") == "[1]")
+    expect chair.get(edition).int_at("latest_printing") == 1 + released.size
+    expect chair.get("{edition}/plan").int_at("fitted.size") == 2 - released.size
+  })
+}
+
+test "whatever fails, a release is saved whole, and a retry doesn't make another" {
+  with_server(() => {
+    chair = the_chair()
+    edition = add_edition(chair)
+    draft_two(chair, edition)
+    (revision, retrier) = (revision_of(chair, edition), chair.with_header("idempotency-key", "k"))
+    reply = simulate(() => release_at(retrier, edition, revision))
+    if reply.end is :status(201) { expect chair.get(edition).int_at("latest_printing") == 2 }
+
+    expect release_at(retrier, edition, revision).status() == 201
+    expect chair.get(edition).int_at("latest_printing") == 2
+    expect chair.get("{edition}/printings/2/pages/1").text_at("lines.1.text") == "dd ee yy ff"
+    expect chair.get("{edition}/plan").int_at("fitted.size") == 0
+  })
+}
+
 fn set_up_school(name: Str) -> Customer {
   (chair, teacher) = (the_chair(), new_teacher(name))
   (member, _) = new_member(chair, "{name}member")
   edition = add_edition(chair)
   expect chair.post("/editions", edition_body().replace("consecutive", "folded")).status() == 201
-  expect draft(member, edition, 1, "aa", "xx").status() == 201
+  draft_two(member, edition)
+  expect release(chair, edition).status() == 201
   Customer {
     people: [member, teacher],
     staff: [chair],
-    staff_only: ["POST /editions", "/committee/*"],
+    staff_only: ["POST /editions", "POST /editions/:id/printings", "/committee/*"],
     refused: [(teacher, "/editions/:id/corrections/*"), (teacher, "/editions/:id/plan/*")],
   }
 }

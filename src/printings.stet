@@ -1,17 +1,35 @@
 // The routes by which teachers get what has been released.
 import error
+import format
 import json { Json }
 import server/http { Request }
 import server/verbs { Verbs }
 import ./access { Teacher }
 import ./inputs { Limit }
 import ./pages { Page }
-import ./state { database, State }
+import ./reports { Report }
+import ./state { database, Printing, State }
 import ./words { Kind }
 
 pub fn add_routes(edit router: http.Router<Text>) {
+  router.read("GET /editions/:id/printings/:printing", show)
   router.read("GET /editions/:id/printings/:printing/pages", list_pages)
   router.read("GET /editions/:id/printings/:printing/pages/:number", show_page)
+}
+
+pub data PrintingView { printing: Int, released_at: Moment, report: format.Flat<Report> }
+pub PrintingView is Json
+
+pub fn view(number: Int, printing: Printing) -> PrintingView {
+  PrintingView {
+    printing: number,
+    released_at: printing.released_at,
+    report: format.Flat(printing.report),
+  }
+}
+
+fn show(_: Teacher, request: Request, id: Str, printing: Int) -> PrintingView {
+  database.read(request, state => view(printing, error.found(state.printings.get((id, printing)))))
 }
 
 pub data LineView { paragraph: Int, kind: Kind, text: Text, space: Int, width: Int }

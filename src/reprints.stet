@@ -1,21 +1,23 @@
-// The routes that show the plan for an edition's next printing.
+// The routes that show the plan for an edition's next printing, and release it.
 import error
 import format
 import json { Json }
-import server/http { Request }
+import server/http { Created, Reply, Request, Response }
 import server/verbs { Verbs }
-import ./access { CommitteeMember }
+import ./access { Chair, CommitteeMember }
+import ./changes { Change }
 import ./planning { Plan }
 import ./plates { Plating }
 import ./printings { PageView }
 import ./reports { Erratum, Plate, Report }
-import ./state { Correction, database, State }
+import ./state { Correction, database, Printing, State }
 import ./words
 
 pub fn add_routes(edit router: http.Router<Text>) {
   router.with(http.Options { cpu: 10s }, group => {
     group.read("GET /editions/:id/plan", show_plan)
     group.read("GET /editions/:id/plan/pages/:number", show_proof)
+    group.write("POST /editions/:id/printings", release)
   })
 }
 
@@ -85,4 +87,44 @@ fn show_proof(_: CommitteeMember, request: Request, id: Str, number: Int) -> Pag
     if not (1 <= number <= book.size) { fail error.not_found() }
     printings.page_view(number, book[number - 1])
   })
+}
+
+data Approval is Json { revision: Int }
+
+fn release(chair: Chair, request: Request, id: Str, approval: Approval) -> Response {
+  // This may take a while, so it's done before the change, which other writers wait for.
+  reprint = database.read(request, state => Frozen.of(next_reprint(state, id)))
+
+  database.write(request, chair, (state, tx) => {
+    if approval.revision != reprint.revision or state.revision(id) != reprint.revision {
+      fail error.conflict("the plan has changed, so look at it again", code: "plan_changed")
+    }
+
+    printing = Printing { released_at: tx.now, report: reprint.report }
+    state.printings.insert((id, reprint.printing), printing)
+    for number in reprint.plan.changed_pages {
+      state.page_versions.insert((id, number, reprint.printing), reprint.plan.pages[number - 1])
+    }
+
+    settle_corrections(edit state, id, reprint.value)
+    Created(printings.view(reprint.printing, printing)).respond()
+  })
+}
+
+// Closes the corrections that fit. The rest stay open, and follow their words into the new text.
+fn settle_corrections(edit state: State, id: Str, reprint: Reprint) {
+  var made = List<Change>()
+  for index, (_, correction) in reprint.corrections {
+    if reprint.plan.outcomes[index].obstacle is none { made.push(correction.change) }
+  }
+
+  for index, (correction_id, correction) in reprint.corrections {
+    settled = if reprint.plan.outcomes[index].obstacle is none {
+      Correction { ..correction, status: :printed(reprint.printing) }
+    } else {
+      Correction { ..correction, change: correction.change.after(made) }
+    }
+
+    state.corrections.put((id, correction_id), settled)
+  }
 }

@@ -6,6 +6,7 @@ import ./changes { Change }
 import ./layouts { Layout }
 import ./pages { Page }
 import ./plates { Plating }
+import ./reports { Report }
 import ./words { Word }
 
 pub type Title = Text where 1 <= it.char_count() <= 200
@@ -19,7 +20,7 @@ pub data Edition {
 
 pub fn Edition.page_count(self) -> Size { @exercises_by_page.size }
 
-pub data Printing { released_at: Moment }
+pub data Printing { released_at: Moment, report: Report = Report {} }
 
 pub type Reason = Text where it.char_count() <= 500
 pub type Status = open | printed(printing: Int) | withdrawn
@@ -119,6 +120,13 @@ pub State is saved_state.Stored {
     pages_fit = all_new_pages(before, after, (edition, _, page) => page.is_within(edition.layout))
     tx.guard_rule("no line or page is too large", pages_fit)
 
+    plates_are_exact = printings.all_changes(before.printings, ((id, number), was, new) => {
+      was is not none
+        or (new is some(printing) and after.names_its_plates(id, number, printing.report))
+    })
+
+    tx.guard_rule("a printing names exactly the plates of its changed pages", plates_are_exact)
+
     is_final = editions.all_old_rows(before.editions, _ => false)
       and printings.all_old_rows(before.printings, _ => false)
       and page_versions.all_changes(
@@ -153,4 +161,16 @@ fn all_new_pages(before: State, after: State, rule: fn(Edition, Int, Page) -> Bo
     page = new else return true
     after.editions.read(id, edition => rule(edition, number, page)) == true
   })
+}
+
+// Compares the stored pages themselves, as a teacher with both printings would.
+fn State.names_its_plates(self, id: Str, printing: Int, report: Report) -> Bool {
+  edition = @editions.get(id) else return false
+  if printing == 1 { return report.plates.is_empty() }
+  changed = List.filled_by(edition.page_count(), index => index + 1).filter(number => {
+    @page_versions.has((id, number, printing))
+      and @page(id, printing, number) != @page(id, printing - 1, number)
+  })
+
+  report.plates.map(plate => plate.number) == edition.plating.to_replace(changed)
 }

@@ -1,5 +1,6 @@
 // These break each rule in `State.rules` on purpose. The routes never do, so nothing else would
 // notice if a rule were weakened.
+import ./reports { Plate }
 import ./samples { book_of, prose, small_layout, two_up }
 
 fn edition() -> Edition {
@@ -49,6 +50,23 @@ test "no line or page is too large" {
   long.lines.push(long.lines[0])
   expect broken_by_reprinting(1, wide) == rule
   expect broken_by_reprinting(1, long) == rule
+}
+
+fn broken_by_releasing(page: Page, plates: [Int]) -> Text? {
+  report = Report { plates: plates.map(number => Plate { number, pages: [] }) }
+  broken_by(access.chair_role, state => {
+    state.page_versions.insert(("maths", 1, 2), page)
+    state.printings.insert(("maths", 2), Printing { ..printing(), report })
+  })
+}
+
+test "a printing names exactly the plates of its changed pages" {
+  rule = "a printing names exactly the plates of its changed pages"
+  changed = book_of(["zz"])[0]
+  expect broken_by_releasing(changed, [1]) is none
+  expect broken_by_releasing(changed, []) == rule
+  expect broken_by_releasing(changed, [1, 2]) == rule
+  expect broken_by_releasing(first_page(), [1]) == rule
 }
 
 test "what's released never changes" {
