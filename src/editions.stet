@@ -11,8 +11,12 @@ import ./plates { Plating }
 import ./state { database, Edition, Printing, State, Title }
 import ./words { Kind, Paragraph, Word }
 
+// These are far beyond any schoolbook, and keep a draft or a plan within a request's time.
 const max_words = 250_000
 const max_pages = 2_000
+const max_words_per_paragraph = 10_000
+const max_words_per_page = 5_000
+const max_characters = 65_536
 
 pub fn add_routes(edit router: http.Router<Text>) {
   router.with(http.Options { max_body: 8 << 20, cpu: 2s }, group => {
@@ -52,10 +56,13 @@ fn create(chair: Chair, request: Request, new: NewEdition) -> Response {
 
 fn first_printing(new: NewEdition) -> List<Page> {
   error.check(not new.paragraphs.is_empty(), "a book needs a paragraph")
+  check_size(new.layout.widths.size, max_characters, "character widths")
   var paragraphs = List<List<Word>>(), word_count = 0
   for index, given in new.paragraphs {
-    word_count += words.split(given.text).size
-    error.check(word_count <= max_words, "a book may have {max_words} words", code: "too_long")
+    size = words.split(given.text).size
+    word_count += size
+    check_size(size, max_words_per_paragraph, "words in a paragraph")
+    check_size(word_count, max_words, "words")
     paragraph = Paragraph { number: index + 1, kind: given.kind }
     paragraphs.push(inputs.measure("paragraphs[{index}].text", new.layout, given.text, paragraph))
   }
@@ -65,8 +72,16 @@ fn first_printing(new: NewEdition) -> List<Page> {
     fail error.with_field(refusal, "paragraphs[{e.index}].text")
   }
 
-  error.check(book.size <= max_pages, "a book may have {max_pages} pages", code: "too_long")
+  check_size(book.size, max_pages, "pages")
+  for page in book {
+    check_size(page.words().size, max_words_per_page, "words on a page")
+  }
+
   book
+}
+
+fn check_size(size: Int, limit: Int, things: Literal) {
+  error.check(size <= limit, "a book may have at most {limit} {things}", code: "too_long")
 }
 
 data Summary { id: Text, title: Text, latest_printing: Int }

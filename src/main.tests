@@ -103,6 +103,18 @@ test "a book that can't be set is refused, with the place and the reason" {
   })
 }
 
+test "a book that's too large in any way is refused" {
+  with_server(() => {
+    chair = the_chair()
+    dense = edition_body(["a ".repeat(5_001)])
+      .replace(`"line_width":95`, `"line_width":2500`)
+      .replace(`"lines_per_page":3`, `"lines_per_page":100`)
+    expect chair.post("/editions", dense).contains("5000 words on a page")
+    expect chair.post("/editions", edition_body(["a ".repeat(10_001)])).contains("in a paragraph")
+    expect chair.post("/editions", edition_body(["aaaaa ".repeat(6_001)])).contains("2000 pages")
+  })
+}
+
 test "a teacher reads the first printing" {
   with_server(() => {
     (edition, teacher) = (add_edition(the_chair()), new_teacher("tigist"))
