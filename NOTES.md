@@ -21,3 +21,18 @@
 5. A released printing never changes.
 6. Only the chair releases a printing, and it's the one that the chair saw. Only the committee drafts
    corrections, and teachers don't see a draft until a printing is released.
+
+## Other rules
+- An exercise is one paragraph, and is never split. A book with one that's longer than a page is refused.
+- Words are never hyphenated. Text with a word wider than a line, or a character with no width, is refused.
+- A word ends at ASCII white space, or at an Ethiopic wordspace or stop (፡ to ፨) that a letter follows. The mark is kept, and an adjustable space is set after it.
+- A correction changes words within one paragraph. It can't add or remove a paragraph, and to delete words it has to quote one that stays.
+- Two open corrections can't share a word. The second is refused until the first is printed or withdrawn.
+- Corrections that shorten the text are fitted first, and then the rest, oldest first. Each takes the nearby pages that add the fewest plates, so the whole list may not be the shortest possible.
+- A page that loses words is left short, or even blank, and the pages after it don't move up.
+- A report gives a correction's page as the one on which its quoted words begin in that printing.
+- The chair may release a printing that changes nothing, which still gives teachers the waiting list.
+- The last folded sheet is taken to be a whole one, filled out with blank pages.
+- A dismissed member's open corrections stay open. Editions and accounts are never deleted.
+- A new edition may have 8 MiB of JSON, 250,000 words, 2,000 pages, 10,000 words in a paragraph, 5,000 words and 100 lines on a page, and 65,536 character widths. A line may be 500 times the tightest space.
+- An edition may have 500 open corrections, and 20,000 in all. `find` and `replace` may have 2,000 characters, a reason 500 and a title 200.
