@@ -26,7 +26,7 @@ pub data Plan {
 pub fn plan(layout: Layout, plating: Plating, printed: [Page], changes: [Change]) -> Plan {
   claim result.pages.size == printed.size and result.outcomes.size == changes.size
 
-  // No page gains or loses a single word of an exercise to another page.
+  // A class that's sent to a page finds the same exercises there in old and new copies.
   claim every index, page in result.pages {
     same_exercises(words_on(printed[index].lines), words_on(page.lines))
   }
@@ -43,6 +43,16 @@ pub fn plan(layout: Layout, plating: Plating, printed: [Page], changes: [Change]
   claim every plate: Int {
     result.plates.has(plate)
       == any number in result.changed_pages { plates.carries(plating, plate, number) }
+  }
+
+  // No changed page is printed from an old plate, and no plate is paid for twice or for nothing.
+  claim every number in result.changed_pages {
+    any plate in result.plates { plates.carries(plating, plate, number) }
+  }
+
+  claim every plate in result.plates { result.plates.count(each => each == plate) == 1 }
+  claim every index, page in result.pages {
+    page == printed[index] or words_on(page.lines) != words_on(printed[index].lines)
   }
 
   var text = printed.map(page => page.words())
