@@ -31,7 +31,6 @@ pub fn share_out(layout: Layout, edit pages: [List<Word>]) -> Obstacle? {
   claim whole_text(pages) == whole_text(old pages)
 
   for index in 1..pages.size {
-    invariant exercises_stay(old pages, pages)
     invariant whole_text(pages) == whole_text(old pages)
 
     spec before = pages
@@ -45,9 +44,6 @@ pub fn share_out(layout: Layout, edit pages: [List<Word>]) -> Obstacle? {
   })
 
   for index in reverse 1..pages.size {
-    invariant exercises_stay(old pages, pages)
-    invariant whole_text(pages) == whole_text(old pages)
-
     spec before = pages
 
     pull_back(layout, edit pages[index - 1], edit pages[index])

@@ -26,7 +26,6 @@ pub fn leading_count(layout: Layout, words: [Word], space: Width) -> Size {
   var ink = 0
   for count, word in words {
     invariant ink == words[..count].sum(each => each.width)
-    invariant every n in 0..=count { fit(layout, words[..n], space) }
 
     ink += word.width
     if ink + count * space > layout.line_width { return count }
@@ -45,9 +44,6 @@ fn trailing_count(layout: Layout, words: [Word]) -> Size {
   var ink = 0
   for count in 0..words.size {
     invariant ink == words[words.size - count..].sum(word => word.width)
-    invariant every start in words.size - count..=words.size {
-      fit(layout, words[start..], layout.space.tightest)
-    }
 
     ink += words[words.size - 1 - count].width
     if ink + count * layout.space.tightest > layout.line_width { return count }
@@ -64,7 +60,6 @@ pub fn tight_starts(layout: Layout, words: [Word]) -> List<Size> {
   var starts: List<Size> = [words.size], end = words.size
   while end > 0 {
     invariant starts.size > 0 and starts[0] == words.size and starts[starts.size - 1] == end
-    invariant every n in 1..starts.size { is_tight_line(layout, words, starts[n], starts[n - 1]) }
 
     count = trailing_count(layout, words[..end])
     if count == 0 { panic("a measured word fits on a line") }

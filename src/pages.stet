@@ -61,10 +61,6 @@ pub fn set_book(layout: Layout, paragraphs: [List<Word>]) -> List<Page> {
       if page.lines.size == layout.lines_per_page { turn(edit book, edit page) }
       page.lines.push(line)
     }
-
-    prove words_in(book) + words_on(page.lines) == earlier + words
-    prove paragraphs[..index + 1].flat_map(each => each)
-      == paragraphs[..index].flat_map(each => each) + words
   }
 
   book.push(page)

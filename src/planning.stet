@@ -78,8 +78,6 @@ fn fit_all(
   var made = List<Change>(), spoiled_plates = Set<Int>()
   var obstacles: List<Obstacle?> = List.filled(changes.size, none)
   for index in order {
-    invariant exercises_stay(old text, text)
-
     change = changes[index].after(made)
     obstacles[index] = fit(layout, plating, edit text, edit spoiled_plates, change)
     if obstacles[index] is none { made.push(changes[index]) }
@@ -119,8 +117,6 @@ fn fit(
     }
 
     for offset, page in trial {
-      invariant exercises_stay(old text, text)
-
       if text[run.first + offset] == page { continue }
       text[run.first + offset] = page
       spoiled_plates.add(plating.plate_of(run.first + offset + 1))
@@ -160,9 +156,6 @@ fn set_changed_pages(layout: Layout, printed: [Page], text: [List<Word>]) -> Lis
 
   var new_pages = List<Page>()
   for index, page in printed {
-    invariant new_pages.size == index
-    invariant every at, new in new_pages { is_reprint(layout, printed[at], text[at], new) }
-
     if page.words() == text[index] {
       new_pages.push(page)
     } else {

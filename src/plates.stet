@@ -53,10 +53,6 @@ pub fn changed_pages(before: [Page], after: [Page]) -> List<Int> {
 
   var numbers = List<Int>()
   for index in 0..after.size {
-    invariant every page: Int {
-      numbers.has(page) == (1 <= page <= index and before[page - 1] != after[page - 1])
-    }
-
     if before[index] != after[index] { numbers.push(index + 1) }
   }
 

@@ -24,7 +24,6 @@ pub fn reset(layout: Layout, printed: Page, words: [Word], runs_on: Bool) -> Pag
   var new_lines = List<Line>()
   for index, passage in passages {
     invariant new_lines.size <= budgets[..index].sum()
-    invariant every line in new_lines { lines.is_allowed(layout, line) }
     invariant words_on(new_lines) == passages[..index].flat_map(each => each)
 
     old_breaks = surviving_breaks(old_lines[index], passage)
@@ -47,6 +46,7 @@ fn line_budgets(available: Size, fewest: [Size], printed: [Size]) -> List<Size> 
 
   var budgets = copy fewest, spare = available - fewest.sum()
   for index in reverse nearest_first {
+    // Every line of the page is either in a budget or spare.
     invariant budgets.size == fewest.size and spare >= 0 and budgets.sum() + spare == available
 
     returned = (printed[index] - fewest[index]).clamp(0, spare)

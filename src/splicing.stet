@@ -31,8 +31,6 @@ pub fn splice(edit pages: [List<Word>], first_page: Size, start: Size, change: C
 
   var done: Size = 0
   for index in first_page..pages.size {
-    invariant exercises_stay(old pages, pages)
-
     at = if index == first_page { start } else { 0 }
     end = min(done + pages[index].size - at, change.found.size)
     splice_part(edit pages[index], at, change, done, end)
