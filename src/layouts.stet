@@ -23,3 +23,5 @@ pub data Layout {
     "needs a line_width from 1 to 500 times the tightest space"
 
 pub Layout is Json
+
+pub fn Layout.width_of(self, c: Char) -> Width? { @widths.get("{c}") }

@@ -120,6 +120,13 @@ pub State is saved_state.Stored {
     pages_fit = all_new_pages(before, after, (edition, _, page) => page.is_within(edition.layout))
     tx.guard_rule("no line or page is too large", pages_fit)
 
+    // The rule above adds up the stored widths, so it's only as good as they are.
+    widths_are_true = all_new_pages(before, after, (edition, _, page) => {
+      page.lines.all(line => line.words.all(word => word.has_true_width(edition.layout)))
+    })
+
+    tx.guard_rule("a word is as wide as its characters", widths_are_true)
+
     plates_are_exact = printings.all_changes(before.printings, ((id, number), was, new) => {
       was is not none
         or (new is some(printing) and after.names_its_plates(id, number, printing.report))

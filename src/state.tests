@@ -52,6 +52,12 @@ test "no line or page is too large" {
   expect broken_by_reprinting(1, long) == rule
 }
 
+test "a word is as wide as its characters" {
+  var page = first_page()
+  page.lines[0].words[1].text = each("bbbbbbbbb", "b", "bbሀ")
+  expect broken_by_reprinting(1, page) == "a word is as wide as its characters"
+}
+
 fn broken_by_releasing(page: Page, plates: [Int]) -> Text? {
   report = Report { plates: plates.map(number => Plate { number, pages: [] }) }
   broken_by(access.chair_role, state => {

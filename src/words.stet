@@ -15,6 +15,26 @@ pub fn Word.is_in_exercise(self) -> Bool { @paragraph.kind is :exercise }
 
 pub type Unsettable = blank | no_width(Char) | too_wide(word_number: Int)
 
+// The word's width is the sum of the widths that the edition gives its characters.
+pub spec fn is_measured(layout: Layout, word: Word) -> Bool {
+  characters = word.text.chars.remaining()
+  has_widths(layout, characters) and word.width == total_width(layout, characters)
+}
+
+spec fn has_widths(layout: Layout, characters: [Char]) -> Bool {
+  every c in characters { layout.width_of(c) is not none }
+}
+
+spec fn total_width(layout: Layout, characters: [Char]) -> Int {
+  characters.sum(c => layout.width_of(c) else 0)
+}
+
+pub fn Word.has_true_width(self, layout: Layout) -> Bool {
+  claim result == is_measured(layout, self)
+
+  (width_of(layout, @text) catch _ { return false }) == @width
+}
+
 // Returns at least one word, and each fits on a line by itself.
 pub fn measure(layout: Layout, text: Str, paragraph: Paragraph) -> List<Word> {
   claim if succeeds {
@@ -22,6 +42,12 @@ pub fn measure(layout: Layout, text: Str, paragraph: Paragraph) -> List<Word> {
       word.width <= layout.line_width and word.paragraph == paragraph
     }
   }
+
+  claim if succeeds {
+    every word in result { is_measured(layout, word) }
+  }
+
+  claim if succeeds { result.map(word => word.text[..]) == split(text) }
 
   var words = List<Word>()
   for index, spelling in split(text) {
@@ -35,9 +61,17 @@ pub fn measure(layout: Layout, text: Str, paragraph: Paragraph) -> List<Word> {
 }
 
 fn width_of(layout: Layout, spelling: Str) -> Int {
+  claim succeeds == has_widths(layout, spelling.chars.remaining())
+  claim if succeeds { result == total_width(layout, spelling.chars.remaining()) }
+
   var width = 0
-  for (at, c) in unicode.char_indices(spelling) {
-    width += layout.widths.get(spelling[at..at + c.utf8_size()]) else fail Unsettable.no_width(c)
+  for c in spelling.chars {
+    invariant has_widths(layout, _rest.chars.remaining())
+      == has_widths(layout, spelling.chars.remaining())
+    invariant width + total_width(layout, _rest.chars.remaining())
+      == total_width(layout, spelling.chars.remaining())
+
+    width += layout.width_of(c) else fail Unsettable.no_width(c)
   }
 
   width
