@@ -3,15 +3,9 @@
 import ./layouts { Layout }
 import ./lines
 import ./resetting { passages_of }
-import ./words { Word }
+import ./words { has_exercise, Word }
 
 pub type Obstacle = exercise_would_move | no_room
-
-pub spec fn has_exercise(words: [Word], number: Int) -> Bool {
-  any word in words {
-    word.paragraph.kind is :exercise and word.paragraph.number == number
-  }
-}
 
 pub spec fn same_exercises(before: [Word], after: [Word]) -> Bool {
   every number: Int { has_exercise(before, number) == has_exercise(after, number) }

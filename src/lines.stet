@@ -15,6 +15,14 @@ pub spec fn is_allowed(layout: Layout, line: Line) -> Bool {
     and fit(layout, line.words, line.space)
 }
 
+pub fn Line.is_within(self, layout: Layout) -> Bool {
+  claim result == is_allowed(layout, self)
+
+  @words.size > 0
+    and layout.space.tightest <= @space <= layout.space.loosest
+    and @width() <= layout.line_width
+}
+
 spec fn fit(layout: Layout, words: [Word], space: Int) -> Bool {
   words.sum(word => word.width) + (words.size - 1) * space <= layout.line_width
 }

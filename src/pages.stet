@@ -1,7 +1,7 @@
 // Makes lines up into pages.
 import ./layouts { Layout }
 import ./lines { Line, words_on }
-import ./words { Word }
+import ./words { has_exercise, Word }
 
 pub data Page { lines: List<Line> }
 
@@ -17,13 +17,17 @@ pub fn Page.lines_of(self, paragraph: Int) -> List<Line> {
 
 // The paragraph numbers of the exercises on this page.
 pub fn Page.exercises(self) -> List<Int> {
+  claim every number: Int { result.has(number) == has_exercise(words_on(@lines), number) }
+
   var numbers = @words().filter(word => word.is_in_exercise()).map(word => word.paragraph.number)
   numbers.dedup()
   numbers
 }
 
 pub fn Page.is_within(self, layout: Layout) -> Bool {
-  @lines.size <= layout.lines_per_page and @lines.all(line => line.width() <= layout.line_width)
+  claim result == is_allowed(layout, self)
+
+  @lines.size <= layout.lines_per_page and @lines.all(line => line.is_within(layout))
 }
 
 pub spec fn is_allowed(layout: Layout, page: Page) -> Bool {

@@ -1,4 +1,5 @@
 // Decides which corrections fit into the next printing, and sets its pages.
+import ./books
 import ./changes { Change }
 import ./flow { exercises_stay, Obstacle, same_exercises }
 import ./layouts { Layout }
@@ -22,8 +23,9 @@ pub data Plan {
   plates: List<Int>,
 }
 
-// `changes` are to the printed words, oldest first, and no two may overlap.
+// `changes` are to the printed words, oldest first.
 pub fn plan(layout: Layout, plating: Plating, printed: [Page], changes: [Change]) -> Plan {
+  require books.can_be_planned(layout, printed, changes)
   claim result.pages.size == printed.size and result.outcomes.size == changes.size
 
   // A class that's sent to a page finds the same exercises there in old and new copies.
@@ -31,9 +33,7 @@ pub fn plan(layout: Layout, plating: Plating, printed: [Page], changes: [Change]
     same_exercises(words_on(printed[index].lines), words_on(page.lines))
   }
 
-  claim every index, page in result.pages {
-    page == printed[index] or pages.is_allowed(layout, page)
-  }
+  claim every page in result.pages { pages.is_allowed(layout, page) }
 
   claim every number: Int {
     result.changed_pages.has(number)

@@ -13,6 +13,16 @@ pub data Word { text: Text, width: Width, paragraph: Paragraph }
 
 pub fn Word.is_in_exercise(self) -> Bool { @paragraph.kind is :exercise }
 
+pub spec fn has_exercise(words: [Word], number: Int) -> Bool {
+  any word in words {
+    word.paragraph.kind is :exercise and word.paragraph.number == number
+  }
+}
+
+pub spec fn each_fits(layout: Layout, words: [Word]) -> Bool {
+  every word in words { word.width <= layout.line_width }
+}
+
 pub type Unsettable = blank | no_width(Char) | too_wide(word_number: Int)
 
 // The word's width is the sum of the widths that the edition gives its characters.
