@@ -1,7 +1,8 @@
 // What planning relies on in a printed book and its open corrections, and the tests of it.
 part proofs/books
 
-import ./changes { are_apart, Change, is_at }
+import ./changes { are_apart, Change, corrected, is_at, new_start }
+import ./flow
 import ./layouts { Layout }
 import ./lines { words_on }
 import ./pages { Page, words_in }
@@ -44,6 +45,28 @@ pub spec fn paragraph_in(text: [Word], number: Int) -> [Word] {
 
 pub spec fn paragraph_start(text: [Word], number: Int) -> Int {
   text.count(word => word.paragraph.number < number)
+}
+
+// Where a change's first word is in the whole text.
+pub spec fn offset_of(text: [Word], change: Change) -> Int {
+  paragraph_start(text, change.paragraph()) + change.at
+}
+
+// `after` is `before` with these changes, and with no other.
+pub spec fn is_corrected(before: [Word], made: [Change], after: [Word]) -> Bool {
+  is_in_order(after) and every number: Int {
+    paragraph_in(after, number) == corrected(paragraph_in(before, number), number, made)
+  }
+}
+
+pub spec fn has_found_at(text: [Word], offset: Int, change: Change) -> Bool {
+  0 <= offset <= text.size - change.found.size
+    and text[offset..offset + change.found.size] == change.found
+}
+
+pub spec fn replaced_at(text: [Word], offset: Int, change: Change) -> [Word] {
+  if not has_found_at(text, offset, change) { return text }
+  text[..offset] + change.replacement + text[offset + change.found.size..]
 }
 
 pub fn can_be_planned(layout: Layout, book: [Page], open: [Change]) -> Bool {

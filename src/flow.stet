@@ -18,6 +18,15 @@ pub spec fn exercises_stay(before: [List<Word>], after: [List<Word>]) -> Bool {
 
 pub spec fn whole_text(pages: [List<Word>]) -> [Word] { pages.flat_map(page => page) }
 
+pub spec fn words_before(pages: [List<Word>], index: Int) -> Int {
+  whole_text(pages[..index.clamp(0, pages.size)]).size
+}
+
+// The word at this offset in the whole text is on the page with this index.
+pub spec fn is_on_page(pages: [List<Word>], offset: Int, index: Int) -> Bool {
+  0 <= index < pages.size and words_before(pages, index) <= offset < words_before(pages, index + 1)
+}
+
 // Shares the words out so that each of these pages can hold its own, or says why there's no way to.
 // What doesn't fit is pushed toward the last page, and what's stuck then toward the first.
 pub fn share_out(layout: Layout, edit pages: [List<Word>]) -> Obstacle? {
@@ -108,4 +117,43 @@ proof fn moving_a_break_keeps_the_text(before: [List<Word>], after: [List<Word>]
   prove before[..at - 1] == after[..at - 1] and before[at + 1..] == after[at + 1..]
   prove before == before[..at - 1] + [before[at - 1]] + [before[at]] + before[at + 1..]
   prove after == after[..at - 1] + [after[at - 1]] + [after[at]] + after[at + 1..]
+}
+
+// A run of pages is a slice of the whole text.
+pub proof fn run_is_a_slice(pages: [List<Word>], first: Int, end: Int) {
+  require 0 <= first <= end <= pages.size
+
+  spec text = whole_text(pages)
+  spec start = words_before(pages, first)
+  spec stop = words_before(pages, end)
+  claim 0 <= start <= stop <= text.size and whole_text(pages[first..end]) == text[start..stop]
+  claim whole_text(pages[..first]) == text[..start] and whole_text(pages[end..]) == text[stop..]
+
+  prove pages[..end] == pages[..first] + pages[first..end]
+  prove pages == pages[..end] + pages[end..]
+}
+
+pub proof fn page_is_a_slice(pages: [List<Word>], index: Int) {
+  require 0 <= index < pages.size
+
+  spec text = whole_text(pages)
+  spec start = words_before(pages, index)
+  spec stop = words_before(pages, index + 1)
+  claim 0 <= start <= stop <= text.size and pages[index] == text[start..stop]
+
+  run_is_a_slice(pages, index, index + 1)
+  prove pages[index..index + 1] == [pages[index]]
+}
+
+pub proof fn replacing_a_run(before: [List<Word>], first: Int, end: Int, run: [List<Word>]) {
+  require 0 <= first <= end <= before.size
+
+  spec text = whole_text(before)
+  spec start = words_before(before, first)
+  spec stop = words_before(before, end)
+  claim 0 <= start <= stop <= text.size
+  claim whole_text(before[..first] + run + before[end..])
+    == text[..start] + whole_text(run) + text[stop..]
+
+  run_is_a_slice(before, first, end)
 }

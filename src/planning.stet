@@ -1,13 +1,18 @@
 // Decides which corrections fit into the next printing, and sets its pages.
-import ./books
-import ./changes { Change }
-import ./flow { exercises_stay, Obstacle, same_exercises }
+part proofs/planning
+
+import ./books {
+  are_placed, has_found_at, is_corrected, is_in_order, offset_of, paragraph_in, paragraph_start,
+  replaced_at, words_by_page,
+}
+import ./changes { are_apart, Change, is_at, new_start }
+import ./flow { exercises_stay, is_on_page, Obstacle, same_exercises, whole_text, words_before }
 import ./layouts { Layout }
 import ./lines { words_on }
-import ./pages { Page }
+import ./pages { Page, words_in }
 import ./plates { Plating }
 import ./resetting
-import ./splicing { Place }
+import ./splicing { is_place, Place }
 import ./words { Word }
 
 // How many pages on each side of a correction may give or take words to make room for it.
@@ -19,6 +24,7 @@ pub data Outcome { page: Int, obstacle: Obstacle? }
 pub data Plan {
   pages: List<Page>,
   outcomes: List<Outcome>,  // One for each change, in their order.
+  made: List<Change>,       // Those that fit, in the order that they were made.
   changed_pages: List<Int>,
   plates: List<Int>,
 }
@@ -27,6 +33,17 @@ pub data Plan {
 pub fn plan(layout: Layout, plating: Plating, printed: [Page], changes: [Change]) -> Plan {
   require books.can_be_planned(layout, printed, changes)
   claim result.pages.size == printed.size and result.outcomes.size == changes.size
+
+  // The new pages have the printed words with the changes that meet no obstacle, and no others.
+  claim is_corrected(words_in(printed), result.made, words_in(result.pages))
+  claim are_apart(result.made) and every change in result.made { changes.has(change) }
+  claim every index, outcome in result.outcomes {
+    result.made.has(changes[index]) == (outcome.obstacle is none)
+  }
+
+  claim every index, outcome in result.outcomes {
+    begins_on(words_by_page(result.pages), changes[index], result.made, outcome.page)
+  }
 
   // A class that's sent to a page finds the same exercises there in old and new copies.
   claim every index, page in result.pages {
@@ -56,38 +73,94 @@ pub fn plan(layout: Layout, plating: Plating, printed: [Page], changes: [Change]
   }
 
   var text = printed.map(page => page.words())
-  outcomes = fit_all(layout, plating, edit text, changes)
+  proof books.by_page_is_the_text(printed)
+  prove text == words_by_page(printed)
+  (made, obstacles) = fit_all(layout, plating, edit text, changes)
+  prove every index in 0..changes.size { has_start(whole_text(text), changes[index], made) } by {
+    is_apart_from_the_rest(changes, made, index)
+    starts_in_its_paragraph(words_in(printed), made, whole_text(text), changes[index])
+  }
+
+  outcomes = List.filled_by(changes.size, index => {
+    Outcome { page: page_of(text, changes[index], made), obstacle: obstacles[index] }
+  })
+
   new_pages = set_changed_pages(layout, printed, text)
+  proof books.by_page_is_the_text(new_pages)
+  prove text == words_by_page(new_pages)
   changed_pages = plates.changed_pages(printed, new_pages)
-  Plan { pages: new_pages, outcomes, changed_pages, plates: plating.to_replace(changed_pages) }
+  Plan {
+    pages: new_pages,
+    outcomes,
+    made,
+    changed_pages,
+    plates: plating.to_replace(changed_pages),
+  }
 }
 
+// The change's first word is on the page with this number, in a text where `made` have been made.
+pub spec fn begins_on(text: [List<Word>], change: Change, made: [Change], number: Int) -> Bool {
+  offset = paragraph_start(whole_text(text), change.paragraph()) + new_start(change, made)
+  is_on_page(text, offset, number - 1)
+}
+
+spec fn has_start(text: [Word], change: Change, made: [Change]) -> Bool {
+  0 <= new_start(change, made) < paragraph_in(text, change.paragraph()).size
+}
+
+fn page_of(text: [List<Word>], change: Change, made: [Change]) -> Int {
+  proved require is_in_order(whole_text(text)) and has_start(whole_text(text), change, made)
+  claim begins_on(text, change, made, result)
+
+  (index, _) = splicing.position(text, change.paragraph(), change.after(made).at)
+  index + 1
+}
+
+// Returns the changes that it made, and each one's obstacle.
 fn fit_all(
   layout: Layout,
   plating: Plating,
   edit text: [List<Word>],
   changes: [Change],
-) -> List<Outcome> {
-  claim exercises_stay(old text, text) and result.size == changes.size
+) -> (List<Change>, List<Obstacle?>) {
+  proved require is_in_order(whole_text(text)) and are_placed(layout, whole_text(text), changes)
+  claim exercises_stay(old text, text) and result.1.size == changes.size
+  claim is_corrected(whole_text(old text), result.0, whole_text(text))
+  claim are_apart(result.0) and every change in result.0 { changes.has(change) }
+  claim every index, change in changes { result.0.has(change) == (result.1[index] is none) }
 
   // Those that shorten the text go first, since the others may need the room that they free.
   order = List
     .filled_by(changes.size, index => index)
     .sorted_by(index => min(growth(layout, changes[index]), 0))
 
+  spec printed = whole_text(text)
+  proof books.starts_uncorrected(printed)
+  prove every index in 0..changes.size { order.has(index) }
+  prove every index in order { 0 <= index < changes.size }
+  prove every j in 0..order.size {
+    every i in 0..j { order[i] != order[j] }
+  }
+
   var made = List<Change>(), spoiled_plates = Set<Int>()
   var obstacles: List<Obstacle?> = List.filled(changes.size, none)
-  for index in order {
+  for turn, index in order {
+    invariant exercises_stay(old text, text) and obstacles.size == changes.size
+    invariant is_corrected(printed, made, whole_text(text))
+    invariant are_apart(made) and every change in made { changes.has(change) }
+    invariant every i in 0..changes.size {
+      made.has(changes[i]) == (order[..turn].has(i) and obstacles[i] is none)
+    }
+
     change = changes[index].after(made)
+    prove not order[..turn].has(index)
+    proof is_apart_from_the_rest(changes, made, index)
+    proof books.corrects_one_more(printed, made, whole_text(text), changes[index], change)
     obstacles[index] = fit(layout, plating, edit text, edit spoiled_plates, change)
     if obstacles[index] is none { made.push(changes[index]) }
   }
 
-  List.filled_by(changes.size, index => {
-    change = changes[index].after(made)
-    (page, _) = splicing.position(text, change.paragraph(), change.at)
-    Outcome { page: page + 1, obstacle: obstacles[index] }
-  })
+  (made, obstacles)
 }
 
 fn growth(layout: Layout, change: Change) -> Int {
@@ -103,35 +176,70 @@ fn fit(
   edit spoiled_plates: Set<Int>,
   change: Change,
 ) -> Obstacle? {
+  proved require is_in_order(whole_text(text))
+  proved require is_at(paragraph_in(whole_text(text), change.paragraph()), change)
   claim exercises_stay(old text, text)
   claim if result is not none { text == old text }
+  claim if result is none { has_change(old text, change, text) }
 
   place = splicing.place_of(text, change)
   var obstacle = Obstacle.no_room
   for run in runs_around(place, text.size).sorted_by(each => each.cost(plating, spoiled_plates)) {
+    invariant text == old text
+
     var trial = copy text[run.first..run.end]
+    proof run_has_the_words(text, change, place, run)
     splicing.splice(edit trial, place.first_page - run.first, place.start, change)
     if flow.share_out(layout, edit trial) is some(met) {
       obstacle = met  // The widest run comes last, so it's the one that's reported.
       continue
     }
 
-    for offset, page in trial {
-      if text[run.first + offset] == page { continue }
-      text[run.first + offset] = page
-      spoiled_plates.add(plating.plate_of(run.first + offset + 1))
-    }
-
+    proof changing_a_run_changes_the_text(text, change, place, run, trial)
+    write_back(plating, edit text, edit spoiled_plates, run.first, trial)
     return none
   }
 
   obstacle
 }
 
+spec fn has_change(before: [List<Word>], change: Change, after: [List<Word>]) -> Bool {
+  text = whole_text(before)
+  whole_text(after) == replaced_at(text, offset_of(text, change), change)
+}
+
+fn write_back(
+  plating: Plating,
+  edit text: [List<Word>],
+  edit spoiled_plates: Set<Int>,
+  first: Size,
+  trial: [List<Word>],
+) {
+  proved require first + trial.size <= text.size
+  claim text == (old text)[..first] + trial + (old text)[first + trial.size..]
+
+  for offset, page in trial {
+    invariant text.size == old text.size and every index in 0..text.size {
+      text[index]
+        == if first <= index < first + offset { trial[index - first] } else { (old text)[index] }
+    }
+
+    if text[first + offset] == page { continue }
+    text[first + offset] = page
+    spoiled_plates.add(plating.plate_of(first + offset + 1))
+  }
+}
+
 // The indexes of neighboring pages, up to but not including `end`.
 data Run { first: Size, end: Size }
 
+spec fn Run.surrounds(self, place: Place, page_count: Int) -> Bool {
+  @first <= place.first_page and place.last_page < @end <= page_count
+}
+
 fn runs_around(place: Place, page_count: Size) -> List<Run> {
+  claim every run in result { run.surrounds(place, page_count) }
+
   var runs = List<Run>()
   for before in 0..=min(nearby_pages, place.first_page) {
     for after in 0..=min(nearby_pages, page_count - 1 - place.last_page) {

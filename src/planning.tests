@@ -2,7 +2,7 @@ import random
 import ./samples { book_of, shown_pages, small_layout, two_up }
 import ./words
 
-fn paragraph_in(book: [Page], number: Int) -> List<Word> {
+fn printed_words(book: [Page], number: Int) -> List<Word> {
   book.flat_map(page => page.words()).filter(word => word.paragraph.number == number)
 }
 
@@ -10,7 +10,7 @@ fn paragraph_in(book: [Page], number: Int) -> List<Word> {
 fn planned(texts: [Str], corrections: [(Int, Str, Str)]) -> Plan {
   (layout, book) = (small_layout(), book_of(texts))
   located = corrections.map(((number, found, replacement)) => {
-    printed = paragraph_in(book, number)
+    printed = printed_words(book, number)
     paragraph = printed[0].paragraph
     changes.locate(
       printed,
@@ -85,7 +85,7 @@ fn random_words(edit rng: random.Rng, most: Int) -> Text {
 fn random_changes(edit rng: random.Rng, book: [Page], paragraph_count: Int) -> List<Change> {
   var drawn = List<Change>()
   for number in 1..=paragraph_count {
-    printed = paragraph_in(book, number)
+    printed = printed_words(book, number)
     var at = rng.below(12)
     while at < printed.size {
       end = min(at + 1 + rng.below(6), printed.size)
@@ -101,7 +101,7 @@ fn random_changes(edit rng: random.Rng, book: [Page], paragraph_count: Int) -> L
 
 // Makes the changes from the last to the first, so that none shifts another.
 fn corrected(book: [Page], number: Int, made: [Change]) -> List<Word> {
-  var text = paragraph_in(book, number)
+  var text = printed_words(book, number)
   for change in made.filter(each => each.paragraph() == number).sorted_by(each => -each.at) {
     text = text[..change.at] + change.replacement + text[change.at + change.found.size..]
   }

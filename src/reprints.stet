@@ -5,7 +5,6 @@ import json { Json }
 import server/http { Created, Reply, Request, Response }
 import server/verbs { Verbs }
 import ./access { Chair, CommitteeMember }
-import ./changes { Change }
 import ./planning { Plan }
 import ./plates { Plating }
 import ./printings { PageView }
@@ -113,16 +112,11 @@ fn release(chair: Chair, request: Request, id: Str, approval: Approval) -> Respo
 
 // Closes the corrections that fit. The rest stay open, and follow their words into the new text.
 fn settle_corrections(edit state: State, id: Str, reprint: Reprint) {
-  var made = List<Change>()
-  for index, (_, correction) in reprint.corrections {
-    if reprint.plan.outcomes[index].obstacle is none { made.push(correction.change) }
-  }
-
   for index, (correction_id, correction) in reprint.corrections {
     settled = if reprint.plan.outcomes[index].obstacle is none {
       Correction { ..correction, status: :printed(reprint.printing) }
     } else {
-      Correction { ..correction, change: correction.change.after(made) }
+      Correction { ..correction, change: correction.change.after(reprint.plan.made) }
     }
 
     state.corrections.put((id, correction_id), settled)

@@ -1,24 +1,54 @@
 // Makes a change to the words of a book's pages, with no thought for whether they then fit.
-import ./changes { Change }
-import ./flow { exercises_stay, same_exercises, whole_text }
+part proofs/splicing
+
+import ./books { has_found_at, is_in_order, offset_of, paragraph_in, paragraph_start, replaced_at }
+import ./changes { Change, is_at }
+import ./flow { exercises_stay, is_on_page, same_exercises, whole_text, words_before }
 import ./words { Word }
 
 // Where a change's words are. These are indexes, and `start` is among the first page's words.
 pub data Place { first_page: Size, last_page: Size, start: Size }
 
+pub spec fn is_place(pages: [List<Word>], change: Change, place: Place) -> Bool {
+  offset = offset_of(whole_text(pages), change)
+  is_on_page(pages, offset, place.first_page)
+    and is_on_page(pages, offset + change.found.size - 1, place.last_page)
+    and place.first_page <= place.last_page
+    and words_before(pages, place.first_page) + place.start == offset
+}
+
 pub fn place_of(pages: [List<Word>], change: Change) -> Place {
+  proved require is_in_order(whole_text(pages))
+  proved require is_at(paragraph_in(whole_text(pages), change.paragraph()), change)
+  claim is_place(pages, change, result)
+
   (first_page, start) = position(pages, change.paragraph(), change.at)
   (last_page, _) = position(pages, change.paragraph(), change.end() - 1)
+  prove first_page <= last_page by {
+    if last_page < first_page { flow.run_is_a_slice(pages, last_page + 1, first_page) }
+  }
+
   Place { first_page, last_page, start }
 }
 
 // The index of the page that has this word of the paragraph, and its index on that page.
 pub fn position(pages: [List<Word>], paragraph: Int, at: Size) -> (Size, Size) {
+  spec text = whole_text(pages)
+  spec offset = paragraph_start(text, paragraph) + at
+  proved require is_in_order(text) and at < paragraph_in(text, paragraph).size
+  claim is_on_page(pages, offset, result.0) and words_before(pages, result.0) + result.1 == offset
+
   var left = at
   for index, page in pages {
-    start = page.partition_point(word => word.paragraph.number < paragraph)
-    end = page.partition_point(word => word.paragraph.number <= paragraph)
-    if left < end - start { return (index, start + left) }
+    invariant left + paragraph_in(whole_text(pages[..index]), paragraph).size == at
+
+    proof page_is_in_order(pages, index)
+    (start, end) = books.bounds_of(page, paragraph)
+    if left < end - start {
+      proof word_on_page(pages, index, paragraph, start, end, left)
+      return (index, start + left)
+    }
+
     left -= end - start
   }
 
@@ -27,14 +57,49 @@ pub fn position(pages: [List<Word>], paragraph: Int, at: Size) -> (Size, Size) {
 
 // `pages` has to include all those that the change's words are on.
 pub fn splice(edit pages: [List<Word>], first_page: Size, start: Size, change: Change) {
+  spec text = whole_text(old pages)
+  spec offset = words_before(old pages, first_page) + start
+  proved require is_on_page(pages, words_before(pages, first_page) + start, first_page)
+  proved require has_found_at(whole_text(pages), words_before(pages, first_page) + start, change)
   claim exercises_stay(old pages, pages)
+  claim whole_text(pages) == replaced_at(text, offset, change)
 
+  shared = shared_ends(change)
   var done: Size = 0
   for index in first_page..pages.size {
+    // The found words that are done have given way to their part of the replacement.
+    invariant done < change.found.size and exercises_stay(old pages, pages)
+    invariant every later in index..pages.size { pages[later] == (old pages)[later] }
+    invariant if index == first_page {
+      done == 0
+    } else {
+      words_before(old pages, index) == offset + done
+    }
+
+    invariant whole_text(pages[..index])
+      == if index == first_page {
+        whole_text((old pages)[..index])
+      } else {
+        text[..offset] + change.replacement[..counterpart(change, shared, done)]
+      }
+
+    proof flow.run_is_a_slice(old pages, index, index + 1)
+    proof flow.page_is_a_slice(old pages, index)
+    spec before = pages
+
     at = if index == first_page { start } else { 0 }
     end = min(done + pages[index].size - at, change.found.size)
-    splice_part(edit pages[index], at, change, done, end)
-    if end == change.found.size { return }
+    splice_part(edit pages[index], at, change, shared, done, end)
+    prove pages[..index + 1] == before[..index] + [pages[index]]
+    prove whole_text(pages[..index + 1])
+      == text[..offset]
+        + change.replacement[..counterpart(change, shared, end)]
+        + before[index][at + end - done..]
+    if end == change.found.size {
+      prove pages == pages[..index + 1] + (old pages)[index + 1..]
+      return
+    }
+
     done = end
   }
 
@@ -42,11 +107,24 @@ pub fn splice(edit pages: [List<Word>], first_page: Size, start: Size, change: C
 }
 
 // Replaces the found words from `first` to `end`, which this page has at `at`.
-fn splice_part(edit page: List<Word>, at: Size, change: Change, first: Size, end: Size) {
+fn splice_part(
+  edit page: List<Word>,
+  at: Size,
+  change: Change,
+  shared: Shared,
+  first: Size,
+  end: Size,
+) {
+  proved require first <= end <= change.found.size and at + end - first <= page.size
+  proved require shared.is_within(change)
   claim same_exercises(old page, page)
+  claim page
+    == (old page)[..at]
+      + change.replacement[counterpart(change, shared, first)..counterpart(change, shared, end)]
+      + (old page)[at + end - first..]
 
   removed = change.found[first..end]
-  added = change.replacement[counterpart(change, first)..counterpart(change, end)]
+  added = change.replacement[counterpart(change, shared, first)..counterpart(change, shared, end)]
   if page[at..at + removed.size] != removed { panic("a correction follows its words") }
   if change.found[0].is_in_exercise() and removed.size < change.found.size {
     panic("an exercise is on one page")
@@ -55,22 +133,27 @@ fn splice_part(edit page: List<Word>, at: Size, change: Change, first: Size, end
   page = page[..at] + added + page[at + removed.size..]
 }
 
+// How many words the found ones and their replacement have in common at each end.
+data Shared { prefix: Size, suffix: Size }
+
+spec fn Shared.is_within(self, change: Change) -> Bool {
+  @prefix + @suffix <= min(change.found.size, change.replacement.size)
+}
+
+fn shared_ends(change: Change) -> Shared {
+  claim result.is_within(change)
+
+  prefix = change.found.common_prefix(change.replacement).size
+  Shared { prefix, suffix: change.found[prefix..].common_suffix(change.replacement[prefix..]).size }
+}
+
 // Where a page break that's after `count` of the found words falls in the replacement. The words
 // that the two share at either end stay on their own side of it, so a page that's only quoted is
 // unchanged.
-fn counterpart(change: Change, count: Size) -> Size {
+fn counterpart(change: Change, shared: Shared, count: Size) -> Int {
   Change { found, replacement, .. } = change
   if count == found.size { return replacement.size }
-
-  shorter = min(found.size, replacement.size)
-  var prefix = 0, suffix = 0
-  while prefix < shorter and found[prefix] == replacement[prefix] { prefix += 1 }
-  while prefix + suffix < shorter
-      and found[found.size - 1 - suffix] == replacement[replacement.size - 1 - suffix] {
-    suffix += 1
-  }
-
-  if count <= prefix { return count }
-  if count >= found.size - suffix { return count + replacement.size - found.size }
-  min(count, replacement.size - suffix)
+  if count <= shared.prefix { return count }
+  if count >= found.size - shared.suffix { return count + replacement.size - found.size }
+  min(count, replacement.size - shared.suffix)
 }

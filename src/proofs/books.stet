@@ -14,3 +14,133 @@ proof fn is_one_run(text: [Word], number: Int, start: Int, end: Int) {
   filter_all(text[start..end], word => word.paragraph.number == number)
   filter_none(text[end..], word => word.paragraph.number == number)
 }
+
+// A word of this paragraph, with `at` others of it earlier in the text, is where `offset_of` says.
+pub proof fn counts_to_offset(text: [Word], number: Int, offset: Int) {
+  require is_in_order(text), 0 <= offset < text.size, text[offset].paragraph.number == number
+  claim offset == paragraph_start(text, number) + paragraph_in(text[..offset], number).size
+
+  prove text == text[..offset] + text[offset..]
+  prove text[offset..].count(word => word.paragraph.number < number) == 0
+
+  none_later(text[..offset], number)
+}
+
+proof fn none_later(text: [Word], number: Int) {
+  require every word in text { word.paragraph.number <= number }
+  claim text.size == paragraph_start(text, number) + paragraph_in(text, number).size
+}
+
+pub proof fn finds_the_words(text: [Word], change: Change) {
+  require is_in_order(text), is_at(paragraph_in(text, change.paragraph()), change)
+  claim has_found_at(text, offset_of(text, change), change)
+
+  paragraph_is_a_slice(text, change.paragraph())
+}
+
+proof fn paragraph_is_a_slice(text: [Word], number: Int) {
+  require is_in_order(text)
+
+  spec start = paragraph_start(text, number)
+  spec end = start + paragraph_in(text, number).size
+  claim 0 <= start and end <= text.size and text[start..end] == paragraph_in(text, number)
+
+  first = text.find_where(word => word.paragraph.number >= number) else text.size
+  last = text.find_where(word => word.paragraph.number > number) else text.size
+  is_one_run(text, number, first, last)
+}
+
+pub proof fn starts_uncorrected(text: [Word]) {
+  require is_in_order(text)
+  claim is_corrected(text, [], text)
+
+  prove every number: Int {
+    corrected(paragraph_in(text, number), number, []) == paragraph_in(text, number)
+  } by {
+    changes.no_changes(paragraph_in(text, number), number)
+  }
+}
+
+// `moved` is `change`, where its words are now. Replacing them there adds it to those made.
+pub proof fn corrects_one_more(
+  printed: [Word],
+  made: [Change],
+  now: [Word],
+  change: Change,
+  moved: Change,
+) {
+  require is_corrected(printed, made, now), are_apart(made)
+  require is_at(paragraph_in(printed, change.paragraph()), change)
+  require every other in made { not other.overlaps(change) }
+  require moved.at == new_start(change, made)
+  require moved.found == change.found, moved.replacement == change.replacement
+  claim is_at(paragraph_in(now, moved.paragraph()), moved)
+  claim is_corrected(printed, made + [change], replaced_at(now, offset_of(now, moved), moved))
+
+  changes.follows_its_words(paragraph_in(printed, change.paragraph()), made, change)
+  finds_the_words(now, moved)
+  offset = offset_of(now, moved)
+  next = replaced_at(now, offset, moved)
+  keeps_the_order(now, offset, moved)
+  counts_to_offset(now, moved.paragraph(), offset)
+  prove every number: Int {
+    paragraph_in(next, number) == corrected(paragraph_in(printed, number), number, made + [change])
+  } by {
+    replaces_in_one_paragraph(now, offset, moved, number)
+    if number != change.paragraph() {
+      changes.leaves_other_paragraphs(paragraph_in(printed, number), number, made, change)
+    }
+  }
+}
+
+proof fn keeps_the_order(text: [Word], offset: Int, change: Change) {
+  require is_in_order(text), has_found_at(text, offset, change)
+  claim text[offset].paragraph.number == change.paragraph()
+  claim is_in_order(replaced_at(text, offset, change))
+
+  end = offset + change.found.size
+  prove text[offset] == change.found[0]
+  prove every word in text[..offset] { word.paragraph.number <= change.paragraph() }
+  prove every word in text[end..] { word.paragraph.number >= change.paragraph() }
+  join_in_order(text[..offset], change.replacement, change.paragraph())
+  join_in_order(text[..offset] + change.replacement, text[end..], change.paragraph())
+}
+
+pub proof fn join_in_order(first: [Word], second: [Word], number: Int) {
+  require is_in_order(first), every word in first { word.paragraph.number <= number }
+  require is_in_order(second), every word in second { word.paragraph.number >= number }
+  claim is_in_order(first + second)
+}
+
+proof fn replaces_in_one_paragraph(text: [Word], offset: Int, change: Change, number: Int) {
+  require has_found_at(text, offset, change)
+
+  spec was = paragraph_in(text, number)
+  spec at = paragraph_in(text[..offset], number).size
+  claim if number == change.paragraph() { has_found_at(was, at, change) }
+  claim paragraph_in(replaced_at(text, offset, change), number)
+    == if number == change.paragraph() { replaced_at(was, at, change) } else { was }
+
+  rest = text[offset + change.found.size..]
+  prove text == text[..offset] + change.found + rest
+  in_three_parts(text[..offset], change.found, rest, change.paragraph(), number)
+  in_three_parts(text[..offset], change.replacement, rest, change.paragraph(), number)
+}
+
+proof fn in_three_parts(first: [Word], middle: [Word], last: [Word], its_number: Int, number: Int) {
+  require every word in middle { word.paragraph.number == its_number }
+  claim paragraph_in(first + middle + last, number)
+    == paragraph_in(first, number)
+      + (if number == its_number { middle } else { [] })
+      + paragraph_in(last, number)
+
+  if number == its_number {
+    filter_all(middle, word => word.paragraph.number == number)
+  } else {
+    filter_none(middle, word => word.paragraph.number == number)
+  }
+}
+
+pub proof fn by_page_is_the_text(book: [Page]) {
+  claim flow.whole_text(words_by_page(book)) == words_in(book)
+}

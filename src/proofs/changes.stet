@@ -64,16 +64,6 @@ pub proof fn order_is_ignored(words: [Word], number: Int, one: [Change], other: 
   same_between(words, number, one, other, words.size)
 }
 
-pub proof fn start_ignores_order(words: [Word], one: [Change], other: [Change], change: Change) {
-  require are_apart(one), are_apart(other), have_same_changes(one, other), is_at(words, change)
-  require every each in one { each == change or not each.overlaps(change) }
-  claim new_start(change, one) == new_start(change, other)
-
-  counts_the_new_words(words, change.paragraph(), one, change.at)
-  counts_the_new_words(words, change.paragraph(), other, change.at)
-  same_between(words, change.paragraph(), one, other, change.at)
-}
-
 pub spec fn have_same_changes(one: [Change], other: [Change]) -> Bool {
   (every change in one { other.has(change) }) and every change in other { one.has(change) }
 }

@@ -1,0 +1,67 @@
+// Ties what's done to a run of pages, and to one change, to the whole book and all of the changes.
+part of planning
+
+proof fn is_apart_from_the_rest(open: [Change], made: [Change], index: Int) {
+  require are_apart(open), 0 <= index < open.size
+  require every change in made { open.has(change) }
+  claim every i in 0..open.size { i == index or open[i] != open[index] }
+  claim made.has(open[index]) or every other in made { not other.overlaps(open[index]) }
+}
+
+proof fn starts_in_its_paragraph(printed: [Word], made: [Change], now: [Word], change: Change) {
+  require is_corrected(printed, made, now), are_apart(made)
+  require is_at(paragraph_in(printed, change.paragraph()), change)
+  require made.has(change) or every other in made { not other.overlaps(change) }
+  claim has_start(now, change, made)
+
+  words = paragraph_in(printed, change.paragraph())
+  if made.has(change) {
+    changes.finds_its_replacement(words, made, change)
+  } else {
+    changes.follows_its_words(words, made, change)
+  }
+}
+
+proof fn run_has_the_words(text: [List<Word>], change: Change, place: Place, run: Run) {
+  require is_in_order(whole_text(text)),
+    is_at(paragraph_in(whole_text(text), change.paragraph()), change)
+  require is_place(text, change, place), run.surrounds(place, text.size)
+
+  spec trial = text[run.first..run.end]
+  spec offset = words_before(trial, place.first_page - run.first) + place.start
+  claim words_before(text, run.first) + offset == offset_of(whole_text(text), change)
+  claim is_on_page(trial, offset, place.first_page - run.first)
+  claim has_found_at(whole_text(trial), offset, change)
+
+  books.finds_the_words(whole_text(text), change)
+  flow.run_is_a_slice(text, run.first, run.end)
+  flow.run_is_a_slice(text, run.first, place.first_page)
+  flow.run_is_a_slice(text, run.first, place.first_page + 1)
+  flow.run_is_a_slice(text, place.last_page + 1, run.end)
+  prove trial[..place.first_page - run.first] == text[run.first..place.first_page]
+  prove trial[..place.first_page - run.first + 1] == text[run.first..place.first_page + 1]
+}
+
+proof fn changing_a_run_changes_the_text(
+  text: [List<Word>],
+  change: Change,
+  place: Place,
+  run: Run,
+  changed: [List<Word>],
+) {
+  require is_in_order(whole_text(text)),
+    is_at(paragraph_in(whole_text(text), change.paragraph()), change)
+  require is_place(text, change, place), run.surrounds(place, text.size)
+  require whole_text(changed) == replaced_at(
+    whole_text(text[run.first..run.end]),
+    words_before(text[run.first..run.end], place.first_page - run.first) + place.start,
+    change,
+  )
+
+  claim has_change(text, change, text[..run.first] + changed + text[run.end..])
+
+  books.finds_the_words(whole_text(text), change)
+  run_has_the_words(text, change, place, run)
+  flow.run_is_a_slice(text, run.first, run.end)
+  flow.replacing_a_run(text, run.first, run.end, changed)
+}
