@@ -1,9 +1,9 @@
 // Moves prose across page breaks, when a page can't hold its words even at the tightest spacing.
 // Here a page is only its words, which are broken into lines once they've settled.
 import ./layouts { Layout }
-import ./lines
-import ./resetting { passages_of }
-import ./words { has_exercise, Word }
+import ./lines { lines_needed }
+import ./resetting { holds }
+import ./words { each_fits, has_exercise, Word }
 
 pub type Obstacle = exercise_would_move | no_room
 
@@ -18,6 +18,10 @@ pub spec fn exercises_stay(before: [List<Word>], after: [List<Word>]) -> Bool {
 
 pub spec fn whole_text(pages: [List<Word>]) -> [Word] { pages.flat_map(page => page) }
 
+pub spec fn all_words_fit(layout: Layout, pages: [List<Word>]) -> Bool {
+  every page in pages { each_fits(layout, page) }
+}
+
 pub spec fn words_before(pages: [List<Word>], index: Int) -> Int {
   whole_text(pages[..index.clamp(0, pages.size)]).size
 }
@@ -30,11 +34,14 @@ pub spec fn is_on_page(pages: [List<Word>], offset: Int, index: Int) -> Bool {
 // Shares the words out so that each of these pages can hold its own, or says why there's no way to.
 // What doesn't fit is pushed toward the last page, and what's stuck then toward the first.
 pub fn share_out(layout: Layout, edit pages: [List<Word>]) -> Obstacle? {
+  proved require all_words_fit(layout, pages)
   claim exercises_stay(old pages, pages)
-  claim whole_text(pages) == whole_text(old pages)
+  claim whole_text(pages) == whole_text(old pages) and all_words_fit(layout, pages)
+  claim (result is none) == every page in pages { holds(layout, page) }
+  claim never panics
 
   for index in 1..pages.size {
-    invariant whole_text(pages) == whole_text(old pages)
+    invariant whole_text(pages) == whole_text(old pages) and all_words_fit(layout, pages)
 
     spec before = pages
 
@@ -47,6 +54,8 @@ pub fn share_out(layout: Layout, edit pages: [List<Word>]) -> Obstacle? {
   })
 
   for index in reverse 1..pages.size {
+    invariant all_words_fit(layout, pages)
+
     spec before = pages
 
     pull_back(layout, edit pages[index - 1], edit pages[index])
@@ -58,6 +67,8 @@ pub fn share_out(layout: Layout, edit pages: [List<Word>]) -> Obstacle? {
 }
 
 fn push_forward(layout: Layout, edit earlier: List<Word>, edit later: List<Word>) {
+  proved require each_fits(layout, earlier) and each_fits(layout, later)
+  claim each_fits(layout, earlier) and each_fits(layout, later)
   claim earlier + later == old earlier + old later
   claim same_exercises(old earlier, earlier) and same_exercises(old later, later)
 
@@ -67,6 +78,8 @@ fn push_forward(layout: Layout, edit earlier: List<Word>, edit later: List<Word>
 }
 
 fn pull_back(layout: Layout, edit earlier: List<Word>, edit later: List<Word>) {
+  proved require each_fits(layout, earlier) and each_fits(layout, later)
+  claim each_fits(layout, earlier) and each_fits(layout, later)
   claim earlier + later == old earlier + old later
   claim same_exercises(old earlier, earlier) and same_exercises(old later, later)
 
@@ -78,15 +91,28 @@ fn pull_back(layout: Layout, edit earlier: List<Word>, edit later: List<Word>) {
 
 // How many of the first words one page can hold.
 fn leading_that_fit(layout: Layout, words: [Word]) -> Size {
-  var count = 0, lines_left: Int = layout.lines_per_page
-  for passage in passages_of(words) {
-    var placed = 0
-    while placed < passage.size and lines_left > 0 {
-      placed += lines.leading_count(layout, passage[placed..], layout.space.tightest)
-      lines_left -= 1
+  proved require each_fits(layout, words)
+  claim result <= words.size and holds(layout, words[..result])
+  claim every end in result + 1..=words.size { not holds(layout, words[..end]) }
+  claim (result == words.size) == holds(layout, words)
+  claim never panics
+
+  var count: Size = 0
+  for used in 0..layout.lines_per_page {
+    invariant count <= words.size and every end in count..=words.size {
+      lines_needed(layout, words[..end]) == used + lines_needed(layout, words[count..end])
     }
 
-    count += placed
+    if count == words.size { return count }
+    taken = lines.leading_count(layout, words[count..], layout.space.tightest)
+    prove taken > 0
+    prove every end in count + taken..=words.size {
+      lines_needed(layout, words[count..end]) == 1 + lines_needed(layout, words[count + taken..end])
+    } by {
+      lines.full_first_line(layout, words[count..end], taken)
+    }
+
+    count += taken
   }
 
   count
@@ -94,15 +120,30 @@ fn leading_that_fit(layout: Layout, words: [Word]) -> Size {
 
 // How many of the last words one page can hold.
 fn trailing_that_fit(layout: Layout, words: [Word]) -> Size {
-  var count = 0, lines_left: Int = layout.lines_per_page
-  for passage in reverse passages_of(words) {
-    starts = lines.tight_starts(layout, passage)
-    if starts.get(lines_left) is some(start) { return count + passage.size - start }
-    count += passage.size
-    lines_left -= starts.size - 1
+  proved require each_fits(layout, words)
+  claim result <= words.size and holds(layout, words[words.size - result..])
+  claim every start in 0..words.size - result { not holds(layout, words[start..]) }
+  claim never panics
+
+  var end = words.size
+  for used in 0..layout.lines_per_page {
+    invariant end <= words.size and every start in 0..=end {
+      lines_needed(layout, words[start..]) == used + lines_needed(layout, words[start..end])
+    }
+
+    if end == 0 { return words.size }
+    taken = lines.trailing_count(layout, words[..end])
+    prove taken > 0
+    prove every start in 0..=end - taken {
+      lines_needed(layout, words[start..end]) == 1 + lines_needed(layout, words[start..end - taken])
+    } by {
+      lines.full_last_line(layout, words[start..end], end - taken - start)
+    }
+
+    end -= taken
   }
 
-  count
+  words.size - end
 }
 
 proof fn moving_a_break_keeps_the_text(before: [List<Word>], after: [List<Word>], at: Int) {

@@ -1,3 +1,4 @@
+import ./resetting { passages_of }
 import ./samples { small_layout, words_of }
 import ./words
 

@@ -1,6 +1,8 @@
-// Breaks one paragraph's words into lines.
+// Breaks words into lines.
+part proofs/lines
+
 import ./layouts { Layout, Width }
-import ./words { Word }
+import ./words { each_fits, Word }
 
 // `space` is the width of each space between the words.
 pub data Line { words: List<Word>, space: Width }
@@ -21,56 +23,101 @@ pub fn Line.is_within(self, layout: Layout) -> Bool {
   @words.size > 0
     and layout.space.tightest <= @space <= layout.space.loosest
     and @width() <= layout.line_width
+    and @words.all(word => word.paragraph == @words[0].paragraph)
 }
 
-spec fn fit(layout: Layout, words: [Word], space: Int) -> Bool {
+// The words can share a line, with this space between them.
+pub spec fn fit(layout: Layout, words: [Word], space: Int) -> Bool {
   words.sum(word => word.width) + (words.size - 1) * space <= layout.line_width
+    and every word in words { word.paragraph == words[0].paragraph }
+}
+
+// The lines that the words take if each is filled, from the last. `no_fewer_lines` shows that no
+// other way takes fewer.
+pub spec fn lines_needed(layout: Layout, words: [Word]) -> Int {
+  claim min(words.size, 1) <= result <= words.size
+  decreases words.size
+
+  if words.size == 0 { return 0 }
+  1 + lines_needed(layout, words[..last_line_start(layout, words, 0)])
+}
+
+spec fn last_line_start(layout: Layout, words: [Word], from: Int) -> Int {
+  require 0 <= from < words.size
+  claim from <= result < words.size and can_be_a_line(layout, words[result..])
+  claim every start in from..result { not can_be_a_line(layout, words[start..]) }
+  decreases words.size - from
+
+  if can_be_a_line(layout, words[from..]) { from } else { last_line_start(layout, words, from + 1) }
+}
+
+spec fn can_be_a_line(layout: Layout, words: [Word]) -> Bool {
+  words.size <= 1 or fit(layout, words, layout.space.tightest)
 }
 
 // How many of the first words fit on one line with this space between them.
 pub fn leading_count(layout: Layout, words: [Word], space: Width) -> Size {
   claim result <= words.size and every n in 0..=result { fit(layout, words[..n], space) }
+  claim result == words.size or not fit(layout, words[..result + 1], space)
+  claim never panics
 
   var ink = 0
   for count, word in words {
     invariant ink == words[..count].sum(each => each.width)
+    invariant 0 <= ink and ink + (count - 1) * space <= layout.line_width
 
     ink += word.width
-    if ink + count * space > layout.line_width { return count }
+    if ink + count * space > layout.line_width or word.paragraph != words[0].paragraph {
+      return count
+    }
   }
 
   words.size
 }
 
 // How many of the last words fit on one line at its tightest.
-fn trailing_count(layout: Layout, words: [Word]) -> Size {
+pub fn trailing_count(layout: Layout, words: [Word]) -> Size {
   claim result <= words.size
   claim every start in words.size - result..=words.size {
     fit(layout, words[start..], layout.space.tightest)
   }
 
+  claim result == words.size
+    or not fit(layout, words[words.size - result - 1..], layout.space.tightest)
+  claim never panics
+
   var ink = 0
   for count in 0..words.size {
     invariant ink == words[words.size - count..].sum(word => word.width)
+    invariant 0 <= ink and ink + (count - 1) * layout.space.tightest <= layout.line_width
 
-    ink += words[words.size - 1 - count].width
+    word = words[words.size - 1 - count]
+    ink += word.width
     if ink + count * layout.space.tightest > layout.line_width { return count }
+    if word.paragraph != words[words.size - 1].paragraph { return count }
   }
 
   words.size
 }
 
 // Item n is the earliest position from which the rest of the words fit on n lines. The last is 0.
-pub fn tight_starts(layout: Layout, words: [Word]) -> List<Size> {
+fn tight_starts(layout: Layout, words: [Word]) -> List<Size> {
+  proved require each_fits(layout, words)
   claim result.size > 0 and result[0] == words.size and result[result.size - 1] == 0
   claim every n in 1..result.size { is_tight_line(layout, words, result[n], result[n - 1]) }
+  claim result.size - 1 == lines_needed(layout, words)
+  claim never panics
+  claim terminates
 
   var starts: List<Size> = [words.size], end = words.size
   while end > 0 {
     invariant starts.size > 0 and starts[0] == words.size and starts[starts.size - 1] == end
+    invariant end <= words.size
+      and starts.size - 1 + lines_needed(layout, words[..end]) == lines_needed(layout, words)
 
     count = trailing_count(layout, words[..end])
     if count == 0 { panic("a measured word fits on a line") }
+    proof full_last_line(layout, words[..end], end - count)
     end -= count
     starts.push(end)
   }
@@ -83,7 +130,12 @@ spec fn is_tight_line(layout: Layout, words: [Word], first: Int, end: Int) -> Bo
     and every start in first..end { fit(layout, words[start..end], layout.space.tightest) }
 }
 
-pub fn fewest_lines(layout: Layout, words: [Word]) -> Size { tight_starts(layout, words).size - 1 }
+pub fn fewest_lines(layout: Layout, words: [Word]) -> Size {
+  proved require each_fits(layout, words)
+  claim result == lines_needed(layout, words)
+
+  tight_starts(layout, words).size - 1
+}
 
 // Sets the words on at most `max_lines` lines. Lines are tightened or loosened so as to end at one
 // of `old_breaks`, after which the lines of the last printing can stand. `runs_on` says that the
@@ -95,10 +147,12 @@ pub fn break_lines(
   old_breaks: [Size] = [],
   runs_on: Bool = false,
 ) -> List<Line> {
-  require fewest_lines(layout, words) <= max_lines
+  proved require each_fits(layout, words) and lines_needed(layout, words) <= max_lines
   claim result.size <= max_lines
   claim every line in result { is_allowed(layout, line) }
   claim words_on(result) == words
+  claim never panics
+  claim terminates
 
   starts = tight_starts(layout, words)
   var lines = List<Line>(), start: Size = 0
@@ -122,6 +176,8 @@ pub fn break_lines(
 // of the next line, the one at normal spacing.
 fn preferred_end(layout: Layout, words: [Word], start: Size, old_breaks: [Size]) -> Size {
   require start < words.size
+  proved require each_fits(layout, words)
+  claim never panics
   claim start < result <= words.size and fit(layout, words[start..result], layout.space.tightest)
 
   rest = words[start..]

@@ -1,7 +1,7 @@
 // Makes lines up into pages.
 import ./layouts { Layout }
 import ./lines { Line, words_on }
-import ./words { has_exercise, Word }
+import ./words { each_fits, has_exercise, Word }
 
 pub data Page { lines: List<Line> }
 
@@ -12,6 +12,9 @@ pub fn Page.words(self) -> List<Word> {
 }
 
 pub fn Page.lines_of(self, paragraph: Int) -> List<Line> {
+  require @lines.all(line => line.words.size > 0)
+  claim never panics
+
   @lines.filter(line => line.words[0].paragraph.number == paragraph)
 }
 
@@ -42,6 +45,7 @@ pub data ExerciseTooLong { index: Size }
 // Sets a book for its first printing, at normal spacing, which leaves room to tighten it later. An
 // exercise is never split, so that it has one page number.
 pub fn set_book(layout: Layout, paragraphs: [List<Word>]) -> List<Page> {
+  proved require every words in paragraphs { each_fits(layout, words) }
   claim if succeeds {
     every page in result { is_allowed(layout, page) }
   }

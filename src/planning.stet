@@ -6,14 +6,16 @@ import ./books {
   replaced_at, words_by_page,
 }
 import ./changes { are_apart, Change, is_at, new_start }
-import ./flow { exercises_stay, is_on_page, Obstacle, same_exercises, whole_text, words_before }
+import ./flow {
+  all_words_fit, exercises_stay, is_on_page, Obstacle, same_exercises, whole_text, words_before,
+}
 import ./layouts { Layout }
 import ./lines { words_on }
 import ./pages { Page, words_in }
 import ./plates { Plating }
-import ./resetting
+import ./resetting { holds }
 import ./splicing { is_place, Place }
-import ./words { Word }
+import ./words { each_fits, Word }
 
 // How many pages on each side of a correction may give or take words to make room for it.
 const nearby_pages = 2
@@ -75,6 +77,13 @@ pub fn plan(layout: Layout, plating: Plating, printed: [Page], changes: [Change]
   var text = printed.map(page => page.words())
   proof books.by_page_is_the_text(printed)
   prove text == words_by_page(printed)
+  prove every page in printed {
+    each_fits(layout, words_on(page.lines)) and holds(layout, words_on(page.lines))
+  } by {
+    lines.no_fewer_lines(layout, page.lines)
+    lines.set_words_fit(layout, page.lines)
+  }
+
   (made, obstacles) = fit_all(layout, plating, edit text, changes)
   prove every index in 0..changes.size { has_start(whole_text(text), changes[index], made) } by {
     is_apart_from_the_rest(changes, made, index)
@@ -116,6 +125,10 @@ fn page_of(text: [List<Word>], change: Change, made: [Change]) -> Int {
   index + 1
 }
 
+spec fn can_be_set(layout: Layout, text: [List<Word>]) -> Bool {
+  all_words_fit(layout, text) and every page in text { holds(layout, page) }
+}
+
 // Returns the changes that it made, and each one's obstacle.
 fn fit_all(
   layout: Layout,
@@ -124,6 +137,8 @@ fn fit_all(
   changes: [Change],
 ) -> (List<Change>, List<Obstacle?>) {
   proved require is_in_order(whole_text(text)) and are_placed(layout, whole_text(text), changes)
+  proved require can_be_set(layout, text)
+  claim can_be_set(layout, text)
   claim exercises_stay(old text, text) and result.1.size == changes.size
   claim is_corrected(whole_text(old text), result.0, whole_text(text))
   claim are_apart(result.0) and every change in result.0 { changes.has(change) }
@@ -146,6 +161,7 @@ fn fit_all(
   var obstacles: List<Obstacle?> = List.filled(changes.size, none)
   for turn, index in order {
     invariant exercises_stay(old text, text) and obstacles.size == changes.size
+    invariant can_be_set(layout, text)
     invariant is_corrected(printed, made, whole_text(text))
     invariant are_apart(made) and every change in made { changes.has(change) }
     invariant every i in 0..changes.size {
@@ -178,7 +194,8 @@ fn fit(
 ) -> Obstacle? {
   proved require is_in_order(whole_text(text))
   proved require is_at(paragraph_in(whole_text(text), change.paragraph()), change)
-  claim exercises_stay(old text, text)
+  proved require can_be_set(layout, text) and each_fits(layout, change.replacement)
+  claim can_be_set(layout, text) and exercises_stay(old text, text)
   claim if result is not none { text == old text }
   claim if result is none { has_change(old text, change, text) }
 
@@ -190,6 +207,13 @@ fn fit(
     var trial = copy text[run.first..run.end]
     proof run_has_the_words(text, change, place, run)
     splicing.splice(edit trial, place.first_page - run.first, place.start, change)
+    proof spliced_words_fit(
+      layout,
+      text[run.first..run.end],
+      words_before(text[run.first..run.end], place.first_page - run.first) + place.start,
+      change,
+      trial,
+    )
     if flow.share_out(layout, edit trial) is some(met) {
       obstacle = met  // The widest run comes last, so it's the one that's reported.
       continue
@@ -258,7 +282,8 @@ fn Run.cost(self, plating: Plating, spoiled_plates: Set<Int>) -> (Int, Int) {
 }
 
 fn set_changed_pages(layout: Layout, printed: [Page], text: [List<Word>]) -> List<Page> {
-  proved require text.size == printed.size
+  proved require text.size == printed.size and can_be_set(layout, text)
+  proved require every page in printed { pages.is_allowed(layout, page) }
   claim result.size == printed.size
   claim every index, page in result { is_reprint(layout, printed[index], text[index], page) }
 

@@ -1,25 +1,38 @@
 // Sets a page again after its words have changed, disturbing as little of it as possible.
 import ./layouts { Layout }
-import ./lines { Line, words_on }
+import ./lines { Line, lines_needed, words_on }
 import ./pages { Page }
-import ./words { Word }
+import ./words { each_fits, Word }
 
 // The parts of paragraphs that these words make up.
-pub fn passages_of(words: [Word]) -> List<[Word]> { words.chunks_by(word => word.paragraph) }
+pub fn passages_of(words: [Word]) -> List<[Word]> {
+  claim every passage in result { passage.size > 0 }
 
-// The words have to fit on a page at the tightest spacing. `runs_on` says that their last paragraph
-// continues on the next page.
+  words.chunks_by(word => word.paragraph)
+}
+
+// One page can hold these words, if need be at the tightest spacing.
+pub spec fn holds(layout: Layout, words: [Word]) -> Bool {
+  lines_needed(layout, words) <= layout.lines_per_page
+}
+
+// `runs_on` says that the words' last paragraph continues on the next page.
 pub fn reset(layout: Layout, printed: Page, words: [Word], runs_on: Bool) -> Page {
+  proved require pages.is_allowed(layout, printed)
+    and each_fits(layout, words)
+    and holds(layout, words)
   claim pages.is_allowed(layout, result)
   claim words_on(result.lines) == words
+  claim never panics
+  claim terminates
 
   passages = passages_of(words)
+  proof passages_add_up(layout, words)
   old_lines = passages.map(passage => printed.lines_of(passage[0].paragraph.number))
-  budgets = line_budgets(
-    layout.lines_per_page,
-    fewest: passages.map(passage => lines.fewest_lines(layout, passage)),
-    printed: old_lines.map(each => Size(each.size)),
-  )
+  fewest = passages.map(passage => lines.fewest_lines(layout, passage))
+  prove fewest.sum() == passages.sum(passage => lines_needed(layout, passage))
+  budgets =
+    line_budgets(layout.lines_per_page, fewest, printed: old_lines.map(each => Size(each.size)))
 
   var new_lines = List<Line>()
   for index, passage in passages {
@@ -38,6 +51,9 @@ pub fn reset(layout: Layout, printed: Page, words: [Word], runs_on: Bool) -> Pag
 // the page hasn't room for that, those nearest to one that grew give up lines first.
 fn line_budgets(available: Size, fewest: [Size], printed: [Size]) -> List<Size> {
   require fewest.sum() <= available
+  proved require printed.size == fewest.size
+  claim every index, budget in result { budget >= fewest[index] }
+  claim never panics
   claim result.size == fewest.size and result.sum() <= available
 
   indexes = List.filled_by(fewest.size, index => index)
@@ -72,4 +88,15 @@ fn surviving_breaks(old_lines: [Line], words: [Word]) -> List<Size> {
 
   if not old_lines.is_empty() { breaks.push(words.size) }
   breaks
+}
+
+proof fn passages_add_up(layout: Layout, words: [Word]) {
+  claim words.chunks_by(word => word.paragraph).sum(passage => lines_needed(layout, passage))
+    == lines_needed(layout, words)
+  decreases words.size
+
+  if words.chunks_by(word => word.paragraph).first() is some(first) {
+    lines.paragraphs_add_up(layout, words, first.size)
+    passages_add_up(layout, words[first.size..])
+  }
 }

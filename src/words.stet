@@ -48,9 +48,9 @@ pub fn Word.has_true_width(self, layout: Layout) -> Bool {
 // Returns at least one word, and each fits on a line by itself.
 pub fn measure(layout: Layout, text: Str, paragraph: Paragraph) -> List<Word> {
   claim if succeeds {
-    result.size > 0 and every word in result {
-      word.width <= layout.line_width and word.paragraph == paragraph
-    }
+    result.size > 0
+      and each_fits(layout, result)
+      and every word in result { word.paragraph == paragraph }
   }
 
   claim if succeeds {

@@ -65,3 +65,21 @@ proof fn changing_a_run_changes_the_text(
   flow.run_is_a_slice(text, run.first, run.end)
   flow.replacing_a_run(text, run.first, run.end, changed)
 }
+
+proof fn spliced_words_fit(
+  layout: Layout,
+  before: [List<Word>],
+  offset: Int,
+  change: Change,
+  after: [List<Word>],
+) {
+  require all_words_fit(layout, before), each_fits(layout, change.replacement)
+  require whole_text(after) == replaced_at(whole_text(before), offset, change)
+  claim all_words_fit(layout, after)
+
+  prove each_fits(layout, whole_text(before))
+  prove each_fits(layout, whole_text(after))
+  prove every index in 0..after.size { each_fits(layout, after[index]) } by {
+    flow.page_is_a_slice(after, index)
+  }
+}
