@@ -1,15 +1,18 @@
 // What planning relies on in a printed book and its open corrections, and the tests of it.
 part proofs/books
 
-import ./changes { are_apart, Change, corrected, is_at, new_start }
+import ./changes { are_apart, Change, corrected, is_at }
 import ./flow
 import ./layouts { Layout }
 import ./lines { words_on }
 import ./pages { Page, words_in }
 import ./words { each_fits, has_exercise, Word }
 
+pub const max_pages = 2_000
+
 pub spec fn is_sound(layout: Layout, book: [Page]) -> Bool {
-  (every page in book { pages.is_allowed(layout, page) })
+  book.size <= max_pages
+    and (every page in book { pages.is_allowed(layout, page) })
     and is_in_order(words_in(book))
     and exercises_are_whole(words_by_page(book))
 }
@@ -73,7 +76,8 @@ pub fn can_be_planned(layout: Layout, book: [Page], open: [Change]) -> Bool {
   claim result == (is_sound(layout, book) and are_placed(layout, words_in(book), open))
 
   text = book.flat_map(page => page.words())
-  book.all(page => page.is_within(layout))
+  book.size <= max_pages
+    and book.all(page => page.is_within(layout))
     and has_paragraphs_in_order(text)
     and splits_no_exercise(book)
     and none_overlap(open)

@@ -68,6 +68,12 @@ pub spec fn new_start(change: Change, made: [Change]) -> Int {
   shifted(change.paragraph(), change.at, made)
 }
 
+pub spec fn is_moved(change: Change, made: [Change], moved: Change) -> Bool {
+  moved.at == new_start(change, made)
+    and moved.found == change.found
+    and moved.replacement == change.replacement
+}
+
 pub type Unplaced = not_found | ambiguous | no_change
 
 pub fn locate(paragraph: [Word], found: [Word], replacement: [Word]) -> Change {
@@ -108,13 +114,19 @@ pub fn Change.overlaps(self, other: Change) -> Bool {
 
 // The same change, for the text in which these others have been made. None may overlap it.
 pub fn Change.after(self, made: [Change]) -> Change {
-  claim result.at == new_start(self, made)
-  claim result.found == @found and result.replacement == @replacement
+  proved require 0 <= new_start(self, made) <= Size.max_items()
+  claim never panics
+  claim is_moved(self, made, result)
 
-  shift = made.sum(other => {
-    is_earlier = other.paragraph() == @paragraph() and other.at < @at
-    if is_earlier { other.replacement.size - other.found.size } else { 0 }
-  })
+  var at = i128(@at)
+  for index, other in made {
+    invariant at == shifted(@paragraph(), @at, made[..index])
+    invariant -index * Size.largest() <= at - @at <= index * Size.largest()
 
-  Change { ..self, at: @at + shift }
+    if other.paragraph() == @paragraph() and other.at < @at {
+      at += other.replacement.size - other.found.size
+    }
+  }
+
+  Change { ..self, at: Size(at) }
 }

@@ -4,6 +4,7 @@ import json { Json }
 import server/http { Created, Reply, Request, Response }
 import server/verbs { Verbs }
 import ./access { Chair, Teacher }
+import ./books
 import ./inputs { Listing }
 import ./layouts { Layout }
 import ./pages { Page }
@@ -13,7 +14,6 @@ import ./words { Kind, Paragraph, Word }
 
 // These are far beyond any schoolbook, and keep a draft or a plan within a request's time.
 const max_words = 250_000
-const max_pages = 2_000
 const max_words_per_paragraph = 10_000
 const max_words_per_page = 5_000
 const max_characters = 65_536
@@ -72,7 +72,7 @@ fn first_printing(new: NewEdition) -> List<Page> {
     fail error.with_field(refusal, "paragraphs[{e.index}].text")
   }
 
-  check_size(book.size, max_pages, "pages")
+  check_size(book.size, books.max_pages, "pages")
   for page in book {
     check_size(page.words().size, max_words_per_page, "words on a page")
   }

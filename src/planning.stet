@@ -2,10 +2,10 @@
 part proofs/planning
 
 import ./books {
-  are_placed, has_found_at, is_corrected, is_in_order, offset_of, paragraph_in, paragraph_start,
+  are_placed, exercises_are_whole, has_found_at, is_corrected, is_in_order, offset_of, paragraph_in,
   replaced_at, words_by_page,
 }
-import ./changes { are_apart, Change, is_at, new_start }
+import ./changes { are_apart, Change, is_at, is_moved, new_start }
 import ./flow {
   all_words_fit, exercises_stay, is_on_page, Obstacle, same_exercises, whole_text, words_before,
 }
@@ -27,6 +27,7 @@ pub data Plan {
   pages: List<Page>,
   outcomes: List<Outcome>,  // One for each change, in their order.
   made: List<Change>,       // Those that fit, in the order that they were made.
+  moved: List<Change>,      // Each change, counted by the words of the new pages.
   changed_pages: List<Int>,
   plates: List<Int>,
 }
@@ -34,6 +35,8 @@ pub data Plan {
 // `changes` are to the printed words, oldest first.
 pub fn plan(layout: Layout, plating: Plating, printed: [Page], changes: [Change]) -> Plan {
   require books.can_be_planned(layout, printed, changes)
+  claim never panics
+  claim terminates
   claim result.pages.size == printed.size and result.outcomes.size == changes.size
 
   // The new pages have the printed words with the changes that meet no obstacle, and no others.
@@ -43,8 +46,9 @@ pub fn plan(layout: Layout, plating: Plating, printed: [Page], changes: [Change]
     result.made.has(changes[index]) == (outcome.obstacle is none)
   }
 
-  claim every index, outcome in result.outcomes {
-    begins_on(words_by_page(result.pages), changes[index], result.made, outcome.page)
+  claim result.moved.size == changes.size and every index, change in result.moved {
+    is_moved(changes[index], result.made, change)
+      and begins_on(words_by_page(result.pages), change, result.outcomes[index].page)
   }
 
   // A class that's sent to a page finds the same exercises there in old and new copies.
@@ -90,8 +94,10 @@ pub fn plan(layout: Layout, plating: Plating, printed: [Page], changes: [Change]
     starts_in_its_paragraph(words_in(printed), made, whole_text(text), changes[index])
   }
 
+  proof can_be_counted(layout, text)
+  moved = changes.map(change => change.after(made))
   outcomes = List.filled_by(changes.size, index => {
-    Outcome { page: page_of(text, changes[index], made), obstacle: obstacles[index] }
+    Outcome { page: page_of(text, moved[index]), obstacle: obstacles[index] }
   })
 
   new_pages = set_changed_pages(layout, printed, text)
@@ -102,31 +108,31 @@ pub fn plan(layout: Layout, plating: Plating, printed: [Page], changes: [Change]
     pages: new_pages,
     outcomes,
     made,
+    moved,
     changed_pages,
     plates: plating.to_replace(changed_pages),
   }
 }
 
-// The change's first word is on the page with this number, in a text where `made` have been made.
-pub spec fn begins_on(text: [List<Word>], change: Change, made: [Change], number: Int) -> Bool {
-  offset = paragraph_start(whole_text(text), change.paragraph()) + new_start(change, made)
-  is_on_page(text, offset, number - 1)
+// The change's first word is on the page with this number.
+pub spec fn begins_on(text: [List<Word>], change: Change, number: Int) -> Bool {
+  is_on_page(text, offset_of(whole_text(text), change), number - 1)
 }
 
-spec fn has_start(text: [Word], change: Change, made: [Change]) -> Bool {
-  0 <= new_start(change, made) < paragraph_in(text, change.paragraph()).size
-}
+fn page_of(text: [List<Word>], change: Change) -> Int {
+  proved require is_in_order(whole_text(text))
+  proved require change.at < paragraph_in(whole_text(text), change.paragraph()).size
+  claim begins_on(text, change, result)
 
-fn page_of(text: [List<Word>], change: Change, made: [Change]) -> Int {
-  proved require is_in_order(whole_text(text)) and has_start(whole_text(text), change, made)
-  claim begins_on(text, change, made, result)
-
-  (index, _) = splicing.position(text, change.paragraph(), change.after(made).at)
+  (index, _) = splicing.position(text, change.paragraph(), change.at)
   index + 1
 }
 
 spec fn can_be_set(layout: Layout, text: [List<Word>]) -> Bool {
-  all_words_fit(layout, text) and every page in text { holds(layout, page) }
+  text.size <= books.max_pages
+    and all_words_fit(layout, text)
+    and exercises_are_whole(text)
+    and every page in text { holds(layout, page) }
 }
 
 // Returns the changes that it made, and each one's obstacle.
@@ -138,6 +144,7 @@ fn fit_all(
 ) -> (List<Change>, List<Obstacle?>) {
   proved require is_in_order(whole_text(text)) and are_placed(layout, whole_text(text), changes)
   proved require can_be_set(layout, text)
+  claim never panics
   claim can_be_set(layout, text)
   claim exercises_stay(old text, text) and result.1.size == changes.size
   claim is_corrected(whole_text(old text), result.0, whole_text(text))
@@ -168,9 +175,11 @@ fn fit_all(
       made.has(changes[i]) == (order[..turn].has(i) and obstacles[i] is none)
     }
 
-    change = changes[index].after(made)
     prove not order[..turn].has(index)
     proof is_apart_from_the_rest(changes, made, index)
+    proof starts_in_its_paragraph(printed, made, whole_text(text), changes[index])
+    proof can_be_counted(layout, text)
+    change = changes[index].after(made)
     proof books.corrects_one_more(printed, made, whole_text(text), changes[index], change)
     obstacles[index] = fit(layout, plating, edit text, edit spoiled_plates, change)
     if obstacles[index] is none { made.push(changes[index]) }
@@ -179,9 +188,15 @@ fn fit_all(
   (made, obstacles)
 }
 
-fn growth(layout: Layout, change: Change) -> Int {
-  change.replacement.sum(word => word.width + layout.space.tightest)
-    - change.found.sum(word => word.width + layout.space.tightest)
+fn growth(layout: Layout, change: Change) -> i128 {
+  length_of(layout, change.replacement) - length_of(layout, change.found)
+}
+
+fn length_of(layout: Layout, words: [Word]) -> i128 {
+  claim 0 <= result <= words.size * 20_000_000
+  claim never panics
+
+  words.sum(word => i128(word.width + layout.space.tightest))
 }
 
 // Makes the change within the cheapest run of pages that can hold it.
@@ -195,10 +210,12 @@ fn fit(
   proved require is_in_order(whole_text(text))
   proved require is_at(paragraph_in(whole_text(text), change.paragraph()), change)
   proved require can_be_set(layout, text) and each_fits(layout, change.replacement)
+  claim never panics
   claim can_be_set(layout, text) and exercises_stay(old text, text)
   claim if result is not none { text == old text }
   claim if result is none { has_change(old text, change, text) }
 
+  proof can_be_counted(layout, text)
   place = splicing.place_of(text, change)
   var obstacle = Obstacle.no_room
   for run in runs_around(place, text.size).sorted_by(each => each.cost(plating, spoiled_plates)) {
@@ -284,6 +301,7 @@ fn Run.cost(self, plating: Plating, spoiled_plates: Set<Int>) -> (Int, Int) {
 fn set_changed_pages(layout: Layout, printed: [Page], text: [List<Word>]) -> List<Page> {
   proved require text.size == printed.size and can_be_set(layout, text)
   proved require every page in printed { pages.is_allowed(layout, page) }
+  claim never panics
   claim result.size == printed.size
   claim every index, page in result { is_reprint(layout, printed[index], text[index], page) }
 

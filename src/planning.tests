@@ -125,7 +125,7 @@ test "printing after printing, the text has just the corrections that fit" (seed
     var made = List<Change>(), waiting = List<Change>()
     for index, outcome in result.outcomes {
       change = open[index]
-      if outcome.obstacle is none { made.push(change) } else { waiting.push(change) }
+      if outcome.obstacle is none { made.push(change) } else { waiting.push(result.moved[index]) }
       first_word = if outcome.obstacle is none { change.replacement[0] } else { change.found[0] }
       expect result.pages[outcome.page - 1].words().has(first_word)
     }
@@ -134,6 +134,6 @@ test "printing after printing, the text has just the corrections that fit" (seed
     expect result.pages.flat_map(page => page.words()) == expected.flat_map(each => each)
     expect result.pages.map(page => page.exercises()) == exercises
     book = result.pages
-    open = waiting.map(change => change.after(made))
+    open = waiting
   }
 }

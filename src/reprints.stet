@@ -116,7 +116,7 @@ fn settle_corrections(edit state: State, id: Str, reprint: Reprint) {
     settled = if reprint.plan.outcomes[index].obstacle is none {
       Correction { ..correction, status: :printed(reprint.printing) }
     } else {
-      Correction { ..correction, change: correction.change.after(reprint.plan.made) }
+      Correction { ..correction, change: reprint.plan.moved[index] }
     }
 
     state.corrections.put((id, correction_id), settled)

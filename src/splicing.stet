@@ -1,10 +1,13 @@
 // Makes a change to the words of a book's pages, with no thought for whether they then fit.
 part proofs/splicing
 
-import ./books { has_found_at, is_in_order, offset_of, paragraph_in, paragraph_start, replaced_at }
+import ./books {
+  exercises_are_whole, has_found_at, is_in_order, offset_of, paragraph_in, paragraph_start,
+  replaced_at,
+}
 import ./changes { Change, is_at }
 import ./flow { exercises_stay, is_on_page, same_exercises, whole_text, words_before }
-import ./words { Word }
+import ./words { has_exercise, Word }
 
 // Where a change's words are. These are indexes, and `start` is among the first page's words.
 pub data Place { first_page: Size, last_page: Size, start: Size }
@@ -37,6 +40,7 @@ pub fn position(pages: [List<Word>], paragraph: Int, at: Size) -> (Size, Size) {
   spec offset = paragraph_start(text, paragraph) + at
   proved require is_in_order(text) and at < paragraph_in(text, paragraph).size
   claim is_on_page(pages, offset, result.0) and words_before(pages, result.0) + result.1 == offset
+  claim never panics
 
   var left = at
   for index, page in pages {
@@ -61,6 +65,8 @@ pub fn splice(edit pages: [List<Word>], first_page: Size, start: Size, change: C
   spec offset = words_before(old pages, first_page) + start
   proved require is_on_page(pages, words_before(pages, first_page) + start, first_page)
   proved require has_found_at(whole_text(pages), words_before(pages, first_page) + start, change)
+  proved require exercises_are_whole(pages)
+  claim never panics
   claim exercises_stay(old pages, pages)
   claim whole_text(pages) == replaced_at(text, offset, change)
 
@@ -89,6 +95,8 @@ pub fn splice(edit pages: [List<Word>], first_page: Size, start: Size, change: C
 
     at = if index == first_page { start } else { 0 }
     end = min(done + pages[index].size - at, change.found.size)
+    prove pages[index][at..at + end - done] == change.found[done..end]
+    proof an_exercise_is_on_one_page(old pages, offset, first_page, change)
     splice_part(edit pages[index], at, change, shared, done, end)
     prove pages[..index + 1] == before[..index] + [pages[index]]
     prove whole_text(pages[..index + 1])
@@ -116,21 +124,17 @@ fn splice_part(
   end: Size,
 ) {
   proved require first <= end <= change.found.size and at + end - first <= page.size
-  proved require shared.is_within(change)
+  proved require shared.is_within(change) and page[at..at + end - first] == change.found[first..end]
+  proved require if change.found[0].is_in_exercise() { end - first == change.found.size }
+  claim never panics
   claim same_exercises(old page, page)
   claim page
     == (old page)[..at]
       + change.replacement[counterpart(change, shared, first)..counterpart(change, shared, end)]
       + (old page)[at + end - first..]
 
-  removed = change.found[first..end]
   added = change.replacement[counterpart(change, shared, first)..counterpart(change, shared, end)]
-  if page[at..at + removed.size] != removed { panic("a correction follows its words") }
-  if change.found[0].is_in_exercise() and removed.size < change.found.size {
-    panic("an exercise is on one page")
-  }
-
-  page = page[..at] + added + page[at + removed.size..]
+  page = page[..at] + added + page[at + end - first..]
 }
 
 // How many words the found ones and their replacement have in common at each end.

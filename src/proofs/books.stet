@@ -72,8 +72,7 @@ pub proof fn corrects_one_more(
   require is_corrected(printed, made, now), are_apart(made)
   require is_at(paragraph_in(printed, change.paragraph()), change)
   require every other in made { not other.overlaps(change) }
-  require moved.at == new_start(change, made)
-  require moved.found == change.found, moved.replacement == change.replacement
+  require changes.is_moved(change, made, moved)
   claim is_at(paragraph_in(now, moved.paragraph()), moved)
   claim is_corrected(printed, made + [change], replaced_at(now, offset_of(now, moved), moved))
 

@@ -23,6 +23,17 @@ pub proof fn set_words_fit(layout: Layout, set: [Line]) {
   prove every line in set { each_fits(layout, line.words) }
 }
 
+pub proof fn limits_the_words(layout: Layout, words: [Word]) {
+  claim words.size <= 10_000_001 * lines_needed(layout, words)
+  decreases words.size
+
+  if words.size > 0 {
+    start = last_line_start(layout, words, 0)
+    prove words.size - start <= layout.line_width + 1
+    limits_the_words(layout, words[..start])
+  }
+}
+
 pub proof fn a_part_needs_no_more(layout: Layout, words: [Word], start: Int, end: Int) {
   require 0 <= start <= end <= words.size
   claim lines_needed(layout, words[start..end]) <= lines_needed(layout, words)

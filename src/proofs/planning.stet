@@ -8,6 +8,10 @@ proof fn is_apart_from_the_rest(open: [Change], made: [Change], index: Int) {
   claim made.has(open[index]) or every other in made { not other.overlaps(open[index]) }
 }
 
+spec fn has_start(text: [Word], change: Change, made: [Change]) -> Bool {
+  0 <= new_start(change, made) < paragraph_in(text, change.paragraph()).size
+}
+
 proof fn starts_in_its_paragraph(printed: [Word], made: [Change], now: [Word], change: Change) {
   require is_corrected(printed, made, now), are_apart(made)
   require is_at(paragraph_in(printed, change.paragraph()), change)
@@ -82,4 +86,22 @@ proof fn spliced_words_fit(
   prove every index in 0..after.size { each_fits(layout, after[index]) } by {
     flow.page_is_a_slice(after, index)
   }
+}
+
+// No count of the book's words overflows.
+proof fn can_be_counted(layout: Layout, text: [List<Word>]) {
+  require can_be_set(layout, text)
+  claim whole_text(text).size <= Size.max_items()
+
+  prove every page in text { page.size <= 1 << 30 } by { lines.limits_the_words(layout, page) }
+
+  pages_add_up(text)
+}
+
+proof fn pages_add_up(text: [List<Word>]) {
+  require every page in text { page.size <= 1 << 30 }
+  claim whole_text(text).size <= text.size * (1 << 30)
+  decreases text.size
+
+  if text.size > 0 { pages_add_up(text[..text.size - 1]) }
 }

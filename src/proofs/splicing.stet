@@ -30,3 +30,25 @@ proof fn word_on_page(pages: [List<Word>], index: Int, number: Int, start: Int, 
   books.counts_to_offset(page, number, start + at)
   books.counts_to_offset(whole_text(pages), number, offset)
 }
+
+proof fn an_exercise_is_on_one_page(pages: [List<Word>], offset: Int, index: Int, change: Change) {
+  require exercises_are_whole(pages), is_on_page(pages, offset, index)
+  require has_found_at(whole_text(pages), offset, change)
+  claim if change.found[0].is_in_exercise() {
+    offset + change.found.size <= words_before(pages, index + 1)
+  }
+
+  text = whole_text(pages)
+  stop = words_before(pages, index + 1)
+  if change.found[0].is_in_exercise() and offset + change.found.size > stop {
+    flow.page_is_a_slice(pages, index)
+    prove pages[index][offset - words_before(pages, index)] == change.found[0]
+    prove has_exercise(pages[index], change.paragraph())
+
+    later = pages[index + 1..]
+    flow.run_is_a_slice(pages, index + 1, index + 1)
+    prove whole_text(later)[0] == change.found[stop - offset]
+    prove any page in later { page.has(change.found[stop - offset]) }
+    prove any page in later { has_exercise(page, change.paragraph()) }
+  }
+}
