@@ -7,10 +7,10 @@ import ./access { Chair, Teacher }
 import ./books
 import ./inputs { Listing }
 import ./layouts { Layout }
-import ./pages { Page }
+import ./pages { Page, words_in }
 import ./plates { Plating }
 import ./state { database, Edition, Printing, State, Title }
-import ./words { Kind, Paragraph, Word }
+import ./words { all_measured, each_fits, Kind, Paragraph, Word }
 
 // These are far beyond any schoolbook, and keep a draft or a plan within a request's time.
 const max_words = 250_000
@@ -55,10 +55,19 @@ fn create(chair: Chair, request: Request, new: NewEdition) -> Response {
 }
 
 fn first_printing(new: NewEdition) -> List<Page> {
+  claim if succeeds {
+    books.is_sound(new.layout, result) and all_measured(new.layout, words_in(result))
+  }
+
   error.check(not new.paragraphs.is_empty(), "a book needs a paragraph")
   check_size(new.layout.widths.size, max_characters, "character widths")
   var paragraphs = List<List<Word>>(), word_count = 0
   for index, given in new.paragraphs {
+    invariant paragraphs.size == index and pages.are_numbered(paragraphs)
+    invariant every each in paragraphs {
+      each_fits(new.layout, each) and all_measured(new.layout, each)
+    }
+
     size = words.split(given.text).size
     word_count += size
     check_size(size, max_words_per_paragraph, "words in a paragraph")

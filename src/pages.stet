@@ -1,4 +1,5 @@
 // Makes lines up into pages.
+import ./books { exercises_are_whole, is_in_order, words_by_page }
 import ./layouts { Layout }
 import ./lines { Line, words_on }
 import ./words { each_fits, has_exercise, Word }
@@ -40,12 +41,23 @@ pub spec fn is_allowed(layout: Layout, page: Page) -> Bool {
 
 pub spec fn words_in(book: [Page]) -> [Word] { book.flat_map(page => words_on(page.lines)) }
 
+pub spec fn are_numbered(paragraphs: [List<Word>]) -> Bool {
+  every index, words in paragraphs {
+    every word in words { word.paragraph.number == index + 1 }
+  }
+}
+
 pub data ExerciseTooLong { index: Size }
 
 // Sets a book for its first printing, at normal spacing, which leaves room to tighten it later. An
 // exercise is never split, so that it has one page number.
 pub fn set_book(layout: Layout, paragraphs: [List<Word>]) -> List<Page> {
   proved require every words in paragraphs { each_fits(layout, words) }
+  proved require are_numbered(paragraphs)
+  claim if succeeds {
+    is_in_order(words_in(result)) and exercises_are_whole(words_by_page(result))
+  }
+
   claim if succeeds {
     every page in result { is_allowed(layout, page) }
   }
@@ -55,6 +67,8 @@ pub fn set_book(layout: Layout, paragraphs: [List<Word>]) -> List<Page> {
   var book = List<Page>(), page = Page { lines: [] }
   for index, words in paragraphs {
     invariant words_in(book) + words_on(page.lines) == paragraphs[..index].flat_map(each => each)
+    invariant splits_none(book, page) and page.lines.size <= layout.lines_per_page
+    invariant has_exercises_up_to(book, index) and has_exercises_up_to([page], index)
 
     new_lines = lines.break_lines(layout, words, max_lines: words.size)
     if words.any(word => word.is_in_exercise()) {
@@ -65,13 +79,22 @@ pub fn set_book(layout: Layout, paragraphs: [List<Word>]) -> List<Page> {
     spec earlier = paragraphs[..index].flat_map(each => each)
     for at, line in new_lines {
       invariant words_in(book) + words_on(page.lines) == earlier + words_on(new_lines[..at])
+      invariant splits_none(book, page) and page.lines.size <= layout.lines_per_page
+      invariant has_exercises_up_to(book, index) and has_exercises_up_to([page], index + 1)
+      invariant if words.any(word => word.is_in_exercise()) {
+        page.lines.size + new_lines.size - at <= layout.lines_per_page
+      } else {
+        has_exercises_up_to([page], index)
+      }
 
+      prove every word in line.words { words.has(word) }
       if page.lines.size == layout.lines_per_page { turn(edit book, edit page) }
       page.lines.push(line)
     }
   }
 
   book.push(page)
+  proof numbered_are_in_order(paragraphs)
   book
 }
 
@@ -80,4 +103,32 @@ fn turn(edit book: List<Page>, edit page: Page) {
   claim words_in(book) + words_on(page.lines) == words_in(old book) + words_on(old page.lines)
 
   book.push(replace(edit page, Page { lines: [] }))
+}
+
+spec fn splits_none(book: [Page], last: Page) -> Bool {
+  exercises_are_whole(words_by_page(book + [last]))
+}
+
+spec fn has_exercises_up_to(book: [Page], last_number: Int) -> Bool {
+  every page in book {
+    every number: Int {
+      if has_exercise(words_on(page.lines), number) { number <= last_number }
+    }
+  }
+}
+
+proof fn numbered_are_in_order(paragraphs: [List<Word>]) {
+  require are_numbered(paragraphs)
+  claim is_in_order(paragraphs.flat_map(words => words))
+  claim every word in paragraphs.flat_map(words => words) {
+    word.paragraph.number <= paragraphs.size
+  }
+
+  decreases paragraphs.size
+
+  if paragraphs.last() is some(last) {
+    earlier = paragraphs[..paragraphs.size - 1]
+    numbered_are_in_order(earlier)
+    books.join_in_order(earlier.flat_map(words => words), last, paragraphs.size)
+  }
 }

@@ -2,8 +2,8 @@
 part proofs/planning
 
 import ./books {
-  are_placed, exercises_are_whole, has_found_at, is_corrected, is_in_order, offset_of, paragraph_in,
-  replaced_at, words_by_page,
+  are_placed, exercises_are_whole, has_found_at, is_corrected, is_in_order, is_sound, offset_of,
+  paragraph_in, replaced_at, words_by_page,
 }
 import ./changes { are_apart, Change, is_at, is_moved, new_start }
 import ./flow {
@@ -15,7 +15,7 @@ import ./pages { Page, words_in }
 import ./plates { Plating }
 import ./resetting { holds }
 import ./splicing { is_place, Place }
-import ./words { each_fits, Word }
+import ./words { all_measured, each_fits, Word }
 
 // How many pages on each side of a correction may give or take words to make room for it.
 const nearby_pages = 2
@@ -49,6 +49,15 @@ pub fn plan(layout: Layout, plating: Plating, printed: [Page], changes: [Change]
   claim result.moved.size == changes.size and every index, change in result.moved {
     is_moved(changes[index], result.made, change)
       and begins_on(words_by_page(result.pages), change, result.outcomes[index].page)
+  }
+
+  // Once it's released, the next printing can be planned from it.
+  claim is_sound(layout, result.pages)
+  claim are_placed(layout, words_in(result.pages), still_open(result.moved, result.outcomes))
+
+  claim if all_measured(layout, words_in(printed))
+      and every change in changes { all_measured(layout, change.replacement) } {
+    all_measured(layout, words_in(result.pages))
   }
 
   // A class that's sent to a page finds the same exercises there in old and new copies.
@@ -100,6 +109,15 @@ pub fn plan(layout: Layout, plating: Plating, printed: [Page], changes: [Change]
     Outcome { page: page_of(text, moved[index]), obstacle: obstacles[index] }
   })
 
+  proof waiting_changes_are_placed(
+    layout,
+    words_in(printed),
+    changes,
+    made,
+    whole_text(text),
+    moved,
+    outcomes,
+  )
   new_pages = set_changed_pages(layout, printed, text)
   proof books.by_page_is_the_text(new_pages)
   prove text == words_by_page(new_pages)
@@ -112,6 +130,16 @@ pub fn plan(layout: Layout, plating: Plating, printed: [Page], changes: [Change]
     changed_pages,
     plates: plating.to_replace(changed_pages),
   }
+}
+
+// The changes that had to wait.
+pub spec fn still_open(moved: [Change], outcomes: [Outcome]) -> [Change] {
+  decreases moved.size
+
+  if moved.size == 0 or moved.size != outcomes.size { return [] }
+  last = moved.size - 1
+  still_open(moved[..last], outcomes[..last])
+    + if outcomes[last].obstacle is none { [] } else { [moved[last]] }
 }
 
 // The change's first word is on the page with this number.
@@ -148,6 +176,11 @@ fn fit_all(
   claim can_be_set(layout, text)
   claim exercises_stay(old text, text) and result.1.size == changes.size
   claim is_corrected(whole_text(old text), result.0, whole_text(text))
+  claim if all_measured(layout, whole_text(old text))
+      and every change in changes { all_measured(layout, change.replacement) } {
+    all_measured(layout, whole_text(text))
+  }
+
   claim are_apart(result.0) and every change in result.0 { changes.has(change) }
   claim every index, change in changes { result.0.has(change) == (result.1[index] is none) }
 
@@ -170,6 +203,11 @@ fn fit_all(
     invariant exercises_stay(old text, text) and obstacles.size == changes.size
     invariant can_be_set(layout, text)
     invariant is_corrected(printed, made, whole_text(text))
+    invariant if all_measured(layout, printed)
+        and every change in changes { all_measured(layout, change.replacement) } {
+      all_measured(layout, whole_text(text))
+    }
+
     invariant are_apart(made) and every change in made { changes.has(change) }
     invariant every i in 0..changes.size {
       made.has(changes[i]) == (order[..turn].has(i) and obstacles[i] is none)

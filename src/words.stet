@@ -31,6 +31,10 @@ pub spec fn is_measured(layout: Layout, word: Word) -> Bool {
   has_widths(layout, characters) and word.width == total_width(layout, characters)
 }
 
+pub spec fn all_measured(layout: Layout, words: [Word]) -> Bool {
+  every word in words { is_measured(layout, word) }
+}
+
 spec fn has_widths(layout: Layout, characters: [Char]) -> Bool {
   every c in characters { layout.width_of(c) is not none }
 }
@@ -53,10 +57,7 @@ pub fn measure(layout: Layout, text: Str, paragraph: Paragraph) -> List<Word> {
       and every word in result { word.paragraph == paragraph }
   }
 
-  claim if succeeds {
-    every word in result { is_measured(layout, word) }
-  }
-
+  claim if succeeds { all_measured(layout, result) }
   claim if succeeds { result.map(word => word.text[..]) == split(text) }
 
   var words = List<Word>()
