@@ -1,5 +1,8 @@
 // Moves prose across page breaks, when a page can't hold its words even at the tightest spacing.
 // Here a page is only its words, which are broken into lines once they've settled.
+part proofs/flow
+
+import ./books { exercises_are_whole }
 import ./layouts { Layout }
 import ./lines { lines_needed }
 import ./resetting { holds }
@@ -31,17 +34,27 @@ pub spec fn is_on_page(pages: [List<Word>], offset: Int, index: Int) -> Bool {
   0 <= index < pages.size and words_before(pages, index) <= offset < words_before(pages, index + 1)
 }
 
+// `other` has the same words with other page breaks, which leave each page able to hold its own.
+pub spec fn is_solution(layout: Layout, pages: [List<Word>], other: [List<Word>]) -> Bool {
+  whole_text(other) == whole_text(pages)
+    and exercises_stay(pages, other)
+    and every page in other { holds(layout, page) }
+}
+
 // Shares the words out so that each of these pages can hold its own, or says why there's no way to.
 // What doesn't fit is pushed toward the last page, and what's stuck then toward the first.
 pub fn share_out(layout: Layout, edit pages: [List<Word>]) -> Obstacle? {
-  proved require all_words_fit(layout, pages)
+  proved require all_words_fit(layout, pages) and exercises_are_whole(pages)
   claim exercises_stay(old pages, pages)
   claim whole_text(pages) == whole_text(old pages) and all_words_fit(layout, pages)
   claim (result is none) == every page in pages { holds(layout, page) }
+  claim result is none
+    or every other: List<List<Word>> { not is_solution(layout, old pages, other) }
   claim never panics
 
   for index in 1..pages.size {
     invariant whole_text(pages) == whole_text(old pages) and all_words_fit(layout, pages)
+    invariant every done in 0..min(index, pages.size) - 1 { is_pushed(layout, pages[done]) }
 
     spec before = pages
 
@@ -54,16 +67,39 @@ pub fn share_out(layout: Layout, edit pages: [List<Word>]) -> Obstacle? {
   })
 
   for index in reverse 1..pages.size {
-    invariant all_words_fit(layout, pages)
+    invariant all_words_fit(layout, pages) and exercises_stay(old pages, pages)
+    invariant whole_text(pages) == whole_text(old pages)
+    invariant every left in 0..min(index, pages.size) - 1 { is_pushed(layout, pages[left]) }
+    invariant every other: List<List<Word>> {
+      if is_solution(layout, old pages, other) { keeps_up(layout, pages, other, index - 1) }
+    }
 
     spec before = pages
 
     pull_back(layout, edit pages[index - 1], edit pages[index])
     proof moving_a_break_keeps_the_text(before, pages, index)
+    prove every other: List<List<Word>> {
+      if is_solution(layout, old pages, other) { keeps_up(layout, pages, other, index - 1) }
+    } by {
+      pulling_back_keeps_up(layout, before, pages, other, index)
+    }
+  }
+
+  prove every other: List<List<Word>> {
+    if is_solution(layout, old pages, other) {
+      every page in pages { holds(layout, page) }
+    }
+  } by {
+    first_page_keeps_up(layout, pages, other)
   }
 
   if pages.all(page => leading_that_fit(layout, page) == page.size) { return none }
   if is_exercise_stuck { :exercise_would_move } else { :no_room }
+}
+
+// The page holds its words, or has passed on all that follow its last exercise.
+spec fn is_pushed(layout: Layout, page: [Word]) -> Bool {
+  holds(layout, page) or (page.last() is some(word) and word.is_in_exercise())
 }
 
 fn push_forward(layout: Layout, edit earlier: List<Word>, edit later: List<Word>) {
@@ -71,10 +107,19 @@ fn push_forward(layout: Layout, edit earlier: List<Word>, edit later: List<Word>
   claim each_fits(layout, earlier) and each_fits(layout, later)
   claim earlier + later == old earlier + old later
   claim same_exercises(old earlier, earlier) and same_exercises(old later, later)
+  claim is_pushed(layout, earlier)
 
   held = if earlier.find_last_where(word => word.is_in_exercise()) is some(at) { at + 1 } else { 0 }
   kept = max(leading_that_fit(layout, earlier), held)
   if kept < earlier.size { later = earlier.split_off(kept) + later }
+}
+
+// The page holds its words or begins with an exercise, and has given up no more than it had to.
+spec fn is_pulled(layout: Layout, was: [Word], page: [Word]) -> Bool {
+  moved = was.size - page.size
+  (holds(layout, page) or (page.first() is some(word) and word.is_in_exercise()))
+    and moved >= 0
+    and (moved == 0 or not (holds(layout, was) or holds(layout, was[moved - 1..])))
 }
 
 fn pull_back(layout: Layout, edit earlier: List<Word>, edit later: List<Word>) {
@@ -82,6 +127,7 @@ fn pull_back(layout: Layout, edit earlier: List<Word>, edit later: List<Word>) {
   claim each_fits(layout, earlier) and each_fits(layout, later)
   claim earlier + later == old earlier + old later
   claim same_exercises(old earlier, earlier) and same_exercises(old later, later)
+  claim is_pulled(layout, old later, later)
 
   free = later.find_where(word => word.is_in_exercise()) else later.size
   moved = min(later.size - trailing_that_fit(layout, later), free)
@@ -144,57 +190,4 @@ fn trailing_that_fit(layout: Layout, words: [Word]) -> Size {
   }
 
   words.size - end
-}
-
-proof fn moving_a_break_keeps_the_text(before: [List<Word>], after: [List<Word>], at: Int) {
-  require before.size == after.size and 1 <= at < after.size
-  require every other in 0..after.size {
-    other == at - 1 or other == at or before[other] == after[other]
-  }
-
-  require before[at - 1] + before[at] == after[at - 1] + after[at]
-  claim whole_text(before) == whole_text(after)
-
-  prove before[..at - 1] == after[..at - 1] and before[at + 1..] == after[at + 1..]
-  prove before == before[..at - 1] + [before[at - 1]] + [before[at]] + before[at + 1..]
-  prove after == after[..at - 1] + [after[at - 1]] + [after[at]] + after[at + 1..]
-}
-
-// A run of pages is a slice of the whole text.
-pub proof fn run_is_a_slice(pages: [List<Word>], first: Int, end: Int) {
-  require 0 <= first <= end <= pages.size
-
-  spec text = whole_text(pages)
-  spec start = words_before(pages, first)
-  spec stop = words_before(pages, end)
-  claim 0 <= start <= stop <= text.size and whole_text(pages[first..end]) == text[start..stop]
-  claim whole_text(pages[..first]) == text[..start] and whole_text(pages[end..]) == text[stop..]
-
-  prove pages[..end] == pages[..first] + pages[first..end]
-  prove pages == pages[..end] + pages[end..]
-}
-
-pub proof fn page_is_a_slice(pages: [List<Word>], index: Int) {
-  require 0 <= index < pages.size
-
-  spec text = whole_text(pages)
-  spec start = words_before(pages, index)
-  spec stop = words_before(pages, index + 1)
-  claim 0 <= start <= stop <= text.size and pages[index] == text[start..stop]
-
-  run_is_a_slice(pages, index, index + 1)
-  prove pages[index..index + 1] == [pages[index]]
-}
-
-pub proof fn replacing_a_run(before: [List<Word>], first: Int, end: Int, run: [List<Word>]) {
-  require 0 <= first <= end <= before.size
-
-  spec text = whole_text(before)
-  spec start = words_before(before, first)
-  spec stop = words_before(before, end)
-  claim 0 <= start <= stop <= text.size
-  claim whole_text(before[..first] + run + before[end..])
-    == text[..start] + whole_text(run) + text[stop..]
-
-  run_is_a_slice(before, first, end)
 }

@@ -51,6 +51,11 @@ pub fn plan(layout: Layout, plating: Plating, printed: [Page], changes: [Change]
       and begins_on(words_by_page(result.pages), change, result.outcomes[index].page)
   }
 
+  claim every index, outcome in result.outcomes {
+    outcome.obstacle is none
+      or had_to_wait(layout, words_by_page(printed), result.made, changes[index])
+  }
+
   // Once it's released, the next printing can be planned from it.
   claim is_sound(layout, result.pages)
   claim are_placed(layout, words_in(result.pages), still_open(result.moved, result.outcomes))
@@ -132,6 +137,30 @@ pub fn plan(layout: Layout, plating: Plating, printed: [Page], changes: [Change]
   }
 }
 
+// The book had no room for the change when its turn came, after the first few of `made`.
+pub spec fn had_to_wait(
+  layout: Layout,
+  printed: [List<Word>],
+  made: [Change],
+  change: Change,
+) -> Bool {
+  any turn: Turn {
+    turn.made.is_prefix_of(made) and turn.is_refused(layout, printed, change)
+  }
+}
+
+// The changes made so far, the book's words with them, and the next change's place in those.
+spec data Turn { made: List<Change>, text: List<List<Word>>, moved: Change }
+
+spec fn Turn.is_refused(self, layout: Layout, printed: [List<Word>], change: Change) -> Bool {
+  is_corrected(whole_text(printed), @made, whole_text(@text))
+    and exercises_stay(printed, @text)
+    and can_be_set(layout, @text)
+    and (@made.size > 0 or @text == printed)
+    and is_moved(change, @made, @moved)
+    and has_no_room(layout, @text, @moved)
+}
+
 // The changes that had to wait.
 pub spec fn still_open(moved: [Change], outcomes: [Outcome]) -> [Change] {
   decreases moved.size
@@ -183,6 +212,9 @@ fn fit_all(
 
   claim are_apart(result.0) and every change in result.0 { changes.has(change) }
   claim every index, change in changes { result.0.has(change) == (result.1[index] is none) }
+  claim every index, change in changes {
+    result.1[index] is none or had_to_wait(layout, old text, result.0, change)
+  }
 
   // Those that shorten the text go first, since the others may need the room that they free.
   order = List
@@ -208,6 +240,11 @@ fn fit_all(
       all_measured(layout, whole_text(text))
     }
 
+    invariant made.size > 0 or text == old text
+    invariant every i in 0..changes.size {
+      obstacles[i] is none or had_to_wait(layout, old text, made, changes[i])
+    }
+
     invariant are_apart(made) and every change in made { changes.has(change) }
     invariant every i in 0..changes.size {
       made.has(changes[i]) == (order[..turn].has(i) and obstacles[i] is none)
@@ -220,6 +257,10 @@ fn fit_all(
     change = changes[index].after(made)
     proof books.corrects_one_more(printed, made, whole_text(text), changes[index], change)
     obstacles[index] = fit(layout, plating, edit text, edit spoiled_plates, change)
+    prove if obstacles[index] is not none {
+      Turn { made, text, moved: change }.is_refused(layout, old text, changes[index])
+    }
+
     if obstacles[index] is none { made.push(changes[index]) }
   }
 
@@ -252,12 +293,22 @@ fn fit(
   claim can_be_set(layout, text) and exercises_stay(old text, text)
   claim if result is not none { text == old text }
   claim if result is none { has_change(old text, change, text) }
+  claim if result is not none { has_no_room(layout, text, change) }
 
   proof can_be_counted(layout, text)
   place = splicing.place_of(text, change)
   var obstacle = Obstacle.no_room
-  for run in runs_around(place, text.size).sorted_by(each => each.cost(plating, spoiled_plates)) {
+  runs = runs_around(place, text.size).sorted_by(each => each.cost(plating, spoiled_plates))
+  for tried, run in runs {
     invariant text == old text
+    invariant every failed in runs[..tried] {
+      cannot_take(
+        layout,
+        text[failed.first..failed.end],
+        words_before(text[failed.first..failed.end], place.first_page - failed.first) + place.start,
+        change,
+      )
+    }
 
     var trial = copy text[run.first..run.end]
     proof run_has_the_words(text, change, place, run)
@@ -280,6 +331,30 @@ fn fit(
   }
 
   obstacle
+}
+
+// No page breaks within two pages of the change would let it be made.
+pub spec fn has_no_room(layout: Layout, text: [List<Word>], change: Change) -> Bool {
+  any place: Place {
+    is_place(text, change, place) and {
+      first = max(place.first_page - 2, 0)
+      nearby = text[first..min(place.last_page + 3, text.size)]
+      cannot_take(
+        layout,
+        nearby,
+        words_before(nearby, place.first_page - first) + place.start,
+        change,
+      )
+    }
+  }
+}
+
+spec fn cannot_take(layout: Layout, nearby: [List<Word>], offset: Int, change: Change) -> Bool {
+  not any other: List<List<Word>> {
+    whole_text(other) == replaced_at(whole_text(nearby), offset, change)
+      and exercises_stay(nearby, other)
+      and every page in other { holds(layout, page) }
+  }
 }
 
 spec fn has_change(before: [List<Word>], change: Change, after: [List<Word>]) -> Bool {
@@ -317,7 +392,11 @@ spec fn Run.surrounds(self, place: Place, page_count: Int) -> Bool {
 }
 
 fn runs_around(place: Place, page_count: Size) -> List<Run> {
+  proved require place.first_page <= place.last_page < page_count
   claim every run in result { run.surrounds(place, page_count) }
+  claim any run in result {
+    run.first == max(place.first_page - 2, 0) and run.end == min(place.last_page + 3, page_count)
+  }
 
   var runs = List<Run>()
   for before in 0..=min(nearby_pages, place.first_page) {
