@@ -36,9 +36,20 @@ pub fn Plating.plate_of(self, page: Int) -> Int {
   }
 }
 
+// These are all the pages that the plate carries, each once and in order.
+pub spec fn are_pages_on(plating: Plating, plate: Int, page_count: Int, pages: [Int]) -> Bool {
+  (every page: Int {
+    pages.has(page) == (1 <= page <= page_count and carries(plating, plate, page))
+  }) and every i in 1..pages.size { pages[i - 1] < pages[i] }
+}
+
 pub fn Plating.pages_on(self, plate: Int, page_count: Size) -> List<Int> {
+  claim are_pages_on(self, plate, page_count, result)
+
   var numbers = List<Int>()
-  for page in 1..=page_count {
+  for page in 1..page_count + 1 {
+    invariant are_pages_on(self, plate, page - 1, numbers)
+
     if @plate_of(page) == plate { numbers.push(page) }
   }
 

@@ -5,11 +5,13 @@ import json { Json }
 import server/http { Created, Reply, Request, Response }
 import server/verbs { Verbs }
 import ./access { Chair, CommitteeMember }
-import ./planning { Plan }
-import ./plates { Plating }
+import ./books
+import ./pages { Page, words_in }
+import ./planning { Outcome, Plan }
+import ./plates { are_pages_on, Plating }
 import ./printings { PageView }
 import ./reports { Erratum, Plate, Report }
-import ./state { Correction, database, Printing, State }
+import ./state { Correction, database, Edition, Printing, State }
 import ./words
 
 pub fn add_routes(edit router: http.Router<Text>) {
@@ -32,25 +34,78 @@ data Reprint {
 fn next_reprint(state: State, id: Str) -> Reprint {
   edition = error.found(state.editions.get(id))
   latest = state.latest_printing(id)
-  printed = List.filled_by(edition.page_count(), index => state.page(id, latest, index + 1))
   corrections = state.open_corrections(id)
-  changes = corrections.map(((_, correction)) => correction.change)
-  plan = planning.plan(edition.layout, edition.plating, printed, changes)
-  report = report_on(plan, edition.plating, corrections)
+  (plan, report) = plan_and_report(edition, state.book(id, latest), corrections)
   Reprint { revision: state.revision(id), printing: latest + 1, corrections, plan, report }
 }
 
-fn report_on(plan: Plan, plating: Plating, corrections: [(Text, Correction)]) -> Report {
-  var report = Report {
-    changed_pages: plan.changed_pages,
-    plates: plan.plates.map(number => Plate {
-      number,
-      pages: plating.pages_on(number, plan.pages.size),
-    }),
+fn plan_and_report(
+  edition: Edition,
+  printed: [Page],
+  corrections: [(Text, Correction)],
+) -> (Plan, Report) {
+  claim result.1.guides_the_printer(edition.plating, printed, result.0.pages)
+  claim books.is_corrected(words_in(printed), result.0.made, words_in(result.0.pages))
+  claim every change in result.0.made {
+    any (_, correction) in corrections { correction.change == change }
   }
 
+  // Each correction is on one list: `fitted` if the new pages have it, and `waiting` if they don't.
+  claim result.1.fitted.size + result.1.waiting.size == corrections.size
+  claim result.0.outcomes.size == corrections.size
+    and every index, (id, correction) in corrections {
+      list = if result.0.made.has(correction.change) { result.1.fitted } else { result.1.waiting }
+      any erratum in list { describes(erratum, id, correction, result.0.outcomes[index]) }
+    }
+
+  changes = corrections.map(((_, correction)) => correction.change)
+  plan = planning.plan(edition.layout, edition.plating, printed, changes)
+  (fitted, waiting) = errata(corrections, plan.outcomes)
+  plates = plates_of(edition.plating, plan.plates, printed.size)
+  prove every page in plan.changed_pages {
+    any plate in plates { plate.pages.has(page) }
+  }
+
+  prove every plate in plates {
+    any page in plan.changed_pages { plate.pages.has(page) }
+  }
+
+  prove every plate in plates { plates.count(each => each.number == plate.number) == 1 }
+  report = Report { fitted, waiting, changed_pages: plan.changed_pages, plates }
+  (plan, report)
+}
+
+fn plates_of(plating: Plating, numbers: [Int], page_count: Size) -> List<Plate> {
+  claim every plate in result {
+    numbers.has(plate.number)
+      and result.count(each => each.number == plate.number)
+        == numbers.count(each => each == plate.number)
+  }
+
+  claim every number in numbers {
+    any plate in result { plate.number == number }
+  }
+
+  claim every plate in result { are_pages_on(plating, plate.number, page_count, plate.pages) }
+
+  numbers.map(number => Plate { number, pages: plating.pages_on(number, page_count) })
+}
+
+// Returns those that fit, and those that wait.
+fn errata(
+  corrections: [(Text, Correction)],
+  outcomes: [Outcome],
+) -> (List<Erratum>, List<Erratum>) {
+  proved require outcomes.size == corrections.size
+  claim result.0.size + result.1.size == corrections.size
+  claim every index, (id, correction) in corrections {
+    list = if outcomes[index].obstacle is none { result.0 } else { result.1 }
+    any erratum in list { describes(erratum, id, correction, outcomes[index]) }
+  }
+
+  var fitted = List<Erratum>(), waiting = List<Erratum>()
   for index, (id, correction) in corrections {
-    outcome = plan.outcomes[index]
+    outcome = outcomes[index]
     erratum = Erratum {
       id,
       page: outcome.page,
@@ -61,14 +116,17 @@ fn report_on(plan: Plan, plating: Plating, corrections: [(Text, Correction)]) ->
       obstacle: outcome.obstacle,
     }
 
-    if outcome.obstacle is none {
-      report.fitted.push(erratum)
-    } else {
-      report.waiting.push(erratum)
-    }
+    if outcome.obstacle is none { fitted.push(erratum) } else { waiting.push(erratum) }
   }
 
-  report
+  (fitted, waiting)
+}
+
+spec fn describes(erratum: Erratum, id: Str, correction: Correction, outcome: Outcome) -> Bool {
+  erratum.id == id
+    and correction.is_quoted_by(erratum)
+    and erratum.page == outcome.page
+    and erratum.obstacle == outcome.obstacle
 }
 
 data PlanView is Json { printing: Int, revision: Int, report: format.Flat<Report> }

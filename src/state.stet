@@ -6,7 +6,7 @@ import ./changes { Change }
 import ./layouts { Layout }
 import ./pages { Page }
 import ./plates { Plating }
-import ./reports { Report }
+import ./reports { Erratum, Report }
 import ./words { Word }
 
 pub type Title = Text where 1 <= it.char_count() <= 200
@@ -25,6 +25,13 @@ pub data Printing { released_at: Moment, report: Report = Report {} }
 pub type Reason = Text where it.char_count() <= 500
 pub type Status = open | printed(printing: Int) | withdrawn
 pub data Correction { author: Text, reason: Reason, change: Change, status: Status }
+
+pub fn Correction.is_quoted_by(self, erratum: Erratum) -> Bool {
+  erratum.paragraph == @change.paragraph()
+    and erratum.find == words.joined(@change.found)
+    and erratum.replace == words.joined(@change.replacement)
+    and erratum.reason == @reason
+}
 
 pub data CorrectionIndexes { open_in: store.Index<Text> }
 
@@ -55,6 +62,14 @@ pub fn State.page(self, id: Str, printing: Int, number: Int) -> Page {
   @read_page(id, printing, number, page => copy page)
 }
 
+pub fn State.book(self, id: Str, printing: Int) -> List<Page> {
+  List.filled_by(@page_count(id), index => @page(id, printing, index + 1))
+}
+
+fn State.page_count(self, id: Str) -> Size {
+  @editions.read(id, edition => edition.page_count()) else 0
+}
+
 fn State.read_page<R: Owned>(
   self,
   id: Str,
@@ -69,10 +84,9 @@ fn State.read_page<R: Owned>(
 
 // A paragraph's words in the latest printing, of which there are none if it doesn't exist.
 pub fn State.latest_words(self, id: Str, paragraph: Int) -> List<Word> {
-  page_count = @editions.read(id, edition => edition.page_count()) else return []
   printing = @latest_printing(id)
   var found = List<Word>()
-  for number in 1..=page_count {
+  for number in 1..=@page_count(id) {
     for line in @read_page(id, printing, number, page => page.lines_of(paragraph)) {
       found.extend(line.words)
     }
@@ -173,11 +187,15 @@ fn all_new_pages(before: State, after: State, rule: fn(Edition, Int, Page) -> Bo
 // Compares the stored pages themselves, as a teacher with both printings would.
 fn State.names_its_plates(self, id: Str, printing: Int, report: Report) -> Bool {
   edition = @editions.get(id) else return false
-  if printing == 1 { return report.plates.is_empty() }
+  if printing == 1 { return report == Report {} }
   changed = List.filled_by(edition.page_count(), index => index + 1).filter(number => {
     @page_versions.has((id, number, printing))
       and @page(id, printing, number) != @page(id, printing - 1, number)
   })
 
-  report.plates.map(plate => plate.number) == edition.plating.to_replace(changed)
+  report.changed_pages == changed
+    and report.plates.map(plate => plate.number) == edition.plating.to_replace(changed)
+    and report.plates.all(
+      plate => plate.pages == edition.plating.pages_on(plate.number, edition.page_count())
+    )
 }

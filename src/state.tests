@@ -58,8 +58,7 @@ test "a word is as wide as its characters" {
   expect broken_by_reprinting(1, page) == "a word is as wide as its characters"
 }
 
-fn broken_by_releasing(page: Page, plates: [Int]) -> Text? {
-  report = Report { plates: plates.map(number => Plate { number, pages: [] }) }
+fn broken_by_releasing(page: Page, report: Report) -> Text? {
   broken_by(access.chair_role, state => {
     state.page_versions.insert(("maths", 1, 2), page)
     state.printings.insert(("maths", 2), Printing { ..printing(), report })
@@ -68,11 +67,21 @@ fn broken_by_releasing(page: Page, plates: [Int]) -> Text? {
 
 test "a printing names exactly the plates of its changed pages" {
   rule = "a printing names exactly the plates of its changed pages"
-  changed = book_of(["zz"])[0]
-  expect broken_by_releasing(changed, [1]) is none
-  expect broken_by_releasing(changed, []) == rule
-  expect broken_by_releasing(changed, [1, 2]) == rule
-  expect broken_by_releasing(first_page(), [1]) == rule
+  (changed, plate) = (book_of(["zz"])[0], Plate { number: 1, pages: [1, 2] })
+  exact = Report { changed_pages: [1], plates: [plate] }
+  expect broken_by_releasing(changed, exact) is none
+  expect broken_by_releasing(first_page(), exact) == rule
+
+  for wrong in [
+    Report { ..exact, plates: [] },
+    Report { ..exact, plates: [plate, Plate { number: 2, pages: [] }] },
+    Report { ..exact, plates: [Plate { number: 1, pages: [1] }] },
+    Report { ..exact, plates: [Plate { number: 1, pages: [1, 2, 3] }] },
+    Report { ..exact, changed_pages: [] },
+    Report { ..exact, changed_pages: [1, 2] },
+  ] {
+    expect broken_by_releasing(changed, wrong) == rule
+  }
 }
 
 test "what's released never changes" {
