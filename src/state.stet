@@ -1,7 +1,10 @@
 // The stored data, and the rules that every change to it has to pass.
+part audits
+
 import server/saved_state { Tx }
 import server/store
 import ./access
+import ./books
 import ./changes { Change }
 import ./layouts { Layout }
 import ./pages { Page }
@@ -141,11 +144,11 @@ pub State is saved_state.Stored {
 
     tx.guard_rule("a word is as wide as its characters", widths_are_true)
 
-    plates_are_exact = printings.all_changes(before.printings, ((id, number), was, new) => {
-      was is not none
-        or (new is some(printing) and after.names_its_plates(id, number, printing.report))
-    })
-
+    plates_are_exact = all_new_printings(
+      before,
+      after,
+      (id, number, report) => after.names_its_plates(id, number, report),
+    )
     tx.guard_rule("a printing names exactly the plates of its changed pages", plates_are_exact)
 
     is_final = editions.all_old_rows(before.editions, _ => false)
@@ -174,28 +177,34 @@ pub State is saved_state.Stored {
 
     was_open = corrections.all_old_rows(before.corrections, row => row.status is :open)
     tx.guard_rule("a printed or withdrawn correction never changes", was_open)
-  }
-}
 
-fn all_new_pages(before: State, after: State, rule: fn(Edition, Int, Page) -> Bool) -> Bool {
-  after.page_versions.all_changes(before.page_versions, ((id, number, _), _, new) => {
-    page = new else return true
-    after.editions.read(id, edition => rule(edition, number, page)) == true
-  })
-}
+    printed_now = corrections.all_changes(before.corrections, ((id, _), was, new) => {
+      some(:printed(number)) = new?.status else return true
+      was is not none and printings.has((id, number)) and not before.printings.has((id, number))
+    })
 
-// Compares the stored pages themselves, as a teacher with both printings would.
-fn State.names_its_plates(self, id: Str, printing: Int, report: Report) -> Bool {
-  edition = @editions.get(id) else return false
-  if printing == 1 { return report == Report {} }
-  changed = List.filled_by(edition.page_count(), index => index + 1).filter(number => {
-    @page_versions.has((id, number, printing))
-      and @page(id, printing, number) != @page(id, printing - 1, number)
-  })
+    tx.guard_rule("a correction is only printed by a release", printed_now)
 
-  report.changed_pages == changed
-    and report.plates.map(plate => plate.number) == edition.plating.to_replace(changed)
-    and report.plates.all(
-      plate => plate.pages == edition.plating.pages_on(plate.number, edition.page_count())
+    text_is_right = all_new_printings(before, after, (id, number, report) => {
+      accounts_for_corrections(before, after, id, number, report)
+    })
+
+    tx.guard_rule("a reprint has just the corrections that fit, and lists the rest", text_is_right)
+
+    // Planning is proved not to panic if this holds. A release tests all of its corrections at
+    // once.
+    can_go_on = all_new_printings(
+      before,
+      after,
+      (id, number, _) => after.can_be_planned(id, number),
     )
+      and corrections.all_changes(before.corrections, ((id, correction_id), _, new) => {
+        correction = new else return true
+        correction.status is not :open
+          or after.latest_printing(id) != before.latest_printing(id)
+          or after.is_placed(id, correction_id, correction.change)
+      })
+
+    tx.guard_rule("the next printing can be planned", can_go_on)
+  }
 }

@@ -12,8 +12,8 @@ fn exercise_page() -> Page { book()[1] }
 fn book() -> List<Page> { book_of(["aa bb cc", "dd", "ee", "11 ff"]) }
 fn printing() -> Printing { Printing { released_at: Moment.epoch() } }
 
-fn correction(author: Str, status: Status) -> Correction {
-  change = Change { at: 0, found: prose("aa"), replacement: prose("zz") }
+fn correction(author: Str, status: Status, at: Size = 0, found: Str = "aa") -> Correction {
+  change = Change { at, found: prose(found), replacement: prose("zz") }
   Correction { author, reason: "", change, status }
 }
 
@@ -25,6 +25,7 @@ fn broken_by(role: Int, make_edit: fn(edit State)) -> Text? {
   for index, page in book() { before.page_versions.insert(("maths", index + 1, 1), page) }
   before.corrections.insert(("maths", "open"), correction("bo", :open))
   before.corrections.insert(("maths", "closed"), correction("ann", :withdrawn))
+  before.corrections.insert(("maths", "waits"), correction("bo", :open, 2, "cc"))
   var after = copy before, tx = saved_state.fake_tx("ann", Moment.epoch(), role)
   make_edit(edit after)
   saved_state.run_rules(before, after, edit tx)
@@ -58,19 +59,43 @@ test "a word is as wide as its characters" {
   expect broken_by_reprinting(1, page) == "a word is as wide as its characters"
 }
 
-fn broken_by_releasing(page: Page, report: Report) -> Text? {
+fn erratum(id: Str, find: Str) -> Erratum {
+  Erratum { id, page: 1, paragraph: 1, find, replace: "zz", reason: "", obstacle: none }
+}
+
+fn fair_report() -> Report {
+  Report {
+    fitted: [erratum("open", "aa")],
+    waiting: [Erratum { ..erratum("waits", "cc"), obstacle: :no_room }],
+    changed_pages: [1],
+    plates: [Plate { number: 1, pages: [1, 2] }],
+  }
+}
+
+fn page_starting(paragraph: Str) -> Page { book_of([paragraph, "dd", "ee"])[0] }
+
+// The rows of a second printing. With these defaults, it breaks no rule.
+data Release {
+  page: Page = page_starting("zz bb cc"),
+  report: Report = fair_report(),
+  fitted: Correction = correction("bo", :printed(2)),
+  waiting: Correction = correction("bo", :open, 2, "cc"),
+}
+
+fn broken_by_releasing(release: Release) -> Text? {
   broken_by(access.chair_role, state => {
-    state.page_versions.insert(("maths", 1, 2), page)
-    state.printings.insert(("maths", 2), Printing { ..printing(), report })
+    state.page_versions.insert(("maths", 1, 2), release.page)
+    state.printings.insert(("maths", 2), Printing { ..printing(), report: release.report })
+    state.corrections.put(("maths", "open"), release.fitted)
+    state.corrections.put(("maths", "waits"), release.waiting)
   })
 }
 
 test "a printing names exactly the plates of its changed pages" {
   rule = "a printing names exactly the plates of its changed pages"
-  (changed, plate) = (book_of(["zz"])[0], Plate { number: 1, pages: [1, 2] })
-  exact = Report { changed_pages: [1], plates: [plate] }
-  expect broken_by_releasing(changed, exact) is none
-  expect broken_by_releasing(first_page(), exact) == rule
+  (exact, plate) = (fair_report(), fair_report().plates[0])
+  expect broken_by_releasing(Release {}) is none
+  expect broken_by_releasing(Release { page: first_page() }) == rule
 
   for wrong in [
     Report { ..exact, plates: [] },
@@ -80,7 +105,7 @@ test "a printing names exactly the plates of its changed pages" {
     Report { ..exact, changed_pages: [] },
     Report { ..exact, changed_pages: [1, 2] },
   ] {
-    expect broken_by_releasing(changed, wrong) == rule
+    expect broken_by_releasing(Release { report: wrong }) == rule
   }
 }
 
@@ -105,7 +130,7 @@ fn broken_by_saving(role: Int, id: Str, row: Correction) -> Text? {
 
 test "only its author on the committee, or the chair, changes a correction" {
   rule = "only its author on the committee, or the chair, changes a correction"
-  expect broken_by_saving(1, "new", correction("ann", :open)) is none
+  expect broken_by_saving(1, "new", correction("ann", :open, 1, "bb")) is none
   expect broken_by_saving(0, "new", correction("ann", :open)) == rule
   expect broken_by_saving(2, "open", correction("bo", :withdrawn)) is none
   expect broken_by_saving(1, "open", correction("bo", :withdrawn)) == rule
@@ -114,4 +139,50 @@ test "only its author on the committee, or the chair, changes a correction" {
 test "a printed or withdrawn correction never changes" {
   rule = "a printed or withdrawn correction never changes"
   expect broken_by_saving(2, "closed", correction("ann", :open)) == rule
+}
+
+test "a correction is only printed by a release" {
+  rule = "a correction is only printed by a release"
+  expect broken_by_saving(2, "open", correction("bo", :printed(each(1, 2)))) == rule
+}
+
+test "a reprint has just the corrections that fit, and lists the rest" {
+  rule = "a reprint has just the corrections that fit, and lists the rest"
+  fair = fair_report()
+  for wrong in [
+    Release { page: page_starting("zz cc") },
+    Release { page: page_starting("zz bb zz") },
+    Release { page: page_starting("yy bb cc") },
+    Release { page: page_starting("aa zz cc") },
+    Release { page: book_of(["zz bb cc", "dd"])[0] },
+    Release { fitted: correction("bo", :open) },
+    Release { waiting: correction("bo", :withdrawn, 2, "cc") },
+    Release { waiting: correction("bo", :printed(2), 2, "cc") },
+    Release { report: Report { ..fair, waiting: [] } },
+    Release { report: Report { ..fair, fitted: [] } },
+    Release { report: Report { ..fair, fitted: fair.waiting, waiting: fair.fitted } },
+    Release { report: Report { ..fair, fitted: [erratum("open", "bb")] } },
+  ] {
+    expect broken_by_releasing(wrong) == rule
+  }
+}
+
+test "the next printing can be planned" {
+  rule = "the next printing can be planned"
+  expect broken_by_saving(1, "new", correction("ann", :open, 0, "bb")) == rule
+  expect broken_by_saving(1, "new", correction("ann", :open, 3, "bb")) == rule
+  expect broken_by_saving(1, "new", correction("ann", :open, 1, "bb cc")) == rule
+  expect broken_by_releasing(Release { waiting: correction("bo", :open, 1, "cc") }) == rule
+}
+
+test "a first printing can't split an exercise" {
+  broken = broken_by(access.chair_role, state => {
+    state.editions.insert("civics", Edition { ..edition(), exercises_by_page: [[4], [4]] })
+    state.printings.insert(("civics", 1), printing())
+    for number in 1..=2 {
+      state.page_versions.insert(("civics", number, 1), exercise_page())
+    }
+  })
+
+  expect broken == "the next printing can be planned"
 }
