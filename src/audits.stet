@@ -53,8 +53,7 @@ fn accounts_for_corrections(
   made = fitted.map(((_, correction)) => correction.change)
   quotes_each(report.fitted, fitted)
     and quotes_each(report.waiting, waiting)
-    and (printing == 1
-      or after.text(id, printing) == with_changes(after.text(id, printing - 1), made))
+    and (printing == 1 or has_just(after.text(id, printing - 1), made, after.text(id, printing)))
 }
 
 fn quotes_each(errata: [Erratum], corrections: [(Text, Correction)]) -> Bool {
@@ -72,24 +71,24 @@ fn State.text(self, id: Str, printing: Int) -> List<Word> {
   text
 }
 
-// Makes all of the changes in one pass, unlike planning, so that they don't share a mistake.
-fn with_changes(text: [Word], made: [Change]) -> List<Word> {
+// Reads the two texts side by side, unlike planning, so that they don't share a mistake.
+fn has_just(old_text: [Word], made: [Change], new_text: [Word]) -> Bool {
   by_start = Map.of(made, change => ((change.paragraph(), Int(change.at)), change))
-  var corrected = List<Word>()
-  for paragraph in text.chunks_by(word => word.paragraph.number) {
+  var unread = new_text
+  for paragraph in old_text.chunks_by(word => word.paragraph.number) {
     var at = 0
     while at < paragraph.size {
       if by_start.get((paragraph[0].paragraph.number, at)) is some(change) {
-        corrected.extend(change.replacement)
+        unread = unread.strip_prefix(change.replacement) else return false
         at += change.found.size
       } else {
-        corrected.push(paragraph[at])
+        unread = unread.strip_prefix(paragraph[at..at + 1]) else return false
         at += 1
       }
     }
   }
 
-  corrected
+  unread.is_empty()
 }
 
 fn State.can_be_planned(self, id: Str, printing: Int) -> Bool {

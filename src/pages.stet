@@ -9,7 +9,9 @@ pub data Page { lines: List<Line> }
 pub fn Page.words(self) -> List<Word> {
   claim result == words_on(@lines)
 
-  @lines.flat_map(line => line.words)
+  var all = List<Word>()
+  for line in @lines { all.extend(line.words) }
+  all
 }
 
 pub fn Page.lines_of(self, paragraph: Int) -> List<Line> {
@@ -19,12 +21,33 @@ pub fn Page.lines_of(self, paragraph: Int) -> List<Line> {
   @lines.filter(line => line.words[0].paragraph.number == paragraph)
 }
 
+// Paragraphs are in order, so this only looks at the page's two ends.
+pub fn Page.spans(self, paragraph: Int) -> Bool {
+  [first, ..] = @lines else return false
+  first.words[0].paragraph.number <= paragraph <= @lines[@lines.size - 1].words[0].paragraph.number
+}
+
 // The paragraph numbers of the exercises on this page.
 pub fn Page.exercises(self) -> List<Int> {
   claim every number: Int { result.has(number) == has_exercise(words_on(@lines), number) }
 
-  var numbers = @words().filter(word => word.is_in_exercise()).map(word => word.paragraph.number)
-  numbers.dedup()
+  var numbers = List<Int>()
+  for index, line in @lines {
+    invariant every number: Int {
+      numbers.has(number) == has_exercise(words_on(@lines[..index]), number)
+    }
+
+    for at, word in line.words {
+      invariant every number: Int {
+        numbers.has(number) == has_exercise(words_on(@lines[..index]) + line.words[..at], number)
+      }
+
+      if word.is_in_exercise() and numbers.last() != word.paragraph.number {
+        numbers.push(word.paragraph.number)
+      }
+    }
+  }
+
   numbers
 }
 

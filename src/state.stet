@@ -81,8 +81,8 @@ fn State.read_page<R: Owned>(
   reader: fn(Page) -> R,
 ) -> R {
   versions = @page_versions.all().under((id, number)).through((id, number, printing))
-  for newest in versions.reversed() { return reader(newest.value()) }
-  panic("the first printing has every page")
+  [newest] = versions.reversed().limit(1).keys() else panic("the first printing has every page")
+  @page_versions.read(newest, reader) else panic("a walk gives the keys of its rows")
 }
 
 // A paragraph's words in the latest printing, of which there are none if it doesn't exist.
@@ -90,9 +90,11 @@ pub fn State.latest_words(self, id: Str, paragraph: Int) -> List<Word> {
   printing = @latest_printing(id)
   var found = List<Word>()
   for number in 1..=@page_count(id) {
-    for line in @read_page(id, printing, number, page => page.lines_of(paragraph)) {
-      found.extend(line.words)
-    }
+    lines = @read_page(id, printing, number, page => {
+      if page.spans(paragraph) { page.lines_of(paragraph) } else { [] }
+    })
+
+    for line in lines { found.extend(line.words) }
   }
 
   found

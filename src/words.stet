@@ -75,14 +75,17 @@ fn width_of(layout: Layout, spelling: Str) -> Int {
   claim succeeds == has_widths(layout, spelling.chars.remaining())
   claim if succeeds { result == total_width(layout, spelling.chars.remaining()) }
 
-  var width = 0
+  var width = 0, character = ""
   for c in spelling.chars {
     invariant has_widths(layout, _rest.chars.remaining())
       == has_widths(layout, spelling.chars.remaining())
     invariant width + total_width(layout, _rest.chars.remaining())
       == total_width(layout, spelling.chars.remaining())
 
-    width += layout.width_of(c) else fail Unsettable.no_width(c)
+    // This is `layout.width_of(c)`, without making a new text for each character.
+    character.clear()
+    character.push_char(c)
+    width += layout.widths.get(character) else fail Unsettable.no_width(c)
   }
 
   width
