@@ -1,5 +1,6 @@
 // Who may do what. Each role includes those below it, and a route names the lowest that may call
 // it.
+import error
 import server/http
 import server/saved_state { Tx }
 import server/verbs
@@ -14,4 +15,11 @@ pub type Chair = http.Staff<Text>
 
 pub fn may_change_correction(tx: Tx, author: Str) -> Bool {
   tx.role >= chair_role or (tx.role >= committee_role and tx.user_id == author)
+}
+
+// A route's caller already has its role. A proof doesn't know that, so each change tests it again.
+pub fn check_role(tx: Tx, lowest: Int) {
+  claim succeeds == (tx.role >= lowest)
+
+  if tx.role < lowest { fail error.forbidden() }
 }

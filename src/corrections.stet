@@ -23,6 +23,7 @@ data NewCorrection is Json { paragraph: Int, find: Passage, replace: Passage, re
 
 fn draft(member: CommitteeMember, request: Request, id: Str, new: NewCorrection) -> Response {
   database.write(request, member.caller, (state, tx) => {
+    access.check_role(tx, access.committee_role)
     change = change_for(state, id, new)
     if state.has_overlap(id, change) {
       fail error.conflict("an open correction has some of these words", code: "overlaps")
@@ -69,6 +70,8 @@ fn withdraw(member: CommitteeMember, request: Request, id: Str, correction_id: S
       fail error.conflict("it has been printed or withdrawn", code: "not_open")
     }
 
+    // The store stops counting at this number, and the revision wouldn't rise.
+    if state.open_count(id) >= 1 << 50 { panic("open corrections are limited") }
     state.corrections.put((id, correction_id), Correction { ..correction, status: :withdrawn })
     http.empty(204)
   })

@@ -46,6 +46,7 @@ fn create(chair: Chair, request: Request, new: NewEdition) -> Response {
   }
 
   database.write(request, chair, (state, tx) => {
+    access.check_role(tx, access.chair_role)
     id = tx.new_id()
     state.editions.insert(id, edition)
     state.printings.insert((id, 1), Printing { released_at: tx.now })

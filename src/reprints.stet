@@ -153,24 +153,54 @@ fn release(chair: Chair, request: Request, id: Str, approval: Approval) -> Respo
   reprint = database.read(request, state => Frozen.of(next_reprint(state, id)))
 
   database.write(request, chair, (state, tx) => {
-    if approval.revision != reprint.revision or state.revision(id) != reprint.revision {
-      fail error.conflict("the plan has changed, so look at it again", code: "plan_changed")
-    }
-
+    access.check_role(tx, access.chair_role)
     printing = Printing { released_at: tx.now, report: reprint.report }
-    state.printings.insert((id, reprint.printing), printing)
-    for number in reprint.plan.changed_pages {
-      state.page_versions.insert((id, number, reprint.printing), reprint.plan.pages[number - 1])
-    }
-
-    settle_corrections(edit state, id, reprint.value)
+    save_release(edit state, id, approval, reprint.value, printing)
     Created(printings.view(reprint.printing, printing)).respond()
   })
 }
 
+fn save_release(
+  edit state: State,
+  id: Str,
+  approval: Approval,
+  reprint: Reprint,
+  printing: Printing,
+) {
+  // It goes out just if the chair approved this plan, and nothing has happened to the edition
+  // since.
+  claim succeeds
+    == (approval.revision == reprint.revision and (old state).revision(id) == reprint.revision)
+  claim if succeeds { state.revision(id) > (old state).revision(id) }
+  claim if succeeds { state.printings.row((id, reprint.printing)) == printing }
+
+  if approval.revision != reprint.revision or state.revision(id) != reprint.revision {
+    fail error.conflict("the plan has changed, so look at it again", code: "plan_changed")
+  }
+
+  if not state.printings.has((id, reprint.printing - 1)) { panic("a reprint follows a printing") }
+  state.printings.insert((id, reprint.printing), printing)
+  for number in reprint.plan.changed_pages {
+    state.page_versions.insert((id, number, reprint.printing), reprint.plan.pages[number - 1])
+  }
+
+  settle_corrections(edit state, id, reprint)
+}
+
 // Closes the corrections that fit. The rest stay open, and follow their words into the new text.
 fn settle_corrections(edit state: State, id: Str, reprint: Reprint) {
-  for index, (correction_id, correction) in reprint.corrections {
+  for index, (correction_id, _) in reprint.corrections {
+    invariant every key: (Text, Text) {
+      key.0 == id or identical(state.corrections.row(key), (old state).corrections.row(key))
+    }
+
+    invariant state.corrections.count_in(:under(id)) == (old state).corrections.count_in(:under(id))
+    invariant state.corrections.rows_with(it => it.open_in, id).size()
+      <= (old state).corrections.rows_with(it => it.open_in, id).size()
+
+    correction =
+      state.corrections.get((id, correction_id)) else panic("corrections are never removed")
+    if correction.status is not :open { panic("closing a correction raises the revision") }
     settled = if reprint.plan.outcomes[index].obstacle is none {
       Correction { ..correction, status: :printed(reprint.printing) }
     } else {

@@ -62,7 +62,34 @@ pub const database = saved_state.Database<State>.new()
 pub fn State.latest_printing(self, id: Str) -> Int { @printings.count_under(id) }
 
 pub fn State.page(self, id: Str, printing: Int, number: Int) -> Page {
+  claim @page_versions.row((id, number, @version_of(id, printing, number))) == result
+
   @read_page(id, printing, number, page => copy page)
+}
+
+spec fn State.is_newest(self, id: Str, number: Int, printing: Int, version: Int) -> Bool {
+  version <= printing
+    and every later in version + 1..=printing { @page_versions.row((id, number, later)) is none }
+}
+
+// A page reads the same for as long as the rows of its printing and the earlier ones are left
+// alone.
+pub proof fn later_rows_change_no_page(
+  before: State,
+  after: State,
+  id: Str,
+  printing: Int,
+  number: Int,
+) {
+  require printing >= 1, before.page_versions.row((id, number, 1)) is not none
+  require every released in 1..=printing {
+    after.page_versions.row((id, number, released))
+      == before.page_versions.row((id, number, released))
+  }
+
+  claim if before.page(id, printing, number) returns was {
+    if after.page(id, printing, number) returns now { now == was }
+  }
 }
 
 pub fn State.book(self, id: Str, printing: Int) -> List<Page> {
@@ -80,9 +107,23 @@ fn State.read_page<R: Owned>(
   number: Int,
   reader: fn(Page) -> R,
 ) -> R {
-  versions = @page_versions.all().under((id, number)).through((id, number, printing))
-  [newest] = versions.reversed().limit(1).keys() else panic("the first printing has every page")
-  @page_versions.read(newest, reader) else panic("a walk gives the keys of its rows")
+  key = (id, number, @version_of(id, printing, number))
+  @page_versions.read(key, reader) else panic("a walk gives the keys of its rows")
+}
+
+// The last printing up to this one that changed the page.
+fn State.version_of(self, id: Str, printing: Int, number: Int) -> Int {
+  claim @is_newest(id, number, printing, result)
+    and @page_versions.row((id, number, result)) is not none
+
+  keys = @page_versions.all().under((id, number)).keys()
+  prove every version: Int {
+    keys.has((id, number, version)) == (@page_versions.row((id, number, version)) is not none)
+  }
+
+  prove every key in keys { key.0 == id and key.1 == number }
+  keys.map(key => key.2).filter(version => version <= printing).max()
+    else panic("the first printing has every page")
 }
 
 // A paragraph's words in the latest printing, of which there are none if it doesn't exist.
@@ -159,12 +200,24 @@ pub State is saved_state.Stored {
         before.page_versions,
         ((id, _, printing), _, _) => not before.printings.has((id, printing)),
       )
-    tx.guard_rule("what's released never changes", is_final)
+    kept_final = tx.keeps_rule("what's released never changes", is_final)
+    proved require kept_final
+
+    // A page's row serves the later printings too, so one that filled a gap would change those.
+    in_order = all_new_printings(
+      before,
+      after,
+      (id, number, _) => number == 1 or before.printings.has((id, number - 1)),
+    )
+    kept_order = tx.keeps_rule("printings are released in order", in_order)
+    proved require kept_order
 
     releases_nothing = editions.all_changes(before.editions, (_, _, _) => false)
       and printings.all_changes(before.printings, (_, _, _) => false)
       and page_versions.all_changes(before.page_versions, (_, _, _) => false)
-    tx.guard_rule("only the chair releases", tx.role >= access.chair_role or releases_nothing)
+    kept_chair =
+      tx.keeps_rule("only the chair releases", tx.role >= access.chair_role or releases_nothing)
+    proved require kept_chair
 
     by_author = corrections.all_old_rows(
       before.corrections,
@@ -175,17 +228,38 @@ pub State is saved_state.Stored {
         row => row.author,
         author => access.may_change_correction(tx, author),
       )
-    tx.guard_rule("only its author on the committee, or the chair, changes a correction", by_author)
+    kept_author = tx.keeps_rule(
+      "only its author on the committee, or the chair, changes a correction",
+      by_author,
+    )
+    proved require kept_author
 
     was_open = corrections.all_old_rows(before.corrections, row => row.status is :open)
-    tx.guard_rule("a printed or withdrawn correction never changes", was_open)
+    kept_closed = tx.keeps_rule("a printed or withdrawn correction never changes", was_open)
+    proved require kept_closed
 
     printed_now = corrections.all_changes(before.corrections, ((id, _), was, new) => {
       some(:printed(number)) = new?.status else return true
       was is not none and printings.has((id, number)) and not before.printings.has((id, number))
     })
 
-    tx.guard_rule("a correction is only printed by a release", printed_now)
+    kept_printed = tx.keeps_rule("a correction is only printed by a release", printed_now)
+    proved require kept_printed
+
+    // So the revision that the chair approves can only mean the plan that they saw.
+    is_counted = corrections.all_changes(
+      before.corrections,
+      ((id, _), _, _) => after.revision(id) > before.revision(id),
+    )
+      and printings.all_changes(
+        before.printings,
+        ((id, _), _, _) => after.revision(id) > before.revision(id),
+      )
+    kept_counted = tx.keeps_rule("whatever changes a plan raises its revision", is_counted)
+    proved require kept_counted
+
+    // The rest read whole printings, which a change that breaks a rule above may not have.
+    if tx.broken_rule is not none { return }
 
     text_is_right = all_new_printings(before, after, (id, number, report) => {
       accounts_for_corrections(before, after, id, number, report)

@@ -116,6 +116,11 @@ test "what's released never changes" {
   expect broken_by(2, state => state.page_versions.put(("maths", 1, 1), Page { lines: [] })) == rule
 }
 
+test "printings are released in order" {
+  broken = broken_by(2, state => state.printings.insert(("maths", each(0, 3)), printing()))
+  expect broken == "printings are released in order"
+}
+
 test "only the chair releases" {
   rule = "only the chair releases"
   expect broken_by(2, state => state.editions.insert("civics", edition())) is none
@@ -144,6 +149,12 @@ test "a printed or withdrawn correction never changes" {
 test "a correction is only printed by a release" {
   rule = "a correction is only printed by a release"
   expect broken_by_saving(2, "open", correction("bo", :printed(each(1, 2)))) == rule
+}
+
+test "whatever changes a plan raises its revision" {
+  rule = "whatever changes a plan raises its revision"
+  expect broken_by_saving(2, "open", correction("bo", :open, 1, "bb")) == rule
+  expect broken_by(2, state => state.corrections.remove(("maths", "open"))) == rule
 }
 
 test "a reprint has just the corrections that fit, and lists the rest" {
