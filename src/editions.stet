@@ -51,7 +51,7 @@ fn create(chair: Chair, request: Request, new: NewEdition) -> Response {
     state.editions.insert(id, edition)
     state.printings.insert((id, 1), Printing { released_at: tx.now })
     for index, page in book.value { state.page_versions.insert((id, index + 1, 1), page) }
-    Created(details(state, id, edition)).respond()
+    Created(details(state, id)).respond()
   })
 }
 
@@ -94,22 +94,29 @@ fn check_size(size: Int, limit: Int, things: Literal) {
   error.check(size <= limit, "a book may have at most {limit} {things}", code: "too_long")
 }
 
-data Summary { id: Text, title: Text, latest_printing: Int }
-data Summaries is Json { editions: List<Summary>, next: Text? }
+pub data Summary { id: Text, title: Text, latest_printing: Int }
+pub data Summaries { editions: List<Summary>, next: Text? }
+Summaries is Json
 
 fn list(_: Teacher, request: Request, wanted: Listing) -> Summaries {
-  database.read(request, state => {
-    found = state.editions.all().page(wanted.from, wanted.limit, (id, edition) => {
-      Summary { id, title: edition.title, latest_printing: state.latest_printing(id) }
-    })
-
-    Summaries { editions: found.items, next: found.next }
-  })
+  database.read(request, state => summaries(state, wanted))
 }
 
-data Exercise { paragraph: Int, page: Int }
+pub fn summaries(state: State, wanted: Listing) -> Summaries {
+  found = state.editions.all()
+    .page(wanted.from, wanted.limit, (id, edition) => (copy id, copy edition.title))
+  editions = found.items.map(((id, title)) => Summary {
+    id,
+    title,
+    latest_printing: state.latest_printing(id),
+  })
 
-data Details is Json {
+  Summaries { editions, next: found.next }
+}
+
+pub data Exercise { paragraph: Int, page: Int }
+
+pub data Details {
   id: Text,
   title: Text,
   latest_printing: Int,
@@ -119,23 +126,30 @@ data Details is Json {
   plating: Plating,
 }
 
+Details is Json
+
 fn show(_: Teacher, request: Request, id: Str) -> Details {
-  database.read(request, state => details(state, id, error.found(state.editions.get(id))))
+  database.read(request, state => details(state, id))
 }
 
-fn details(state: State, id: Str, edition: Edition) -> Details {
-  var exercises = List<Exercise>()
-  for index, paragraphs in edition.exercises_by_page {
-    for paragraph in paragraphs { exercises.push(Exercise { paragraph, page: index + 1 }) }
-  }
-
+pub fn details(state: State, id: Str) -> Details {
+  edition = error.found(state.editions.get(id))
   Details {
     id,
     title: edition.title,
     latest_printing: state.latest_printing(id),
     page_count: edition.page_count(),
-    exercises,
+    exercises: exercises_of(edition),
     layout: edition.layout,
     plating: edition.plating,
   }
+}
+
+fn exercises_of(edition: Edition) -> List<Exercise> {
+  var exercises = List<Exercise>()
+  for index, paragraphs in edition.exercises_by_page {
+    for paragraph in paragraphs { exercises.push(Exercise { paragraph, page: index + 1 }) }
+  }
+
+  exercises
 }

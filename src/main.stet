@@ -14,6 +14,7 @@ import ./accounts
 import ./corrections
 import ./editions
 import ./printings
+import ./privacy
 import ./reprints
 import ./state { database }
 

@@ -4,6 +4,7 @@ import tasks
 import server/access_test { Customer }
 import server/request_search
 import server/scenarios { Reply, TestClient, anonymous, as_user, kill, start }
+import server/two_worlds
 import ./samples { small_layout, two_up }
 import ./words
 
@@ -342,6 +343,41 @@ test "whatever fails, a release is saved whole, and a retry doesn't make another
     expect chair.get(edition).int_at("latest_printing") == 2
     expect chair.get("{edition}/printings/2/pages/1").text_at("lines.1.text") == "dd ee yy ff"
     expect chair.get("{edition}/plan").int_at("fitted.size") == 0
+  })
+}
+
+test "a teacher can't tell that a correction has been drafted" {
+  set_time_limit(5m)
+  two_worlds.run(with_server, worlds => {
+    (chair, teacher) = (the_chair(), new_teacher("tigist"))
+    (edition, member) = (add_edition(chair), new_member(chair, "bekele").0)
+    draft_two(member, edition)
+    expect release(chair, edition).status() == 201
+    _ = worlds.secretly(
+      owner: member,
+      outsiders: [teacher, anonymous()],
+      () => draft(member, edition, 3, "pp", "zz"),
+    )
+
+    _ = add_edition(chair)
+    worlds.also_get(["{edition}/printings/2/pages", "{edition}/printings/3/pages/2"])
+  })
+}
+
+test "a release doesn't tell a teacher of a draft that was withdrawn" {
+  set_time_limit(5m)
+  two_worlds.run(with_server, worlds => {
+    (chair, teacher) = (the_chair(), new_teacher("tigist"))
+    (edition, member) = (add_edition(chair), new_member(chair, "bekele").0)
+    _ = worlds.secretly(owner: member, outsiders: [teacher, anonymous()], () => {
+      drafted = draft(member, edition, 3, "pp", "zz")
+      expect member.delete("{edition}/corrections/{drafted.text_at("id")}").status() == 204
+      drafted
+    })
+
+    draft_two(member, edition)
+    expect release(chair, edition).status() == 201
+    worlds.also_get(["{edition}/printings/2", "{edition}/printings/2/pages"])
   })
 }
 

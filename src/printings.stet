@@ -29,7 +29,11 @@ pub fn view(number: Int, printing: Printing) -> PrintingView {
 }
 
 fn show(_: Teacher, request: Request, id: Str, printing: Int) -> PrintingView {
-  database.read(request, state => view(printing, error.found(state.printings.get((id, printing)))))
+  database.read(request, state => released_report(state, id, printing))
+}
+
+pub fn released_report(state: State, id: Str, printing: Int) -> PrintingView {
+  view(printing, error.found(state.printings.get((id, printing))))
 }
 
 pub data LineView { paragraph: Int, kind: Kind, text: Text, space: Int, width: Int }
@@ -58,15 +62,20 @@ fn released_page_count(state: State, id: Str, printing: Int) -> Size {
 }
 
 fn show_page(_: Teacher, request: Request, id: Str, printing: Int, number: Int) -> PageView {
-  database.read(request, state => {
-    if not (1 <= number <= released_page_count(state, id, printing)) { fail error.not_found() }
-    page_view(number, state.page(id, printing, number))
-  })
+  database.read(request, state => released_page(state, id, printing, number))
 }
 
-type PageNumber = Int where it >= 1
-data PagesWanted is http.Query { from: PageNumber = 1, limit: Limit = 50 }
-data PageViews is Json { pages: List<PageView>, next: Int? }
+pub fn released_page(state: State, id: Str, printing: Int, number: Int) -> PageView {
+  if not (1 <= number <= released_page_count(state, id, printing)) { fail error.not_found() }
+  page_view(number, state.page(id, printing, number))
+}
+
+pub type PageNumber = Int where it >= 1
+pub data PagesWanted { from: PageNumber = 1, limit: Limit = 50 }
+PagesWanted is http.Query
+
+pub data PageViews { pages: List<PageView>, next: Int? }
+PageViews is Json
 
 fn list_pages(
   _: Teacher,
@@ -75,13 +84,17 @@ fn list_pages(
   printing: Int,
   wanted: PagesWanted,
 ) -> PageViews {
-  database.read(request, state => {
-    var views = List<PageView>()
-    for number in wanted.from..=released_page_count(state, id, printing) {
-      if views.size == wanted.limit { return PageViews { pages: views, next: number } }
-      views.push(page_view(number, state.page(id, printing, number)))
-    }
+  database.read(request, state => released_pages(state, id, printing, wanted))
+}
 
-    PageViews { pages: views, next: none }
+pub fn released_pages(state: State, id: Str, printing: Int, wanted: PagesWanted) -> PageViews {
+  left = max(released_page_count(state, id, printing) - wanted.from + 1, 0)
+  views = List.filled_by(min(left, wanted.limit), index => {
+    page_view(wanted.from + index, state.page(id, printing, wanted.from + index))
   })
+
+  PageViews {
+    pages: views,
+    next: if left > wanted.limit { wanted.from + wanted.limit } else { none },
+  }
 }
