@@ -346,6 +346,99 @@ test "whatever fails, a release is saved whole, and a retry doesn't make another
   })
 }
 
+type Few = Int where 0 <= it <= 5
+type ParagraphNumber = Int where 1 <= it <= 4
+
+type Action =
+  | draft(paragraph: ParagraphNumber, at: Few, more_found: Few, more_added: Few)
+  | withdraw
+  | release
+
+type Actions = List<Action> where it.size <= 14
+
+// No word is used twice in the model's book, so a draft is found and made by its words alone.
+data Draft { id: Text, paragraph: Int, found: List<Text>, replacement: List<Text> }
+
+fn ids_on(report: Reply, list: Str) -> List<Text> {
+  List.filled_by(report.int_at("{list}.size"), index => report.text_at("{list}.{index}.id"))
+}
+
+fn text_of(book: Reply) -> Text {
+  var lines = List<Text>()
+  for page in 0..book.int_at("pages.size") {
+    for line in 0..book.int_at("pages.{page}.lines.size") {
+      lines.push(book.text_at("pages.{page}.lines.{line}.text"))
+    }
+  }
+
+  lines.join(" ")
+}
+
+fn follows_the_model(actions: [Action]) {
+  (chair, teacher) = (the_chair(), new_teacher("tigist"))
+  edition = add_edition(chair)
+  var text = sample_book.map(paragraph => paragraph.words().map(word => copy word))
+  var open = List<Draft>(), released = [teacher.get("{edition}/printings/1/pages").body].list()
+  for step, action in actions.list() + [Action.release] {
+    match action {
+      :draft(paragraph, at, more_found, more_added) => {
+        printed = text[paragraph - 1]
+        found = copy printed[2 * at % printed.size..].first_items(1 + more_found)
+        replacement = List.filled_by(1 + more_added, index => "w{step}x{index}")
+        reply = draft(chair, edition, paragraph, found.join(" "), replacement.join(" "))
+        overlaps = open.any(other => other.found.any(word => found.has(word)))
+        expect reply.status() == if overlaps { 409 } else { 201 }
+        if not overlaps {
+          open.push(Draft { id: reply.text_at("id"), paragraph, found, replacement })
+        }
+      }
+      :withdraw => if open.pop() is some(last) {
+        expect chair.delete("{edition}/corrections/{last.id}").status() == 204
+      }
+      :release => {
+        expect release(chair, edition).status() == 201
+        printing = "{edition}/printings/{released.size + 1}"
+        (report, book) = (teacher.get(printing), teacher.get("{printing}/pages"))
+        fitted = ids_on(report, "fitted")
+        for made in open.filter(each => fitted.has(each.id)) {
+          edit paragraph = text[made.paragraph - 1]
+          at = paragraph.find(made.found[0]) else panic("a draft's words are in the book")
+          paragraph = paragraph[..at] + made.replacement + paragraph[at + made.found.size..]
+        }
+
+        open.retain(each => not fitted.has(each.id))
+        expect ids_on(report, "waiting") == open.map(each => each.id)
+        expect text_of(book) == text.flat_map(paragraph => paragraph).join(" ")
+        released.push(book.body)
+      }
+    }
+  }
+
+  for index, body in released {
+    expect teacher.get("{edition}/printings/{index + 1}/pages").body == body
+  }
+}
+
+test "release after release, teachers get the text of a plain model" (actions: Actions) {
+  set_time_limit(2m)
+  with_server(() => follows_the_model(actions))
+}
+
+test "a page that corrections have left blank can be corrected across" {
+  with_server(() => {
+    chair = the_chair()
+    body = edition_body(["aaaaaa bbbbbb cccccc dddddd eeeeee ffffff gggggg hhhhhh"])
+    edition = "/editions/{chair.post("/editions", body).text_at("id")}"
+    _ = draft(chair, edition, 1, "cccccc dddddd eeeeee ffffff", "cccccc")
+    expect release(chair, edition).json_at("changed_pages") == "[2]"
+    expect chair.get("{edition}/printings/2/pages/2").int_at("lines.size") == 0
+
+    expect draft(chair, edition, 1, "cccccc gggggg", "xxxxxx yyyyyy").status() == 201
+    expect release(chair, edition).json_at("changed_pages") == "[1,3]"
+    expect text_of(chair.get("{edition}/printings/3/pages")) == "aaaaaa bbbbbb xxxxxx yyyyyy hhhhhh"
+  })
+}
+
 test "a teacher can't tell that a correction has been drafted" {
   set_time_limit(5m)
   two_worlds.run(with_server, worlds => {

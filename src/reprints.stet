@@ -154,8 +154,7 @@ fn release(chair: Chair, request: Request, id: Str, approval: Approval) -> Respo
 
   database.write(request, chair, (state, tx) => {
     access.check_role(tx, access.chair_role)
-    printing = Printing { released_at: tx.now, report: reprint.report }
-    save_release(edit state, id, approval, reprint.value, printing)
+    printing = save_release(edit state, id, approval, reprint.value, tx.now)
     Created(printings.view(reprint.printing, printing)).respond()
   })
 }
@@ -165,26 +164,35 @@ fn save_release(
   id: Str,
   approval: Approval,
   reprint: Reprint,
-  printing: Printing,
-) {
+  now: Moment,
+) -> Printing {
   // It goes out just if the chair approved this plan, and nothing has happened to the edition
   // since.
   claim succeeds
     == (approval.revision == reprint.revision and (old state).revision(id) == reprint.revision)
   claim if succeeds { state.revision(id) > (old state).revision(id) }
-  claim if succeeds { state.printings.row((id, reprint.printing)) == printing }
+  claim if succeeds {
+    state.printings.row((id, reprint.printing)) == result
+      and result.report == reprint.report
+      and every number in reprint.plan.changed_pages {
+        state.page_versions.row((id, number, reprint.printing))
+          == reprint.plan.pages.get(number - 1)
+      }
+  }
 
   if approval.revision != reprint.revision or state.revision(id) != reprint.revision {
     fail error.conflict("the plan has changed, so look at it again", code: "plan_changed")
   }
 
   if not state.printings.has((id, reprint.printing - 1)) { panic("a reprint follows a printing") }
+  printing = Printing { released_at: now, report: reprint.report }
   state.printings.insert((id, reprint.printing), printing)
   for number in reprint.plan.changed_pages {
     state.page_versions.insert((id, number, reprint.printing), reprint.plan.pages[number - 1])
   }
 
   settle_corrections(edit state, id, reprint)
+  printing
 }
 
 // Closes the corrections that fit. The rest stay open, and follow their words into the new text.
