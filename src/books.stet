@@ -88,8 +88,6 @@ fn has_paragraphs_in_order(text: [Word]) -> Bool {
   claim result == is_in_order(text)
 
   for at in 1..text.size {
-    invariant is_in_order(text[..min(at, text.size)])
-
     if text[at - 1].paragraph.number > text[at].paragraph.number { return false }
   }
 

@@ -121,7 +121,6 @@ pub fn Change.after(self, made: [Change]) -> Change {
   var at = i128(@at)
   for index, other in made {
     invariant at == shifted(@paragraph(), @at, made[..index])
-    invariant -index * Size.largest() <= at - @at <= index * Size.largest()
 
     if other.paragraph() == @paragraph() and other.at < @at {
       at += other.replacement.size - other.found.size

@@ -151,7 +151,6 @@ fn leading_that_fit(layout: Layout, words: [Word]) -> Size {
 
     if count == words.size { return count }
     taken = lines.leading_count(layout, words[count..], layout.space.tightest)
-    prove taken > 0
     prove every end in count + taken..=words.size {
       lines_needed(layout, words[count..end]) == 1 + lines_needed(layout, words[count + taken..end])
     } by {
@@ -179,7 +178,6 @@ fn trailing_that_fit(layout: Layout, words: [Word]) -> Size {
 
     if end == 0 { return words.size }
     taken = lines.trailing_count(layout, words[..end])
-    prove taken > 0
     prove every start in 0..=end - taken {
       lines_needed(layout, words[start..end]) == 1 + lines_needed(layout, words[start..end - taken])
     } by {

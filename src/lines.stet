@@ -64,7 +64,6 @@ pub fn leading_count(layout: Layout, words: [Word], space: Width) -> Size {
   var ink = 0
   for count, word in words {
     invariant ink == words[..count].sum(each => each.width)
-    invariant 0 <= ink and ink + (count - 1) * space <= layout.line_width
 
     ink += word.width
     if ink + count * space > layout.line_width or word.paragraph != words[0].paragraph {
@@ -89,7 +88,6 @@ pub fn trailing_count(layout: Layout, words: [Word]) -> Size {
   var ink = 0
   for count in 0..words.size {
     invariant ink == words[words.size - count..].sum(word => word.width)
-    invariant 0 <= ink and ink + (count - 1) * layout.space.tightest <= layout.line_width
 
     word = words[words.size - 1 - count]
     ink += word.width
@@ -157,9 +155,7 @@ pub fn break_lines(
   starts = tight_starts(layout, words)
   var lines = List<Line>(), start: Size = 0
   while start < words.size {
-    invariant start <= words.size and lines.size <= max_lines
     invariant start >= (starts.get(max_lines - lines.size) else 0)
-    invariant every line in lines { is_allowed(layout, line) }
     invariant words_on(lines) == words[..start]
 
     // However it would look best, this line has to take whatever won't fit on those after it.

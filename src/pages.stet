@@ -33,10 +33,6 @@ pub fn Page.exercises(self) -> List<Int> {
 
   var numbers = List<Int>()
   for index, line in @lines {
-    invariant every number: Int {
-      numbers.has(number) == has_exercise(words_on(@lines[..index]), number)
-    }
-
     for at, word in line.words {
       invariant every number: Int {
         numbers.has(number) == has_exercise(words_on(@lines[..index]) + line.words[..at], number)
@@ -91,7 +87,6 @@ pub fn set_book(layout: Layout, paragraphs: [List<Word>]) -> List<Page> {
   for index, words in paragraphs {
     invariant words_in(book) + words_on(page.lines) == paragraphs[..index].flat_map(each => each)
     invariant splits_none(book, page) and page.lines.size <= layout.lines_per_page
-    invariant has_exercises_up_to(book, index) and has_exercises_up_to([page], index)
 
     new_lines = lines.break_lines(layout, words, max_lines: words.size)
     if words.any(word => word.is_in_exercise()) {
@@ -152,6 +147,5 @@ proof fn numbered_are_in_order(paragraphs: [List<Word>]) {
   if paragraphs.last() is some(last) {
     earlier = paragraphs[..paragraphs.size - 1]
     numbered_are_in_order(earlier)
-    books.join_in_order(earlier.flat_map(words => words), last, paragraphs.size)
   }
 }

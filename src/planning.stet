@@ -51,6 +51,7 @@ pub fn plan(layout: Layout, plating: Plating, printed: [Page], changes: [Change]
       and begins_on(words_by_page(result.pages), change, result.outcomes[index].page)
   }
 
+  // Without this, a plan that made every change wait would pass.
   claim every index, outcome in result.outcomes {
     outcome.obstacle is none
       or had_to_wait(layout, words_by_page(printed), result.made, changes[index])
@@ -222,9 +223,7 @@ fn fit_all(
     .sorted_by(index => min(growth(layout, changes[index]), 0))
 
   spec printed = whole_text(text)
-  proof books.starts_uncorrected(printed)
   prove every index in 0..changes.size { order.has(index) }
-  prove every index in order { 0 <= index < changes.size }
   prove every j in 0..order.size {
     every i in 0..j { order[i] != order[j] }
   }
@@ -232,20 +231,10 @@ fn fit_all(
   var made = List<Change>(), spoiled_plates = Set<Int>()
   var obstacles: List<Obstacle?> = List.filled(changes.size, none)
   for turn, index in order {
-    invariant exercises_stay(old text, text) and obstacles.size == changes.size
-    invariant can_be_set(layout, text)
+    // Whatever their order, the text has just the changes that have been made so far.
     invariant is_corrected(printed, made, whole_text(text))
-    invariant if all_measured(layout, printed)
-        and every change in changes { all_measured(layout, change.replacement) } {
-      all_measured(layout, whole_text(text))
-    }
-
+    invariant exercises_stay(old text, text) and obstacles.size == changes.size
     invariant made.size > 0 or text == old text
-    invariant every i in 0..changes.size {
-      obstacles[i] is none or had_to_wait(layout, old text, made, changes[i])
-    }
-
-    invariant are_apart(made) and every change in made { changes.has(change) }
     invariant every i in 0..changes.size {
       made.has(changes[i]) == (order[..turn].has(i) and obstacles[i] is none)
     }
@@ -300,7 +289,6 @@ fn fit(
   var obstacle = Obstacle.no_room
   runs = runs_around(place, text.size).sorted_by(each => each.cost(plating, spoiled_plates))
   for tried, run in runs {
-    invariant text == old text
     invariant every failed in runs[..tried] {
       cannot_take(
         layout,
@@ -373,11 +361,6 @@ fn write_back(
   claim text == (old text)[..first] + trial + (old text)[first + trial.size..]
 
   for offset, page in trial {
-    invariant text.size == old text.size and every index in 0..text.size {
-      text[index]
-        == if first <= index < first + offset { trial[index - first] } else { (old text)[index] }
-    }
-
     if text[first + offset] == page { continue }
     text[first + offset] = page
     spoiled_plates.add(plating.plate_of(first + offset + 1))

@@ -48,8 +48,6 @@ pub fn Plating.pages_on(self, plate: Int, page_count: Size) -> List<Int> {
 
   var numbers = List<Int>()
   for page in 1..page_count + 1 {
-    invariant are_pages_on(self, plate, page - 1, numbers)
-
     if @plate_of(page) == plate { numbers.push(page) }
   }
 

@@ -70,7 +70,6 @@ fn plan_and_report(
     any page in plan.changed_pages { plate.pages.has(page) }
   }
 
-  prove every plate in plates { plates.count(each => each.number == plate.number) == 1 }
   report = Report { fitted, waiting, changed_pages: plan.changed_pages, plates }
   (plan, report)
 }

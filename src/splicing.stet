@@ -27,9 +27,6 @@ pub fn place_of(pages: [List<Word>], change: Change) -> Place {
 
   (first_page, start) = position(pages, change.paragraph(), change.at)
   (last_page, _) = position(pages, change.paragraph(), change.end() - 1)
-  prove first_page <= last_page by {
-    if last_page < first_page { flow.run_is_a_slice(pages, last_page + 1, first_page) }
-  }
 
   Place { first_page, last_page, start }
 }

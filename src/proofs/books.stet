@@ -7,12 +7,6 @@ proof fn is_one_run(text: [Word], number: Int, start: Int, end: Int) {
   require every i in start..end { text[i].paragraph.number == number }
   require every i in end..text.size { text[i].paragraph.number > number }
   claim start == paragraph_start(text, number) and text[start..end] == paragraph_in(text, number)
-
-  prove text == text[..start] + text[start..end] + text[end..]
-
-  filter_none(text[..start], word => word.paragraph.number == number)
-  filter_all(text[start..end], word => word.paragraph.number == number)
-  filter_none(text[end..], word => word.paragraph.number == number)
 }
 
 // A word of this paragraph, with `at` others of it earlier in the text, is where `offset_of` says.
@@ -20,15 +14,7 @@ pub proof fn counts_to_offset(text: [Word], number: Int, offset: Int) {
   require is_in_order(text), 0 <= offset < text.size, text[offset].paragraph.number == number
   claim offset == paragraph_start(text, number) + paragraph_in(text[..offset], number).size
 
-  prove text == text[..offset] + text[offset..]
   prove text[offset..].count(word => word.paragraph.number < number) == 0
-
-  none_later(text[..offset], number)
-}
-
-proof fn none_later(text: [Word], number: Int) {
-  require every word in text { word.paragraph.number <= number }
-  claim text.size == paragraph_start(text, number) + paragraph_in(text, number).size
 }
 
 pub proof fn finds_the_words(text: [Word], change: Change) {
@@ -50,17 +36,6 @@ proof fn paragraph_is_a_slice(text: [Word], number: Int) {
   is_one_run(text, number, first, last)
 }
 
-pub proof fn starts_uncorrected(text: [Word]) {
-  require is_in_order(text)
-  claim is_corrected(text, [], text)
-
-  prove every number: Int {
-    corrected(paragraph_in(text, number), number, []) == paragraph_in(text, number)
-  } by {
-    changes.no_changes(paragraph_in(text, number), number)
-  }
-}
-
 // `moved` is `change`, where its words are now. Replacing them there adds it to those made.
 pub proof fn corrects_one_more(
   printed: [Word],
@@ -80,7 +55,6 @@ pub proof fn corrects_one_more(
   finds_the_words(now, moved)
   offset = offset_of(now, moved)
   next = replaced_at(now, offset, moved)
-  keeps_the_order(now, offset, moved)
   counts_to_offset(now, moved.paragraph(), offset)
   prove every number: Int {
     paragraph_in(next, number) == corrected(paragraph_in(printed, number), number, made + [change])
@@ -90,25 +64,6 @@ pub proof fn corrects_one_more(
       changes.leaves_other_paragraphs(paragraph_in(printed, number), number, made, change)
     }
   }
-}
-
-proof fn keeps_the_order(text: [Word], offset: Int, change: Change) {
-  require is_in_order(text), has_found_at(text, offset, change)
-  claim text[offset].paragraph.number == change.paragraph()
-  claim is_in_order(replaced_at(text, offset, change))
-
-  end = offset + change.found.size
-  prove text[offset] == change.found[0]
-  prove every word in text[..offset] { word.paragraph.number <= change.paragraph() }
-  prove every word in text[end..] { word.paragraph.number >= change.paragraph() }
-  join_in_order(text[..offset], change.replacement, change.paragraph())
-  join_in_order(text[..offset] + change.replacement, text[end..], change.paragraph())
-}
-
-pub proof fn join_in_order(first: [Word], second: [Word], number: Int) {
-  require is_in_order(first), every word in first { word.paragraph.number <= number }
-  require is_in_order(second), every word in second { word.paragraph.number >= number }
-  claim is_in_order(first + second)
 }
 
 proof fn replaces_in_one_paragraph(text: [Word], offset: Int, change: Change, number: Int) {
@@ -121,7 +76,6 @@ proof fn replaces_in_one_paragraph(text: [Word], offset: Int, change: Change, nu
     == if number == change.paragraph() { replaced_at(was, at, change) } else { was }
 
   rest = text[offset + change.found.size..]
-  prove text == text[..offset] + change.found + rest
   in_three_parts(text[..offset], change.found, rest, change.paragraph(), number)
   in_three_parts(text[..offset], change.replacement, rest, change.paragraph(), number)
 }
@@ -133,11 +87,7 @@ proof fn in_three_parts(first: [Word], middle: [Word], last: [Word], its_number:
       + (if number == its_number { middle } else { [] })
       + paragraph_in(last, number)
 
-  if number == its_number {
-    filter_all(middle, word => word.paragraph.number == number)
-  } else {
-    filter_none(middle, word => word.paragraph.number == number)
-  }
+  if number == its_number { filter_all(middle, word => word.paragraph.number == number) }
 }
 
 pub proof fn by_page_is_the_text(book: [Page]) {

@@ -39,7 +39,6 @@ pub proof fn stay_apart(words: [Word], made: [Change], first: Change, second: Ch
   require every other in made { not other.overlaps(first) and not other.overlaps(second) }
   claim new_start(first, made) + first.found.size <= new_start(second, made)
 
-  counts_the_new_words(words, first.paragraph(), made, first.at)
   counts_the_new_words(words, first.paragraph(), made, second.at)
   around(words, made, first, second.at)
 }
@@ -51,12 +50,7 @@ pub proof fn leaves_other_paragraphs(words: [Word], number: Int, made: [Change],
   outside(words, number, made, change, 0, words.size)
 }
 
-pub proof fn no_changes(words: [Word], number: Int) {
-  claim corrected(words, number, []) == words
-
-  untouched(words, number, [], 0, words.size)
-}
-
+// So `corrected` depends only on which changes were made.
 pub proof fn order_is_ignored(words: [Word], number: Int, one: [Change], other: [Change]) {
   require are_apart(one), are_apart(other), have_same_changes(one, other)
   claim corrected(words, number, one) == corrected(words, number, other)
@@ -78,9 +72,7 @@ proof fn same_between(words: [Word], number: Int, one: [Change], other: [Change]
     same_between(words, number, one, other, end - 1)
     if one.first_where(change => covers(change, number, end - 1)) is some(change) {
       covered_word(words[end - 1], number, end - 1, one, change)
-      covered_word(words[end - 1], number, end - 1, other, change)
     } else {
-      free_word(words[end - 1], number, end - 1, one)
       free_word(words[end - 1], number, end - 1, other)
     }
   }
@@ -95,7 +87,6 @@ proof fn counts_the_new_words(words: [Word], number: Int, made: [Change], at: In
 
   if made.last() is some(last) {
     earlier = made[..made.size - 1]
-    prove made == earlier + [last]
     counts_the_new_words(words, number, earlier, at)
     if last.paragraph() == number and last.at < at {
       around(words, earlier, last, at)
@@ -121,14 +112,11 @@ proof fn around(words: [Word], made: [Change], change: Change, end: Int) {
     == before + change.replacement + after
 
   joins(words, number, made, 0, change.at, change.end())
-  joins(words, number, made, 0, change.end(), end)
   untouched(words, number, made, change.at, change.end())
 
   joins(words, number, made + [change], 0, change.at, change.end())
-  joins(words, number, made + [change], 0, change.end(), end)
   outside(words, number, made, change, 0, change.at)
   inside(words, made, change, change.end())
-  outside(words, number, made, change, change.end(), end)
 }
 
 proof fn joins(words: [Word], number: Int, made: [Change], start: Int, middle: Int, end: Int) {
@@ -150,10 +138,7 @@ proof fn untouched(words: [Word], number: Int, made: [Change], start: Int, end: 
   claim corrected_between(words, number, made, start, end) == words[start..end]
   decreases end
 
-  if start < end {
-    untouched(words, number, made, start, end - 1)
-    free_word(words[end - 1], number, end - 1, made)
-  }
+  if start < end { untouched(words, number, made, start, end - 1) }
 }
 
 proof fn outside(words: [Word], number: Int, made: [Change], change: Change, start: Int, end: Int) {

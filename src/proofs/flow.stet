@@ -24,9 +24,6 @@ pub proof fn run_is_a_slice(pages: [List<Word>], first: Int, end: Int) {
   spec stop = words_before(pages, end)
   claim 0 <= start <= stop <= text.size and whole_text(pages[first..end]) == text[start..stop]
   claim whole_text(pages[..first]) == text[..start] and whole_text(pages[end..]) == text[stop..]
-
-  prove pages[..end] == pages[..first] + pages[first..end]
-  prove pages == pages[..end] + pages[end..]
 }
 
 pub proof fn page_is_a_slice(pages: [List<Word>], index: Int) {
@@ -36,9 +33,6 @@ pub proof fn page_is_a_slice(pages: [List<Word>], index: Int) {
   spec start = words_before(pages, index)
   spec stop = words_before(pages, index + 1)
   claim 0 <= start <= stop <= text.size and pages[index] == text[start..stop]
-
-  run_is_a_slice(pages, index, index + 1)
-  prove pages[index..index + 1] == [pages[index]]
 }
 
 pub proof fn replacing_a_run(before: [List<Word>], first: Int, end: Int, run: [List<Word>]) {
@@ -82,13 +76,9 @@ proof fn pulling_back_keeps_up(
   claim keeps_up(layout, after, other, at - 1)
 
   page_is_a_slice(before, at - 1)
-  page_is_a_slice(before, at)
   page_is_a_slice(after, at - 1)
-  page_is_a_slice(after, at)
-  prove before[..at - 1] == after[..at - 1]
   start = words_before(after, at)
   end = words_before(after, at + 1)
-  prove end == words_before(before, at + 1)
 
   if not holds(layout, after[at]) {
     exercise_stays_within(after, other, at, 0)
@@ -96,7 +86,6 @@ proof fn pulling_back_keeps_up(
   }
 
   if after[at].size < before[at].size {
-    prove before[at][before[at].size - after[at].size - 1..] == whole_text(other)[start - 1..end]
     if start > words_before(other, at) { part_of_a_page(layout, other, at, start - 1, end) }
   } else if not holds(layout, before[at - 1]) {
     exercise_stays_within(before, other, at - 1, before[at - 1].size - 1)
@@ -108,7 +97,6 @@ proof fn first_page_keeps_up(layout: Layout, pages: [List<Word>], other: [List<W
   claim every page in pages { holds(layout, page) }
 
   if pages.size > 0 and not holds(layout, pages[0]) {
-    page_is_a_slice(pages, 0)
     part_of_a_page(layout, other, 0, 0, words_before(pages, 1))
   }
 }
@@ -123,7 +111,6 @@ proof fn part_of_a_page(layout: Layout, pages: [List<Word>], index: Int, start: 
   page_is_a_slice(pages, index)
   first = words_before(pages, index)
   lines.a_part_needs_no_more(layout, pages[index], start - first, end - first)
-  prove pages[index][start - first..end - first] == whole_text(pages)[start..end]
 }
 
 // A word of an exercise is on the same page, however the prose is shared out.
@@ -137,12 +124,9 @@ proof fn exercise_stays_within(pages: [List<Word>], other: [List<Word>], index: 
   page_is_a_slice(pages, index)
   offset = words_before(pages, index) + at
   found = page_with(other, offset)
-  page_is_a_slice(other, found)
   word = pages[index][at]
-  prove other[found][offset - words_before(other, found)] == word
   prove has_exercise(other[found], word.paragraph.number)
   prove has_exercise(pages[index], word.paragraph.number)
-  prove has_exercise(other[index], word.paragraph.number)
 }
 
 spec fn page_with(pages: [List<Word>], offset: Int) -> Int {

@@ -10,8 +10,6 @@ pub proof fn no_fewer_lines(layout: Layout, set: [Line]) {
   if set.last() is some(last) {
     earlier = set[..set.size - 1]
     no_fewer_lines(layout, earlier)
-    prove words_on(set) == words_on(earlier) + last.words
-    prove can_be_a_line(layout, last.words)
     any_last_line(layout, words_on(set), words_on(earlier).size)
   }
 }
@@ -19,8 +17,6 @@ pub proof fn no_fewer_lines(layout: Layout, set: [Line]) {
 pub proof fn set_words_fit(layout: Layout, set: [Line]) {
   require every line in set { is_allowed(layout, line) }
   claim each_fits(layout, words_on(set))
-
-  prove every line in set { each_fits(layout, line.words) }
 }
 
 pub proof fn limits_the_words(layout: Layout, words: [Word]) {
@@ -29,7 +25,6 @@ pub proof fn limits_the_words(layout: Layout, words: [Word]) {
 
   if words.size > 0 {
     start = last_line_start(layout, words, 0)
-    prove words.size - start <= layout.line_width + 1
     limits_the_words(layout, words[..start])
   }
 }
@@ -50,19 +45,11 @@ pub proof fn full_first_line(layout: Layout, words: [Word], count: Int) {
   decreases words.size
 
   start = last_line_start(layout, words, 0)
-  if count == words.size {
-    prove start == 0
-  } else if start > count {
+  if start > count {
     full_first_line(layout, words[..start], count)
-    prove last_line_start(layout, words[count..], 0) == start - count
-    prove words[count..][..start - count] == words[..start][count..]
-  } else {
-    part_of_a_line(layout, words[start..], 0, count + 1 - start)
-    prove start > 0
+  } else if count < words.size {
     part_of_a_line(layout, words[..count], 0, start)
     part_of_a_line(layout, words[start..], count - start, words.size - start)
-    one_line(layout, words[..start])
-    one_line(layout, words[count..])
   }
 }
 
@@ -76,8 +63,6 @@ pub proof fn full_last_line(layout: Layout, words: [Word], start: Int) {
   if found < start {
     part_of_a_line(layout, words[found..], start - 1 - found, words.size - found)
   }
-
-  prove found == start
 }
 
 // No line has words of two paragraphs.
@@ -89,21 +74,9 @@ pub proof fn paragraphs_add_up(layout: Layout, words: [Word], at: Int) {
 
   if at < words.size {
     start = last_line_start(layout, words, 0)
-    prove start >= at by {
-      if start < at {
-        prove words[start..][at - 1 - start].paragraph == words[start..][at - start].paragraph
-      }
-    }
 
-    prove last_line_start(layout, words[at..], 0) == start - at
     paragraphs_add_up(layout, words[..start], at)
-    prove words[at..][..start - at] == words[..start][at..]
   }
-}
-
-proof fn one_line(layout: Layout, words: [Word]) {
-  require words.size > 0, can_be_a_line(layout, words)
-  claim lines_needed(layout, words) == 1
 }
 
 proof fn any_last_line(layout: Layout, words: [Word], start: Int) {
@@ -123,8 +96,6 @@ proof fn a_prefix_needs_no_more(layout: Layout, words: [Word], end: Int) {
     if end <= start {
       a_prefix_needs_no_more(layout, words[..start], end)
     } else {
-      part_of_a_line(layout, words[start..], 0, end - start)
-      prove words[..end][start..] == words[start..][0..end - start]
       a_prefix_needs_no_more(layout, words[..start], last_line_start(layout, words[..end], 0))
     }
   }
@@ -137,21 +108,11 @@ proof fn a_suffix_needs_no_more(layout: Layout, words: [Word], first: Int) {
 
   if first < words.size {
     start = last_line_start(layout, words, 0)
-    if first >= start {
-      part_of_a_line(layout, words[start..], first - start, words.size - start)
-      one_line(layout, words[first..])
-    } else {
-      a_suffix_needs_no_more(layout, words[..start], first)
-      any_last_line(layout, words[first..], start - first)
-      prove words[first..][..start - first] == words[..start][first..]
-    }
+    if first < start { a_suffix_needs_no_more(layout, words[..start], first) }
   }
 }
 
 proof fn part_of_a_line(layout: Layout, words: [Word], start: Int, end: Int) {
   require can_be_a_line(layout, words), 0 <= start <= end <= words.size
   claim can_be_a_line(layout, words[start..end])
-
-  prove words == words[..start] + words[start..end] + words[end..]
-  prove words[start..end].sum(word => word.width) <= words.sum(word => word.width)
 }

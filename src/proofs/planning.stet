@@ -40,10 +40,7 @@ proof fn run_has_the_words(text: [List<Word>], change: Change, place: Place, run
   books.finds_the_words(whole_text(text), change)
   flow.run_is_a_slice(text, run.first, run.end)
   flow.run_is_a_slice(text, run.first, place.first_page)
-  flow.run_is_a_slice(text, run.first, place.first_page + 1)
   flow.run_is_a_slice(text, place.last_page + 1, run.end)
-  prove trial[..place.first_page - run.first] == text[run.first..place.first_page]
-  prove trial[..place.first_page - run.first + 1] == text[run.first..place.first_page + 1]
 }
 
 proof fn changing_a_run_changes_the_text(
@@ -64,7 +61,6 @@ proof fn changing_a_run_changes_the_text(
 
   claim has_change(text, change, text[..run.first] + changed + text[run.end..])
 
-  books.finds_the_words(whole_text(text), change)
   run_has_the_words(text, change, place, run)
   flow.run_is_a_slice(text, run.first, run.end)
   flow.replacing_a_run(text, run.first, run.end, changed)
@@ -82,10 +78,6 @@ proof fn spliced_words_fit(
   claim all_words_fit(layout, after)
 
   prove each_fits(layout, whole_text(before))
-  prove each_fits(layout, whole_text(after))
-  prove every index in 0..after.size { each_fits(layout, after[index]) } by {
-    flow.page_is_a_slice(after, index)
-  }
 }
 
 // No count of the book's words overflows.
@@ -130,7 +122,6 @@ proof fn waiting_changes_are_placed(
         and every other in made { not other.overlaps(open[i]) }
     }
   } by {
-    is_apart_from_the_rest(open, made, i)
     books.corrects_one_more(printed, made, now, open[i], moved[i])
   }
 

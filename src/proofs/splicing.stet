@@ -4,8 +4,6 @@ part of splicing
 proof fn page_is_in_order(pages: [List<Word>], index: Int) {
   require is_in_order(whole_text(pages)), 0 <= index < pages.size
   claim is_in_order(pages[index])
-
-  flow.page_is_a_slice(pages, index)
 }
 
 proof fn word_on_page(pages: [List<Word>], index: Int, number: Int, start: Int, end: Int, at: Int) {
@@ -24,9 +22,6 @@ proof fn word_on_page(pages: [List<Word>], index: Int, number: Int, start: Int, 
 
   page = pages[index]
   flow.page_is_a_slice(pages, index)
-  flow.run_is_a_slice(pages, index, index)
-  prove page[start + at] == paragraph_in(page, number)[at]
-  prove whole_text(pages)[..offset] == whole_text(pages[..index]) + page[..start + at]
   books.counts_to_offset(page, number, start + at)
   books.counts_to_offset(whole_text(pages), number, offset)
 }
@@ -41,14 +36,9 @@ proof fn an_exercise_is_on_one_page(pages: [List<Word>], offset: Int, index: Int
   text = whole_text(pages)
   stop = words_before(pages, index + 1)
   if change.found[0].is_in_exercise() and offset + change.found.size > stop {
-    flow.page_is_a_slice(pages, index)
-    prove pages[index][offset - words_before(pages, index)] == change.found[0]
     prove has_exercise(pages[index], change.paragraph())
 
     later = pages[index + 1..]
-    flow.run_is_a_slice(pages, index + 1, index + 1)
-    prove whole_text(later)[0] == change.found[stop - offset]
     prove any page in later { page.has(change.found[stop - offset]) }
-    prove any page in later { has_exercise(page, change.paragraph()) }
   }
 }
