@@ -14,8 +14,8 @@
 ## What must always hold
 1. Within an edition, every exercise stays on the page where it was first printed, and the book keeps
    its number of pages.
-2. No line is wider, and no page has more lines, than the edition allows.
-3. The replacement list names exactly the plates that carry a changed page.
+2. No line is wider, by its characters' widths, and no page has more lines, than the edition allows.
+3. The replacement list names exactly the plates that carry a changed page, with the pages on each.
 4. A reprint has the last printing's words, with the corrections that fit and no other change. Every
    other open correction is on the teachers' list of those that had to wait.
 5. A released printing never changes.

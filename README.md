@@ -58,21 +58,53 @@ then has pages 1, 4, 5 and 8, and plate 2 has 2, 3, 6 and 7.
 
 ## What's proved, and what isn't
 
-**Proved** of every book that's set and every plan that's made:
-- A reprint has as many pages as the printing before, and each page has the same exercises.
-- No line that's set is too wide or spaced beyond the edition's limits, and no page has too many lines.
-  This goes by the words' measured widths. Adding those up from the characters is only tested.
-- A plan lists exactly the pages that differ, and exactly the plates that carry one of them, each once.
-- Breaking lines, making up pages and moving prose between pages never lose, repeat or reorder a word.
-- A page whose words haven't changed is left exactly as it was.
+The proofs take Stet's store and sign-in at their word, and don't cover running out of time or memory.
 
-**Checked whenever data is saved,** whichever route saves it: each page has the exercises that it was
-first printed with, no line or page is too large, a printing's plates match its stored pages, nothing
-released changes, only the chair releases, and only its author or the chair changes a correction.
+**Proved of the typesetting,** for the first printing and for every plan:
+- No line is too wide or spaced beyond the edition's limits, and no page has too many lines. Each
+  word's width is the sum of the edition's widths for its characters.
+- The first printing has each paragraph's words in order, and keeps each exercise on one page. A
+  reprint has as many pages as the printing before, and each page has the same exercises.
+- A reprint has the words of the printing before, with the corrections that fit and no other change.
+- A correction waits only if, when its turn comes, no page breaks within two pages of it would make
+  room without moving an exercise. The order of the turns is only tested, and so is which `obstacle`
+  is given. After the first correction that fits, the claim doesn't say where the page breaks had got to.
+- A page whose words haven't changed is left exactly as it was.
+- The report lists exactly the pages that differ, and exactly the plates that carry one of them, each
+  once and with all of its pages. It has each open correction once, as fitted or as waiting, with the
+  page on which it begins. Joining a correction's words into `find` and `replace` is only tested.
+- Planning finishes and never panics, given a sound book whose open corrections point at their words
+  and don't overlap. The first printing is such a book, and so is each reprint, with the corrections
+  that wait. That the stored rows still are is checked on saving, and again before each plan.
+
+**Proved of every route that saves,** and checked on saving too:
+- Editions, printings and their pages are never changed or removed, and printings are released in order.
+  A later printing's pages make no difference to an earlier one's.
+- Only the chair adds an edition or releases a printing.
+- Only the committee drafts a correction, and only its author or the chair changes it. It's only marked
+  as printed by a release, and never changes once it's printed or withdrawn.
+- Every change to an edition's corrections or printings raises its revision.
+
+**Proved of single routes:**
+- A release is refused unless both the plan and the edition are at the revision that the chair sent.
+  It then saves that plan's report and changed pages. That the plan's routes show the same plan is
+  only tested.
+- Saving a correction makes no difference to what a teacher's five reading routes return, or to their
+  refusals. src/privacy.stet lists them, and a new one has to be added there. Timing isn't covered.
+
+**Checked on saving, whichever route saves,** since the proofs of the typesetting stop short of the store:
+- Each page has the exercises that it was first printed with, no line or page is too large, and each
+  word is as wide as its characters.
+- A report's changed pages, plates and each plate's pages match the stored pages.
+- A reprint's stored text has just the corrections that its report lists as fitted, and every other
+  open one is listed as waiting.
+- The next printing can be planned: a new draft, or one that waits, points at its words.
 
 **Only tested:**
-- That a reprint's text has just the corrections that fit, and that the rest are listed as waiting.
-- That planning always finishes, and that a correction doesn't wait when nearby pages have room.
-- That the first printing keeps each exercise whole, and how good the lines look.
-- Splitting text into words, turning a plan into JSON, and finding an old printing's pages.
-- Who may read what, and that the chair releases the plan that they saw, despite races and crashes.
+- Splitting text into words, how good the lines look, and choosing the pages that add the fewest plates.
+- That a valid book or draft is accepted, and that the code around planning doesn't panic.
+- Finding an edition's open corrections, and a paragraph's words, in the store.
+- Turning pages into replies, and replies into JSON. A report by itself is proved to read back from JSON.
+- Which role may read which route, and that a teacher can't tell of a draft from any route, even after
+  it has been withdrawn and a printing released.
+- Races, crashes and retries.
