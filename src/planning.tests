@@ -71,6 +71,12 @@ test "a later cut makes room for an earlier addition" {
   expect shown_pages(result.pages) == ["a / ccccccccc / xx"]
 }
 
+test "a later correction that frees a line makes room, though it shortens nothing" {
+  texts: [Str] = ["aaaaa bbbbbb ccccc"]
+  result = planned(texts, [(1, "ccccc", "ccccc xxxxxxxxx"), (1, "bbbbbb", "bbb bbb")])
+  expect shown_pages(result.pages) == ["aaaaa bbb / bbb ccccc / xxxxxxxxx"]
+}
+
 test "corrections that cancel out replace no plate" {
   result = planned([loose_page], [(1, "aa bb", "aa"), (1, "cc", "bb cc")])
   expect result.outcomes.all(outcome => outcome.obstacle is none) and result.plates.is_empty()
