@@ -57,6 +57,12 @@ pub fn plan(layout: Layout, plating: Plating, printed: [Page], changes: [Change]
       or had_to_wait(layout, words_by_page(printed), result.made, changes[index])
   }
 
+  // Teachers aren't told that a correction had to wait, in a printing that has room for it.
+  claim every index, outcome in result.outcomes {
+    outcome.obstacle is none
+      or has_no_room(layout, words_by_page(result.pages), result.moved[index])
+  }
+
   // Once it's released, the next printing can be planned from it.
   claim is_sound(layout, result.pages)
   claim are_placed(layout, words_in(result.pages), still_open(result.moved, result.outcomes))
