@@ -17,7 +17,8 @@
 2. No line is wider, by its characters' widths, and no page has more lines, than the edition allows.
 3. The replacement list names exactly the plates that carry a changed page, with the pages on each.
 4. A reprint has the last printing's words, with the corrections that fit and no other change. Every
-   other open correction is on the teachers' list of those that had to wait.
+   other open correction is on the teachers' list of those that had to wait, and the reprint has no
+   room for it.
 5. A released printing never changes.
 6. Only the chair releases a printing, and it's the one that the chair saw. Only the committee drafts
    corrections, and teachers don't see a draft until a printing is released.
@@ -28,7 +29,8 @@
 - A word ends at ASCII white space, or at an Ethiopic wordspace or stop (፡ to ፨) that a letter follows. The mark is kept, and an adjustable space is set after it.
 - A correction changes words within one paragraph. It can't add or remove a paragraph, and to delete words it has to quote one that stays.
 - Two open corrections can't share a word. The second is refused until the first is printed or withdrawn.
-- Corrections that shorten the text are fitted first, and then the rest, oldest first. Each takes the nearby pages that add the fewest plates, so the whole list may not be the shortest possible.
+- Corrections that shorten the text are fitted first, and then the rest, oldest first. Those that are left are tried again in that order, until no more fit.
+- Each correction takes the nearby pages that add the fewest plates, so the whole list may not be the shortest possible.
 - A page that loses words is left short, or even blank, and the pages after it don't move up.
 - A report gives a correction's page as the one on which its quoted words begin in that printing.
 - The chair may release a printing that changes nothing, which still gives teachers the waiting list.

@@ -66,9 +66,10 @@ The proofs take Stet's store and sign-in at their word, and don't cover running 
 - The first printing has each paragraph's words in order, and keeps each exercise on one page. A
   reprint has as many pages as the printing before, and each page has the same exercises.
 - A reprint has the words of the printing before, with the corrections that fit and no other change.
-- A correction waits only if, when its turn comes, no page breaks within two pages of it would make
-  room without moving an exercise. The order of the turns is only tested, and so is which `obstacle`
-  is given. After the first correction that fits, the claim doesn't say where the page breaks had got to.
+- A correction waits only if the new printing has no room for it: no page breaks within two pages of
+  it would make room without moving an exercise. The order in which corrections are given room is only
+  tested, and so is which `obstacle` is given.
+- If no correction fits, no page changes.
 - A page whose words haven't changed is left exactly as it was.
 - The report lists exactly the pages that differ, and exactly the plates that carry one of them, each
   once and with all of its pages. It has each open correction once, as fitted or as waiting, with the

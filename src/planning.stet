@@ -51,17 +51,13 @@ pub fn plan(layout: Layout, plating: Plating, printed: [Page], changes: [Change]
       and begins_on(words_by_page(result.pages), change, result.outcomes[index].page)
   }
 
-  // Without this, a plan that made every change wait would pass.
-  claim every index, outcome in result.outcomes {
-    outcome.obstacle is none
-      or had_to_wait(layout, words_by_page(printed), result.made, changes[index])
-  }
-
   // Teachers aren't told that a correction had to wait, in a printing that has room for it.
   claim every index, outcome in result.outcomes {
     outcome.obstacle is none
       or has_no_room(layout, words_by_page(result.pages), result.moved[index])
   }
+
+  claim result.made.size > 0 or result.pages == printed
 
   // Once it's released, the next printing can be planned from it.
   claim is_sound(layout, result.pages)
@@ -144,30 +140,6 @@ pub fn plan(layout: Layout, plating: Plating, printed: [Page], changes: [Change]
   }
 }
 
-// The book had no room for the change when its turn came, after the first few of `made`.
-pub spec fn had_to_wait(
-  layout: Layout,
-  printed: [List<Word>],
-  made: [Change],
-  change: Change,
-) -> Bool {
-  any turn: Turn {
-    turn.made.is_prefix_of(made) and turn.is_refused(layout, printed, change)
-  }
-}
-
-// The changes made so far, the book's words with them, and the next change's place in those.
-spec data Turn { made: List<Change>, text: List<List<Word>>, moved: Change }
-
-spec fn Turn.is_refused(self, layout: Layout, printed: [List<Word>], change: Change) -> Bool {
-  is_corrected(whole_text(printed), @made, whole_text(@text))
-    and exercises_stay(printed, @text)
-    and can_be_set(layout, @text)
-    and (@made.size > 0 or @text == printed)
-    and is_moved(change, @made, @moved)
-    and has_no_room(layout, @text, @moved)
-}
-
 // The changes that had to wait.
 pub spec fn still_open(moved: [Change], outcomes: [Outcome]) -> [Change] {
   decreases moved.size
@@ -219,8 +191,9 @@ fn fit_all(
 
   claim are_apart(result.0) and every change in result.0 { changes.has(change) }
   claim every index, change in changes { result.0.has(change) == (result.1[index] is none) }
+  claim result.0.size > 0 or text == old text
   claim every index, change in changes {
-    result.1[index] is none or had_to_wait(layout, old text, result.0, change)
+    result.1[index] is none or has_to_wait(layout, text, result.0, change)
   }
 
   // Those that shorten the text go first, since the others may need the room that they free.
@@ -230,36 +203,51 @@ fn fit_all(
 
   spec printed = whole_text(text)
   prove every index in 0..changes.size { order.has(index) }
-  prove every j in 0..order.size {
-    every i in 0..j { order[i] != order[j] }
-  }
 
+  // A change has an obstacle until it's made.
   var made = List<Change>(), spoiled_plates = Set<Int>()
-  var obstacles: List<Obstacle?> = List.filled(changes.size, none)
-  for turn, index in order {
-    // Whatever their order, the text has just the changes that have been made so far.
+  var obstacles: List<Obstacle?> = List.filled(changes.size, Obstacle.no_room)
+
+  // Any change may free a line, as by splitting a word, so those that wait get another round.
+  loop {
     invariant is_corrected(printed, made, whole_text(text))
     invariant exercises_stay(old text, text) and obstacles.size == changes.size
     invariant made.size > 0 or text == old text
-    invariant every i in 0..changes.size {
-      made.has(changes[i]) == (order[..turn].has(i) and obstacles[i] is none)
+    invariant every i in 0..changes.size { made.has(changes[i]) == (obstacles[i] is none) }
+    invariant made.size == obstacles.count(obstacle => obstacle is none)
+    decreases changes.size - made.size
+
+    made_earlier = made.size
+    for turn, index in order {
+      // Whatever their order, the text has just the changes that have been made so far.
+      invariant is_corrected(printed, made, whole_text(text))
+      invariant exercises_stay(old text, text) and obstacles.size == changes.size
+      invariant made.size > 0 or text == old text
+      invariant every i in 0..changes.size { made.has(changes[i]) == (obstacles[i] is none) }
+      invariant made_earlier <= made.size == obstacles.count(obstacle => obstacle is none)
+      invariant made.size > made_earlier or every i in order[..turn] {
+        obstacles[i] is none or has_to_wait(layout, text, made, changes[i])
+      }
+
+      if obstacles[index] is none { continue }
+      proof is_apart_from_the_rest(changes, made, index)
+      proof starts_in_its_paragraph(printed, made, whole_text(text), changes[index])
+      proof can_be_counted(layout, text)
+      change = changes[index].after(made)
+      proof books.corrects_one_more(printed, made, whole_text(text), changes[index], change)
+      obstacles[index] = fit(layout, plating, edit text, edit spoiled_plates, change)
+      if obstacles[index] is none { made.push(changes[index]) }
     }
 
-    prove not order[..turn].has(index)
-    proof is_apart_from_the_rest(changes, made, index)
-    proof starts_in_its_paragraph(printed, made, whole_text(text), changes[index])
-    proof can_be_counted(layout, text)
-    change = changes[index].after(made)
-    proof books.corrects_one_more(printed, made, whole_text(text), changes[index], change)
-    obstacles[index] = fit(layout, plating, edit text, edit spoiled_plates, change)
-    prove if obstacles[index] is not none {
-      Turn { made, text, moved: change }.is_refused(layout, old text, changes[index])
-    }
-
-    if obstacles[index] is none { made.push(changes[index]) }
+    if made.size == made_earlier { return (made, obstacles) }
   }
+}
 
-  (made, obstacles)
+// `text` has the changes in `made`, and no room for this one.
+spec fn has_to_wait(layout: Layout, text: [List<Word>], made: [Change], change: Change) -> Bool {
+  any moved: Change {
+    is_moved(change, made, moved) and has_no_room(layout, text, moved)
+  }
 }
 
 fn growth(layout: Layout, change: Change) -> i128 {
