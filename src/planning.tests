@@ -54,6 +54,19 @@ test "a page whose new words all go overleaf hasn't changed" {
   expect result.changed_pages == [3] and result.plates == [2]
 }
 
+test "a correction costs no more plates for quoting words from the next page" {
+  texts: [Str] = [loose_page, "{full_page} dddddddd ee"]
+  expect planned(texts, [(2, last_word, "xx {last_word}")]).plates == [1]
+  expect planned(texts, [(2, "{last_word} dddddddd", "xx {last_word} dddddddd")]).plates == [1]
+}
+
+test "words added at a page's head or foot go to its neighbor, if that saves a plate" {
+  head = planned([full_page, loose_page, "cc aaaaaaaaa bbbbbbbbb"], [(3, "cc", "xx yy zz ww cc")])
+  expect head.changed_pages == [2] and head.plates == [1]
+  foot = planned([full_page, "aaaaaaaaa bbbbbbbbb cc", "dd"], [(2, "cc", "cc xx yy zz ww")])
+  expect foot.changed_pages == [3] and foot.plates == [2]
+}
+
 test "a correction waits rather than move an exercise" {
   result = planned(["aaaaaaaaa ccccccccc", "11", "dd"], [(1, last_word, two_words)])
   expect result.outcomes == [Outcome { page: 1, obstacle: :exercise_would_move }]
