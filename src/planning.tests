@@ -156,3 +156,69 @@ test "printing after printing, the text has just the corrections that fit" (seed
     open = waiting
   }
 }
+
+// The words are all different, and most are short, so that a page can be tightened to take more.
+fn numbered_words(edit rng: random.Rng, first: Int, most: Int) -> Text {
+  List
+    .filled_by(1 + rng.below(most), index => {
+      (360 + first + index).to_radix(36, 2) + if rng.below(5) == 0 { "aaa" } else { "" }
+    })
+    .join(" ")
+}
+
+// Tries every pair of page breaks. Returns none if no pair makes room.
+fn fewest_plates_by_search(plating: Plating, book: [Page], text: [Word]) -> Int? {
+  (layout, printed) = (small_layout(), book.map(page => page.words()))
+  var counts = List<Int>()
+  for a in 0..=text.size {
+    if not can_replace(layout, printed[0], text[..a]) { continue }
+    for b in a..=text.size {
+      new = [text[..a], text[a..b], text[b..]]
+      if not (can_replace(layout, printed[1], new[1]) and can_replace(layout, printed[2], new[2])) {
+        continue
+      }
+
+      changed = [0, 1, 2].filter(index => new[index] != printed[index])
+      counts.push(Set.of(changed.map(index => plating.plate_of(index + 1))).size)
+    }
+  }
+
+  counts.min()
+}
+
+fn can_replace(layout: Layout, printed: [Word], new: [Word]) -> Bool {
+  lines.fewest_lines(layout, new) <= layout.lines_per_page
+    and exercises_in(new) == exercises_in(printed)
+}
+
+fn exercises_in(page: [Word]) -> Set<Int> {
+  Set.of(page.filter(word => word.is_in_exercise()).map(word => word.paragraph.number))
+}
+
+test "no page breaks would make a correction with fewer plates" (seed: u64) {
+  var rng = random.new(seed)
+  texts = List.filled_by(9, index => {
+    if rng.below(8) == 0 { "{index}" } else { numbered_words(edit rng, 20 * index, 20) }
+  })
+
+  book = copy book_of(texts.map(text => text[..]))[..3]
+  all = book.flat_map(page => page.words())
+  plating = Plating { ..two_up, imposition: each(:consecutive, :folded) }
+
+  // Each correction quotes a few words near a page break, and adds some or replaces one.
+  for page_break in [book[0].words().size, all.size - book[2].words().size] {
+    for start in max(page_break - 3, 0)..=page_break {
+      paragraph = all[start].paragraph
+      found = all[start..].first_items(1 + rng.below(4)).filter(word => word.paragraph == paragraph)
+      kept = rng.below(found.size + 1)
+      added = words.measure(small_layout(), numbered_words(edit rng, 200, 6), paragraph)
+      replacement = found[..kept] + added + found[min(kept + rng.below(2), found.size)..]
+      change = changes.locate(printed_words(book, paragraph.number), found, replacement)
+
+      result = plan(small_layout(), plating, book, [change])
+      plate_count: Int? = if result.made.is_empty() { none } else { result.plates.size }
+      text = all[..start] + replacement + all[start + found.size..]
+      expect plate_count == fewest_plates_by_search(plating, book, text)
+    }
+  }
+}
