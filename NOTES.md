@@ -6,6 +6,7 @@
   a page, so prose can drift a little further with each printing.
 - **Is a plate worth more than a full last line?** It's taken to be. Where a paragraph runs over to
   the next page, its last line on this one may be left short, so that the next page needn't change.
+  Words added at a page's head or foot that it can't hold all go on its neighbor, if that saves a plate.
 - **Which pages share a plate?** Each edition says: consecutive pages, or one side of a folded sheet.
 - **Who is a teacher?** Anyone who signs up. They see only what has been released.
 - **What about a book that's already in print?** The service sets the first printing itself. It can't
@@ -30,7 +31,7 @@
 - A correction changes words within one paragraph. It can't add or remove a paragraph, and to delete words it has to quote one that stays.
 - Two open corrections can't share a word. The second is refused until the first is printed or withdrawn.
 - Corrections that shorten the text are fitted first, and then the rest, oldest first. Those that are left are tried again in that order, until no more fit.
-- Each correction takes the nearby pages that add the fewest plates, so the whole list may not be the shortest possible.
+- A correction that its own page can't hold takes the run of nearby pages that adds the fewest plates. Each chooses in its turn, so the whole list may not be the shortest possible.
 - A page that loses words is left short, or even blank, and the pages after it don't move up.
 - A report gives a correction's page as the one on which its quoted words begin in that printing.
 - The chair may release a printing that changes nothing, which still gives teachers the waiting list.

@@ -14,11 +14,9 @@ import ./lines { words_on }
 import ./pages { Page, words_in }
 import ./plates { Plating }
 import ./resetting { holds }
+import ./spilling { nearby_pages }
 import ./splicing { is_place, Place }
 import ./words { all_measured, each_fits, Word }
-
-// How many pages on each side of a correction may give or take words to make room for it.
-const nearby_pages = 2
 
 // `page` is where the correction begins in the new printing. It has to wait if there's an obstacle.
 pub data Outcome { page: Int, obstacle: Obstacle? }
@@ -261,7 +259,7 @@ fn length_of(layout: Layout, words: [Word]) -> i128 {
   words.sum(word => i128(word.width + layout.space.tightest))
 }
 
-// Makes the change within the cheapest run of pages that can hold it.
+// Makes the change, if the pages near it can hold it.
 fn fit(
   layout: Layout,
   plating: Plating,
@@ -280,39 +278,29 @@ fn fit(
 
   proof can_be_counted(layout, text)
   place = splicing.place_of(text, change)
-  var obstacle = Obstacle.no_room
-  runs = runs_around(place, text.size).sorted_by(each => each.cost(plating, spoiled_plates))
-  for tried, run in runs {
-    invariant every failed in runs[..tried] {
-      cannot_take(
-        layout,
-        text[failed.first..failed.end],
-        words_before(text[failed.first..failed.end], place.first_page - failed.first) + place.start,
-        change,
-      )
-    }
+  first = max(place.first_page - nearby_pages, 0)
+  end = min(place.last_page + 1 + nearby_pages, text.size)
+  nearby = text[first..end]
 
-    var trial = copy text[run.first..run.end]
-    proof run_has_the_words(text, change, place, run)
-    splicing.splice(edit trial, place.first_page - run.first, place.start, change)
-    proof spliced_words_fit(
-      layout,
-      text[run.first..run.end],
-      words_before(text[run.first..run.end], place.first_page - run.first) + place.start,
-      change,
-      trial,
-    )
-    if flow.share_out(layout, edit trial) is some(met) {
-      obstacle = met  // The widest run comes last, so it's the one that's reported.
-      continue
-    }
+  var trial = copy nearby
+  proof run_has_the_words(text, change, place, first, end)
+  splicing.splice(edit trial, place.first_page - first, place.start, change)
+  proof spliced_words_fit(
+    layout,
+    nearby,
+    words_before(nearby, place.first_page - first) + place.start,
+    change,
+    trial,
+  )
 
-    proof changing_a_run_changes_the_text(text, change, place, run, trial)
-    write_back(plating, edit text, edit spoiled_plates, run.first, trial)
-    return none
+  plates = List.filled_by(nearby.size, index => plating.plate_of(first + index + 1))
+  if spilling.make_room(layout, plates, spoiled_plates, nearby, edit trial) is some(obstacle) {
+    return obstacle
   }
 
-  obstacle
+  proof changing_a_run_changes_the_text(text, change, place, first, end, trial)
+  write_back(plating, edit text, edit spoiled_plates, first, trial)
+  none
 }
 
 // No page breaks within two pages of the change would let it be made.
@@ -359,37 +347,6 @@ fn write_back(
     text[first + offset] = page
     spoiled_plates.add(plating.plate_of(first + offset + 1))
   }
-}
-
-// The indexes of neighboring pages, up to but not including `end`.
-data Run { first: Size, end: Size }
-
-spec fn Run.surrounds(self, place: Place, page_count: Int) -> Bool {
-  @first <= place.first_page and place.last_page < @end <= page_count
-}
-
-fn runs_around(place: Place, page_count: Size) -> List<Run> {
-  proved require place.first_page <= place.last_page < page_count
-  claim every run in result { run.surrounds(place, page_count) }
-  claim any run in result {
-    run.first == max(place.first_page - 2, 0) and run.end == min(place.last_page + 3, page_count)
-  }
-
-  var runs = List<Run>()
-  for before in 0..=min(nearby_pages, place.first_page) {
-    for after in 0..=min(nearby_pages, page_count - 1 - place.last_page) {
-      runs.push(Run { first: place.first_page - before, end: place.last_page + after + 1 })
-    }
-  }
-
-  runs
-}
-
-// The plates that it would add to the list, and then its pages.
-fn Run.cost(self, plating: Plating, spoiled_plates: Set<Int>) -> (Int, Int) {
-  var touched = Set<Int>()
-  for index in @first..@end { touched.add(plating.plate_of(index + 1)) }
-  (touched.count(plate => not spoiled_plates.has(plate)), @end - @first)
 }
 
 fn set_changed_pages(layout: Layout, printed: [Page], text: [List<Word>]) -> List<Page> {

@@ -1,7 +1,7 @@
 // Ties pages to their places in the whole text, and shows that `share_out` misses no solution.
 part of flow
 
-proof fn moving_a_break_keeps_the_text(before: [List<Word>], after: [List<Word>], at: Int) {
+pub proof fn moving_a_break_keeps_the_text(before: [List<Word>], after: [List<Word>], at: Int) {
   require before.size == after.size and 1 <= at < after.size
   require every other in 0..after.size {
     other == at - 1 or other == at or before[other] == after[other]

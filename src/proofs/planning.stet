@@ -26,44 +26,49 @@ proof fn starts_in_its_paragraph(printed: [Word], made: [Change], now: [Word], c
   }
 }
 
-proof fn run_has_the_words(text: [List<Word>], change: Change, place: Place, run: Run) {
+proof fn run_has_the_words(text: [List<Word>], change: Change, place: Place, first: Int, end: Int) {
   require is_in_order(whole_text(text)),
     is_at(paragraph_in(whole_text(text), change.paragraph()), change)
-  require is_place(text, change, place), run.surrounds(place, text.size)
+  require is_place(text, change, place),
+    0 <= first <= place.first_page,
+    place.last_page < end <= text.size
 
-  spec trial = text[run.first..run.end]
-  spec offset = words_before(trial, place.first_page - run.first) + place.start
-  claim words_before(text, run.first) + offset == offset_of(whole_text(text), change)
-  claim is_on_page(trial, offset, place.first_page - run.first)
+  spec trial = text[first..end]
+  spec offset = words_before(trial, place.first_page - first) + place.start
+  claim words_before(text, first) + offset == offset_of(whole_text(text), change)
+  claim is_on_page(trial, offset, place.first_page - first)
   claim has_found_at(whole_text(trial), offset, change)
 
   books.finds_the_words(whole_text(text), change)
-  flow.run_is_a_slice(text, run.first, run.end)
-  flow.run_is_a_slice(text, run.first, place.first_page)
-  flow.run_is_a_slice(text, place.last_page + 1, run.end)
+  flow.run_is_a_slice(text, first, end)
+  flow.run_is_a_slice(text, first, place.first_page)
+  flow.run_is_a_slice(text, place.last_page + 1, end)
 }
 
 proof fn changing_a_run_changes_the_text(
   text: [List<Word>],
   change: Change,
   place: Place,
-  run: Run,
+  first: Int,
+  end: Int,
   changed: [List<Word>],
 ) {
   require is_in_order(whole_text(text)),
     is_at(paragraph_in(whole_text(text), change.paragraph()), change)
-  require is_place(text, change, place), run.surrounds(place, text.size)
+  require is_place(text, change, place),
+    0 <= first <= place.first_page,
+    place.last_page < end <= text.size
   require whole_text(changed) == replaced_at(
-    whole_text(text[run.first..run.end]),
-    words_before(text[run.first..run.end], place.first_page - run.first) + place.start,
+    whole_text(text[first..end]),
+    words_before(text[first..end], place.first_page - first) + place.start,
     change,
   )
 
-  claim has_change(text, change, text[..run.first] + changed + text[run.end..])
+  claim has_change(text, change, text[..first] + changed + text[end..])
 
-  run_has_the_words(text, change, place, run)
-  flow.run_is_a_slice(text, run.first, run.end)
-  flow.replacing_a_run(text, run.first, run.end, changed)
+  run_has_the_words(text, change, place, first, end)
+  flow.run_is_a_slice(text, first, end)
+  flow.replacing_a_run(text, first, end, changed)
 }
 
 proof fn spliced_words_fit(
