@@ -69,7 +69,8 @@ The proofs take Stet's store and sign-in at their word, and don't cover running 
 - A correction waits only if the new printing has no room for it: no page breaks within two pages of
   it would make room without moving an exercise. The order in which corrections are given room is only
   tested, and so is which `obstacle` is given.
-- If no correction fits, no page changes.
+- If no correction fits, no page changes. Fitting one changes no page that's more than two from it.
+  That's proved of each correction by itself, and not of the whole plan.
 - A page whose words haven't changed is left exactly as it was.
 - The report lists exactly the pages that differ, and exactly the plates that carry one of them, each
   once and with all of its pages. It has each open correction once, as fitted or as waiting, with the

@@ -275,6 +275,7 @@ fn fit(
   claim if result is not none { text == old text }
   claim if result is none { has_change(old text, change, text) }
   claim if result is not none { has_no_room(layout, text, change) }
+  claim far_pages_stay(old text, change, text)
 
   proof can_be_counted(layout, text)
   place = splicing.place_of(text, change)
@@ -301,6 +302,15 @@ fn fit(
   proof changing_a_run_changes_the_text(text, change, place, first, end, trial)
   write_back(plating, edit text, edit spoiled_plates, first, trial)
   none
+}
+
+// Every page that's more than two from the change's words has just the words that it had.
+spec fn far_pages_stay(before: [List<Word>], change: Change, after: [List<Word>]) -> Bool {
+  after.size == before.size and any place: Place {
+    is_place(before, change, place) and every index in 0..before.size {
+      place.first_page - 2 <= index <= place.last_page + 2 or after[index] == before[index]
+    }
+  }
 }
 
 // No page breaks within two pages of the change would let it be made.

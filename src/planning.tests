@@ -7,7 +7,7 @@ fn printed_words(book: [Page], number: Int) -> List<Word> {
 }
 
 // Each correction is a paragraph's number, the words to find and their replacement.
-fn planned(texts: [Str], corrections: [(Int, Str, Str)]) -> Plan {
+fn planned(texts: [Str], corrections: [(Int, Str, Str)], plating: Plating = two_up) -> Plan {
   (layout, book) = (small_layout(), book_of(texts))
   located = corrections.map(((number, found, replacement)) => {
     printed = printed_words(book, number)
@@ -19,7 +19,7 @@ fn planned(texts: [Str], corrections: [(Int, Str, Str)]) -> Plan {
     )
   })
 
-  plan(layout, two_up, book, located)
+  plan(layout, plating, book, located)
 }
 
 // No two of these words can share a line.
@@ -40,6 +40,14 @@ test "prose spills toward the page that's on the same plate" {
   expect back.changed_pages == [1, 2] and back.plates == [1]
   on = planned([full_page, loose_page, full_page, loose_page], [(3, last_word, "xx {last_word}")])
   expect on.changed_pages == [3, 4] and on.plates == [2]
+}
+
+test "prose spills toward a plate that has to be replaced anyway" {
+  texts: [Str] = [loose_page, full_page, loose_page]
+  grown = (2, "bbbbbbbbb", "bbbbbbbbb xx")
+  one_up = Plating { ..two_up, pages_per_plate: 1 }
+  expect planned(texts, [(1, "aa", "zz"), grown], one_up).plates == [1, 2]
+  expect planned(texts, [(3, "aa", "zz"), grown], one_up).plates == [2, 3]
 }
 
 test "room is taken from two pages away, and no further" {

@@ -26,6 +26,7 @@ pub fn make_room(
     or (is_solution(layout, old pages, pages) and all_words_fit(layout, pages))
   claim result is none
     or every other: List<List<Word>> { not is_solution(layout, old pages, other) }
+  claim if every page in old pages { holds(layout, page) } { pages == old pages }
   claim never panics
 
   if pages.all(page => lines.fewest_lines(layout, page) <= layout.lines_per_page) { return none }
