@@ -200,7 +200,6 @@ fn fit_all(
     .sorted_by(index => min(growth(layout, changes[index]), 0))
 
   spec printed = whole_text(text)
-  prove every index in 0..changes.size { order.has(index) }
 
   // A change has an obstacle until it's made.
   var made = List<Change>(), spoiled_plates = Set<Int>()
@@ -210,7 +209,6 @@ fn fit_all(
   loop {
     invariant is_corrected(printed, made, whole_text(text))
     invariant exercises_stay(old text, text) and obstacles.size == changes.size
-    invariant made.size > 0 or text == old text
     invariant every i in 0..changes.size { made.has(changes[i]) == (obstacles[i] is none) }
     invariant made.size == obstacles.count(obstacle => obstacle is none)
     decreases changes.size - made.size
@@ -219,8 +217,6 @@ fn fit_all(
     for turn, index in order {
       // Whatever their order, the text has just the changes that have been made so far.
       invariant is_corrected(printed, made, whole_text(text))
-      invariant exercises_stay(old text, text) and obstacles.size == changes.size
-      invariant made.size > 0 or text == old text
       invariant every i in 0..changes.size { made.has(changes[i]) == (obstacles[i] is none) }
       invariant made_earlier <= made.size == obstacles.count(obstacle => obstacle is none)
       invariant made.size > made_earlier or every i in order[..turn] {

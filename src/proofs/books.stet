@@ -13,8 +13,6 @@ proof fn is_one_run(text: [Word], number: Int, start: Int, end: Int) {
 pub proof fn counts_to_offset(text: [Word], number: Int, offset: Int) {
   require is_in_order(text), 0 <= offset < text.size, text[offset].paragraph.number == number
   claim offset == paragraph_start(text, number) + paragraph_in(text[..offset], number).size
-
-  prove text[offset..].count(word => word.paragraph.number < number) == 0
 }
 
 pub proof fn finds_the_words(text: [Word], change: Change) {
@@ -76,7 +74,6 @@ proof fn replaces_in_one_paragraph(text: [Word], offset: Int, change: Change, nu
     == if number == change.paragraph() { replaced_at(was, at, change) } else { was }
 
   rest = text[offset + change.found.size..]
-  in_three_parts(text[..offset], change.found, rest, change.paragraph(), number)
   in_three_parts(text[..offset], change.replacement, rest, change.paragraph(), number)
 }
 

@@ -49,7 +49,6 @@ pub proof fn full_first_line(layout: Layout, words: [Word], count: Int) {
     full_first_line(layout, words[..start], count)
   } else if count < words.size {
     part_of_a_line(layout, words[..count], 0, start)
-    part_of_a_line(layout, words[start..], count - start, words.size - start)
   }
 }
 

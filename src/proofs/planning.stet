@@ -81,8 +81,6 @@ proof fn spliced_words_fit(
   require all_words_fit(layout, before), each_fits(layout, change.replacement)
   require whole_text(after) == replaced_at(whole_text(before), offset, change)
   claim all_words_fit(layout, after)
-
-  prove each_fits(layout, whole_text(before))
 }
 
 // No count of the book's words overflows.
