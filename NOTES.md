@@ -11,6 +11,15 @@
 - **Who is a teacher?** Anyone who signs up. They see only what has been released.
 - **What about a book that's already in print?** The service sets the first printing itself. It can't
   take over page breaks that were made elsewhere.
+- **How does a chair leave?** They can't. Starting with a new `CHAIR_NAME` adds a second chair, but the
+  first can still release printings, and neither can dismiss the other. Nobody can change a password.
+- **Should withdrawn drafts count toward an edition's 20,000?** They do, which limits what's stored. So
+  one member who drafts and withdraws in a loop can close an edition to corrections for good.
+- **Should a word end before a quotation mark or an Ethiopic numeral?** It doesn't, so `አለ፡«ና` and
+  `፩፣፪፣፫` are each one word, which can't be broken or quoted in part. A stop with a space before it is
+  a word too, and may begin a line. Changing this would need stored books to be split again.
+- **Should corrections be held to a new edition's limits on words?** They aren't. If a book grows past
+  about a million words, its plan is refused for want of memory until drafts are withdrawn.
 
 ## What must always hold
 1. Within an edition, every exercise stays on the page where it was first printed, and the book keeps
@@ -32,6 +41,7 @@
 - Two open corrections can't share a word. The second is refused until the first is printed or withdrawn.
 - Corrections that shorten the text are fitted first, and then the rest, oldest first. Those that are left are tried again in that order, until no more fit.
 - A correction that its own page can't hold takes the run of nearby pages that adds the fewest plates. Each chooses in its turn, so the whole list may not be the shortest possible.
+- A waiting correction's obstacle is `exercise_would_move` if pushing the text on would push an exercise off its page, and otherwise `no_room`, even if an exercise is all that keeps it from room on an earlier page.
 - A page that loses words is left short, or even blank, and the pages after it don't move up.
 - A report gives a correction's page as the one on which its quoted words begin in that printing.
 - The chair may release a printing that changes nothing, which still gives teachers the waiting list.

@@ -50,7 +50,8 @@ what's listed above it.
 A report has `fitted`, `waiting`, `changed_pages` and `plates`. A waiting correction's `obstacle` is
 `exercise_would_move` or `no_room`, and it's tried again for the next printing. Lists take `limit`, and
 `from`, which is the `next` of the reply before. A refusal has an `error` code and a `message`. To
-retry a write safely, send an `Idempotency-Key`.
+retry a write safely, send an `Idempotency-Key`. The retry gets the first reply, or 409 with
+`already_done` if that was too large to keep.
 
 Widths are whole numbers in any one unit. Paragraphs, pages, plates and printings are numbered from 1.
 A plate carries `consecutive` pages, or one side of a `folded` sheet: at four pages to a plate, plate 1
@@ -104,9 +105,11 @@ The proofs take Stet's store and sign-in at their word, and don't cover running 
 
 **Only tested:**
 - Splitting text into words, how good the lines look, and choosing the pages that add the fewest plates.
-- That a valid book or draft is accepted, and that the code around planning doesn't panic.
+- That a valid book or draft is accepted and saved as it was sent, and that the code around planning
+  doesn't panic.
 - Finding an edition's open corrections, and a paragraph's words, in the store.
 - Turning pages into replies, and replies into JSON. A report by itself is proved to read back from JSON.
 - Which role may read which route, and that a teacher can't tell of a draft from any route, even after
   it has been withdrawn and a printing released.
+- That only the chair appoints and dismisses members, which the rules about the committee rely on.
 - Races, crashes and retries.
