@@ -1,25 +1,10 @@
 # Notes
 
 ## Open questions for the owner
-- **How near is "nearby"?** A correction is contained on its own page if it can be. If not, prose may
-  cross page breaks up to two pages either side of it. Otherwise it waits. Only exercises are tied to
-  a page, so prose can drift a little further with each printing.
-- **Is a plate worth more than a full last line?** It's taken to be. Where a paragraph runs over to
-  the next page, its last line on this one may be left short, so that the next page needn't change.
-  Words added at a page's head or foot that it can't hold all go on its neighbor, if that saves a plate.
-- **Which pages share a plate?** Each edition says: consecutive pages, or one side of a folded sheet.
-- **Who is a teacher?** Anyone who signs up. They see only what has been released.
-- **What about a book that's already in print?** The service sets the first printing itself. It can't
-  take over page breaks that were made elsewhere.
 - **How does a chair leave?** They can't. Starting with a new `CHAIR_NAME` adds a second chair, but the
   first can still release printings, and neither can dismiss the other. Nobody can change a password.
 - **Should withdrawn drafts count toward an edition's 20,000?** They do, which limits what's stored. So
   one member who drafts and withdraws in a loop can close an edition to corrections for good.
-- **Should a word end before a quotation mark or an Ethiopic numeral?** It doesn't, so `አለ፡«ና` and
-  `፩፣፪፣፫` are each one word, which can't be broken or quoted in part. A stop with a space before it is
-  a word too, and may begin a line. Changing this would need stored books to be split again.
-- **Should corrections be held to a new edition's limits on words?** They aren't. If a book grows past
-  about a million words, its plan is refused for want of memory until drafts are withdrawn.
 
 ## What must always hold
 1. Within an edition, every exercise stays on the page where it was first printed, and the book keeps
@@ -34,13 +19,19 @@
    corrections, and teachers don't see a draft until a printing is released.
 
 ## Other rules
+- The service sets every first printing itself. It can't take over page breaks that were made elsewhere.
+- Each edition says which pages share a plate: consecutive pages, or one side of a folded sheet.
+- Anyone may join as a teacher, and teachers see only what has been released.
 - An exercise is one paragraph, and is never split. A book with one that's longer than a page is refused.
 - Words are never hyphenated. Text with a word wider than a line, or a character with no width, is refused.
 - A word ends at ASCII white space, or at an Ethiopic wordspace or stop (፡ to ፨) that a letter follows. The mark is kept, and an adjustable space is set after it.
+- A word doesn't end before a quotation mark or an Ethiopic numeral, unless a space is typed there. A stop with a space before it is a word too, and may begin a line.
 - A correction changes words within one paragraph. It can't add or remove a paragraph, and to delete words it has to quote one that stays.
 - Two open corrections can't share a word. The second is refused until the first is printed or withdrawn.
 - Corrections that shorten the text are fitted first, and then the rest, oldest first. Those that are left are tried again in that order, until no more fit.
+- "Nearby" is two pages. A correction is contained on its own page if it can be. If not, prose may cross page breaks up to two pages either side of it, and otherwise it waits. Only exercises are tied to a page, so prose can drift a little further with each printing.
 - A correction that its own page can't hold takes the run of nearby pages that adds the fewest plates. Each chooses in its turn, so the whole list may not be the shortest possible.
+- A plate is worth more than a full last line. Where a paragraph runs over to the next page, its last line on this one may be left short, so that the next page needn't change. Words added at a page's head or foot that it can't hold all go on its neighbor, if that saves a plate.
 - A waiting correction's obstacle is `exercise_would_move` if pushing the text on would push an exercise off its page, and otherwise `no_room`, even if an exercise is all that keeps it from room on an earlier page.
 - A page that loses words is left short, or even blank, and the pages after it don't move up.
 - A report gives a correction's page as the one on which its quoted words begin in that printing.
@@ -48,4 +39,5 @@
 - The last folded sheet is taken to be a whole one, filled out with blank pages.
 - A dismissed member's open corrections stay open. Editions and accounts are never deleted.
 - A new edition may have 8 MiB of JSON, 250,000 words, 2,000 pages, 10,000 words in a paragraph, 5,000 words and 100 lines on a page, and 65,536 character widths. A line may be 500 times the tightest space.
+- Corrections aren't held to a new edition's limits on words. If a book grows past about a million words, its plan is refused for want of memory until drafts are withdrawn.
 - An edition may have 500 open corrections, and 20,000 in all. `find` and `replace` may have 2,000 characters, a reason 500 and a title 200.

@@ -57,6 +57,10 @@ Widths are whole numbers in any one unit. Paragraphs, pages, plates and printing
 A plate carries `consecutive` pages, or one side of a `folded` sheet: at four pages to a plate, plate 1
 then has pages 1, 4, 5 and 8, and plate 2 has 2, 3, 6 and 7.
 
+A word ends at a space, or at any mark from ፡ to ፨ that a letter follows. It doesn't end before a
+quotation mark or an Ethiopic numeral, so `አለ፡«ና` and `፩፣፪፣፫` are each one word, which can't be broken
+across lines or quoted in part. Type a space there to end it.
+
 ## What's proved, and what isn't
 
 The proofs take Stet's store and sign-in at their word, and don't cover running out of time or memory.

@@ -6,6 +6,8 @@ expect split(" one\ttwo\r\n three ") == ["one", "two", "three"]
 expect split("5\u{a0}km away") == ["5\u{a0}km", "away"]
 expect split("አበበ፡በሶ፡በላ።ጫላ ጩቤ") == ["አበበ፡", "በሶ፡", "በላ።", "ጫላ", "ጩቤ"]
 expect split("በ2፡30 መጣ፡፡»") == ["በ2፡30", "መጣ፡፡»"]
+expect split("አለ፡«ና ፩፣፪፣፫") == ["አለ፡«ና", "፩፣፪፣፫"]
+expect split("አለ፡ «ና ፩፣ ፪፣ ፫") == ["አለ፡", "«ና", "፩፣", "፪፣", "፫"]
 
 test "a word is as wide as its characters, however many bytes they take" {
   layout = Layout { ..small_layout(), widths: Map.of_pairs([("ሰ", 11), ("ላ", 13), ("ም", 17)]) }
