@@ -56,6 +56,8 @@ fn add_edition(chair: TestClient) -> Text {
   "/editions/{chair.post("/editions", edition_body()).text_at("id")}"
 }
 
+const example_edition: Str = embed "../example/edition.json"
+
 test "the chair adds an edition, once for each idempotency key" {
   with_server(() => {
     chair = the_chair().with_header("idempotency-key", "k")
@@ -168,6 +170,19 @@ test "a correction has to name one place in the book, and be fit to set" {
     expect draft(chair, edition, 5, "aa", "xx").text_at("field") == "paragraph"
     expect draft(chair, "/editions/none", 1, "aa", "xx").status() == 404
     expect chair.get("{edition}/corrections").int_at("corrections.size") == 1
+  })
+}
+
+test "text with marks and no spaces is set, and corrected, a word at a time" {
+  with_server(() => {
+    chair = the_chair()
+    measurements = example_edition.cut_text(`"paragraphs"`).0
+      .replace(`"።": 4`, `"።": 4, "፣": 4, "፤": 4, "፥": 4, "፦": 4, "፧": 4, "፨": 4`)
+    body = measurements + `"paragraphs": [{"text": "ሁ፣ለ፤መ፥ስ፦ር፧በ፨ት"}]}`
+    edition = "/editions/{chair.post("/editions", body).text_at("id")}"
+    expect chair.get("{edition}/printings/1/pages/1").json_at("lines")
+      == `[{"paragraph":1,"kind":"prose","text":"ሁ፣ ለ፤ መ፥ ስ፦ ር፧ በ፨ ት","space":5,"width":105}]`
+    expect draft(chair, edition, 1, "ለ፤", "ላ፤").status() == 201
   })
 }
 

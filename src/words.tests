@@ -9,6 +9,15 @@ expect split("በ2፡30 መጣ፡፡»") == ["በ2፡30", "መጣ፡፡»"]
 expect split("አለ፡«ና ፩፣፪፣፫") == ["አለ፡«ና", "፩፣፪፣፫"]
 expect split("አለ፡ «ና ፩፣ ፪፣ ፫") == ["አለ፡", "«ና", "፩፣", "፪፣", "፫"]
 
+test "a word ends at each mark from ፡ to ፨ that a letter follows" {
+  (mark, letter) = (each("፡", "።", "፣", "፤", "፥", "፦", "፧", "፨"), each("ለ", "a"))
+  expect split("ሁ{mark}{letter}").join(" ") == "ሁ{mark} {letter}"
+  expect split("ሁ{mark}{each("", "፩", "2", "«", "።")}").size == 1
+}
+
+// These come just before and after the marks in Unicode.
+expect split("ሁ፠ለ፩መ") == ["ሁ፠ለ፩መ"]
+
 test "a word is as wide as its characters, however many bytes they take" {
   layout = Layout { ..small_layout(), widths: Map.of_pairs([("ሰ", 11), ("ላ", 13), ("ም", 17)]) }
   expect measure(layout, "ሰላም ላም", first).map(word => word.width) == [41, 30]
