@@ -3,7 +3,7 @@ import json
 import tasks
 import server/access_test { Customer }
 import server/request_search
-import server/scenarios { Reply, TestClient, anonymous, as_user, kill, start }
+import server/scenarios { Reply, TestClient, anonymous, as_user, kill, power_loss, start }
 import server/two_worlds
 import ./samples { small_layout, two_up }
 import ./words
@@ -52,8 +52,8 @@ fn edition_body(texts: [Str] = sample_book) -> Text {
 }
 
 // Returns the new edition's path.
-fn add_edition(chair: TestClient) -> Text {
-  "/editions/{chair.post("/editions", edition_body()).text_at("id")}"
+fn add_edition(chair: TestClient, body: Str = edition_body()) -> Text {
+  "/editions/{chair.post("/editions", body).text_at("id")}"
 }
 
 const example_edition: Str = embed "../example/edition.json"
@@ -178,8 +178,7 @@ test "text with marks and no spaces is set, and corrected, a word at a time" {
     chair = the_chair()
     measurements = example_edition.cut_text(`"paragraphs"`).0
       .replace(`"።": 4`, `"።": 4, "፣": 4, "፤": 4, "፥": 4, "፦": 4, "፧": 4, "፨": 4`)
-    body = measurements + `"paragraphs": [{"text": "ሁ፣ለ፤መ፥ስ፦ር፧በ፨ት"}]}`
-    edition = "/editions/{chair.post("/editions", body).text_at("id")}"
+    edition = add_edition(chair, measurements + `"paragraphs": [{"text": "ሁ፣ለ፤መ፥ስ፦ር፧በ፨ት"}]}`)
     expect chair.get("{edition}/printings/1/pages/1").json_at("lines")
       == `[{"paragraph":1,"kind":"prose","text":"ሁ፣ ለ፤ መ፥ ስ፦ ር፧ በ፨ ት","space":5,"width":105}]`
     expect draft(chair, edition, 1, "ለ፤", "ላ፤").status() == 201
@@ -361,6 +360,22 @@ test "whatever fails, a release is saved whole, and a retry doesn't make another
   })
 }
 
+test "a token stops working once it's logged out, and the account's others don't" {
+  with_server(() => {
+    (ended, kept) = (the_chair(), the_chair())
+    edition = add_edition(kept, example_edition)
+    expect ended.post("/logout", "").status() == 204
+    if each(false, true) {
+      power_loss()
+      start([])
+    }
+
+    expect release_at(ended, edition, 1).status() == 401
+    expect kept.get(edition).int_at("latest_printing") == 1
+    expect release_at(kept, edition, 1).status() == 201
+  })
+}
+
 type Few = Int where 0 <= it <= 5
 type ParagraphNumber = Int where 1 <= it <= 4
 
@@ -443,7 +458,7 @@ test "a page that corrections have left blank can be corrected across" {
   with_server(() => {
     chair = the_chair()
     body = edition_body(["aaaaaa bbbbbb cccccc dddddd eeeeee ffffff gggggg hhhhhh"])
-    edition = "/editions/{chair.post("/editions", body).text_at("id")}"
+    edition = add_edition(chair, body)
     _ = draft(chair, edition, 1, "cccccc dddddd eeeeee ffffff", "cccccc")
     expect release(chair, edition).json_at("changed_pages") == "[2]"
     expect chair.get("{edition}/printings/2/pages/2").int_at("lines.size") == 0
