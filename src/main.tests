@@ -528,3 +528,18 @@ test "each route refuses the roles below its own" {
 test "no sequence of requests breaks a rule" (seed: request_search.Seed) {
   request_search.run(with_server, seed, set_up_school)
 }
+
+fn start_as(name: Str) {
+  kill()
+  start(["CHAIR_NAME={name}", "CHAIR_PASSWORD={name} password"])
+}
+
+test "a start with a new name leaves the former chair a teacher, even if signed in" {
+  with_server(() => {
+    almaz = the_chair()
+    edition = add_edition(almaz, example_edition)
+    start_as("bekele")
+    expect release_at(almaz, edition, 1).status() == 403
+    expect ["almaz", "bekele"].map(name => account_of(name).int_at("role")) == [0, 2]
+  })
+}
