@@ -23,3 +23,7 @@ pub fn check_role(tx: Tx, lowest: Int) {
 
   if tx.role < lowest { fail error.forbidden() }
 }
+
+pub fn chair_ids(tx: Tx) -> List<Text> {
+  tx.members.list().items.filter(member => member.role >= chair_role).map(member => member.id)
+}

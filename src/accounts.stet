@@ -2,6 +2,7 @@
 import error
 import server/http { Anyone, NoLimit, Request, Response, SignedIn }
 import server/members
+import server/saved_state { Tx }
 import server/verbs { Verbs }
 import ./access { Chair }
 import ./state { database }
@@ -41,8 +42,15 @@ fn dismiss(chair: Chair, request: Request, id: Str) -> Response {
 
 fn give_role(chair: Chair, request: Request, id: Str, role: Int) -> Response {
   database.write(request, chair, (_, tx) => {
+    access.check_role(tx, access.chair_role)
     _ = error.found(tx.members.get(id))
-    members.set_role(edit tx, id, role, members.as_staff(chair), database)
+    set_role(edit tx, id, role, members.as_staff(chair))
     http.empty(204)
   })
+}
+
+fn set_role(edit tx: Tx, id: Str, role: Int, permission: members.Permission) {
+  proved require tx.role >= access.chair_role
+
+  members.set_role(edit tx, id, role, permission, database)
 }

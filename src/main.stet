@@ -18,6 +18,9 @@ import ./privacy
 import ./reprints
 import ./state { database }
 
+// So no role changes unless the chair changes it.
+claim never uses members.set_role except [accounts.set_role]
+
 fn add_routes(edit router: http.Router<Text>) {
   accounts.add_routes(edit router)
   editions.add_routes(edit router)

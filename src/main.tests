@@ -543,3 +543,69 @@ test "a start with a new name leaves the former chair a teacher, even if signed 
     expect ["almaz", "bekele"].map(name => account_of(name).int_at("role")) == [0, 2]
   })
 }
+
+type Person = almaz | bekele | chaltu | dawit
+
+type Event =
+  | start_as(Person)
+  | appoint(by: Person, whom: Person)
+  | dismiss(by: Person, whom: Person)
+
+type Events = List<Event> where it.size <= 10
+
+// Their client keeps the token that they first had.
+data Official { id: Text, client: TestClient, role: Int }
+
+fn official(name: Str, role: Int, path: Str = "/login") -> Official {
+  login = account_of(name, path)
+  Official { id: login.text_at("id"), client: as_user(name).with_login(login), role }
+}
+
+// Finds out by what they can do. A release at this revision gets as far as 409, and no further.
+fn role_of(client: TestClient, edition: Str) -> Int {
+  match (client.get("{edition}/plan").status(), release_at(client, edition, -1).status()) {
+    (403, 403) => 0
+    (200, 403) => 1
+    (200, 409) => 2
+    else => panic("no role gets these replies")
+  }
+}
+
+fn has_one_chair(events: [Event]) {
+  var people = Map.of_pairs([
+    (Person.almaz, official("almaz", 2)),
+    (Person.bekele, official("bekele", 0, "/join")),
+  ])
+
+  edition = add_edition(the_chair())
+  for event in events {
+    match event {
+      :start_as(person) => {
+        start_as(person.name)
+        if not people.has(person) {
+          for _, edit other in people {
+            if other.role == 2 { other.role = 0 }
+          }
+
+          people[person] = official(person.name, 2)
+        }
+      }
+      :appoint(by, whom) | :dismiss(by, whom) => {
+        (caller, named) = (people.get(by) else continue, people.get(whom) else continue)
+        (method, role) = if event is :appoint(_, _) { ("PUT", 1) } else { ("DELETE", 0) }
+        is_allowed = caller.role == 2 and named.role != 2
+        expect caller.client.call(method, "/committee/{named.id}", "").status()
+          == if is_allowed { 204 } else { 403 }
+        if is_allowed { people[whom] = Official { ..named, role } }
+      }
+    }
+
+    expect people.values().map(each => role_of(each.client, edition))
+      == people.values().map(each => each.role)
+  }
+}
+
+test "whoever comes and goes, there's one chair, and only they act as it" (events: Events) {
+  set_time_limit(2m)
+  with_server(() => has_one_chair(events))
+}

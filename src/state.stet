@@ -219,6 +219,10 @@ pub State is saved_state.Stored {
       tx.keeps_rule("only the chair releases", tx.role >= access.chair_role or releases_nothing)
     proved require kept_chair
 
+    // Old data may have several chairs, and keeps them until the office is next given or taken.
+    names_chair = tx.members.new_roles().any(given => given.role >= access.chair_role)
+    tx.guard_rule("a new chair is the only one", not names_chair or access.chair_ids(tx).size == 1)
+
     by_author = corrections.all_old_rows(
       before.corrections,
       row => access.may_change_correction(tx, row.author),

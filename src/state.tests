@@ -1,5 +1,6 @@
 // These break each rule in `State.rules` on purpose. The routes never do, so nothing else would
 // notice if a rule were weakened.
+import server/members
 import ./reports { Plate }
 import ./samples { book_of, prose, small_layout, two_up }
 
@@ -127,6 +128,23 @@ test "only the chair releases" {
   expect broken_by(1, state => state.editions.insert("civics", edition())) == rule
   expect broken_by(1, state => state.printings.insert(("maths", 2), printing())) == rule
   expect broken_by(1, state => state.page_versions.insert(("maths", 1, 2), first_page())) == rule
+}
+
+// Returns the rule that's broken by adding an account with each of these roles.
+fn broken_by_giving(roles: [Int]) -> Text? {
+  var tx = saved_state.fake_tx("ann", Moment.epoch(), access.chair_role)
+  for index, role in roles {
+    member = members.add_account(edit tx, "member{index}", members.no_password(), database)
+    members.set_role(edit tx, member.id, role, members.allowed_by_app(), database)
+  }
+
+  saved_state.run_rules(State {}, State {}, edit tx)
+  tx.broken_rule.map(rule => "{rule.text()}")
+}
+
+test "a new chair is the only one" {
+  expect broken_by_giving([0, 2, 1]) is none
+  expect broken_by_giving([2, 0, each(2, 3)]) == "a new chair is the only one"
 }
 
 fn broken_by_saving(role: Int, id: Str, row: Correction) -> Text? {
