@@ -1,8 +1,6 @@
 # Notes
 
 ## Open questions for the owner
-- **How does a chair leave?** They can't. Starting with a new `CHAIR_NAME` adds a second chair, but the
-  first can still release printings, and neither can dismiss the other. Nobody can change a password.
 - **Should withdrawn drafts count toward an edition's 20,000?** They do, which limits what's stored. So
   one member who drafts and withdraws in a loop can close an edition to corrections for good.
 
@@ -17,6 +15,7 @@
 5. A released printing never changes.
 6. Only the chair releases a printing, and it's the one that the chair saw. Only the committee drafts
    corrections, and teachers don't see a draft until a printing is released.
+7. After a start with a new chair, exactly one account is the chair, even across a crash.
 
 ## Other rules
 - The service sets every first printing itself. It can't take over page breaks that were made elsewhere.
@@ -37,7 +36,9 @@
 - A report gives a correction's page as the one on which its quoted words begin in that printing.
 - The chair may release a printing that changes nothing, which still gives teachers the waiting list.
 - The last folded sheet is taken to be a whole one, filled out with blank pages.
-- A dismissed member's open corrections stay open. Editions and accounts are never deleted.
+- Stored data with several chairs keeps them until a new chair is named.
+- If a new `CHAIR_NAME` can't be added, as when its password is too short, the service logs a warning and starts with the chair that it had.
+- A dismissed member's open corrections stay open, and so do a former chair's. Editions and accounts are never deleted.
 - A new edition may have 8 MiB of JSON, 250,000 words, 2,000 pages, 10,000 words in a paragraph, 5,000 words and 100 lines on a page, and 65,536 character widths. A line may be 500 times the tightest space.
 - Corrections aren't held to a new edition's limits on words. If a book grows past about a million words, its plan is refused for want of memory until drafts are withdrawn.
 - An edition may have 500 open corrections, and 20,000 in all. `find` and `replace` may have 2,000 characters, a reason 500 and a title 200.

@@ -26,6 +26,12 @@ and releases the second printing:
     api $BOOK/printings '{"revision": 3}'
     api $BOOK/printings/2/pages/1
 
+## The chair
+
+There's one chair. Starting with a `CHAIR_NAME` that has never been used makes that new account the
+chair, which is the way back if a chair is lost. Every other chair becomes a teacher at that moment,
+even if signed in. Starting with a name that's in use changes nobody's role or password.
+
 ## Routes
 
 Anyone who joins is a teacher, until the chair appoints them to the committee. Each role may also do

@@ -1,4 +1,4 @@
-// Signing up, logging in and out, and who is on the committee.
+// Signing up, logging in and out, and who is the chair or on the committee.
 import error
 import server/http { Anyone, NoLimit, Request, Response, SignedIn }
 import server/members
@@ -47,6 +47,26 @@ fn give_role(chair: Chair, request: Request, id: Str, role: Int) -> Response {
     set_role(edit tx, id, role, members.as_staff(chair))
     http.empty(204)
   })
+}
+
+// Does nothing if the name has ever been used, so a restart never undoes a handover.
+pub fn add_chair_from_env() {
+  members.add_admin_from_env_with(
+    "CHAIR_NAME",
+    "CHAIR_PASSWORD",
+    database,
+    access.chair_role,
+    (draft, chair) => make_only_chair(edit draft.tx, chair.id),
+  )
+}
+
+fn make_only_chair(edit tx: Tx, id: Str) {
+  access.check_role(tx, access.chair_role)
+
+  // A staff permission wouldn't cover the chairs themselves.
+  permission = members.allowed_by_app()
+  for former in access.chair_ids(tx) { set_role(edit tx, former, access.teacher_role, permission) }
+  set_role(edit tx, id, access.chair_role, permission)
 }
 
 fn set_role(edit tx: Tx, id: Str, role: Int, permission: members.Permission) {

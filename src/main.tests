@@ -540,7 +540,26 @@ test "a start with a new name leaves the former chair a teacher, even if signed 
     edition = add_edition(almaz, example_edition)
     start_as("bekele")
     expect release_at(almaz, edition, 1).status() == 403
-    expect ["almaz", "bekele"].map(name => account_of(name).int_at("role")) == [0, 2]
+    expect roles_of(["almaz", "bekele"]) == [0, 2]
+  })
+}
+
+fn roles_of(names: [Str]) -> List<Int> { names.map(name => account_of(name).int_at("role")) }
+
+test "whatever fails in a start with a new name, it ends with that one chair" {
+  with_server(() => {
+    simulate(() => start_as("dawit"))
+    start([])
+    expect roles_of(["almaz", "dawit"]) == [0, 2]
+  })
+}
+
+test "a start with a new name and a password that's too short leaves the chair in place" {
+  with_server(() => {
+    start(["CHAIR_NAME=dawit", "CHAIR_PASSWORD=abc"])
+    expect roles_of(["almaz"]) == [2]
+    start_as("dawit")
+    expect roles_of(["almaz", "dawit"]) == [0, 2]
   })
 }
 
