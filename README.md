@@ -28,9 +28,11 @@ and releases the second printing:
 
 ## The chair
 
-There's one chair. Starting with a `CHAIR_NAME` that has never been used makes that new account the
-chair, which is the way back if a chair is lost. Every other chair becomes a teacher at that moment,
-even if signed in. Starting with a name that's in use changes nobody's role or password.
+There's one chair, who leaves by handing the office to another account. If the chair is lost, start
+the service with a `CHAIR_NAME` that has never been used, and that new account is the chair. Either
+way, every other chair becomes a teacher at that moment, even if signed in, and can be appointed like
+anyone else. Starting with a name that's in use changes nobody's role or password, so a restart never
+undoes a handover.
 
 ## Routes
 
@@ -52,6 +54,7 @@ what's listed above it.
 | Chair | `POST /editions` | Sets and releases printing 1. See [example/edition.json](example/edition.json) |
 | | `POST /editions/:id/printings` | Send the plan's `revision` to release it. If the plan has changed since, that gets 409 |
 | | `PUT /committee/:id`, `DELETE /committee/:id` | Appoints or dismisses a member |
+| | `PUT /chair/:id` | Send your own `password` to hand the office to that account. Retrying one that worked gets 403, since you're a teacher by then |
 
 A report has `fitted`, `waiting`, `changed_pages` and `plates`. A waiting correction's `obstacle` is
 `exercise_would_move` or `no_room`, and it's tried again for the next printing. Lists take `limit`, and

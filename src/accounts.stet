@@ -1,5 +1,6 @@
 // Signing up, logging in and out, and who is the chair or on the committee.
 import error
+import server/account
 import server/http { Anyone, NoLimit, Request, Response, SignedIn }
 import server/members
 import server/saved_state { Tx }
@@ -16,6 +17,7 @@ pub fn add_routes(edit router: http.Router<Text>) {
   router.with(members.slow, group => {
     group.write("POST /join", join)
     group.write("POST /login", log_in)
+    group.write("PUT /chair/:id", hand_over)
   })
 }
 
@@ -45,6 +47,18 @@ fn give_role(chair: Chair, request: Request, id: Str, role: Int) -> Response {
     access.check_role(tx, access.chair_role)
     _ = error.found(tx.members.get(id))
     set_role(edit tx, id, role, members.as_staff(chair))
+    http.empty(204)
+  })
+}
+
+fn hand_over(chair: Chair, request: Request, id: Str) -> Response {
+  password = account.password_in(request)
+  members.confirm_password(request, http.caller_of_staff(chair), password, database)
+
+  // The store refuses this if the caller has stopped being the chair in the meantime.
+  database.write(request, chair, (_, tx) => {
+    _ = error.found(tx.members.get(id))
+    make_only_chair(edit tx, id)
     http.empty(204)
   })
 }

@@ -3,7 +3,7 @@ import json
 import tasks
 import server/access_test { Customer }
 import server/request_search
-import server/scenarios { Reply, TestClient, anonymous, as_user, kill, power_loss, start }
+import server/scenarios { Reply, TestClient, anonymous, as_user, kill, power_loss, start, wait }
 import server/two_worlds
 import ./samples { small_layout, two_up }
 import ./words
@@ -514,7 +514,7 @@ fn set_up_school(name: Str) -> Customer {
   Customer {
     people: [member, teacher],
     staff: [chair],
-    staff_only: ["POST /editions", "POST /editions/:id/printings", "/committee/*"],
+    staff_only: ["POST /editions", "POST /editions/:id/printings", "/committee/*", "/chair/*"],
     refused: [(teacher, "/editions/:id/corrections/*"), (teacher, "/editions/:id/plan/*")],
   }
 }
@@ -563,10 +563,157 @@ test "a start with a new name and a password that's too short leaves the chair i
   })
 }
 
+fn id_of(name: Str) -> Text { account_of(name).text_at("id") }
+
+fn hand_over(client: TestClient, id: Str, other_password: Str? = none) -> Reply {
+  password = other_password else "{client.name} password"
+  client.put("/chair/{id}", json.object().put("password", password).finish())
+}
+
+// Almaz is the chair, the others are teachers, and the example edition is at its first printing.
+data School { almaz: TestClient, bekele: TestClient, chaltu: TestClient, edition: Text }
+
+const everyone: [Str] = ["almaz", "bekele", "chaltu"]
+
+fn with_school(scene: fn(School)) {
+  with_server(() => {
+    (almaz, bekele, chaltu) = (the_chair(), new_teacher("bekele"), new_teacher("chaltu"))
+    scene(School { almaz, bekele, chaltu, edition: add_edition(almaz, example_edition) })
+  })
+}
+
+test "a chair who hands over is a teacher at once, and their corrections stay open" {
+  with_school((School { almaz, bekele, edition, .. }) => {
+    expect draft(almaz, edition, 1, "ሦስት", "አምስት").status() == 201
+    expect hand_over(almaz, id_of("bekele")).status() == 204
+    expect release_at(almaz, edition, 2).status() == 403
+    expect almaz.get("{edition}/plan").status() == 403
+    expect almaz.put("/committee/{id_of("chaltu")}", "").status() == 403
+    expect almaz.get("{edition}/printings/1").status() == 200
+
+    expect bekele.get("{edition}/plan").text_at("fitted.0.replace") == "አምስት"
+    expect release_at(bekele, edition, 2).status() == 201
+    expect bekele.put("/committee/{id_of("almaz")}", "").status() == 204
+    expect almaz.get("{edition}/plan").status() == 200
+  })
+}
+
+test "a handover takes the chair, their password and an account, which may be their own" {
+  with_school((School { almaz, chaltu, edition, .. }) => {
+    for password in ["wrong password", "bekele password", ""] {
+      expect hand_over(almaz, id_of("bekele"), password).status() == 403
+    }
+
+    expect almaz.put("/chair/{id_of("bekele")}", `{}`).status() == 400
+    expect hand_over(almaz, "nobody").status() == 404
+    expect almaz.put("/committee/{id_of("chaltu")}", "").status() == 204
+    expect hand_over(chaltu, id_of("chaltu")).status() == 403
+    expect hand_over(chaltu, id_of("chaltu"), "almaz password").status() == 403
+    expect roles_of(everyone) == [2, 0, 1]
+
+    expect hand_over(almaz, id_of("almaz")).status() == 204
+    expect roles_of(everyone) == [2, 0, 1]
+    expect release(almaz, edition).status() == 201
+  })
+}
+
+test "a restart never undoes a handover, and only a new name makes a chair" {
+  with_school((School { almaz, bekele, edition, .. }) => {
+    expect hand_over(almaz, id_of("bekele")).status() == 204
+    start_as("almaz")
+    expect roles_of(everyone) == [0, 2, 0]
+
+    start_as("dawit")
+    expect release_at(bekele, edition, 1).status() == 403
+    expect roles_of(everyone) == [0, 0, 0] and roles_of(["dawit"]) == [2]
+
+    for name in ["chaltu", "Chaltu", "almaz"] {
+      start(["CHAIR_NAME={name}", "CHAIR_PASSWORD=another long password"])
+      expect roles_of(everyone) == [0, 0, 0] and roles_of(["dawit"]) == [2]
+    }
+  })
+}
+
+test "of two handovers at once, one names the chair and the other is refused" {
+  with_school((School { almaz, .. }) => {
+    ids = [id_of("bekele"), id_of("chaltu")]
+    statuses = simulate(only: [], () => tasks.map(ids, id => hand_over(almaz, id).status()))
+    expect statuses.sorted() == [204, 403]
+    expect roles_of(everyone) == if statuses[0] == 204 { [0, 2, 0] } else { [0, 0, 2] }
+  })
+}
+
+test "whatever fails in two handovers, there's one chair, and a 204 names them" {
+  with_school((School { almaz, .. }) => {
+    ids = [id_of("bekele"), id_of("chaltu")]
+    replies = simulate(() => tasks.map(ids, id => hand_over(almaz, id)))
+    roles = roles_of(everyone)
+    expect roles.sorted() == [0, 0, 2]
+    for index, reply in replies {
+      if reply.end is :status(204) { expect roles[1 + index] == 2 }
+    }
+  })
+}
+
+test "a request that's still arriving when its chair hands over is refused" {
+  with_school((School { almaz, edition, .. }) => {
+    // After a few seconds, the library looks at the caller again and drops the request itself.
+    (delay, refusals) = each((2s, [403, 403, 403, 403]), (10s, [503, 503, 401, 503]))
+    (heir, other, slow) = (id_of("bekele"), id_of("chaltu"), almaz.with_slow_body(delay))
+    statuses = tasks.map_index(5, index => match index {
+      0 => release_at(slow, edition, 1).status()
+      1 => slow.put("/committee/{other}", `{}`).status()
+      2 => slow.post("/editions", example_edition).status()
+      3 => hand_over(slow, other).status()
+      else => {
+        wait(1s)
+        hand_over(almaz, heir).status()
+      }
+    })
+
+    expect statuses[..4] == refusals and statuses[4] == 204
+    expect roles_of(everyone) == [0, 2, 0] and almaz.get(edition).int_at("latest_printing") == 1
+  })
+}
+
+// Earlier builds added a chair and left the others, as this does with the name in OLD_NAME.
+fn add_chair_the_old_way() {
+  with saved_state.Store = database.open() {
+    members.add_admin_from_env("OLD_NAME", "OLD_PASSWORD", database, access.chair_role)
+    database.close()
+  }
+}
+
+fn main_on_old_data() -> u8 {
+  add_chair_the_old_way() catch _ { return 1 }
+  main()
+}
+
+test "old data keeps its several chairs until one is named" {
+  scenarios.run(main_on_old_data, () => {
+    for name in everyone { start(["OLD_NAME={name}", "OLD_PASSWORD={name} password"]) }
+    start_as("almaz")
+    (almaz, (_, seat)) = (the_chair(), new_member(the_chair(), "tigist"))
+    expect almaz.delete(seat).status() == 204 and hand_over(almaz, "nobody").status() == 404
+    expect roles_of(everyone) == [2, 2, 2]
+
+    heir = each("almaz", "bekele", "tigist", "dawit")
+    if heir == "dawit" {
+      start_as(heir)
+    } else {
+      expect hand_over(almaz, id_of(heir)).status() == 204
+    }
+
+    expect roles_of([heir]) == [2]
+    expect roles_of(everyone.filter(name => name != heir)).all(role => role == 0)
+  })
+}
+
 type Person = almaz | bekele | chaltu | dawit
 
 type Event =
   | start_as(Person)
+  | hand_over(by: Person, whom: Person)
   | appoint(by: Person, whom: Person)
   | dismiss(by: Person, whom: Person)
 
@@ -607,6 +754,15 @@ fn has_one_chair(events: [Event]) {
           }
 
           people[person] = official(person.name, 2)
+        }
+      }
+      :hand_over(by, whom) => {
+        (caller, named) = (people.get(by) else continue, people.get(whom) else continue)
+        expect hand_over(caller.client, named.id).status()
+          == if caller.role == 2 { 204 } else { 403 }
+        if caller.role == 2 {
+          people[by] = Official { ..caller, role: 0 }
+          people[whom] = Official { ..named, role: 2 }
         }
       }
       :appoint(by, whom) | :dismiss(by, whom) => {
