@@ -784,3 +784,39 @@ test "whoever comes and goes, there's one chair, and only they act as it" (event
   set_time_limit(2m)
   with_server(() => has_one_chair(events))
 }
+
+fn change_password(client: TestClient, old_password: Str, new_password: Str) -> Reply {
+  body = json.object().put("old_password", old_password).put("new_password", new_password)
+  client.post("/password", body.finish())
+}
+
+fn log_in_with(name: Str, password: Str) -> Reply {
+  anonymous().post("/login", json.object().put("name", name).put("password", password).finish())
+}
+
+fn statuses_for(clients: [TestClient]) -> List<Int> {
+  clients.map(client => client.get("/editions").status())
+}
+
+test "a new password ends the old one, and all of that account's earlier tokens" {
+  with_school((School { almaz, bekele, .. }) => {
+    login = account_of("bekele")
+    earlier = [bekele, as_user("bekele").with_login(login)]
+    expect change_password(bekele, "wrong password", "another long password").status() == 403
+    expect change_password(bekele, "bekele password", "abc").status() == 400
+    expect statuses_for(earlier) == [200, 200]
+
+    changed = change_password(bekele, "bekele password", "another long password")
+    expect changed.status() == 200
+    expect changed.body == login.body.replace(login.text_at("token"), changed.text_at("token"))
+    if each(false, true) {
+      power_loss()
+      start([])
+    }
+
+    expect statuses_for([as_user("bekele").with_login(changed), almaz]) == [200, 200]
+    expect statuses_for(earlier) == [401, 401]
+    expect log_in_with("bekele", "bekele password").status() == 401
+    expect log_in_with("bekele", "another long password").status() == 200
+  })
+}
