@@ -19,6 +19,7 @@
    crash or two handovers at once.
 8. Only the chair of the moment releases a printing, appoints or dismisses a member, or hands over the
    office.
+9. A token stops working once it's logged out, or its account's password is changed.
 
 ## Other rules
 - The service sets every first printing itself. It can't take over page breaks that were made elsewhere.
@@ -41,6 +42,7 @@
 - The last folded sheet is taken to be a whole one, filled out with blank pages.
 - Stored data with several chairs keeps them until a handover, or a start with a new chair. A chair who names themselves is then the only one.
 - A handover with a wrong password gets 403 whatever its id, one with no password 400, and one with no token 401. The new chair isn't asked first.
+- A password has at least 8 characters and at most 4,096 bytes, and can't be a well-known one. One that's forgotten can't be reset.
 - If a new `CHAIR_NAME` can't be added, as when its password is too short, the service logs a warning and starts with the chair that it had.
 - A dismissed member's open corrections stay open, and so do a former chair's. Editions and accounts are never deleted.
 - A new edition may have 8 MiB of JSON, 250,000 words, 2,000 pages, 10,000 words in a paragraph, 5,000 words and 100 lines on a page, and 65,536 character widths. A line may be 500 times the tightest space.

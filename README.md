@@ -32,7 +32,7 @@ There's one chair, who leaves by handing the office to another account. If the c
 the service with a `CHAIR_NAME` that has never been used, and that new account is the chair. Either
 way, every other chair becomes a teacher at that moment, even if signed in, and can be appointed like
 anyone else. Starting with a name that's in use changes nobody's role or password, so a restart never
-undoes a handover.
+undoes a handover, and the chair changes their password by `POST /password` like everyone else.
 
 ## Routes
 
@@ -43,7 +43,8 @@ what's listed above it.
 |-|-|-|
 | Anyone | `POST /join`, `POST /login` | Send `name` and `password`, and get an `id` and a bearer `token` |
 | | `GET /healthz` | |
-| Teacher | `POST /logout` | |
+| Teacher | `POST /logout` | Ends the token that it's sent with |
+| | `POST /password` | Send `old_password` and `new_password`, and get a new `token`, as from logging in. The account's earlier tokens stop working |
 | | `GET /editions`, `GET /editions/:id` | The editions, or one with its measurements and each exercise's page |
 | | `GET /editions/:id/printings/:n` | A printing's report, which has the corrections that had to wait |
 | | `GET /editions/:id/printings/:n/pages`, `…/pages/:page` | Its lines, each with its `paragraph`, `kind`, `text`, `width` and the `space` between its words |

@@ -1,4 +1,4 @@
-// Signing up, logging in and out, and who is the chair or on the committee.
+// Signing up, logging in and out, passwords, and who is the chair or on the committee.
 import error
 import server/account
 import server/http { Anyone, NoLimit, Request, Response, SignedIn }
@@ -17,6 +17,7 @@ pub fn add_routes(edit router: http.Router<Text>) {
   router.with(members.slow, group => {
     group.write("POST /join", join)
     group.write("POST /login", log_in)
+    group.write("POST /password", change_password)
     group.write("PUT /chair/:id", hand_over)
   })
 }
@@ -32,6 +33,14 @@ fn log_in(_: Anyone<NoLimit>, request: Request) -> Response {
 
 fn log_out(caller: SignedIn<Text>, request: Request) -> Response {
   members.log_out(request, caller, database)
+}
+
+fn change_password(caller: SignedIn<Text>, request: Request) -> Response {
+  old_password = account.password_in(request, "old_password")
+  new_password = account.password_in(request, "new_password")
+  members.new_password(request, caller, old_password, new_password, database, (_, member) => {
+    member.to_response()
+  })
 }
 
 fn appoint(chair: Chair, request: Request, id: Str) -> Response {

@@ -483,6 +483,7 @@ test "a teacher can't tell that a correction has been drafted" {
     )
 
     _ = add_edition(chair)
+    _ = renew_password(new_teacher("yonas"))
     worlds.also_get(["{edition}/printings/2/pages", "{edition}/printings/3/pages/2"])
   })
 }
@@ -500,17 +501,19 @@ test "a release doesn't tell a teacher of a draft that was withdrawn" {
 
     draft_two(member, edition)
     expect release(chair, edition).status() == 201
+    _ = renew_password(new_teacher("yonas"))
     worlds.also_get(["{edition}/printings/2", "{edition}/printings/2/pages"])
   })
 }
 
 fn set_up_school(name: Str) -> Customer {
-  (chair, teacher) = (the_chair(), new_teacher(name))
+  (chair, teacher) = (the_chair(), renew_password(new_teacher(name)))
   (member, _) = new_member(chair, "{name}member")
   edition = add_edition(chair)
   expect chair.post("/editions", edition_body().replace("consecutive", "folded")).status() == 201
   draft_two(member, edition)
   expect release(chair, edition).status() == 201
+  expect hand_over(chair, id_of("almaz")).status() == 204
   Customer {
     people: [member, teacher],
     staff: [chair],
@@ -790,6 +793,12 @@ fn change_password(client: TestClient, old_password: Str, new_password: Str) -> 
   client.post("/password", body.finish())
 }
 
+// Changes it to itself, so that a generated test can send the same request again.
+fn renew_password(client: TestClient) -> TestClient {
+  password = "{client.name} password"
+  as_user(client.name).with_login(change_password(client, password, password))
+}
+
 fn log_in_with(name: Str, password: Str) -> Reply {
   anonymous().post("/login", json.object().put("name", name).put("password", password).finish())
 }
@@ -818,5 +827,53 @@ test "a new password ends the old one, and all of that account's earlier tokens"
     expect statuses_for(earlier) == [401, 401]
     expect log_in_with("bekele", "bekele password").status() == 401
     expect log_in_with("bekele", "another long password").status() == 200
+  })
+}
+
+test "a new password has to meet the rule for joining" {
+  with_school((School { bekele, .. }) => {
+    (password, status) = each(
+      ("", 400),
+      ("ሰባት ፊደል", 400),
+      ("ስምንት ፊደል", 200),
+      ("password", 400),
+      ("ሀa".repeat(1_024), 200),
+      ("ሀa".repeat(1_024) + "a", 400),
+    )
+
+    joining = json.object().put("name", "dawit").put("password", password).finish()
+    expect anonymous().post("/join", joining).status() == status
+    expect change_password(bekele, "bekele password", password).status() == status
+  })
+}
+
+test "the chair's new password outlasts a restart, and is the one that hands over" {
+  with_school((School { almaz, edition, .. }) => {
+    changed = change_password(almaz, "almaz password", "another long password")
+    start_as("almaz")
+    expect account_of("almaz").status() == 401 and release_at(almaz, edition, 1).status() == 401
+
+    chair = as_user("almaz").with_login(changed)
+    expect hand_over(chair, id_of("bekele")).status() == 403
+    expect hand_over(chair, id_of("bekele"), "another long password").status() == 204
+  })
+}
+
+test "a thief who races a change of password is left with no token" {
+  with_school((School { bekele, .. }) => {
+    replies = simulate(only: [], () => tasks.map_index(3, index => {
+      if index == 2 { return account_of("bekele") }
+      change_password(bekele, "bekele password", "new password {index}")
+    }))
+
+    winner = replies.find_where(reply => reply.status() == 200) else panic("one change works")
+    expect winner < 2 and replies[1 - winner].status() != 200
+    for index, reply in replies {
+      if reply.status() != 200 { continue }
+      expect statuses_for([as_user("bekele").with_login(reply)])
+        == [if index == winner { 200 } else { 401 }]
+    }
+
+    expect log_in_with("bekele", "new password {winner}").status() == 200
   })
 }
