@@ -1,14 +1,10 @@
 #!/usr/bin/env python3
 """Reprints the largest book through the built server, and checks it as a printer would."""
-import json
-import os
 import random
-import subprocess
-import urllib.error
-import urllib.request
+
+from service import Client, start
 
 MAX_WORDS, MAX_OPEN = 250_000, 500
-CHAIR = {"name": "almaz", "password": "a long password"}
 
 rng = random.Random(1)
 letters = [chr(code) for code in range(0x1200, 0x1248)]
@@ -20,35 +16,13 @@ layout = {
 }
 
 
-def start():
-    settings = {**os.environ, "CHAIR_NAME": CHAIR["name"], "CHAIR_PASSWORD": CHAIR["password"]}
-    server = subprocess.Popen([os.environ["PROGRAM"]], env=settings, stdout=subprocess.PIPE)
-    assert server.stdout.readline(), "the server didn't start"
-    return server
-
-
-class Client:
-    def __init__(self):
-        self.headers = {"content-type": "application/json"}
-        self.headers["authorization"] = "Bearer " + self.call(200, "/login", CHAIR)["token"]
-
-    def call(self, status, path, body=None):
-        data = body and json.dumps(body, ensure_ascii=False).encode()
-        request = urllib.request.Request(os.environ["URL"] + path, data, self.headers)
-        try:
-            reply = urllib.request.urlopen(request, timeout=60)
-        except urllib.error.HTTPError as refusal:
-            reply = refusal
-        assert reply.status == status, (path, reply.status, reply.read(500))
-        return json.load(reply)
-
-    def pages(self, printing):
-        found, number = [], 1
-        while number:
-            reply = self.call(200, f"{printing}/pages?from={number}&limit=200")
-            found += [page["lines"] for page in reply["pages"]]
-            number = reply.get("next")
-        return found
+def pages(client, printing):
+    found, number = [], 1
+    while number:
+        reply = client.call(200, f"{printing}/pages?from={number}&limit=200")
+        found += [page["lines"] for page in reply["pages"]]
+        number = reply.get("next")
+    return found
 
 
 def words(count):
@@ -124,7 +98,7 @@ def main():
         server.wait()
         server = start()
         first, second = edition + "/printings/1", edition + "/printings/2"
-        check(texts, chair.pages(first), chair.pages(second), chair.call(200, second))
+        check(texts, pages(chair, first), pages(chair, second), chair.call(200, second))
     finally:
         server.terminate()
     assert server.wait(30) == 0
