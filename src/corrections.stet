@@ -24,23 +24,48 @@ data NewCorrection is Json { paragraph: Int, find: Passage, replace: Passage, re
 fn draft(member: CommitteeMember, request: Request, id: Str, new: NewCorrection) -> Response {
   database.write(request, member.caller, (state, tx) => {
     access.check_role(tx, access.committee_role)
-    change = change_for(state, id, new)
-    if state.has_overlap(id, change) {
-      fail error.conflict("an open correction has some of these words", code: "overlaps")
-    }
-
-    if state.open_count(id) >= max_open or state.corrections.count_under(id) >= max_drafted {
-      fail error.conflict(
-        "an edition may have {max_open} open corrections, and {max_drafted} in all",
-        code: "too_many",
-      )
-    }
-
+    change = check_draft(state, id, tx.user_id, new)
     correction_id = tx.new_id()
     correction = Correction { author: tx.user_id, reason: new.reason, change, status: :open }
     state.corrections.insert((id, correction_id), correction)
     Created(view(correction_id, correction)).respond()
   })
+}
+
+// Every refusal of a member's draft is made here, so that the proof below covers it.
+fn check_draft(state: State, id: Str, _author: Str, new: NewCorrection) -> Change {
+  change = change_for(state, id, new)
+  if state.has_overlap(id, change) {
+    fail error.conflict("an open correction has some of these words", code: "overlaps")
+  }
+
+  if state.open_count(id) >= max_open or state.corrections.count_under(id) >= max_drafted {
+    fail error.conflict(
+      "an edition may have {max_open} open corrections, and {max_drafted} in all",
+      code: "too_many",
+    )
+  }
+
+  change
+}
+
+// A draft that would be accepted still is, once someone else has drafted and withdrawn anything at
+// all. Nothing calls this.
+pub fn a_withdrawn_draft_stops_nobody_else(
+  edit state: State,
+  id: Str,
+  author: Str,
+  new: NewCorrection,
+  key: (Text, Text),
+  other: Correction,
+) -> Bool fails nothing {
+  claim result
+
+  if other.author == author or state.corrections.has(key) { return true }
+  _ = check_draft(state, id, author, new) catch _ { return true }
+  state.corrections.put(key, Correction { ..other, status: :withdrawn })
+  _ = check_draft(state, id, author, new) catch _ { return false }
+  true
 }
 
 fn change_for(state: State, id: Str, new: NewCorrection) -> Change {

@@ -157,6 +157,13 @@ pub fn State.revision(self, id: Str) -> Int {
 }
 
 pub fn State.has_overlap(self, id: Str, change: Change) -> Bool {
+  claim result == any key: (Text, Text) {
+    @corrections.row(key) is some(row)
+      and key.0 == id
+      and row.status is :open
+      and row.change.overlaps(change)
+  }
+
   for row in @corrections.all_with_key(it => it.open_in, id) {
     if row.value().change.overlaps(change) { return true }
   }
