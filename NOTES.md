@@ -1,8 +1,11 @@
 # Notes
 
 ## Open questions for the owner
-- **Should withdrawn drafts count toward an edition's 20,000?** They do, which limits what's stored. So
-  one member who drafts and withdraws in a loop can close an edition to corrections for good.
+- **May a withdrawn draft lose its text, or a member's drafts be limited in bytes?** Rule 10 fails if
+  memory runs out, since withdrawn drafts are kept whole and listed. 20,000 short ones take about 15 MB,
+  but one of 1,000 words takes 67 KB. With `STET_MEMORY=1G`, a member drafted and withdrew 11,382 of
+  those in 18 s, and other members' drafts then got 507. The chair could still draft and change roles,
+  but only more memory ends it. Either cure changes what members see or may do, so neither is built.
 
 ## What must always hold
 1. Within an edition, every exercise stays on the page where it was first printed, and the book keeps
@@ -20,6 +23,7 @@
 8. Only the chair of the moment releases a printing, appoints or dismisses a member, or hands over the
    office.
 9. A token stops working once it's logged out, or its account's password is changed.
+10. Nothing that a member drafted and withdrew can keep anyone else from drafting.
 
 ## Other rules
 - The service sets every first printing itself. It can't take over page breaks that were made elsewhere.
@@ -42,9 +46,10 @@
 - The last folded sheet is taken to be a whole one, filled out with blank pages.
 - Stored data with several chairs keeps them until a handover, or a start with a new chair. A chair who names themselves is then the only one.
 - A handover with a wrong password gets 403 whatever its id, one with no password 400, and one with no token 401. The new chair isn't asked first.
-- A password has at least 8 characters and at most 4,096 bytes, and can't be a well-known one. One that's forgotten can't be reset.
+- A password has at least 8 characters and at most 4,096 bytes, and can't be a well-known one. A new one that breaks this rule gets 400 even if the old one is wrong. One that's forgotten can't be reset.
 - If a new `CHAIR_NAME` can't be added, as when its password is too short, the service logs a warning and starts with the chair that it had.
 - A dismissed member's open corrections stay open, and so do a former chair's. Editions and accounts are never deleted.
 - A new edition may have 8 MiB of JSON, 250,000 words, 2,000 pages, 10,000 words in a paragraph, 5,000 words and 100 lines on a page, and 65,536 character widths. A line may be 500 times the tightest space.
 - Corrections aren't held to a new edition's limits on words. If a book grows past about a million words, its plan is refused for want of memory until drafts are withdrawn.
-- An edition may have 500 open corrections, and 20,000 in all. `find` and `replace` may have 2,000 characters, a reason 500 and a title 200.
+- An edition may have 500 open corrections. Each author may draft 20,000 in an edition, counting those that were printed or withdrawn, or drafted before a dismissal.
+- `find` and `replace` may have 2,000 characters, a reason 500 and a title 200.

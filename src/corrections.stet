@@ -9,8 +9,8 @@ import ./inputs { Listing }
 import ./state { Correction, database, Reason, State }
 import ./words
 
-const max_open = 500
-const max_drafted = 20_000
+const max_open = 500        // In an edition.
+const max_drafted = 20_000  // By each author in an edition.
 
 pub fn add_routes(edit router: http.Router<Text>) {
   router.write("POST /editions/:id/corrections", draft)
@@ -33,17 +33,18 @@ fn draft(member: CommitteeMember, request: Request, id: Str, new: NewCorrection)
 }
 
 // Every refusal of a member's draft is made here, so that the proof below covers it.
-fn check_draft(state: State, id: Str, _author: Str, new: NewCorrection) -> Change {
+fn check_draft(state: State, id: Str, author: Str, new: NewCorrection) -> Change {
   change = change_for(state, id, new)
   if state.has_overlap(id, change) {
     fail error.conflict("an open correction has some of these words", code: "overlaps")
   }
 
-  if state.open_count(id) >= max_open or state.corrections.count_under(id) >= max_drafted {
-    fail error.conflict(
-      "an edition may have {max_open} open corrections, and {max_drafted} in all",
-      code: "too_many",
-    )
+  if state.open_count(id) >= max_open {
+    fail error.conflict("an edition may have {max_open} open corrections", code: "too_many")
+  }
+
+  if state.drafted_count(id, author) >= max_drafted {
+    fail error.conflict("you may draft {max_drafted} corrections in an edition", code: "too_many")
   }
 
   change

@@ -196,6 +196,10 @@ fn save_release(
 
 // Closes the corrections that fit. The rest stay open, and follow their words into the new text.
 fn settle_corrections(edit state: State, id: Str, reprint: Reprint) {
+  claim state.corrections.count_in(:under(id)) == (old state).corrections.count_in(:under(id))
+  claim state.corrections.rows_with(it => it.open_in, id).size()
+    <= (old state).corrections.rows_with(it => it.open_in, id).size()
+
   for index, (correction_id, _) in reprint.corrections {
     invariant every key: (Text, Text) {
       key.0 == id or identical(state.corrections.row(key), (old state).corrections.row(key))

@@ -36,11 +36,15 @@ pub fn Correction.is_quoted_by(self, erratum: Erratum) -> Bool {
     and erratum.reason == @reason
 }
 
-pub data CorrectionIndexes { open_in: store.Index<Text> }
+pub data CorrectionIndexes {
+  open_in: store.Index<Text>,
+  drafted_by: store.Index<(Text, Text)>,  // By edition and author.
+}
 
 pub CorrectionIndexes is store.Indexes<(Text, Text), Correction> {
   fn add_keys(edit self, key: (Text, Text), correction: Correction) {
     if correction.status is :open { @open_in.add(key.0) }
+    @drafted_by.add((key.0, correction.author))
   }
 }
 
@@ -142,6 +146,11 @@ pub fn State.latest_words(self, id: Str, paragraph: Int) -> List<Word> {
 }
 
 pub fn State.open_count(self, id: Str) -> Int { @corrections.count_by(it => it.open_in, id) }
+
+// Whether they're now open, printed or withdrawn.
+pub fn State.drafted_count(self, id: Str, author: Str) -> Int {
+  @corrections.count_by(it => it.drafted_by, (id, author))
+}
 
 // With their ids, oldest first.
 pub fn State.open_corrections(self, id: Str) -> List<(Text, Correction)> {
