@@ -1,17 +1,19 @@
 """What the scripts share: starting the built server, and calling it."""
+import http.client
 import json
 import os
 import subprocess
-import urllib.error
-import urllib.request
 
 CHAIR, PASSWORD = "almaz", "a long password"
+
+connection = http.client.HTTPConnection("127.0.0.1", int(os.environ["PORT"]), timeout=60)
 
 
 def start():
     settings = {**os.environ, "CHAIR_NAME": CHAIR, "CHAIR_PASSWORD": PASSWORD}
     server = subprocess.Popen([os.environ["PROGRAM"]], env=settings, stdout=subprocess.PIPE)
     assert server.stdout.readline(), "the server didn't start"
+    connection.close()  # The next call opens it again.
     return server
 
 
@@ -24,10 +26,8 @@ class Client:
 
     def call(self, status, path, body=None, method=None):
         data = body and json.dumps(body, ensure_ascii=False).encode()
-        request = urllib.request.Request(os.environ["URL"] + path, data, self.headers, method=method)
-        try:
-            reply = urllib.request.urlopen(request, timeout=60)
-        except urllib.error.HTTPError as refusal:
-            reply = refusal
-        assert reply.status == status, (path, reply.status, reply.read(500))
-        return None if status == 204 else json.load(reply)
+        connection.request(method or ("POST" if body else "GET"), path, data, self.headers)
+        reply = connection.getresponse()
+        content = reply.read()
+        assert reply.status == status, (path, reply.status, content[:500])
+        return json.loads(content) if content else None
