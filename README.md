@@ -102,12 +102,18 @@ The proofs take Stet's store and sign-in at their word, and don't cover running 
   as printed by a release, and never changes once it's printed or withdrawn.
 - Every change to an edition's corrections or printings raises its revision.
 
+**Proved of the whole service:**
+- Only the chair appoints, dismisses or demotes anyone, or hands over the office. A chair who is added
+  at a start counts as the chair in that change.
+
 **Proved of single routes:**
 - A release is refused unless both the plan and the edition are at the revision that the chair sent.
   It then saves that plan's report and changed pages. That the plan's routes show the same plan is
   only tested.
 - Saving a correction makes no difference to what a teacher's five reading routes return, or to their
   refusals. src/privacy.stet lists them, and a new one has to be added there. Timing isn't covered.
+- A draft that passes the route's checks still passes them once another author has drafted and
+  withdrawn anything. Withdrawn drafts do take memory, and a full server refuses drafts (see NOTES.md).
 
 **Checked on saving, whichever route saves,** since the proofs of the typesetting stop short of the store:
 - Each page has the exercises that it was first printed with, no line or page is too large, and each
@@ -116,6 +122,7 @@ The proofs take Stet's store and sign-in at their word, and don't cover running 
 - A reprint's stored text has just the corrections that its report lists as fitted, and every other
   open one is listed as waiting.
 - The next printing can be planned: a new draft, or one that waits, points at its words.
+- A handover, or a start with a new chair, leaves exactly one chair.
 
 **Only tested:**
 - Splitting text into words, how good the lines look, and choosing the pages that add the fewest plates.
@@ -125,5 +132,8 @@ The proofs take Stet's store and sign-in at their word, and don't cover running 
 - Turning pages into replies, and replies into JSON. A report by itself is proved to read back from JSON.
 - Which role may read which route, and that a teacher can't tell of a draft from any route, even after
   it has been withdrawn and a printing released.
-- That only the chair appoints and dismisses members, which the rules about the committee rely on.
+- That the chair is the account that was named, that a handover takes the chair's password, and that a
+  former chair loses the role at once, even in a request that's under way.
+- That logging out ends a token, and that a new password ends the old one and all the earlier tokens.
+- The limits of 500 open corrections in an edition, and 20,000 drafts for each of its authors.
 - Races, crashes and retries.
