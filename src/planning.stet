@@ -208,6 +208,8 @@ fn fit_all(
   // Any change may free a line, as by splitting a word, so those that wait get another round.
   loop {
     invariant is_corrected(printed, made, whole_text(text))
+
+    // No round moves an exercise, so they all end where they began.
     invariant exercises_stay(old text, text) and obstacles.size == changes.size
     invariant every i in 0..changes.size { made.has(changes[i]) == (obstacles[i] is none) }
     invariant made.size == obstacles.count(obstacle => obstacle is none)
