@@ -2,7 +2,7 @@
 
 ## Open questions for the owner
 - **May a withdrawn draft lose its text, or a member's drafts be limited in bytes?** Rule 10 fails if
-  memory runs out, since withdrawn drafts are kept whole and listed. 20,000 short ones take about 15 MB,
+  memory runs out, since withdrawn drafts are kept whole and listed. 20,000 short ones take under 20 MB,
   but one of 1,000 words takes 67 KB. With `STET_MEMORY=1G`, a member drafted and withdrew 11,382 of
   those in 18 s, and other members' drafts then got 507. The chair could still draft and change roles,
   but only more memory ends it. Either cure changes what members see or may do, so neither is built.
