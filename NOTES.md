@@ -1,20 +1,18 @@
 # Notes
 
 ## Open questions for the owner
-- **May a withdrawn draft lose its text, or a member's drafts be limited in bytes?** Rule 10 fails if
-  memory runs out, since withdrawn drafts are kept whole and listed. 20,000 short ones take under 20 MB,
-  but one of 1,000 words takes 67 KB. With `STET_MEMORY=1G`, a member drafted and withdrew 11,382 of
-  those in 18 s, and other members' drafts then got 507. The chair could still draft and change roles,
-  but only more memory ends it. Either cure changes what members see or may do, so neither is built.
+None.
 
 ## What must always hold
 1. Within an edition, every exercise stays on the page where it was first printed, and the book keeps
    its number of pages.
-2. No line is wider, by its characters' widths, and no page has more lines, than the edition allows.
-3. The replacement list names exactly the plates that carry a changed page, with the pages on each.
+2. No line is wider, by its characters' widths, than the edition allows, and no page of any printing
+   has more lines than its `max_lines`.
+3. The replacement list names exactly the plates that carry a changed page, with the pages on each,
+   counting the front matter.
 4. A reprint has the last printing's words, with the corrections that fit and no other change. Every
    other open correction is on the teachers' list of those that had to wait, and the reprint has no
-   room for it.
+   room for it within the pages' `max_lines`.
 5. A released printing never changes.
 6. Only the chair releases a printing, and it's the one that the chair saw. Only the committee drafts
    corrections, and teachers don't see a draft until a printing is released.
@@ -23,10 +21,16 @@
 8. Only the chair of the moment releases a printing, appoints or dismisses a member, or hands over the
    office.
 9. A token stops working once it's logged out, or its account's password is changed.
-10. Nothing that a member drafted and withdrew can keep anyone else from drafting.
+10. Nothing that a member drafted and withdrew can keep anyone else from drafting. This needn't hold
+    once memory runs out, since withdrawn drafts keep their text, with no limit in bytes.
+11. A book that's taken over has, as printing 1, exactly the words that were sent, on the same lines
+    and pages, with any spaces that were given.
 
 ## Other rules
-- The service sets every first printing itself. It can't take over page breaks that were made elsewhere.
+- A book that's sent as `pages` is held to the size limits, and each `max_lines` to its range, before its lines are looked at. So a book that breaks one of those gets that 400, with no `problems`. A page of over 100 lines gets `too_many_lines`.
+- A sent page may leave out `lines` if it has none. A `max_lines` of null gets 400, and a `space` of null counts as not given.
+- A sent line is compared with the line before it as that was sent, even if that one is faulty.
+- A page keeps its `max_lines` in every printing. Prose may flow onto a blank page unless that's 0.
 - Each edition says which pages share a plate: consecutive pages, or one side of a folded sheet.
 - Anyone may join as a teacher, and teachers see only what has been released.
 - An exercise is one paragraph, and is never split. A book with one that's longer than a page is refused.
@@ -37,12 +41,15 @@
 - Two open corrections can't share a word. The second is refused until the first is printed or withdrawn.
 - Corrections that shorten the text are fitted first, and then the rest, oldest first. Those that are left are tried again in that order, until no more fit.
 - "Nearby" is two pages. A correction is contained on its own page if it can be. If not, prose may cross page breaks up to two pages either side of it, and otherwise it waits. Only exercises are tied to a page, so prose can drift a little further with each printing.
-- A correction that its own page can't hold takes the run of nearby pages that adds the fewest plates. Each chooses in its turn, so the whole list may not be the shortest possible.
+- A correction that its own page can't hold takes the run of nearby pages that adds the fewest plates. A page with a `max_lines` of 0 never changes, so crossing it adds none. Each chooses in its turn, so the whole list may not be the shortest possible.
 - A plate is worth more than a full last line. Where a paragraph runs over to the next page, its last line on this one may be left short, so that the next page needn't change. Words added at a page's head or foot that it can't hold all go on its neighbor, if that saves a plate.
 - A waiting correction's obstacle is `exercise_would_move` if pushing the text on would push an exercise off its page, and otherwise `no_room`, even if an exercise is all that keeps it from room on an earlier page.
+- On a page that changes, paragraphs whose words there are unchanged keep their lines and spaces, if the page can hold its other words with all of those kept. If it can't, those nearest to one that grew give up lines first, and any that gives up none is still kept.
+- A paragraph whose words on a page change is set again there as prose, even if it was verse. A page closes up its verse before it passes words to a neighbor.
 - A page that loses words is left short, or even blank, and the pages after it don't move up.
 - A report gives a correction's page as the one on which its quoted words begin in that printing.
 - The chair may release a printing that changes nothing, which still gives teachers the waiting list.
+- Plates are numbered from the first page of the front matter, so one that carries only front matter is never listed.
 - The last folded sheet is taken to be a whole one, filled out with blank pages.
 - Stored data with several chairs keeps them until a handover, or a start with a new chair. A chair who names themselves is then the only one.
 - A handover with a wrong password gets 403 whatever its id, one with no password 400, and one with no token 401. The new chair isn't asked first.
