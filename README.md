@@ -65,7 +65,9 @@ retry a write safely, send an `Idempotency-Key`. The retry gets the first reply,
 
 Widths are whole numbers in any one unit. Paragraphs, pages, plates and printings are numbered from 1.
 A plate carries `consecutive` pages, or one side of a `folded` sheet: at four pages to a plate, plate 1
-then has pages 1, 4, 5 and 8, and plate 2 has 2, 3, 6 and 7.
+then has pages 1, 4, 5 and 8, and plate 2 has 2, 3, 6 and 7. A `plating` may have `pages_before`, from
+0 (the default) to 1,000. That many pages, such as the title and contents, come before page 1 on the
+plates. They aren't sent, numbered or listed, but they shift which plate carries each page.
 
 A word ends at a space, or at any mark from ፡ to ፨ that a letter follows. It doesn't end before a
 quotation mark or an Ethiopic numeral, so `አለ፡«ና` and `፩፣፪፣፫` are each one word, which can't be broken

@@ -78,6 +78,8 @@ test "measurements that make no sense are refused" {
       (`"tightest":5`, `"tightest":16`),
       (`"pages_per_plate":2`, `"pages_per_plate":0`),
       (`2,"imposition":"consecutive"`, `3,"imposition":"folded"`),
+      (`"pages_before":0`, `"pages_before":-1`),
+      (`"pages_before":0`, `"pages_before":1001`),
       (`"a":10`, `"a":-1`),
       (`"a":10`, `"a":10,"ab":10`),
     ] {
@@ -234,6 +236,18 @@ test "the chair sees which corrections fit, and which plates to replace" {
     expect chair.get("{edition}/plan/pages/1").text_at("lines.1.text") == "dd ee yy ff"
     expect chair.get("{edition}/plan/pages/4").status() == 404
     expect chair.get("{edition}/printings/1/pages/1").text_at("lines.1.text") == "dd ee ff"
+  })
+}
+
+test "an edition shows its front matter, and its plates count it" {
+  with_server(() => {
+    chair = the_chair()
+    expect chair.get(add_edition(chair, example_edition)).int_at("plating.pages_before") == 0
+
+    edition = add_edition(chair, edition_body().replace(`"pages_before":0`, `"pages_before":3`))
+    expect chair.get(edition).int_at("plating.pages_before") == 3
+    draft_two(chair, edition)
+    expect release(chair, edition).json_at("plates") == `[{"number":2,"pages":[1]}]`
   })
 }
 

@@ -42,6 +42,12 @@ test "prose spills toward the page that's on the same plate" {
   expect on.changed_pages == [3, 4] and on.plates == [2]
 }
 
+test "front matter changes which neighbor is on the same plate" {
+  texts: [Str] = [loose_page, full_page, loose_page]
+  result = planned(texts, [(2, last_word, "xx {last_word}")], Plating { ..two_up, pages_before: 1 })
+  expect result.changed_pages == [2, 3] and result.plates == [2]
+}
+
 test "prose spills toward a plate that has to be replaced anyway" {
   texts: [Str] = [loose_page, full_page, loose_page]
   grown = (2, "bbbbbbbbb", "bbbbbbbbb xx")

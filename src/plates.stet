@@ -6,8 +6,13 @@ import ./pages { Page }
 // four pages to a plate, plate 1 has pages 1, 4, 5 and 8, and plate 2 has 2, 3, 6 and 7.
 pub type Imposition = consecutive | folded
 pub type PagesPerPlate = Int where 1 <= it <= 64
+pub type PagesBefore = Int where 0 <= it <= 1_000
 
-pub data Plating { pages_per_plate: PagesPerPlate, imposition: Imposition }
+pub data Plating {
+  pages_per_plate: PagesPerPlate,
+  imposition: Imposition,
+  pages_before: PagesBefore = 0,  // The front matter, which is on the plates but has no numbers.
+}
   where imposition is :consecutive or pages_per_plate % 2 == 0,
     "needs an even pages_per_plate for folded sheets"
 
@@ -15,12 +20,13 @@ pub Plating is Json
 
 pub spec fn carries(plating: Plating, plate: Int, page: Int) -> Bool {
   per_plate = plating.pages_per_plate
+  position = plating.pages_before + page
   match plating.imposition {
-    :consecutive => (plate - 1) * per_plate < page <= plate * per_plate
+    :consecutive => (plate - 1) * per_plate < position <= plate * per_plate
     :folded => {
       sheet = (plate + 1) / 2
-      (sheet - 1) * 2 * per_plate < page <= sheet * 2 * per_plate
-        and (plate % 2 == 1) == (page % 4 <= 1)
+      (sheet - 1) * 2 * per_plate < position <= sheet * 2 * per_plate
+        and (plate % 2 == 1) == (position % 4 <= 1)
     }
   }
 }
@@ -29,7 +35,7 @@ pub fn Plating.plate_of(self, page: Int) -> Int {
   require page >= 1
   claim every plate: Int { carries(self, plate, page) == (plate == result) }
 
-  earlier = page - 1
+  earlier = @pages_before + page - 1
   match @imposition {
     :consecutive => earlier / @pages_per_plate + 1
     :folded => 2 * (earlier / (2 * @pages_per_plate)) + if earlier % 4 is 0 | 3 { 1 } else { 2 }

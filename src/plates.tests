@@ -11,6 +11,14 @@ test "a folded sheet has the usual outer and inner formes" {
   expect octavo.pages_on(3, 21) == [17, 20, 21]
 }
 
+test "front matter takes the first places on the plates, and isn't listed" {
+  expect Plating { ..consecutive, pages_before: 5 }.pages_on(1, 10).is_empty()
+  expect Plating { ..consecutive, pages_before: 5 }.pages_on(2, 10) == [1, 2, 3]
+  expect Plating { ..consecutive, pages_before: 1_000 }.to_replace([4, 5]) == [251, 252]
+  expect Plating { ..octavo, pages_before: 3 }.pages_on(1, 32) == [1, 2, 5, 6, 9, 10, 13]
+  expect Plating { ..octavo, pages_before: 3 }.to_replace([3, 14]) == [2, 3]
+}
+
 test "each plate is named once, in order" {
   expect consecutive.to_replace([1, 4, 9]) == [1, 3]
   expect octavo.to_replace([2, 4, 15, 40]) == [1, 2, 5]
