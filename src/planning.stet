@@ -13,7 +13,7 @@ import ./layouts { Layout }
 import ./lines { words_on }
 import ./pages { Page, words_in }
 import ./plates { Plating }
-import ./resetting { holds }
+import ./resetting { holds, keeps_unchanged_lines }
 import ./spilling { nearby_pages }
 import ./splicing { is_place, Place }
 import ./words { all_measured, each_fits, Word }
@@ -91,6 +91,10 @@ pub fn plan(layout: Layout, plating: Plating, printed: [Page], changes: [Change]
   claim every plate in result.plates { result.plates.count(each => each == plate) == 1 }
   claim every index, page in result.pages {
     page == printed[index] or words_on(page.lines) != words_on(printed[index].lines)
+  }
+
+  claim every index, page in result.pages {
+    page == printed[index] or keeps_unchanged_lines(layout, printed[index], page)
   }
 
   var text = printed.map(page => page.words())
@@ -381,7 +385,7 @@ spec fn is_reprint(layout: Layout, printed: Page, words: [Word], new: Page) -> B
     and if words == words_on(printed.lines) {
       new == printed
     } else {
-      pages.is_allowed(layout, new)
+      pages.is_allowed(layout, new) and keeps_unchanged_lines(layout, printed, new)
     }
 }
 

@@ -16,6 +16,36 @@ pub spec fn holds(layout: Layout, words: [Word]) -> Bool {
   lines_needed(layout, words) <= layout.lines_per_page
 }
 
+// The lines that the printed page gave to this passage's paragraph.
+spec fn lines_for(printed: Page, passage: [Word]) -> [Line] {
+  printed.lines.filter(line => {
+    line.words.first()?.paragraph.number == passage.first()?.paragraph.number
+  })
+}
+
+spec fn is_unchanged(printed: Page, passage: [Word]) -> Bool {
+  words_on(lines_for(printed, passage)) == passage
+}
+
+spec fn lines_if_kept(layout: Layout, printed: Page, passage: [Word]) -> Int {
+  if is_unchanged(printed, passage) {
+    lines_for(printed, passage).size
+  } else {
+    lines_needed(layout, passage)
+  }
+}
+
+// If the page has room to keep the lines of all its unchanged paragraphs, `new` has each of them.
+pub spec fn keeps_unchanged_lines(layout: Layout, printed: Page, new: Page) -> Bool {
+  passages = words_on(new.lines).chunks_by(word => word.paragraph)
+  passages.sum(passage => lines_if_kept(layout, printed, passage)) > layout.lines_per_page
+    or every passage in passages {
+      if is_unchanged(printed, passage) {
+        every line in lines_for(printed, passage) { new.lines.has(line) }
+      }
+    }
+}
+
 // `runs_on` says that the words' last paragraph continues on the next page.
 pub fn reset(layout: Layout, printed: Page, words: [Word], runs_on: Bool) -> Page {
   proved require pages.is_allowed(layout, printed)
@@ -23,6 +53,7 @@ pub fn reset(layout: Layout, printed: Page, words: [Word], runs_on: Bool) -> Pag
     and holds(layout, words)
   claim pages.is_allowed(layout, result)
   claim words_on(result.lines) == words
+  claim keeps_unchanged_lines(layout, printed, result)
   claim never panics
   claim terminates
 
@@ -31,13 +62,31 @@ pub fn reset(layout: Layout, printed: Page, words: [Word], runs_on: Bool) -> Pag
   old_lines = passages.map(passage => printed.lines_of(passage[0].paragraph.number))
   fewest = passages.map(passage => lines.fewest_lines(layout, passage))
   prove fewest.sum() == passages.sum(passage => lines_needed(layout, passage))
-  budgets =
-    line_budgets(layout.lines_per_page, fewest, printed: old_lines.map(each => Size(each.size)))
+
+  // A printer's line breaks may be deliberate, so unchanged words only give up a line if they must.
+  unchanged = List.filled_by(passages.size, index => {
+    old_lines[index].flat_map(line => line.words) == passages[index]
+  })
+
+  old_sizes = old_lines.map(each => Size(each.size))
+  keeping = List.filled_by(passages.size, index => if unchanged[index] {
+    old_sizes[index]
+  } else {
+    fewest[index]
+  })
+
+  least = if keeping.sum() <= layout.lines_per_page { keeping } else { fewest }
+  budgets = line_budgets(layout.lines_per_page, least, printed: old_sizes)
 
   var new_lines = List<Line>()
   for index, passage in passages {
     invariant new_lines.size <= budgets[..index].sum()
     invariant words_on(new_lines) == passages[..index].flat_map(each => each)
+
+    if unchanged[index] and old_sizes[index] <= budgets[index] {
+      new_lines += old_lines[index]
+      continue
+    }
 
     old_breaks = surviving_breaks(old_lines[index], passage)
     is_last = index == passages.size - 1
