@@ -4,6 +4,7 @@ import json { Json }
 
 pub type Width = Int where 0 <= it <= 10_000_000
 pub type LinesPerPage = Int where 1 <= it <= 100
+pub type MaxLines = Int where 0 <= it <= 100  // Of one page, whose pictures take the rest.
 pub type Character = Text where it.char_count() == 1, "must be one character"
 
 // This limits the words on a line, and so the work that a page takes. Books have about 150.

@@ -1,10 +1,12 @@
 // Makes lines up into pages.
 import ./books { exercises_are_whole, is_in_order, words_by_page }
-import ./layouts { Layout }
+import ./layouts { Layout, MaxLines }
 import ./lines { Line, words_on }
 import ./words { each_fits, has_exercise, Word }
 
-pub data Page { lines: List<Line> }
+pub data Page { lines: List<Line>, max_lines: MaxLines? = none }
+
+pub fn Page.line_limit(self, layout: Layout) -> MaxLines { @max_lines else layout.lines_per_page }
 
 pub fn Page.words(self) -> List<Word> {
   claim result == words_on(@lines)
@@ -50,11 +52,12 @@ pub fn Page.exercises(self) -> List<Int> {
 pub fn Page.is_within(self, layout: Layout) -> Bool {
   claim result == is_allowed(layout, self)
 
-  @lines.size <= layout.lines_per_page and @lines.all(line => line.is_within(layout))
+  @lines.size <= @line_limit(layout) <= layout.lines_per_page
+    and @lines.all(line => line.is_within(layout))
 }
 
 pub spec fn is_allowed(layout: Layout, page: Page) -> Bool {
-  page.lines.size <= layout.lines_per_page
+  page.lines.size <= (page.max_lines else layout.lines_per_page) <= layout.lines_per_page
     and every line in page.lines { lines.is_allowed(layout, line) }
 }
 

@@ -7,9 +7,10 @@ import ./books {
 }
 import ./changes { are_apart, Change, is_at, is_moved, new_start }
 import ./flow {
-  all_words_fit, exercises_stay, is_on_page, Obstacle, same_exercises, whole_text, words_before,
+  all_hold, all_words_fit, exercises_stay, is_on_page, Obstacle, same_exercises, whole_text,
+  words_before,
 }
-import ./layouts { Layout }
+import ./layouts { Layout, MaxLines }
 import ./lines { words_on }
 import ./pages { Page, words_in }
 import ./plates { Plating }
@@ -52,7 +53,12 @@ pub fn plan(layout: Layout, plating: Plating, printed: [Page], changes: [Change]
   // Teachers aren't told that a correction had to wait, in a printing that has room for it.
   claim every index, outcome in result.outcomes {
     outcome.obstacle is none
-      or has_no_room(layout, words_by_page(result.pages), result.moved[index])
+      or has_no_room(
+        layout,
+        limits_of(layout, printed),
+        words_by_page(result.pages),
+        result.moved[index],
+      )
   }
 
   claim result.made.size > 0 or result.pages == printed
@@ -72,6 +78,12 @@ pub fn plan(layout: Layout, plating: Plating, printed: [Page], changes: [Change]
   }
 
   claim every page in result.pages { pages.is_allowed(layout, page) }
+
+  // No text is set over a picture.
+  claim every index, page in result.pages {
+    page.max_lines == printed[index].max_lines
+      and if printed[index].max_lines is some(most) { page.lines.size <= most }
+  }
 
   claim every number: Int {
     result.changed_pages.has(number)
@@ -98,22 +110,24 @@ pub fn plan(layout: Layout, plating: Plating, printed: [Page], changes: [Change]
   }
 
   var text = printed.map(page => page.words())
+  limits = printed.map(page => page.line_limit(layout))
   proof books.by_page_is_the_text(printed)
   prove text == words_by_page(printed)
   prove every page in printed {
-    each_fits(layout, words_on(page.lines)) and holds(layout, words_on(page.lines))
+    each_fits(layout, words_on(page.lines))
+      and holds(layout, page.line_limit(layout), words_on(page.lines))
   } by {
     lines.no_fewer_lines(layout, page.lines)
     lines.set_words_fit(layout, page.lines)
   }
 
-  (made, obstacles) = fit_all(layout, plating, edit text, changes)
+  (made, obstacles) = fit_all(layout, limits, plating, edit text, changes)
   prove every index in 0..changes.size { has_start(whole_text(text), changes[index], made) } by {
     is_apart_from_the_rest(changes, made, index)
     starts_in_its_paragraph(words_in(printed), made, whole_text(text), changes[index])
   }
 
-  proof can_be_counted(layout, text)
+  proof can_be_counted(layout, limits, text)
   moved = changes.map(change => change.after(made))
   outcomes = List.filled_by(changes.size, index => {
     Outcome { page: page_of(text, moved[index]), obstacle: obstacles[index] }
@@ -142,6 +156,10 @@ pub fn plan(layout: Layout, plating: Plating, printed: [Page], changes: [Change]
   }
 }
 
+pub spec fn limits_of(layout: Layout, book: [Page]) -> [MaxLines] {
+  book.map(page => page.max_lines else layout.lines_per_page)
+}
+
 // The changes that had to wait.
 pub spec fn still_open(moved: [Change], outcomes: [Outcome]) -> [Change] {
   decreases moved.size
@@ -166,24 +184,25 @@ fn page_of(text: [List<Word>], change: Change) -> Int {
   index + 1
 }
 
-spec fn can_be_set(layout: Layout, text: [List<Word>]) -> Bool {
+spec fn can_be_set(layout: Layout, limits: [MaxLines], text: [List<Word>]) -> Bool {
   text.size <= books.max_pages
     and all_words_fit(layout, text)
     and exercises_are_whole(text)
-    and every page in text { holds(layout, page) }
+    and all_hold(layout, limits, text)
 }
 
 // Returns the changes that it made, and each one's obstacle.
 fn fit_all(
   layout: Layout,
+  limits: [MaxLines],
   plating: Plating,
   edit text: [List<Word>],
   changes: [Change],
 ) -> (List<Change>, List<Obstacle?>) {
   proved require is_in_order(whole_text(text)) and are_placed(layout, whole_text(text), changes)
-  proved require can_be_set(layout, text)
+  proved require can_be_set(layout, limits, text)
   claim never panics
-  claim can_be_set(layout, text)
+  claim can_be_set(layout, limits, text)
   claim exercises_stay(old text, text) and result.1.size == changes.size
   claim is_corrected(whole_text(old text), result.0, whole_text(text))
   claim if all_measured(layout, whole_text(old text))
@@ -195,7 +214,7 @@ fn fit_all(
   claim every index, change in changes { result.0.has(change) == (result.1[index] is none) }
   claim result.0.size > 0 or text == old text
   claim every index, change in changes {
-    result.1[index] is none or has_to_wait(layout, text, result.0, change)
+    result.1[index] is none or has_to_wait(layout, limits, text, result.0, change)
   }
 
   // Those that shorten the text go first, since the others may need the room that they free.
@@ -226,16 +245,16 @@ fn fit_all(
       invariant every i in 0..changes.size { made.has(changes[i]) == (obstacles[i] is none) }
       invariant made_earlier <= made.size == obstacles.count(obstacle => obstacle is none)
       invariant made.size > made_earlier or every i in order[..turn] {
-        obstacles[i] is none or has_to_wait(layout, text, made, changes[i])
+        obstacles[i] is none or has_to_wait(layout, limits, text, made, changes[i])
       }
 
       if obstacles[index] is none { continue }
       proof is_apart_from_the_rest(changes, made, index)
       proof starts_in_its_paragraph(printed, made, whole_text(text), changes[index])
-      proof can_be_counted(layout, text)
+      proof can_be_counted(layout, limits, text)
       change = changes[index].after(made)
       proof books.corrects_one_more(printed, made, whole_text(text), changes[index], change)
-      obstacles[index] = fit(layout, plating, edit text, edit spoiled_plates, change)
+      obstacles[index] = fit(layout, limits, plating, edit text, edit spoiled_plates, change)
       if obstacles[index] is none { made.push(changes[index]) }
     }
 
@@ -244,9 +263,15 @@ fn fit_all(
 }
 
 // `text` has the changes in `made`, and no room for this one.
-spec fn has_to_wait(layout: Layout, text: [List<Word>], made: [Change], change: Change) -> Bool {
+spec fn has_to_wait(
+  layout: Layout,
+  limits: [MaxLines],
+  text: [List<Word>],
+  made: [Change],
+  change: Change,
+) -> Bool {
   any moved: Change {
-    is_moved(change, made, moved) and has_no_room(layout, text, moved)
+    is_moved(change, made, moved) and has_no_room(layout, limits, text, moved)
   }
 }
 
@@ -264,6 +289,7 @@ fn length_of(layout: Layout, words: [Word]) -> i128 {
 // Makes the change, if the pages near it can hold it.
 fn fit(
   layout: Layout,
+  limits: [MaxLines],
   plating: Plating,
   edit text: [List<Word>],
   edit spoiled_plates: Set<Int>,
@@ -271,15 +297,15 @@ fn fit(
 ) -> Obstacle? {
   proved require is_in_order(whole_text(text))
   proved require is_at(paragraph_in(whole_text(text), change.paragraph()), change)
-  proved require can_be_set(layout, text) and each_fits(layout, change.replacement)
+  proved require can_be_set(layout, limits, text) and each_fits(layout, change.replacement)
   claim never panics
-  claim can_be_set(layout, text) and exercises_stay(old text, text)
+  claim can_be_set(layout, limits, text) and exercises_stay(old text, text)
   claim if result is not none { text == old text }
   claim if result is none { has_change(old text, change, text) }
-  claim if result is not none { has_no_room(layout, text, change) }
+  claim if result is not none { has_no_room(layout, limits, text, change) }
   claim far_pages_stay(old text, change, text)
 
-  proof can_be_counted(layout, text)
+  proof can_be_counted(layout, limits, text)
   place = splicing.place_of(text, change)
   first = max(place.first_page - nearby_pages, 0)
   end = min(place.last_page + 1 + nearby_pages, text.size)
@@ -297,7 +323,8 @@ fn fit(
   )
 
   plates = List.filled_by(nearby.size, index => plating.plate_of(first + index + 1))
-  if spilling.make_room(layout, plates, spoiled_plates, nearby, edit trial) is some(obstacle) {
+  if spilling.make_room(layout, limits[first..end], plates, spoiled_plates, nearby, edit trial)
+      is some(obstacle) {
     return obstacle
   }
 
@@ -316,13 +343,20 @@ spec fn far_pages_stay(before: [List<Word>], change: Change, after: [List<Word>]
 }
 
 // No page breaks within two pages of the change would let it be made.
-pub spec fn has_no_room(layout: Layout, text: [List<Word>], change: Change) -> Bool {
-  any place: Place {
+pub spec fn has_no_room(
+  layout: Layout,
+  limits: [MaxLines],
+  text: [List<Word>],
+  change: Change,
+) -> Bool {
+  limits.size == text.size and any place: Place {
     is_place(text, change, place) and {
       first = max(place.first_page - 2, 0)
-      nearby = text[first..min(place.last_page + 3, text.size)]
+      end = min(place.last_page + 3, text.size)
+      nearby = text[first..end]
       cannot_take(
         layout,
+        limits[first..end],
         nearby,
         words_before(nearby, place.first_page - first) + place.start,
         change,
@@ -331,11 +365,17 @@ pub spec fn has_no_room(layout: Layout, text: [List<Word>], change: Change) -> B
   }
 }
 
-spec fn cannot_take(layout: Layout, nearby: [List<Word>], offset: Int, change: Change) -> Bool {
+spec fn cannot_take(
+  layout: Layout,
+  limits: [MaxLines],
+  nearby: [List<Word>],
+  offset: Int,
+  change: Change,
+) -> Bool {
   not any other: List<List<Word>> {
     whole_text(other) == replaced_at(whole_text(nearby), offset, change)
       and exercises_stay(nearby, other)
-      and every page in other { holds(layout, page) }
+      and all_hold(layout, limits, other)
   }
 }
 
@@ -362,7 +402,7 @@ fn write_back(
 }
 
 fn set_changed_pages(layout: Layout, printed: [Page], text: [List<Word>]) -> List<Page> {
-  proved require text.size == printed.size and can_be_set(layout, text)
+  proved require text.size == printed.size and can_be_set(layout, limits_of(layout, printed), text)
   proved require every page in printed { pages.is_allowed(layout, page) }
   claim never panics
   claim result.size == printed.size
@@ -382,6 +422,7 @@ fn set_changed_pages(layout: Layout, printed: [Page], text: [List<Word>]) -> Lis
 
 spec fn is_reprint(layout: Layout, printed: Page, words: [Word], new: Page) -> Bool {
   words_on(new.lines) == words
+    and new.max_lines == printed.max_lines
     and if words == words_on(printed.lines) {
       new == printed
     } else {

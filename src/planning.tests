@@ -8,7 +8,11 @@ fn printed_words(book: [Page], number: Int) -> List<Word> {
 
 // Each correction is a paragraph's number, the words to find and their replacement.
 fn planned(texts: [Str], corrections: [(Int, Str, Str)], plating: Plating = two_up) -> Plan {
-  (layout, book) = (small_layout(), book_of(texts))
+  planned_from(book_of(texts), corrections, plating)
+}
+
+fn planned_from(book: [Page], corrections: [(Int, Str, Str)], plating: Plating = two_up) -> Plan {
+  layout = small_layout()
   located = corrections.map(((number, found, replacement)) => {
     printed = printed_words(book, number)
     paragraph = printed[0].paragraph
@@ -87,6 +91,31 @@ test "a correction waits rather than move an exercise" {
   expect result.changed_pages.is_empty()
 }
 
+fn picture() -> Page { Page { lines: [], max_lines: 0 } }
+
+test "a page with a picture takes no more lines than are left beside it" {
+  var book = book_of(["aaaaaaaaa ccccccccc"])
+  expect planned_from(book, [(1, last_word, two_words)]).changed_pages == [1]
+  book[0].max_lines = 2
+  expect planned_from(book, [(1, last_word, two_words)]).outcomes[0].obstacle == :no_room
+}
+
+test "prose crosses a page that's all pictures, which is one of the two nearby pages" {
+  var book = book_of([full_page, loose_page])
+  grown = (1, last_word, "xx ccccccccc")
+  book.insert(1, picture())
+  expect planned_from(book, [grown]).changed_pages == [1, 3]
+  book.insert(1, picture())
+  expect planned_from(book, [grown]).outcomes[0].obstacle == :no_room
+}
+
+test "crossing a page that's all pictures doesn't cost its plate" {
+  var book = book_of([loose_page, full_page, loose_page])
+  book.insert(2, picture())
+  corrections: [(Int, Str, Str)] = [(3, "aa", "zz"), (2, "bbbbbbbbb", "bbbbbbbbb xx")]
+  expect planned_from(book, corrections, Plating { ..two_up, pages_per_plate: 1 }).plates == [2, 4]
+}
+
 test "the older of two corrections gets the last room" {
   result =
     planned(["aaaaaaaaa ccccccccc"], [(1, last_word, two_words), (1, "aaaaaaaaa", "x aaaaaaaaa")])
@@ -142,6 +171,26 @@ fn corrected(book: [Page], number: Int, made: [Change]) -> List<Word> {
   text
 }
 
+// Gives some pages a picture below their lines, and puts some whole pages of pictures between them.
+fn with_pictures(edit rng: random.Rng, layout: Layout, book: [Page]) -> List<Page> {
+  var pictured = List<Page>()
+  for page in book {
+    if rng.below(4) == 0 { pictured.push(picture()) }
+    size = rng.below(page.lines.size + 1)
+    if rng.below(2) == 0 or page.lines[size..].any(line => line.words[0].is_in_exercise()) {
+      pictured.push(page)
+      continue
+    }
+
+    for part in [page.lines[..size], page.lines[size..]] {
+      max_lines = MaxLines(min(part.size + rng.below(2), layout.lines_per_page))
+      pictured.push(Page { lines: part, max_lines })
+    }
+  }
+
+  pictured
+}
+
 test "printing after printing, the text has just the corrections that fit" (seed: u64) {
   var rng = random.new(seed)
   layout = Layout { ..small_layout(), lines_per_page: 3 + rng.below(6) }
@@ -150,6 +199,8 @@ test "printing after printing, the text has just the corrections that fit" (seed
   })
 
   var book = book_of(texts.map(text => text[..]), layout)
+  if each(false, true) { book = with_pictures(edit rng, layout, book) }
+  limits = book.map(page => page.max_lines else layout.lines_per_page)
   var open = random_changes(edit rng, book, texts.size)
   exercises = book.map(page => page.exercises())
 
@@ -166,6 +217,7 @@ test "printing after printing, the text has just the corrections that fit" (seed
     expected = List.filled_by(texts.size, index => corrected(book, index + 1, made))
     expect result.pages.flat_map(page => page.words()) == expected.flat_map(each => each)
     expect result.pages.map(page => page.exercises()) == exercises
+    for index, page in result.pages { expect page.lines.size <= limits[index] }
     book = result.pages
     open = waiting
   }
@@ -185,10 +237,10 @@ fn fewest_plates_by_search(plating: Plating, book: [Page], text: [Word]) -> Int?
   (layout, printed) = (small_layout(), book.map(page => page.words()))
   var counts = List<Int>()
   for a in 0..=text.size {
-    if not can_replace(layout, printed[0], text[..a]) { continue }
+    if not can_replace(layout, book[0], text[..a]) { continue }
     for b in a..=text.size {
       new = [text[..a], text[a..b], text[b..]]
-      if not (can_replace(layout, printed[1], new[1]) and can_replace(layout, printed[2], new[2])) {
+      if not (can_replace(layout, book[1], new[1]) and can_replace(layout, book[2], new[2])) {
         continue
       }
 
@@ -200,9 +252,9 @@ fn fewest_plates_by_search(plating: Plating, book: [Page], text: [Word]) -> Int?
   counts.min()
 }
 
-fn can_replace(layout: Layout, printed: [Word], new: [Word]) -> Bool {
-  lines.fewest_lines(layout, new) <= layout.lines_per_page
-    and exercises_in(new) == exercises_in(printed)
+fn can_replace(layout: Layout, printed: Page, new: [Word]) -> Bool {
+  lines.fewest_lines(layout, new) <= (printed.max_lines else layout.lines_per_page)
+    and exercises_in(new) == exercises_in(printed.words())
 }
 
 fn exercises_in(page: [Word]) -> Set<Int> {
@@ -215,13 +267,15 @@ test "no page breaks would make a correction with fewer plates" (seed: u64) {
     if rng.below(8) == 0 { "{index}" } else { numbered_words(edit rng, 20 * index, 20) }
   })
 
-  book = copy book_of(texts.map(text => text[..]))[..3]
+  var book = book_of(texts.map(text => text[..]))
+  if each(false, true) { book.insert(rng.below(3), picture()) }
+  book.truncate(3)
   all = book.flat_map(page => page.words())
-  plating = Plating { ..two_up, imposition: each(:consecutive, :folded) }
+  plating = Plating { ..two_up, imposition: each(:consecutive, :folded), pages_before: each(0, 1) }
 
   // Each correction quotes a few words near a page break, and adds some or replaces one.
   for page_break in [book[0].words().size, all.size - book[2].words().size] {
-    for start in max(page_break - 3, 0)..=page_break {
+    for start in max(page_break - 3, 0)..=min(page_break, all.size - 1) {
       paragraph = all[start].paragraph
       found = all[start..].first_items(1 + rng.below(4)).filter(word => word.paragraph == paragraph)
       kept = rng.below(found.size + 1)

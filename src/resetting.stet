@@ -11,9 +11,9 @@ pub fn passages_of(words: [Word]) -> List<[Word]> {
   words.chunks_by(word => word.paragraph)
 }
 
-// One page can hold these words, if need be at the tightest spacing.
-pub spec fn holds(layout: Layout, words: [Word]) -> Bool {
-  lines_needed(layout, words) <= layout.lines_per_page
+// A page of this many lines can hold these words, if need be at the tightest spacing.
+pub spec fn holds(layout: Layout, limit: Int, words: [Word]) -> Bool {
+  lines_needed(layout, words) <= limit
 }
 
 // The lines that the printed page gave to this passage's paragraph.
@@ -38,7 +38,7 @@ spec fn lines_if_kept(layout: Layout, printed: Page, passage: [Word]) -> Int {
 // If the page has room to keep the lines of all its unchanged paragraphs, `new` has each of them.
 pub spec fn keeps_unchanged_lines(layout: Layout, printed: Page, new: Page) -> Bool {
   passages = words_on(new.lines).chunks_by(word => word.paragraph)
-  passages.sum(passage => lines_if_kept(layout, printed, passage)) > layout.lines_per_page
+  passages.sum(passage => lines_if_kept(layout, printed, passage)) > printed.line_limit(layout)
     or every passage in passages {
       if is_unchanged(printed, passage) {
         every line in lines_for(printed, passage) { new.lines.has(line) }
@@ -50,8 +50,8 @@ pub spec fn keeps_unchanged_lines(layout: Layout, printed: Page, new: Page) -> B
 pub fn reset(layout: Layout, printed: Page, words: [Word], runs_on: Bool) -> Page {
   proved require pages.is_allowed(layout, printed)
     and each_fits(layout, words)
-    and holds(layout, words)
-  claim pages.is_allowed(layout, result)
+    and holds(layout, printed.line_limit(layout), words)
+  claim pages.is_allowed(layout, result) and result.max_lines == printed.max_lines
   claim words_on(result.lines) == words
   claim keeps_unchanged_lines(layout, printed, result)
   claim never panics
@@ -75,8 +75,9 @@ pub fn reset(layout: Layout, printed: Page, words: [Word], runs_on: Bool) -> Pag
     fewest[index]
   })
 
-  least = if keeping.sum() <= layout.lines_per_page { keeping } else { fewest }
-  budgets = line_budgets(layout.lines_per_page, least, printed: old_sizes)
+  limit = printed.line_limit(layout)
+  least = if keeping.sum() <= limit { keeping } else { fewest }
+  budgets = line_budgets(limit, least, printed: old_sizes)
 
   var new_lines = List<Line>()
   for index, passage in passages {
@@ -93,7 +94,7 @@ pub fn reset(layout: Layout, printed: Page, words: [Word], runs_on: Bool) -> Pag
     new_lines += lines.break_lines(layout, passage, budgets[index], old_breaks, runs_on and is_last)
   }
 
-  Page { lines: new_lines }
+  Page { lines: new_lines, max_lines: printed.max_lines }
 }
 
 // Each passage may have as many lines as it was printed with, or more if it can't do without. If

@@ -1,19 +1,20 @@
 // Chooses the pages that take what a correction's own can't hold, so as to replace the fewest
 // plates.
 import ./books { exercises_are_whole }
-import ./flow { all_words_fit, exercises_stay, is_solution, Obstacle, same_exercises, whole_text }
-import ./layouts { Layout }
-import ./lines
-import ./resetting { holds }
+import ./flow {
+  all_hold, all_words_fit, exercises_stay, is_solution, Obstacle, same_exercises, whole_text,
+}
+import ./layouts { Layout, MaxLines }
 import ./words { each_fits, Word }
 
 // How many pages on each side of a correction may give or take words to make room for it.
 pub const nearby_pages = 2
 
-// `pages` is `before` with one correction. `plates` has each one's plate, and those in
-// `spoiled_plates` have to be replaced anyway.
+// `pages` is `before` with one correction. `limits` and `plates` have each one's most lines and its
+// plate, and those in `spoiled_plates` have to be replaced anyway.
 pub fn make_room(
   layout: Layout,
+  limits: [MaxLines],
   plates: [Int],
   spoiled_plates: Set<Int>,
   before: [List<Word>],
@@ -21,29 +22,29 @@ pub fn make_room(
 ) -> Obstacle? {
   proved require all_words_fit(layout, pages) and exercises_are_whole(pages)
   proved require plates.size == pages.size == before.size
-  proved require every page in before { holds(layout, page) }
+  proved require all_hold(layout, limits, before)
   claim result is not none
-    or (is_solution(layout, old pages, pages) and all_words_fit(layout, pages))
+    or (is_solution(layout, limits, old pages, pages) and all_words_fit(layout, pages))
   claim result is none
-    or every other: List<List<Word>> { not is_solution(layout, old pages, other) }
-  claim if every page in old pages { holds(layout, page) } { pages == old pages }
+    or every other: List<List<Word>> { not is_solution(layout, limits, old pages, other) }
+  claim if all_hold(layout, limits, old pages) { pages == old pages }
   claim never panics
 
-  if pages.all(page => lines.fewest_lines(layout, page) <= layout.lines_per_page) { return none }
+  if flow.can_all_hold(layout, limits, pages) { return none }
 
   // If all of the pages together can't hold the words, no run of them can.
   corrected = copy pages
-  if flow.share_out(layout, edit pages) is some(obstacle) { return obstacle }
+  if flow.share_out(layout, limits, edit pages) is some(obstacle) { return obstacle }
 
   altered = Run {
     first: before.common_prefix(corrected).size,
     end: before.size - before.common_suffix(corrected).size,
   }
 
-  runs =
-    runs_around(altered, pages.size).sorted_by(run => run.cost(altered, plates, spoiled_plates))
+  runs = runs_around(altered, pages.size)
+    .sorted_by(run => run.cost(altered, limits, plates, spoiled_plates))
   for run in runs {
-    if shared_within(layout, run, before, corrected) is some(cheapest) {
+    if shared_within(layout, limits, run, before, corrected) is some(cheapest) {
       pages = cheapest
       break
     }
@@ -71,24 +72,35 @@ fn runs_around(altered: Run, page_count: Size) -> List<Run> {
 }
 
 // The plates that it would add to the list come first. Only to save one is an altered page left
-// out, since that may leave a line short.
-fn Run.cost(self, altered: Run, plates: [Int], spoiled_plates: Set<Int>) -> (Int, Bool, Int) {
-  added = Set.of(plates[@first..@end]).count(plate => not spoiled_plates.has(plate))
-  (added, @first > altered.first or @end < altered.end, @end - @first)
+// out, since that may leave a line short. Prose crosses a page that's all pictures without changing
+// it, so that costs nothing.
+fn Run.cost(
+  self,
+  altered: Run,
+  limits: [MaxLines],
+  plates: [Int],
+  spoiled_plates: Set<Int>,
+) -> (Int, Bool, Int) {
+  with_text =
+    List.filled_by(@end - @first, offset => @first + offset).filter(index => limits[index] > 0)
+  added =
+    Set.of(with_text.map(index => plates[index])).count(plate => not spoiled_plates.has(plate))
+  (added, @first > altered.first or @end < altered.end, with_text.size)
 }
 
 // Makes room within the run, if that can leave every other page as it was before the correction.
 fn shared_within(
   layout: Layout,
+  limits: [MaxLines],
   run: Run,
   before: [List<Word>],
   corrected: [List<Word>],
 ) -> List<List<Word>>? {
   proved require all_words_fit(layout, corrected) and exercises_are_whole(corrected)
   proved require run.first < run.end <= corrected.size and before.size == corrected.size
-  proved require every page in before { holds(layout, page) }
+  proved require all_hold(layout, limits, before)
   claim if result is some(pages) {
-    is_solution(layout, corrected, pages) and all_words_fit(layout, pages)
+    is_solution(layout, limits, corrected, pages) and all_words_fit(layout, pages)
   }
 
   claim never panics
@@ -108,7 +120,7 @@ fn shared_within(
 
   if pages[..first] != before[..first] or pages[end..] != before[end..] { return none }
   spec confined = pages
-  if flow.share_out(layout, edit pages[first..end]) is not none { return none }
+  if flow.share_out(layout, limits[first..end], edit pages[first..end]) is not none { return none }
   prove confined == confined[..first] + confined[first..end] + confined[end..]
   prove pages == confined[..first] + pages[first..end] + confined[end..]
   pages

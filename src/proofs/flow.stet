@@ -50,63 +50,89 @@ pub proof fn replacing_a_run(before: [List<Word>], first: Int, end: Int, run: [L
 
 // Sharing out is on course to do as well as `other`. The pages after `at` hold their words, and
 // page `at` does too, or else ends no later than it does in `other`.
-spec fn keeps_up(layout: Layout, pages: [List<Word>], other: [List<Word>], at: Int) -> Bool {
-  (every index in max(at + 1, 0)..pages.size { holds(layout, pages[index]) })
+spec fn keeps_up(
+  layout: Layout,
+  limits: [MaxLines],
+  pages: [List<Word>],
+  other: [List<Word>],
+  at: Int,
+) -> Bool {
+  limits.size == pages.size
+    and (every index in max(at + 1, 0)..pages.size { holds(layout, limits[index], pages[index]) })
     and if 0 <= at < pages.size {
-      holds(layout, pages[at]) or words_before(pages, at + 1) <= words_before(other, at + 1)
+      holds(layout, limits[at], pages[at])
+        or words_before(pages, at + 1) <= words_before(other, at + 1)
     }
 }
 
 proof fn pulling_back_keeps_up(
   layout: Layout,
+  limits: [MaxLines],
   before: [List<Word>],
   after: [List<Word>],
   other: [List<Word>],
   at: Int,
 ) {
-  require is_solution(layout, before, other), exercises_are_whole(other), 1 <= at < before.size
-  require keeps_up(layout, before, other, at), is_pushed(layout, before[at - 1])
+  require is_solution(layout, limits, before, other),
+    exercises_are_whole(other),
+    1 <= at < before.size
+  require keeps_up(layout, limits, before, other, at),
+    is_pushed(layout, limits[at - 1], before[at - 1])
   require exercises_stay(before, after), whole_text(before) == whole_text(after)
   require every index in 0..after.size {
     index == at - 1 or index == at or before[index] == after[index]
   }
 
   require before[at - 1] + before[at] == after[at - 1] + after[at],
-    is_pulled(layout, before[at], after[at])
-  claim keeps_up(layout, after, other, at - 1)
+    is_pulled(layout, limits[at], before[at], after[at])
+  claim keeps_up(layout, limits, after, other, at - 1)
 
   page_is_a_slice(before, at - 1)
   page_is_a_slice(after, at - 1)
   start = words_before(after, at)
   end = words_before(after, at + 1)
 
-  if not holds(layout, after[at]) {
+  if not holds(layout, limits[at], after[at]) {
     exercise_stays_within(after, other, at, 0)
-    part_of_a_page(layout, other, at, start, end)
+    part_of_a_page(layout, limits, other, at, start, end)
   }
 
   if after[at].size < before[at].size {
-    if start > words_before(other, at) { part_of_a_page(layout, other, at, start - 1, end) }
-  } else if not holds(layout, before[at - 1]) {
+    if start > words_before(other, at) { part_of_a_page(layout, limits, other, at, start - 1, end) }
+  } else if not holds(layout, limits[at - 1], before[at - 1]) {
     exercise_stays_within(before, other, at - 1, before[at - 1].size - 1)
   }
 }
 
-proof fn first_page_keeps_up(layout: Layout, pages: [List<Word>], other: [List<Word>]) {
-  require is_solution(layout, pages, other), keeps_up(layout, pages, other, 0)
-  claim every page in pages { holds(layout, page) }
+proof fn first_page_keeps_up(
+  layout: Layout,
+  limits: [MaxLines],
+  pages: [List<Word>],
+  other: [List<Word>],
+) {
+  require is_solution(layout, limits, pages, other), keeps_up(layout, limits, pages, other, 0)
+  claim all_hold(layout, limits, pages)
 
-  if pages.size > 0 and not holds(layout, pages[0]) {
-    part_of_a_page(layout, other, 0, 0, words_before(pages, 1))
+  if pages.size > 0 and not holds(layout, limits[0], pages[0]) {
+    part_of_a_page(layout, limits, other, 0, 0, words_before(pages, 1))
   }
 }
 
-proof fn part_of_a_page(layout: Layout, pages: [List<Word>], index: Int, start: Int, end: Int) {
-  require 0 <= index < pages.size, holds(layout, pages[index])
+proof fn part_of_a_page(
+  layout: Layout,
+  limits: [MaxLines],
+  pages: [List<Word>],
+  index: Int,
+  start: Int,
+  end: Int,
+) {
+  require limits.size == pages.size,
+    0 <= index < pages.size,
+    holds(layout, limits[index], pages[index])
   require words_before(pages, index) <= start <= end <= words_before(pages, index + 1)
   claim 0 <= start
     and end <= whole_text(pages).size
-    and holds(layout, whole_text(pages)[start..end])
+    and holds(layout, limits[index], whole_text(pages)[start..end])
 
   page_is_a_slice(pages, index)
   first = words_before(pages, index)

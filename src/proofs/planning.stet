@@ -84,8 +84,8 @@ proof fn spliced_words_fit(
 }
 
 // No count of the book's words overflows.
-proof fn can_be_counted(layout: Layout, text: [List<Word>]) {
-  require can_be_set(layout, text)
+proof fn can_be_counted(layout: Layout, limits: [MaxLines], text: [List<Word>]) {
+  require can_be_set(layout, limits, text)
   claim whole_text(text).size <= Size.max_items()
 
   prove every page in text { page.size <= 1 << 30 } by { lines.limits_the_words(layout, page) }
