@@ -47,7 +47,7 @@ what's listed above it.
 | | `POST /password` | Send `old_password` and `new_password`, and get a new `token`, as from logging in. The account's earlier tokens stop working |
 | | `GET /editions`, `GET /editions/:id` | The editions, or one with its measurements and each exercise's page |
 | | `GET /editions/:id/printings/:n` | A printing's report, which has the corrections that had to wait |
-| | `GET /editions/:id/printings/:n/pages`, `…/pages/:page` | Its lines, each with its `paragraph`, `kind`, `text`, `width` and the `space` between its words |
+| | `GET /editions/:id/printings/:n/pages`, `…/pages/:page` | Each page's `max_lines` and its lines, each with its `paragraph`, `kind`, `text`, `width` and the `space` between its words |
 | Committee | `POST /editions/:id/corrections` | Send `paragraph`, `find`, `replace` and perhaps a `reason`. `find` is whole words, with their punctuation, that the paragraph has once in the latest printing |
 | | `GET /editions/:id/corrections` | Each is `open`, `printed` or `withdrawn` |
 | | `DELETE /editions/:id/corrections/:correction` | Withdraws your own. The chair may withdraw any |

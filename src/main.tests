@@ -131,6 +131,7 @@ test "a teacher reads the first printing" {
 
     first = teacher.get("{edition}/printings/1/pages?limit=2")
     expect first.int_at("pages.size") == 2 and first.int_at("next") == 3
+    expect first.int_at("pages.1.max_lines") == 3
     rest = teacher.get("{edition}/printings/1/pages?from=3")
     expect rest.int_at("pages.0.number") == 3 and not rest.contains("next")
     expect teacher.get("{edition}/printings/1/pages?from=9").int_at("pages.size") == 0
@@ -234,6 +235,7 @@ test "the chair sees which corrections fit, and which plates to replace" {
     expect plan.json_at("changed_pages") == "[1]"
     expect plan.json_at("plates") == `[{"number":1,"pages":[1,2]}]`
     expect chair.get("{edition}/plan/pages/1").text_at("lines.1.text") == "dd ee yy ff"
+    expect chair.get("{edition}/plan/pages/1").int_at("max_lines") == 3
     expect chair.get("{edition}/plan/pages/4").status() == 404
     expect chair.get("{edition}/printings/1/pages/1").text_at("lines.1.text") == "dd ee ff"
   })

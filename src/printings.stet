@@ -6,6 +6,7 @@ import server/http { Request }
 import server/verbs { Verbs }
 import ./access { Teacher }
 import ./inputs { Limit }
+import ./layouts { Layout }
 import ./pages { Page }
 import ./reports { Report }
 import ./state { database, Printing, State }
@@ -37,10 +38,10 @@ pub fn released_report(state: State, id: Str, printing: Int) -> PrintingView {
 }
 
 pub data LineView { paragraph: Int, kind: Kind, text: Text, space: Int, width: Int }
-pub data PageView { number: Int, lines: List<LineView> }
+pub data PageView { number: Int, max_lines: Int, lines: List<LineView> }
 pub PageView is Json
 
-pub fn page_view(number: Int, page: Page) -> PageView {
+pub fn page_view(layout: Layout, number: Int, page: Page) -> PageView {
   lines = page.lines.map(line => {
     paragraph = line.words[0].paragraph
     LineView {
@@ -52,7 +53,7 @@ pub fn page_view(number: Int, page: Page) -> PageView {
     }
   })
 
-  PageView { number, lines }
+  PageView { number, max_lines: page.line_limit(layout), lines }
 }
 
 // Fails with 404 unless this printing has been released.
@@ -67,7 +68,12 @@ fn show_page(_: Teacher, request: Request, id: Str, printing: Int, number: Int) 
 
 pub fn released_page(state: State, id: Str, printing: Int, number: Int) -> PageView {
   if not (1 <= number <= released_page_count(state, id, printing)) { fail error.not_found() }
-  page_view(number, state.page(id, printing, number))
+  stored_view(state, id, printing, number)
+}
+
+fn stored_view(state: State, id: Str, printing: Int, number: Int) -> PageView {
+  page = state.page(id, printing, number)
+  error.found(state.editions.read(id, edition => page_view(edition.layout, number, page)))
 }
 
 pub type PageNumber = Int where it >= 1
@@ -90,7 +96,7 @@ fn list_pages(
 pub fn released_pages(state: State, id: Str, printing: Int, wanted: PagesWanted) -> PageViews {
   left = max(released_page_count(state, id, printing) - wanted.from + 1, 0)
   views = List.filled_by(min(left, wanted.limit), index => {
-    page_view(wanted.from + index, state.page(id, printing, wanted.from + index))
+    stored_view(state, id, printing, wanted.from + index)
   })
 
   PageViews {

@@ -203,6 +203,14 @@ pub State is saved_state.Stored {
 
     tx.guard_rule("a word is as wide as its characters", widths_are_true)
 
+    // A page is measured against its own `max_lines`, so that mustn't change.
+    pictures_stay = page_versions.all_changes(before.page_versions, ((id, number, _), _, new) => {
+      page = new else return true
+      page_versions.read((id, number, 1), first => first.max_lines == page.max_lines) == true
+    })
+
+    tx.guard_rule("a page keeps its max_lines", pictures_stay)
+
     plates_are_exact = all_new_printings(
       before,
       after,

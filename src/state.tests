@@ -10,7 +10,14 @@ fn edition() -> Edition {
 
 fn first_page() -> Page { book()[0] }
 fn exercise_page() -> Page { book()[1] }
-fn book() -> List<Page> { book_of(["aa bb cc", "dd", "ee", "11 ff"]) }
+
+// Its second page has a picture.
+fn book() -> List<Page> {
+  var set = book_of(["aa bb cc", "dd", "ee", "11 ff"])
+  set[1].max_lines = 2
+  set
+}
+
 fn printing() -> Printing { Printing { released_at: Moment.epoch() } }
 
 fn correction(author: Str, status: Status, at: Size = 0, found: Str = "aa") -> Correction {
@@ -52,6 +59,12 @@ test "no line or page is too large" {
   long.lines.push(long.lines[0])
   expect broken_by_reprinting(1, wide) == rule
   expect broken_by_reprinting(1, long) == rule
+  expect broken_by_reprinting(1, Page { ..first_page(), max_lines: each(2, 4) }) == rule
+}
+
+test "a page keeps its max_lines" {
+  rule = "a page keeps its max_lines"
+  expect broken_by_reprinting(2, Page { ..exercise_page(), max_lines: each(none, 1, 3) }) == rule
 }
 
 test "a word is as wide as its characters" {
