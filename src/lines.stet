@@ -188,7 +188,7 @@ fn preferred_end(layout: Layout, words: [Word], start: Size, old_breaks: [Size])
 }
 
 // A line that the loosest space can't fill is left short.
-fn spaced(layout: Layout, words: [Word], is_justified: Bool) -> Line {
+pub fn spaced(layout: Layout, words: [Word], is_justified: Bool) -> Line {
   proved require words.size > 0 and fit(layout, words, layout.space.tightest)
   claim result.words == words and is_allowed(layout, result)
 

@@ -49,6 +49,12 @@ pub fn Word.has_true_width(self, layout: Layout) -> Bool {
   (width_of(layout, @text) catch _ { return false }) == @width
 }
 
+// The edition has a width for each of these characters.
+pub fn can_measure(layout: Layout, spelling: Str) -> Bool {
+  _ = width_of(layout, spelling) catch _ { return false }
+  true
+}
+
 // Returns at least one word, and each fits on a line by itself.
 pub fn measure(layout: Layout, text: Str, paragraph: Paragraph) -> List<Word> {
   claim if succeeds {
