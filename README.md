@@ -26,6 +26,31 @@ and releases the second printing:
     api $BOOK/printings '{"revision": 3}'
     api $BOOK/printings/2/pages/1
 
+## Taking over a book
+
+To bring in a book as it was printed, send `POST /editions` its `pages` in place of `paragraphs`, as in
+[example/printed.json](example/printed.json). They become printing 1, and are corrected like any other.
+- Each page has its `lines`, perhaps none. Each line has `paragraph`, `text`, and perhaps `kind` (prose
+  by default) and `space`. A line without `space` is spaced as the service spaces its own.
+- A line's end ends a word, so a word that's broken across lines counts as two. An exercise that runs
+  over a page has to be sent as two paragraphs.
+- A page with pictures has `max_lines`, from 0 to `lines_per_page`, which is the default. No reprint puts
+  more lines there. Prose may cross a page whose `max_lines` is 0, which still counts as a nearby page.
+- A page's `number` and a line's `width` are ignored, so pages read from the service can be sent back.
+
+A book with mistakes gets 400 `bad_pages`, and nothing is saved. Its `problems` are the first 100 faulty
+lines, each with its `page`, its `line` on that page and the first `error` here that applies.
+
+| `error` | The line |
+|-|-|
+| `blank` | Has no words |
+| `no_width` | Has a character with no width |
+| `bad_space` | Has a space outside the edition's tightest and loosest |
+| `too_wide` | Doesn't fit at its space, or at the tightest if it has none |
+| `out_of_order` | Has neither the paragraph number and kind of the line before, nor the next number. The first line must be paragraph 1 |
+| `exercise_split` | Continues an exercise, and is first on its page |
+| `too_many_lines` | Is beyond its page's `max_lines` |
+
 ## The chair
 
 There's one chair, who leaves by handing the office to another account. If the chair is lost, start
@@ -52,7 +77,7 @@ what's listed above it.
 | | `GET /editions/:id/corrections` | Each is `open`, `printed` or `withdrawn` |
 | | `DELETE /editions/:id/corrections/:correction` | Withdraws your own. The chair may withdraw any |
 | | `GET /editions/:id/plan`, `…/plan/pages/:page` | The next printing's report and `revision`, or a proof of one page |
-| Chair | `POST /editions` | Sets and releases printing 1. See [example/edition.json](example/edition.json) |
+| Chair | `POST /editions` | Sets `paragraphs`, as in [example/edition.json](example/edition.json), or takes over `pages`, and releases printing 1 |
 | | `POST /editions/:id/printings` | Send the plan's `revision` to release it. If the plan has changed since, that gets 409 |
 | | `PUT /committee/:id`, `DELETE /committee/:id` | Appoints or dismisses a member |
 | | `PUT /chair/:id` | Send your own `password` to hand the office to that account. Retrying one that worked gets 403, since you're a teacher by then |

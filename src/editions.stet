@@ -1,4 +1,4 @@
-// The routes for editions. Adding one sets and releases its first printing.
+// The routes for editions. Adding one sets or takes over its first printing, and releases it.
 import error
 import json { Json }
 import server/http { Created, Reply, Request, Response }
@@ -10,6 +10,7 @@ import ./layouts { Layout }
 import ./pages { Page, words_in }
 import ./plates { Plating }
 import ./state { database, Edition, Printing, State, Title }
+import ./takeovers { BadPages, Problem, SentPage }
 import ./words { all_measured, each_fits, Kind, Paragraph, Word }
 
 // These are far beyond any schoolbook, and keep a draft or a plan within a request's time.
@@ -33,11 +34,26 @@ data NewEdition is Json {
   title: Title,
   layout: Layout,
   plating: Plating,
-  paragraphs: List<NewParagraph>,
+  paragraphs: List<NewParagraph>?,
+  pages: List<SentPage>?,
 }
 
+type Outcome = book(Frozen<List<Page>>) | mistakes(List<Problem>)
+data Mistakes is Json { error: Text, message: Text, problems: List<Problem> }
+
 fn create(chair: Chair, request: Request, new: NewEdition) -> Response {
-  book = request.compute(() => Frozen.of(first_printing(new)))
+  outcome = request.compute(() => {
+    Outcome.book(Frozen.of(first_printing(new))) catch BadPages(bad) { :mistakes(bad.problems) }
+  })
+
+  book = match outcome {
+    :book(book) => book
+    :mistakes(problems) => {
+      refusal = Mistakes { error: "bad_pages", message: "some lines have mistakes", problems }
+      return http.json(400, json.encode(refusal))
+    }
+  }
+
   edition = Edition {
     title: new.title,
     layout: new.layout,
@@ -60,24 +76,37 @@ fn first_printing(new: NewEdition) -> List<Page> {
     books.is_sound(new.layout, result) and all_measured(new.layout, words_in(result))
   }
 
-  error.check(not new.paragraphs.is_empty(), "a book needs a paragraph")
+  claim if succeeds and new.pages is some(sent) { takeovers.is_as_sent(sent, result) }
+
   check_size(new.layout.widths.size, max_characters, "character widths")
+  if new.paragraphs is some(given) and new.pages is none {
+    return from_paragraphs(new.layout, given)
+  }
+
+  if new.pages is some(sent) and new.paragraphs is none { return from_pages(new.layout, sent) }
+  fail error.bad_request("a book needs either paragraphs or pages, and not both")
+}
+
+fn from_paragraphs(layout: Layout, sent: [NewParagraph]) -> List<Page> {
+  claim if succeeds {
+    books.is_sound(layout, result) and all_measured(layout, words_in(result))
+  }
+
+  error.check(not sent.is_empty(), "a book needs a paragraph")
   var paragraphs = List<List<Word>>(), word_count = 0
-  for index, given in new.paragraphs {
+  for index, given in sent {
     invariant paragraphs.size == index and pages.are_numbered(paragraphs)
-    invariant every each in paragraphs {
-      each_fits(new.layout, each) and all_measured(new.layout, each)
-    }
+    invariant every each in paragraphs { each_fits(layout, each) and all_measured(layout, each) }
 
     size = words.split(given.text).size
     word_count += size
     check_size(size, max_words_per_paragraph, "words in a paragraph")
     check_size(word_count, max_words, "words")
     paragraph = Paragraph { number: index + 1, kind: given.kind }
-    paragraphs.push(inputs.measure("paragraphs[{index}].text", new.layout, given.text, paragraph))
+    paragraphs.push(inputs.measure("paragraphs[{index}].text", layout, given.text, paragraph))
   }
 
-  book = pages.set_book(new.layout, paragraphs) catch e {
+  book = pages.set_book(layout, paragraphs) catch e {
     refusal = error.bad_request("an exercise has to fit on one page", code: "exercise_too_long")
     fail error.with_field(refusal, "paragraphs[{e.index}].text")
   }
@@ -88,6 +117,42 @@ fn first_printing(new: NewEdition) -> List<Page> {
   }
 
   book
+}
+
+fn from_pages(layout: Layout, sent: [SentPage]) -> List<Page> {
+  claim if succeeds {
+    books.is_sound(layout, result) and all_measured(layout, words_in(result))
+  }
+
+  claim if succeeds { takeovers.is_as_sent(sent, result) }
+
+  error.check(sent.any(page => not page.lines.is_empty()), "a book needs a line")
+  check_size(sent.size, books.max_pages, "pages")
+  check_word_counts(sent)
+  if sent.find_where(page => (page.max_lines else 0) > layout.lines_per_page) is some(index) {
+    refusal = error.bad_request("can't be more than lines_per_page")
+    fail error.with_field(refusal, "pages[{index}].max_lines")
+  }
+
+  takeovers.take_over(layout, sent)
+}
+
+fn check_word_counts(sent: [SentPage]) {
+  var in_book = 0, in_paragraph = 0, paragraph: Int? = none
+  for page in sent {
+    var on_page = 0
+    for line in page.lines {
+      size = words.split(line.text).size
+      in_paragraph = if line.paragraph == paragraph { in_paragraph + size } else { size }
+      check_size(in_paragraph, max_words_per_paragraph, "words in a paragraph")
+      paragraph = line.paragraph
+      on_page += size
+    }
+
+    in_book += on_page
+    check_size(on_page, max_words_per_page, "words on a page")
+    check_size(in_book, max_words, "words")
+  }
 }
 
 fn check_size(size: Int, limit: Int, things: Literal) {

@@ -485,6 +485,143 @@ test "a page that corrections have left blank can be corrected across" {
   })
 }
 
+// A book as its printer set it, with a picture on page 1 and another that fills page 2.
+const printed_book: Str = embed "../example/printed.json"
+
+// Each edit is some of that book's JSON, and what's sent in its place.
+fn printed_body(edits: [(Str, Str)] = []) -> Text {
+  var body = copy printed_book
+  for (was, new) in edits {
+    expect body.count(was) == 1
+    body = body.replace(was, new)
+  }
+
+  body
+}
+
+// One field of each of the page's lines, as JSON.
+fn column_of(page: Reply, field: Str) -> List<Text> {
+  List.filled_by(page.int_at("lines.size"), index => page.json_at("lines.{index}.{field}"))
+}
+
+// The same for all four pages under this path, with "|" between them.
+fn columns_of(client: TestClient, path: Str, field: Str = "text") -> Text {
+  [1, 2, 3, 4]
+    .map(number => column_of(client.get("{path}/pages/{number}"), field).join(", "))
+    .join(" | ")
+    .replace(`"`, "")
+}
+
+test "the chair takes over a book, and a teacher reads it as it was printed" {
+  with_server(() => {
+    (chair, teacher) = (the_chair(), new_teacher("tigist"))
+    expect new_member(chair, "bekele").0.post("/editions", printed_book).status() == 403
+    added = chair.post("/editions", printed_book)
+    expect added.status() == 201 and added.int_at("page_count") == 4
+    expect added.json_at("exercises") == `[{"paragraph":2,"page":3}]`
+
+    first = "/editions/{added.text_at("id")}/printings/1"
+    expect columns_of(teacher, first)
+      == "aaa bbb ccc, ddd eee fff |  | ggg, hhh iii | jj kk, ll mm, nn, ooo ppp"
+    expect columns_of(teacher, first, "paragraph") == "1, 1 |  | 1, 2 | 3, 3, 3, 4"
+    expect columns_of(teacher, first, "space") == "5, 5 |  | 5, 5 | 7, 10, 5, 5"
+    expect columns_of(teacher, first, "width") == "100, 100 |  | 30, 65 | 47, 50, 20, 65"
+    listed = teacher.get("{first}/pages")
+    expect [0, 1, 2, 3].map(index => listed.int_at("pages.{index}.max_lines")) == [2, 0, 4, 4]
+  })
+}
+
+// Returns each problem's page, line and error.
+fn problems_with(edits: [(Str, Str)]) -> List<Text> {
+  chair = the_chair()
+  reply = chair.post("/editions", printed_body(edits))
+  expect reply.status() == 400 and reply.text_at("error") == "bad_pages"
+  expect chair.get("/editions").int_at("editions.size") == 0
+  List.filled_by(reply.int_at("problems.size"), index => {
+    at = "problems.{index}"
+    "{reply.int_at("{at}.page")} {reply.int_at("{at}.line")} {reply.text_at("{at}.error")}"
+  })
+}
+
+test "a book's mistakes are listed together, and nothing is saved" {
+  with_server(() => {
+    expect problems_with([
+      ("ddd eee fff", "ddd eee fff ggg"),
+      (`"ggg"`, `"g?g"`),
+      (`"number": 4`, `"max_lines": 3`),
+      (`"space": 7`, `"space": 11`),
+    ]) == ["1 2 too_wide", "3 1 no_width", "4 1 bad_space", "4 4 too_many_lines"]
+
+    expect problems_with([
+      (`3, "text": "jj kk"`, `2, "kind": "exercise", "text": "jj kk"`),
+      (`"nn"`, `" "`),
+      (`"paragraph": 4`, `"paragraph": 5`),
+    ]) == ["4 1 exercise_split", "4 3 blank", "4 4 out_of_order"]
+  })
+}
+
+// The printed book's measurements, with these pages.
+fn body_with_pages(pages: [Text]) -> Text {
+  printed_book.cut_text(`"pages":`).0 + `"pages": [` + pages.join(",") + "]}"
+}
+
+test "a book needs pages or paragraphs, a line, and a max_lines that a page can have" {
+  with_server(() => {
+    chair = the_chair()
+    for body in [
+      printed_body([(`"pages":`, `"paragraphs": [{"text": "aaa"}], "pages":`)]),
+      printed_body([(`"pages":`, `"paragraphs": [], "pages":`)]),
+      printed_book.cut_text(`"pages":`).0.trim().trim_suffix(",") + "}",
+      body_with_pages([]),
+      body_with_pages([`{"lines": []}`, `{"max_lines": 0}`]),
+    ] {
+      expect chair.post("/editions", body).status() == 400
+    }
+
+    for value in ["5", "-1", "101", "2.5", `"2"`, "null"] {
+      reply = chair.post("/editions", printed_body([(`"number": 3`, `"max_lines": ` + value)]))
+      expect reply.status() == 400 and reply.text_at("field") == "pages[2].max_lines"
+    }
+
+    expect chair.get("/editions").int_at("editions.size") == 0
+    ignored = printed_body([(`"number": 3`, `"number": "iii"`), (`"nn"`, `"nn", "width": -1.5`)])
+    expect chair.post("/editions", ignored).status() == 201
+  })
+}
+
+// Each of its lines has 100 words, but for the last.
+fn dense_page(paragraph: Int, word_count: Size) -> Text {
+  lines = List.filled_by(word_count.ceil_div(100), index => {
+    text = "a ".repeat(min(word_count - 100 * index, 100))
+    json.object().put("paragraph", paragraph).put("text", text).finish()
+  })
+
+  `{"lines": [` + lines.join(",") + "]}"
+}
+
+test "a book that's taken over has the same limits on its size" {
+  with_server(() => {
+    chair = the_chair()
+    for more in 0..=1 {
+      for (pages, limit) in [
+        ([dense_page(1, 5_000 + more)].list(), "5000 words on a page"),
+        (
+          [5_000, 0, 4_999, 1 + more].map(n => dense_page(1, n)) + [dense_page(2, 1)],
+          "words in a paragraph",
+        ),
+        ([dense_page(1, 1)] + List.filled(1_999 + more, dense_page(1, 0)), "2000 pages"),
+      ] {
+        body = body_with_pages(pages)
+          .replace(`"line_width": 100`, `"line_width": 1000`)
+          .replace(`"lines_per_page": 4`, `"lines_per_page": 100`)
+          .replace(`"a": 10`, `"a": 1`)
+        reply = chair.post("/editions", body)
+        expect if more == 0 { reply.status() == 201 } else { reply.contains(limit) }
+      }
+    }
+  })
+}
+
 test "a teacher can't tell that a correction has been drafted" {
   set_time_limit(5m)
   two_worlds.run(with_server, worlds => {
@@ -527,6 +664,7 @@ fn set_up_school(name: Str) -> Customer {
   (member, _) = new_member(chair, "{name}member")
   edition = add_edition(chair)
   expect chair.post("/editions", edition_body().replace("consecutive", "folded")).status() == 201
+  expect chair.post("/editions", printed_book).status() == 201
   draft_two(member, edition)
   expect release(chair, edition).status() == 201
   expect hand_over(chair, id_of("almaz")).status() == 204
