@@ -531,6 +531,110 @@ test "the chair takes over a book, and a teacher reads it as it was printed" {
   })
 }
 
+// Takes over the printed book with these edits, drafts one correction, and returns the plan's path.
+fn plan_for(edits: [(Str, Str)], paragraph: Int, find: Str, replacement: Str) -> Text {
+  chair = the_chair()
+  edition = add_edition(chair, printed_body(edits))
+  expect draft(chair, edition, paragraph, find, replacement).status() == 201
+  "{edition}/plan"
+}
+
+test "a correction flows past the pictures, and never over them" {
+  with_server(() => {
+    chair = the_chair()
+    edition = add_edition(chair, printed_book)
+    expect draft(chair, edition, 1, "bbb", "bbb xxx").status() == 201
+    for path in ["{edition}/plan", "{edition}/printings/2"] {
+      report = chair.get(path)
+      expect report.int_at("fitted.size") == 1 and report.json_at("changed_pages") == "[1,3]"
+      expect report.json_at("plates") == `[{"number":1,"pages":[1,2]},{"number":2,"pages":[3,4]}]`
+      expect columns_of(chair, path)
+        == "aaa bbb xxx, ccc ddd eee |  | fff ggg, hhh iii | jj kk, ll mm, nn, ooo ppp"
+      expect [1, 2, 3, 4].map(n => chair.get("{path}/pages/{n}").int_at("max_lines"))
+        == [2, 0, 4, 4]
+      expect release(chair, edition).status() == 201
+      kill()
+      start([])
+    }
+
+    roomy = plan_for([(`"max_lines": 2, `, "")], 1, "bbb", "bbb xxx")
+    expect chair.get(roomy).json_at("changed_pages") == "[1]"
+    expect chair.get("{roomy}/pages/1").int_at("lines.size") == 3
+  })
+}
+
+test "a correction waits if the pictures leave it no room" {
+  with_server(() => {
+    chair = the_chair()
+    edition = add_edition(chair, printed_body([(`"number": 3`, `"max_lines": 2`)]))
+    id = draft(chair, edition, 1, "bbb", "bbb xxx yyy zzz").text_at("id")
+    plan = chair.get("{edition}/plan")
+    expect plan.text_at("waiting.0.obstacle") == "exercise_would_move"
+    expect plan.json_at("changed_pages") == "[]"
+
+    expect chair.delete("{edition}/corrections/{id}").status() == 204
+    expect draft(chair, edition, 1, "bbb", "bbb xxx yyy").status() == 201
+    expect columns_of(chair, "{edition}/plan")
+      == "aaa bbb xxx, yyy ccc ddd |  | eee fff ggg, hhh iii | jj kk, ll mm, nn, ooo ppp"
+  })
+}
+
+test "verse keeps its lines and spaces, unless its page needs the room" {
+  with_server(() => {
+    chair = the_chair()
+    (kept, closed_up) = (plan_for([], 4, "ppp", "qqq"), plan_for([], 4, "ppp", "ppp qqq rrr"))
+    for plan in [kept, closed_up] { expect chair.get(plan).json_at("changed_pages") == "[4]" }
+    expect columns_of(chair, kept).ends_with("| jj kk, ll mm, nn, ooo qqq")
+    expect columns_of(chair, kept, "space").ends_with("| 7, 10, 5, 5")
+    expect columns_of(chair, closed_up, "paragraph").ends_with("| 3, 3, 4, 4")
+  })
+}
+
+fn plates_with(plating: Str, paragraph: Int, find: Str, replacement: Str) -> Text {
+  plan = plan_for([(`2, "imposition": "consecutive"`, plating)], paragraph, find, replacement)
+  the_chair().get(plan).json_at("plates")
+}
+
+test "front matter shifts the plates of a book that's taken over" {
+  with_server(() => {
+    expect plates_with(`2, "imposition": "consecutive", "pages_before": 1`, 1, "bbb", "bbb xxx")
+      == `[{"number":1,"pages":[1]},{"number":2,"pages":[2,3]}]`
+    expect plates_with(`4, "imposition": "folded", "pages_before": 2`, 4, "ppp", "qqq")
+      == `[{"number":2,"pages":[1,4]}]`
+    expect plates_with(`4, "imposition": "folded", "pages_before": 8`, 4, "ppp", "qqq")
+      == `[{"number":3,"pages":[1,4]}]`
+  })
+}
+
+// Drafts README.md's two corrections, and returns the plan without their ids.
+fn example_plan(chair: TestClient, edition: Str) -> Text {
+  longer = "ይሆናሉ? ሁለት እና ሦስት ሲደመሩ ስንት ይሆናሉ? አንድ እና አራት ሲደመሩ ስንት ይሆናሉ?"
+  fits = draft(chair, edition, 1, "ሦስት", "አምስት").text_at("id")
+  waits = draft(chair, edition, 4, "ይሆናሉ?", longer).text_at("id")
+  chair.get("{edition}/plan").body.replace(fits, "").replace(waits, "")
+}
+
+test "pages that are sent back as they were read make the same book, and the same reprint" {
+  with_server(() => {
+    chair = the_chair()
+    original = add_edition(chair, example_edition)
+    (details, first) = (chair.get(original), chair.get("{original}/printings/1/pages"))
+    expect [0, 1].all(index => first.int_at("pages.{index}.max_lines") == 4)
+
+    members = ["title", "layout", "plating"].map(name => "\"{name}\":{details.json_at(name)},")
+    sent_back = add_edition(chair, "\{{members.join("")}\"pages\":{first.json_at("pages")}}")
+    expect chair.get("{sent_back}/printings/1/pages").body == first.body
+
+    expect example_plan(chair, sent_back) == example_plan(chair, original)
+    for edition in [original, sent_back] {
+      expect release(chair, edition).json_at("changed_pages") == "[1]"
+    }
+
+    expect chair.get("{sent_back}/printings/2/pages").body
+      == chair.get("{original}/printings/2/pages").body
+  })
+}
+
 // Returns each problem's page, line and error.
 fn problems_with(edits: [(Str, Str)]) -> List<Text> {
   chair = the_chair()
