@@ -1,10 +1,13 @@
 #!/usr/bin/env python3
-"""Reprints the largest book through the built server, and checks it as a printer would."""
+"""Sets the largest book through the built server, and takes it over again with pictures.
+
+Each of the two editions is then reprinted, and checked as a printer would.
+"""
 import random
 
 from service import Client, start
 
-MAX_WORDS, MAX_OPEN = 250_000, 500
+MAX_WORDS, MAX_OPEN, PAGES_BEFORE = 250_000, 500, 7
 
 rng = random.Random(1)
 letters = [chr(code) for code in range(0x1200, 0x1248)]
@@ -20,7 +23,7 @@ def pages(client, printing):
     found, number = [], 1
     while number:
         reply = client.call(200, f"{printing}/pages?from={number}&limit=200")
-        found += [page["lines"] for page in reply["pages"]]
+        found += reply["pages"]
         number = reply.get("next")
     return found
 
@@ -40,6 +43,16 @@ def largest_book():
     return {"title": "ሒሳብ", "layout": layout, "plating": plating, "paragraphs": paragraphs}
 
 
+def with_pictures(printed):
+    """Puts a picture below the lines of every fourth page, and a whole page of them after every ninth."""
+    pictured = []
+    for page in printed:
+        pictured.append({**page, "max_lines": len(page["lines"])} if page["number"] % 4 == 0 else page)
+        if page["number"] % 9 == 0:
+            pictured.append({"max_lines": 0, "lines": []})
+    return [{**page, "number": index + 1} for index, page in enumerate(pictured)]
+
+
 def correction(number, text):
     printed = text.split()
     at = rng.randrange(len(printed) - 2)
@@ -48,57 +61,76 @@ def correction(number, text):
 
 
 def exercises(page):
-    return {line["paragraph"] for line in page if line["kind"] == "exercise"}
+    return {line["paragraph"] for line in page["lines"] if line["kind"] == "exercise"}
 
 
-def plate_of(page):
-    sheet, place = divmod(page - 1, 16)
+def plate_of(position):
+    sheet, place = divmod(position - 1, 16)
     return 2 * sheet + (1 if place + 1 in (1, 4, 5, 8, 9, 12, 13, 16) else 2)
 
 
-def check(texts, old, new, report):
+def check(texts, pages_before, old, new, report):
     assert [exercises(page) for page in old] == [exercises(page) for page in new]
+    assert [page["max_lines"] for page in old] == [page["max_lines"] for page in new]
 
     for page in old + new:
-        assert len(page) <= layout["lines_per_page"]
-        for line in page:
+        assert len(page["lines"]) <= page["max_lines"] <= layout["lines_per_page"]
+        for line in page["lines"]:
             width = sum(line["space"] if c == " " else layout["widths"][c] for c in line["text"])
             assert width == line["width"] <= layout["line_width"]
 
     changed = [index + 1 for index in range(len(old)) if old[index] != new[index]]
     assert report["changed_pages"] == changed
-    assert [plate["number"] for plate in report["plates"]] == sorted(set(map(plate_of, changed)))
+    plates = sorted({plate_of(pages_before + number) for number in changed})
+    assert [plate["number"] for plate in report["plates"]] == plates
 
     assert len(report["fitted"]) + len(report["waiting"]) == MAX_OPEN
     assert len(report["fitted"]) > MAX_OPEN / 2 and report["waiting"]
     for fitted in report["fitted"]:
         index = fitted["paragraph"] - 1
         texts[index] = texts[index].replace(fitted["find"], fitted["replace"])
-    assert " ".join(line["text"] for page in new for line in page) == " ".join(texts)
+    assert " ".join(line["text"] for page in new for line in page["lines"]) == " ".join(texts)
+
+
+def add(chair, book, one_word_more):
+    assert chair.call(400, "/editions", {**book, **one_word_more})["error"] == "too_long"
+    return "/editions/" + chair.call(201, "/editions", book)["id"]
+
+
+def reprint(chair, edition, texts):
+    drafts = [correction(n, texts[n - 1]) for n in rng.sample(range(1, len(texts)), MAX_OPEN + 1)]
+    for draft in drafts[:-1]:
+        chair.call(201, edition + "/corrections", draft)
+    assert chair.call(409, edition + "/corrections", drafts[-1])["error"] == "too_many"
+
+    revision = chair.call(200, edition + "/plan")["revision"]
+    chair.call(201, edition + "/printings", {"revision": revision})
 
 
 def main():
     server = start()
     try:
         chair, book = Client(), largest_book()
-        one_more = {**book, "paragraphs": book["paragraphs"] + [{"text": letters[0]}]}
-        assert chair.call(400, "/editions", one_more)["error"] == "too_long"
-        edition = "/editions/" + chair.call(201, "/editions", book)["id"]
-
         texts = [paragraph["text"] for paragraph in book["paragraphs"]]
-        drafts = [correction(n, texts[n - 1]) for n in rng.sample(range(1, len(texts)), MAX_OPEN + 1)]
-        for draft in drafts[:-1]:
-            chair.call(201, edition + "/corrections", draft)
-        assert chair.call(409, edition + "/corrections", drafts[-1])["error"] == "too_many"
+        one_more = {"text": letters[0]}
+        set_here = add(chair, book, {"paragraphs": book["paragraphs"] + [one_more]})
+        reprint(chair, set_here, texts)
 
-        revision = chair.call(200, edition + "/plan")["revision"]
-        chair.call(201, edition + "/printings", {"revision": revision})
+        sent = with_pictures(pages(chair, set_here + "/printings/1"))
+        plating = {**book["plating"], "pages_before": PAGES_BEFORE}
+        printed = {"title": book["title"], "layout": layout, "plating": plating, "pages": sent}
+        last_page = {"lines": [{**one_more, "paragraph": len(texts) + 1}]}
+        taken_over = add(chair, printed, {"pages": sent + [last_page]})
+        reprint(chair, taken_over, texts)
 
         server.kill()
         server.wait()
         server = start()
-        first, second = edition + "/printings/1", edition + "/printings/2"
-        check(texts, pages(chair, first), pages(chair, second), chair.call(200, second))
+        assert pages(chair, taken_over + "/printings/1") == sent
+        for edition, pages_before in (set_here, 0), (taken_over, PAGES_BEFORE):
+            first, second = edition + "/printings/1", edition + "/printings/2"
+            old, new = pages(chair, first), pages(chair, second)
+            check(list(texts), pages_before, old, new, chair.call(200, second))
     finally:
         server.terminate()
     assert server.wait(30) == 0
