@@ -90,6 +90,7 @@ pub fn set_book(layout: Layout, paragraphs: [List<Word>]) -> List<Page> {
   for index, words in paragraphs {
     invariant words_in(book) + words_on(page.lines) == paragraphs[..index].flat_map(each => each)
     invariant splits_none(book, page) and page.lines.size <= layout.lines_per_page
+    invariant page.max_lines is none
 
     new_lines = lines.break_lines(layout, words, max_lines: words.size)
     if words.any(word => word.is_in_exercise()) {
@@ -101,6 +102,7 @@ pub fn set_book(layout: Layout, paragraphs: [List<Word>]) -> List<Page> {
     for at, line in new_lines {
       invariant words_in(book) + words_on(page.lines) == earlier + words_on(new_lines[..at])
       invariant splits_none(book, page) and page.lines.size <= layout.lines_per_page
+      invariant page.max_lines is none
       invariant has_exercises_up_to(book, index) and has_exercises_up_to([page], index + 1)
       invariant if words.any(word => word.is_in_exercise()) {
         page.lines.size + new_lines.size - at <= layout.lines_per_page
@@ -120,7 +122,7 @@ pub fn set_book(layout: Layout, paragraphs: [List<Word>]) -> List<Page> {
 }
 
 fn turn(edit book: List<Page>, edit page: Page) {
-  claim page.lines.is_empty() and book == old book + [old page]
+  claim page.lines.is_empty() and page.max_lines is none and book == old book + [old page]
   claim words_in(book) + words_on(page.lines) == words_in(old book) + words_on(old page.lines)
 
   book.push(replace(edit page, Page { lines: [] }))

@@ -146,6 +146,7 @@ pub fn plan(layout: Layout, plating: Plating, printed: [Page], changes: [Change]
   proof books.by_page_is_the_text(new_pages)
   prove text == words_by_page(new_pages)
   changed_pages = plates.changed_pages(printed, new_pages)
+  prove every number in changed_pages { number <= books.max_pages }
   Plan {
     pages: new_pages,
     outcomes,

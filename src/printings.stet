@@ -6,7 +6,6 @@ import server/http { Request }
 import server/verbs { Verbs }
 import ./access { Teacher }
 import ./inputs { Limit }
-import ./layouts { Layout }
 import ./pages { Page }
 import ./reports { Report }
 import ./state { database, Printing, State }
@@ -41,7 +40,7 @@ pub data LineView { paragraph: Int, kind: Kind, text: Text, space: Int, width: I
 pub data PageView { number: Int, max_lines: Int, lines: List<LineView> }
 pub PageView is Json
 
-pub fn page_view(layout: Layout, number: Int, page: Page) -> PageView {
+pub fn page_view(number: Int, page: Page, lines_per_page: Int) -> PageView {
   lines = page.lines.map(line => {
     paragraph = line.words[0].paragraph
     LineView {
@@ -53,7 +52,7 @@ pub fn page_view(layout: Layout, number: Int, page: Page) -> PageView {
     }
   })
 
-  PageView { number, max_lines: page.line_limit(layout), lines }
+  PageView { number, max_lines: page.max_lines else lines_per_page, lines }
 }
 
 // Fails with 404 unless this printing has been released.
@@ -68,12 +67,11 @@ fn show_page(_: Teacher, request: Request, id: Str, printing: Int, number: Int) 
 
 pub fn released_page(state: State, id: Str, printing: Int, number: Int) -> PageView {
   if not (1 <= number <= released_page_count(state, id, printing)) { fail error.not_found() }
-  stored_view(state, id, printing, number)
+  page_view(number, state.page(id, printing, number), lines_per_page_of(state, id))
 }
 
-fn stored_view(state: State, id: Str, printing: Int, number: Int) -> PageView {
-  page = state.page(id, printing, number)
-  error.found(state.editions.read(id, edition => page_view(edition.layout, number, page)))
+pub fn lines_per_page_of(state: State, id: Str) -> Int {
+  error.found(state.editions.read(id, edition => Int(edition.layout.lines_per_page)))
 }
 
 pub type PageNumber = Int where it >= 1
@@ -95,8 +93,9 @@ fn list_pages(
 
 pub fn released_pages(state: State, id: Str, printing: Int, wanted: PagesWanted) -> PageViews {
   left = max(released_page_count(state, id, printing) - wanted.from + 1, 0)
+  lines_per_page = lines_per_page_of(state, id)
   views = List.filled_by(min(left, wanted.limit), index => {
-    stored_view(state, id, printing, wanted.from + index)
+    page_view(wanted.from + index, state.page(id, printing, wanted.from + index), lines_per_page)
   })
 
   PageViews {

@@ -141,7 +141,7 @@ fn show_proof(_: CommitteeMember, request: Request, id: Str, number: Int) -> Pag
   database.read(request, state => {
     book = next_reprint(state, id).plan.pages
     if not (1 <= number <= book.size) { fail error.not_found() }
-    printings.page_view(error.found(state.editions.get(id)).layout, number, book[number - 1])
+    printings.page_view(number, book[number - 1], printings.lines_per_page_of(state, id))
   })
 }
 

@@ -35,15 +35,26 @@ spec fn lines_if_kept(layout: Layout, printed: Page, passage: [Word]) -> Int {
   }
 }
 
-// If the page has room to keep the lines of all its unchanged paragraphs, `new` has each of them.
+spec fn can_keep_all(layout: Layout, printed: Page, passages: [[Word]]) -> Bool {
+  passages.sum(passage => lines_if_kept(layout, printed, passage)) <= printed.line_limit(layout)
+}
+
+// If the passage is unchanged, `new` has its printed lines, one after another.
+spec fn is_kept(printed: Page, passage: [Word], new: [Line]) -> Bool {
+  kept = lines_for(printed, passage)
+  not is_unchanged(printed, passage) or any at in 0..=new.size { has_lines_at(new, at, kept) }
+}
+
+spec fn has_lines_at(all: [Line], at: Int, run: [Line]) -> Bool {
+  0 <= at <= all.size - run.size and all[at..at + run.size] == run
+}
+
+// If the page has room to keep the lines of all its unchanged paragraphs, `new` does.
 pub spec fn keeps_unchanged_lines(layout: Layout, printed: Page, new: Page) -> Bool {
   passages = words_on(new.lines).chunks_by(word => word.paragraph)
-  passages.sum(passage => lines_if_kept(layout, printed, passage)) > printed.line_limit(layout)
-    or every passage in passages {
-      if is_unchanged(printed, passage) {
-        every line in lines_for(printed, passage) { new.lines.has(line) }
-      }
-    }
+  if can_keep_all(layout, printed, passages) {
+    every passage in passages { is_kept(printed, passage, new.lines) }
+  }
 }
 
 // `runs_on` says that the words' last paragraph continues on the next page.
@@ -59,42 +70,104 @@ pub fn reset(layout: Layout, printed: Page, words: [Word], runs_on: Bool) -> Pag
 
   passages = passages_of(words)
   proof passages_add_up(layout, words)
-  old_lines = passages.map(passage => printed.lines_of(passage[0].paragraph.number))
-  fewest = passages.map(passage => lines.fewest_lines(layout, passage))
-  prove fewest.sum() == passages.sum(passage => lines_needed(layout, passage))
-
-  // A printer's line breaks may be deliberate, so unchanged words only give up a line if they must.
-  unchanged = List.filled_by(passages.size, index => {
-    old_lines[index].flat_map(line => line.words) == passages[index]
-  })
-
-  old_sizes = old_lines.map(each => Size(each.size))
-  keeping = List.filled_by(passages.size, index => if unchanged[index] {
-    old_sizes[index]
-  } else {
-    fewest[index]
-  })
-
-  limit = printed.line_limit(layout)
-  least = if keeping.sum() <= limit { keeping } else { fewest }
-  budgets = line_budgets(limit, least, printed: old_sizes)
+  budgets = budgets_for(layout, printed, passages)
 
   var new_lines = List<Line>()
   for index, passage in passages {
     invariant new_lines.size <= budgets[..index].sum()
     invariant words_on(new_lines) == passages[..index].flat_map(each => each)
-
-    if unchanged[index] and old_sizes[index] <= budgets[index] {
-      new_lines += old_lines[index]
-      continue
+    invariant if can_keep_all(layout, printed, passages) {
+      every done in passages[..index] { is_kept(printed, done, new_lines) }
     }
 
-    old_breaks = surviving_breaks(old_lines[index], passage)
     is_last = index == passages.size - 1
-    new_lines += lines.break_lines(layout, passage, budgets[index], old_breaks, runs_on and is_last)
+    set = set_passage(layout, printed, passage, budgets[index], runs_on and is_last)
+    prove every done in passages[..index + 1] {
+      if is_kept(printed, done, new_lines) or set == lines_for(printed, done) {
+        is_kept(printed, done, new_lines + set)
+      }
+    } by {
+      stays_kept(printed, done, new_lines, set)
+    }
+
+    new_lines += set
   }
 
   Page { lines: new_lines, max_lines: printed.max_lines }
+}
+
+// The lines that the passage was printed on, unless its words have changed.
+fn unchanged_lines(printed: Page, passage: [Word]) -> List<Line>? {
+  proved require passage.size > 0 and every line in printed.lines { line.words.size > 0 }
+  claim (result is not none) == is_unchanged(printed, passage)
+  claim if result is some(kept) { kept == lines_for(printed, passage) }
+  claim never panics
+
+  old_lines = printed.lines_of(passage[0].paragraph.number)
+  if old_lines.flat_map(line => line.words) == passage { old_lines } else { none }
+}
+
+fn set_passage(
+  layout: Layout,
+  printed: Page,
+  passage: [Word],
+  budget: Size,
+  runs_on: Bool,
+) -> List<Line> {
+  proved require pages.is_allowed(layout, printed) and passage.size > 0
+  proved require each_fits(layout, passage) and lines_needed(layout, passage) <= budget
+  claim result.size <= budget and words_on(result) == passage
+  claim every line in result { lines.is_allowed(layout, line) }
+  claim if lines_if_kept(layout, printed, passage) <= budget and is_unchanged(printed, passage) {
+    result == lines_for(printed, passage)
+  }
+
+  claim never panics
+
+  if unchanged_lines(printed, passage) is some(kept) and kept.size <= budget { return kept }
+  old_breaks = surviving_breaks(printed.lines_of(passage[0].paragraph.number), passage)
+  lines.break_lines(layout, passage, budget, old_breaks, runs_on)
+}
+
+// A printer's line breaks may be deliberate, so unchanged passages get all of their lines if they
+// can.
+fn budgets_for(layout: Layout, printed: Page, passages: [[Word]]) -> List<Size> {
+  proved require pages.is_allowed(layout, printed)
+  proved require every passage in passages { passage.size > 0 and each_fits(layout, passage) }
+  proved require passages.sum(passage => lines_needed(layout, passage))
+    <= printed.line_limit(layout)
+  claim result.size == passages.size and result.sum() <= printed.line_limit(layout)
+  claim every index, budget in result { budget >= lines_needed(layout, passages[index]) }
+  claim if can_keep_all(layout, printed, passages) {
+    every index, budget in result { budget >= lines_if_kept(layout, printed, passages[index]) }
+  }
+
+  claim never panics
+
+  limit = printed.line_limit(layout)
+  old_sizes = passages.map(passage => Size(printed.lines_of(passage[0].paragraph.number).size))
+  keeping = passages.map(passage => size_if_kept(layout, printed, passage))
+  prove keeping.sum() == passages.sum(passage => lines_if_kept(layout, printed, passage))
+  if keeping.sum(size => i128(size)) <= limit {
+    return line_budgets(limit, keeping, printed: old_sizes)
+  }
+
+  fewest = passages.map(passage => lines.fewest_lines(layout, passage))
+  prove fewest.sum() == passages.sum(passage => lines_needed(layout, passage))
+  line_budgets(limit, fewest, printed: old_sizes)
+}
+
+fn size_if_kept(layout: Layout, printed: Page, passage: [Word]) -> Size {
+  proved require pages.is_allowed(layout, printed)
+    and passage.size > 0
+    and each_fits(layout, passage)
+  claim result == lines_if_kept(layout, printed, passage)
+    and result >= lines_needed(layout, passage)
+  claim never panics
+
+  kept = unchanged_lines(printed, passage) else return lines.fewest_lines(layout, passage)
+  proof lines.no_fewer_lines(layout, kept)
+  kept.size
 }
 
 // Each passage may have as many lines as it was printed with, or more if it can't do without. If
@@ -138,6 +211,19 @@ fn surviving_breaks(old_lines: [Line], words: [Word]) -> List<Size> {
 
   if not old_lines.is_empty() { breaks.push(words.size) }
   breaks
+}
+
+proof fn stays_kept(printed: Page, passage: [Word], earlier: [Line], added: [Line]) {
+  spec kept = lines_for(printed, passage)
+  claim if is_kept(printed, passage, earlier) or added == kept {
+    is_kept(printed, passage, earlier + added)
+  }
+
+  all = earlier + added
+  prove has_lines_at(all, earlier.size, added)
+  prove every at in 0..=earlier.size {
+    if has_lines_at(earlier, at, kept) { has_lines_at(all, at, kept) }
+  }
 }
 
 proof fn passages_add_up(layout: Layout, words: [Word]) {

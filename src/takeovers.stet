@@ -1,4 +1,6 @@
 // Takes over a book that was printed elsewhere, line for line, or lists the mistakes in it.
+part proofs/takeovers
+
 import json { Json, RawJson }
 import ./books { exercises_are_whole, is_in_order, words_by_page }
 import ./layouts { Layout, MaxLines, Width }
@@ -63,27 +65,70 @@ pub fn take_over(layout: Layout, sent: [SentPage]) -> List<Page> {
   }
 
   var book = List<Page>(), problems = List<Problem>(), previous: Paragraph? = none
-  for index, given in sent {
-    var page = Page { lines: [], max_lines: given.max_lines }
-    for at, line in given.lines {
-      is_justified = next_line(sent, index, at)?.paragraph == line.paragraph
-      {
-        set = set_line(layout, line, is_justified)
-        check_place(line.its_paragraph(), previous, at, page.line_limit(layout))
-        page.lines.push(set)
-      } catch error {
-        problems.push(Problem { page: index + 1, line: at + 1, error })
-        if problems.size == max_problems { fail BadPages { problems } }
-      }
-
-      previous = line.its_paragraph()
+  for index in 0..sent.size {
+    invariant if problems.is_empty() {
+      is_as_sent(sent[..index], book)
+        and is_sound_so_far(book, previous)
+        and all_measured(layout, words_in(book))
+        and every page in book { pages.is_allowed(layout, page) }
     }
 
+    spec before = previous
+    page = take_page(layout, sent, index, edit previous, edit problems)
+    proof one_more_page(book, before, page, previous)
     book.push(page)
   }
 
   if not problems.is_empty() { fail BadPages { problems } }
   book
+}
+
+// Leaves out each faulty line, and adds it to `problems`. `previous` is the paragraph of the last
+// line that was sent before.
+fn take_page(
+  layout: Layout,
+  sent: [SentPage],
+  index: Size,
+  edit previous: Paragraph?,
+  edit problems: List<Problem>,
+) -> Page {
+  proved require index < sent.size and (sent[index].max_lines else 0) <= layout.lines_per_page
+  claim problems.size >= (old problems).size
+  claim all_measured(layout, words_on(result.lines))
+  claim if problems.is_empty() {
+    is_page_as_sent(sent[index], result)
+      and pages.is_allowed(layout, result)
+      and leads_to(old previous, words_on(result.lines), previous)
+  }
+
+  var page = Page { lines: [], max_lines: sent[index].max_lines }
+  for at, line in sent[index].lines {
+    invariant all_measured(layout, words_on(page.lines))
+    invariant if problems.is_empty() {
+      page.lines.size == at
+        and leads_to(old previous, words_on(page.lines), previous)
+        and if at == 0 {
+          previous == old previous
+        } else {
+          previous is some(last) and may_follow(old previous, last)
+        }
+    }
+
+    is_justified = next_line(sent, index, at)?.paragraph == line.paragraph
+    {
+      set = set_line(layout, line, is_justified)
+      check_place(line.its_paragraph(), previous, at, page.line_limit(layout))
+      page.lines.push(set)
+    } catch error {
+      if problems.size < max_problems {
+        problems.push(Problem { page: index + 1, line: at + 1, error })
+      }
+    }
+
+    previous = line.its_paragraph()
+  }
+
+  page
 }
 
 fn SentLine.its_paragraph(self) -> Paragraph { Paragraph { number: @paragraph, kind: @kind } }
