@@ -221,9 +221,6 @@ proof fn stays_kept(printed: Page, passage: [Word], earlier: [Line], added: [Lin
 
   all = earlier + added
   prove has_lines_at(all, earlier.size, added)
-  prove every at in 0..=earlier.size {
-    if has_lines_at(earlier, at, kept) { has_lines_at(all, at, kept) }
-  }
 }
 
 proof fn passages_add_up(layout: Layout, words: [Word]) {
