@@ -4,7 +4,8 @@ An HTTP service that fits textbook corrections into a new printing, so that page
 thing in old and new copies. Committee members draft corrections. The service tightens or loosens
 nearby lines to contain each one, and moves prose to a neighboring page only if it must. The chair
 sees which corrections fit and which plates to replace, and releases the printing. Teachers get its
-pages, and the corrections that had to wait.
+pages, and the corrections that had to wait. The service can set a book's first printing itself, or
+take over one that's already in classrooms.
 
 ## Running it
 
@@ -103,20 +104,25 @@ across lines or quoted in part. Type a space there to end it.
 The proofs take Stet's store and sign-in at their word, and don't cover running out of time or memory.
 
 **Proved of the typesetting,** for the first printing and for every plan:
-- No line is too wide or spaced beyond the edition's limits, and no page has too many lines. Each
-  word's width is the sum of the edition's widths for its characters.
+- No line is too wide or spaced beyond the edition's limits, and no page has more lines than its
+  `max_lines`. Each word's width is the sum of the edition's widths for its characters.
+- A book that's taken over has the words that were sent, on the same lines and pages, with the same
+  paragraphs, kinds and `max_lines`, and any spaces that were given. Splitting a line's text into words
+  is only tested, and so is which books are refused, with which `problems`.
 - The first printing has each paragraph's words in order, and keeps each exercise on one page. A
-  reprint has as many pages as the printing before, and each page has the same exercises.
+  reprint has as many pages as the printing before, and each page has the same exercises and `max_lines`.
 - A reprint has the words of the printing before, with the corrections that fit and no other change.
 - A correction waits only if the new printing has no room for it: no page breaks within two pages of
-  it would make room without moving an exercise. The order in which corrections are given room is only
-  tested, and so is which `obstacle` is given.
+  it would make room within their `max_lines`, without moving an exercise. The order in which
+  corrections are given room is only tested, and so is which `obstacle` is given.
 - If no correction fits, no page changes. Fitting one changes no page that's more than two from it.
   That's proved of each correction by itself, and not of the whole plan.
-- A page whose words haven't changed is left exactly as it was.
-- The report lists exactly the pages that differ, and exactly the plates that carry one of them, each
-  once and with all of its pages. It has each open correction once, as fitted or as waiting, with the
-  page on which it begins. Joining a correction's words into `find` and `replace` is only tested.
+- A page whose words haven't changed is left exactly as it was. On one that changes, the paragraphs
+  whose words there are unchanged keep their lines and spaces, if the page has room to keep them all.
+- The report lists exactly the pages that differ, and exactly the plates that carry one of them,
+  counting the front matter. Each plate is there once, with all of its pages. It has each open
+  correction once, as fitted or as waiting, with the page on which it begins. Joining a correction's
+  words into `find` and `replace` is only tested.
 - Planning finishes and never panics, given a sound book whose open corrections point at their words
   and don't overlap. The first printing is such a book, and so is each reprint, with the corrections
   that wait. That the stored rows still are is checked on saving, and again before each plan.
@@ -143,8 +149,8 @@ The proofs take Stet's store and sign-in at their word, and don't cover running 
   withdrawn anything. Withdrawn drafts do take memory, and a full server refuses drafts (see NOTES.md).
 
 **Checked on saving, whichever route saves,** since the proofs of the typesetting stop short of the store:
-- Each page has the exercises that it was first printed with, no line or page is too large, and each
-  word is as wide as its characters.
+- Each page has the exercises and the `max_lines` that it was first printed with, no line or page is
+  too large, and each word is as wide as its characters.
 - A report's changed pages, plates and each plate's pages match the stored pages.
 - A reprint's stored text has just the corrections that its report lists as fitted, and every other
   open one is listed as waiting.
@@ -153,6 +159,7 @@ The proofs take Stet's store and sign-in at their word, and don't cover running 
 
 **Only tested:**
 - Splitting text into words, how good the lines look, and choosing the pages that add the fewest plates.
+- The spacing of a line that's sent without a `space`, and the limits on a book's size.
 - That a valid book or draft is accepted and saved as it was sent, and that the code around planning
   doesn't panic.
 - Finding an edition's open corrections, and a paragraph's words, in the store.
