@@ -1,7 +1,14 @@
 # Notes
 
 ## Open questions for the owner
-None.
+A typo fix can't always keep its lines without breaking rule 2 or 4, and those rules win. Are these the
+right ways to give in?
+- If a wider word would make its line too wide at the space that it had, the line keeps its words and
+  takes the widest space that fits. If even the tightest is too wide, the paragraph is set again as
+  prose on that page, even if it's verse. The fix doesn't wait, since there's room for it.
+- If another correction needs the lines, a paragraph with only typo fixes is set again as prose too. It's
+  the last on its page to give up a line, after the unchanged ones, but it does so before the page
+  passes words to a neighbor.
 
 ## What must always hold
 1. Within an edition, every exercise stays on the page where it was first printed, and the book keeps
@@ -25,6 +32,8 @@ None.
     once memory runs out, since withdrawn drafts keep their text, with no limit in bytes.
 11. A book that's taken over has, as printing 1, exactly the words that were sent, on the same lines
     and pages, with any spaces that were given.
+12. If a printing's only correction is a typo fix whose new word is no wider than the old, every other
+    word of the book stays on its line, and every other line is exactly as it was.
 
 ## Other rules
 - A book that's sent as `pages` is held to the size limits, and each `max_lines` to its range, before its lines are looked at. So a book that breaks one of those gets that 400, with no `problems`. A page of over 100 lines gets `too_many_lines`.
@@ -44,8 +53,12 @@ None.
 - A correction that its own page can't hold takes the run of nearby pages that adds the fewest plates. A page with a `max_lines` of 0 never changes, so crossing it adds none. Each chooses in its turn, so the whole list may not be the shortest possible.
 - A plate is worth more than a full last line. Where a paragraph runs over to the next page, its last line on this one may be left short, so that the next page needn't change. Words added at a page's head or foot that it can't hold all go on its neighbor, if that saves a plate.
 - A waiting correction's obstacle is `exercise_would_move` if pushing the text on would push an exercise off its page, and otherwise `no_room`, even if an exercise is all that keeps it from room on an earlier page.
-- On a page that changes, paragraphs whose words there are unchanged keep their lines and spaces, if the page can hold its other words with all of those kept. If it can't, those nearest to one that grew give up lines first, and any that gives up none is still kept.
-- A paragraph whose words on a page change is set again there as prose, even if it was verse. A page closes up its verse before it passes words to a neighbor.
+- A typo fix swaps one word for one other, and may quote any unchanged words around it. A correction that swaps two isn't one, even if they're on different pages.
+- Where typo fixes are all that changes a paragraph's words on a page, it keeps its line breaks and spaces there, but a full line with a fix is spaced again. A correction that waits, or only quotes that page, doesn't count against this. Words that flow on or off the page do.
+- Whether a line was full goes by the last printing. If it has since become its paragraph's last, it's spaced as a last line.
+- If a page can't keep the lines of all its paragraphs with only typo fixes, those nearest to one that grew are set again first.
+- On a page that changes, paragraphs whose words there are unchanged keep their lines and spaces, if the page can hold its other words with all of those kept, and those with only typo fixes too. If it can't, those nearest to one that grew give up lines first, and any that gives up none is still kept.
+- A paragraph whose words on a page change in any other way than by typo fixes is set again there as prose, even if it was verse. A page closes up its verse before it passes words to a neighbor.
 - A page that loses words is left short, or even blank, and the pages after it don't move up.
 - A report gives a correction's page as the one on which its quoted words begin in that printing.
 - The chair may release a printing that changes nothing, which still gives teachers the waiting list.
