@@ -17,6 +17,7 @@ import ./plates { Plating }
 import ./resetting { holds, keeps_unchanged_lines }
 import ./spilling { nearby_pages }
 import ./splicing { is_place, Place }
+import ./typos { Fix, Next }
 import ./words { all_measured, each_fits, Word }
 
 // `page` is where the correction begins in the new printing. It has to wait if there's an obstacle.
@@ -121,6 +122,8 @@ pub fn plan(layout: Layout, plating: Plating, printed: [Page], changes: [Change]
     lines.set_words_fit(layout, page.lines)
   }
 
+  // Typos are found before any word has moved, since they're fixed in the printed lines.
+  located = changes.map(change => typos.locate(text, change))
   (made, obstacles) = fit_all(layout, limits, plating, edit text, changes)
   prove every index in 0..changes.size { has_start(whole_text(text), changes[index], made) } by {
     is_apart_from_the_rest(changes, made, index)
@@ -142,7 +145,7 @@ pub fn plan(layout: Layout, plating: Plating, printed: [Page], changes: [Change]
     moved,
     outcomes,
   )
-  new_pages = set_changed_pages(layout, printed, text)
+  new_pages = set_changed_pages(layout, printed, text, fitted_fixes(located, obstacles))
   proof books.by_page_is_the_text(new_pages)
   prove text == words_by_page(new_pages)
   changed_pages = plates.changed_pages(printed, new_pages)
@@ -402,7 +405,21 @@ fn write_back(
   }
 }
 
-fn set_changed_pages(layout: Layout, printed: [Page], text: [List<Word>]) -> List<Page> {
+fn fitted_fixes(located: [Fix?], obstacles: [Obstacle?]) -> List<Fix> {
+  var fixes = List<Fix>()
+  for index, obstacle in obstacles {
+    if obstacle is none and located[index] is some(fix) { fixes.push(fix) }
+  }
+
+  fixes
+}
+
+fn set_changed_pages(
+  layout: Layout,
+  printed: [Page],
+  text: [List<Word>],
+  fixes: [Fix],
+) -> List<Page> {
   proved require text.size == printed.size and can_be_set(layout, limits_of(layout, printed), text)
   proved require every page in printed { pages.is_allowed(layout, page) }
   claim never panics
@@ -414,11 +431,27 @@ fn set_changed_pages(layout: Layout, printed: [Page], text: [List<Word>]) -> Lis
     if page.words() == text[index] {
       new_pages.push(page)
     } else {
-      new_pages.push(resetting.reset(layout, page, text[index], runs_on(text, index)))
+      new_pages.push(set_page(layout, printed, text, fixes, index))
     }
   }
 
   new_pages
+}
+
+fn set_page(
+  layout: Layout,
+  printed: [Page],
+  text: [List<Word>],
+  fixes: [Fix],
+  index: Size,
+) -> Page {
+  (page, words) = (printed[index], text[index])
+  next = overleaf(printed, text, index)
+  mended = typos.mend(layout, page, typos.fixed_words(page.words(), index, fixes), next)
+  if mended.words() == words { return mended }
+
+  runs_on = words.last() is some(last) and last.paragraph == next.new
+  resetting.reset(layout, page, words, runs_on)
 }
 
 spec fn is_reprint(layout: Layout, printed: Page, words: [Word], new: Page) -> Bool {
@@ -431,7 +464,12 @@ spec fn is_reprint(layout: Layout, printed: Page, words: [Word], new: Page) -> B
     }
 }
 
-fn runs_on(text: [List<Word>], index: Size) -> Bool {
-  next = text[index + 1..].first_where(page => not page.is_empty()) else return false
-  text[index].last()?.paragraph == next[0].paragraph
+// What follows this page, past any that are blank.
+fn overleaf(printed: [Page], text: [List<Word>], index: Size) -> Next {
+  was = printed[index + 1..].first_where(page => not page.lines.is_empty())
+  now = text[index + 1..].first_where(page => not page.is_empty())
+  Next {
+    printed: was.map(page => page.lines[0].words[0].paragraph),
+    new: now.map(page => page[0].paragraph),
+  }
 }

@@ -1,5 +1,5 @@
 import random
-import ./samples { book_of, shown_pages, small_layout, two_up }
+import ./samples { book_of, printed_by_hand, shown_pages, small_layout, two_up }
 import ./words
 
 fn printed_words(book: [Page], number: Int) -> List<Word> {
@@ -136,6 +136,43 @@ test "a later correction that frees a line makes room, though it shortens nothin
 test "corrections that cancel out replace no plate" {
   result = planned([loose_page], [(1, "aa bb", "aa"), (1, "cc", "bb cc")])
   expect result.outcomes.all(outcome => outcome.obstacle is none) and result.plates.is_empty()
+}
+
+fn reprinted(texts: [Str], corrections: [(Int, Str, Str)]) -> Text {
+  shown_pages(planned_from(printed_by_hand(texts), corrections).pages).join(" | ")
+}
+
+test "two typo fixes keep their lines, but one correction of both words doesn't" {
+  expect reprinted(["a b / c d"], [(1, "b", "x"), (1, "c", "y")]) == "a x / y d"
+  expect reprinted(["a b / c d"], [(1, "b c", "x y")]) == "a x y d"
+  expect reprinted(["a / b | c / d"], [(1, "b c", "x y")]) == "a x | y d"
+}
+
+test "a typo fix keeps its lines, whatever happens to its paragraph on another page" {
+  poem: [Str] = ["a / b | | c / d"]
+  expect reprinted(poem, [(1, "a", "a x x"), (1, "d", "y")]) == "a x x b |  | c / y"
+  expect reprinted(poem, [(1, "a b c", "a c"), (1, "d", "y")]) == "a |  | c / y"
+  expect reprinted(poem, [(1, "a", "y"), (1, "b c", "b c x")]) == "y / b |  | c x d"
+}
+
+test "a correction that waits doesn't cost a typo fix its lines" {
+  expect reprinted(["a / b / c"], [(1, "a", "x"), (1, "c", "c {full_page}")]) == "x / b / c"
+}
+
+test "a typo fix that its line can't hold has the paragraph set again, and doesn't wait" {
+  expect reprinted(["a b / c / d"], [(1, "b", "xxxxxxxx")]) == "a xxxxxxxx / c / d"
+  expect reprinted(["a b / c / d"], [(1, "b", "xxxxxxxxx")]) == "a / xxxxxxxxx / c d"
+}
+
+// The first line is full, unless it's its paragraph's last.
+fn first_space(texts: [Str], others: [(Int, Str, Str)] = []) -> Int {
+  planned_from(printed_by_hand(texts), [(1, "aaa", "a")] + others).pages[0].lines[0].space
+}
+
+test "a page's last line is full only if its paragraph ran on in the last printing" {
+  expect first_space(["aaa bbb cc | | dd"]) == 17
+  expect first_space(["aaa bbb cc |", "dd"]) == 7
+  expect first_space(["aaa bbb cc | dd"], [(1, "cc dd", "cc")]) == 15
 }
 
 fn random_words(edit rng: random.Rng, most: Int) -> Text {

@@ -1,5 +1,4 @@
-import ./samples { book_of, shown, small_layout, words_of }
-import ./words { Paragraph }
+import ./samples { book_of, printed_by_hand, shown, small_layout, words_of }
 
 fn after_reset(before: [Str], after: [Str], lines_per_page: Int = 3) -> Text {
   layout = Layout { ..small_layout(), lines_per_page }
@@ -27,28 +26,15 @@ test "the nearest paragraph gives up a line, and only if the page is full" {
   expect after_reset(before, after, 6) == "aa bb cc / dd / ee ff gg / hh / iiiiiiii / xx"
 }
 
-// Each paragraph's lines are given with " / " between them, and have a space of 7.
-fn printed_by_hand(texts: [Str]) -> Page {
-  var set = List<Line>()
-  for index, text in texts {
-    for part in text.split('/') {
-      paragraph = Paragraph { number: index + 1, kind: :prose }
-      set.push(Line { words: words.measure(small_layout(), part, paragraph), space: 7 })
-    }
-  }
-
-  Page { lines: set }
-}
-
 fn reset_by_hand(before: [Str], after: [Str], lines_per_page: Int) -> List<Line> {
   layout = Layout { ..small_layout(), lines_per_page }
-  reset(layout, printed_by_hand(before), words_of(after), runs_on: true).lines
+  reset(layout, printed_by_hand(before)[0], words_of(after), runs_on: true).lines
 }
 
 test "unchanged paragraphs keep their lines and spaces, even if the last now runs on" {
   before: [Str] = ["a / b c", "dd", "e f / g h"]
   (printed, new) =
-    (printed_by_hand(before).lines, reset_by_hand(before, ["a b c", "xx", "e f g h"], 5))
+    (printed_by_hand(before)[0].lines, reset_by_hand(before, ["a b c", "xx", "e f g h"], 5))
   expect new[..2] == printed[..2] and new[3..] == printed[3..]
 }
 

@@ -40,6 +40,23 @@ pub fn book_of(texts: [Str], layout: Layout = small_layout()) -> List<Page> {
   pages.set_book(layout, paragraphs)
 }
 
+// In each paragraph, "/" ends a line and "|" a page. Every line has a space of 7.
+pub fn printed_by_hand(texts: [Str]) -> List<Page> {
+  var book: List<Page> = [Page { lines: [] }]
+  for index, text in texts {
+    paragraph = Paragraph { number: index + 1, kind: :prose }
+    for turns, passage in text.split('|').list() {
+      if turns > 0 { book.push(Page { lines: [] }) }
+      for part in passage.split('/').filter(part => not part.is_blank()) {
+        line = Line { words: words.measure(small_layout(), part, paragraph), space: 7 }
+        book[book.size - 1].lines.push(line)
+      }
+    }
+  }
+
+  book
+}
+
 pub fn shown_pages(book: [Page]) -> List<Text> { book.map(page => shown(page.lines)) }
 
 pub fn words_of(texts: [Str]) -> List<Word> { book_of(texts).flat_map(page => page.words()) }
