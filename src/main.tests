@@ -809,6 +809,21 @@ test "a typo fix may quote words from another line or page" {
   })
 }
 
+test "a typo fix keeps its lines beside a paragraph that grows, unless that needs them" {
+  with_typo_book(edition => {
+    (grown, new) = each(
+      ("ggg hhh iii xxx", "ggg hhh iii 5 100, xxx 5 30, jj kk 7 47, ll mx 7 47"),
+      (
+        "ggg hhh iii xxx yyy zzz www",
+        "ggg hhh iii 5 100, xxx yyy zzz 5 100, www 5 30, jj kk ll mx 6 98",
+      ),
+    )
+
+    corrections: [(Int, Str, Str)] = [(2, "mm", "mx"), (1, "ggg", grown)]
+    expect_reprint(edition, corrections, 1, "ggg 5 30, jj kk 7 47, ll mm 7 47", new)
+  })
+}
+
 test "a paragraph that also changes in another way is set as prose on that page" {
   with_typo_book(edition => {
     corrections: [(Int, Str, Str)] = [(2, "mm", "mx"), (2, "kk", "kk xx")]

@@ -14,11 +14,11 @@ import ./layouts { Layout, MaxLines }
 import ./lines { words_on }
 import ./pages { Page, words_in }
 import ./plates { Plating }
-import ./resetting { holds, keeps_unchanged_lines }
+import ./resetting { holds, keeps_fixed_lines, keeps_unchanged_lines }
 import ./spilling { nearby_pages }
 import ./splicing { is_place, Place }
-import ./typos { Fix, Next }
-import ./words { all_measured, each_fits, Word }
+import ./typos { Fix, has_fixes, is_mended, Next }
+import ./words { Paragraph, all_measured, each_fits, Word }
 
 // `page` is where the correction begins in the new printing. It has to wait if there's an obstacle.
 pub data Outcome { page: Int, obstacle: Obstacle? }
@@ -107,7 +107,8 @@ pub fn plan(layout: Layout, plating: Plating, printed: [Page], changes: [Change]
   }
 
   claim every index, page in result.pages {
-    page == printed[index] or keeps_unchanged_lines(layout, printed[index], page)
+    page == printed[index]
+      or keeps_lines(layout, printed, result.made, words_by_page(result.pages), index, page)
   }
 
   var text = printed.map(page => page.words())
@@ -451,7 +452,7 @@ fn set_page(
   if mended.words() == words { return mended }
 
   runs_on = words.last() is some(last) and last.paragraph == next.new
-  resetting.reset(layout, page, words, runs_on)
+  resetting.reset(layout, page, mended, words, runs_on)
 }
 
 spec fn is_reprint(layout: Layout, printed: Page, words: [Word], new: Page) -> Bool {
@@ -460,8 +461,42 @@ spec fn is_reprint(layout: Layout, printed: Page, words: [Word], new: Page) -> B
     and if words == words_on(printed.lines) {
       new == printed
     } else {
-      pages.is_allowed(layout, new) and keeps_unchanged_lines(layout, printed, new)
+      pages.is_allowed(layout, new)
     }
+}
+
+// `new` is the printed page with its typos fixed in their lines, or keeps those of that page's
+// paragraphs that haven't changed in another way, as far as it has room. `text` has the new words.
+pub spec fn keeps_lines(
+  layout: Layout,
+  printed: [Page],
+  made: [Change],
+  text: [List<Word>],
+  index: Int,
+  new: Page,
+) -> Bool {
+  require 0 <= index < printed.size and text.size == printed.size
+
+  was = words_by_page(printed)
+  next = Next { printed: paragraph_after(was, index), new: paragraph_after(text, index) }
+  any fixed: List<Word> {
+    has_fixes(was, made, index, fixed) and any mended: Page {
+      is_mended(layout, printed[index], fixed, next, mended)
+        and follows(layout, printed[index], mended, new)
+    }
+  }
+}
+
+spec fn follows(layout: Layout, printed: Page, mended: Page, new: Page) -> Bool {
+  new == mended
+    or (keeps_fixed_lines(layout, printed, mended, new)
+      and keeps_unchanged_lines(layout, printed, mended, new))
+}
+
+spec fn paragraph_after(text: [List<Word>], index: Int) -> Paragraph? {
+  require 0 <= index < text.size
+
+  whole_text(text[index + 1..]).first()?.paragraph
 }
 
 // What follows this page, past any that are blank.

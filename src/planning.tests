@@ -11,8 +11,12 @@ fn planned(texts: [Str], corrections: [(Int, Str, Str)], plating: Plating = two_
   planned_from(book_of(texts), corrections, plating)
 }
 
-fn planned_from(book: [Page], corrections: [(Int, Str, Str)], plating: Plating = two_up) -> Plan {
-  layout = small_layout()
+fn planned_from(
+  book: [Page],
+  corrections: [(Int, Str, Str)],
+  plating: Plating = two_up,
+  layout: Layout = small_layout(),
+) -> Plan {
   located = corrections.map(((number, found, replacement)) => {
     printed = printed_words(book, number)
     paragraph = printed[0].paragraph
@@ -162,6 +166,31 @@ test "a correction that waits doesn't cost a typo fix its lines" {
 test "a typo fix that its line can't hold has the paragraph set again, and doesn't wait" {
   expect reprinted(["a b / c / d"], [(1, "b", "xxxxxxxx")]) == "a xxxxxxxx / c / d"
   expect reprinted(["a b / c / d"], [(1, "b", "xxxxxxxxx")]) == "a / xxxxxxxxx / c d"
+}
+
+// The page is full, and its last paragraph grows by a line.
+fn crowded(texts: [Str], fixes: [(Int, Str, Str)]) -> Text {
+  book = printed_by_hand(texts + [last_word])
+  layout = Layout { ..small_layout(), lines_per_page: book[0].lines.size }
+  grown = (texts.size + 1, last_word, two_words)
+  page = shown_pages(planned_from(book, fixes + [grown], two_up, layout).pages)[0]
+  page.trim_suffix(" / ccccccccc / xx")
+}
+
+test "a paragraph with only typo fixes is the last to give up a line" {
+  poems: [Str] = ["a / b", "d / e"]
+  expect crowded(poems, []) == "a / b / d e"
+  expect crowded(poems, [(2, "e", "y")]) == "a b / d / y"
+  expect crowded(poems, [(1, "b", "x x"), (2, "e", "y")]) == "a x x / d / y"
+  expect crowded(poems, [(1, "b", "x"), (2, "e", "y")]) == "a / x / d y"
+}
+
+test "a paragraph that words flow into is set again, and a fixed one beside it isn't" {
+  var book = printed_by_hand(["{last_word} | a / b", "d / e"])
+  book[0].max_lines = 1
+  corrections: [(Int, Str, Str)] = [(1, last_word, two_words), (1, "b", "y"), (2, "e", "z")]
+  result = planned_from(book, corrections, two_up, Layout { ..small_layout(), lines_per_page: 4 })
+  expect shown_pages(result.pages)[1] == "xx a y / d / z"
 }
 
 // The first line is full, unless it's its paragraph's last.

@@ -27,16 +27,35 @@ spec fn is_unchanged(printed: Page, passage: [Word]) -> Bool {
   words_on(lines_for(printed, passage)) == passage
 }
 
-spec fn lines_if_kept(layout: Layout, printed: Page, passage: [Word]) -> Int {
-  if is_unchanged(printed, passage) {
-    lines_for(printed, passage).size
+// Typo fixes are all that has changed the passage, and its lines can hold them.
+spec fn is_fixed(printed: Page, mended: Page, passage: [Word]) -> Bool {
+  is_unchanged(mended, passage) and not is_unchanged(printed, passage)
+}
+
+spec fn lines_if_fixed(layout: Layout, printed: Page, mended: Page, passage: [Word]) -> Int {
+  if is_fixed(printed, mended, passage) {
+    lines_for(mended, passage).size
   } else {
     lines_needed(layout, passage)
   }
 }
 
-spec fn can_keep_all(layout: Layout, printed: Page, passages: [[Word]]) -> Bool {
-  passages.sum(passage => lines_if_kept(layout, printed, passage)) <= printed.line_limit(layout)
+spec fn lines_if_kept(layout: Layout, printed: Page, mended: Page, passage: [Word]) -> Int {
+  if is_unchanged(printed, passage) {
+    lines_for(printed, passage).size
+  } else {
+    lines_if_fixed(layout, printed, mended, passage)
+  }
+}
+
+spec fn can_keep_fixed(layout: Layout, printed: Page, mended: Page, passages: [[Word]]) -> Bool {
+  passages.sum(passage => lines_if_fixed(layout, printed, mended, passage))
+    <= printed.line_limit(layout)
+}
+
+spec fn can_keep_all(layout: Layout, printed: Page, mended: Page, passages: [[Word]]) -> Bool {
+  passages.sum(passage => lines_if_kept(layout, printed, mended, passage))
+    <= printed.line_limit(layout)
 }
 
 // If the passage is unchanged, `new` has its printed lines, one after another.
@@ -49,47 +68,58 @@ spec fn has_lines_at(all: [Line], at: Int, run: [Line]) -> Bool {
   0 <= at <= all.size - run.size and all[at..at + run.size] == run
 }
 
-// If the page has room to keep the lines of all its unchanged paragraphs, `new` does.
-pub spec fn keeps_unchanged_lines(layout: Layout, printed: Page, new: Page) -> Bool {
+// If the page has room to keep the lines of all its paragraphs with only typo fixes, `new` does.
+pub spec fn keeps_fixed_lines(layout: Layout, printed: Page, mended: Page, new: Page) -> Bool {
   passages = words_on(new.lines).chunks_by(word => word.paragraph)
-  if can_keep_all(layout, printed, passages) {
+  if can_keep_fixed(layout, printed, mended, passages) {
+    every passage in passages {
+      is_unchanged(printed, passage) or is_kept(mended, passage, new.lines)
+    }
+  }
+}
+
+// If it has room to keep those of all its unchanged paragraphs too, `new` does.
+pub spec fn keeps_unchanged_lines(layout: Layout, printed: Page, mended: Page, new: Page) -> Bool {
+  passages = words_on(new.lines).chunks_by(word => word.paragraph)
+  if can_keep_all(layout, printed, mended, passages) {
     every passage in passages { is_kept(printed, passage, new.lines) }
   }
 }
 
-// `runs_on` says that the words' last paragraph continues on the next page.
-pub fn reset(layout: Layout, printed: Page, words: [Word], runs_on: Bool) -> Page {
-  proved require pages.is_allowed(layout, printed)
-    and each_fits(layout, words)
-    and holds(layout, printed.line_limit(layout), words)
+// `mended` is the printed page with its typos fixed. `runs_on` says that the words' last paragraph
+// continues on the next page.
+pub fn reset(layout: Layout, printed: Page, mended: Page, words: [Word], runs_on: Bool) -> Page {
+  proved require pages.is_allowed(layout, printed) and pages.is_allowed(layout, mended)
+  proved require each_fits(layout, words) and holds(layout, printed.line_limit(layout), words)
   claim pages.is_allowed(layout, result) and result.max_lines == printed.max_lines
   claim words_on(result.lines) == words
-  claim keeps_unchanged_lines(layout, printed, result)
+  claim keeps_fixed_lines(layout, printed, mended, result)
+  claim keeps_unchanged_lines(layout, printed, mended, result)
   claim never panics
   claim terminates
 
   passages = passages_of(words)
   proof passages_add_up(layout, words)
-  budgets = budgets_for(layout, printed, passages)
+  budgets = budgets_for(layout, printed, mended, passages)
 
   var new_lines = List<Line>()
   for index, passage in passages {
     invariant new_lines.size <= budgets[..index].sum()
     invariant words_on(new_lines) == passages[..index].flat_map(each => each)
-    invariant if can_keep_all(layout, printed, passages) {
+    invariant if can_keep_fixed(layout, printed, mended, passages) {
+      every done in passages[..index] {
+        is_unchanged(printed, done) or is_kept(mended, done, new_lines)
+      }
+    }
+
+    invariant if can_keep_all(layout, printed, mended, passages) {
       every done in passages[..index] { is_kept(printed, done, new_lines) }
     }
 
     is_last = index == passages.size - 1
-    set = set_passage(layout, printed, passage, budgets[index], runs_on and is_last)
-    prove every done in passages[..index + 1] {
-      if is_kept(printed, done, new_lines) or set == lines_for(printed, done) {
-        is_kept(printed, done, new_lines + set)
-      }
-    } by {
-      stays_kept(printed, done, new_lines, set)
-    }
-
+    set = set_passage(layout, printed, mended, passage, budgets[index], runs_on and is_last)
+    proof stay_kept(printed, passages[..index + 1], new_lines, set)
+    proof stay_kept(mended, passages[..index + 1], new_lines, set)
     new_lines += set
   }
 
@@ -110,64 +140,108 @@ fn unchanged_lines(printed: Page, passage: [Word]) -> List<Line>? {
 fn set_passage(
   layout: Layout,
   printed: Page,
+  mended: Page,
   passage: [Word],
   budget: Size,
   runs_on: Bool,
 ) -> List<Line> {
-  proved require pages.is_allowed(layout, printed) and passage.size > 0
+  proved require pages.is_allowed(layout, printed) and pages.is_allowed(layout, mended)
+  proved require passage.size > 0
   proved require each_fits(layout, passage) and lines_needed(layout, passage) <= budget
   claim result.size <= budget and words_on(result) == passage
   claim every line in result { lines.is_allowed(layout, line) }
-  claim if lines_if_kept(layout, printed, passage) <= budget and is_unchanged(printed, passage) {
+  claim if is_unchanged(printed, passage) and lines_for(printed, passage).size <= budget {
     result == lines_for(printed, passage)
+  }
+
+  claim if is_fixed(printed, mended, passage) and lines_for(mended, passage).size <= budget {
+    result == lines_for(mended, passage)
   }
 
   claim never panics
 
-  if unchanged_lines(printed, passage) is some(kept) and kept.size <= budget { return kept }
+  standing = unchanged_lines(printed, passage) else unchanged_lines(mended, passage)
+  if standing is some(kept) and kept.size <= budget { return kept }
   old_breaks = surviving_breaks(printed.lines_of(passage[0].paragraph.number), passage)
   lines.break_lines(layout, passage, budget, old_breaks, runs_on)
 }
 
-// A printer's line breaks may be deliberate, so unchanged passages get all of their lines if they
-// can.
-fn budgets_for(layout: Layout, printed: Page, passages: [[Word]]) -> List<Size> {
-  proved require pages.is_allowed(layout, printed)
+// A printer's line breaks may be deliberate, so passages with only typo fixes get all of their
+// lines if they can, and then so do the unchanged ones.
+fn budgets_for(layout: Layout, printed: Page, mended: Page, passages: [[Word]]) -> List<Size> {
+  proved require pages.is_allowed(layout, printed) and pages.is_allowed(layout, mended)
   proved require every passage in passages { passage.size > 0 and each_fits(layout, passage) }
   proved require passages.sum(passage => lines_needed(layout, passage))
     <= printed.line_limit(layout)
   claim result.size == passages.size and result.sum() <= printed.line_limit(layout)
   claim every index, budget in result { budget >= lines_needed(layout, passages[index]) }
-  claim if can_keep_all(layout, printed, passages) {
-    every index, budget in result { budget >= lines_if_kept(layout, printed, passages[index]) }
+  claim if can_keep_fixed(layout, printed, mended, passages) {
+    every index, budget in result {
+      budget >= lines_if_fixed(layout, printed, mended, passages[index])
+    }
+  }
+
+  claim if can_keep_all(layout, printed, mended, passages) {
+    every index, budget in result {
+      budget >= lines_if_kept(layout, printed, mended, passages[index])
+    }
   }
 
   claim never panics
 
   limit = printed.line_limit(layout)
   old_sizes = passages.map(passage => Size(printed.lines_of(passage[0].paragraph.number).size))
-  keeping = passages.map(passage => size_if_kept(layout, printed, passage))
-  prove keeping.sum() == passages.sum(passage => lines_if_kept(layout, printed, passage))
-  if keeping.sum(size => i128(size)) <= limit {
-    return line_budgets(limit, keeping, printed: old_sizes)
-  }
-
-  fewest = passages.map(passage => lines.fewest_lines(layout, passage))
-  prove fewest.sum() == passages.sum(passage => lines_needed(layout, passage))
-  line_budgets(limit, fewest, printed: old_sizes)
+  needs = passages.map(passage => need_of(layout, printed, mended, passage))
+  fewest = needs.map(need => need.fewest)
+  fixing = all_or_none(limit, fewest, wanted: needs.map(need => need.if_fixed), printed: old_sizes)
+  keeping = List.filled_by(needs.size, index => needs[index].if_unchanged else fixing[index])
+  least = if keeping.sum(size => i128(size)) <= limit { keeping } else { fixing }
+  line_budgets(limit, least, printed: old_sizes)
 }
 
-fn size_if_kept(layout: Layout, printed: Page, passage: [Word]) -> Size {
-  proved require pages.is_allowed(layout, printed)
-    and passage.size > 0
-    and each_fits(layout, passage)
-  claim result == lines_if_kept(layout, printed, passage)
-    and result >= lines_needed(layout, passage)
+// A passage's lines at its tightest, if it keeps them for its typo fixes, and if it keeps them for
+// being unchanged.
+data Need { fewest: Size, if_fixed: Size, if_unchanged: Size? }
+
+fn need_of(layout: Layout, printed: Page, mended: Page, passage: [Word]) -> Need {
+  proved require pages.is_allowed(layout, printed) and pages.is_allowed(layout, mended)
+  proved require passage.size > 0 and each_fits(layout, passage)
+  claim result.fewest == lines_needed(layout, passage)
+  claim result.if_fixed == lines_if_fixed(layout, printed, mended, passage)
+  claim (result.if_unchanged else result.if_fixed)
+    == lines_if_kept(layout, printed, mended, passage)
+  claim result.fewest <= result.if_fixed <= lines_if_kept(layout, printed, mended, passage)
   claim never panics
 
-  kept = unchanged_lines(printed, passage) else return lines.fewest_lines(layout, passage)
-  proof lines.no_fewer_lines(layout, kept)
-  kept.size
+  fewest = lines.fewest_lines(layout, passage)
+  proof lines.no_fewer_lines(layout, lines_for(printed, passage))
+  proof lines.no_fewer_lines(layout, lines_for(mended, passage))
+  if unchanged_lines(printed, passage) is some(kept) {
+    return Need { fewest, if_fixed: fewest, if_unchanged: kept.size }
+  }
+
+  Need { fewest, if_fixed: unchanged_lines(mended, passage)?.size else fewest, if_unchanged: none }
+}
+
+// Gives each passage all the lines that it wants, or else its fewest, since its lines can't be kept
+// in part.
+fn all_or_none(available: Size, fewest: [Size], wanted: [Size], printed: [Size]) -> List<Size> {
+  proved require fewest.sum() <= available and wanted.size == fewest.size == printed.size
+  proved require every index, size in wanted { size >= fewest[index] }
+  claim result.size == fewest.size and result.sum() <= available
+  claim every index, size in result { fewest[index] <= size <= wanted[index] }
+  claim if wanted.sum() <= available { result == wanted }
+  claim never panics
+
+  var given = copy fewest, spare = available - fewest.sum()
+  for index in reverse nearest_first(fewest, printed) {
+    extra = wanted[index] - given[index]
+    if extra > spare { continue }
+    given[index] = wanted[index]
+    spare -= extra
+  }
+
+  given
 }
 
 // Each passage may have as many lines as it was printed with, or more if it can't do without. If
@@ -179,12 +253,8 @@ fn line_budgets(available: Size, fewest: [Size], printed: [Size]) -> List<Size> 
   claim never panics
   claim result.size == fewest.size and result.sum() <= available
 
-  indexes = List.filled_by(fewest.size, index => index)
-  grown = indexes.filter(index => fewest[index] > printed[index])
-  nearest_first = indexes.sorted_by(index => grown.map(other => (index - other).abs()).min() else 0)
-
   var budgets = copy fewest, spare = available - fewest.sum()
-  for index in reverse nearest_first {
+  for index in reverse nearest_first(fewest, printed) {
     // Every line of the page is either in a budget or spare.
     invariant budgets.size == fewest.size and spare >= 0 and budgets.sum() + spare == available
 
@@ -194,6 +264,13 @@ fn line_budgets(available: Size, fewest: [Size], printed: [Size]) -> List<Size> 
   }
 
   budgets
+}
+
+// The passages' indexes, by how far each is from one that grew.
+fn nearest_first(fewest: [Size], printed: [Size]) -> List<Int> {
+  indexes = List.filled_by(fewest.size, index => index)
+  grown = indexes.filter(index => fewest[index] > printed[index])
+  indexes.sorted_by(index => grown.map(other => (index - other).abs()).min() else 0)
 }
 
 // Where the old lines that are still whole begin and end among the new words.
@@ -213,10 +290,11 @@ fn surviving_breaks(old_lines: [Line], words: [Word]) -> List<Size> {
   breaks
 }
 
-proof fn stays_kept(printed: Page, passage: [Word], earlier: [Line], added: [Line]) {
-  spec kept = lines_for(printed, passage)
-  claim if is_kept(printed, passage, earlier) or added == kept {
-    is_kept(printed, passage, earlier + added)
+proof fn stay_kept(page: Page, passages: [[Word]], earlier: [Line], added: [Line]) {
+  claim every passage in passages {
+    if is_kept(page, passage, earlier) or added == lines_for(page, passage) {
+      is_kept(page, passage, earlier + added)
+    }
   }
 
   all = earlier + added

@@ -2,7 +2,8 @@ import ./samples { book_of, printed_by_hand, shown, small_layout, words_of }
 
 fn after_reset(before: [Str], after: [Str], lines_per_page: Int = 3) -> Text {
   layout = Layout { ..small_layout(), lines_per_page }
-  shown(reset(layout, book_of(before, layout)[0], words_of(after), runs_on: false).lines)
+  printed = book_of(before, layout)[0]
+  shown(reset(layout, printed, printed, words_of(after), runs_on: false).lines)
 }
 
 test "a line is tightened to take a new word, and the others stand" {
@@ -28,7 +29,8 @@ test "the nearest paragraph gives up a line, and only if the page is full" {
 
 fn reset_by_hand(before: [Str], after: [Str], lines_per_page: Int) -> List<Line> {
   layout = Layout { ..small_layout(), lines_per_page }
-  reset(layout, printed_by_hand(before)[0], words_of(after), runs_on: true).lines
+  printed = printed_by_hand(before)[0]
+  reset(layout, printed, printed, words_of(after), runs_on: true).lines
 }
 
 test "unchanged paragraphs keep their lines and spaces, even if the last now runs on" {
@@ -59,6 +61,6 @@ test "words that haven't changed are set as they were" (paragraphs: List<List<Le
     words = page.words()
     runs_on =
       book.get(index + 1) is some(next) and next.words()[0].paragraph == words.last()?.paragraph
-    expect reset(small_layout(), page, words, runs_on) == page
+    expect reset(small_layout(), page, page, words, runs_on) == page
   }
 }

@@ -1,7 +1,9 @@
 // Fixes typos as a compositor would, by touching only the lines that have them.
+import ./books { offset_of }
 import ./changes { Change }
+import ./flow { whole_text, words_before }
 import ./layouts { Layout }
-import ./lines { Line }
+import ./lines { fit, Line, words_on }
 import ./pages { Page }
 import ./splicing
 import ./words { Paragraph, Word }
@@ -18,6 +20,30 @@ fn swapped_word(change: Change) -> Size? {
   at = found.common_prefix(replacement).size
   if replacement.size != found.size or at == found.size { return none }
   if found[at + 1..] == replacement[at + 1..] { at } else { none }
+}
+
+// The word that the change puts at this offset in the printed text, if it fixes a typo there.
+spec fn new_word(printed: [List<Word>], change: Change, offset: Int) -> Word? {
+  at = offset - offset_of(whole_text(printed), change)
+  if swaps(change, at) { change.replacement[at] } else { none }
+}
+
+// `words` are those of the page with this index, with just the typo fixes among `made`.
+pub spec fn has_fixes(printed: [List<Word>], made: [Change], page: Int, words: [Word]) -> Bool {
+  0 <= page < printed.size and words.size == printed[page].size and every at, word in words {
+    is_fixed_word(printed, made, words_before(printed, page) + at, printed[page][at], word)
+  }
+}
+
+spec fn is_fixed_word(
+  printed: [List<Word>],
+  made: [Change],
+  offset: Int,
+  was: Word,
+  word: Word,
+) -> Bool {
+  (any change in made { new_word(printed, change, offset) == word })
+    or (word == was and every change in made { new_word(printed, change, offset) is none })
 }
 
 // A typo fix's new word. `page` is an index, and `at` is the old word's among that page's words.
@@ -41,6 +67,58 @@ pub fn fixed_words(take words: List<Word>, page: Size, fixes: [Fix]) -> List<Wor
 
 // The paragraph that the next line belongs to, in the last printing and in the new one.
 pub data Next { printed: Paragraph?, new: Paragraph? }
+
+pub spec fn is_mended(
+  layout: Layout,
+  page: Page,
+  fixed: [Word],
+  overleaf: Next,
+  new: Page,
+) -> Bool {
+  new.lines.size == page.lines.size and every index, line in page.lines {
+    is_mended_line(
+      layout,
+      line,
+      share_of(page, fixed, index),
+      what_follows(page, index, overleaf),
+      new.lines[index],
+    )
+  }
+}
+
+// Those of `fixed` that stand where this line's words did.
+spec fn share_of(page: Page, fixed: [Word], index: Int) -> [Word] {
+  require 0 <= index < page.lines.size
+
+  start = words_on(page.lines[..index]).size
+  end = start + page.lines[index].words.size
+  if end <= fixed.size { fixed[start..end] } else { [] }
+}
+
+spec fn what_follows(page: Page, index: Int, overleaf: Next) -> Next {
+  if index == page.lines.size - 1 { return overleaf }
+  below = page.lines.get(index + 1)?.words.first()?.paragraph
+  Next { printed: below, new: below }
+}
+
+spec fn is_mended_line(layout: Layout, line: Line, words: [Word], next: Next, new: Line) -> Bool {
+  if words == line.words or not fit(layout, words, layout.space.tightest) { return new == line }
+
+  paragraph = line.words.first()?.paragraph
+  could_widen = line.space < layout.space.loosest and fit(layout, line.words, line.space + 1)
+  was_full = line.words.size > 1 and not could_widen and next.printed == paragraph
+  wanted = if not was_full {
+    line.space
+  } else if next.new == paragraph {
+    layout.space.loosest
+  } else {
+    layout.space.normal
+  }
+
+  new.words == words
+    and fit(layout, words, new.space)
+    and (new.space == wanted or (new.space < wanted and not fit(layout, words, new.space + 1)))
+}
 
 // Puts each of `fixed` where the page's old word stood. A line that can't hold its new words is
 // left with its old ones.
