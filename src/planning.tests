@@ -289,6 +289,78 @@ test "printing after printing, the text has just the corrections that fit" (seed
   }
 }
 
+// Its lines may be short or full, with any space, and some of its pages are blank.
+fn ragged_book(edit rng: random.Rng, paragraph_count: Int) -> List<Page> {
+  var book: List<Page> = [Page { lines: [] }]
+  for number in 1..=paragraph_count {
+    paragraph = Paragraph { number, kind: :prose }
+    for _ in 0..=rng.below(5) {
+      drawn = words.measure(small_layout(), random_words(edit rng, 4), paragraph)
+      count = lines.leading_count(small_layout(), drawn, 5)
+      var line = lines.spaced(small_layout(), drawn[..count], is_justified: true)
+      if rng.below(2) == 0 { line.space = 5 + rng.below(line.space - 4) }
+      while book[book.size - 1].lines.size == 3 or rng.below(4) == 0 {
+        book.push(Page { lines: [] })
+      }
+
+      book[book.size - 1].lines.push(line)
+    }
+  }
+
+  book
+}
+
+// Swaps one word, and quotes up to three on each side. `first` is the earliest that it may quote.
+fn quoted_fix(edit rng: random.Rng, paragraph: [Word], first: Int, at: Int, word: Word) -> Change {
+  start = max(at - rng.below(4), first)
+  end = min(at + 1 + rng.below(4), paragraph.size)
+  replacement = paragraph[start..at] + [word] + paragraph[at + 1..end]
+  Change { at: start, found: paragraph[start..end], replacement }
+}
+
+// Swaps the book's words for `text`, one for one. Only a line that no space can save is too wide.
+fn fixed_by_hand(book: [Page], text: [Word]) -> List<Page> {
+  var fixed = copy book, done = 0
+  for edit page in fixed {
+    for edit line in page.lines {
+      new = text[done..done + line.words.size]
+      done += new.size
+      if new == line.words { continue }
+      is_last = text.get(done)?.paragraph != new[0].paragraph
+      if new.size > 1 and line.width() + new.size - 1 > 95 and not is_last { line.space = 30 }
+      line.words = new
+      while line.width() > 95 and line.space > 5 { line.space -= 1 }
+    }
+  }
+
+  fixed
+}
+
+test "typo fixes change the lines as a compositor would" (seed: u64) {
+  var rng = random.new(seed), fixes = List<Change>()
+  book = ragged_book(edit rng, 4)
+  may_widen = each(false, true)
+  for number in 1..=4 {
+    printed = printed_words(book, number)
+    var first = 0, at = rng.below(8)
+    while at < printed.size {
+      length = 1 + rng.below(printed[at].text.size + if may_widen { 2 } else { 0 })
+      word = Word { text: "x".repeat(length), width: 10 * length, paragraph: printed[at].paragraph }
+      change = quoted_fix(edit rng, printed, first, at, word)
+      first = change.end()
+      at = first + rng.below(8)
+      fixes.push(change)
+    }
+  }
+
+  expected = fixed_by_hand(book, [1, 2, 3, 4].flat_map(number => corrected(book, number, fixes)))
+  result = plan(small_layout(), two_up, book, fixes)
+  expect result.pages.all(page => page.is_within(small_layout()))
+  if not may_widen or expected.all(page => page.is_within(small_layout())) {
+    expect result.pages == expected
+  }
+}
+
 // The words are all different, and most are short, so that a page can be tightened to take more.
 fn numbered_words(edit rng: random.Rng, first: Int, most: Int) -> Text {
   List

@@ -1,7 +1,7 @@
 #!/usr/bin/env python3
 """Sets the largest book through the built server, and takes it over again with pictures.
 
-Each of the two editions is then reprinted, and checked as a printer would.
+Each of the two editions is then reprinted, and checked as a printer would. A third has only its typos fixed.
 """
 import random
 
@@ -102,9 +102,28 @@ def reprint(chair, edition, texts):
     for draft in drafts[:-1]:
         chair.call(201, edition + "/corrections", draft)
     assert chair.call(409, edition + "/corrections", drafts[-1])["error"] == "too_many"
+    release(chair, edition)
 
+
+def release(chair, edition):
     revision = chair.call(200, edition + "/plan")["revision"]
     chair.call(201, edition + "/printings", {"revision": revision})
+
+
+def fix_typos(chair, edition):
+    """Drops a letter from a word on each of many pages, and checks that no other line has changed."""
+    expected, fixed = pages(chair, edition + "/printings/1"), []
+    for page in rng.sample([page for page in expected if page["lines"]], MAX_OPEN):
+        line = max(page["lines"], key=lambda line: len(line["text"]))
+        draft = {"paragraph": line["paragraph"], "find": line["text"], "replace": line["text"][1:]}
+        chair.call(201, edition + "/corrections", draft)
+        line["text"] = draft["replace"]
+        fixed.append(line)
+    release(chair, edition)
+
+    for page, new_page in zip(expected, pages(chair, edition + "/printings/2"), strict=True):
+        for line, new in zip(page["lines"], new_page["lines"], strict=True):
+            assert new == line or (line in fixed and new["text"] == line["text"])
 
 
 def main():
@@ -122,6 +141,7 @@ def main():
         last_page = {"lines": [{**one_more, "paragraph": len(texts) + 1}]}
         taken_over = add(chair, printed, {"pages": sent + [last_page]})
         reprint(chair, taken_over, texts)
+        fix_typos(chair, "/editions/" + chair.call(201, "/editions", printed)["id"])
 
         server.kill()
         server.wait()
