@@ -17,7 +17,7 @@ import ./plates { Plating }
 import ./resetting { holds, keeps_fixed_lines, keeps_unchanged_lines }
 import ./spilling { nearby_pages }
 import ./splicing { is_place, Place }
-import ./typos { Fix, has_fixes, is_mended, Next }
+import ./typos { are_fixes_for, Fix, has_fixes, is_located, is_mended, Next }
 import ./words { Paragraph, all_measured, each_fits, Word }
 
 // `page` is where the correction begins in the new printing. It has to wait if there's an obstacle.
@@ -124,6 +124,7 @@ pub fn plan(layout: Layout, plating: Plating, printed: [Page], changes: [Change]
   }
 
   // Typos are found before any word has moved, since they're fixed in the printed lines.
+  proof can_be_counted(layout, limits, text)
   located = changes.map(change => typos.locate(text, change))
   (made, obstacles) = fit_all(layout, limits, plating, edit text, changes)
   prove every index in 0..changes.size { has_start(whole_text(text), changes[index], made) } by {
@@ -146,7 +147,9 @@ pub fn plan(layout: Layout, plating: Plating, printed: [Page], changes: [Change]
     moved,
     outcomes,
   )
-  new_pages = set_changed_pages(layout, printed, text, fitted_fixes(located, obstacles))
+  fixes = fitted_fixes(located, obstacles)
+  proof has_the_fixes_made(words_by_page(printed), changes, located, obstacles, made, fixes)
+  new_pages = set_changed_pages(layout, printed, text, fixes, proof_only(made))
   proof books.by_page_is_the_text(new_pages)
   prove text == words_by_page(new_pages)
   changed_pages = plates.changed_pages(printed, new_pages)
@@ -407,8 +410,13 @@ fn write_back(
 }
 
 fn fitted_fixes(located: [Fix?], obstacles: [Obstacle?]) -> List<Fix> {
+  proved require located.size == obstacles.size
+  claim are_fitted(located, obstacles, result)
+
   var fixes = List<Fix>()
   for index, obstacle in obstacles {
+    invariant are_fitted(located[..index], obstacles[..index], fixes)
+
     if obstacle is none and located[index] is some(fix) { fixes.push(fix) }
   }
 
@@ -420,19 +428,24 @@ fn set_changed_pages(
   printed: [Page],
   text: [List<Word>],
   fixes: [Fix],
+  made: ProofOnly<List<Change>>,
 ) -> List<Page> {
   proved require text.size == printed.size and can_be_set(layout, limits_of(layout, printed), text)
   proved require every page in printed { pages.is_allowed(layout, page) }
+  proved require are_fixes_for(words_by_page(printed), made, fixes)
   claim never panics
   claim result.size == printed.size
   claim every index, page in result { is_reprint(layout, printed[index], text[index], page) }
+  claim every index, page in result {
+    page == printed[index] or keeps_lines(layout, printed, made, text, index, page)
+  }
 
   var new_pages = List<Page>()
   for index, page in printed {
     if page.words() == text[index] {
       new_pages.push(page)
     } else {
-      new_pages.push(set_page(layout, printed, text, fixes, index))
+      new_pages.push(set_page(layout, printed, text, fixes, made, index))
     }
   }
 
@@ -444,11 +457,24 @@ fn set_page(
   printed: [Page],
   text: [List<Word>],
   fixes: [Fix],
+  made: ProofOnly<List<Change>>,
   index: Size,
 ) -> Page {
+  proved require index < printed.size and text.size == printed.size
+  proved require each_fits(layout, text[index])
+    and holds(layout, printed[index].line_limit(layout), text[index])
+  proved require every page in printed { pages.is_allowed(layout, page) }
+  proved require are_fixes_for(words_by_page(printed), made, fixes)
+  claim never panics
+  claim pages.is_allowed(layout, result) and result.max_lines == printed[index].max_lines
+  claim words_on(result.lines) == text[index]
+  claim keeps_lines(layout, printed, made, text, index, result)
+
   (page, words) = (printed[index], text[index])
   next = overleaf(printed, text, index)
-  mended = typos.mend(layout, page, typos.fixed_words(page.words(), index, fixes), next)
+  fixed = typos.fixed_words(page.words(), index, fixes)
+  proof typos.swaps_in_the_fixes(words_by_page(printed), made, fixes, index, fixed)
+  mended = typos.mend(layout, page, fixed, next)
   if mended.words() == words { return mended }
 
   runs_on = words.last() is some(last) and last.paragraph == next.new
@@ -501,7 +527,28 @@ spec fn paragraph_after(text: [List<Word>], index: Int) -> Paragraph? {
 
 // What follows this page, past any that are blank.
 fn overleaf(printed: [Page], text: [List<Word>], index: Size) -> Next {
+  proved require index < printed.size and text.size == printed.size
+  proved require every page in printed {
+    every line in page.lines { line.words.size > 0 }
+  }
+
+  claim result.printed == paragraph_after(words_by_page(printed), index)
+  claim result.new == paragraph_after(text, index)
+  claim never panics
+
+  proof flow.starts_past_blank_pages(
+    words_by_page(printed)[index + 1..],
+    printed[index + 1..].find_where(page => not page.lines.is_empty()),
+  )
+  proof flow.starts_past_blank_pages(
+    text[index + 1..],
+    text[index + 1..].find_where(page => not page.is_empty()),
+  )
   was = printed[index + 1..].first_where(page => not page.lines.is_empty())
+  prove if was is some(page) {
+    words_on(page.lines) == page.lines[0].words + words_on(page.lines[1..])
+  }
+
   now = text[index + 1..].first_where(page => not page.is_empty())
   Next {
     printed: was.map(page => page.lines[0].words[0].paragraph),

@@ -195,8 +195,24 @@ fn budgets_for(layout: Layout, printed: Page, mended: Page, passages: [[Word]]) 
   fewest = needs.map(need => need.fewest)
   fixing = all_or_none(limit, fewest, wanted: needs.map(need => need.if_fixed), printed: old_sizes)
   keeping = List.filled_by(needs.size, index => needs[index].if_unchanged else fixing[index])
-  least = if keeping.sum(size => i128(size)) <= limit { keeping } else { fixing }
-  line_budgets(limit, least, printed: old_sizes)
+  prove if can_keep_all(layout, printed, mended, passages) {
+    can_keep_fixed(layout, printed, mended, passages)
+  }
+
+  prove if can_keep_fixed(layout, printed, mended, passages) {
+    keeping == passages.map(passage => lines_if_kept(layout, printed, mended, passage))
+  }
+
+  prove if can_keep_all(layout, printed, mended, passages) {
+    keeping.sum() == passages.sum(passage => lines_if_kept(layout, printed, mended, passage))
+  }
+
+  if keeping.sum(size => i128(size)) <= limit {
+    return line_budgets(limit, keeping, printed: old_sizes)
+  }
+
+  prove not can_keep_all(layout, printed, mended, passages)
+  line_budgets(limit, fixing, printed: old_sizes)
 }
 
 // A passage's lines at its tightest, if it keeps them for its typo fixes, and if it keeps them for
@@ -234,7 +250,15 @@ fn all_or_none(available: Size, fewest: [Size], wanted: [Size], printed: [Size])
   claim never panics
 
   var given = copy fewest, spare = available - fewest.sum()
-  for index in reverse nearest_first(fewest, printed) {
+  order = nearest_first(fewest, printed)
+  for turn, index in reverse order {
+    invariant given.size == fewest.size and spare >= 0 and given.sum() + spare == available
+    invariant every i in 0..given.size { fewest[i] <= given[i] <= wanted[i] }
+    invariant if wanted.sum() <= available {
+      every i in order[turn..] { given[i] == wanted[i] }
+    }
+
+    proof leaves_room_for(given, wanted, index)
     extra = wanted[index] - given[index]
     if extra > spare { continue }
     given[index] = wanted[index]
@@ -299,6 +323,12 @@ proof fn stay_kept(page: Page, passages: [[Word]], earlier: [Line], added: [Line
 
   all = earlier + added
   prove has_lines_at(all, earlier.size, added)
+}
+
+proof fn leaves_room_for(given: [Size], wanted: [Size], index: Int) {
+  require given.size == wanted.size, 0 <= index < given.size
+  require every i in 0..given.size { given[i] <= wanted[i] }
+  claim wanted[index] - given[index] <= wanted.sum() - given.sum()
 }
 
 proof fn passages_add_up(layout: Layout, words: [Word]) {

@@ -1,6 +1,8 @@
 // Fixes typos as a compositor would, by touching only the lines that have them.
-import ./books { offset_of }
-import ./changes { Change }
+part proofs/typos
+
+import ./books { is_in_order, offset_of, paragraph_in }
+import ./changes { Change, is_at }
 import ./flow { whole_text, words_before }
 import ./layouts { Layout }
 import ./lines { fit, Line, words_on }
@@ -8,7 +10,11 @@ import ./pages { Page }
 import ./splicing
 import ./words { Paragraph, Word }
 
-// The change is a typo fix, which swaps the word with this index and only quotes its others.
+pub spec fn is_typo_fix(change: Change) -> Bool {
+  any at in 0..change.found.size { swaps(change, at) }
+}
+
+// The change swaps the word with this index and only quotes its others.
 pub spec fn swaps(change: Change, at: Int) -> Bool {
   0 <= at < change.found.size
     and change.replacement.size == change.found.size
@@ -16,6 +22,8 @@ pub spec fn swaps(change: Change, at: Int) -> Bool {
 }
 
 fn swapped_word(change: Change) -> Size? {
+  claim if result is some(at) { swaps(change, at) } else { not is_typo_fix(change) }
+
   Change { found, replacement, .. } = change
   at = found.common_prefix(replacement).size
   if replacement.size != found.size or at == found.size { return none }
@@ -49,8 +57,33 @@ spec fn is_fixed_word(
 // A typo fix's new word. `page` is an index, and `at` is the old word's among that page's words.
 pub data Fix { page: Size, at: Size, word: Word }
 
-// Returns none unless the change is a typo fix.
+pub spec fn is_fix_for(printed: [List<Word>], change: Change, fix: Fix) -> Bool {
+  fix.page < printed.size
+    and fix.at < printed[fix.page].size
+    and new_word(printed, change, words_before(printed, fix.page) + fix.at) == fix.word
+}
+
+pub spec fn is_located(printed: [List<Word>], change: Change, found: Fix?) -> Bool {
+  if found is some(fix) { is_fix_for(printed, change, fix) } else { not is_typo_fix(change) }
+}
+
+// `fixes` are for the typo fixes among `made`, and leave none out.
+pub spec fn are_fixes_for(printed: [List<Word>], made: [Change], fixes: [Fix]) -> Bool {
+  (every fix in fixes {
+    any change in made { is_fix_for(printed, change, fix) }
+  })
+    and every change in made {
+      not is_typo_fix(change) or any fix in fixes { is_fix_for(printed, change, fix) }
+    }
+}
+
 pub fn locate(printed: [List<Word>], change: Change) -> Fix? {
+  proved require is_in_order(whole_text(printed))
+  proved require is_at(paragraph_in(whole_text(printed), change.paragraph()), change)
+  proved require whole_text(printed).size <= Size.max_items()
+  claim is_located(printed, change, result)
+  claim never panics
+
   swapped = try swapped_word(change)
   (page, at) = splicing.position(printed, change.paragraph(), change.at + swapped)
   Fix { page, at, word: change.replacement[swapped] }
@@ -58,11 +91,24 @@ pub fn locate(printed: [List<Word>], change: Change) -> Fix? {
 
 // The words of the page with this index, once its typos are fixed.
 pub fn fixed_words(take words: List<Word>, page: Size, fixes: [Fix]) -> List<Word> {
-  for fix in fixes {
+  proved require every fix in fixes { fix.page != page or fix.at < words.size }
+  claim are_swapped_in(old words, page, fixes, result)
+  claim never panics
+
+  for index, fix in fixes {
+    invariant are_swapped_in(old words, page, fixes[..index], words)
+
     if fix.page == page { words[fix.at] = fix.word }
   }
 
   words
+}
+
+pub spec fn are_swapped_in(printed: [Word], page: Int, fixes: [Fix], words: [Word]) -> Bool {
+  words.size == printed.size and every at, word in words {
+    (any fix in fixes { fix.page == page and fix.at == at and fix.word == word })
+      or (word == printed[at] and every fix in fixes { fix.page != page or fix.at != at })
+  }
 }
 
 // The paragraph that the next line belongs to, in the last printing and in the new one.
@@ -123,8 +169,24 @@ spec fn is_mended_line(layout: Layout, line: Line, words: [Word], next: Next, ne
 // Puts each of `fixed` where the page's old word stood. A line that can't hold its new words is
 // left with its old ones.
 pub fn mend(layout: Layout, page: Page, fixed: [Word], overleaf: Next) -> Page {
+  proved require pages.is_allowed(layout, page) and fixed.size == words_on(page.lines).size
+  claim pages.is_allowed(layout, result) and result.max_lines == page.max_lines
+  claim is_mended(layout, page, fixed, overleaf, result)
+  claim never panics
+
   var mended = List<Line>(), start: Size = 0
   for index, line in page.lines {
+    invariant start == words_on(page.lines[..index]).size and mended.size == index
+    invariant every done in 0..index {
+      is_mended_line(
+        layout,
+        page.lines[done],
+        share_of(page, fixed, done),
+        what_follows(page, done, overleaf),
+        mended[done],
+      )
+    }
+
     end = start + line.words.size
     mended.push(mend_line(layout, line, fixed[start..end], next_after(page, index, overleaf)))
     start = end
@@ -139,6 +201,10 @@ fn next_after(page: Page, index: Size, overleaf: Next) -> Next {
 }
 
 fn mend_line(layout: Layout, line: Line, words: [Word], next: Next) -> Line {
+  proved require lines.is_allowed(layout, line) and words.size == line.words.size
+  claim lines.is_allowed(layout, result) and is_mended_line(layout, line, words, next, result)
+  claim never panics
+
   if words == line.words or not has_room(layout, words, layout.space.tightest) { return line }
   paragraph = line.words[0].paragraph
   if is_full(layout, line, is_last: next.printed != paragraph) {
@@ -154,6 +220,8 @@ fn is_full(layout: Layout, line: Line, is_last: Bool) -> Bool {
   line.words.size > 1 and not has_room(layout, line.words, line.space + 1) and not is_last
 }
 
-fn has_room(layout: Layout, words: [Word], space: Int) -> Bool {
+fn has_room(layout: Layout, words: [Word], space: Size) -> Bool {
+  claim result == (space <= layout.space.loosest and fit(layout, words, space))
+
   space <= layout.space.loosest and lines.leading_count(layout, words, space) == words.size
 }

@@ -35,6 +35,18 @@ pub proof fn page_is_a_slice(pages: [List<Word>], index: Int) {
   claim 0 <= start <= stop <= text.size and pages[index] == text[start..stop]
 }
 
+// `first` is the index of the first page that isn't blank.
+pub proof fn starts_past_blank_pages(pages: [List<Word>], first: Size?) {
+  require if first is some(at) { at < pages.size and pages[at].size > 0 }
+  require every index in 0..(first else pages.size) { pages[index].size == 0 }
+  claim whole_text(pages).first() == if first is some(at) { pages[at].first() } else { none }
+
+  if first is some(at) {
+    prove whole_text(pages[..at]).size == 0
+    page_is_a_slice(pages, at)
+  }
+}
+
 pub proof fn replacing_a_run(before: [List<Word>], first: Int, end: Int, run: [List<Word>]) {
   require 0 <= first <= end <= before.size
 

@@ -169,3 +169,32 @@ proof fn picks_the_waiting(moved: [Change], outcomes: [Outcome]) {
     picks_the_waiting(moved[..moved.size - 1], outcomes[..moved.size - 1])
   }
 }
+
+spec fn are_fitted(located: [Fix?], obstacles: [Obstacle?], fixes: [Fix]) -> Bool {
+  located.size == obstacles.size and every fix: Fix {
+    fixes.has(fix) == any i in 0..located.size { obstacles[i] is none and located[i] == fix }
+  }
+}
+
+proof fn has_the_fixes_made(
+  printed: [List<Word>],
+  open: [Change],
+  located: [Fix?],
+  obstacles: [Obstacle?],
+  made: [Change],
+  fixes: [Fix],
+) {
+  require are_fitted(located, obstacles, fixes), located.size == open.size
+  require every change in made { open.has(change) }
+  require every i in 0..open.size {
+    is_located(printed, open[i], located[i]) and made.has(open[i]) == (obstacles[i] is none)
+  }
+
+  claim are_fixes_for(printed, made, fixes)
+
+  prove every i in 0..open.size {
+    if obstacles[i] is none and located[i] is some(fix) {
+      fixes.has(fix) and typos.is_fix_for(printed, open[i], fix)
+    }
+  }
+}

@@ -1,0 +1,33 @@
+// Ties a fix's place on its page to its offset in the whole text.
+part of typos
+
+pub proof fn swaps_in_the_fixes(
+  printed: [List<Word>],
+  made: [Change],
+  fixes: [Fix],
+  page: Int,
+  words: [Word],
+) {
+  require are_fixes_for(printed, made, fixes), 0 <= page < printed.size
+  require are_swapped_in(printed[page], page, fixes, words)
+  claim has_fixes(printed, made, page, words)
+
+  prove every at in 0..words.size {
+    is_fixed_word(printed, made, words_before(printed, page) + at, printed[page][at], words[at])
+  } by {
+    offset = words_before(printed, page) + at
+    if made.first_where(change => new_word(printed, change, offset) is not none) is some(change) {
+      prove is_typo_fix(change)
+      if fixes.first_where(fix => is_fix_for(printed, change, fix)) is some(fix) {
+        prove words_before(printed, fix.page) + fix.at == offset
+        flow.page_is_a_slice(printed, page)
+        flow.page_is_a_slice(printed, fix.page)
+        if fix.page != page {
+          flow.run_is_a_slice(printed, min(page, fix.page) + 1, max(page, fix.page))
+        }
+
+        prove fix.page == page and fix.at == at
+      }
+    }
+  }
+}
