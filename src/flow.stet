@@ -20,6 +20,12 @@ pub spec fn exercises_stay(before: [List<Word>], after: [List<Word>]) -> Bool {
     and every index in 0..after.size { same_exercises(before[index], after[index]) }
 }
 
+// Each page has as many words as it had.
+pub spec fn breaks_stay(before: [List<Word>], after: [List<Word>]) -> Bool {
+  before.size == after.size
+    and every index in 0..after.size { after[index].size == before[index].size }
+}
+
 pub spec fn whole_text(pages: [List<Word>]) -> [Word] { pages.flat_map(page => page) }
 
 pub spec fn all_words_fit(layout: Layout, pages: [List<Word>]) -> Bool {

@@ -2,7 +2,7 @@
 part proofs/lines
 
 import ./layouts { Layout, Width }
-import ./words { each_fits, Word }
+import ./words { are_no_wider, each_fits, Word }
 
 // `space` is the width of each space between the words.
 pub data Line { words: List<Word>, space: Width }

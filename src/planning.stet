@@ -7,8 +7,8 @@ import ./books {
 }
 import ./changes { are_apart, Change, is_at, is_moved, new_start }
 import ./flow {
-  all_hold, all_words_fit, exercises_stay, is_on_page, Obstacle, same_exercises, whole_text,
-  words_before,
+  all_hold, all_words_fit, breaks_stay, exercises_stay, is_on_page, Obstacle, same_exercises,
+  whole_text, words_before,
 }
 import ./layouts { Layout, MaxLines }
 import ./lines { words_on }
@@ -17,8 +17,8 @@ import ./plates { Plating }
 import ./resetting { holds, keeps_fixed_lines, keeps_unchanged_lines }
 import ./spilling { nearby_pages }
 import ./splicing { is_place, Place }
-import ./typos { are_fixes_for, Fix, has_fixes, is_located, is_mended, Next }
-import ./words { Paragraph, all_measured, each_fits, Word }
+import ./typos { are_fixes_for, Fix, has_fixes, is_located, is_mended, moves_no_word, Next }
+import ./words { all_measured, are_no_wider, each_fits, Paragraph, Word }
 
 // `page` is where the correction begins in the new printing. It has to wait if there's an obstacle.
 pub data Outcome { page: Int, obstacle: Obstacle? }
@@ -111,6 +111,12 @@ pub fn plan(layout: Layout, plating: Plating, printed: [Page], changes: [Change]
       or keeps_lines(layout, printed, result.made, words_by_page(result.pages), index, page)
   }
 
+  // One small typo never changes what "line three" means, anywhere in the book.
+  claim if is_one_narrow_fix(changes) {
+    result.made == changes
+      and every index, page in result.pages { moves_no_word(printed[index], page) }
+  }
+
   var text = printed.map(page => page.words())
   limits = printed.map(page => page.line_limit(layout))
   proof books.by_page_is_the_text(printed)
@@ -168,6 +174,21 @@ pub spec fn limits_of(layout: Layout, book: [Page]) -> [MaxLines] {
   book.map(page => page.max_lines else layout.lines_per_page)
 }
 
+// There's just one change, and it's a typo fix whose new word is no wider than the old.
+pub spec fn is_one_narrow_fix(changes: [Change]) -> Bool {
+  changes.size == 1
+    and typos.is_typo_fix(changes[0])
+    and are_no_wider(changes[0].found, changes[0].replacement)
+}
+
+// `after` has such a fix, and no word has changed pages.
+spec fn has_narrow_fix(before: [List<Word>], made: [Change], after: [List<Word>]) -> Bool {
+  is_one_narrow_fix(made)
+    and has_found_at(whole_text(before), offset_of(whole_text(before), made[0]), made[0])
+    and has_change(before, made[0], after)
+    and breaks_stay(before, after)
+}
+
 // The changes that had to wait.
 pub spec fn still_open(moved: [Change], outcomes: [Outcome]) -> [Change] {
   decreases moved.size
@@ -221,6 +242,10 @@ fn fit_all(
   claim are_apart(result.0) and every change in result.0 { changes.has(change) }
   claim every index, change in changes { result.0.has(change) == (result.1[index] is none) }
   claim result.0.size > 0 or text == old text
+  claim if is_one_narrow_fix(changes) {
+    result.0 == changes and has_narrow_fix(old text, changes, text)
+  }
+
   claim every index, change in changes {
     result.1[index] is none or has_to_wait(layout, limits, text, result.0, change)
   }
@@ -244,6 +269,11 @@ fn fit_all(
     invariant exercises_stay(old text, text) and obstacles.size == changes.size
     invariant every i in 0..changes.size { made.has(changes[i]) == (obstacles[i] is none) }
     invariant made.size == obstacles.count(obstacle => obstacle is none)
+    invariant made.size > 0 or text == old text
+    invariant if is_one_narrow_fix(changes) and made.size > 0 {
+      has_narrow_fix(old text, changes, text)
+    }
+
     decreases changes.size - made.size
 
     made_earlier = made.size
@@ -252,6 +282,11 @@ fn fit_all(
       invariant is_corrected(printed, made, whole_text(text))
       invariant every i in 0..changes.size { made.has(changes[i]) == (obstacles[i] is none) }
       invariant made_earlier <= made.size == obstacles.count(obstacle => obstacle is none)
+      invariant made.size > 0 or text == old text
+      invariant if is_one_narrow_fix(changes) and (made.size > 0 or turn > 0) {
+        made.size > 0 and has_narrow_fix(old text, changes, text)
+      }
+
       invariant made.size > made_earlier or every i in order[..turn] {
         obstacles[i] is none or has_to_wait(layout, limits, text, made, changes[i])
       }
@@ -262,6 +297,8 @@ fn fit_all(
       proof can_be_counted(layout, limits, text)
       change = changes[index].after(made)
       proof books.corrects_one_more(printed, made, whole_text(text), changes[index], change)
+      prove made.size > 0 or change == changes[index]
+      proof books.finds_the_words(whole_text(text), change)
       obstacles[index] = fit(layout, limits, plating, edit text, edit spoiled_plates, change)
       if obstacles[index] is none { made.push(changes[index]) }
     }
@@ -312,6 +349,9 @@ fn fit(
   claim if result is none { has_change(old text, change, text) }
   claim if result is not none { has_no_room(layout, limits, text, change) }
   claim far_pages_stay(old text, change, text)
+  claim if are_no_wider(change.found, change.replacement) {
+    result is none and breaks_stay(old text, text)
+  }
 
   proof can_be_counted(layout, limits, text)
   place = splicing.place_of(text, change)
@@ -322,13 +362,9 @@ fn fit(
   var trial = copy nearby
   proof run_has_the_words(text, change, place, first, end)
   splicing.splice(edit trial, place.first_page - first, place.start, change)
-  proof spliced_words_fit(
-    layout,
-    nearby,
-    words_before(nearby, place.first_page - first) + place.start,
-    change,
-    trial,
-  )
+  spec offset = words_before(nearby, place.first_page - first) + place.start
+  proof spliced_words_fit(layout, nearby, offset, change, trial)
+  proof narrower_pages_hold(layout, limits[first..end], nearby, offset, change, trial)
 
   plates = List.filled_by(nearby.size, index => plating.plate_of(first + index + 1))
   if spilling.make_room(layout, limits[first..end], plates, spoiled_plates, nearby, edit trial)
@@ -440,6 +476,10 @@ fn set_changed_pages(
     page == printed[index] or keeps_lines(layout, printed, made, text, index, page)
   }
 
+  claim if has_narrow_fix(words_by_page(printed), made, text) {
+    every index, page in result { moves_no_word(printed[index], page) }
+  }
+
   var new_pages = List<Page>()
   for index, page in printed {
     if page.words() == text[index] {
@@ -469,11 +509,15 @@ fn set_page(
   claim pages.is_allowed(layout, result) and result.max_lines == printed[index].max_lines
   claim words_on(result.lines) == text[index]
   claim keeps_lines(layout, printed, made, text, index, result)
+  claim if has_narrow_fix(words_by_page(printed), made, text) {
+    moves_no_word(printed[index], result)
+  }
 
   (page, words) = (printed[index], text[index])
   next = overleaf(printed, text, index)
   fixed = typos.fixed_words(page.words(), index, fixes)
   proof typos.swaps_in_the_fixes(words_by_page(printed), made, fixes, index, fixed)
+  proof narrow_fix_gives_the_page(words_by_page(printed), made, text, index, fixed)
   mended = typos.mend(layout, page, fixed, next)
   if mended.words() == words { return mended }
 

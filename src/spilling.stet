@@ -27,7 +27,7 @@ pub fn make_room(
     or (is_solution(layout, limits, old pages, pages) and all_words_fit(layout, pages))
   claim result is none
     or every other: List<List<Word>> { not is_solution(layout, limits, old pages, other) }
-  claim if all_hold(layout, limits, old pages) { pages == old pages }
+  claim if all_hold(layout, limits, old pages) { result is none and pages == old pages }
   claim never panics
 
   if flow.can_all_hold(layout, limits, pages) { return none }

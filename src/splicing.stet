@@ -6,7 +6,7 @@ import ./books {
   replaced_at,
 }
 import ./changes { Change, is_at }
-import ./flow { exercises_stay, is_on_page, same_exercises, whole_text, words_before }
+import ./flow { breaks_stay, exercises_stay, is_on_page, same_exercises, whole_text, words_before }
 import ./words { has_exercise, Word }
 
 // Where a change's words are. These are indexes, and `start` is among the first page's words.
@@ -66,12 +66,14 @@ pub fn splice(edit pages: [List<Word>], first_page: Size, start: Size, change: C
   claim never panics
   claim exercises_stay(old pages, pages)
   claim whole_text(pages) == replaced_at(text, offset, change)
+  claim if change.replacement.size == change.found.size { breaks_stay(old pages, pages) }
 
   shared = shared_ends(change)
   var done: Size = 0
   for index in first_page..pages.size {
     // The found words that are done have given way to their part of the replacement.
     invariant done < change.found.size and exercises_stay(old pages, pages)
+    invariant if change.replacement.size == change.found.size { breaks_stay(old pages, pages) }
     invariant every later in index..pages.size { pages[later] == (old pages)[later] }
     invariant if index == first_page {
       done == 0

@@ -1,14 +1,14 @@
 // Fixes typos as a compositor would, by touching only the lines that have them.
 part proofs/typos
 
-import ./books { is_in_order, offset_of, paragraph_in }
+import ./books { is_in_order, offset_of, paragraph_in, replaced_at }
 import ./changes { Change, is_at }
-import ./flow { whole_text, words_before }
+import ./flow { breaks_stay, whole_text, words_before }
 import ./layouts { Layout }
 import ./lines { fit, Line, words_on }
 import ./pages { Page }
 import ./splicing
-import ./words { Paragraph, Word }
+import ./words { are_no_wider, Paragraph, Word }
 
 pub spec fn is_typo_fix(change: Change) -> Bool {
   any at in 0..change.found.size { swaps(change, at) }
@@ -166,17 +166,27 @@ spec fn is_mended_line(layout: Layout, line: Line, words: [Word], next: Next, ne
     and (new.space == wanted or (new.space < wanted and not fit(layout, words, new.space + 1)))
 }
 
+// Each line has as many words as it had, and is exactly as it was unless one of them has changed.
+pub spec fn moves_no_word(printed: Page, new: Page) -> Bool {
+  new.lines.size == printed.lines.size and every index, line in new.lines {
+    was = printed.lines[index]
+    line == was or (line.words != was.words and line.words.size == was.words.size)
+  }
+}
+
 // Puts each of `fixed` where the page's old word stood. A line that can't hold its new words is
 // left with its old ones.
 pub fn mend(layout: Layout, page: Page, fixed: [Word], overleaf: Next) -> Page {
   proved require pages.is_allowed(layout, page) and fixed.size == words_on(page.lines).size
   claim pages.is_allowed(layout, result) and result.max_lines == page.max_lines
-  claim is_mended(layout, page, fixed, overleaf, result)
+  claim is_mended(layout, page, fixed, overleaf, result) and moves_no_word(page, result)
+  claim if are_no_wider(words_on(page.lines), fixed) { words_on(result.lines) == fixed }
   claim never panics
 
   var mended = List<Line>(), start: Size = 0
   for index, line in page.lines {
     invariant start == words_on(page.lines[..index]).size and mended.size == index
+    invariant if are_no_wider(words_on(page.lines), fixed) { words_on(mended) == fixed[..start] }
     invariant every done in 0..index {
       is_mended_line(
         layout,
@@ -188,6 +198,13 @@ pub fn mend(layout: Layout, page: Page, fixed: [Word], overleaf: Next) -> Page {
     }
 
     end = start + line.words.size
+    prove if are_no_wider(words_on(page.lines), fixed) {
+      fit(layout, fixed[start..end], layout.space.tightest)
+    } by {
+      prove words_on(page.lines)[start..end] == line.words
+      lines.narrower_words_fit(layout, line.words, fixed[start..end], layout.space.tightest)
+    }
+
     mended.push(mend_line(layout, line, fixed[start..end], next_after(page, index, overleaf)))
     start = end
   }

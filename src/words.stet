@@ -23,6 +23,13 @@ pub spec fn each_fits(layout: Layout, words: [Word]) -> Bool {
   every word in words { word.width <= layout.line_width }
 }
 
+// Each new word could stand in the old one's place.
+pub spec fn are_no_wider(was: [Word], new: [Word]) -> Bool {
+  new.size == was.size and every at in 0..new.size {
+    new[at].width <= was[at].width and new[at].paragraph == was[at].paragraph
+  }
+}
+
 pub type Unsettable = blank | no_width(Char) | too_wide(word_number: Int)
 
 // The word's width is the sum of the widths that the edition gives its characters.

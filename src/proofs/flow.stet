@@ -35,6 +35,18 @@ pub proof fn page_is_a_slice(pages: [List<Word>], index: Int) {
   claim 0 <= start <= stop <= text.size and pages[index] == text[start..stop]
 }
 
+pub proof fn pages_start_alike(before: [List<Word>], after: [List<Word>], index: Int) {
+  require breaks_stay(before, after), 0 <= index <= after.size
+  claim words_before(after, index) == words_before(before, index)
+  decreases index
+
+  if index > 0 {
+    pages_start_alike(before, after, index - 1)
+    page_is_a_slice(before, index - 1)
+    page_is_a_slice(after, index - 1)
+  }
+}
+
 // `first` is the index of the first page that isn't blank.
 pub proof fn starts_past_blank_pages(pages: [List<Word>], first: Size?) {
   require if first is some(at) { at < pages.size and pages[at].size > 0 }

@@ -78,6 +78,24 @@ pub proof fn paragraphs_add_up(layout: Layout, words: [Word], at: Int) {
   }
 }
 
+pub proof fn narrower_words_fit(layout: Layout, was: [Word], new: [Word], space: Int) {
+  require are_no_wider(was, new)
+  claim if fit(layout, was, space) { fit(layout, new, space) }
+}
+
+pub proof fn narrower_words_need_no_more(layout: Layout, was: [Word], new: [Word]) {
+  require are_no_wider(was, new)
+  claim lines_needed(layout, new) <= lines_needed(layout, was)
+  decreases was.size
+
+  if was.size > 0 {
+    start = last_line_start(layout, was, 0)
+    narrower_words_fit(layout, was[start..], new[start..], layout.space.tightest)
+    any_last_line(layout, new, start)
+    narrower_words_need_no_more(layout, was[..start], new[..start])
+  }
+}
+
 proof fn any_last_line(layout: Layout, words: [Word], start: Int) {
   require 0 <= start < words.size, can_be_a_line(layout, words[start..])
   claim lines_needed(layout, words) <= 1 + lines_needed(layout, words[..start])

@@ -198,3 +198,62 @@ proof fn has_the_fixes_made(
     }
   }
 }
+
+proof fn pages_are_no_wider(
+  before: [List<Word>],
+  offset: Int,
+  change: Change,
+  after: [List<Word>],
+) {
+  require are_no_wider(change.found, change.replacement), breaks_stay(before, after)
+  require whole_text(after) == replaced_at(whole_text(before), offset, change)
+  claim every index in 0..after.size { are_no_wider(before[index], after[index]) }
+
+  prove are_no_wider(whole_text(before), whole_text(after))
+  prove every index in 0..after.size { are_no_wider(before[index], after[index]) } by {
+    flow.pages_start_alike(before, after, index)
+    flow.page_is_a_slice(before, index)
+    flow.page_is_a_slice(after, index)
+  }
+}
+
+proof fn narrower_pages_hold(
+  layout: Layout,
+  limits: [MaxLines],
+  before: [List<Word>],
+  offset: Int,
+  change: Change,
+  after: [List<Word>],
+) {
+  require all_hold(layout, limits, before)
+  require whole_text(after) == replaced_at(whole_text(before), offset, change)
+  claim if are_no_wider(change.found, change.replacement) and breaks_stay(before, after) {
+    all_hold(layout, limits, after)
+  }
+
+  if are_no_wider(change.found, change.replacement) and breaks_stay(before, after) {
+    pages_are_no_wider(before, offset, change, after)
+    prove every index in 0..after.size { holds(layout, limits[index], after[index]) } by {
+      lines.narrower_words_need_no_more(layout, before[index], after[index])
+    }
+  }
+}
+
+proof fn narrow_fix_gives_the_page(
+  printed: [List<Word>],
+  made: [Change],
+  text: [List<Word>],
+  index: Int,
+  fixed: [Word],
+) {
+  require has_fixes(printed, made, index, fixed)
+  claim if has_narrow_fix(printed, made, text) {
+    fixed == text[index] and are_no_wider(printed[index], fixed)
+  }
+
+  if has_narrow_fix(printed, made, text) {
+    prove made == [made[0]]
+    typos.one_fix_is_the_change(printed, made[0], text, index, fixed)
+    pages_are_no_wider(printed, offset_of(whole_text(printed), made[0]), made[0], text)
+  }
+}

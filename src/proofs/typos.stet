@@ -31,3 +31,28 @@ pub proof fn swaps_in_the_fixes(
     }
   }
 }
+
+// Making a typo fix in the text gives each page the same words as fixing it in its line.
+pub proof fn one_fix_is_the_change(
+  printed: [List<Word>],
+  change: Change,
+  text: [List<Word>],
+  page: Int,
+  words: [Word],
+) {
+  require is_typo_fix(change), has_fixes(printed, [change], page, words), breaks_stay(printed, text)
+  require books.has_found_at(whole_text(printed), offset_of(whole_text(printed), change), change)
+  require whole_text(text)
+    == replaced_at(whole_text(printed), offset_of(whole_text(printed), change), change)
+  claim words == text[page]
+
+  flow.pages_start_alike(printed, text, page)
+  flow.page_is_a_slice(printed, page)
+  flow.page_is_a_slice(text, page)
+  prove every at in 0..words.size { words[at] == text[page][at] } by {
+    offset = words_before(printed, page) + at
+    prove words[at] == (new_word(printed, change, offset) else whole_text(printed)[offset])
+    prove whole_text(text)[offset]
+      == (new_word(printed, change, offset) else whole_text(printed)[offset])
+  }
+}
