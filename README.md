@@ -52,6 +52,25 @@ lines, each with its `page`, its `line` on that page and the first `error` here 
 | `exercise_split` | Continues an exercise, and is first on its page |
 | `too_many_lines` | Is beyond its page's `max_lines` |
 
+## Fixing a typo
+
+A correction is a typo fix if it swaps one word for one other. It may quote unchanged words on either
+side, even from another line or page, and is drafted and reported like any correction. Where typo fixes
+are all that changes a paragraph's words on a page, in prose or an exercise of any edition:
+- The paragraph keeps its line breaks there, and each new word stands where the old one stood.
+- Each line keeps its space, except a full line with a fix, which is spaced again like one that's sent
+  without `space`. A full line has several words, couldn't have taken a space one unit wider, and isn't
+  its paragraph's last.
+
+Any other correction still sets its paragraph again as prose on that page, even if it's verse, as in
+[example/verse.json](example/verse.json). So to mend two words of a poem, draft two corrections.
+
+No line or page may be too large, so a typo fix has to give in at times:
+- A line that a wider word would overflow takes the widest space that fits. If none does, the paragraph
+  is set again as prose on that page.
+- So is a paragraph whose lines another correction needs, if closing up the page's paragraphs that have
+  no such fixes wouldn't make room.
+
 ## The chair
 
 There's one chair, who leaves by handing the office to another account. If the chair is lost, start
@@ -118,7 +137,12 @@ The proofs take Stet's store and sign-in at their word, and don't cover running 
 - If no correction fits, no page changes. Fitting one changes no page that's more than two from it.
   That's proved of each correction by itself, and not of the whole plan.
 - A page whose words haven't changed is left exactly as it was. On one that changes, the paragraphs
-  whose words there are unchanged keep their lines and spaces, if the page has room to keep them all.
+  with only typo fixes, whose lines can hold them, are set as [above](#fixing-a-typo), if the page has room to
+  keep them all. Those whose words there are unchanged keep their lines and spaces, if it has room to
+  keep all of those too. Which paragraphs give up lines when it hasn't is only tested.
+- If the only open correction is a typo fix whose new word is no wider than the old, it fits, every
+  other word stays on its line, and every other line is exactly as it was. That the same holds while
+  other corrections wait is only tested.
 - The report lists exactly the pages that differ, and exactly the plates that carry one of them,
   counting the front matter. Each plate is there once, with all of its pages. It has each open
   correction once, as fitted or as waiting, with the page on which it begins. Joining a correction's
