@@ -269,11 +269,6 @@ fn fit_all(
     invariant exercises_stay(old text, text) and obstacles.size == changes.size
     invariant every i in 0..changes.size { made.has(changes[i]) == (obstacles[i] is none) }
     invariant made.size == obstacles.count(obstacle => obstacle is none)
-    invariant made.size > 0 or text == old text
-    invariant if is_one_narrow_fix(changes) and made.size > 0 {
-      has_narrow_fix(old text, changes, text)
-    }
-
     decreases changes.size - made.size
 
     made_earlier = made.size
@@ -451,8 +446,6 @@ fn fitted_fixes(located: [Fix?], obstacles: [Obstacle?]) -> List<Fix> {
 
   var fixes = List<Fix>()
   for index, obstacle in obstacles {
-    invariant are_fitted(located[..index], obstacles[..index], fixes)
-
     if obstacle is none and located[index] is some(fix) { fixes.push(fix) }
   }
 

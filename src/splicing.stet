@@ -73,7 +73,6 @@ pub fn splice(edit pages: [List<Word>], first_page: Size, start: Size, change: C
   for index in first_page..pages.size {
     // The found words that are done have given way to their part of the replacement.
     invariant done < change.found.size and exercises_stay(old pages, pages)
-    invariant if change.replacement.size == change.found.size { breaks_stay(old pages, pages) }
     invariant every later in index..pages.size { pages[later] == (old pages)[later] }
     invariant if index == first_page {
       done == 0

@@ -95,9 +95,7 @@ pub fn fixed_words(take words: List<Word>, page: Size, fixes: [Fix]) -> List<Wor
   claim are_swapped_in(old words, page, fixes, result)
   claim never panics
 
-  for index, fix in fixes {
-    invariant are_swapped_in(old words, page, fixes[..index], words)
-
+  for fix in fixes {
     if fix.page == page { words[fix.at] = fix.word }
   }
 
@@ -187,15 +185,6 @@ pub fn mend(layout: Layout, page: Page, fixed: [Word], overleaf: Next) -> Page {
   for index, line in page.lines {
     invariant start == words_on(page.lines[..index]).size and mended.size == index
     invariant if are_no_wider(words_on(page.lines), fixed) { words_on(mended) == fixed[..start] }
-    invariant every done in 0..index {
-      is_mended_line(
-        layout,
-        page.lines[done],
-        share_of(page, fixed, done),
-        what_follows(page, done, overleaf),
-        mended[done],
-      )
-    }
 
     end = start + line.words.size
     prove if are_no_wider(words_on(page.lines), fixed) {

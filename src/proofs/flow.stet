@@ -40,11 +40,7 @@ pub proof fn pages_start_alike(before: [List<Word>], after: [List<Word>], index:
   claim words_before(after, index) == words_before(before, index)
   decreases index
 
-  if index > 0 {
-    pages_start_alike(before, after, index - 1)
-    page_is_a_slice(before, index - 1)
-    page_is_a_slice(after, index - 1)
-  }
+  if index > 0 { pages_start_alike(before, after, index - 1) }
 }
 
 // `first` is the index of the first page that isn't blank.
@@ -52,11 +48,6 @@ pub proof fn starts_past_blank_pages(pages: [List<Word>], first: Size?) {
   require if first is some(at) { at < pages.size and pages[at].size > 0 }
   require every index in 0..(first else pages.size) { pages[index].size == 0 }
   claim whole_text(pages).first() == if first is some(at) { pages[at].first() } else { none }
-
-  if first is some(at) {
-    prove whole_text(pages[..at]).size == 0
-    page_is_a_slice(pages, at)
-  }
 }
 
 pub proof fn replacing_a_run(before: [List<Word>], first: Int, end: Int, run: [List<Word>]) {

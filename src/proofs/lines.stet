@@ -90,7 +90,6 @@ pub proof fn narrower_words_need_no_more(layout: Layout, was: [Word], new: [Word
 
   if was.size > 0 {
     start = last_line_start(layout, was, 0)
-    narrower_words_fit(layout, was[start..], new[start..], layout.space.tightest)
     any_last_line(layout, new, start)
     narrower_words_need_no_more(layout, was[..start], new[..start])
   }

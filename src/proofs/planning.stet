@@ -212,8 +212,6 @@ proof fn pages_are_no_wider(
   prove are_no_wider(whole_text(before), whole_text(after))
   prove every index in 0..after.size { are_no_wider(before[index], after[index]) } by {
     flow.pages_start_alike(before, after, index)
-    flow.page_is_a_slice(before, index)
-    flow.page_is_a_slice(after, index)
   }
 }
 
@@ -252,8 +250,6 @@ proof fn narrow_fix_gives_the_page(
   }
 
   if has_narrow_fix(printed, made, text) {
-    prove made == [made[0]]
     typos.one_fix_is_the_change(printed, made[0], text, index, fixed)
-    pages_are_no_wider(printed, offset_of(whole_text(printed), made[0]), made[0], text)
   }
 }

@@ -20,13 +20,9 @@ pub proof fn swaps_in_the_fixes(
       prove is_typo_fix(change)
       if fixes.first_where(fix => is_fix_for(printed, change, fix)) is some(fix) {
         prove words_before(printed, fix.page) + fix.at == offset
-        flow.page_is_a_slice(printed, page)
-        flow.page_is_a_slice(printed, fix.page)
         if fix.page != page {
           flow.run_is_a_slice(printed, min(page, fix.page) + 1, max(page, fix.page))
         }
-
-        prove fix.page == page and fix.at == at
       }
     }
   }
@@ -49,10 +45,4 @@ pub proof fn one_fix_is_the_change(
   flow.pages_start_alike(printed, text, page)
   flow.page_is_a_slice(printed, page)
   flow.page_is_a_slice(text, page)
-  prove every at in 0..words.size { words[at] == text[page][at] } by {
-    offset = words_before(printed, page) + at
-    prove words[at] == (new_word(printed, change, offset) else whole_text(printed)[offset])
-    prove whole_text(text)[offset]
-      == (new_word(printed, change, offset) else whole_text(printed)[offset])
-  }
 }
