@@ -122,7 +122,9 @@ across lines or quoted in part. Type a space there to end it.
 
 The proofs take Stet's store and sign-in at their word, and don't cover running out of time or memory.
 
-**Proved of the typesetting,** for the first printing and for every plan:
+**Proved of the typesetting,** for the first printing and for every plan. Here a page has *room* for words
+if they fit its `max_lines` when *closed up*: set as prose at the tightest space, even if they were
+verse or an exercise's choices.
 - No line is too wide or spaced beyond the edition's limits, and no page has more lines than its
   `max_lines`. Each word's width is the sum of the edition's widths for its characters.
 - A book that's taken over has the words that were sent, on the same lines and pages, with the same
@@ -131,25 +133,31 @@ The proofs take Stet's store and sign-in at their word, and don't cover running 
 - The first printing has each paragraph's words in order, and keeps each exercise on one page. A
   reprint has as many pages as the printing before, and each page has the same exercises and `max_lines`.
 - A reprint has the words of the printing before, with the corrections that fit and no other change.
-- A correction waits only if the new printing has no room for it: no page breaks within two pages of
-  it would make room within their `max_lines`, without moving an exercise. The order in which
-  corrections are given room is only tested, and so is which `obstacle` is given.
-- If no correction fits, no page changes. Fitting one changes no page that's more than two from it.
-  That's proved of each correction by itself, and not of the whole plan.
-- A page whose words haven't changed is left exactly as it was. On one that changes, the paragraphs
-  with only typo fixes, whose lines can hold them, are set as [above](#fixing-a-typo), if the page has room to
-  keep them all. Those whose words there are unchanged keep their lines and spaces, if it has room to
-  keep all of those too. Which paragraphs give up lines when it hasn't is only tested.
+- A correction waits only if the new printing has no room for it, even by moving prose among the pages
+  within two of it. The order in which corrections are given room is only tested, and so is which
+  `obstacle` is given.
+- If no correction fits, no page changes. Each one that fits changes only pages within two of where
+  its words are when its turn comes. That limit isn't proved of the whole plan.
 - If the only open correction is a typo fix whose new word is no wider than the old, it fits, every
   other word stays on its line, and every other line is exactly as it was. That the same holds while
   other corrections wait is only tested.
+- These three rules go by the words that end up on each page. With several corrections, or a wider
+  word, it's only tested that words stay on their page when it has room for them.
+  - A page whose words haven't changed is left exactly as it was.
+  - A paragraph with only typo fixes on a page is set as [above](#fixing-a-typo), if each line can hold its
+    new words, and the page can keep the lines of all such paragraphs by closing up the others.
+  - A paragraph whose words on a page haven't changed keeps its lines and spaces, if the page can keep
+    those of all such paragraphs, and of those with only typo fixes, by closing up the others.
+
+  If a page can't keep them all, nothing is proved about which it closes up, and it may close up more
+  than it has to (see [REVIEWS.md](REVIEWS.md)). The report doesn't say which, so read that page's proof.
 - The report lists exactly the pages that differ, and exactly the plates that carry one of them,
   counting the front matter. Each plate is there once, with all of its pages. It has each open
-  correction once, as fitted or as waiting, with the page on which it begins. Joining a correction's
-  words into `find` and `replace` is only tested.
-- Planning finishes and never panics, given a sound book whose open corrections point at their words
-  and don't overlap. The first printing is such a book, and so is each reprint, with the corrections
-  that wait. That the stored rows still are is checked on saving, and again before each plan.
+  correction once, as fitted or as waiting, with the page on which its quoted words begin. Joining a
+  correction's words into `find` and `replace` is only tested.
+- Planning finishes and never panics, if the book keeps the rules above, and its open corrections point
+  at their words and don't overlap. The first printing is such a book, and so is each reprint, with the
+  corrections that wait. That the stored rows still are is checked on saving, and again before each plan.
 
 **Proved of every route that saves,** and checked on saving too:
 - Editions, printings and their pages are never changed or removed, and printings are released in order.
