@@ -1,14 +1,7 @@
 # Notes
 
 ## Open questions for the owner
-A typo fix can't always keep its lines without breaking rule 2 or 4, and those rules win. Are these the
-right ways to give in?
-- If a wider word would make its line too wide at the space that it had, the line keeps its words and
-  takes the widest space that fits. If even the tightest is too wide, the paragraph is set again as
-  prose on that page, even if it's verse. The fix doesn't wait, since there's room for it.
-- If another correction needs the lines, a paragraph with only typo fixes is set again as prose too. It's
-  the last on its page to give up a line, after the unchanged ones, but it does so before the page
-  passes words to a neighbor.
+None.
 
 ## What must always hold
 1. Within an edition, every exercise stays on the page where it was first printed, and the book keeps
@@ -55,6 +48,8 @@ right ways to give in?
 - A waiting correction's obstacle is `exercise_would_move` if pushing the text on would push an exercise off its page, and otherwise `no_room`, even if an exercise is all that keeps it from room on an earlier page.
 - A typo fix swaps one word for one other, and may quote any unchanged words around it. A correction that swaps two isn't one, even if they're on different pages.
 - Where typo fixes are all that changes a paragraph's words on a page, it keeps its line breaks and spaces there, but a full line with a fix is spaced again. A correction that waits, or only quotes that page, doesn't count against this. Words that flow on or off the page do.
+- If a typo fix's wider word would make its line too wide, the line keeps its words and takes the widest space that fits. If none does, the paragraph is set as prose on that page, even if it's verse, and the fix doesn't wait.
+- If another correction needs the lines, a paragraph with only typo fixes is set as prose too. It's the last on its page to be closed up, but that comes before words pass to a neighboring page.
 - Whether a line was full goes by the last printing. If it has since become its paragraph's last, it's spaced as a last line.
 - If a page can't keep the lines of all its paragraphs with only typo fixes, those nearest to one that grew are set again first.
 - On a page that changes, paragraphs whose words there are unchanged keep their lines and spaces, if the page can hold its other words with all of those kept, and those with only typo fixes too. If it can't, those nearest to one that grew give up lines first, and any that gives up none is still kept.
