@@ -1,5 +1,6 @@
 // Tests that a reprint changes no more than it has to.
-import ./changes
+import random
+import ./changes { Change }
 import ./layouts { Layout, LinesPerPage, Spacing }
 import ./lines
 import ./pages { Page }
@@ -74,4 +75,100 @@ test "words that are only quoted aren't pulled back by a cut before them" {
   cut = (1, "aaa bbb ccc ddd eee fff ggg hhh iii", "ddd eee fff ggg hhh ixi")
   expect shown(planned(3, ["aaa bbb ccc / ddd eee fff | ggg hhh iii / jjj"], [cut]))
     == "ddd eee fff | ggg hhh ixi / jjj"
+}
+
+// With this many to choose from, no word is drawn twice.
+const all_different = 1 << 60
+
+fn drawn_words(
+  edit rng: random.Rng,
+  vocabulary: Int,
+  paragraph: Paragraph,
+  count: Size,
+) -> List<Word> {
+  List.filled_by(count, _ => {
+    id = rng.below(vocabulary)
+    Word { text: "{id}", width: [20, 30, 10, 45, 20, 30, 60][id % 7], paragraph }
+  })
+}
+
+// Its paragraphs often run over a page, its lines may be short, and some of its pages are blank.
+// A page's `max_lines` leaves it `spare` lines or fewer.
+fn drawn_book(edit rng: random.Rng, vocabulary: Int, page_count: Size, spare: Size) -> List<Page> {
+  layout = layout_of(100)
+  var book = List<Page>(), paragraph = Paragraph { number: 1, kind: :prose }
+  for _ in 0..page_count {
+    var page = Page { lines: [] }
+    for at in 0..if rng.below(8) == 0 { 0 } else { 1 + rng.below(3) } {
+      if rng.below(6) == 0 or (paragraph.kind is :exercise and (at == 0 or rng.below(2) == 0)) {
+        kind: words.Kind = if rng.below(3) == 0 { :exercise } else { :prose }
+        paragraph = Paragraph { number: paragraph.number + 1, kind }
+      }
+
+      drawn = drawn_words(edit rng, vocabulary, paragraph, 1 + rng.below(9))
+      count = lines.leading_count(layout, drawn, 2)
+      page.lines.push(lines.spaced(layout, drawn[..count], is_justified: true))
+    }
+
+    page.max_lines = page.lines.size + min(rng.below(2 * spare + 1), spare)
+    book.push(page)
+  }
+
+  book
+}
+
+// Quotes up to `most` words from this offset in the text, and adds, cuts or replaces some in a few
+// places.
+fn drawn_change(
+  edit rng: random.Rng,
+  vocabulary: Int,
+  text: [Word],
+  start: Int,
+  most: Int,
+) -> Change {
+  paragraph = text[start].paragraph
+  found = text[start..].first_items(1 + rng.below(most)).filter(word => word.paragraph == paragraph)
+  var replacement = copy found, edits = 1 + rng.below(3)
+  while edits > 0 or replacement.is_empty() or replacement == found {
+    at = rng.below(replacement.size + 1)
+    end = min(at + rng.below(2) * rng.below(5), replacement.size)
+    added = drawn_words(edit rng, vocabulary, paragraph, rng.below(4))
+    replacement = replacement[..at] + added + replacement[end..]
+    edits -= 1
+  }
+
+  Change { at: text[..start].count(word => word.paragraph == paragraph), found, replacement }
+}
+
+fn drawn_changes(edit rng: random.Rng, vocabulary: Int, text: [Word], most: Int) -> List<Change> {
+  var drawn = List<Change>(), start = rng.below(6)
+  while start < text.size {
+    change = drawn_change(edit rng, vocabulary, text, start, most)
+    start += change.found.size + rng.below(6)
+    drawn.push(change)
+  }
+
+  rng.shuffle(edit drawn)
+  drawn
+}
+
+// Both printings have the word, on different pages.
+fn moved_words(printed: [Page], new: [Page]) -> List<Word> {
+  kept = text_of(new)
+  List
+    .filled_by(printed.size, index => {
+      printed[index].words().filter(word => kept.has(word) and not new[index].words().has(word))
+    })
+    .flatten()
+}
+
+test "on pages with room, every word that's kept stays on its page" (seed: u64) {
+  var rng = random.new(seed)
+  for _ in 0..10 {
+    var book = drawn_book(edit rng, all_different, 6, spare: 0)
+    for edit page in book { page.max_lines = none }
+    drafts = drawn_changes(edit rng, all_different, text_of(book), most: 20)
+    result = planning.plan(layout_of(100), one_up, book, drafts)
+    expect result.made.size == drafts.size and moved_words(book, result.pages) == []
+  }
 }
