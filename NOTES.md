@@ -40,6 +40,7 @@ None.
 - A word ends at ASCII white space, or at an Ethiopic wordspace or stop (፡ to ፨) that a letter follows. The mark is kept, and an adjustable space is set after it.
 - A word doesn't end before a quotation mark or an Ethiopic numeral, unless a space is typed there. A stop with a space before it is a word too, and may begin a line.
 - A correction changes words within one paragraph. It can't add or remove a paragraph, and to delete words it has to quote one that stays.
+- If a quoted word could be matched in two places, the match that's followed by the same word wins. Pages that a correction quotes before its first edit or after its last are left as they were.
 - Two open corrections can't share a word. The second is refused until the first is printed or withdrawn.
 - Corrections that shorten the text are fitted first, and then the rest, oldest first. Those that are left are tried again in that order, until no more fit.
 - "Nearby" is two pages. A correction is contained on its own page if it can be. If not, prose may cross page breaks up to two pages either side of it, and otherwise it waits. Only exercises are tied to a page, so prose can drift a little further with each printing.

@@ -71,6 +71,19 @@ No line or page may be too large, so a typo fix has to give in at times:
 - So is a paragraph whose lines another correction needs, if closing up the page's paragraphs that have
   no such fixes wouldn't make room.
 
+## Quoting across a page break
+
+A correction may quote words from several pages, and edit any of them. The words that it only quotes
+stay on their page, if that has room.
+
+One rule says which those are: as many words as `find` and `replace` have in common, in the same
+order. Between two of them, the new words take the old ones' places one for one, and any more go with the
+last. Words that are only added at a page break go on the later page.
+
+The rule's limit is that it goes by spelling alone. A word that's moved past others counts as new, and
+a "the" that a rewording happens to reuse counts as quoted, which can take the new words around it to
+its page. To say exactly what goes on which page, draft a correction for each.
+
 ## The chair
 
 There's one chair, who leaves by handing the office to another account. If the chair is lost, start

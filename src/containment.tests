@@ -77,6 +77,13 @@ test "words that are only quoted aren't pulled back by a cut before them" {
     == "ddd eee fff | ggg hhh ixi / jjj"
 }
 
+test "a word that could be kept from either page is kept beside its neighbor" {
+  later = (1, "we the cat ran the dog sat", "us the dog sits")
+  expect shown(planned(3, ["we the cat / ran | the dog sat"], [later])) == "us | the dog / sits"
+  earlier = (1, "a big dog bit dog one", "my big dog two")
+  expect shown(planned(3, ["a big dog | bit dog one"], [earlier])) == "my big dog | two"
+}
+
 // With this many to choose from, no word is drawn twice.
 const all_different = 1 << 60
 

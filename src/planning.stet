@@ -14,6 +14,7 @@ import ./layouts { Layout, MaxLines }
 import ./lines { words_on }
 import ./pages { Page, words_in }
 import ./plates { Plating }
+import ./quoting { Kept }
 import ./resetting { holds, keeps_fixed_lines, keeps_unchanged_lines }
 import ./spilling { nearby_pages }
 import ./splicing { is_place, Place }
@@ -176,9 +177,11 @@ pub spec fn limits_of(layout: Layout, book: [Page]) -> [MaxLines] {
 
 // There's just one change, and it's a typo fix whose new word is no wider than the old.
 pub spec fn is_one_narrow_fix(changes: [Change]) -> Bool {
-  changes.size == 1
-    and typos.is_typo_fix(changes[0])
-    and are_no_wider(changes[0].found, changes[0].replacement)
+  changes.size == 1 and is_narrow_fix(changes[0])
+}
+
+spec fn is_narrow_fix(change: Change) -> Bool {
+  typos.is_typo_fix(change) and are_no_wider(change.found, change.replacement)
 }
 
 // `after` has such a fix, and no word has changed pages.
@@ -255,6 +258,7 @@ fn fit_all(
     .filled_by(changes.size, index => index)
     .sorted_by(index => min(growth(layout, changes[index]), 0))
 
+  kept = changes.map(change => quoting.kept_words(change))
   spec printed = whole_text(text)
 
   // A change has an obstacle until it's made.
@@ -294,7 +298,8 @@ fn fit_all(
       proof books.corrects_one_more(printed, made, whole_text(text), changes[index], change)
       prove made.size > 0 or change == changes[index]
       proof books.finds_the_words(whole_text(text), change)
-      obstacles[index] = fit(layout, limits, plating, edit text, edit spoiled_plates, change)
+      obstacles[index] =
+        fit(layout, limits, plating, edit text, edit spoiled_plates, change, kept[index])
       if obstacles[index] is none { made.push(changes[index]) }
     }
 
@@ -334,19 +339,19 @@ fn fit(
   edit text: [List<Word>],
   edit spoiled_plates: Set<Int>,
   change: Change,
+  kept: [Kept],
 ) -> Obstacle? {
   proved require is_in_order(whole_text(text))
   proved require is_at(paragraph_in(whole_text(text), change.paragraph()), change)
   proved require can_be_set(layout, limits, text) and each_fits(layout, change.replacement)
+  proved require quoting.are_within(change, kept)
   claim never panics
   claim can_be_set(layout, limits, text) and exercises_stay(old text, text)
   claim if result is not none { text == old text }
   claim if result is none { has_change(old text, change, text) }
   claim if result is not none { has_no_room(layout, limits, text, change) }
   claim far_pages_stay(old text, change, text)
-  claim if are_no_wider(change.found, change.replacement) {
-    result is none and breaks_stay(old text, text)
-  }
+  claim if is_narrow_fix(change) { result is none and breaks_stay(old text, text) }
 
   proof can_be_counted(layout, limits, text)
   place = splicing.place_of(text, change)
@@ -356,7 +361,7 @@ fn fit(
 
   var trial = copy nearby
   proof run_has_the_words(text, change, place, first, end)
-  splicing.splice(edit trial, place.first_page - first, place.start, change)
+  splicing.splice(edit trial, place.first_page - first, place.start, change, kept)
   spec offset = words_before(nearby, place.first_page - first) + place.start
   proof spliced_words_fit(layout, nearby, offset, change, trial)
   proof narrower_pages_hold(layout, limits[first..end], nearby, offset, change, trial)

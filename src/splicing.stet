@@ -7,6 +7,8 @@ import ./books {
 }
 import ./changes { Change, is_at }
 import ./flow { breaks_stay, exercises_stay, is_on_page, same_exercises, whole_text, words_before }
+import ./quoting { Kept }
+import ./typos { is_typo_fix }
 import ./words { has_exercise, Word }
 
 // Where a change's words are. These are indexes, and `start` is among the first page's words.
@@ -57,25 +59,31 @@ pub fn position(pages: [List<Word>], paragraph: Int, at: Size) -> (Size, Size) {
 }
 
 // `pages` has to include all those that the change's words are on.
-pub fn splice(edit pages: [List<Word>], first_page: Size, start: Size, change: Change) {
+pub fn splice(
+  edit pages: [List<Word>],
+  first_page: Size,
+  start: Size,
+  change: Change,
+  kept: [Kept],
+) {
   spec text = whole_text(old pages)
   spec offset = words_before(old pages, first_page) + start
   proved require is_on_page(pages, words_before(pages, first_page) + start, first_page)
   proved require has_found_at(whole_text(pages), words_before(pages, first_page) + start, change)
-  proved require exercises_are_whole(pages)
+  proved require exercises_are_whole(pages) and quoting.are_within(change, kept)
   claim never panics
   claim exercises_stay(old pages, pages)
   claim whole_text(pages) == replaced_at(text, offset, change)
-  claim if change.replacement.size == change.found.size { breaks_stay(old pages, pages) }
+  claim if is_typo_fix(change) { breaks_stay(old pages, pages) }
 
-  shared = shared_ends(change)
-  var done: Size = 0
+  var done: Size = 0, placed: Size = 0
   for index in first_page..pages.size {
     // The found words that are done have given way to their part of the replacement.
     invariant done < change.found.size and exercises_stay(old pages, pages)
+    invariant placed <= change.replacement.size and if is_typo_fix(change) { placed == done }
     invariant every later in index..pages.size { pages[later] == (old pages)[later] }
     invariant if index == first_page {
-      done == 0
+      done == 0 and placed == 0
     } else {
       words_before(old pages, index) == offset + done
     }
@@ -84,7 +92,7 @@ pub fn splice(edit pages: [List<Word>], first_page: Size, start: Size, change: C
       == if index == first_page {
         whole_text((old pages)[..index])
       } else {
-        text[..offset] + change.replacement[..counterpart(change, shared, done)]
+        text[..offset] + change.replacement[..placed]
       }
 
     proof flow.run_is_a_slice(old pages, index, index + 1)
@@ -95,67 +103,38 @@ pub fn splice(edit pages: [List<Word>], first_page: Size, start: Size, change: C
     end = min(done + pages[index].size - at, change.found.size)
     prove pages[index][at..at + end - done] == change.found[done..end]
     proof an_exercise_is_on_one_page(old pages, offset, first_page, change)
-    splice_part(edit pages[index], at, change, shared, done, end)
+    new_end = max(placed, quoting.counterpart(change, kept, end))
+    added = change.replacement[placed..new_end]
+    splice_part(edit pages[index], at, at + end - done, added, proof_only(change))
     prove pages[..index + 1] == before[..index] + [pages[index]]
     prove whole_text(pages[..index + 1])
-      == text[..offset]
-        + change.replacement[..counterpart(change, shared, end)]
-        + before[index][at + end - done..]
+      == text[..offset] + change.replacement[..new_end] + before[index][at + end - done..]
     if end == change.found.size {
       prove pages == pages[..index + 1] + (old pages)[index + 1..]
       return
     }
 
     done = end
+    placed = new_end
   }
 
   panic("the change ends on one of these pages")
 }
 
-// Replaces the found words from `first` to `end`, which this page has at `at`.
+// Replaces the change's words that this page has from `at` to `end`.
 fn splice_part(
   edit page: List<Word>,
   at: Size,
-  change: Change,
-  shared: Shared,
-  first: Size,
   end: Size,
+  added: [Word],
+  change: ProofOnly<Change>,
 ) {
-  proved require first <= end <= change.found.size and at + end - first <= page.size
-  proved require shared.is_within(change) and page[at..at + end - first] == change.found[first..end]
-  proved require if change.found[0].is_in_exercise() { end - first == change.found.size }
+  proved require at <= end <= page.size
+  proved require every word in page[at..end] + added { word.paragraph == change.found[0].paragraph }
+  proved require if change.found[0].is_in_exercise() { at < end and added.size > 0 }
   claim never panics
   claim same_exercises(old page, page)
-  claim page
-    == (old page)[..at]
-      + change.replacement[counterpart(change, shared, first)..counterpart(change, shared, end)]
-      + (old page)[at + end - first..]
+  claim page == (old page)[..at] + added + (old page)[end..]
 
-  added = change.replacement[counterpart(change, shared, first)..counterpart(change, shared, end)]
-  page = page[..at] + added + page[at + end - first..]
-}
-
-// How many words the found ones and their replacement have in common at each end.
-data Shared { prefix: Size, suffix: Size }
-
-spec fn Shared.is_within(self, change: Change) -> Bool {
-  @prefix + @suffix <= min(change.found.size, change.replacement.size)
-}
-
-fn shared_ends(change: Change) -> Shared {
-  claim result.is_within(change)
-
-  prefix = change.found.common_prefix(change.replacement).size
-  Shared { prefix, suffix: change.found[prefix..].common_suffix(change.replacement[prefix..]).size }
-}
-
-// Where a page break that's after `count` of the found words falls in the replacement. The words
-// that the two share at either end stay on their own side of it, so a page that's only quoted is
-// unchanged.
-fn counterpart(change: Change, shared: Shared, count: Size) -> Int {
-  Change { found, replacement, .. } = change
-  if count == found.size { return replacement.size }
-  if count <= shared.prefix { return count }
-  if count >= found.size - shared.suffix { return count + replacement.size - found.size }
-  min(count, replacement.size - shared.suffix)
+  page = page[..at] + added + page[end..]
 }
