@@ -84,6 +84,26 @@ test "a word that could be kept from either page is kept beside its neighbor" {
   expect shown(planned(3, ["a big dog | bit dog one"], [earlier])) == "my big dog | two"
 }
 
+test "a cut on one page leaves the next alone, though it begins with the same word" {
+  cut = each(
+    (1, "the cat ran the", "the"),
+    (1, "saw it the cat ran the dog sat", "saw it the dog sat"),
+  )
+  result = planned(3, ["we saw it / the cat ran | the dog / sat / up"], [cut])
+  expect shown(result) == "we saw it | the dog / sat / up" and result.changed_pages == [1]
+}
+
+test "a cut that's quoted across a page break is made on one page, if that gives the same words" {
+  result = planned(3, ["we saw / the cat | the dog / sat"], [(1, "cat the dog", "dog")])
+  expect shown(result) == "we saw | the dog / sat" and result.changed_pages == [1]
+}
+
+test "words added between two pages go on the earlier if only it has room" {
+  two_up = Plating { ..one_up, pages_per_plate: 2, pages_before: 1 }
+  result = planned(1, ["aaa | bbb ccc ddd | eee"], [(1, "aaa bbb", "aaa xxx bbb")], two_up)
+  expect shown(result) == "aaa xxx | bbb ccc ddd | eee"
+}
+
 // With this many to choose from, no word is drawn twice.
 const all_different = 1 << 60
 
