@@ -199,3 +199,37 @@ test "on pages with room, every word that's kept stays on its page" (seed: u64) 
     expect result.made.size == drafts.size and moved_words(book, result.pages) == []
   }
 }
+
+fn can_hold(page: Page, words: [Word]) -> Bool {
+  lines.fewest_lines(layout_of(100), words) <= (page.max_lines else 100)
+}
+
+// The numbers of the pages that have the words from `start` to `end`.
+fn pages_with(book: [Page], start: Int, end: Int) -> List<Int> {
+  List.filled_by(book.size, index => index + 1).filter(number => {
+    max(start, text_of(book[..number - 1]).size) < min(end, text_of(book[..number]).size)
+  })
+}
+
+// The page with this number could have all that's new in `text`.
+fn can_take_alone(book: [Page], number: Int, text: [Word]) -> Bool {
+  rest = text.strip_prefix(text_of(book[..number - 1])) else return false
+  page = rest.strip_suffix(text_of(book[number..])) else return false
+  can_hold(book[number - 1], page)
+}
+
+test "a correction that one of its pages could take alone changes only such a page" (seed: u64) {
+  var rng = random.new(seed)
+  vocabulary = each(1, 2, 4, all_different)
+  book = drawn_book(edit rng, vocabulary, 6, spare: 1)
+  printed = text_of(book)
+  plating = Plating { ..one_up, pages_per_plate: 1 + rng.below(3) }
+  for start in 0..printed.size {
+    change = drawn_change(edit rng, vocabulary, printed, start, most: 12)
+    end = start + change.found.size
+    text = printed[..start] + change.replacement + printed[end..]
+    able = pages_with(book, start, end).filter(number => can_take_alone(book, number, text))
+    changed = planning.plan(layout_of(100), plating, book, [change]).changed_pages
+    expect able.is_empty() or (changed.size == 1 and able.has(changed[0]))
+  }
+}
