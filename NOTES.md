@@ -27,6 +27,8 @@ None.
     and pages, with any spaces that were given.
 12. If a printing's only correction is a typo fix whose new word is no wider than the old, every other
     word of the book stays on its line, and every other line is exactly as it was.
+13. A printing's only correction, however much it quotes, changes just one page if its edits are all
+    there and that page has room.
 
 ## Other rules
 - A book that's sent as `pages` is held to the size limits, and each `max_lines` to its range, before its lines are looked at. So a book that breaks one of those gets that 400, with no `problems`. A page of over 100 lines gets `too_many_lines`.

@@ -74,11 +74,12 @@ No line or page may be too large, so a typo fix has to give in at times:
 ## Quoting across a page break
 
 A correction may quote words from several pages, and edit any of them. The words that it only quotes
-stay on their page, if that has room.
+stay on their page, if that has room. If the new text can be had by changing just one of those pages,
+and that one has room, no other changes. If several could take it alone, the last does.
 
-One rule says which those are: as many words as `find` and `replace` have in common, in the same
-order. Between two of them, the new words take the old ones' places one for one, and any more go with the
-last. Words that are only added at a page break go on the later page.
+Otherwise one rule says which words are only quoted: as many as `find` and `replace` have in common, in
+the same order. Between two of them, the new words take the old ones' places one for one, and any more go
+with the last. Words that are only added at a page break go on the later page.
 
 The rule's limit is that it goes by spelling alone. A word that's moved past others counts as new, and
 a "the" that a rewording happens to reuse counts as quoted, which can take the new words around it to

@@ -127,7 +127,15 @@ pub fn can_all_hold(layout: Layout, limits: [MaxLines], pages: [List<Word>]) -> 
   claim result == all_hold(layout, limits, pages)
   claim never panics
 
-  every index, page in pages { leading_that_fit(layout, limits[index], page) == page.size }
+  every index, page in pages { can_hold(layout, limits[index], page) }
+}
+
+pub fn can_hold(layout: Layout, limit: MaxLines, words: [Word]) -> Bool {
+  proved require each_fits(layout, words)
+  claim result == holds(layout, limit, words)
+  claim never panics
+
+  leading_that_fit(layout, limit, words) == words.size
 }
 
 // The page holds its words, or has passed on all that follow its last exercise.

@@ -6,6 +6,7 @@ import ./books {
   paragraph_in, replaced_at, words_by_page,
 }
 import ./changes { are_apart, Change, is_at, is_moved, new_start }
+import ./containing
 import ./flow {
   all_hold, all_words_fit, breaks_stay, exercises_stay, is_on_page, Obstacle, same_exercises,
   whole_text, words_before,
@@ -355,6 +356,15 @@ fn fit(
 
   proof can_be_counted(layout, limits, text)
   place = splicing.place_of(text, change)
+  (own_first, own_end) = (place.first_page, place.last_page + 1)
+  (own_limits, quoted) = (limits[own_first..own_end], text[own_first..own_end])
+  proof run_has_the_words(text, change, place, own_first, own_end)
+  if containing.on_one_page(layout, own_limits, quoted, place.start, change) is some(contained) {
+    proof changing_a_run_changes_the_text(text, change, place, own_first, own_end, contained)
+    write_back(plating, edit text, edit spoiled_plates, own_first, contained)
+    return none
+  }
+
   first = max(place.first_page - nearby_pages, 0)
   end = min(place.last_page + 1 + nearby_pages, text.size)
   nearby = text[first..end]
