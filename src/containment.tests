@@ -104,6 +104,21 @@ test "words added between two pages go on the earlier if only it has room" {
   expect shown(result) == "aaa xxx | bbb ccc ddd | eee"
 }
 
+const two_more_lines = (1, "aaa", "aaa jjjjjjjjj kkkkkkkkk")
+
+test "an exercise keeps its lines if a cut on its page frees the room" {
+  texts: [Str] = ["aaa", "b / c", "*d / e", "fffffffff / ggg"]
+  expect shown(planned(7, texts, [two_more_lines, (4, "fffffffff ggg", "ggg")]))
+    == "aaa / jjjjjjjjj / kkkkkkkkk / b c / d / e / ggg"
+}
+
+test "an exercise keeps its lines if a further paragraph has to give up enough" {
+  texts: [Str] = ["aaa", "*b / c", "d / e / f / g"]
+  result = planned(7, texts, [two_more_lines])
+  expect shown(result) == "aaa / jjjjjjjjj / kkkkkkkkk / b / c / d e f g"
+  expect result.pages[0].lines_of(2) == taken_over(layout_of(7), texts)[0].lines_of(2)
+}
+
 // With this many to choose from, no word is drawn twice.
 const all_different = 1 << 60
 
