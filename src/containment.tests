@@ -248,3 +248,34 @@ test "a correction that one of its pages could take alone changes only such a pa
     expect able.is_empty() or (changed.size == 1 and able.has(changed[0]))
   }
 }
+
+// The page is full of verse. Some paragraphs grow, and some have a typo fixed.
+fn expect_no_waste(edit rng: random.Rng) {
+  var corrections = List<(Int, Str, Str)>(), fixed = List<Text>()
+  texts = List.filled_by(2 + rng.below(6), _ => {
+    "a" + ["", " / b", " / b / c", " / b / c / d", " / bbbbbbbbb / c"][rng.below(5)]
+  })
+
+  layout = layout_of(100)
+  printed = taken_over(layout, texts.map(text => text[..]))[0]
+  var spare = printed.lines.size - lines.fewest_lines(layout, printed.words())
+  for index, text in texts {
+    new = ["a", "a", "x", "x y", "jjjjjjjjj kkkkkkkkk a"][rng.below(if spare >= 2 { 5 } else { 3 })]
+    if new.size > 1 { spare -= 2 }
+    if new != "a" { corrections.push((index + 1, "a", new)) }
+    fixed.push(text.replace("a", new))
+  }
+
+  page = planned(printed.lines.size, texts.map(text => text[..]), corrections).pages[0]
+  for index, text in texts {
+    if fixed[index].size > text.size { continue }
+    (was, now) = (printed.lines_of(index + 1), page.lines_of(index + 1))
+    expect samples.shown(now) == fixed[index]
+      or was.size - now.size > printed.lines.size - page.lines.size
+  }
+}
+
+test "no paragraph loses its lines to leave enough empty ones to have kept them" (seed: u64) {
+  var rng = random.new(seed)
+  for _ in 0..20 { expect_no_waste(edit rng) }
+}

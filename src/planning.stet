@@ -16,7 +16,7 @@ import ./lines { words_on }
 import ./pages { Page, words_in }
 import ./plates { Plating }
 import ./quoting { Kept }
-import ./resetting { holds, keeps_fixed_lines, keeps_unchanged_lines }
+import ./resetting { holds, keeps_fixed_lines, keeps_unchanged_lines, wastes_no_lines }
 import ./spilling { nearby_pages }
 import ./splicing { is_place, Place }
 import ./typos { are_fixes_for, Fix, has_fixes, is_located, is_mended, moves_no_word, Next }
@@ -568,7 +568,8 @@ pub spec fn keeps_lines(
 spec fn follows(layout: Layout, printed: Page, mended: Page, new: Page) -> Bool {
   new == mended
     or (keeps_fixed_lines(layout, printed, mended, new)
-      and keeps_unchanged_lines(layout, printed, mended, new))
+      and keeps_unchanged_lines(layout, printed, mended, new)
+      and wastes_no_lines(layout, printed, mended, new))
 }
 
 spec fn paragraph_after(text: [List<Word>], index: Int) -> Paragraph? {

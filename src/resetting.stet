@@ -86,6 +86,30 @@ pub spec fn keeps_unchanged_lines(layout: Layout, printed: Page, mended: Page, n
   }
 }
 
+// The lines that the passage would have if they were kept, unless its words have changed in another
+// way than by typo fixes that those lines can hold.
+spec fn standing(printed: Page, mended: Page, passage: [Word]) -> [Line] {
+  if is_unchanged(printed, passage) { return lines_for(printed, passage) }
+  if is_unchanged(mended, passage) { lines_for(mended, passage) } else { [] }
+}
+
+// `set` has the lines that were standing, or else they'd have taken more than these empty ones.
+spec fn is_kept_if_room(was: [Line], set: [Line], empty: Int) -> Bool {
+  was.size == 0 or set == was or was.size > set.size + empty
+}
+
+// No paragraph loses its lines on a page that's left with enough empty ones to have kept them.
+pub spec fn wastes_no_lines(layout: Layout, printed: Page, mended: Page, new: Page) -> Bool {
+  empty = printed.line_limit(layout) - new.lines.size
+  every passage in words_on(new.lines).chunks_by(word => word.paragraph) {
+    any set: List<Line> {
+      words_on(set) == passage
+        and (any at in 0..=new.lines.size { has_lines_at(new.lines, at, set) })
+        and is_kept_if_room(standing(printed, mended, passage), set, empty)
+    }
+  }
+}
+
 // `mended` is the printed page with its typos fixed. `runs_on` says that the words' last paragraph
 // continues on the next page.
 pub fn reset(layout: Layout, printed: Page, mended: Page, words: [Word], runs_on: Bool) -> Page {
@@ -95,6 +119,7 @@ pub fn reset(layout: Layout, printed: Page, mended: Page, words: [Word], runs_on
   claim words_on(result.lines) == words
   claim keeps_fixed_lines(layout, printed, mended, result)
   claim keeps_unchanged_lines(layout, printed, mended, result)
+  claim wastes_no_lines(layout, printed, mended, result)
   claim never panics
   claim terminates
 
