@@ -29,6 +29,8 @@ None.
     word of the book stays on its line, and every other line is exactly as it was.
 13. A printing's only correction, however much it quotes, changes just one page if its edits are all
     there and that page has room.
+14. A paragraph whose words on a page are unchanged never loses its line breaks if that page is left
+    with enough empty lines to have kept them. Nor does one with only typo fixes that its lines can hold.
 
 ## Other rules
 - A book that's sent as `pages` is held to the size limits, and each `max_lines` to its range, before its lines are looked at. So a book that breaks one of those gets that 400, with no `problems`. A page of over 100 lines gets `too_many_lines`.
@@ -55,7 +57,7 @@ None.
 - If another correction needs the lines, a paragraph with only typo fixes is set as prose too. It's the last on its page to be closed up, but that comes before words pass to a neighboring page.
 - Whether a line was full goes by the last printing. If it has since become its paragraph's last, it's spaced as a last line.
 - If a page can't keep the lines of all its paragraphs with only typo fixes, those nearest to one that grew are set again first.
-- On a page that changes, paragraphs whose words there are unchanged keep their lines and spaces, if the page can hold its other words with all of those kept, and those with only typo fixes too. If it can't, those nearest to one that grew give up lines first, and any that gives up none is still kept.
+- On a page that changes, paragraphs whose words there are unchanged keep their lines and spaces, if the page can hold its other words with all of those kept, and those with only typo fixes too. If it can't, those nearest to one that grew give up lines first, and any that gives up none is still kept. Lines that are then left empty go back to those that they can restore whole, furthest first.
 - A paragraph whose words on a page change in any other way than by typo fixes is set again there as prose, even if it was verse. A page closes up its verse before it passes words to a neighbor.
 - A page that loses words is left short, or even blank, and the pages after it don't move up.
 - A report gives a correction's page as the one on which its quoted words begin in that printing.

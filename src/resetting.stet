@@ -127,28 +127,54 @@ pub fn reset(layout: Layout, printed: Page, mended: Page, words: [Word], runs_on
   proof passages_add_up(layout, words)
   budgets = budgets_for(layout, printed, mended, passages)
 
-  var new_lines = List<Line>()
-  for index, passage in passages {
-    invariant new_lines.size <= budgets[..index].sum()
-    invariant words_on(new_lines) == passages[..index].flat_map(each => each)
-    invariant if can_keep_fixed(layout, printed, mended, passages) {
-      every done in passages[..index] {
-        is_unchanged(printed, done) or is_kept(mended, done, new_lines)
-      }
-    }
-
-    invariant if can_keep_all(layout, printed, mended, passages) {
-      every done in passages[..index] { is_kept(printed, done, new_lines) }
-    }
-
+  var sets = List.filled_by(passages.size, index => {
     is_last = index == passages.size - 1
-    set = set_passage(layout, printed, mended, passage, budgets[index], runs_on and is_last)
-    proof stay_kept(printed, passages[..index + 1], new_lines, set)
-    proof stay_kept(mended, passages[..index + 1], new_lines, set)
-    new_lines += set
+    set_passage(layout, printed, mended, passages[index], budgets[index], runs_on and is_last)
+  })
+
+  was = passages.map(passage => standing_lines(printed, mended, passage))
+  give_back(printed.line_limit(layout), was, printed_sizes(printed, passages), edit sets)
+  Page { lines: sets.flatten(), max_lines: printed.max_lines }
+}
+
+// A passage may not use all of its budget. The lines that this leaves empty go back to those that
+// lost their own, in the order that budgets are given. `was` has each one's standing lines.
+fn give_back(available: Size, was: [List<Line>], printed: [Size], edit sets: List<List<Line>>) {
+  proved require was.size == sets.size == printed.size and sets.sum(set => set.size) <= available
+  proved require every index, kept in was { kept.size == 0 or sets[index].size <= kept.size }
+  claim sets.size == was.size and sets.sum(set => set.size) <= available
+  claim every index, set in sets {
+    (set == (old sets)[index] or (set == was[index] and set.size > 0))
+      and is_kept_if_room(was[index], set, available - sets.sum(each => each.size))
   }
 
-  Page { lines: new_lines, max_lines: printed.max_lines }
+  claim never panics
+
+  var empty = available - sets.sum(set => set.size)
+  for index in reverse nearest_first(sets.map(set => Size(set.size)), printed) {
+    extra = was[index].size - sets[index].size
+    if was[index].is_empty() or extra > empty { continue }
+    sets[index] = was[index]
+    empty -= extra
+  }
+}
+
+fn standing_lines(printed: Page, mended: Page, passage: [Word]) -> List<Line> {
+  proved require passage.size > 0
+    and every line in printed.lines + mended.lines { line.words.size > 0 }
+  claim result == standing(printed, mended, passage)
+  claim never panics
+
+  unchanged_lines(printed, passage) else unchanged_lines(mended, passage) else []
+}
+
+fn printed_sizes(printed: Page, passages: [[Word]]) -> List<Size> {
+  proved require every passage in passages { passage.size > 0 }
+  proved require every line in printed.lines { line.words.size > 0 }
+  claim result.size == passages.size
+  claim never panics
+
+  passages.map(passage => Size(printed.lines_of(passage[0].paragraph.number).size))
 }
 
 // The lines that the passage was printed on, unless its words have changed.
@@ -185,8 +211,8 @@ fn set_passage(
 
   claim never panics
 
-  standing = unchanged_lines(printed, passage) else unchanged_lines(mended, passage)
-  if standing is some(kept) and kept.size <= budget { return kept }
+  kept = standing_lines(printed, mended, passage)
+  if 0 < kept.size <= budget { return kept }
   old_breaks = surviving_breaks(printed.lines_of(passage[0].paragraph.number), passage)
   lines.break_lines(layout, passage, budget, old_breaks, runs_on)
 }
@@ -215,7 +241,7 @@ fn budgets_for(layout: Layout, printed: Page, mended: Page, passages: [[Word]]) 
   claim never panics
 
   limit = printed.line_limit(layout)
-  old_sizes = passages.map(passage => Size(printed.lines_of(passage[0].paragraph.number).size))
+  old_sizes = printed_sizes(printed, passages)
   needs = passages.map(passage => need_of(layout, printed, mended, passage))
   fewest = needs.map(need => need.fewest)
   fixing = all_or_none(limit, fewest, wanted: needs.map(need => need.if_fixed), printed: old_sizes)
@@ -337,17 +363,6 @@ fn surviving_breaks(old_lines: [Line], words: [Word]) -> List<Size> {
 
   if not old_lines.is_empty() { breaks.push(words.size) }
   breaks
-}
-
-proof fn stay_kept(page: Page, passages: [[Word]], earlier: [Line], added: [Line]) {
-  claim every passage in passages {
-    if is_kept(page, passage, earlier) or added == lines_for(page, passage) {
-      is_kept(page, passage, earlier + added)
-    }
-  }
-
-  all = earlier + added
-  prove has_lines_at(all, earlier.size, added)
 }
 
 proof fn leaves_room_for(given: [Size], wanted: [Size], index: Int) {
