@@ -119,6 +119,34 @@ test "an exercise keeps its lines if a further paragraph has to give up enough" 
   expect result.pages[0].lines_of(2) == taken_over(layout_of(7), texts)[0].lines_of(2)
 }
 
+const tight_page: [Str] = ["aaa bbbbb / ccccc ddd", "| eee"]
+const widen_and_split: [(Int, Str, Str)] = [(1, "aaa", "aaaaa"), (1, "bbbbb", "bbbb b")]
+
+test "no word leaves a page that can hold both of its corrections, in either order" {
+  result = planned(2, tight_page, each(widen_and_split.list(), widen_and_split.reversed()))
+  expect shown(result) == "aaaaa bbbb / b ccccc ddd | eee" and result.changed_pages == [1]
+}
+
+test "nor does it when a correction far off needs another page" {
+  texts = tight_page + ["| fff", "| ggg", "| hhh", "| iii", "| jjj kkk lll / mmm nnn ooo"]
+  result = planned(2, texts, widen_and_split + [(7, "ooo", "ooo xxx")])
+  expect result.changed_pages == [1, 6, 7]
+  expect shown(result)
+    == "aaaaa bbbb / b ccccc ddd | eee | fff | ggg | hhh | iii / jjj | kkk lll mmm / nnn ooo xxx"
+}
+
+test "nor when one on the next page does" {
+  texts: [Str] = [tight_page[0], "| eee fff ggg | hhh"]
+  result = planned(2, texts, widen_and_split + [(2, "ggg", "ggg xxx yyy zzz www")])
+  expect shown(result) == "aaaaa bbbb / b ccccc ddd | eee fff ggg | xxx yyy zzz / www hhh"
+}
+
+test "words added between two pages leave the later one's room to its own correction" {
+  both: [(Int, Str, Str)] = [(1, "aaa bbb", "aaa xxx bbb"), (1, "ccc", "yyy ccc")]
+  expect shown(planned(1, ["aaa | bbb ccc | ddd"], each(both.list(), both.reversed())))
+    == "aaa xxx | bbb yyy ccc | ddd"
+}
+
 // With this many to choose from, no word is drawn twice.
 const all_different = 1 << 60
 
