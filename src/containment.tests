@@ -235,8 +235,7 @@ fn moved_words(printed: [Page], new: [Page]) -> List<Word> {
 test "on pages with room, every word that's kept stays on its page" (seed: u64) {
   var rng = random.new(seed)
   for _ in 0..10 {
-    var book = drawn_book(edit rng, all_different, 6, spare: 0)
-    for edit page in book { page.max_lines = none }
+    book = with_room(drawn_book(edit rng, all_different, 6, spare: 0))
     drafts = drawn_changes(edit rng, all_different, text_of(book), most: 20)
     result = planning.plan(layout_of(100), one_up, book, drafts)
     expect result.made.size == drafts.size and moved_words(book, result.pages) == []
@@ -306,4 +305,51 @@ fn expect_no_waste(edit rng: random.Rng) {
 test "no paragraph loses its lines to leave enough empty ones to have kept them" (seed: u64) {
   var rng = random.new(seed)
   for _ in 0..20 { expect_no_waste(edit rng) }
+}
+
+fn with_room(book: [Page]) -> List<Page> { book.map(page => Page { ..page, max_lines: none }) }
+
+// Has each change quote the word before it and the word after it too, where it may. So one that's
+// at a page's head or foot no longer says which page it's for.
+fn quoting_more(text: [Word], drafts: [Change]) -> List<Change> {
+  var wider = copy drafts
+  for index, change in drafts {
+    paragraph = text.filter(word => word.paragraph.number == change.paragraph())
+    (start, end) = (max(change.at - 1, 0), min(change.end() + 1, paragraph.size))
+    replacement = paragraph[start..change.at] + change.replacement + paragraph[change.end()..end]
+    new = Change { at: start, found: paragraph[start..end], replacement }
+    if wider.count(other => other.overlaps(new)) == 1 { wider[index] = new }
+  }
+
+  wider
+}
+
+// Each page has just enough lines for its own words, with all of their corrections. Past some pages
+// of pictures, one more correction may need its neighbor.
+fn expect_no_word_to_move(edit rng: random.Rng) {
+  layout = layout_of(100)
+  var book = drawn_book(edit rng, all_different, 4, spare: 0)
+  var drafts = drawn_changes(edit rng, all_different, text_of(book), most: 1 + rng.below(6))
+  own = planning.plan(layout, one_up, with_room(book), drafts).pages
+  for index, page in own {
+    book[index].max_lines = max(book[index].lines.size, lines.fewest_lines(layout, page.words()))
+  }
+
+  if rng.below(2) == 0 { drafts = quoting_more(text_of(book), drafts) }
+  if rng.below(2) == 0 {
+    far = drawn_words(edit rng, all_different, Paragraph { number: 99, kind: :prose }, 1)
+    book += List.filled(2, Page { lines: [], max_lines: 0 })
+    book += [Page { lines: [lines.spaced(layout, far, false)], max_lines: 1 }, Page { lines: [] }]
+    drafts.push(Change { at: 0, found: far, replacement: far.repeat(20) })
+  }
+
+  result = planning.plan(layout, one_up, book, drafts)
+  expect result.made.size == drafts.size and moved_words(book, result.pages) == []
+  rng.shuffle(edit drafts)
+  expect planning.plan(layout, one_up, book, drafts).pages == result.pages
+}
+
+test "if every page can hold its own words, none moves, whatever the order" (seed: u64) {
+  var rng = random.new(seed)
+  for _ in 0..20 { expect_no_word_to_move(edit rng) }
 }
