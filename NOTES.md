@@ -29,7 +29,9 @@ None.
     word of the book stays on its line, and every other line is exactly as it was.
 13. A printing's only correction, however much it quotes, changes just one page if its edits are all
     there and that page has room.
-14. A paragraph whose words on a page are unchanged never loses its line breaks if that page is left
+14. If every page can hold its own words with the corrections that fit, no word changes pages, in
+    whatever order they were drafted.
+15. A paragraph whose words on a page are unchanged never loses its line breaks if that page is left
     with enough empty lines to have kept them. Nor does one with only typo fixes that its lines can hold.
 
 ## Other rules
@@ -47,6 +49,8 @@ None.
 - If a quoted word could be matched in two places, the match that's followed by the same word wins. Pages that a correction quotes before its first edit or after its last are left as they were.
 - Two open corrections can't share a word. The second is refused until the first is printed or withdrawn.
 - Corrections that shorten the text are fitted first, and then the rest, oldest first. Those that are left are tried again in that order, until no more fit.
+- Once no more fit, as many page breaks as can go back to where they were printed do, and those that wait are tried again. A break goes all the way back, or stays.
+- Words that could go on either of two pages take the later one's room in their turn. They move to the earlier to make room for another correction, unless that's too far away, and then it waits.
 - "Nearby" is two pages. A correction is contained on its own page if it can be. If not, prose may cross page breaks up to two pages either side of it, and otherwise it waits. Only exercises are tied to a page, so prose can drift a little further with each printing.
 - A correction that its own page can't hold takes the run of nearby pages that adds the fewest plates. A page with a `max_lines` of 0 never changes, so crossing it adds none. Each chooses in its turn, so the whole list may not be the shortest possible.
 - A plate is worth more than a full last line. Where a paragraph runs over to the next page, its last line on this one may be left short, so that the next page needn't change. Words added at a page's head or foot that it can't hold all go on its neighbor, if that saves a plate.

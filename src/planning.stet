@@ -5,6 +5,7 @@ import ./books {
   are_placed, exercises_are_whole, has_found_at, is_corrected, is_in_order, is_sound, offset_of,
   paragraph_in, replaced_at, words_by_page,
 }
+import ./breaks { breaks_of }
 import ./changes { are_apart, Change, is_at, is_moved, new_start }
 import ./containing
 import ./flow {
@@ -17,6 +18,7 @@ import ./pages { Page, words_in }
 import ./plates { Plating }
 import ./quoting { Kept }
 import ./resetting { holds, keeps_fixed_lines, keeps_unchanged_lines, wastes_no_lines }
+import ./settling { Made }
 import ./spilling { nearby_pages }
 import ./splicing { is_place, Place }
 import ./typos { are_fixes_for, Fix, has_fixes, is_located, is_mended, moves_no_word, Next }
@@ -260,11 +262,20 @@ fn fit_all(
     .sorted_by(index => min(growth(layout, changes[index]), 0))
 
   kept = changes.map(change => quoting.kept_words(change))
+  printed_breaks = breaks_of(text)
+  starts = changes.map(change => {
+    (page, start) = splicing.position(text, change.paragraph(), change.at)
+    printed_breaks[page] + start
+  })
+
   spec printed = whole_text(text)
 
   // A change has an obstacle until it's made.
   var made = List<Change>(), spoiled_plates = Set<Int>()
   var obstacles: List<Obstacle?> = List.filled(changes.size, Obstacle.no_room)
+
+  // How many had been made when the text last settled. One alone frees no room for its own words.
+  var settled: Size = 1
 
   // Any change may free a line, as by splitting a word, so those that wait get another round.
   loop {
@@ -274,7 +285,7 @@ fn fit_all(
     invariant exercises_stay(old text, text) and obstacles.size == changes.size
     invariant every i in 0..changes.size { made.has(changes[i]) == (obstacles[i] is none) }
     invariant made.size == obstacles.count(obstacle => obstacle is none)
-    decreases changes.size - made.size
+    decreases (changes.size - made.size, max(made.size - settled, 0))
 
     made_earlier = made.size
     for turn, index in order {
@@ -304,7 +315,18 @@ fn fit_all(
       if obstacles[index] is none { made.push(changes[index]) }
     }
 
-    if made.size == made_earlier { return (made, obstacles) }
+    if made.size > made_earlier { continue }
+    if made.size <= settled { return (made, obstacles) }
+    fitted = order.filter(index => obstacles[index] is none).map(index => {
+      Made { start: starts[index], change: changes[index], kept: kept[index] }
+    })
+
+    // Moving page breaks back may bring room within reach of one that waits.
+    if not settling.settle(layout, limits, printed_breaks, fitted, edit text) {
+      return (made, obstacles)
+    }
+
+    settled = made.size
   }
 }
 

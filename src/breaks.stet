@@ -1,0 +1,48 @@
+// Sees a run of pages as one text and its `breaks`, which are the offsets where each page begins
+// and where the last one ends.
+import ./flow { same_exercises, whole_text, words_before }
+import ./words { has_exercise, Word }
+
+pub fn breaks_of(pages: [List<Word>]) -> List<Size> {
+  proved require whole_text(pages).size <= Size.max_items()
+  claim result.size == pages.size + 1
+  claim every index, offset in result { offset == words_before(pages, index) }
+  claim never panics
+
+  var breaks: List<Size> = [0]
+  for index, page in pages { breaks.push(breaks[index] + page.size) }
+  breaks
+}
+
+pub spec fn are_in_order(breaks: [Size]) -> Bool {
+  breaks.size > 0 and every index in 1..breaks.size { breaks[index - 1] <= breaks[index] }
+}
+
+// Gives each page its part of `words`.
+pub fn cut(words: [Word], breaks: [Size], edit pages: [List<Word>]) {
+  proved require breaks.size == pages.size + 1 and are_in_order(breaks)
+  proved require breaks[0] == 0 and breaks[pages.size] == words.size
+  claim every index, page in pages { page == words[breaks[index]..breaks[index + 1]] }
+  claim whole_text(pages) == words
+  claim never panics
+
+  for index in 0..pages.size { pages[index] = words[breaks[index]..breaks[index + 1]] }
+}
+
+pub fn have_same_exercises(one: [Word], other: [Word]) -> Bool {
+  claim result == same_exercises(one, other)
+  claim never panics
+
+  exercises_in(one) == exercises_in(other)
+}
+
+fn exercises_in(words: [Word]) -> Set<Int> {
+  claim every number: Int { result.has(number) == has_exercise(words, number) }
+
+  var numbers = Set<Int>()
+  for word in words {
+    if word.is_in_exercise() { numbers.add(word.paragraph.number) }
+  }
+
+  numbers
+}
