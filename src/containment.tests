@@ -147,6 +147,21 @@ test "words added between two pages leave the later one's room to its own correc
     == "aaa xxx | bbb yyy ccc | ddd"
 }
 
+test "a correction may take pages that are near any of the words that it quotes" {
+  book: [Str] = ["aaa | bbb ccc ddd | eee fff ggg | hhh iii jjj | kkk lll"]
+  result = planned(1, book, [(1, "ggg hhh iii", "ggg hhh xxx yyy iii")])
+  expect shown(result) == "aaa bbb ccc | ddd eee fff | ggg hhh xxx | yyy iii jjj | kkk lll"
+  expect result.plates == [1, 2, 3, 4]
+}
+
+test "a page that's only quoted between two edits isn't taken to be replaced anyway" {
+  two_up = Plating { ..one_up, pages_per_plate: 2 }
+  book: [Str] = ["aaa | bbb | ccc | ddd | eee fff ggg | hhh"]
+  result = planned(1, book, [(1, "aaa bbb ccc ddd eee", "axa bbb ccc ddd eee xxx")], two_up)
+  expect shown(result) == "axa | bbb | ccc | ddd | eee xxx fff | ggg hhh"
+    and result.plates == [1, 3]
+}
+
 // With this many to choose from, no word is drawn twice.
 const all_different = 1 << 60
 
