@@ -374,3 +374,81 @@ test "if every page can hold its own words, none moves, whatever the order" (see
   var rng = random.new(seed)
   for _ in 0..20 { expect_no_word_to_move(edit rng) }
 }
+
+fn exercises_in(page: [Word]) -> Set<Int> {
+  Set.of(page.filter(word => word.is_in_exercise()).map(word => word.paragraph.number))
+}
+
+// Tries every page break that leaves the other pages as they were printed.
+fn can_be_shared_among(book: [Page], indexes: [Int], text: [Word]) -> Bool {
+  var starts = Set.of([0])
+  for index, page in book {
+    var ends = Set<Int>(), printed = page.words()
+    for start in starts {
+      for end in start..=text.size {
+        new = text[start..end]
+        if not can_hold(page, new) { break }
+        if new == printed or (indexes.has(index) and exercises_in(new) == exercises_in(printed)) {
+          ends.add(end)
+        }
+      }
+    }
+
+    starts = ends
+  }
+
+  starts.has(text.size)
+}
+
+// `own` has each page's own words, and `quoted` the numbers of the pages that the correction
+// quotes. A run is tried by itself, and with the edited pages if it has all of those that overflow.
+fn fewest_plates(plating: Plating, book: [Page], own: [Page], quoted: [Int]) -> Int? {
+  all = List.filled_by(book.size, index => index)
+  nearby = all.filter(index => quoted[0] - 2 <= index + 1 <= quoted[quoted.size - 1] + 2)
+  edited = all.filter(index => own[index].words() != book[index].words())
+  overflowing = all.filter(index => not can_hold(book[index], own[index].words()))
+
+  var choices = List<List<Int>>()
+  for first in 0..nearby.size {
+    for end in first + 1..=nearby.size {
+      run = nearby[first..end].filter(index => book[index].max_lines != 0)
+      choices.push(run)
+      if overflowing.all(index => run.has(index)) { choices.push(run + edited) }
+    }
+  }
+
+  counted = choices.map(
+    indexes => (Set.of(indexes.map(index => plating.plate_of(index + 1))).size, indexes)
+  )
+  counted.sorted()
+    .first_where(((_, indexes)) => can_be_shared_among(book, indexes, text_of(own)))
+    .map(((count, _)) => count)
+}
+
+test "a correction that needs its neighbors takes the run with the fewest plates" (seed: u64) {
+  var rng = random.new(seed)
+  (layout, vocabulary) = (layout_of(100), each(3, all_different))
+  book = drawn_book(edit rng, vocabulary, 8, spare: rng.below(2))
+  printed = text_of(book)
+  pages_per_plate = [1, 1, 2, 4][rng.below(4)]
+  is_folded = pages_per_plate > 1 and rng.below(2) == 0
+  plating = Plating {
+    pages_per_plate,
+    imposition: if is_folded { :folded } else { :consecutive },
+    pages_before: rng.below(4),
+  }
+
+  for start in rng.below(3)..printed.size by 3 {
+    change = drawn_change(edit rng, vocabulary, printed, start, most: 24)
+    own = planning.plan(layout, plating, with_room(book), [change]).pages
+    if every index, page in own { can_hold(book[index], page.words()) } { continue }
+
+    result = planning.plan(layout, plating, book, [change])
+    quoted = pages_with(book, start, start + change.found.size)
+    if fewest_plates(plating, book, own, quoted) is some(count) {
+      expect result.made.size == 1 and result.plates.size <= count
+    } else {
+      expect result.made.is_empty()
+    }
+  }
+}
