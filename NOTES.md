@@ -28,7 +28,8 @@ None.
 12. If a printing's only correction is a typo fix whose new word is no wider than the old, every other
     word of the book stays on its line, and every other line is exactly as it was.
 13. A printing's only correction, however much it quotes, changes just one page if its edits are all
-    there and that page has room.
+    there and that page has room. If it needs its neighbors, it takes the run of nearby pages with the
+    fewest plates.
 14. If every page can hold its own words with the corrections that fit, no word changes pages, in
     whatever order they were drafted.
 15. A paragraph whose words on a page are unchanged never loses its line breaks if that page is left
@@ -52,7 +53,7 @@ None.
 - Once no more fit, as many page breaks as can go back to where they were printed do, and those that wait are tried again. A break goes all the way back, or stays.
 - Words that could go on either of two pages take the later one's room in their turn. They move to the earlier to make room for another correction, unless that's too far away, and then it waits.
 - "Nearby" is two pages. A correction is contained on its own page if it can be. If not, prose may cross page breaks up to two pages either side of it, and otherwise it waits. Only exercises are tied to a page, so prose can drift a little further with each printing.
-- A correction that its own page can't hold takes the run of nearby pages that adds the fewest plates. A page with a `max_lines` of 0 never changes, so crossing it adds none. Each chooses in its turn, so the whole list may not be the shortest possible.
+- A correction that its own page can't hold takes the run of nearby pages that adds the fewest plates, counting from all of the words that it quotes. One run takes in every page that it overflows, and any between them. A page with a `max_lines` of 0 never changes, so crossing it adds none. Each chooses in its turn, so the whole list may not be the shortest possible.
 - A plate is worth more than a full last line. Where a paragraph runs over to the next page, its last line on this one may be left short, so that the next page needn't change. Words added at a page's head or foot that it can't hold all go on its neighbor, if that saves a plate.
 - A waiting correction's obstacle is `exercise_would_move` if pushing the text on would push an exercise off its page, and otherwise `no_room`, even if an exercise is all that keeps it from room on an earlier page.
 - A typo fix swaps one word for one other, and may quote any unchanged words around it. A correction that swaps two isn't one, even if they're on different pages.

@@ -1,6 +1,6 @@
 // Sees a run of pages as one text and its `breaks`, which are the offsets where each page begins
 // and where the last one ends.
-import ./flow { same_exercises, whole_text, words_before }
+import ./flow { exercises_stay, same_exercises, whole_text, words_before }
 import ./words { has_exercise, Word }
 
 pub fn breaks_of(pages: [List<Word>]) -> List<Size> {
@@ -14,19 +14,21 @@ pub fn breaks_of(pages: [List<Word>]) -> List<Size> {
   breaks
 }
 
-pub spec fn are_in_order(breaks: [Size]) -> Bool {
-  breaks.size > 0 and every index in 1..breaks.size { breaks[index - 1] <= breaks[index] }
-}
-
-// Gives each page its part of `words`.
-pub fn cut(words: [Word], breaks: [Size], edit pages: [List<Word>]) {
-  proved require breaks.size == pages.size + 1 and are_in_order(breaks)
-  proved require breaks[0] == 0 and breaks[pages.size] == words.size
-  claim every index, page in pages { page == words[breaks[index]..breaks[index + 1]] }
-  claim whole_text(pages) == words
+// The same words with these breaks, unless those are out of order or would move an exercise.
+pub fn recut(pages: [List<Word>], words: [Word], breaks: [Size]) -> List<List<Word>>? {
+  proved require breaks.size == pages.size + 1
+  claim if result is some(new) { whole_text(new) == words and exercises_stay(pages, new) }
   claim never panics
 
-  for index in 0..pages.size { pages[index] = words[breaks[index]..breaks[index + 1]] }
+  if breaks[0] != 0 or breaks[pages.size] != words.size { return none }
+  var new = List<List<Word>>()
+  for index, page in pages {
+    part = try words.slice(breaks[index], breaks[index + 1])
+    if not have_same_exercises(page, part) { return none }
+    new.push(part)
+  }
+
+  new
 }
 
 pub fn have_same_exercises(one: [Word], other: [Word]) -> Bool {

@@ -363,8 +363,8 @@ fn expect_no_word_to_move(edit rng: random.Rng) {
   rng.shuffle(edit drafts)
   other = planning.plan(layout, one_up, book, drafts)
 
-  // Words that could go on either page may take the room of a correction that can't reach the
-  // other.
+  // Words that could go on either of two pages take the later one's room in their turn. A
+  // correction at one end of these four can't reach the other end to get it back.
   waiting = (result.outcomes + other.outcomes).filter(outcome => outcome.obstacle is not none)
   if quotes_more and waiting.any(outcome => outcome.page is 1 | 4) { return }
   expect waiting == [] and moved_words(book, result.pages) == [] and other.pages == result.pages
@@ -379,18 +379,17 @@ fn exercises_in(page: [Word]) -> Set<Int> {
   Set.of(page.filter(word => word.is_in_exercise()).map(word => word.paragraph.number))
 }
 
-// Tries every page break that leaves the other pages as they were printed.
-fn can_be_shared_among(book: [Page], indexes: [Int], text: [Word]) -> Bool {
+// Tries every page break that leaves the pages outside the run with their words in `others`.
+fn can_be_shared(book: [Page], run: [Int], others: [Page], text: [Word]) -> Bool {
   var starts = Set.of([0])
   for index, page in book {
-    var ends = Set<Int>(), printed = page.words()
+    var ends = Set<Int>()
+    (fixed, exercises) = (others[index].words(), Set.of(page.exercises()))
     for start in starts {
       for end in start..=text.size {
         new = text[start..end]
         if not can_hold(page, new) { break }
-        if new == printed or (indexes.has(index) and exercises_in(new) == exercises_in(printed)) {
-          ends.add(end)
-        }
+        if new == fixed or (run.has(index) and exercises_in(new) == exercises) { ends.add(end) }
       }
     }
 
@@ -401,28 +400,24 @@ fn can_be_shared_among(book: [Page], indexes: [Int], text: [Word]) -> Bool {
 }
 
 // `own` has each page's own words, and `quoted` the numbers of the pages that the correction
-// quotes. A run is tried by itself, and with the edited pages if it has all of those that overflow.
+// quotes. The pages outside a run may all be as they were printed, or all have their own words.
 fn fewest_plates(plating: Plating, book: [Page], own: [Page], quoted: [Int]) -> Int? {
   all = List.filled_by(book.size, index => index)
   nearby = all.filter(index => quoted[0] - 2 <= index + 1 <= quoted[quoted.size - 1] + 2)
-  edited = all.filter(index => own[index].words() != book[index].words())
-  overflowing = all.filter(index => not can_hold(book[index], own[index].words()))
-
-  var choices = List<List<Int>>()
-  for first in 0..nearby.size {
-    for end in first + 1..=nearby.size {
-      run = nearby[first..end].filter(index => book[index].max_lines != 0)
-      choices.push(run)
-      if overflowing.all(index => run.has(index)) { choices.push(run + edited) }
+  var fewest: Int? = none
+  for others in [book, own] {
+    edited = all.filter(index => others[index].words() != book[index].words())
+    for first in 0..nearby.size {
+      for end in first + 1..=nearby.size {
+        run = nearby[first..end].filter(index => book[index].max_lines != 0)
+        count = Set.of((run + edited).map(index => plating.plate_of(index + 1))).size
+        if fewest is some(least) and least <= count { continue }
+        if can_be_shared(book, run, others, text_of(own)) { fewest = count }
+      }
     }
   }
 
-  counted = choices.map(
-    indexes => (Set.of(indexes.map(index => plating.plate_of(index + 1))).size, indexes)
-  )
-  counted.sorted()
-    .first_where(((_, indexes)) => can_be_shared_among(book, indexes, text_of(own)))
-    .map(((count, _)) => count)
+  fewest
 }
 
 test "a correction that needs its neighbors takes the run with the fewest plates" (seed: u64) {

@@ -179,7 +179,7 @@ fn pull_back(layout: Layout, limit: MaxLines, edit earlier: List<Word>, edit lat
 }
 
 // How many of the first words a page of this many lines can hold.
-fn leading_that_fit(layout: Layout, limit: MaxLines, words: [Word]) -> Size {
+pub fn leading_that_fit(layout: Layout, limit: MaxLines, words: [Word]) -> Size {
   proved require each_fits(layout, words)
   claim result <= words.size and holds(layout, limit, words[..result])
   claim every end in result + 1..=words.size { not holds(layout, limit, words[..end]) }

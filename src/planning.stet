@@ -231,7 +231,7 @@ fn fit_all(
   layout: Layout,
   limits: [MaxLines],
   plating: Plating,
-  edit text: [List<Word>],
+  edit text: List<List<Word>>,
   changes: [Change],
 ) -> (List<Change>, List<Obstacle?>) {
   proved require is_in_order(whole_text(text)) and are_placed(layout, whole_text(text), changes)

@@ -29,7 +29,7 @@ pub fn settle(
   limits: [MaxLines],
   printed: [Size],
   made: [Made],
-  edit text: [List<Word>],
+  edit text: List<List<Word>>,
 ) -> Bool {
   proved require text.size <= books.max_pages and printed.size == text.size + 1
   proved require all_words_fit(layout, text) and all_hold(layout, limits, text)
@@ -58,7 +58,9 @@ pub fn settle(
 
   best = routes.first_where(route => route.end() == words.size) else return false
   if best.breaks == now { return false }
-  breaks.cut(words, best.breaks, edit text)
+  settled = breaks.recut(text, words, best.breaks) else return false
+  if not flow.can_all_hold(layout, limits, settled) { return false }
+  text = settled
   true
 }
 
