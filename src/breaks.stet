@@ -1,12 +1,16 @@
 // Sees a run of pages as one text and its `breaks`, which are the offsets where each page begins
 // and where the last one ends.
-import ./flow { exercises_stay, same_exercises, whole_text, words_before }
+import ./flow { same_exercises, whole_text, words_before }
 import ./words { has_exercise, Word }
 
 pub fn breaks_of(pages: [List<Word>]) -> List<Size> {
   proved require whole_text(pages).size <= Size.max_items()
-  claim result.size == pages.size + 1
-  claim every index, offset in result { offset == words_before(pages, index) }
+  claim result.size == pages.size + 1 and result[0] == 0
+  claim every index, page in pages { result[index + 1] == result[index] + page.size }
+  claim every index, offset in result {
+    offset == words_before(pages, index) <= whole_text(pages).size
+  }
+
   claim never panics
 
   var breaks: List<Size> = [0]
@@ -14,21 +18,30 @@ pub fn breaks_of(pages: [List<Word>]) -> List<Size> {
   breaks
 }
 
-// The same words with these breaks, unless those are out of order or would move an exercise.
-pub fn recut(pages: [List<Word>], words: [Word], breaks: [Size]) -> List<List<Word>>? {
-  proved require breaks.size == pages.size + 1
-  claim if result is some(new) { whole_text(new) == words and exercises_stay(pages, new) }
+pub spec fn can_cut(words: [Word], breaks: [Int]) -> Bool {
+  breaks.first() == 0
+    and breaks.last() == words.size
+    and every index in 1..breaks.size { 0 <= breaks[index - 1] <= breaks[index] <= words.size }
+}
+
+pub fn can_be_cut(words: [Word], breaks: [Int]) -> Bool {
+  claim result == can_cut(words, breaks)
+
+  breaks.first() == 0 and breaks.last() == words.size and breaks.is_sorted()
+}
+
+// Gives each page its part of `words`.
+pub fn cut(words: [Word], breaks: [Int], edit pages: [List<Word>]) {
+  proved require breaks.size == pages.size + 1 and can_cut(words, breaks)
+  claim every index, page in pages { page == words[breaks[index]..breaks[index + 1]] }
+  claim whole_text(pages) == words
   claim never panics
 
-  if breaks[0] != 0 or breaks[pages.size] != words.size { return none }
-  var new = List<List<Word>>()
-  for index, page in pages {
-    part = try words.slice(breaks[index], breaks[index + 1])
-    if not have_same_exercises(page, part) { return none }
-    new.push(part)
-  }
+  for index in 0..pages.size {
+    invariant whole_text(pages[..index]) == words[..breaks[index]]
 
-  new
+    pages[index] = words[breaks[index]..breaks[index + 1]]
+  }
 }
 
 pub fn have_same_exercises(one: [Word], other: [Word]) -> Bool {

@@ -1,5 +1,6 @@
 // Keeps a change to one page, however many it quotes.
-import ./books { exercises_are_whole, has_found_at, replaced_at }
+import ./books { has_found_at, replaced_at }
+import ./breaks
 import ./changes { Change }
 import ./flow { all_hold, all_words_fit, breaks_stay, exercises_stay, whole_text }
 import ./layouts { Layout, MaxLines }
@@ -15,7 +16,7 @@ pub fn on_one_page(
   start: Size,
   change: Change,
 ) -> List<List<Word>>? {
-  proved require has_found_at(whole_text(quoted), start, change) and exercises_are_whole(quoted)
+  proved require has_found_at(whole_text(quoted), start, change)
   proved require all_words_fit(layout, quoted) and each_fits(layout, change.replacement)
   proved require all_hold(layout, limits, quoted)
   claim if result is some(pages) {
@@ -34,10 +35,15 @@ pub fn on_one_page(
 
   var later: Size = 0
   for index, page in reverse quoted {
+    invariant later == whole_text(quoted[index..]).size
+
+    proof flow.page_is_a_slice(quoted, index)
+    proof flow.run_is_a_slice(quoted, index, index + 1)
     earlier = was.size - later - page.size
     if page.size > 0 and earlier <= prefix and later <= suffix and earlier + later <= words.size {
       new = words[earlier..words.size - later]
-      if flow.can_hold(layout, limits[index], new) {
+      if flow.can_hold(layout, limits[index], new) and breaks.have_same_exercises(page, new) {
+        proof flow.replacing_a_run(quoted, index, index + 1, [copy new])
         return quoted[..index] + [copy new] + quoted[index + 1..]
       }
     }

@@ -231,7 +231,7 @@ fn fit_all(
   layout: Layout,
   limits: [MaxLines],
   plating: Plating,
-  edit text: List<List<Word>>,
+  edit text: [List<Word>],
   changes: [Change],
 ) -> (List<Change>, List<Obstacle?>) {
   proved require is_in_order(whole_text(text)) and are_placed(layout, whole_text(text), changes)
@@ -392,6 +392,7 @@ fn fit(
   nearby = text[first..end]
 
   var trial = copy nearby
+  proof flow.run_is_a_slice(text, first, end)
   proof run_has_the_words(text, change, place, first, end)
   splicing.splice(edit trial, place.first_page - first, place.start, change, kept)
   spec offset = words_before(nearby, place.first_page - first) + place.start

@@ -28,9 +28,13 @@ pub fn kept_words(change: Change) -> List<Kept> {
   // Item j of row i is the most that the last i found words and the new ones from j on are worth.
   var best: List<List<Int>> = [List.filled(new.size + 1, 0)]
   for done in 0..was.size {
+    invariant best.size == done + 1 and every row in best { is_row(row, new.size + 1, done) }
+
     (below, rest) = (best[done], was[was.size - 1 - done..])
     var row = copy below
     for j in reverse 0..new.size {
+      invariant is_row(row, new.size + 1, done + 1)
+
       row[j] = max(max(below[j], row[j + 1]), below[j + 1] + worth(rest, new[j..]))
     }
 
@@ -52,6 +56,10 @@ pub fn kept_words(change: Change) -> List<Kept> {
   }
 
   kept
+}
+
+spec fn is_row(row: [Int], size: Int, most_kept: Int) -> Bool {
+  row.size == size and every total in row { 0 <= total <= most_kept * (word_worth + 1) }
 }
 
 // Gives each spelling a number, which is quicker to compare.

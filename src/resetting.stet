@@ -133,7 +133,13 @@ pub fn reset(layout: Layout, printed: Page, mended: Page, words: [Word], runs_on
   })
 
   was = passages.map(passage => standing_lines(printed, mended, passage))
+  proof are_within_budget(sets, budgets)
   give_back(printed.line_limit(layout), was, printed_sizes(printed, passages), edit sets)
+  prove every index, set in sets {
+    words_on(set) == passages[index] and every line in set { lines.is_allowed(layout, line) }
+  }
+
+  proof sets_make_the_page(sets, passages)
   Page { lines: sets.flatten(), max_lines: printed.max_lines }
 }
 
@@ -151,7 +157,17 @@ fn give_back(available: Size, was: [List<Line>], printed: [Size], edit sets: Lis
   claim never panics
 
   var empty = available - sets.sum(set => set.size)
-  for index in reverse nearest_first(sets.map(set => Size(set.size)), printed) {
+  order = nearest_first(sets.map(set => Size(set.size)), printed)
+  for turn, index in reverse order {
+    invariant sets.size == was.size
+      and empty >= 0
+      and sets.sum(set => set.size) + empty == available
+    invariant every i in 0..sets.size {
+      sets[i] == (old sets)[i] or (sets[i] == was[i] and was[i].size > 0)
+    }
+
+    invariant every i in order[turn..] { is_kept_if_room(was[i], sets[i], empty) }
+
     extra = was[index].size - sets[index].size
     if was[index].is_empty() or extra > empty { continue }
     sets[index] = was[index]
@@ -251,7 +267,7 @@ fn budgets_for(layout: Layout, printed: Page, mended: Page, passages: [[Word]]) 
   }
 
   prove if can_keep_fixed(layout, printed, mended, passages) {
-    keeping == passages.map(passage => lines_if_kept(layout, printed, mended, passage))
+    every index, size in keeping { size == lines_if_kept(layout, printed, mended, passages[index]) }
   }
 
   prove if can_keep_all(layout, printed, mended, passages) {
@@ -363,6 +379,34 @@ fn surviving_breaks(old_lines: [Line], words: [Word]) -> List<Size> {
 
   if not old_lines.is_empty() { breaks.push(words.size) }
   breaks
+}
+
+proof fn are_within_budget(sets: [List<Line>], budgets: [Size]) {
+  require sets.size == budgets.size, every index, set in sets { set.size <= budgets[index] }
+  claim sets.sum(set => set.size) <= budgets.sum()
+}
+
+proof fn sets_make_the_page(sets: [List<Line>], passages: [[Word]]) {
+  require sets.size == passages.size, every index, set in sets { words_on(set) == passages[index] }
+
+  spec all = sets.flat_map(set => set)
+  claim all.size == sets.sum(set => set.size)
+  claim every line in all {
+    any set in sets { set.has(line) }
+  }
+
+  claim words_on(all) == passages.flat_map(passage => passage)
+  claim every set in sets {
+    any at in 0..=all.size { has_lines_at(all, at, set) }
+  }
+
+  decreases sets.size
+
+  if sets.last() is some(last) {
+    earlier = sets[..sets.size - 1]
+    sets_make_the_page(earlier, passages[..sets.size - 1])
+    prove has_lines_at(all, earlier.flat_map(set => set).size, last)
+  }
 }
 
 proof fn leaves_room_for(given: [Size], wanted: [Size], index: Int) {

@@ -3,13 +3,17 @@
 import ./books
 import ./breaks { breaks_of }
 import ./changes { Change }
-import ./flow { all_hold, all_words_fit, is_solution, whole_text }
+import ./flow { all_hold, all_words_fit, is_solution, same_exercises, whole_text }
 import ./layouts { Layout, MaxLines }
 import ./quoting { Kept }
-import ./words { Word }
+import ./resetting { holds }
+import ./words { each_fits, Word }
 
 // A change that has been made. `start` is its offset in the printed text.
 pub data Made { start: Size, change: read Change, kept: [Kept] }
+
+fn Made.end(self) -> Int { @start + @change.found.size }
+fn Made.growth(self) -> Int { @change.replacement.size - @change.found.size }
 
 // Why a page break could fall at some offset. Each costs more than a whole book of the one before.
 table Reason  | cost: Int {
@@ -29,7 +33,7 @@ pub fn settle(
   limits: [MaxLines],
   printed: [Size],
   made: [Made],
-  edit text: List<List<Word>>,
+  edit text: [List<Word>],
 ) -> Bool {
   proved require text.size <= books.max_pages and printed.size == text.size + 1
   proved require all_words_fit(layout, text) and all_hold(layout, limits, text)
@@ -41,7 +45,11 @@ pub fn settle(
 
   (words, now) = (text.flatten(), breaks_of(text))
   var routes: List<Route> = [Route { breaks: [0], cost: 0 }]
-  for index, page in text {
+  for index in 0..text.size {
+    invariant every route in routes {
+      is_route(layout, limits[..index], text[..index], words, route)
+    }
+
     var choices = own_choices(made, words, printed[index + 1])
     if not choices.any(choice => choice.offset == now[index + 1]) {
       choices.push(Choice { offset: now[index + 1], reason: :words_moved })
@@ -49,18 +57,13 @@ pub fn settle(
 
     was_blank = printed[index] == printed[index + 1]
     routes = choices.filter_map(choice => {
-      routes
-        .filter(route => can_have(layout, limits[index], page, words, route.end(), choice.offset))
-        .map(route => route.through(choice, was_blank))
-        .min_by(route => route.cost)
+      continued(layout, limits[..index + 1], text[..index + 1], words, routes, choice, was_blank)
     })
   }
 
   best = routes.first_where(route => route.end() == words.size) else return false
   if best.breaks == now { return false }
-  settled = breaks.recut(text, words, best.breaks) else return false
-  if not flow.can_all_hold(layout, limits, settled) { return false }
-  text = settled
+  breaks.cut(words, best.breaks, edit text)
   true
 }
 
@@ -69,10 +72,65 @@ data Route { breaks: List<Size>, cost: Int } where breaks.size > 0
 
 fn Route.end(self) -> Size { @breaks[@breaks.size - 1] }
 
-// Adds a page. One that was blank has no words of its own.
-fn Route.through(self, choice: Choice, was_blank: Bool) -> Route {
-  reason = if was_blank and choice.offset > @end() { Reason.words_moved } else { choice.reason }
-  Route { breaks: @breaks + [choice.offset], cost: @cost + reason.cost }
+spec fn is_route(
+  layout: Layout,
+  limits: [MaxLines],
+  pages: [List<Word>],
+  words: [Word],
+  route: Route,
+) -> Bool {
+  route.breaks.size == pages.size + 1 == limits.size + 1
+    and route.breaks[0] == 0
+    and 0 <= route.cost <= pages.size * (1 << 24)
+    and every index, page in pages {
+      could_have(layout, limits[index], page, words, route.breaks[index], route.breaks[index + 1])
+    }
+}
+
+// The cheapest of the routes that can go on to end the last of these pages at this choice.
+fn continued(
+  layout: Layout,
+  limits: [MaxLines],
+  pages: [List<Word>],
+  words: [Word],
+  routes: [Route],
+  choice: Choice,
+  was_blank: Bool,
+) -> Route? {
+  proved require 0 < pages.size <= books.max_pages and limits.size == pages.size
+  proved require each_fits(layout, words)
+  proved require every route in routes {
+    is_route(layout, limits[..pages.size - 1], pages[..pages.size - 1], words, route)
+  }
+
+  claim if result is some(route) { is_route(layout, limits, pages, words, route) }
+  claim never panics
+
+  (limit, page) = (limits[pages.size - 1], pages[pages.size - 1])
+  open = routes.filter(route => can_have(layout, limit, page, words, route.end(), choice.offset))
+  best = try open.min_by(route => route.cost + choice.cost_after(route, was_blank))
+  Route {
+    breaks: best.breaks + [choice.offset],
+    cost: best.cost + choice.cost_after(best, was_blank),
+  }
+}
+
+// A page that was blank has no words of its own.
+fn Choice.cost_after(self, route: Route, was_blank: Bool) -> Int {
+  if was_blank and @offset > route.end() { Reason.words_moved.cost } else { @reason.cost }
+}
+
+spec fn could_have(
+  layout: Layout,
+  limit: Int,
+  page: [Word],
+  words: [Word],
+  start: Int,
+  end: Int,
+) -> Bool {
+  0 <= start <= end <= words.size
+    and holds(layout, limit, words[start..end])
+    and same_exercises(page, words[start..end])
 }
 
 // The page could have the words from `start` to `end` in place of those that it has.
@@ -84,34 +142,54 @@ fn can_have(
   start: Size,
   end: Size,
 ) -> Bool {
+  proved require each_fits(layout, words)
+  claim result == could_have(layout, limit, page, words, start, end)
+  claim never panics
+
   new = words.slice(start, end) else return false
   flow.can_hold(layout, limit, new) and breaks.have_same_exercises(page, new)
 }
 
 // Where a break at this offset in the printed text could fall in the new `words`, without a word
-// changing pages. There may be a choice if a change quotes across it.
+// changing pages. There may be a choice if a change quotes across it. These are only proposals,
+// which `can_have` checks.
 fn own_choices(made: [Made], words: [Word], offset: Size) -> List<Choice> {
-  shift = made.sum(each => {
-    Change { found, replacement, .. } = each.change
-    if each.start + found.size <= offset { i128(replacement.size - found.size) } else { 0 }
-  })
+  proved require every each in made { quoting.are_within(each.change, each.kept) }
+  claim never panics
 
-  Made { start, change, kept } = made.first_where(
-    each => each.start < offset < each.start + each.change.found.size
-  ) else return [Choice { offset: Size(offset + shift), reason: :own }]
+  shift = made.sum(each => if each.end() <= offset { i128(each.growth()) } else { 0 })
+  across = made.first_where(each => each.start < offset < each.end())
+  start = Size.of((across?.start else offset) + shift) else return []
+  if across is some(each) {
+    choices_within(each.change, each.kept, offset - each.start, words, start)
+  } else {
+    [Choice { offset: start, reason: :own }]
+  }
+}
 
-  (count, new_start) = (offset - start, Size(start + shift))
-  new_end = new_start + change.replacement.size
+// The break is after `count` of the change's words, and its replacement is at `start` in `words`.
+fn choices_within(
+  change: Change,
+  kept: [Kept],
+  count: Size,
+  words: [Word],
+  start: Size,
+) -> List<Choice> {
+  proved require count <= change.found.size and quoting.are_within(change, kept)
+  claim never panics
+
+  Change { found, replacement, .. } = change
+  end = start + replacement.size
+  if end > words.size { return [] }
   var choices = List<Choice>()
-  if words[new_start..].starts_with(change.found[..count]) {
-    choices.push(Choice { offset: new_start + count, reason: :own })
+  if words[start..].starts_with(found[..count]) {
+    choices.push(Choice { offset: start + count, reason: :own })
   }
 
-  if words[..new_end].ends_with(change.found[count..]) {
-    choices.push(Choice { offset: new_end - (change.found.size - count), reason: :own_earlier })
+  if words[..end].ends_with(found[count..]) {
+    choices.push(Choice { offset: end - (found.size - count), reason: :own_earlier })
   }
 
-  choices + [
-    Choice { offset: new_start + quoting.counterpart(change, kept, count), reason: :own_by_rule },
-  ]
+  choices
+    + [Choice { offset: start + quoting.counterpart(change, kept, count), reason: :own_by_rule }]
 }

@@ -21,7 +21,7 @@ pub fn make_room(
 ) -> Obstacle? {
   proved require all_words_fit(layout, pages) and exercises_are_whole(pages)
   proved require plates.size == pages.size == before.size
-  proved require all_hold(layout, limits, before)
+  proved require all_hold(layout, limits, before) and whole_text(before).size <= Size.max_items()
   claim result is not none
     or (is_solution(layout, limits, old pages, pages) and all_words_fit(layout, pages))
   claim result is none
@@ -34,21 +34,43 @@ pub fn make_room(
   // If all of the pages together can't hold the words, no run of them can.
   corrected = copy pages
   if flow.share_out(layout, limits, edit pages) is some(obstacle) { return obstacle }
+  if cheapest(layout, limits, plates, spoiled_plates, before, corrected) is some(shared) {
+    pages = shared
+  }
+
+  none
+}
+
+fn cheapest(
+  layout: Layout,
+  limits: [MaxLines],
+  plates: [Int],
+  spoiled_plates: Set<Int>,
+  before: [List<Word>],
+  corrected: [List<Word>],
+) -> List<List<Word>>? {
+  proved require all_words_fit(layout, corrected) and exercises_are_whole(corrected)
+  proved require plates.size == limits.size == corrected.size == before.size
+  proved require whole_text(before).size <= Size.max_items()
+  claim if result is some(pages) {
+    is_solution(layout, limits, corrected, pages) and all_words_fit(layout, pages)
+  }
+
+  claim never panics
+
+  words = corrected.flatten()
+  (own, was) = (breaks_of(corrected), breaks_of(before))
+  leeways = own.map(offset => leeway(words, offset))
+  is_edited = List.filled_by(before.size, index => corrected[index] != before[index])
 
   // Words that were added at a page's foot or head can all go on its neighbor, and leave it as it
   // was before. That may leave a line short, so it's only done to save a plate.
-  (words, own) = (corrected.flatten(), breaks_of(corrected))
-  is_edited = List.filled_by(before.size, index => corrected[index] != before[index])
-  runs = shortest_runs(layout, limits, words, own, corrected, leaves_edits_out: false)
-    + shortest_runs(layout, limits, words, own, before, leaves_edits_out: true)
+  runs = shortest_runs(layout, limits, words, leeways, corrected, leaves_edits_out: false)
+    + shortest_runs(layout, limits, words, leeways, before, leaves_edits_out: true)
 
   for run in runs.sorted_by(run => run.cost(is_edited, limits, plates, spoiled_plates)) {
-    outside = if run.leaves_edits_out { breaks_of(before) } else { own }
-    if shared_within(layout, limits, run, run.breaks(outside, own), words, pages)
-        is some(cheapest) {
-      pages = cheapest
-      break
-    }
+    offsets = run.breaks(if run.leaves_edits_out { was[..] } else { own[..] }, own)
+    if shared_within(layout, limits, run, offsets, words, corrected) is some(pages) { return pages }
   }
 
   none
@@ -58,62 +80,75 @@ pub fn make_room(
 // corrected words, unless it `leaves_edits_out` and they're as they were before.
 data Run { first: Size, end: Size, leaves_edits_out: Bool }
 
-// For each page that could begin one, the shortest run that can hold what's left of `words` when
-// the other pages are as in `outside`. `own` has the breaks between the corrected pages.
+// For each page that could begin one, from the last, the shortest run that can hold what's left of
+// `words` when the other pages are as in `outside`. `leeways` has one for each page break.
 fn shortest_runs(
   layout: Layout,
   limits: [MaxLines],
   words: [Word],
-  own: [Size],
+  leeways: [Leeway],
   outside: [List<Word>],
   leaves_edits_out: Bool,
 ) -> List<Run> {
+  proved require each_fits(layout, words) and whole_text(outside).size <= Size.max_items()
+  proved require outside.size == limits.size and leeways.size == outside.size + 1
+  claim every run in result { run.first < run.end <= outside.size }
+  claim never panics
+
   starts = breaks_of(outside)
   growth = words.size - starts[outside.size]
-  indexes = List.filled_by(outside.size, index => index)
-  last_first = indexes.find_where(
-    index => not stands(layout, limits[index], outside[index], words, starts[index])
-  ) else outside.size - 1
-  first_last = indexes.find_last_where(
-    index => not stands(layout, limits[index], outside[index], words, starts[index] + growth)
-  ) else 0
+  last_needed = List.filled_by(outside.size, index => index).find_last_where(index => {
+    not stands(layout, limits[index], outside[index], words, starts[index] + growth)
+  }) else 0
 
-  leeways = own.map(offset => leeway(words, offset))
   var runs = List<Run>()
-  for first in reverse 0..=last_first {
+  for first in 0..outside.size {
+    invariant starts[first] <= words.size
+
     // Each page takes as many words as it can.
     var reach = starts[first]
     for last in first..outside.size {
-      (earliest, latest) = leeways[last + 1]
-      reach = min(reach + flow.leading_that_fit(layout, limits[last], words[reach..]), latest)
-      if reach < earliest { break }
-      if last >= first_last and reach >= starts[last + 1] + growth {
+      invariant reach <= words.size
+
+      taken = flow.leading_that_fit(layout, limits[last], words[reach..])
+      reach = min(reach + taken, leeways[last + 1].latest)
+      if reach < leeways[last + 1].earliest { break }
+      if last >= last_needed and reach >= starts[last + 1] + growth {
         runs.push(Run { first, end: last + 1, leaves_edits_out })
         break
       }
     }
+
+    if not stands(layout, limits[first], outside[first], words, starts[first]) { break }
   }
 
-  runs
+  runs.reversed()
 }
 
 // The page can be left out of a run, since `words` has its words from `start` and it can hold them.
 fn stands(layout: Layout, limit: MaxLines, page: [Word], words: [Word], start: Int) -> Bool {
-  words.slice(start, start + page.size) == page and flow.can_hold(layout, limit, page)
+  proved require each_fits(layout, words)
+  claim if result { start + page.size <= words.size }
+  claim never panics
+
+  0 <= start <= words.size
+    and words[start..].starts_with(page)
+    and flow.can_hold(layout, limit, words[start..start + page.size])
 }
 
-// How far a page break at this offset can move either way, without passing a word of an exercise.
-fn leeway(words: [Word], offset: Size) -> (Size, Size) {
-  earliest = if words[..offset].find_last_where(word => word.is_in_exercise()) is some(at) {
-    at + 1
-  } else {
-    0
-  }
+// How far a page break can move either way, without passing a word of an exercise.
+data Leeway { earliest: Size, latest: Size }
 
-  (
-    earliest,
-    offset + (words[offset..].find_where(word => word.is_in_exercise()) else words.size - offset),
-  )
+fn leeway(words: [Word], offset: Size) -> Leeway {
+  proved require offset <= words.size
+  claim never panics
+
+  behind = words[..offset].find_last_where(word => word.is_in_exercise())
+  ahead = words[offset..].find_where(word => word.is_in_exercise())
+  Leeway {
+    earliest: if behind is some(at) { at + 1 } else { 0 },
+    latest: if ahead is some(at) { offset + at } else { words.size },
+  }
 }
 
 // The plates that it would add to the list come first. Prose crosses a page that's all pictures
@@ -125,6 +160,9 @@ fn Run.cost(
   plates: [Int],
   spoiled_plates: Set<Int>,
 ) -> (Int, Bool, Int) {
+  proved require is_edited.size == limits.size == plates.size
+  claim never panics
+
   changed = List.filled_by(limits.size, index => index).filter(index => {
     if @first <= index < @end {
       limits[index] > 0
@@ -139,7 +177,11 @@ fn Run.cost(
 
 // The breaks that leave the other pages with their sizes in `outside`, and are as near to their
 // `own` as can be within the run.
-fn Run.breaks(self, outside: [Size], own: [Size]) -> List<Size> {
+fn Run.breaks(self, outside: [Size], own: [Size]) -> List<Int> {
+  proved require @first < @end < own.size and outside.size == own.size
+  claim result.size == own.size
+  claim never panics
+
   growth = own[own.size - 1] - outside[own.size - 1]
   (start, stop) = (outside[@first], outside[@end] + growth)
   List.filled_by(own.size, index => {
@@ -158,24 +200,32 @@ fn shared_within(
   layout: Layout,
   limits: [MaxLines],
   run: Run,
-  offsets: [Size],
+  offsets: [Int],
   words: [Word],
-  solved: [List<Word>],
+  corrected: [List<Word>],
 ) -> List<List<Word>>? {
-  proved require all_words_fit(layout, solved) and exercises_are_whole(solved)
-  proved require run.first < run.end <= solved.size == limits.size
-  proved require words == whole_text(solved) and offsets.size == solved.size + 1
+  proved require all_words_fit(layout, corrected) and exercises_are_whole(corrected)
+  proved require run.first < run.end <= corrected.size == limits.size
+  proved require words == whole_text(corrected) and offsets.size == corrected.size + 1
   claim if result is some(pages) {
-    is_solution(layout, limits, solved, pages) and all_words_fit(layout, pages)
+    is_solution(layout, limits, corrected, pages) and all_words_fit(layout, pages)
   }
 
   claim never panics
 
   Run { first, end, .. } = run
-  var pages = try breaks.recut(solved, words, offsets)
+  if not breaks.can_be_cut(words, offsets) { return none }
+  var pages = List.filled(corrected.size, List<Word>())
+  breaks.cut(words, offsets, edit pages)
+  if any index, page in pages { not breaks.have_same_exercises(corrected[index], page) } {
+    return none
+  }
+
   spec confined = pages
   _ = flow.share_out(layout, limits[first..end], edit pages[first..end])
-  prove confined == confined[..first] + confined[first..end] + confined[end..]
   prove pages == confined[..first] + pages[first..end] + confined[end..]
+  proof flow.replacing_a_run(confined, first, end, pages[first..end])
+  proof flow.run_is_a_slice(confined, first, end)
+  prove whole_text(pages) == whole_text(confined)
   if flow.can_all_hold(layout, limits, pages) { pages } else { none }
 }
