@@ -2,9 +2,34 @@
 import ./books { has_found_at, replaced_at }
 import ./breaks
 import ./changes { Change }
-import ./flow { all_hold, all_words_fit, breaks_stay, exercises_stay, whole_text }
+import ./flow { all_hold, all_words_fit, breaks_stay, exercises_stay, same_exercises, whole_text }
 import ./layouts { Layout, MaxLines }
+import ./resetting { holds }
 import ./words { each_fits, Word }
+
+// The page with this index has words, and could have `page` in their place. The pages would then
+// read as `words`, with no other changed.
+pub spec fn can_take(
+  layout: Layout,
+  limits: [MaxLines],
+  pages: [List<Word>],
+  index: Int,
+  page: [Word],
+  words: [Word],
+) -> Bool {
+  0 <= index < pages.size
+    and limits.size == pages.size
+    and pages[index].size > 0
+    and whole_text(pages[..index]) + page + whole_text(pages[index + 1..]) == words
+    and holds(layout, limits[index], page)
+    and same_exercises(pages[index], page)
+}
+
+pub spec fn differ_on_one_page(before: [List<Word>], after: [List<Word>]) -> Bool {
+  after.size == before.size and every j in 0..before.size {
+    every i in 0..j { after[i] == before[i] or after[j] == before[j] }
+  }
+}
 
 // `quoted` are the pages with the change's words, which begin at `start`. If the new words can be
 // had by changing just one of them, which can hold its own, this does so on the last such page.
@@ -21,10 +46,16 @@ pub fn on_one_page(
   proved require all_hold(layout, limits, quoted)
   claim if result is some(pages) {
     whole_text(pages) == replaced_at(whole_text(quoted), start, change)
+      and differ_on_one_page(quoted, pages)
       and exercises_stay(quoted, pages)
       and all_hold(layout, limits, pages)
       and all_words_fit(layout, pages)
       and if change.replacement.size == change.found.size { breaks_stay(quoted, pages) }
+  }
+
+  spec corrected = replaced_at(whole_text(quoted), start, change)
+  claim result is not none or every index in 0..quoted.size {
+    every page: List<Word> { not can_take(layout, limits, quoted, index, page, corrected) }
   }
 
   claim never panics
@@ -36,10 +67,24 @@ pub fn on_one_page(
   var later: Size = 0
   for index, page in reverse quoted {
     invariant later == whole_text(quoted[index..]).size
+    invariant every tried in index..quoted.size {
+      every other: List<Word> {
+        not can_take(layout, limits, quoted, tried, other, corrected)
+      }
+    }
 
     proof flow.page_is_a_slice(quoted, index)
     proof flow.run_is_a_slice(quoted, index, index + 1)
     earlier = was.size - later - page.size
+    prove every other: List<Word> {
+      if can_take(layout, limits, quoted, index, other, corrected) {
+        earlier <= prefix
+          and later <= suffix
+          and earlier + later <= words.size
+          and other == words[earlier..words.size - later]
+      }
+    }
+
     if page.size > 0 and earlier <= prefix and later <= suffix and earlier + later <= words.size {
       new = words[earlier..words.size - later]
       if flow.can_hold(layout, limits[index], new) and breaks.have_same_exercises(page, new) {

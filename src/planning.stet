@@ -7,7 +7,7 @@ import ./books {
 }
 import ./breaks { breaks_of }
 import ./changes { are_apart, Change, is_at, is_moved, new_start }
-import ./containing
+import ./containing { can_take, differ_on_one_page }
 import ./flow {
   all_hold, all_words_fit, breaks_stay, exercises_stay, is_on_page, Obstacle, same_exercises,
   whole_text, words_before,
@@ -121,6 +121,18 @@ pub fn plan(layout: Layout, plating: Plating, printed: [Page], changes: [Change]
       and every index, page in result.pages { moves_no_word(printed[index], page) }
   }
 
+  // A lone correction that one page could take costs just that page, however much it quotes.
+  claim if is_lone_and_containable(
+    layout,
+    limits_of(layout, printed),
+    words_by_page(printed),
+    changes,
+  ) {
+    result.made == changes and every one in result.changed_pages {
+      every other in result.changed_pages { one == other }
+    }
+  }
+
   var text = printed.map(page => page.words())
   limits = printed.map(page => page.line_limit(layout))
   proof books.by_page_is_the_text(printed)
@@ -195,6 +207,32 @@ spec fn has_narrow_fix(before: [List<Word>], made: [Change], after: [List<Word>]
     and breaks_stay(before, after)
 }
 
+// There's just one change, and one of the pages that it quotes has room for all that it changes.
+pub spec fn is_lone_and_containable(
+  layout: Layout,
+  limits: [MaxLines],
+  text: [List<Word>],
+  changes: [Change],
+) -> Bool {
+  changes.size == 1 and is_containable(layout, limits, text, changes[0])
+}
+
+spec fn is_containable(
+  layout: Layout,
+  limits: [MaxLines],
+  text: [List<Word>],
+  change: Change,
+) -> Bool {
+  offset = offset_of(whole_text(text), change)
+  any index in 0..text.size {
+    words_before(text, index) < offset + change.found.size
+      and offset < words_before(text, index + 1)
+      and any page: List<Word> {
+        can_take(layout, limits, text, index, page, replaced_at(whole_text(text), offset, change))
+      }
+  }
+}
+
 // The changes that had to wait.
 pub spec fn still_open(moved: [Change], outcomes: [Outcome]) -> [Change] {
   decreases moved.size
@@ -252,6 +290,10 @@ fn fit_all(
     result.0 == changes and has_narrow_fix(old text, changes, text)
   }
 
+  claim if is_lone_and_containable(layout, limits, old text, changes) {
+    result.0 == changes and differ_on_one_page(old text, text)
+  }
+
   claim every index, change in changes {
     result.1[index] is none or has_to_wait(layout, limits, text, result.0, change)
   }
@@ -296,6 +338,11 @@ fn fit_all(
       invariant made.size > 0 or text == old text
       invariant if is_one_narrow_fix(changes) and (made.size > 0 or turn > 0) {
         made.size > 0 and has_narrow_fix(old text, changes, text)
+      }
+
+      invariant if is_lone_and_containable(layout, limits, old text, changes)
+          and (made.size > 0 or turn > 0) {
+        made.size > 0 and differ_on_one_page(old text, text)
       }
 
       invariant made.size > made_earlier or every i in order[..turn] {
@@ -376,13 +423,19 @@ fn fit(
   claim far_pages_stay(old text, change, text)
   claim if is_narrow_fix(change) { result is none and breaks_stay(old text, text) }
 
+  claim if is_containable(layout, limits, old text, change) {
+    result is none and differ_on_one_page(old text, text)
+  }
+
   proof can_be_counted(layout, limits, text)
   place = splicing.place_of(text, change)
   (own_first, own_end) = (place.first_page, place.last_page + 1)
   (own_limits, quoted) = (limits[own_first..own_end], text[own_first..own_end])
   proof run_has_the_words(text, change, place, own_first, own_end)
+  proof quoted_pages_can_take_it(layout, limits, text, change, place)
   if containing.on_one_page(layout, own_limits, quoted, place.start, change) is some(contained) {
     proof changing_a_run_changes_the_text(text, change, place, own_first, own_end, contained)
+    proof one_page_of_a_run(text, own_first, own_end, contained)
     write_back(plating, edit text, edit spoiled_plates, own_first, contained)
     return none
   }

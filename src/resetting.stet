@@ -267,7 +267,9 @@ fn budgets_for(layout: Layout, printed: Page, mended: Page, passages: [[Word]]) 
   }
 
   prove if can_keep_fixed(layout, printed, mended, passages) {
-    every index, size in keeping { size == lines_if_kept(layout, printed, mended, passages[index]) }
+    every index, size in keeping {
+      size == lines_if_kept(layout, printed, mended, passages[index])
+    }
   }
 
   prove if can_keep_all(layout, printed, mended, passages) {

@@ -253,3 +253,83 @@ proof fn narrow_fix_gives_the_page(
     typos.one_fix_is_the_change(printed, made[0], text, index, fixed)
   }
 }
+
+proof fn quoted_pages_can_take_it(
+  layout: Layout,
+  limits: [MaxLines],
+  text: [List<Word>],
+  change: Change,
+  place: Place,
+) {
+  require is_in_order(whole_text(text)),
+    is_at(paragraph_in(whole_text(text), change.paragraph()), change)
+  require is_place(text, change, place), limits.size == text.size
+
+  spec first = place.first_page
+  spec end = place.last_page + 1
+  spec words = replaced_at(whole_text(text[first..end]), place.start, change)
+  claim if is_containable(layout, limits, text, change) {
+    any index in 0..end - first {
+      any page: List<Word> {
+        can_take(layout, limits[first..end], text[first..end], index, page, words)
+      }
+    }
+  }
+
+  offset = offset_of(whole_text(text), change)
+  prove every index in 0..text.size {
+    every page: List<Word> {
+      if words_before(text, index) < offset + change.found.size
+          and offset < words_before(text, index + 1)
+          and can_take(
+            layout,
+            limits,
+            text,
+            index,
+            page,
+            replaced_at(whole_text(text), offset, change),
+          ) {
+        first <= index < end
+          and can_take(layout, limits[first..end], text[first..end], index - first, page, words)
+      }
+    }
+  } by {
+    if index < first { flow.run_is_a_slice(text, index + 1, first) }
+    if index >= end { flow.run_is_a_slice(text, end, index) }
+    if first <= index < end { reads_alike_in_a_run(text, change, place, index, page) }
+  }
+}
+
+proof fn reads_alike_in_a_run(
+  text: [List<Word>],
+  change: Change,
+  place: Place,
+  index: Int,
+  page: [Word],
+) {
+  require is_in_order(whole_text(text)),
+    is_at(paragraph_in(whole_text(text), change.paragraph()), change)
+  require is_place(text, change, place), place.first_page <= index <= place.last_page
+
+  spec first = place.first_page
+  spec end = place.last_page + 1
+  spec run = text[first..end]
+  spec new = whole_text(run[..index - first]) + page + whole_text(run[index - first + 1..])
+  spec corrected = replaced_at(whole_text(text), offset_of(whole_text(text), change), change)
+  claim if whole_text(text[..index]) + page + whole_text(text[index + 1..]) == corrected {
+    new == replaced_at(whole_text(run), place.start, change)
+  }
+
+  run_has_the_words(text, change, place, first, end)
+  flow.run_is_a_slice(text, first, end)
+  (head, tail) = (whole_text(text[..first]), whole_text(text[end..]))
+  prove corrected == head + replaced_at(whole_text(run), place.start, change) + tail
+  prove text[..index] == text[..first] + run[..index - first]
+  prove text[index + 1..] == run[index - first + 1..] + text[end..]
+  prove whole_text(text[..index]) + page + whole_text(text[index + 1..]) == head + new + tail
+}
+
+proof fn one_page_of_a_run(text: [List<Word>], first: Int, end: Int, run: [List<Word>]) {
+  require 0 <= first <= end <= text.size, differ_on_one_page(text[first..end], run)
+  claim differ_on_one_page(text, text[..first] + run + text[end..])
+}
