@@ -3,6 +3,10 @@
 import ./flow { same_exercises, whole_text, words_before }
 import ./words { has_exercise, Word }
 
+pub spec fn offsets_of(pages: [List<Word>]) -> [Int] {
+  range_list(0, pages.size + 1).map(index => words_before(pages, index))
+}
+
 pub fn breaks_of(pages: [List<Word>]) -> List<Size> {
   proved require whole_text(pages).size <= Size.max_items()
   claim result.size == pages.size + 1 and result[0] == 0
@@ -34,11 +38,11 @@ pub fn can_be_cut(words: [Word], breaks: [Int]) -> Bool {
 pub fn cut(words: [Word], breaks: [Int], edit pages: [List<Word>]) {
   proved require breaks.size == pages.size + 1 and can_cut(words, breaks)
   claim every index, page in pages { page == words[breaks[index]..breaks[index + 1]] }
-  claim whole_text(pages) == words
+  claim whole_text(pages) == words and offsets_of(pages) == breaks
   claim never panics
 
   for index in 0..pages.size {
-    invariant whole_text(pages[..index]) == words[..breaks[index]]
+    invariant every done in 0..=index { whole_text(pages[..done]) == words[..breaks[done]] }
 
     pages[index] = words[breaks[index]..breaks[index + 1]]
   }

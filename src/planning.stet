@@ -5,12 +5,12 @@ import ./books {
   are_placed, exercises_are_whole, has_found_at, is_corrected, is_in_order, is_sound, offset_of,
   paragraph_in, replaced_at, words_by_page,
 }
-import ./breaks { breaks_of }
+import ./breaks { breaks_of, offsets_of }
 import ./changes { are_apart, Change, is_at, is_moved, new_start }
 import ./containing { can_take, differ_on_one_page }
 import ./flow {
-  all_hold, all_words_fit, breaks_stay, exercises_stay, is_on_page, Obstacle, same_exercises,
-  whole_text, words_before,
+  all_hold, all_words_fit, breaks_stay, exercises_stay, is_on_page, is_solution, Obstacle,
+  same_exercises, whole_text, words_before,
 }
 import ./layouts { Layout, MaxLines }
 import ./lines { words_on }
@@ -133,6 +133,16 @@ pub fn plan(layout: Layout, plating: Plating, printed: [Page], changes: [Change]
     }
   }
 
+  // However several corrections were ordered, no word changes pages if each can hold its own.
+  claim result.made.size <= 1
+    or stays_if_room(
+      layout,
+      limits_of(layout, printed),
+      words_by_page(printed),
+      result.made,
+      words_by_page(result.pages),
+    )
+
   var text = printed.map(page => page.words())
   limits = printed.map(page => page.line_limit(layout))
   proof books.by_page_is_the_text(printed)
@@ -233,6 +243,41 @@ spec fn is_containable(
   }
 }
 
+// If the new words could be shared out with each on its own page, that's how `after` has them.
+pub spec fn stays_if_room(
+  layout: Layout,
+  limits: [MaxLines],
+  before: [List<Word>],
+  made: [Change],
+  after: [List<Word>],
+) -> Bool {
+  every own: List<List<Word>> {
+    if is_solution(layout, limits, after, own) and has_own_words(before, made, own) {
+      offsets_of(after) == offsets_of(own)
+    }
+  }
+}
+
+// No change quotes across a page break, and each break has moved just by what the changes before it
+// have added or cut.
+spec fn has_own_words(before: [List<Word>], made: [Change], after: [List<Word>]) -> Bool {
+  text = whole_text(before)
+  after.size == before.size and every index in 0..=before.size {
+    offset = words_before(before, index)
+    words_before(after, index) == offset + added_before(text, made, offset)
+      and every change in made {
+        not (offset_of(text, change) < offset < offset_of(text, change) + change.found.size)
+      }
+  }
+}
+
+spec fn added_before(text: [Word], made: [Change], offset: Int) -> Int {
+  made.sum(change => {
+    is_earlier = offset_of(text, change) + change.found.size <= offset
+    if is_earlier { change.replacement.size - change.found.size } else { 0 }
+  })
+}
+
 // The changes that had to wait.
 pub spec fn still_open(moved: [Change], outcomes: [Outcome]) -> [Change] {
   decreases moved.size
@@ -294,6 +339,7 @@ fn fit_all(
     result.0 == changes and differ_on_one_page(old text, text)
   }
 
+  claim result.0.size <= 1 or stays_if_room(layout, limits, old text, result.0, text)
   claim every index, change in changes {
     result.1[index] is none or has_to_wait(layout, limits, text, result.0, change)
   }
@@ -313,7 +359,7 @@ fn fit_all(
   spec printed = whole_text(text)
 
   // A change has an obstacle until it's made.
-  var made = List<Change>(), spoiled_plates = Set<Int>()
+  var made = List<Change>(), placed = List<Made>(), spoiled_plates = Set<Int>()
   var obstacles: List<Obstacle?> = List.filled(changes.size, Obstacle.no_room)
 
   // How many had been made when the text last settled. One alone frees no room for its own words.
@@ -327,6 +373,10 @@ fn fit_all(
     invariant exercises_stay(old text, text) and obstacles.size == changes.size
     invariant every i in 0..changes.size { made.has(changes[i]) == (obstacles[i] is none) }
     invariant made.size == obstacles.count(obstacle => obstacle is none)
+    invariant are_located(printed, made, placed) and settled <= max(made.size, 1)
+    invariant made.size <= 1
+      or made.size > settled
+      or stays_if_room(layout, limits, old text, made, text)
     decreases (changes.size - made.size, max(made.size - settled, 0))
 
     made_earlier = made.size
@@ -336,6 +386,10 @@ fn fit_all(
       invariant every i in 0..changes.size { made.has(changes[i]) == (obstacles[i] is none) }
       invariant made_earlier <= made.size == obstacles.count(obstacle => obstacle is none)
       invariant made.size > 0 or text == old text
+      invariant are_located(printed, made, placed)
+      invariant made.size <= 1
+        or made.size > settled
+        or stays_if_room(layout, limits, old text, made, text)
       invariant if is_one_narrow_fix(changes) and (made.size > 0 or turn > 0) {
         made.size > 0 and has_narrow_fix(old text, changes, text)
       }
@@ -359,20 +413,28 @@ fn fit_all(
       proof books.finds_the_words(whole_text(text), change)
       obstacles[index] =
         fit(layout, limits, plating, edit text, edit spoiled_plates, change, kept[index])
-      if obstacles[index] is none { made.push(changes[index]) }
+      if obstacles[index] is not none { continue }
+      made.push(changes[index])
+      placed.push(Made { start: starts[index], change: changes[index], kept: kept[index] })
     }
 
     if made.size > made_earlier { continue }
     if made.size <= settled { return (made, obstacles) }
-    fitted = order.filter(index => obstacles[index] is none).map(index => {
-      Made { start: starts[index], change: changes[index], kept: kept[index] }
-    })
 
-    // Moving page breaks back may bring room within reach of one that waits.
-    if not settling.settle(layout, limits, printed_breaks, fitted, edit text) {
-      return (made, obstacles)
+    spec unsettled = text
+    has_moved = settling.settle(layout, limits, printed_breaks, placed, edit text)
+    prove every own: List<List<Word>> {
+      if has_own_words(old text, made, own) {
+        settling.are_own(printed_breaks, placed, offsets_of(own))
+      }
+    } by {
+      shifts_alike(old text, made, placed, printed_breaks, own)
     }
 
+    prove stays_if_room(layout, limits, old text, made, text)
+
+    // Moving page breaks back may bring room within reach of one that waits.
+    if not has_moved { return (made, obstacles) }
     settled = made.size
   }
 }

@@ -1,9 +1,11 @@
 // Puts words back on their own pages. Corrections are given room one at a time, so words may have
 // left a page on which a later one then freed the room for them.
+part proofs/settling
+
 import ./books
-import ./breaks { breaks_of }
+import ./breaks { breaks_of, offsets_of }
 import ./changes { Change }
-import ./flow { all_hold, all_words_fit, is_solution, same_exercises, whole_text }
+import ./flow { all_hold, all_words_fit, is_solution, same_exercises, whole_text, words_before }
 import ./layouts { Layout, MaxLines }
 import ./quoting { Kept }
 import ./resetting { holds }
@@ -15,18 +17,26 @@ pub data Made { start: Size, change: read Change, kept: [Kept] }
 fn Made.end(self) -> Int { @start + @change.found.size }
 fn Made.growth(self) -> Int { @change.replacement.size - @change.found.size }
 
-// Why a page break could fall at some offset. Each costs more than a whole book of the one before.
-table Reason  | cost: Int {
-  own         | 0        // The words before it are those that were printed before it.
-  own_earlier | 1        // So are those after it, which leaves a change to the earlier page.
-  own_by_rule | 1 << 12  // A change edits both sides of it.
-  words_moved | 1 << 24
+// No change quotes across any of these printed breaks, and `breaks` are between the same words.
+pub spec fn are_own(printed: [Size], made: [Made], breaks: [Int]) -> Bool {
+  breaks.size == printed.size and every index, offset in printed {
+    not is_quoted(made, offset) and breaks[index] == offset + shift_at(made, offset)
+  }
 }
 
-data Choice { offset: Size, reason: Reason }
+spec fn is_quoted(made: [Made], offset: Int) -> Bool {
+  any each in made { each.start < offset < each.start + each.change.found.size }
+}
+
+pub spec fn shift_at(made: [Made], offset: Int) -> Int {
+  made.sum(each => {
+    Change { found, replacement, .. } = each.change
+    if each.start + found.size <= offset { replacement.size - found.size } else { 0 }
+  })
+}
 
 // `printed` has the last printing's page breaks, and `text` has the changes in `made`. As many
-// breaks as can be go back between the words that they were printed between, and the rest stay
+// breaks as can go back between the words that they were printed between do so, and the rest stay
 // where they are. Returns whether any has moved.
 pub fn settle(
   layout: Layout,
@@ -41,14 +51,28 @@ pub fn settle(
   proved require every each in made { quoting.are_within(each.change, each.kept) }
   claim is_solution(layout, limits, old text, text) and all_words_fit(layout, text)
   claim result or text == old text
+  claim every own: List<List<Word>> {
+    if is_solution(layout, limits, old text, own) and are_own(printed, made, offsets_of(own)) {
+      offsets_of(text) == offsets_of(own)
+    }
+  }
+
   claim never panics
 
   (words, now) = (text.flatten(), breaks_of(text))
-  var routes: List<Route> = [Route { breaks: [0], cost: 0 }]
+  spec own = printed.map(offset => offset + shift_at(made, offset))
+  spec has_room = are_own(printed, made, own)
+    and could_begin(layout, limits, text, words, own)
+    and own[text.size] == words.size
+  proof solutions_are_routes(layout, limits, text)
+
+  var routes: List<Route> = [Route { breaks: [0], end: 0, cost: 0 }]
   for index in 0..text.size {
     invariant every route in routes {
       is_route(layout, limits[..index], text[..index], words, route)
     }
+
+    invariant if has_room { has_free_route(routes, own[..index + 1]) }
 
     var choices = own_choices(made, words, printed[index + 1])
     if not choices.any(choice => choice.offset == now[index + 1]) {
@@ -56,81 +80,119 @@ pub fn settle(
     }
 
     was_blank = printed[index] == printed[index + 1]
-    routes = choices.filter_map(choice => {
-      continued(layout, limits[..index + 1], text[..index + 1], words, routes, choice, was_blank)
-    })
+    routes =
+      extended(layout, limits[..index + 1], text[..index + 1], words, routes, choices, was_blank)
   }
 
-  best = routes.first_where(route => route.end() == words.size) else return false
-  if best.breaks == now { return false }
+  best = routes.min_by(route => route.cost) else return false
+  prove if has_room { best.breaks == own }
+  if best.end != words.size or best.breaks == now { return false }
   breaks.cut(words, best.breaks, edit text)
   true
 }
 
-// The cheapest breaks for the pages so far that end at some offset.
-data Route { breaks: List<Size>, cost: Int } where breaks.size > 0
-
-fn Route.end(self) -> Size { @breaks[@breaks.size - 1] }
-
-spec fn is_route(
-  layout: Layout,
-  limits: [MaxLines],
-  pages: [List<Word>],
-  words: [Word],
-  route: Route,
-) -> Bool {
-  route.breaks.size == pages.size + 1 == limits.size + 1
-    and route.breaks[0] == 0
-    and 0 <= route.cost <= pages.size * (1 << 24)
-    and every index, page in pages {
-      could_have(layout, limits[index], page, words, route.breaks[index], route.breaks[index + 1])
-    }
+// Why a page break could fall at some offset. Each costs more than a whole book of the one before.
+table Reason  | cost: Int {
+  own         | 0        // A change that quotes across it, if any does, edits only words after it.
+  own_earlier | 1        // A change that quotes across it edits only words before it.
+  own_by_rule | 1 << 12  // A change may edit words on both sides of it.
+  words_moved | 1 << 24
 }
 
-// The cheapest of the routes that can go on to end the last of these pages at this choice.
-fn continued(
+data Choice { offset: Size, reason: Reason }
+
+// A way to place the breaks of the pages so far. `end` is the last of them.
+data Route { breaks: List<Int>, end: Size, cost: Int }
+
+// For each choice, the cheapest of the routes that can go on to end the last of these pages there.
+fn extended(
   layout: Layout,
   limits: [MaxLines],
   pages: [List<Word>],
   words: [Word],
   routes: [Route],
-  choice: Choice,
+  choices: [Choice],
   was_blank: Bool,
-) -> Route? {
+) -> List<Route> {
+  spec last = pages.size - 1
   proved require 0 < pages.size <= books.max_pages and limits.size == pages.size
   proved require each_fits(layout, words)
   proved require every route in routes {
-    is_route(layout, limits[..pages.size - 1], pages[..pages.size - 1], words, route)
+    is_route(layout, limits[..last], pages[..last], words, route)
   }
 
-  claim if result is some(route) { is_route(layout, limits, pages, words, route) }
+  claim every new in result { is_route(layout, limits, pages, words, new) }
+  claim every new in result { new.cost > 0 or follows_freely(routes, choices, new) }
+  claim if can_go_on_freely(layout, limits[last], pages[last], words, routes, choices, was_blank) {
+    any new in result { new.cost == 0 }
+  }
+
   claim never panics
 
   (limit, page) = (limits[pages.size - 1], pages[pages.size - 1])
-  open = routes.filter(route => can_have(layout, limit, page, words, route.end(), choice.offset))
-  best = try open.min_by(route => route.cost + choice.cost_after(route, was_blank))
-  Route {
-    breaks: best.breaks + [choice.offset],
-    cost: best.cost + choice.cost_after(best, was_blank),
+  var longer = List<Route>()
+  for index, choice in choices {
+    invariant every new in longer { is_route(layout, limits, pages, words, new) }
+    invariant every new in longer { new.cost > 0 or follows_freely(routes, choices, new) }
+    invariant if can_go_on_freely(layout, limit, page, words, routes, choices[..index], was_blank) {
+      any new in longer { new.cost == 0 }
+    }
+
+    best = routes[cheapest_to(layout, limit, page, words, routes, choice, was_blank) else continue]
+    new = Route {
+      breaks: best.breaks + [choice.offset],
+      end: choice.offset,
+      cost: best.cost_with(choice, was_blank),
+    }
+
+    prove routes.has(best) and is_route(layout, limits, pages, words, new)
+    prove new.cost > 0 or follows_freely(routes, choices, new)
+    longer.push(new)
   }
+
+  longer
+}
+
+// The index of the cheapest route after which the page could end at this choice.
+fn cheapest_to(
+  layout: Layout,
+  limit: MaxLines,
+  page: [Word],
+  words: [Word],
+  routes: [Route],
+  choice: Choice,
+  was_blank: Bool,
+) -> Size? {
+  proved require each_fits(layout, words)
+  proved require every route in routes { 0 <= route.cost <= 1 << 40 }
+  claim if result is some(at) {
+    at < routes.size and could_have(layout, limit, page, words, routes[at].end, choice.offset)
+  }
+
+  claim every route in routes {
+    if could_have(layout, limit, page, words, route.end, choice.offset) {
+      result is some(at)
+        and routes[at].cost_with(choice, was_blank) <= route.cost_with(choice, was_blank)
+    }
+  }
+
+  claim never panics
+
+  var best: Size? = none
+  for index, route in routes {
+    if not can_have(layout, limit, page, words, route.end, choice.offset) { continue }
+    cost = route.cost_with(choice, was_blank)
+    if best is some(at) and routes[at].cost_with(choice, was_blank) <= cost { continue }
+    best = index
+  }
+
+  best
 }
 
 // A page that was blank has no words of its own.
-fn Choice.cost_after(self, route: Route, was_blank: Bool) -> Int {
-  if was_blank and @offset > route.end() { Reason.words_moved.cost } else { @reason.cost }
-}
-
-spec fn could_have(
-  layout: Layout,
-  limit: Int,
-  page: [Word],
-  words: [Word],
-  start: Int,
-  end: Int,
-) -> Bool {
-  0 <= start <= end <= words.size
-    and holds(layout, limit, words[start..end])
-    and same_exercises(page, words[start..end])
+fn Route.cost_with(self, choice: Choice, was_blank: Bool) -> Int {
+  @cost
+    + if was_blank and choice.offset > @end { Reason.words_moved.cost } else { choice.reason.cost }
 }
 
 // The page could have the words from `start` to `end` in place of those that it has.
@@ -139,8 +201,8 @@ fn can_have(
   limit: MaxLines,
   page: [Word],
   words: [Word],
-  start: Size,
-  end: Size,
+  start: Int,
+  end: Int,
 ) -> Bool {
   proved require each_fits(layout, words)
   claim result == could_have(layout, limit, page, words, start, end)
@@ -154,7 +216,12 @@ fn can_have(
 // changing pages. There may be a choice if a change quotes across it. These are only proposals,
 // which `can_have` checks.
 fn own_choices(made: [Made], words: [Word], offset: Size) -> List<Choice> {
+  spec own = offset + shift_at(made, offset)
   proved require every each in made { quoting.are_within(each.change, each.kept) }
+  claim if 0 <= own <= words.size and not is_quoted(made, offset) {
+    result.size == 1 and result[0].offset == own and result[0].reason is :own
+  }
+
   claim never panics
 
   shift = made.sum(each => if each.end() <= offset { i128(each.growth()) } else { 0 })
@@ -190,6 +257,10 @@ fn choices_within(
     choices.push(Choice { offset: end - (found.size - count), reason: :own_earlier })
   }
 
+  choices.push(Choice {
+    offset: start + quoting.counterpart(change, kept, count),
+    reason: :own_by_rule,
+  })
+
   choices
-    + [Choice { offset: start + quoting.counterpart(change, kept, count), reason: :own_by_rule }]
 }

@@ -333,3 +333,34 @@ proof fn one_page_of_a_run(text: [List<Word>], first: Int, end: Int, run: [List<
   require 0 <= first <= end <= text.size, differ_on_one_page(text[first..end], run)
   claim differ_on_one_page(text, text[..first] + run + text[end..])
 }
+
+spec fn are_located(printed: [Word], made: [Change], placed: [Made]) -> Bool {
+  placed.size == made.size and every index, each in placed {
+    each.change == made[index]
+      and each.start == offset_of(printed, made[index])
+      and quoting.are_within(each.change, each.kept)
+  }
+}
+
+proof fn shifts_alike(
+  before: [List<Word>],
+  made: [Change],
+  placed: [Made],
+  breaks: [Size],
+  own: [List<Word>],
+) {
+  require are_located(whole_text(before), made, placed), breaks.size == before.size + 1
+  require every index, offset in breaks { offset == words_before(before, index) }
+  claim if has_own_words(before, made, own) { settling.are_own(breaks, placed, offsets_of(own)) }
+
+  prove every offset in breaks {
+    settling.shift_at(placed, offset) == added_before(whole_text(before), made, offset)
+  } by {
+    adds_alike(whole_text(before), made, placed, offset)
+  }
+}
+
+proof fn adds_alike(printed: [Word], made: [Change], placed: [Made], offset: Int) {
+  require are_located(printed, made, placed)
+  claim settling.shift_at(placed, offset) == added_before(printed, made, offset)
+}
