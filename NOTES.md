@@ -54,7 +54,7 @@ None.
 - Words that could go on either of two pages take the later one's room in their turn. They move to the earlier to make room for another correction, unless that's too far away, and then it waits.
 - "Nearby" is two pages. A correction is contained on its own page if it can be. If not, prose may cross page breaks up to two pages either side of it, and otherwise it waits. Only exercises are tied to a page, so prose can drift a little further with each printing.
 - A correction that its own page can't hold takes the run of nearby pages that adds the fewest plates, counting from all of the words that it quotes. One run takes in every page that it overflows, and any between them. A page with a `max_lines` of 0 never changes, so crossing it adds none. Each chooses in its turn, so the whole list may not be the shortest possible.
-- A plate is worth more than a full last line. Where a paragraph runs over to the next page, its last line on this one may be left short, so that the next page needn't change. Words added at a page's head or foot that it can't hold all go on its neighbor, if that saves a plate.
+- A plate is worth more than a full last line. Where a paragraph runs over to the next page, its last line on this one may be left short, so that the next page needn't change. Words added at a page's head or foot that it can't hold all go on its neighbor, if that saves a plate, and pass a blank one only to save another.
 - A waiting correction's obstacle is `exercise_would_move` if pushing the text on would push an exercise off its page, and otherwise `no_room`, even if an exercise is all that keeps it from room on an earlier page.
 - A typo fix swaps one word for one other, and may quote any unchanged words around it. A correction that swaps two isn't one, even if they're on different pages.
 - Where typo fixes are all that changes a paragraph's words on a page, it keeps its line breaks and spaces there, but a full line with a fix is spaced again. A correction that waits, or only quotes that page, doesn't count against this. Words that flow on or off the page do.

@@ -162,6 +162,11 @@ test "a page that's only quoted between two edits isn't taken to be replaced any
     and result.plates == [1, 3]
 }
 
+test "words added at a page's foot go on a blank neighbor, and no further" {
+  expect shown(planned(1, ["aaa bbb ccc | | | ddd"], [(1, "ccc", "ccc xxx")]))
+    == "aaa bbb ccc | xxx |  | ddd"
+}
+
 // With this many to choose from, no word is drawn twice.
 const all_different = 1 << 60
 

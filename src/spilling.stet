@@ -151,15 +151,16 @@ fn leeway(words: [Word], offset: Size) -> Leeway {
   }
 }
 
-// The plates that it would add to the list come first. Prose crosses a page that's all pictures
-// without changing it, so that costs nothing.
+// The plates that it would add to the list come first, then how far it takes added words from a page
+// that it leaves out. Prose crosses a page that's all pictures without changing it, so that costs
+// nothing.
 fn Run.cost(
   self,
   is_edited: [Bool],
   limits: [MaxLines],
   plates: [Int],
   spoiled_plates: Set<Int>,
-) -> (Int, Bool, Int) {
+) -> (Int, Int, Int) {
   proved require is_edited.size == limits.size == plates.size
   claim never panics
 
@@ -172,7 +173,10 @@ fn Run.cost(
   })
 
   added = Set.of(changed.map(index => plates[index])).count(plate => not spoiled_plates.has(plate))
-  (added, @leaves_edits_out, changed.size)
+  first_edit = is_edited.find(true) else @first
+  last_edit = is_edited.find_last(true) else @first
+  distance = if @leaves_edits_out { max(max(@first - first_edit, last_edit + 1 - @end), 0) } else { 0 }
+  (added, distance, changed.size)
 }
 
 // The breaks that leave the other pages with their sizes in `outside`, and are as near to their
