@@ -69,7 +69,7 @@ No line or page may be too large, so a typo fix has to give in at times:
 - A line that a wider word would overflow takes the widest space that fits. If none does, the paragraph
   is set again as prose on that page.
 - So is a paragraph whose lines another correction needs, if closing up the page's paragraphs that have
-  no such fixes wouldn't make room.
+  no such fixes wouldn't make room. That comes before words pass to a neighboring page.
 
 ## Quoting across a page break
 
@@ -84,6 +84,9 @@ with the last. Words that are only added at a page break go on the later page.
 The rule's limit is that it goes by spelling alone. A word that's moved past others counts as new, and
 a "the" that a rewording happens to reuse counts as quoted, which can take the new words around it to
 its page. To say exactly what goes on which page, draft a correction for each.
+
+If a page hasn't room, the correction takes the run of pages that adds the fewest plates, within two of
+any page that it quotes.
 
 ## The chair
 
@@ -152,19 +155,26 @@ verse or an exercise's choices.
   `obstacle` is given.
 - If no correction fits, no page changes. Each one that fits changes only pages within two of where
   its words are when its turn comes. That limit isn't proved of the whole plan.
+- If the only open correction's text can be had by changing just one of the pages that it quotes, and
+  that page has room, it fits and no more than one page changes. Which page that is is only tested, and
+  so is what happens while other corrections wait.
+- If two or more corrections fit, none of them quotes across a page break, and every page has room for
+  its own words, no word changes pages, in whatever order they were drafted. It's only tested that the
+  same holds for quotes across a break, and for some pages while a correction elsewhere needs its neighbors.
 - If the only open correction is a typo fix whose new word is no wider than the old, it fits, every
   other word stays on its line, and every other line is exactly as it was. That the same holds while
   other corrections wait is only tested.
-- These three rules go by the words that end up on each page. With several corrections, or a wider
-  word, it's only tested that words stay on their page when it has room for them.
+- These four rules go by the words that end up on each page.
   - A page whose words haven't changed is left exactly as it was.
   - A paragraph with only typo fixes on a page is set as [above](#fixing-a-typo), if each line can hold its
     new words, and the page can keep the lines of all such paragraphs by closing up the others.
   - A paragraph whose words on a page haven't changed keeps its lines and spaces, if the page can keep
     those of all such paragraphs, and of those with only typo fixes, by closing up the others.
+  - Neither kind of paragraph loses its lines on a page that's left with enough empty ones to have kept
+    them.
 
-  If a page can't keep them all, nothing is proved about which it closes up, and it may close up more
-  than it has to (see [REVIEWS.md](REVIEWS.md)). The report doesn't say which, so read that page's proof.
+  If a page can't keep them all, it's only tested that those nearest to one that grew are closed up
+  first. The report doesn't say which were, so read that page's proof.
 - The report lists exactly the pages that differ, and exactly the plates that carry one of them,
   counting the front matter. Each plate is there once, with all of its pages. It has each open
   correction once, as fitted or as waiting, with the page on which its quoted words begin. Joining a
@@ -204,7 +214,9 @@ verse or an exercise's choices.
 - A handover, or a start with a new chair, leaves exactly one chair.
 
 **Only tested:**
-- Splitting text into words, how good the lines look, and choosing the pages that add the fewest plates.
+- Splitting text into words, how good the lines look, and choosing the run of pages that adds the fewest
+  plates.
+- Telling the words that a correction only quotes from those that it edits, and keeping them on their page.
 - The spacing of a line that's sent without a `space`, and the limits on a book's size.
 - That a valid book or draft is accepted and saved as it was sent, and that the code around planning
   doesn't panic.
