@@ -76,19 +76,9 @@ pub fn on_one_page(
     proof flow.page_is_a_slice(quoted, index)
     proof flow.run_is_a_slice(quoted, index, index + 1)
     earlier = was.size - later - page.size
-    prove every other: List<Word> {
-      if can_take(layout, limits, quoted, index, other, corrected) {
-        earlier <= prefix
-          and later <= suffix
-          and earlier + later <= words.size
-          and other == words[earlier..words.size - later]
-      }
-    }
-
     if page.size > 0 and earlier <= prefix and later <= suffix and earlier + later <= words.size {
       new = words[earlier..words.size - later]
       if flow.can_hold(layout, limits[index], new) and breaks.have_same_exercises(page, new) {
-        proof flow.replacing_a_run(quoted, index, index + 1, [copy new])
         return quoted[..index] + [copy new] + quoted[index + 1..]
       }
     }

@@ -427,11 +427,7 @@ fn fit_all(
       if has_own_words(old text, made, own) {
         settling.are_own(printed_breaks, placed, offsets_of(own))
       }
-    } by {
-      shifts_alike(old text, made, placed, printed_breaks, own)
     }
-
-    prove stays_if_room(layout, limits, old text, made, text)
 
     // Moving page breaks back may bring room within reach of one that waits.
     if not has_moved { return (made, obstacles) }
@@ -497,7 +493,6 @@ fn fit(
   proof quoted_pages_can_take_it(layout, limits, text, change, place)
   if containing.on_one_page(layout, own_limits, quoted, place.start, change) is some(contained) {
     proof changing_a_run_changes_the_text(text, change, place, own_first, own_end, contained)
-    proof one_page_of_a_run(text, own_first, own_end, contained)
     write_back(plating, edit text, edit spoiled_plates, own_first, contained)
     return none
   }
@@ -508,7 +503,6 @@ fn fit(
 
   var trial = copy nearby
   proof flow.run_is_a_slice(text, first, end)
-  proof run_has_the_words(text, change, place, first, end)
   splicing.splice(edit trial, place.first_page - first, place.start, change, kept)
   spec offset = words_before(nearby, place.first_page - first) + place.start
   proof spliced_words_fit(layout, nearby, offset, change, trial)

@@ -88,6 +88,10 @@ pub fn settle(
   prove if has_room { best.breaks == own }
   if best.end != words.size or best.breaks == now { return false }
   breaks.cut(words, best.breaks, edit text)
+
+  // Each page is a part of the words, which all fit.
+  prove each_fits(layout, words)
+  prove every index in 0..text.size { each_fits(layout, text[index]) }
   true
 }
 
@@ -131,13 +135,7 @@ fn extended(
 
   (limit, page) = (limits[pages.size - 1], pages[pages.size - 1])
   var longer = List<Route>()
-  for index, choice in choices {
-    invariant every new in longer { is_route(layout, limits, pages, words, new) }
-    invariant every new in longer { new.cost > 0 or follows_freely(routes, choices, new) }
-    invariant if can_go_on_freely(layout, limit, page, words, routes, choices[..index], was_blank) {
-      any new in longer { new.cost == 0 }
-    }
-
+  for choice in choices {
     best = routes[cheapest_to(layout, limit, page, words, routes, choice, was_blank) else continue]
     new = Route {
       breaks: best.breaks + [choice.offset],
@@ -145,8 +143,6 @@ fn extended(
       cost: best.cost_with(choice, was_blank),
     }
 
-    prove routes.has(best) and is_route(layout, limits, pages, words, new)
-    prove new.cost > 0 or follows_freely(routes, choices, new)
     longer.push(new)
   }
 

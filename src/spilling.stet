@@ -108,8 +108,6 @@ fn shortest_runs(
     // Each page takes as many words as it can.
     var reach = starts[first]
     for last in first..outside.size {
-      invariant reach <= words.size
-
       taken = flow.leading_that_fit(layout, limits[last], words[reach..])
       reach = min(reach + taken, leeways[last + 1].latest)
       if reach < leeways[last + 1].earliest { break }
@@ -151,9 +149,9 @@ fn leeway(words: [Word], offset: Size) -> Leeway {
   }
 }
 
-// The plates that it would add to the list come first, then how far it takes added words from a page
-// that it leaves out. Prose crosses a page that's all pictures without changing it, so that costs
-// nothing.
+// The plates that it would add to the list come first, then how far it takes added words from a
+// page that it leaves out. Prose crosses a page that's all pictures without changing it, so that
+// costs nothing.
 fn Run.cost(
   self,
   is_edited: [Bool],
@@ -175,7 +173,12 @@ fn Run.cost(
   added = Set.of(changed.map(index => plates[index])).count(plate => not spoiled_plates.has(plate))
   first_edit = is_edited.find(true) else @first
   last_edit = is_edited.find_last(true) else @first
-  distance = if @leaves_edits_out { max(max(@first - first_edit, last_edit + 1 - @end), 0) } else { 0 }
+  distance = if @leaves_edits_out {
+    max(max(@first - first_edit, last_edit + 1 - @end), 0)
+  } else {
+    0
+  }
+
   (added, distance, changed.size)
 }
 

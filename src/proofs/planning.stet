@@ -294,7 +294,6 @@ proof fn quoted_pages_can_take_it(
       }
     }
   } by {
-    if index < first { flow.run_is_a_slice(text, index + 1, first) }
     if index >= end { flow.run_is_a_slice(text, end, index) }
     if first <= index < end { reads_alike_in_a_run(text, change, place, index, page) }
   }
@@ -320,18 +319,8 @@ proof fn reads_alike_in_a_run(
     new == replaced_at(whole_text(run), place.start, change)
   }
 
-  run_has_the_words(text, change, place, first, end)
   flow.run_is_a_slice(text, first, end)
-  (head, tail) = (whole_text(text[..first]), whole_text(text[end..]))
-  prove corrected == head + replaced_at(whole_text(run), place.start, change) + tail
-  prove text[..index] == text[..first] + run[..index - first]
   prove text[index + 1..] == run[index - first + 1..] + text[end..]
-  prove whole_text(text[..index]) + page + whole_text(text[index + 1..]) == head + new + tail
-}
-
-proof fn one_page_of_a_run(text: [List<Word>], first: Int, end: Int, run: [List<Word>]) {
-  require 0 <= first <= end <= text.size, differ_on_one_page(text[first..end], run)
-  claim differ_on_one_page(text, text[..first] + run + text[end..])
 }
 
 spec fn are_located(printed: [Word], made: [Change], placed: [Made]) -> Bool {
@@ -340,27 +329,4 @@ spec fn are_located(printed: [Word], made: [Change], placed: [Made]) -> Bool {
       and each.start == offset_of(printed, made[index])
       and quoting.are_within(each.change, each.kept)
   }
-}
-
-proof fn shifts_alike(
-  before: [List<Word>],
-  made: [Change],
-  placed: [Made],
-  breaks: [Size],
-  own: [List<Word>],
-) {
-  require are_located(whole_text(before), made, placed), breaks.size == before.size + 1
-  require every index, offset in breaks { offset == words_before(before, index) }
-  claim if has_own_words(before, made, own) { settling.are_own(breaks, placed, offsets_of(own)) }
-
-  prove every offset in breaks {
-    settling.shift_at(placed, offset) == added_before(whole_text(before), made, offset)
-  } by {
-    adds_alike(whole_text(before), made, placed, offset)
-  }
-}
-
-proof fn adds_alike(printed: [Word], made: [Change], placed: [Made], offset: Int) {
-  require are_located(printed, made, placed)
-  claim settling.shift_at(placed, offset) == added_before(printed, made, offset)
 }

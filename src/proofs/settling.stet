@@ -84,8 +84,6 @@ proof fn solutions_are_routes(layout: Layout, limits: [MaxLines], text: [List<Wo
     prove every index in 0..other.size {
       (start, end) = (words_before(other, index), words_before(other, index + 1))
       0 <= start <= end <= whole_text(other).size and other[index] == whole_text(other)[start..end]
-    } by {
-      flow.page_is_a_slice(other, index)
     }
   }
 }
