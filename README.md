@@ -156,8 +156,8 @@ verse or an exercise's choices.
 - If no correction fits, no page changes. Each one that fits changes only pages within two of where
   its words are when its turn comes. That limit isn't proved of the whole plan.
 - If the only open correction's text can be had by changing just one of the pages that it quotes, and
-  that page has room, it fits and no more than one page changes. Which page that is is only tested, and
-  so is what happens while other corrections wait.
+  that page has room, it fits and no more than one page changes. The choice of that page is only
+  tested.
 - If two or more corrections fit, none of them quotes across a page break, and every page has room for
   its own words, no word changes pages, in whatever order they were drafted. It's only tested that the
   same holds for quotes across a break, and for some pages while a correction elsewhere needs its neighbors.

@@ -421,7 +421,6 @@ fn fit_all(
     if made.size > made_earlier { continue }
     if made.size <= settled { return (made, obstacles) }
 
-    spec unsettled = text
     has_moved = settling.settle(layout, limits, printed_breaks, placed, edit text)
     prove every own: List<List<Word>> {
       if has_own_words(old text, made, own) {

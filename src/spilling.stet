@@ -234,5 +234,9 @@ fn shared_within(
   proof flow.replacing_a_run(confined, first, end, pages[first..end])
   proof flow.run_is_a_slice(confined, first, end)
   prove whole_text(pages) == whole_text(confined)
+
+  // Each page is a part of the words, which all fit.
+  prove each_fits(layout, whole_text(pages))
+  prove all_words_fit(layout, pages)
   if flow.can_all_hold(layout, limits, pages) { pages } else { none }
 }
