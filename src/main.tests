@@ -5,58 +5,17 @@ import server/access_test { Customer }
 import server/request_search
 import server/scenarios { Reply, TestClient, anonymous, as_user, kill, power_loss, start, wait }
 import server/two_worlds
-import ./samples { small_layout, two_up }
-import ./words
+import ./scenes/helpers {
+  account_of, add_edition, change_password, draft, draft_two, edition_body, example_edition,
+  hand_over, id_of, new_member, new_teacher, printed_body, printed_book, release, release_at,
+  renew_password, revision_of, sample_book, the_chair,
+}
 
 with scenarios
 
 fn with_server(scene: fn()) {
   scenarios.run(main, settings: ["CHAIR_NAME=almaz", "CHAIR_PASSWORD=almaz password"], scene)
 }
-
-fn account_of(name: Str, path: Str = "/login") -> Reply {
-  anonymous().post(path, "name={name}&password={name}+password", :form)
-}
-
-fn the_chair() -> TestClient { as_user("almaz").with_login(account_of("almaz")) }
-fn new_teacher(name: Str) -> TestClient { as_user(name).with_login(account_of(name, "/join")) }
-
-// Also returns the path of their seat on the committee.
-fn new_member(chair: TestClient, name: Str) -> (TestClient, Text) {
-  joined = account_of(name, "/join")
-  seat = "/committee/{joined.text_at("id")}"
-  expect chair.put(seat, "").status() == 204
-  (as_user(name).with_login(joined), seat)
-}
-
-// Its pages are:
-// 1. aa bb cc / dd ee ff / gg hh ii
-// 2. jj kk ll / 11 mm nn / oo pp qq
-// 3. 22222222 / rrrrrrrr / ssssssss
-const sample_book: [Str] = [
-  "aa bb cc dd ee ff gg hh ii jj kk ll",
-  "11 mm nn",
-  "oo pp qq",
-  "22222222 rrrrrrrr ssssssss",
-]
-
-data SentParagraph is json.Json { text: Text, kind: words.Kind }
-
-fn edition_body(texts: [Str] = sample_book) -> Text {
-  json.object()
-    .put("title", "Maths")
-    .put("layout", small_layout())
-    .put("plating", two_up)
-    .put("paragraphs", texts.map(text => SentParagraph { text, kind: samples.kind_of(text) }))
-    .finish()
-}
-
-// Returns the new edition's path.
-fn add_edition(chair: TestClient, body: Str = edition_body()) -> Text {
-  "/editions/{chair.post("/editions", body).text_at("id")}"
-}
-
-const example_edition: Str = embed "../example/edition.json"
 
 test "the chair adds an edition, once for each idempotency key" {
   with_server(() => {
@@ -155,11 +114,6 @@ test "the chair appoints and dismisses members, and stays the chair" {
   })
 }
 
-fn draft(member: TestClient, edition: Str, paragraph: Int, find: Str, replacement: Str) -> Reply {
-  body = json.object().put("paragraph", paragraph).put("find", find).put("replace", replacement)
-  member.post("{edition}/corrections", body.put("reason", "misprint").finish())
-}
-
 test "a correction has to name one place in the book, and be fit to set" {
   with_server(() => {
     chair = the_chair()
@@ -216,12 +170,6 @@ test "when two members correct the same word at once, one is refused" {
   })
 }
 
-// The first has to wait, since the exercise fills its page. The second fits on page 1.
-fn draft_two(member: TestClient, edition: Str) {
-  expect draft(member, edition, 4, "ssssssss", "ssssssss xx").status() == 201
-  expect draft(member, edition, 1, "ee", "ee yy").status() == 201
-}
-
 test "the chair sees which corrections fit, and which plates to replace" {
   with_server(() => {
     chair = the_chair()
@@ -251,18 +199,6 @@ test "an edition shows its front matter, and its plates count it" {
     draft_two(chair, edition)
     expect release(chair, edition).json_at("plates") == `[{"number":2,"pages":[1]}]`
   })
-}
-
-fn revision_of(client: TestClient, edition: Str) -> Int {
-  client.get("{edition}/plan").int_at("revision")
-}
-
-fn release_at(client: TestClient, edition: Str, revision: Int) -> Reply {
-  client.post("{edition}/printings", json.object().put("revision", revision).finish())
-}
-
-fn release(client: TestClient, edition: Str) -> Reply {
-  release_at(client, edition, revision_of(client, edition))
 }
 
 test "teachers get the released pages and the corrections that had to wait" {
@@ -483,20 +419,6 @@ test "a page that corrections have left blank can be corrected across" {
     expect release(chair, edition).json_at("changed_pages") == "[1,3]"
     expect text_of(chair.get("{edition}/printings/3/pages")) == "aaaaaa bbbbbb xxxxxx yyyyyy hhhhhh"
   })
-}
-
-// A book as its printer set it, with a picture on page 1 and another that fills page 2.
-const printed_book: Str = embed "../example/printed.json"
-
-// Each edit is some of that book's JSON, and what's sent in its place.
-fn printed_body(edits: [(Str, Str)] = []) -> Text {
-  var body = copy printed_book
-  for (was, new) in edits {
-    expect body.count(was) == 1
-    body = body.replace(was, new)
-  }
-
-  body
 }
 
 // One field of each of the page's lines, as JSON.
@@ -929,13 +851,6 @@ test "a start with a new name and a password that's too short leaves the chair i
   })
 }
 
-fn id_of(name: Str) -> Text { account_of(name).text_at("id") }
-
-fn hand_over(client: TestClient, id: Str, other_password: Str? = none) -> Reply {
-  password = other_password else "{client.name} password"
-  client.put("/chair/{id}", json.object().put("password", password).finish())
-}
-
 // Almaz is the chair, the others are teachers, and the example edition is at its first printing.
 data School { almaz: TestClient, bekele: TestClient, chaltu: TestClient, edition: Text }
 
@@ -1149,17 +1064,6 @@ fn has_one_chair(events: [Event]) {
 test "whoever comes and goes, there's one chair, and only they act as it" (events: Events) {
   set_time_limit(2m)
   with_server(() => has_one_chair(events))
-}
-
-fn change_password(client: TestClient, old_password: Str, new_password: Str) -> Reply {
-  body = json.object().put("old_password", old_password).put("new_password", new_password)
-  client.post("/password", body.finish())
-}
-
-// Changes it to itself, so that a generated test can send the same request again.
-fn renew_password(client: TestClient) -> TestClient {
-  password = "{client.name} password"
-  as_user(client.name).with_login(change_password(client, password, password))
 }
 
 fn log_in_with(name: Str, password: Str) -> Reply {
