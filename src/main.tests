@@ -6,9 +6,9 @@ import server/request_search
 import server/scenarios { Reply, TestClient, anonymous, as_user, kill, power_loss, start, wait }
 import server/two_worlds
 import ./scenes/helpers {
-  account_of, add_edition, change_password, draft, draft_two, edition_body, example_edition,
-  hand_over, id_of, new_member, new_teacher, printed_body, printed_book, release, release_at,
-  renew_password, revision_of, sample_book, the_chair,
+  account_of, read_book, add_edition, change_password, draft, draft_two, edition_body,
+  example_edition, hand_over, id_of, new_member, new_teacher, printed_body, printed_book, release,
+  release_at, renew_password, revision_of, sample_book, the_chair,
 }
 
 with scenarios
@@ -345,17 +345,6 @@ fn ids_on(report: Reply, list: Str) -> List<Text> {
   List.filled_by(report.int_at("{list}.size"), index => report.text_at("{list}.{index}.id"))
 }
 
-fn text_of(book: Reply) -> Text {
-  var lines = List<Text>()
-  for page in 0..book.int_at("pages.size") {
-    for line in 0..book.int_at("pages.{page}.lines.size") {
-      lines.push(book.text_at("pages.{page}.lines.{line}.text"))
-    }
-  }
-
-  lines.join(" ")
-}
-
 fn follows_the_model(actions: [Action]) {
   (chair, teacher) = (the_chair(), new_teacher("tigist"))
   edition = add_edition(chair)
@@ -390,7 +379,8 @@ fn follows_the_model(actions: [Action]) {
 
         open.retain(each => not fitted.has(each.id))
         expect ids_on(report, "waiting") == open.map(each => each.id)
-        expect text_of(book) == text.flat_map(paragraph => paragraph).join(" ")
+        expect read_book(teacher, printing).words().filter(word => word is not "/" | "|")
+          == text.flat_map(paragraph => paragraph.map(word => word[..]))
         released.push(book.body)
       }
     }
@@ -417,21 +407,9 @@ test "a page that corrections have left blank can be corrected across" {
 
     expect draft(chair, edition, 1, "cccccc gggggg", "xxxxxx yyyyyy").status() == 201
     expect release(chair, edition).json_at("changed_pages") == "[1,3]"
-    expect text_of(chair.get("{edition}/printings/3/pages")) == "aaaaaa bbbbbb xxxxxx yyyyyy hhhhhh"
+    expect read_book(chair, "{edition}/printings/3")
+      == "aaaaaa / bbbbbb / xxxxxx |  | yyyyyy / hhhhhh"
   })
-}
-
-// One field of each of the page's lines, as JSON.
-fn column_of(page: Reply, field: Str) -> List<Text> {
-  List.filled_by(page.int_at("lines.size"), index => page.json_at("lines.{index}.{field}"))
-}
-
-// The same for all four pages under this path, with "|" between them.
-fn columns_of(client: TestClient, path: Str, field: Str = "text") -> Text {
-  [1, 2, 3, 4]
-    .map(number => column_of(client.get("{path}/pages/{number}"), field).join(", "))
-    .join(" | ")
-    .replace(`"`, "")
 }
 
 test "the chair takes over a book, and a teacher reads it as it was printed" {
@@ -443,11 +421,11 @@ test "the chair takes over a book, and a teacher reads it as it was printed" {
     expect added.json_at("exercises") == `[{"paragraph":2,"page":3}]`
 
     first = "/editions/{added.text_at("id")}/printings/1"
-    expect columns_of(teacher, first)
-      == "aaa bbb ccc, ddd eee fff |  | ggg, hhh iii | jj kk, ll mm, nn, ooo ppp"
-    expect columns_of(teacher, first, "paragraph") == "1, 1 |  | 1, 2 | 3, 3, 3, 4"
-    expect columns_of(teacher, first, "space") == "5, 5 |  | 5, 5 | 7, 10, 5, 5"
-    expect columns_of(teacher, first, "width") == "100, 100 |  | 30, 65 | 47, 50, 20, 65"
+    expect read_book(teacher, first)
+      == "aaa bbb ccc / ddd eee fff |  | ggg / hhh iii | jj kk / ll mm / nn / ooo ppp"
+    expect read_book(teacher, first, ["paragraph"]) == "1 / 1 |  | 1 / 2 | 3 / 3 / 3 / 4"
+    expect read_book(teacher, first, ["space"]) == "5 / 5 |  | 5 / 5 | 7 / 10 / 5 / 5"
+    expect read_book(teacher, first, ["width"]) == "100 / 100 |  | 30 / 65 | 47 / 50 / 20 / 65"
     listed = teacher.get("{first}/pages")
     expect [0, 1, 2, 3].map(index => listed.int_at("pages.{index}.max_lines")) == [2, 0, 4, 4]
   })
@@ -470,8 +448,8 @@ test "a correction flows past the pictures, and never over them" {
       report = chair.get(path)
       expect report.int_at("fitted.size") == 1 and report.json_at("changed_pages") == "[1,3]"
       expect report.json_at("plates") == `[{"number":1,"pages":[1,2]},{"number":2,"pages":[3,4]}]`
-      expect columns_of(chair, path)
-        == "aaa bbb xxx, ccc ddd eee |  | fff ggg, hhh iii | jj kk, ll mm, nn, ooo ppp"
+      expect read_book(chair, path)
+        == "aaa bbb xxx / ccc ddd eee |  | fff ggg / hhh iii | jj kk / ll mm / nn / ooo ppp"
       expect [1, 2, 3, 4].map(n => chair.get("{path}/pages/{n}").int_at("max_lines"))
         == [2, 0, 4, 4]
       expect release(chair, edition).status() == 201
@@ -496,8 +474,8 @@ test "a correction waits if the pictures leave it no room" {
 
     expect chair.delete("{edition}/corrections/{id}").status() == 204
     expect draft(chair, edition, 1, "bbb", "bbb xxx yyy").status() == 201
-    expect columns_of(chair, "{edition}/plan")
-      == "aaa bbb xxx, yyy ccc ddd |  | eee fff ggg, hhh iii | jj kk, ll mm, nn, ooo ppp"
+    expect read_book(chair, "{edition}/plan")
+      == "aaa bbb xxx / yyy ccc ddd |  | eee fff ggg / hhh iii | jj kk / ll mm / nn / ooo ppp"
   })
 }
 
@@ -506,9 +484,9 @@ test "verse keeps its lines and spaces, unless its page needs the room" {
     chair = the_chair()
     (kept, closed_up) = (plan_for([], 4, "ppp", "qqq"), plan_for([], 4, "ppp", "ppp qqq rrr"))
     for plan in [kept, closed_up] { expect chair.get(plan).json_at("changed_pages") == "[4]" }
-    expect columns_of(chair, kept).ends_with("| jj kk, ll mm, nn, ooo qqq")
-    expect columns_of(chair, kept, "space").ends_with("| 7, 10, 5, 5")
-    expect columns_of(chair, closed_up, "paragraph").ends_with("| 3, 3, 4, 4")
+    expect read_book(chair, kept).ends_with("| jj kk / ll mm / nn / ooo qqq")
+    expect read_book(chair, kept, ["space"]).ends_with("| 7 / 10 / 5 / 5")
+    expect read_book(chair, closed_up, ["paragraph"]).ends_with("| 3 / 3 / 4 / 4")
   })
 }
 
@@ -651,29 +629,14 @@ test "a book that's taken over has the same limits on its size" {
 // Prose, a poem that runs over the page, and an exercise with a choice on each line.
 const typo_book: Str = embed "../example/verse.json"
 
-// Each line's text, space and width, on both of that book's pages.
-fn settings_of(client: TestClient, path: Str) -> Text {
-  [1, 2]
-    .map(number => {
-      page = client.get("{path}/pages/{number}")
-      [texts, spaces, widths] = [
-        column_of(page, "text"),
-        column_of(page, "space"),
-        column_of(page, "width"),
-      ]
-
-      List.filled_by(texts.size, at => "{texts[at]} {spaces[at]} {widths[at]}").join(", ")
-    })
-    .join(" | ")
-    .replace(`"`, "")
-}
+const line_setting: [Str] = ["text", "space", "width"]
 
 // Drafts and releases the corrections. Of all the settings, the plan and the printing have to
 // change only `was`, into `new`, on this page.
 fn expect_reprint(edition: Str, corrections: [(Int, Str, Str)], page: Int, was: Str, new: Str) {
   chair = the_chair()
   latest = chair.get(edition).int_at("latest_printing")
-  printed = settings_of(chair, "{edition}/printings/{latest}")
+  printed = read_book(chair, "{edition}/printings/{latest}", line_setting)
   expect printed.count(was) == 1
   for (paragraph, find, replacement) in corrections {
     expect draft(chair, edition, paragraph, find, replacement).status() == 201
@@ -684,7 +647,7 @@ fn expect_reprint(edition: Str, corrections: [(Int, Str, Str)], page: Int, was: 
     expect report.int_at("fitted.size") == corrections.size
     expect report.json_at("changed_pages") == "[{page}]"
     expect report.json_at("plates") == "[\{\"number\":{page},\"pages\":[{page}]}]"
-    expect settings_of(chair, path) == printed.replace(was, new)
+    expect read_book(chair, path, line_setting) == printed.replace(was, new)
     if path.ends_with("plan") {
       expect release(chair, edition).status() == 201
       kill()
@@ -710,7 +673,7 @@ test "a typo fix touches one line, and fixing it back restores the first printin
 test "lines of verse keep their space, whether a fix is wider or narrower" {
   with_typo_book(edition => {
     fixes: [(Int, Str, Str)] = [(2, "kk", "kkkk"), (2, "ll", "l")]
-    expect_reprint(edition, fixes, 1, "jj kk 7 47, ll mm 7 47", "jj kkkk 7 67, l mm 7 37")
+    expect_reprint(edition, fixes, 1, "jj kk 7 47 / ll mm 7 47", "jj kkkk 7 67 / l mm 7 37")
   })
 }
 
@@ -734,22 +697,22 @@ test "a typo fix may quote words from another line or page" {
 test "a typo fix keeps its lines beside a paragraph that grows, unless that needs them" {
   with_typo_book(edition => {
     (grown, new) = each(
-      ("ggg hhh iii xxx", "ggg hhh iii 5 100, xxx 5 30, jj kk 7 47, ll mx 7 47"),
+      ("ggg hhh iii xxx", "ggg hhh iii 5 100 / xxx 5 30 / jj kk 7 47 / ll mx 7 47"),
       (
         "ggg hhh iii xxx yyy zzz www",
-        "ggg hhh iii 5 100, xxx yyy zzz 5 100, www 5 30, jj kk ll mx 6 98",
+        "ggg hhh iii 5 100 / xxx yyy zzz 5 100 / www 5 30 / jj kk ll mx 6 98",
       ),
     )
 
     corrections: [(Int, Str, Str)] = [(2, "mm", "mx"), (1, "ggg", grown)]
-    expect_reprint(edition, corrections, 1, "ggg 5 30, jj kk 7 47, ll mm 7 47", new)
+    expect_reprint(edition, corrections, 1, "ggg 5 30 / jj kk 7 47 / ll mm 7 47", new)
   })
 }
 
 test "a paragraph that also changes in another way is set as prose on that page" {
   with_typo_book(edition => {
     corrections: [(Int, Str, Str)] = [(2, "mm", "mx"), (2, "kk", "kk xx")]
-    expect_reprint(edition, corrections, 1, "jj kk 7 47, ll mm 7 47", "jj kk xx ll 6 98, mx 5 20")
+    expect_reprint(edition, corrections, 1, "jj kk 7 47 / ll mm 7 47", "jj kk xx ll 6 98 / mx 5 20")
   })
 }
 

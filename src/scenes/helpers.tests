@@ -109,3 +109,30 @@ pub fn release_at(client: TestClient, edition: Str, revision: Int) -> Reply {
 pub fn release(client: TestClient, edition: Str) -> Reply {
   release_at(client, edition, revision_of(client, edition))
 }
+
+// Reads these fields of every line of the plan or the printing at this path, with "/" between lines
+// and "|" between pages. A printing's list of pages has to agree with the pages themselves.
+pub fn read_book(client: TestClient, path: Str, fields: [Str] = ["text"]) -> Text {
+  var pages = List<Reply>()
+  loop {
+    page = client.get("{path}/pages/{pages.size + 1}")
+    if page.status() == 404 { break }
+    expect page.status() == 200
+    pages.push(page)
+  }
+
+  if not path.ends_with("/plan") {
+    expect client.get("{path}/pages").json_at("pages")
+      == "[{pages.map(page => page.body[..]).join(",")}]"
+  }
+
+  pages.map(page => shown_lines(page, fields)).join(" | ")
+}
+
+fn shown_lines(page: Reply, fields: [Str]) -> Text {
+  lines = List.filled_by(page.int_at("lines.size"), index => {
+    fields.map(field => page.json_at("lines.{index}.{field}")).join(" ")
+  })
+
+  lines.join(" / ").replace(`"`, "")
+}
