@@ -1,7 +1,7 @@
 import ./samples { book_of, prose, small_layout }
 
 // Its pages are "aa bb cc / dd / ee" and "11 ff gg / hh".
-fn sample() -> List<Page> { book_of(["aa bb cc dd", "ee", "11 ff gg hh"]) }
+fn sample() -> List<Page> { book_of(["aa bb cc dd", "ee", "*11 ff gg hh"]) }
 
 fn change(at: Size, found: Str) -> Change {
   Change { at, found: prose(found), replacement: prose("xx") }

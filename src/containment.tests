@@ -1,87 +1,32 @@
 // Tests that a reprint changes no more than it has to.
 import random
 import ./changes { Change }
-import ./layouts { Layout, LinesPerPage, Spacing }
 import ./lines
 import ./pages { Page }
 import ./planning { Plan }
 import ./plates { Plating }
-import ./samples { shown_pages, small_layout }
+import ./samples { all_fitted, one_up, printed_by_hand, shown_book, text_of, wide_layout }
 import ./words { Paragraph, Word }
-
-const one_up = Plating { pages_per_plate: 1, imposition: :consecutive }
-
-// Every letter is 10 wide.
-fn layout_of(lines_per_page: LinesPerPage) -> Layout {
-  space = Spacing { tightest: 2, normal: 5, loosest: 10 }
-  Layout { ..small_layout(), line_width: 100, lines_per_page, space }
-}
-
-// In each paragraph, "/" ends a line and "|" a page. One that begins with "*" is an exercise.
-fn taken_over(layout: Layout, texts: [Str]) -> List<Page> {
-  var book: List<Page> = [Page { lines: [] }]
-  for index, text in texts {
-    paragraph = Paragraph {
-      number: index + 1,
-      kind: if text[0] == '*' { :exercise } else { :prose },
-    }
-
-    for turns, passage in text.trim_prefix("*").split('|').list() {
-      if turns > 0 { book.push(Page { lines: [] }) }
-      for part in passage.split('/').filter(part => not part.is_blank()) {
-        line = lines.spaced(layout, words.measure(layout, part, paragraph), is_justified: false)
-        book[book.size - 1].lines.push(line)
-      }
-    }
-  }
-
-  book
-}
-
-fn text_of(book: [Page]) -> List<Word> { book.flat_map(page => page.words()) }
-
-// Each correction is a paragraph's number, the words to find and their replacement. All must fit.
-fn planned(
-  lines_per_page: LinesPerPage,
-  texts: [Str],
-  corrections: [(Int, Str, Str)],
-  plating: Plating = one_up,
-) -> Plan {
-  layout = layout_of(lines_per_page)
-  book = taken_over(layout, texts)
-  drafts = corrections.map(((number, found, replacement)) => {
-    printed = text_of(book).filter(word => word.paragraph.number == number)
-    changes.locate(
-      printed,
-      words.measure(layout, found, printed[0].paragraph),
-      words.measure(layout, replacement, printed[0].paragraph),
-    )
-  })
-
-  result = planning.plan(layout, plating, book, drafts)
-  expect result.made.size == drafts.size
-  result
-}
-
-fn shown(result: Plan) -> Text { shown_pages(result.pages).join(" | ") }
 
 test "words that are only quoted aren't pushed overleaf by words added before them" {
   grown = (1, "aaa bbb ccc ddd", "xxx yyy zzz aaa bbb ccc dxd")
-  expect shown(planned(3, ["aaa bbb ccc | ddd", "*p q / r s"], [grown]))
+  expect shown_book(all_fitted(3, ["aaa bbb ccc | ddd", "*p q / r s"], [grown]).pages)
     == "xxx yyy zzz / aaa bbb ccc | dxd / p q / r s"
 }
 
 test "words that are only quoted aren't pulled back by a cut before them" {
   cut = (1, "aaa bbb ccc ddd eee fff ggg hhh iii", "ddd eee fff ggg hhh ixi")
-  expect shown(planned(3, ["aaa bbb ccc / ddd eee fff | ggg hhh iii / jjj"], [cut]))
+  expect shown_book(all_fitted(3, ["aaa bbb ccc / ddd eee fff | ggg hhh iii / jjj"], [cut]).pages)
     == "ddd eee fff | ggg hhh ixi / jjj"
 }
 
 test "a word that could be kept from either page is kept beside its neighbor" {
   later = (1, "we the cat ran the dog sat", "us the dog sits")
-  expect shown(planned(3, ["we the cat / ran | the dog sat"], [later])) == "us | the dog / sits"
+  expect shown_book(all_fitted(3, ["we the cat / ran | the dog sat"], [later]).pages)
+    == "us | the dog / sits"
   earlier = (1, "a big dog bit dog one", "my big dog two")
-  expect shown(planned(3, ["a big dog | bit dog one"], [earlier])) == "my big dog | two"
+  expect shown_book(all_fitted(3, ["a big dog | bit dog one"], [earlier]).pages)
+    == "my big dog | two"
 }
 
 test "a cut on one page leaves the next alone, though it begins with the same word" {
@@ -89,81 +34,86 @@ test "a cut on one page leaves the next alone, though it begins with the same wo
     (1, "the cat ran the", "the"),
     (1, "saw it the cat ran the dog sat", "saw it the dog sat"),
   )
-  result = planned(3, ["we saw it / the cat ran | the dog / sat / up"], [cut])
-  expect shown(result) == "we saw it | the dog / sat / up" and result.changed_pages == [1]
+  result = all_fitted(3, ["we saw it / the cat ran | the dog / sat / up"], [cut])
+  expect shown_book(result.pages) == "we saw it | the dog / sat / up"
+    and result.changed_pages == [1]
 }
 
 test "a cut that's quoted across a page break is made on one page, if that gives the same words" {
-  result = planned(3, ["we saw / the cat | the dog / sat"], [(1, "cat the dog", "dog")])
-  expect shown(result) == "we saw | the dog / sat" and result.changed_pages == [1]
+  result = all_fitted(3, ["we saw / the cat | the dog / sat"], [(1, "cat the dog", "dog")])
+  expect shown_book(result.pages) == "we saw | the dog / sat" and result.changed_pages == [1]
 }
 
 test "words added between two pages go on the earlier if only it has room" {
   two_up = Plating { ..one_up, pages_per_plate: 2, pages_before: 1 }
-  result = planned(1, ["aaa | bbb ccc ddd | eee"], [(1, "aaa bbb", "aaa xxx bbb")], two_up)
-  expect shown(result) == "aaa xxx | bbb ccc ddd | eee"
+  result = all_fitted(1, ["aaa | bbb ccc ddd | eee"], [(1, "aaa bbb", "aaa xxx bbb")], two_up)
+  expect shown_book(result.pages) == "aaa xxx | bbb ccc ddd | eee"
 }
 
 const two_more_lines = (1, "aaa", "aaa jjjjjjjjj kkkkkkkkk")
 
 test "an exercise keeps its lines if a cut on its page frees the room" {
   texts: [Str] = ["aaa", "b / c", "*d / e", "fffffffff / ggg"]
-  expect shown(planned(7, texts, [two_more_lines, (4, "fffffffff ggg", "ggg")]))
+  expect shown_book(all_fitted(7, texts, [two_more_lines, (4, "fffffffff ggg", "ggg")]).pages)
     == "aaa / jjjjjjjjj / kkkkkkkkk / b c / d / e / ggg"
 }
 
 test "an exercise keeps its lines if a further paragraph has to give up enough" {
   texts: [Str] = ["aaa", "*b / c", "d / e / f / g"]
-  result = planned(7, texts, [two_more_lines])
-  expect shown(result) == "aaa / jjjjjjjjj / kkkkkkkkk / b / c / d e f g"
-  expect result.pages[0].lines_of(2) == taken_over(layout_of(7), texts)[0].lines_of(2)
+  result = all_fitted(7, texts, [two_more_lines])
+  expect shown_book(result.pages) == "aaa / jjjjjjjjj / kkkkkkkkk / b / c / d e f g"
+  expect result.pages[0].lines_of(2) == printed_by_hand(texts, space: 5)[0].lines_of(2)
 }
 
 const tight_page: [Str] = ["aaa bbbbb / ccccc ddd", "| eee"]
 const widen_and_split: [(Int, Str, Str)] = [(1, "aaa", "aaaaa"), (1, "bbbbb", "bbbb b")]
 
 test "no word leaves a page that can hold both of its corrections, in either order" {
-  result = planned(2, tight_page, each(widen_and_split.list(), widen_and_split.reversed()))
-  expect shown(result) == "aaaaa bbbb / b ccccc ddd | eee" and result.changed_pages == [1]
+  result = all_fitted(2, tight_page, each(widen_and_split.list(), widen_and_split.reversed()))
+  expect shown_book(result.pages) == "aaaaa bbbb / b ccccc ddd | eee"
+    and result.changed_pages == [1]
 }
 
 test "nor does it when a correction far off needs another page" {
   texts = tight_page + ["| fff", "| ggg", "| hhh", "| iii", "| jjj kkk lll / mmm nnn ooo"]
-  result = planned(2, texts, widen_and_split + [(7, "ooo", "ooo xxx")])
+  result = all_fitted(2, texts, widen_and_split + [(7, "ooo", "ooo xxx")])
   expect result.changed_pages == [1, 6, 7]
-  expect shown(result)
+  expect shown_book(result.pages)
     == "aaaaa bbbb / b ccccc ddd | eee | fff | ggg | hhh | iii / jjj | kkk lll mmm / nnn ooo xxx"
 }
 
 test "nor when one on the next page does" {
   texts: [Str] = [tight_page[0], "| eee fff ggg | hhh"]
-  result = planned(2, texts, widen_and_split + [(2, "ggg", "ggg xxx yyy zzz www")])
-  expect shown(result) == "aaaaa bbbb / b ccccc ddd | eee fff ggg | xxx yyy zzz / www hhh"
+  result = all_fitted(2, texts, widen_and_split + [(2, "ggg", "ggg xxx yyy zzz www")])
+  expect shown_book(result.pages)
+    == "aaaaa bbbb / b ccccc ddd | eee fff ggg | xxx yyy zzz / www hhh"
 }
 
 test "words added between two pages leave the later one's room to its own correction" {
   both: [(Int, Str, Str)] = [(1, "aaa bbb", "aaa xxx bbb"), (1, "ccc", "yyy ccc")]
-  expect shown(planned(1, ["aaa | bbb ccc | ddd"], each(both.list(), both.reversed())))
-    == "aaa xxx | bbb yyy ccc | ddd"
+  expect shown_book(
+    all_fitted(1, ["aaa | bbb ccc | ddd"], each(both.list(), both.reversed())).pages
+  ) == "aaa xxx | bbb yyy ccc | ddd"
 }
 
 test "a correction may take pages that are near any of the words that it quotes" {
   book: [Str] = ["aaa | bbb ccc ddd | eee fff ggg | hhh iii jjj | kkk lll"]
-  result = planned(1, book, [(1, "ggg hhh iii", "ggg hhh xxx yyy iii")])
-  expect shown(result) == "aaa bbb ccc | ddd eee fff | ggg hhh xxx | yyy iii jjj | kkk lll"
+  result = all_fitted(1, book, [(1, "ggg hhh iii", "ggg hhh xxx yyy iii")])
+  expect shown_book(result.pages)
+    == "aaa bbb ccc | ddd eee fff | ggg hhh xxx | yyy iii jjj | kkk lll"
   expect result.plates == [1, 2, 3, 4]
 }
 
 test "a page that's only quoted between two edits isn't taken to be replaced anyway" {
   two_up = Plating { ..one_up, pages_per_plate: 2 }
   book: [Str] = ["aaa | bbb | ccc | ddd | eee fff ggg | hhh"]
-  result = planned(1, book, [(1, "aaa bbb ccc ddd eee", "axa bbb ccc ddd eee xxx")], two_up)
-  expect shown(result) == "axa | bbb | ccc | ddd | eee xxx fff | ggg hhh"
+  result = all_fitted(1, book, [(1, "aaa bbb ccc ddd eee", "axa bbb ccc ddd eee xxx")], two_up)
+  expect shown_book(result.pages) == "axa | bbb | ccc | ddd | eee xxx fff | ggg hhh"
     and result.plates == [1, 3]
 }
 
 test "words added at a page's foot go on a blank neighbor, and no further" {
-  expect shown(planned(1, ["aaa bbb ccc | | | ddd"], [(1, "ccc", "ccc xxx")]))
+  expect shown_book(all_fitted(1, ["aaa bbb ccc | | | ddd"], [(1, "ccc", "ccc xxx")]).pages)
     == "aaa bbb ccc | xxx |  | ddd"
 }
 
@@ -185,7 +135,7 @@ fn drawn_words(
 // Its paragraphs often run over a page, its lines may be short, and some of its pages are blank.
 // A page's `max_lines` leaves it `spare` lines or fewer.
 fn drawn_book(edit rng: random.Rng, vocabulary: Int, page_count: Size, spare: Size) -> List<Page> {
-  layout = layout_of(100)
+  layout = wide_layout()
   var book = List<Page>(), paragraph = Paragraph { number: 1, kind: :prose }
   for _ in 0..page_count {
     var page = Page { lines: [] }
@@ -257,13 +207,13 @@ test "on pages with room, every word that's kept stays on its page" (seed: u64) 
   for _ in 0..10 {
     book = with_room(drawn_book(edit rng, all_different, 6, spare: 0))
     drafts = drawn_changes(edit rng, all_different, text_of(book), most: 20)
-    result = planning.plan(layout_of(100), one_up, book, drafts)
+    result = planning.plan(wide_layout(), one_up, book, drafts)
     expect result.made.size == drafts.size and moved_words(book, result.pages) == []
   }
 }
 
 fn can_hold(page: Page, words: [Word]) -> Bool {
-  lines.fewest_lines(layout_of(100), words) <= (page.max_lines else 100)
+  lines.fewest_lines(wide_layout(), words) <= (page.max_lines else 100)
 }
 
 // The numbers of the pages that have the words from `start` to `end`.
@@ -291,7 +241,7 @@ test "a correction that one of its pages could take alone changes only such a pa
     end = start + change.found.size
     text = printed[..start] + change.replacement + printed[end..]
     able = pages_with(book, start, end).filter(number => can_take_alone(book, number, text))
-    changed = planning.plan(layout_of(100), plating, book, [change]).changed_pages
+    changed = planning.plan(wide_layout(), plating, book, [change]).changed_pages
     expect able.is_empty() or (changed.size == 1 and able.has(changed[0]))
   }
 }
@@ -303,8 +253,8 @@ fn expect_no_waste(edit rng: random.Rng) {
     "a" + ["", " / b", " / b / c", " / b / c / d", " / bbbbbbbbb / c"][rng.below(5)]
   })
 
-  layout = layout_of(100)
-  printed = taken_over(layout, texts.map(text => text[..]))[0]
+  layout = wide_layout()
+  printed = printed_by_hand(texts.map(text => text[..]), space: 5)[0]
   var spare = printed.lines.size - lines.fewest_lines(layout, printed.words())
   for index, text in texts {
     new = ["a", "a", "x", "x y", "jjjjjjjjj kkkkkkkkk a"][rng.below(if spare >= 2 { 5 } else { 3 })]
@@ -313,7 +263,7 @@ fn expect_no_waste(edit rng: random.Rng) {
     fixed.push(text.replace("a", new))
   }
 
-  page = planned(printed.lines.size, texts.map(text => text[..]), corrections).pages[0]
+  page = all_fitted(printed.lines.size, texts.map(text => text[..]), corrections).pages[0]
   for index, text in texts {
     if fixed[index].size > text.size { continue }
     (was, now) = (printed.lines_of(index + 1), page.lines_of(index + 1))
@@ -347,7 +297,7 @@ fn quoting_more(text: [Word], drafts: [Change]) -> List<Change> {
 // Each page has just enough lines for its own words, with all of their corrections. Past some pages
 // of pictures, one more correction may need its neighbor.
 fn expect_no_word_to_move(edit rng: random.Rng) {
-  layout = layout_of(100)
+  layout = wide_layout()
   var book = drawn_book(edit rng, all_different, 4, spare: 0)
   var drafts = drawn_changes(edit rng, all_different, text_of(book), most: 1 + rng.below(6))
   own = planning.plan(layout, one_up, with_room(book), drafts).pages
@@ -427,7 +377,7 @@ fn fewest_plates(plating: Plating, book: [Page], own: [Page], quoted: [Int]) -> 
 
 test "a correction that needs its neighbors takes the run with the fewest plates" (seed: u64) {
   var rng = random.new(seed)
-  (layout, vocabulary) = (layout_of(100), each(3, all_different))
+  (layout, vocabulary) = (wide_layout(), each(3, all_different))
   book = drawn_book(edit rng, vocabulary, 8, spare: rng.below(2))
   printed = text_of(book)
   pages_per_plate = [1, 1, 2, 4][rng.below(4)]

@@ -26,9 +26,9 @@ test "only the words that don't fit cross a page break" {
 
 test "prose gives way on whichever side of an exercise it can" {
   two_lines: [MaxLines] = [2, 2, 2]
-  expect after_sharing(two_lines, ["aa", "11", "bb"], [0, 3, 0]) == " | aa 11 | bb"
-  expect after_sharing(two_lines, ["aa", "bb", "11"], [0, 3, 0]) == "aa | bb 11 | "
-  expect after_sharing(two_lines, ["11", "aa", "22"], [0, 3, 0]) == "exercise_would_move"
+  expect after_sharing(two_lines, ["aa", "*11", "bb"], [0, 3, 0]) == " | aa 11 | bb"
+  expect after_sharing(two_lines, ["aa", "bb", "*11"], [0, 3, 0]) == "aa | bb 11 | "
+  expect after_sharing(two_lines, ["*11", "aa", "*22"], [0, 3, 0]) == "exercise_would_move"
 }
 
 test "each page takes only its own number of lines, and prose crosses one that has none" {
@@ -66,7 +66,7 @@ test "it only gives up if no page breaks would do" (
   drawn_limits: [Limit; 3],
 ) {
   texts = paragraphs.map(((kind, lengths)) => {
-    lengths.map(length => (if kind % 4 == 1 { "1" } else { "a" }).repeat(length)).join(" ")
+    (if kind % 4 == 1 { "*" } else { "" }) + lengths.map(length => "a".repeat(length)).join(" ")
   })
 
   all = words_of(texts.map(text => text[..]))

@@ -1,34 +1,9 @@
 import random
-import ./samples { book_of, printed_by_hand, shown_pages, small_layout, two_up }
+import ./samples {
+  book_of, one_up, paragraph_words, planned, printed_by_hand, shown_book, shown_pages, small_layout,
+  text_of, two_up,
+}
 import ./words
-
-fn printed_words(book: [Page], number: Int) -> List<Word> {
-  book.flat_map(page => page.words()).filter(word => word.paragraph.number == number)
-}
-
-// Each correction is a paragraph's number, the words to find and their replacement.
-fn planned(texts: [Str], corrections: [(Int, Str, Str)], plating: Plating = two_up) -> Plan {
-  planned_from(book_of(texts), corrections, plating)
-}
-
-fn planned_from(
-  book: [Page],
-  corrections: [(Int, Str, Str)],
-  plating: Plating = two_up,
-  layout: Layout = small_layout(),
-) -> Plan {
-  located = corrections.map(((number, found, replacement)) => {
-    printed = printed_words(book, number)
-    paragraph = printed[0].paragraph
-    changes.locate(
-      printed,
-      words.measure(layout, found, paragraph),
-      words.measure(layout, replacement, paragraph),
-    )
-  })
-
-  plan(layout, plating, book, located)
-}
 
 // No two of these words can share a line.
 const full_page = "aaaaaaaaa bbbbbbbbb ccccccccc"
@@ -37,60 +12,69 @@ const last_word = "ccccccccc"
 const two_words = "ccccccccc xx"
 
 test "a correction is contained on its own page if it can be" {
-  result = planned([full_page, full_page, loose_page, "11"], [(3, "bb", "bb xx yy zz")])
+  result = planned(book_of([full_page, full_page, loose_page, "*11"]), [(3, "bb", "bb xx yy zz")])
   expect shown_pages(result.pages)[2] == "aa bb xx yy / zz cc dd / ee ff gg"
   expect result.outcomes == [Outcome { page: 3, obstacle: none }]
   expect result.changed_pages == [3] and result.plates == [2]
 }
 
 test "prose spills toward the page that's on the same plate" {
-  back = planned([loose_page, full_page, loose_page], [(2, last_word, two_words)])
+  back = planned(book_of([loose_page, full_page, loose_page]), [(2, last_word, two_words)])
   expect back.changed_pages == [1, 2] and back.plates == [1]
-  on = planned([full_page, loose_page, full_page, loose_page], [(3, last_word, "xx {last_word}")])
+  on = planned(book_of([full_page, loose_page, full_page, loose_page]), [
+    (3, last_word, "xx {last_word}"),
+  ])
   expect on.changed_pages == [3, 4] and on.plates == [2]
 }
 
 test "front matter changes which neighbor is on the same plate" {
   texts: [Str] = [loose_page, full_page, loose_page]
-  result = planned(texts, [(2, last_word, "xx {last_word}")], Plating { ..two_up, pages_before: 1 })
+  result = planned(book_of(texts), [(2, last_word, "xx {last_word}")], Plating {
+    ..two_up,
+    pages_before: 1,
+  })
+
   expect result.changed_pages == [2, 3] and result.plates == [2]
 }
 
 test "prose spills toward a plate that has to be replaced anyway" {
   texts: [Str] = [loose_page, full_page, loose_page]
   grown = (2, "bbbbbbbbb", "bbbbbbbbb xx")
-  one_up = Plating { ..two_up, pages_per_plate: 1 }
-  expect planned(texts, [(1, "aa", "zz"), grown], one_up).plates == [1, 2]
-  expect planned(texts, [(3, "aa", "zz"), grown], one_up).plates == [2, 3]
+  expect planned(book_of(texts), [(1, "aa", "zz"), grown], one_up).plates == [1, 2]
+  expect planned(book_of(texts), [(3, "aa", "zz"), grown], one_up).plates == [2, 3]
 }
 
 test "room is taken from two pages away, and no further" {
-  near = planned([full_page, full_page, loose_page], [(1, last_word, "xx {last_word}")])
+  near = planned(book_of([full_page, full_page, loose_page]), [(1, last_word, "xx {last_word}")])
   expect near.changed_pages == [1, 2, 3]
-  far = planned([full_page, full_page, full_page, loose_page], [(1, last_word, two_words)])
+  far = planned(book_of([full_page, full_page, full_page, loose_page]), [(1, last_word, two_words)])
   expect far.outcomes == [Outcome { page: 1, obstacle: :no_room }] and far.plates.is_empty()
 }
 
 test "a page whose new words all go overleaf hasn't changed" {
-  result = planned([full_page, full_page, loose_page], [(2, last_word, two_words)])
+  result = planned(book_of([full_page, full_page, loose_page]), [(2, last_word, two_words)])
   expect result.changed_pages == [3] and result.plates == [2]
 }
 
 test "a correction costs no more plates for quoting words from the next page" {
   texts: [Str] = [loose_page, "{full_page} dddddddd ee"]
-  expect planned(texts, [(2, last_word, "xx {last_word}")]).plates == [1]
-  expect planned(texts, [(2, "{last_word} dddddddd", "xx {last_word} dddddddd")]).plates == [1]
+  expect planned(book_of(texts), [(2, last_word, "xx {last_word}")]).plates == [1]
+  expect planned(book_of(texts), [(2, "{last_word} dddddddd", "xx {last_word} dddddddd")]).plates
+    == [1]
 }
 
 test "words added at a page's head or foot go to its neighbor, if that saves a plate" {
-  head = planned([full_page, loose_page, "cc aaaaaaaaa bbbbbbbbb"], [(3, "cc", "xx yy zz ww cc")])
+  head = planned(book_of([full_page, loose_page, "cc aaaaaaaaa bbbbbbbbb"]), [
+    (3, "cc", "xx yy zz ww cc"),
+  ])
   expect head.changed_pages == [2] and head.plates == [1]
-  foot = planned([full_page, "aaaaaaaaa bbbbbbbbb cc", "dd"], [(2, "cc", "cc xx yy zz ww")])
+  foot =
+    planned(book_of([full_page, "aaaaaaaaa bbbbbbbbb cc", "dd"]), [(2, "cc", "cc xx yy zz ww")])
   expect foot.changed_pages == [3] and foot.plates == [2]
 }
 
 test "a correction waits rather than move an exercise" {
-  result = planned(["aaaaaaaaa ccccccccc", "11", "dd"], [(1, last_word, two_words)])
+  result = planned(book_of(["aaaaaaaaa ccccccccc", "*11", "dd"]), [(1, last_word, two_words)])
   expect result.outcomes == [Outcome { page: 1, obstacle: :exercise_would_move }]
   expect result.changed_pages.is_empty()
 }
@@ -99,51 +83,54 @@ fn picture() -> Page { Page { lines: [], max_lines: 0 } }
 
 test "a page with a picture takes no more lines than are left beside it" {
   var book = book_of(["aaaaaaaaa ccccccccc"])
-  expect planned_from(book, [(1, last_word, two_words)]).changed_pages == [1]
+  expect planned(book, [(1, last_word, two_words)]).changed_pages == [1]
   book[0].max_lines = 2
-  expect planned_from(book, [(1, last_word, two_words)]).outcomes[0].obstacle == :no_room
+  expect planned(book, [(1, last_word, two_words)]).outcomes[0].obstacle == :no_room
 }
 
 test "prose crosses a page that's all pictures, which is one of the two nearby pages" {
   var book = book_of([full_page, loose_page])
   grown = (1, last_word, "xx ccccccccc")
   book.insert(1, picture())
-  expect planned_from(book, [grown]).changed_pages == [1, 3]
+  expect planned(book, [grown]).changed_pages == [1, 3]
   book.insert(1, picture())
-  expect planned_from(book, [grown]).outcomes[0].obstacle == :no_room
+  expect planned(book, [grown]).outcomes[0].obstacle == :no_room
 }
 
 test "crossing a page that's all pictures doesn't cost its plate" {
   var book = book_of([loose_page, full_page, loose_page])
   book.insert(2, picture())
   corrections: [(Int, Str, Str)] = [(3, "aa", "zz"), (2, "bbbbbbbbb", "bbbbbbbbb xx")]
-  expect planned_from(book, corrections, Plating { ..two_up, pages_per_plate: 1 }).plates == [2, 4]
+  expect planned(book, corrections, one_up).plates == [2, 4]
 }
 
 test "the older of two corrections gets the last room" {
-  result =
-    planned(["aaaaaaaaa ccccccccc"], [(1, last_word, two_words), (1, "aaaaaaaaa", "x aaaaaaaaa")])
+  result = planned(book_of(["aaaaaaaaa ccccccccc"]), [
+    (1, last_word, two_words),
+    (1, "aaaaaaaaa", "x aaaaaaaaa"),
+  ])
   expect result.outcomes.map(outcome => outcome.obstacle) == [none, some(:no_room)]
 }
 
 test "a later cut makes room for an earlier addition" {
-  result = planned([full_page], [(1, last_word, two_words), (1, "aaaaaaaaa bbbbbbbbb", "a")])
+  result =
+    planned(book_of([full_page]), [(1, last_word, two_words), (1, "aaaaaaaaa bbbbbbbbb", "a")])
   expect shown_pages(result.pages) == ["a / ccccccccc / xx"]
 }
 
 test "a later correction that frees a line makes room, though it shortens nothing" {
   texts: [Str] = ["aaaaa bbbbbb ccccc"]
-  result = planned(texts, [(1, "ccccc", "ccccc xxxxxxxxx"), (1, "bbbbbb", "bbb bbb")])
+  result = planned(book_of(texts), [(1, "ccccc", "ccccc xxxxxxxxx"), (1, "bbbbbb", "bbb bbb")])
   expect shown_pages(result.pages) == ["aaaaa bbb / bbb ccccc / xxxxxxxxx"]
 }
 
 test "corrections that cancel out replace no plate" {
-  result = planned([loose_page], [(1, "aa bb", "aa"), (1, "cc", "bb cc")])
+  result = planned(book_of([loose_page]), [(1, "aa bb", "aa"), (1, "cc", "bb cc")])
   expect result.outcomes.all(outcome => outcome.obstacle is none) and result.plates.is_empty()
 }
 
 fn reprinted(texts: [Str], corrections: [(Int, Str, Str)]) -> Text {
-  shown_pages(planned_from(printed_by_hand(texts), corrections).pages).join(" | ")
+  shown_book(planned(printed_by_hand(texts), corrections).pages)
 }
 
 test "two typo fixes keep their lines, but one correction of both words doesn't" {
@@ -173,7 +160,7 @@ fn crowded(texts: [Str], fixes: [(Int, Str, Str)]) -> Text {
   book = printed_by_hand(texts + [last_word])
   layout = Layout { ..small_layout(), lines_per_page: book[0].lines.size }
   grown = (texts.size + 1, last_word, two_words)
-  page = shown_pages(planned_from(book, fixes + [grown], two_up, layout).pages)[0]
+  page = shown_pages(planned(book, fixes + [grown], two_up, layout).pages)[0]
   page.trim_suffix(" / ccccccccc / xx")
 }
 
@@ -189,13 +176,13 @@ test "a paragraph that words flow into is set again, and a fixed one beside it i
   var book = printed_by_hand(["{last_word} | a / b", "d / e"])
   book[0].max_lines = 1
   corrections: [(Int, Str, Str)] = [(1, last_word, two_words), (1, "b", "y"), (2, "e", "z")]
-  result = planned_from(book, corrections, two_up, Layout { ..small_layout(), lines_per_page: 4 })
+  result = planned(book, corrections, two_up, Layout { ..small_layout(), lines_per_page: 4 })
   expect shown_pages(result.pages)[1] == "xx a y / d / z"
 }
 
 // The first line is full, unless it's its paragraph's last.
 fn first_space(texts: [Str], others: [(Int, Str, Str)] = []) -> Int {
-  planned_from(printed_by_hand(texts), [(1, "aaa", "a")] + others).pages[0].lines[0].space
+  planned(printed_by_hand(texts), [(1, "aaa", "a")] + others).pages[0].lines[0].space
 }
 
 test "a page's last line is full only if its paragraph ran on in the last printing" {
@@ -213,7 +200,7 @@ fn random_words(edit rng: random.Rng, most: Int) -> Text {
 fn random_changes(edit rng: random.Rng, book: [Page], paragraph_count: Int) -> List<Change> {
   var drawn = List<Change>()
   for number in 1..=paragraph_count {
-    printed = printed_words(book, number)
+    printed = paragraph_words(book, number)
     var at = rng.below(12)
     while at < printed.size {
       end = min(at + 1 + rng.below(6), printed.size)
@@ -229,7 +216,7 @@ fn random_changes(edit rng: random.Rng, book: [Page], paragraph_count: Int) -> L
 
 // Makes the changes from the last to the first, so that none shifts another.
 fn corrected(book: [Page], number: Int, made: [Change]) -> List<Word> {
-  var text = printed_words(book, number)
+  var text = paragraph_words(book, number)
   for change in made.filter(each => each.paragraph() == number).sorted_by(each => -each.at) {
     text = text[..change.at] + change.replacement + text[change.at + change.found.size..]
   }
@@ -261,7 +248,7 @@ test "printing after printing, the text has just the corrections that fit" (seed
   var rng = random.new(seed)
   layout = Layout { ..small_layout(), lines_per_page: 3 + rng.below(6) }
   texts = List.filled_by(1 + rng.below(12), _ => {
-    if rng.below(3) == 0 { "1 {random_words(edit rng, 2)}" } else { random_words(edit rng, 25) }
+    if rng.below(3) == 0 { "*1 {random_words(edit rng, 2)}" } else { random_words(edit rng, 25) }
   })
 
   var book = book_of(texts.map(text => text[..]), layout)
@@ -281,7 +268,7 @@ test "printing after printing, the text has just the corrections that fit" (seed
     }
 
     expected = List.filled_by(texts.size, index => corrected(book, index + 1, made))
-    expect result.pages.flat_map(page => page.words()) == expected.flat_map(each => each)
+    expect text_of(result.pages) == expected.flat_map(each => each)
     expect result.pages.map(page => page.exercises()) == exercises
     for index, page in result.pages { expect page.lines.size <= limits[index] }
     book = result.pages
@@ -341,7 +328,7 @@ test "typo fixes change the lines as a compositor would" (seed: u64) {
   book = ragged_book(edit rng, 4)
   may_widen = each(false, true)
   for number in 1..=4 {
-    printed = printed_words(book, number)
+    printed = paragraph_words(book, number)
     var first = 0, at = rng.below(8)
     while at < printed.size {
       length = 1 + rng.below(printed[at].text.size + if may_widen { 2 } else { 0 })
@@ -402,13 +389,13 @@ fn exercises_in(page: [Word]) -> Set<Int> {
 test "no page breaks would make a correction with fewer plates" (seed: u64) {
   var rng = random.new(seed)
   texts = List.filled_by(9, index => {
-    if rng.below(8) == 0 { "{index}" } else { numbered_words(edit rng, 20 * index, 20) }
+    if rng.below(8) == 0 { "*{index}" } else { numbered_words(edit rng, 20 * index, 20) }
   })
 
   var book = book_of(texts.map(text => text[..]))
   if each(false, true) { book.insert(rng.below(3), picture()) }
   book.truncate(3)
-  all = book.flat_map(page => page.words())
+  all = text_of(book)
   plating = Plating { ..two_up, imposition: each(:consecutive, :folded), pages_before: each(0, 1) }
 
   // Each correction quotes a few words near a page break, and adds some or replaces one.
@@ -419,7 +406,7 @@ test "no page breaks would make a correction with fewer plates" (seed: u64) {
       kept = rng.below(found.size + 1)
       added = words.measure(small_layout(), numbered_words(edit rng, 200, 6), paragraph)
       replacement = found[..kept] + added + found[min(kept + rng.below(2), found.size)..]
-      change = changes.locate(printed_words(book, paragraph.number), found, replacement)
+      change = changes.locate(paragraph_words(book, paragraph.number), found, replacement)
 
       result = plan(small_layout(), plating, book, [change])
       plate_count: Int? = if result.made.is_empty() { none } else { result.plates.size }

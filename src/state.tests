@@ -13,7 +13,7 @@ fn exercise_page() -> Page { book()[1] }
 
 // Its second page has a picture.
 fn book() -> List<Page> {
-  var set = book_of(["aa bb cc", "dd", "ee", "11 ff"])
+  var set = book_of(["aa bb cc", "dd", "ee", "*11 ff"])
   set[1].max_lines = 2
   set
 }

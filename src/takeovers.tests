@@ -81,7 +81,11 @@ test "a book that the service set comes back the same, with or without its space
 ) {
   texts = paragraphs.map(((is_exercise, lengths)) => {
     spellings = lengths.map(length => "a".repeat(length))
-    if is_exercise { "1 " + spellings.first_items(2).join(" ") } else { "b " + spellings.join(" ") }
+    if is_exercise {
+      "*1 " + spellings.first_items(2).join(" ")
+    } else {
+      "b " + spellings.join(" ")
+    }
   })
 
   (book, has_spaces) = (book_of(texts.map(text => text[..])), each(false, true))

@@ -76,7 +76,7 @@ test "a book that can't be set is refused, with the place and the reason" {
       (" ", "blank"),
       ("aሀ", "no_width"),
       ("abcdefghij", "too_wide"),
-      ("11111111 aaaaaaaa bbbbbbbb cccccccc", "exercise_too_long"),
+      ("*11111111 aaaaaaaa bbbbbbbb cccccccc", "exercise_too_long"),
     ] {
       reply = chair.post("/editions", edition_body(["aa", text]))
       expect reply.status() == 400 and reply.text_at("error") == code

@@ -44,19 +44,24 @@ pub fn renew_password(client: TestClient) -> TestClient {
 // 3. 22222222 / rrrrrrrr / ssssssss
 pub const sample_book: [Str] = [
   "aa bb cc dd ee ff gg hh ii jj kk ll",
-  "11 mm nn",
+  "*11 mm nn",
   "oo pp qq",
-  "22222222 rrrrrrrr ssssssss",
+  "*22222222 rrrrrrrr ssssssss",
 ]
 
 data SentParagraph is json.Json { text: Text, kind: words.Kind }
 
 pub fn edition_body(texts: [Str] = sample_book) -> Text {
+  paragraphs = texts.map(marked => {
+    (kind, text) = samples.kind_and_text(marked)
+    SentParagraph { text, kind }
+  })
+
   json.object()
     .put("title", "Maths")
     .put("layout", small_layout())
     .put("plating", two_up)
-    .put("paragraphs", texts.map(text => SentParagraph { text, kind: samples.kind_of(text) }))
+    .put("paragraphs", paragraphs)
     .finish()
 }
 

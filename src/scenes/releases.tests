@@ -2,6 +2,7 @@
 import tasks
 import server/scenarios { Reply, kill, start }
 import ../main { with_server }
+import ../samples
 import ./helpers {
   add_edition, draft, draft_two, edition_body, example_edition, new_member, new_teacher, read_book,
   release, release_at, revision_of, sample_book, the_chair,
@@ -190,7 +191,8 @@ fn ids_on(report: Reply, list: Str) -> List<Text> {
 fn follows_the_model(actions: [Action]) {
   (chair, teacher) = (the_chair(), new_teacher("tigist"))
   edition = add_edition(chair)
-  var text = sample_book.map(paragraph => paragraph.words().map(word => copy word))
+  var text =
+    sample_book.map(marked => samples.kind_and_text(marked).1.words().map(word => copy word))
   var open = List<Draft>(), released = [teacher.get("{edition}/printings/1/pages").body].list()
   for step, action in actions.list() + [Action.release] {
     match action {
