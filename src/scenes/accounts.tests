@@ -107,6 +107,20 @@ test "the chair's new password outlasts a restart, and is the one that hands ove
   })
 }
 
+test "a retry of joining or of a new password is refused, and logging in then works" {
+  with_server(() => {
+    joiner = anonymous().with_header("idempotency-key", "k")
+    body = json.object().put("name", "bekele").put("password", "bekele password").finish()
+    expect joiner.post("/join", body).status() == 200
+    expect joiner.post("/join", body).status() == 409
+
+    bekele = as_user("bekele").with_login(account_of("bekele")).with_header("idempotency-key", "k")
+    expect change_password(bekele, "bekele password", "another long password").status() == 200
+    expect change_password(bekele, "bekele password", "another long password").status() == 401
+    expect log_in_with("bekele", "another long password").status() == 200
+  })
+}
+
 test "a thief who races a change of password is left with no token" {
   with_school((School { bekele, .. }) => {
     replies = simulate(only: [], () => tasks.map_index(3, index => {

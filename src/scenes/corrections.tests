@@ -2,7 +2,7 @@
 import tasks
 import server/scenarios
 import ../main { with_server }
-import ./helpers { add_edition, draft, new_member, the_chair }
+import ./helpers { add_edition, draft, ids_on, new_member, the_chair }
 
 with scenarios
 
@@ -19,6 +19,21 @@ test "a correction has to name one place in the book, and be fit to set" {
     expect draft(chair, edition, 5, "aa", "xx").text_at("field") == "paragraph"
     expect draft(chair, "/editions/none", 1, "aa", "xx").status() == 404
     expect chair.get("{edition}/corrections").int_at("corrections.size") == 1
+  })
+}
+
+test "corrections are listed oldest first, as many at a time as the limit allows" {
+  with_server(() => {
+    chair = the_chair()
+    edition = add_edition(chair)
+    ids = ["ii", "aa", "ee"].map(find => draft(chair, edition, 1, find, "xx").text_at("id"))
+
+    first = chair.get("{edition}/corrections?limit=2")
+    expect ids_on(first, "corrections") == ids[..2]
+    rest = chair.get("{edition}/corrections?limit=2&from={first.text_at("next")}")
+    expect ids_on(rest, "corrections") == ids[2..] and not rest.contains("next")
+    expect [200, 0, 201].map(limit => chair.get("{edition}/corrections?limit={limit}").status())
+      == [200, 400, 400]
   })
 }
 

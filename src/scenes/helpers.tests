@@ -141,3 +141,7 @@ fn shown_lines(page: Reply, fields: [Str]) -> Text {
 
   lines.join(" / ").replace(`"`, "")
 }
+
+pub fn ids_on(report: Reply, list: Str) -> List<Text> {
+  List.filled_by(report.int_at("{list}.size"), index => report.text_at("{list}.{index}.id"))
+}

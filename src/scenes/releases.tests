@@ -4,8 +4,8 @@ import server/scenarios { Reply, kill, start }
 import ../main { with_server }
 import ../samples
 import ./helpers {
-  add_edition, draft, draft_two, edition_body, example_edition, new_member, new_teacher, read_book,
-  release, release_at, revision_of, sample_book, the_chair,
+  add_edition, draft, draft_two, edition_body, ids_on, example_edition, new_member, new_teacher,
+  read_book, release, release_at, revision_of, sample_book, the_chair,
 }
 
 with scenarios
@@ -183,10 +183,6 @@ type Actions = List<Action> where it.size <= 14
 
 // No word is used twice in the model's book, so a draft is found and made by its words alone.
 data Draft { id: Text, paragraph: Int, found: List<Text>, replacement: List<Text> }
-
-fn ids_on(report: Reply, list: Str) -> List<Text> {
-  List.filled_by(report.int_at("{list}.size"), index => report.text_at("{list}.{index}.id"))
-}
 
 fn follows_the_model(actions: [Action]) {
   (chair, teacher) = (the_chair(), new_teacher("tigist"))
