@@ -1,11 +1,13 @@
 // Tests that a reprint changes no more than it has to.
 import random
 import ./changes { Change }
+import ./drawing { all_different, drawn_book, drawn_change, drawn_changes, drawn_words, with_room }
 import ./lines
+import ./models { can_hold, can_replace, moved_words, pages_with }
 import ./pages { Page }
 import ./planning { Plan }
 import ./plates { Plating }
-import ./samples { all_fitted, one_up, printed_by_hand, shown_book, text_of, wide_layout }
+import ./samples { all_fitted, one_up, picture, printed_by_hand, shown_book, text_of, wide_layout }
 import ./words { Paragraph, Word }
 
 test "words that are only quoted aren't pushed overleaf by words added before them" {
@@ -117,123 +119,27 @@ test "words added at a page's foot go on a blank neighbor, and no further" {
     == "aaa bbb ccc | xxx |  | ddd"
 }
 
-// With this many to choose from, no word is drawn twice.
-const all_different = 1 << 60
-
-fn drawn_words(
-  edit rng: random.Rng,
-  vocabulary: Int,
-  paragraph: Paragraph,
-  count: Size,
-) -> List<Word> {
-  List.filled_by(count, _ => {
-    id = rng.below(vocabulary)
-    Word { text: "{id}", width: [20, 30, 10, 45, 20, 30, 60][id % 7], paragraph }
-  })
-}
-
-// Its paragraphs often run over a page, its lines may be short, and some of its pages are blank.
-// A page's `max_lines` leaves it `spare` lines or fewer.
-fn drawn_book(edit rng: random.Rng, vocabulary: Int, page_count: Size, spare: Size) -> List<Page> {
-  layout = wide_layout()
-  var book = List<Page>(), paragraph = Paragraph { number: 1, kind: :prose }
-  for _ in 0..page_count {
-    var page = Page { lines: [] }
-    for at in 0..if rng.below(8) == 0 { 0 } else { 1 + rng.below(3) } {
-      if rng.below(6) == 0 or (paragraph.kind is :exercise and (at == 0 or rng.below(2) == 0)) {
-        kind: words.Kind = if rng.below(3) == 0 { :exercise } else { :prose }
-        paragraph = Paragraph { number: paragraph.number + 1, kind }
-      }
-
-      drawn = drawn_words(edit rng, vocabulary, paragraph, 1 + rng.below(9))
-      count = lines.leading_count(layout, drawn, 2)
-      page.lines.push(lines.spaced(layout, drawn[..count], is_justified: true))
-    }
-
-    page.max_lines = page.lines.size + min(rng.below(2 * spare + 1), spare)
-    book.push(page)
-  }
-
-  book
-}
-
-// Quotes up to `most` words from this offset in the text, and adds, cuts or replaces some in a few
-// places.
-fn drawn_change(
-  edit rng: random.Rng,
-  vocabulary: Int,
-  text: [Word],
-  start: Int,
-  most: Int,
-) -> Change {
-  paragraph = text[start].paragraph
-  found = text[start..].first_items(1 + rng.below(most)).filter(word => word.paragraph == paragraph)
-  var replacement = copy found, edits = 1 + rng.below(3)
-  while edits > 0 or replacement.is_empty() or replacement == found {
-    at = rng.below(replacement.size + 1)
-    end = min(at + rng.below(2) * rng.below(5), replacement.size)
-    added = drawn_words(edit rng, vocabulary, paragraph, rng.below(4))
-    replacement = replacement[..at] + added + replacement[end..]
-    edits -= 1
-  }
-
-  Change { at: text[..start].count(word => word.paragraph == paragraph), found, replacement }
-}
-
-fn drawn_changes(edit rng: random.Rng, vocabulary: Int, text: [Word], most: Int) -> List<Change> {
-  var drawn = List<Change>(), start = rng.below(6)
-  while start < text.size {
-    change = drawn_change(edit rng, vocabulary, text, start, most)
-    start += change.found.size + rng.below(6)
-    drawn.push(change)
-  }
-
-  rng.shuffle(edit drawn)
-  drawn
-}
-
-// Both printings have the word, on different pages.
-fn moved_words(printed: [Page], new: [Page]) -> List<Word> {
-  kept = text_of(new)
-  List
-    .filled_by(printed.size, index => {
-      printed[index].words().filter(word => kept.has(word) and not new[index].words().has(word))
-    })
-    .flatten()
-}
-
 test "on pages with room, every word that's kept stays on its page" (seed: u64) {
   var rng = random.new(seed)
   for _ in 0..10 {
-    book = with_room(drawn_book(edit rng, all_different, 6, spare: 0))
+    book = with_room(drawn_book(edit rng, wide_layout(), all_different, 6))
     drafts = drawn_changes(edit rng, all_different, text_of(book), most: 20)
     result = planning.plan(wide_layout(), one_up, book, drafts)
     expect result.made.size == drafts.size and moved_words(book, result.pages) == []
   }
 }
 
-fn can_hold(page: Page, words: [Word]) -> Bool {
-  lines.fewest_lines(wide_layout(), words) <= (page.max_lines else 100)
-}
-
-// The numbers of the pages that have the words from `start` to `end`.
-fn pages_with(book: [Page], start: Int, end: Int) -> List<Int> {
-  List.filled_by(book.size, index => index + 1).filter(number => {
-    max(start, text_of(book[..number - 1]).size) < min(end, text_of(book[..number]).size)
-  })
-}
-
 // The page with this number could have all that's new in `text`.
 fn can_take_alone(book: [Page], number: Int, text: [Word]) -> Bool {
   rest = text.strip_prefix(text_of(book[..number - 1])) else return false
   page = rest.strip_suffix(text_of(book[number..])) else return false
-  can_hold(book[number - 1], page)
+  can_hold(wide_layout(), book[number - 1], page)
 }
 
 test "a correction that one of its pages could take alone changes only such a page" (seed: u64) {
   var rng = random.new(seed)
-  vocabulary = each(1, 2, 4, all_different)
-  book = drawn_book(edit rng, vocabulary, 6, spare: 1)
+  vocabulary = each(:numbers(1), :numbers(2), :numbers(4), all_different)
+  book = drawn_book(edit rng, wide_layout(), vocabulary, 6, spare: 1)
   printed = text_of(book)
   plating = Plating { ..one_up, pages_per_plate: 1 + rng.below(3) }
   for start in 0..printed.size {
@@ -277,8 +183,6 @@ test "no paragraph loses its lines to leave enough empty ones to have kept them"
   for _ in 0..20 { expect_no_waste(edit rng) }
 }
 
-fn with_room(book: [Page]) -> List<Page> { book.map(page => Page { ..page, max_lines: none }) }
-
 // Has each change quote the word before it and the word after it too, where it may. So one that's
 // at a page's head or foot no longer says which page it's for.
 fn quoting_more(text: [Word], drafts: [Change]) -> List<Change> {
@@ -298,7 +202,7 @@ fn quoting_more(text: [Word], drafts: [Change]) -> List<Change> {
 // of pictures, one more correction may need its neighbor.
 fn expect_no_word_to_move(edit rng: random.Rng) {
   layout = wide_layout()
-  var book = drawn_book(edit rng, all_different, 4, spare: 0)
+  var book = drawn_book(edit rng, wide_layout(), all_different, 4)
   var drafts = drawn_changes(edit rng, all_different, text_of(book), most: 1 + rng.below(6))
   own = planning.plan(layout, one_up, with_room(book), drafts).pages
   for index, page in own {
@@ -309,7 +213,7 @@ fn expect_no_word_to_move(edit rng: random.Rng) {
   if quotes_more { drafts = quoting_more(text_of(book), drafts) }
   if rng.below(2) == 0 {
     far = drawn_words(edit rng, all_different, Paragraph { number: 99, kind: :prose }, 1)
-    book += List.filled(2, Page { lines: [], max_lines: 0 })
+    book += List.filled(2, picture())
     book += [Page { lines: [lines.spaced(layout, far, false)], max_lines: 1 }, Page { lines: [] }]
     drafts.push(Change { at: 0, found: far, replacement: far.repeat(20) })
   }
@@ -330,21 +234,19 @@ test "if every page can hold its own words, none moves, whatever the order" (see
   for _ in 0..20 { expect_no_word_to_move(edit rng) }
 }
 
-fn exercises_in(page: [Word]) -> Set<Int> {
-  Set.of(page.filter(word => word.is_in_exercise()).map(word => word.paragraph.number))
-}
-
 // Tries every page break that leaves the pages outside the run with their words in `others`.
 fn can_be_shared(book: [Page], run: [Int], others: [Page], text: [Word]) -> Bool {
   var starts = Set.of([0])
   for index, page in book {
     var ends = Set<Int>()
-    (fixed, exercises) = (others[index].words(), Set.of(page.exercises()))
+    fixed = others[index].words()
     for start in starts {
       for end in start..=text.size {
         new = text[start..end]
-        if not can_hold(page, new) { break }
-        if new == fixed or (run.has(index) and exercises_in(new) == exercises) { ends.add(end) }
+        if not can_hold(wide_layout(), page, new) { break }
+        if new == fixed or (run.has(index) and can_replace(wide_layout(), page, new)) {
+          ends.add(end)
+        }
       }
     }
 
@@ -377,8 +279,8 @@ fn fewest_plates(plating: Plating, book: [Page], own: [Page], quoted: [Int]) -> 
 
 test "a correction that needs its neighbors takes the run with the fewest plates" (seed: u64) {
   var rng = random.new(seed)
-  (layout, vocabulary) = (wide_layout(), each(3, all_different))
-  book = drawn_book(edit rng, vocabulary, 8, spare: rng.below(2))
+  (layout, vocabulary) = (wide_layout(), each(:numbers(3), all_different))
+  book = drawn_book(edit rng, wide_layout(), vocabulary, 8, spare: rng.below(2))
   printed = text_of(book)
   pages_per_plate = [1, 1, 2, 4][rng.below(4)]
   is_folded = pages_per_plate > 1 and rng.below(2) == 0
@@ -391,7 +293,7 @@ test "a correction that needs its neighbors takes the run with the fewest plates
   for start in rng.below(3)..printed.size by 3 {
     change = drawn_change(edit rng, vocabulary, printed, start, most: 24)
     own = planning.plan(layout, plating, with_room(book), [change]).pages
-    if every index, page in own { can_hold(book[index], page.words()) } { continue }
+    if every index, page in own { can_hold(wide_layout(), book[index], page.words()) } { continue }
 
     result = planning.plan(layout, plating, book, [change])
     quoted = pages_with(book, start, start + change.found.size)

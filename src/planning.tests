@@ -1,7 +1,9 @@
 import random
+import ./drawing { drawn_book, drawn_changes, drawn_words, with_room }
+import ./models { can_replace, corrected_text }
 import ./samples {
-  book_of, one_up, paragraph_words, planned, printed_by_hand, shown_book, shown_pages, small_layout,
-  text_of, two_up,
+  book_of, one_up, paragraph_words, picture, planned, printed_by_hand, shown_book, shown_pages,
+  small_layout, text_of, two_up,
 }
 import ./words
 
@@ -78,8 +80,6 @@ test "a correction waits rather than move an exercise" {
   expect result.outcomes == [Outcome { page: 1, obstacle: :exercise_would_move }]
   expect result.changed_pages.is_empty()
 }
-
-fn picture() -> Page { Page { lines: [], max_lines: 0 } }
 
 test "a page with a picture takes no more lines than are left beside it" {
   var book = book_of(["aaaaaaaaa ccccccccc"])
@@ -191,39 +191,6 @@ test "a page's last line is full only if its paragraph ran on in the last printi
   expect first_space(["aaa bbb cc | dd"], [(1, "cc dd", "cc")]) == 15
 }
 
-fn random_words(edit rng: random.Rng, most: Int) -> Text {
-  List
-    .filled_by(1 + rng.below(most), _ => ["a", "b", "c"][rng.below(3)].repeat(1 + rng.below(5)))
-    .join(" ")
-}
-
-fn random_changes(edit rng: random.Rng, book: [Page], paragraph_count: Int) -> List<Change> {
-  var drawn = List<Change>()
-  for number in 1..=paragraph_count {
-    printed = paragraph_words(book, number)
-    var at = rng.below(12)
-    while at < printed.size {
-      end = min(at + 1 + rng.below(6), printed.size)
-      replacement = words.measure(small_layout(), random_words(edit rng, 10), printed[0].paragraph)
-      drawn.push(Change { at, found: printed[at..end], replacement })
-      at = end + rng.below(12)
-    }
-  }
-
-  rng.shuffle(edit drawn)
-  drawn
-}
-
-// Makes the changes from the last to the first, so that none shifts another.
-fn corrected(book: [Page], number: Int, made: [Change]) -> List<Word> {
-  var text = paragraph_words(book, number)
-  for change in made.filter(each => each.paragraph() == number).sorted_by(each => -each.at) {
-    text = text[..change.at] + change.replacement + text[change.at + change.found.size..]
-  }
-
-  text
-}
-
 // Gives some pages a picture below their lines, and puts some whole pages of pictures between them.
 fn with_pictures(edit rng: random.Rng, layout: Layout, book: [Page]) -> List<Page> {
   var pictured = List<Page>()
@@ -248,13 +215,16 @@ test "printing after printing, the text has just the corrections that fit" (seed
   var rng = random.new(seed)
   layout = Layout { ..small_layout(), lines_per_page: 3 + rng.below(6) }
   texts = List.filled_by(1 + rng.below(12), _ => {
-    if rng.below(3) == 0 { "*1 {random_words(edit rng, 2)}" } else { random_words(edit rng, 25) }
+    (mark, most) = if rng.below(3) == 0 { ("*1 ", 2) } else { ("", 25) }
+    drawn =
+      drawn_words(edit rng, :letters, Paragraph { number: 1, kind: :prose }, 1 + rng.below(most))
+    mark + words.joined(drawn)
   })
 
   var book = book_of(texts.map(text => text[..]), layout)
   if each(false, true) { book = with_pictures(edit rng, layout, book) }
   limits = book.map(page => page.max_lines else layout.lines_per_page)
-  var open = random_changes(edit rng, book, texts.size)
+  var open = drawn_changes(edit rng, :letters, text_of(book), most: 6, drafting: :rewordings)
   exercises = book.map(page => page.exercises())
 
   for _ in 0..3 {
@@ -267,34 +237,12 @@ test "printing after printing, the text has just the corrections that fit" (seed
       expect result.pages[outcome.page - 1].words().has(first_word)
     }
 
-    expected = List.filled_by(texts.size, index => corrected(book, index + 1, made))
-    expect text_of(result.pages) == expected.flat_map(each => each)
+    expect text_of(result.pages) == corrected_text(book, made)
     expect result.pages.map(page => page.exercises()) == exercises
     for index, page in result.pages { expect page.lines.size <= limits[index] }
     book = result.pages
     open = waiting
   }
-}
-
-// Its lines may be short or full, with any space, and some of its pages are blank.
-fn ragged_book(edit rng: random.Rng, paragraph_count: Int) -> List<Page> {
-  var book: List<Page> = [Page { lines: [] }]
-  for number in 1..=paragraph_count {
-    paragraph = Paragraph { number, kind: :prose }
-    for _ in 0..=rng.below(5) {
-      drawn = words.measure(small_layout(), random_words(edit rng, 4), paragraph)
-      count = lines.leading_count(small_layout(), drawn, 5)
-      var line = lines.spaced(small_layout(), drawn[..count], is_justified: true)
-      if rng.below(2) == 0 { line.space = 5 + rng.below(line.space - 4) }
-      while book[book.size - 1].lines.size == 3 or rng.below(4) == 0 {
-        book.push(Page { lines: [] })
-      }
-
-      book[book.size - 1].lines.push(line)
-    }
-  }
-
-  book
 }
 
 // Swaps one word, and quotes up to three on each side. `first` is the earliest that it may quote.
@@ -325,22 +273,28 @@ fn fixed_by_hand(book: [Page], text: [Word]) -> List<Page> {
 
 test "typo fixes change the lines as a compositor would" (seed: u64) {
   var rng = random.new(seed), fixes = List<Change>()
-  book = ragged_book(edit rng, 4)
+  var page_count = 1
+  while rng.below(8) > 0 { page_count += 1 }
+  book = with_room(drawn_book(edit rng, small_layout(), :letters, page_count, line_words: 4))
   may_widen = each(false, true)
-  for number in 1..=4 {
-    printed = paragraph_words(book, number)
+  for paragraph in text_of(book).chunks_by(word => word.paragraph) {
     var first = 0, at = rng.below(8)
-    while at < printed.size {
-      length = 1 + rng.below(printed[at].text.size + if may_widen { 2 } else { 0 })
-      word = Word { text: "x".repeat(length), width: 10 * length, paragraph: printed[at].paragraph }
-      change = quoted_fix(edit rng, printed, first, at, word)
+    while at < paragraph.size {
+      length = 1 + rng.below(paragraph[at].text.size + if may_widen { 2 } else { 0 })
+      word = Word {
+        text: "x".repeat(length),
+        width: 10 * length,
+        paragraph: paragraph[at].paragraph,
+      }
+
+      change = quoted_fix(edit rng, paragraph, first, at, word)
       first = change.end()
       at = first + rng.below(8)
       fixes.push(change)
     }
   }
 
-  expected = fixed_by_hand(book, [1, 2, 3, 4].flat_map(number => corrected(book, number, fixes)))
+  expected = fixed_by_hand(book, corrected_text(book, fixes))
   result = plan(small_layout(), two_up, book, fixes)
   expect result.pages.all(page => page.is_within(small_layout()))
   if not may_widen or expected.all(page => page.is_within(small_layout())) {
@@ -375,15 +329,6 @@ fn fewest_plates_by_search(plating: Plating, book: [Page], text: [Word]) -> Int?
   }
 
   counts.min()
-}
-
-fn can_replace(layout: Layout, printed: Page, new: [Word]) -> Bool {
-  lines.fewest_lines(layout, new) <= (printed.max_lines else layout.lines_per_page)
-    and exercises_in(new) == exercises_in(printed.words())
-}
-
-fn exercises_in(page: [Word]) -> Set<Int> {
-  Set.of(page.filter(word => word.is_in_exercise()).map(word => word.paragraph.number))
 }
 
 test "no page breaks would make a correction with fewer plates" (seed: u64) {

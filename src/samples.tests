@@ -76,6 +76,8 @@ pub fn printed_by_hand(texts: [Str], space: Int = 7) -> List<Page> {
   })
 }
 
+pub fn picture() -> Page { Page { lines: [], max_lines: 0 } }
+
 pub fn text_of(book: [Page]) -> List<Word> { book.flat_map(page => page.words()) }
 pub fn words_of(texts: [Str]) -> List<Word> { text_of(book_of(texts)) }
 
