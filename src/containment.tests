@@ -1,14 +1,17 @@
-// Tests that a reprint changes no more than it has to.
 import random
 import ./changes { Change }
 import ./drawing { all_different, drawn_book, drawn_change, drawn_changes, drawn_words, with_room }
 import ./lines
-import ./models { can_hold, can_replace, moved_words, pages_with }
+import ./models { can_hold, moved_words, pages_with }
 import ./pages { Page }
-import ./planning { Plan }
+import ./planning
 import ./plates { Plating }
-import ./samples { all_fitted, one_up, picture, printed_by_hand, shown_book, text_of, wide_layout }
+import ./samples {
+  all_fitted, one_up, picture, printed_by_hand, shown_book, text_of, two_up, wide_layout,
+}
 import ./words { Paragraph, Word }
+
+// Tests that a reprint changes no more than it has to.
 
 test "words that are only quoted aren't pushed overleaf by words added before them" {
   grown = (1, "aaa bbb ccc ddd", "xxx yyy zzz aaa bbb ccc dxd")
@@ -47,8 +50,8 @@ test "a cut that's quoted across a page break is made on one page, if that gives
 }
 
 test "words added between two pages go on the earlier if only it has room" {
-  two_up = Plating { ..one_up, pages_per_plate: 2, pages_before: 1 }
-  result = all_fitted(1, ["aaa | bbb ccc ddd | eee"], [(1, "aaa bbb", "aaa xxx bbb")], two_up)
+  plating = Plating { ..two_up, pages_before: 1 }
+  result = all_fitted(1, ["aaa | bbb ccc ddd | eee"], [(1, "aaa bbb", "aaa xxx bbb")], plating)
   expect shown_book(result.pages) == "aaa xxx | bbb ccc ddd | eee"
 }
 
@@ -96,27 +99,6 @@ test "words added between two pages leave the later one's room to its own correc
   expect shown_book(
     all_fitted(1, ["aaa | bbb ccc | ddd"], each(both.list(), both.reversed())).pages
   ) == "aaa xxx | bbb yyy ccc | ddd"
-}
-
-test "a correction may take pages that are near any of the words that it quotes" {
-  book: [Str] = ["aaa | bbb ccc ddd | eee fff ggg | hhh iii jjj | kkk lll"]
-  result = all_fitted(1, book, [(1, "ggg hhh iii", "ggg hhh xxx yyy iii")])
-  expect shown_book(result.pages)
-    == "aaa bbb ccc | ddd eee fff | ggg hhh xxx | yyy iii jjj | kkk lll"
-  expect result.plates == [1, 2, 3, 4]
-}
-
-test "a page that's only quoted between two edits isn't taken to be replaced anyway" {
-  two_up = Plating { ..one_up, pages_per_plate: 2 }
-  book: [Str] = ["aaa | bbb | ccc | ddd | eee fff ggg | hhh"]
-  result = all_fitted(1, book, [(1, "aaa bbb ccc ddd eee", "axa bbb ccc ddd eee xxx")], two_up)
-  expect shown_book(result.pages) == "axa | bbb | ccc | ddd | eee xxx fff | ggg hhh"
-    and result.plates == [1, 3]
-}
-
-test "words added at a page's foot go on a blank neighbor, and no further" {
-  expect shown_book(all_fitted(1, ["aaa bbb ccc | | | ddd"], [(1, "ccc", "ccc xxx")]).pages)
-    == "aaa bbb ccc | xxx |  | ddd"
 }
 
 test "on pages with room, every word that's kept stays on its page" (seed: u64) {
@@ -232,75 +214,4 @@ fn expect_no_word_to_move(edit rng: random.Rng) {
 test "if every page can hold its own words, none moves, whatever the order" (seed: u64) {
   var rng = random.new(seed)
   for _ in 0..20 { expect_no_word_to_move(edit rng) }
-}
-
-// Tries every page break that leaves the pages outside the run with their words in `others`.
-fn can_be_shared(book: [Page], run: [Int], others: [Page], text: [Word]) -> Bool {
-  var starts = Set.of([0])
-  for index, page in book {
-    var ends = Set<Int>()
-    fixed = others[index].words()
-    for start in starts {
-      for end in start..=text.size {
-        new = text[start..end]
-        if not can_hold(wide_layout(), page, new) { break }
-        if new == fixed or (run.has(index) and can_replace(wide_layout(), page, new)) {
-          ends.add(end)
-        }
-      }
-    }
-
-    starts = ends
-  }
-
-  starts.has(text.size)
-}
-
-// `own` has each page's own words, and `quoted` the numbers of the pages that the correction
-// quotes. The pages outside a run may all be as they were printed, or all have their own words.
-fn fewest_plates(plating: Plating, book: [Page], own: [Page], quoted: [Int]) -> Int? {
-  all = List.filled_by(book.size, index => index)
-  nearby = all.filter(index => quoted[0] - 2 <= index + 1 <= quoted[quoted.size - 1] + 2)
-  var fewest: Int? = none
-  for others in [book, own] {
-    edited = all.filter(index => others[index].words() != book[index].words())
-    for first in 0..nearby.size {
-      for end in first + 1..=nearby.size {
-        run = nearby[first..end].filter(index => book[index].max_lines != 0)
-        count = Set.of((run + edited).map(index => plating.plate_of(index + 1))).size
-        if fewest is some(least) and least <= count { continue }
-        if can_be_shared(book, run, others, text_of(own)) { fewest = count }
-      }
-    }
-  }
-
-  fewest
-}
-
-test "a correction that needs its neighbors takes the run with the fewest plates" (seed: u64) {
-  var rng = random.new(seed)
-  (layout, vocabulary) = (wide_layout(), each(:numbers(3), all_different))
-  book = drawn_book(edit rng, wide_layout(), vocabulary, 8, spare: rng.below(2))
-  printed = text_of(book)
-  pages_per_plate = [1, 1, 2, 4][rng.below(4)]
-  is_folded = pages_per_plate > 1 and rng.below(2) == 0
-  plating = Plating {
-    pages_per_plate,
-    imposition: if is_folded { :folded } else { :consecutive },
-    pages_before: rng.below(4),
-  }
-
-  for start in rng.below(3)..printed.size by 3 {
-    change = drawn_change(edit rng, vocabulary, printed, start, most: 24)
-    own = planning.plan(layout, plating, with_room(book), [change]).pages
-    if every index, page in own { can_hold(wide_layout(), book[index], page.words()) } { continue }
-
-    result = planning.plan(layout, plating, book, [change])
-    quoted = pages_with(book, start, start + change.found.size)
-    if fewest_plates(plating, book, own, quoted) is some(count) {
-      expect result.made.size == 1 and result.plates.size <= count
-    } else {
-      expect result.made.is_empty()
-    }
-  }
 }

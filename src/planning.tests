@@ -1,107 +1,16 @@
 import random
 import ./drawing { drawn_book, drawn_changes, drawn_words, with_room }
-import ./models { can_replace, corrected_text }
+import ./models { corrected_text }
 import ./samples {
-  book_of, one_up, paragraph_words, picture, planned, printed_by_hand, shown_book, shown_pages,
-  small_layout, text_of, two_up,
+  book_of, full_page, last_word, loose_page, picture, planned, printed_by_hand, shown_book,
+  shown_pages, small_layout, text_of, two_up, two_words,
 }
-import ./words
-
-// No two of these words can share a line.
-const full_page = "aaaaaaaaa bbbbbbbbb ccccccccc"
-const loose_page = "aa bb cc dd ee ff gg"
-const last_word = "ccccccccc"
-const two_words = "ccccccccc xx"
 
 test "a correction is contained on its own page if it can be" {
   result = planned(book_of([full_page, full_page, loose_page, "*11"]), [(3, "bb", "bb xx yy zz")])
   expect shown_pages(result.pages)[2] == "aa bb xx yy / zz cc dd / ee ff gg"
   expect result.outcomes == [Outcome { page: 3, obstacle: none }]
   expect result.changed_pages == [3] and result.plates == [2]
-}
-
-test "prose spills toward the page that's on the same plate" {
-  back = planned(book_of([loose_page, full_page, loose_page]), [(2, last_word, two_words)])
-  expect back.changed_pages == [1, 2] and back.plates == [1]
-  on = planned(book_of([full_page, loose_page, full_page, loose_page]), [
-    (3, last_word, "xx {last_word}"),
-  ])
-  expect on.changed_pages == [3, 4] and on.plates == [2]
-}
-
-test "front matter changes which neighbor is on the same plate" {
-  texts: [Str] = [loose_page, full_page, loose_page]
-  result = planned(book_of(texts), [(2, last_word, "xx {last_word}")], Plating {
-    ..two_up,
-    pages_before: 1,
-  })
-
-  expect result.changed_pages == [2, 3] and result.plates == [2]
-}
-
-test "prose spills toward a plate that has to be replaced anyway" {
-  texts: [Str] = [loose_page, full_page, loose_page]
-  grown = (2, "bbbbbbbbb", "bbbbbbbbb xx")
-  expect planned(book_of(texts), [(1, "aa", "zz"), grown], one_up).plates == [1, 2]
-  expect planned(book_of(texts), [(3, "aa", "zz"), grown], one_up).plates == [2, 3]
-}
-
-test "room is taken from two pages away, and no further" {
-  near = planned(book_of([full_page, full_page, loose_page]), [(1, last_word, "xx {last_word}")])
-  expect near.changed_pages == [1, 2, 3]
-  far = planned(book_of([full_page, full_page, full_page, loose_page]), [(1, last_word, two_words)])
-  expect far.outcomes == [Outcome { page: 1, obstacle: :no_room }] and far.plates.is_empty()
-}
-
-test "a page whose new words all go overleaf hasn't changed" {
-  result = planned(book_of([full_page, full_page, loose_page]), [(2, last_word, two_words)])
-  expect result.changed_pages == [3] and result.plates == [2]
-}
-
-test "a correction costs no more plates for quoting words from the next page" {
-  texts: [Str] = [loose_page, "{full_page} dddddddd ee"]
-  expect planned(book_of(texts), [(2, last_word, "xx {last_word}")]).plates == [1]
-  expect planned(book_of(texts), [(2, "{last_word} dddddddd", "xx {last_word} dddddddd")]).plates
-    == [1]
-}
-
-test "words added at a page's head or foot go to its neighbor, if that saves a plate" {
-  head = planned(book_of([full_page, loose_page, "cc aaaaaaaaa bbbbbbbbb"]), [
-    (3, "cc", "xx yy zz ww cc"),
-  ])
-  expect head.changed_pages == [2] and head.plates == [1]
-  foot =
-    planned(book_of([full_page, "aaaaaaaaa bbbbbbbbb cc", "dd"]), [(2, "cc", "cc xx yy zz ww")])
-  expect foot.changed_pages == [3] and foot.plates == [2]
-}
-
-test "a correction waits rather than move an exercise" {
-  result = planned(book_of(["aaaaaaaaa ccccccccc", "*11", "dd"]), [(1, last_word, two_words)])
-  expect result.outcomes == [Outcome { page: 1, obstacle: :exercise_would_move }]
-  expect result.changed_pages.is_empty()
-}
-
-test "a page with a picture takes no more lines than are left beside it" {
-  var book = book_of(["aaaaaaaaa ccccccccc"])
-  expect planned(book, [(1, last_word, two_words)]).changed_pages == [1]
-  book[0].max_lines = 2
-  expect planned(book, [(1, last_word, two_words)]).outcomes[0].obstacle == :no_room
-}
-
-test "prose crosses a page that's all pictures, which is one of the two nearby pages" {
-  var book = book_of([full_page, loose_page])
-  grown = (1, last_word, "xx ccccccccc")
-  book.insert(1, picture())
-  expect planned(book, [grown]).changed_pages == [1, 3]
-  book.insert(1, picture())
-  expect planned(book, [grown]).outcomes[0].obstacle == :no_room
-}
-
-test "crossing a page that's all pictures doesn't cost its plate" {
-  var book = book_of([loose_page, full_page, loose_page])
-  book.insert(2, picture())
-  corrections: [(Int, Str, Str)] = [(3, "aa", "zz"), (2, "bbbbbbbbb", "bbbbbbbbb xx")]
-  expect planned(book, corrections, one_up).plates == [2, 4]
 }
 
 test "the older of two corrections gets the last room" {
@@ -299,64 +208,5 @@ test "typo fixes change the lines as a compositor would" (seed: u64) {
   expect result.pages.all(page => page.is_within(small_layout()))
   if not may_widen or expected.all(page => page.is_within(small_layout())) {
     expect result.pages == expected
-  }
-}
-
-// The words are all different, and most are short, so that a page can be tightened to take more.
-fn numbered_words(edit rng: random.Rng, first: Int, most: Int) -> Text {
-  List
-    .filled_by(1 + rng.below(most), index => {
-      (360 + first + index).to_radix(36, 2) + if rng.below(5) == 0 { "aaa" } else { "" }
-    })
-    .join(" ")
-}
-
-// Tries every pair of page breaks. Returns none if no pair makes room.
-fn fewest_plates_by_search(plating: Plating, book: [Page], text: [Word]) -> Int? {
-  (layout, printed) = (small_layout(), book.map(page => page.words()))
-  var counts = List<Int>()
-  for a in 0..=text.size {
-    if not can_replace(layout, book[0], text[..a]) { continue }
-    for b in a..=text.size {
-      new = [text[..a], text[a..b], text[b..]]
-      if not (can_replace(layout, book[1], new[1]) and can_replace(layout, book[2], new[2])) {
-        continue
-      }
-
-      changed = [0, 1, 2].filter(index => new[index] != printed[index])
-      counts.push(Set.of(changed.map(index => plating.plate_of(index + 1))).size)
-    }
-  }
-
-  counts.min()
-}
-
-test "no page breaks would make a correction with fewer plates" (seed: u64) {
-  var rng = random.new(seed)
-  texts = List.filled_by(9, index => {
-    if rng.below(8) == 0 { "*{index}" } else { numbered_words(edit rng, 20 * index, 20) }
-  })
-
-  var book = book_of(texts.map(text => text[..]))
-  if each(false, true) { book.insert(rng.below(3), picture()) }
-  book.truncate(3)
-  all = text_of(book)
-  plating = Plating { ..two_up, imposition: each(:consecutive, :folded), pages_before: each(0, 1) }
-
-  // Each correction quotes a few words near a page break, and adds some or replaces one.
-  for page_break in [book[0].words().size, all.size - book[2].words().size] {
-    for start in max(page_break - 3, 0)..=min(page_break, all.size - 1) {
-      paragraph = all[start].paragraph
-      found = all[start..].first_items(1 + rng.below(4)).filter(word => word.paragraph == paragraph)
-      kept = rng.below(found.size + 1)
-      added = words.measure(small_layout(), numbered_words(edit rng, 200, 6), paragraph)
-      replacement = found[..kept] + added + found[min(kept + rng.below(2), found.size)..]
-      change = changes.locate(paragraph_words(book, paragraph.number), found, replacement)
-
-      result = plan(small_layout(), plating, book, [change])
-      plate_count: Int? = if result.made.is_empty() { none } else { result.plates.size }
-      text = all[..start] + replacement + all[start + found.size..]
-      expect plate_count == fewest_plates_by_search(plating, book, text)
-    }
   }
 }

@@ -30,6 +30,12 @@ pub fn wide_layout(lines_per_page: LinesPerPage = 100) -> Layout {
 pub const one_up = Plating { pages_per_plate: 1, imposition: :consecutive }
 pub const two_up = Plating { pages_per_plate: 2, imposition: :consecutive }
 
+// No two of these words can share a line.
+pub const full_page = "aaaaaaaaa bbbbbbbbb ccccccccc"
+pub const loose_page = "aa bb cc dd ee ff gg"
+pub const last_word = "ccccccccc"
+pub const two_words = "ccccccccc xx"
+
 pub fn prose(text: Str) -> List<Word> {
   words.measure(small_layout(), text, Paragraph { number: 1, kind: :prose })
 }
