@@ -1,4 +1,8 @@
-import ./samples { book_of, printed_by_hand, shown, small_layout, words_of }
+import random
+import ./samples {
+  all_fitted, book_of, last_word, planned, printed_by_hand, shown, shown_book, shown_pages,
+  small_layout, two_up, two_words, wide_layout, words_of,
+}
 
 fn after_reset(before: [Str], after: [Str], lines_per_page: Int = 3) -> Text {
   layout = Layout { ..small_layout(), lines_per_page }
@@ -63,4 +67,67 @@ test "words that haven't changed are set as they were" (paragraphs: List<List<Le
       book.get(index + 1) is some(next) and next.words()[0].paragraph == words.last()?.paragraph
     expect reset(small_layout(), page, page, words, runs_on) == page
   }
+}
+
+// The page is full, and its last paragraph grows by a line.
+fn crowded(texts: [Str], fixes: [(Int, Str, Str)]) -> Text {
+  book = printed_by_hand(texts + [last_word])
+  layout = Layout { ..small_layout(), lines_per_page: book[0].lines.size }
+  grown = (texts.size + 1, last_word, two_words)
+  page = shown_pages(planned(book, fixes + [grown], two_up, layout).pages)[0]
+  page.trim_suffix(" / ccccccccc / xx")
+}
+
+test "a paragraph with only typo fixes is the last to give up a line" {
+  poems: [Str] = ["a / b", "d / e"]
+  expect crowded(poems, []) == "a / b / d e"
+  expect crowded(poems, [(2, "e", "y")]) == "a b / d / y"
+  expect crowded(poems, [(1, "b", "x x"), (2, "e", "y")]) == "a x x / d / y"
+  expect crowded(poems, [(1, "b", "x"), (2, "e", "y")]) == "a / x / d y"
+}
+
+const two_more_lines = (1, "aaa", "aaa jjjjjjjjj kkkkkkkkk")
+
+test "an exercise keeps its lines if a cut on its page frees the room" {
+  texts: [Str] = ["aaa", "b / c", "*d / e", "fffffffff / ggg"]
+  expect shown_book(all_fitted(7, texts, [two_more_lines, (4, "fffffffff ggg", "ggg")]).pages)
+    == "aaa / jjjjjjjjj / kkkkkkkkk / b c / d / e / ggg"
+}
+
+test "an exercise keeps its lines if a further paragraph has to give up enough" {
+  texts: [Str] = ["aaa", "*b / c", "d / e / f / g"]
+  result = all_fitted(7, texts, [two_more_lines])
+  expect shown_book(result.pages) == "aaa / jjjjjjjjj / kkkkkkkkk / b / c / d e f g"
+  expect result.pages[0].lines_of(2) == printed_by_hand(texts, space: 5)[0].lines_of(2)
+}
+
+// The page is full of verse. Some paragraphs grow, and some have a typo fixed.
+fn expect_no_waste(edit rng: random.Rng) {
+  var corrections = List<(Int, Str, Str)>(), fixed = List<Text>()
+  texts = List.filled_by(2 + rng.below(6), _ => {
+    "a" + ["", " / b", " / b / c", " / b / c / d", " / bbbbbbbbb / c"][rng.below(5)]
+  })
+
+  layout = wide_layout()
+  printed = printed_by_hand(texts.map(text => text[..]), space: 5)[0]
+  var spare = printed.lines.size - lines.fewest_lines(layout, printed.words())
+  for index, text in texts {
+    new = ["a", "a", "x", "x y", "jjjjjjjjj kkkkkkkkk a"][rng.below(if spare >= 2 { 5 } else { 3 })]
+    if new.size > 1 { spare -= 2 }
+    if new != "a" { corrections.push((index + 1, "a", new)) }
+    fixed.push(text.replace("a", new))
+  }
+
+  page = all_fitted(printed.lines.size, texts.map(text => text[..]), corrections).pages[0]
+  for index, text in texts {
+    if fixed[index].size > text.size { continue }
+    (was, now) = (printed.lines_of(index + 1), page.lines_of(index + 1))
+    expect samples.shown(now) == fixed[index]
+      or was.size - now.size > printed.lines.size - page.lines.size
+  }
+}
+
+test "no paragraph loses its lines to leave enough empty ones to have kept them" (seed: u64) {
+  var rng = random.new(seed)
+  for _ in 0..20 { expect_no_waste(edit rng) }
 }
