@@ -19,15 +19,6 @@ layout = {
 }
 
 
-def pages(client, printing):
-    found, number = [], 1
-    while number:
-        reply = client.call(200, f"{printing}/pages?from={number}&limit=200")
-        found += reply["pages"]
-        number = reply.get("next")
-    return found
-
-
 def words(count):
     return ["".join(rng.choices(letters, k=rng.randint(2, 7))) for _ in range(count)]
 
@@ -54,10 +45,10 @@ def with_pictures(printed):
 
 
 def correction(number, text):
-    printed = text.split()
-    at = rng.randrange(len(printed) - 2)
+    spellings = text.split()
+    at = rng.randrange(len(spellings) - 2)
     replacement = words(rng.choice([1, 3, 4, 10, 40, 250]))
-    return {"paragraph": number, "find": " ".join(printed[at : at + 3]), "replace": " ".join(replacement)}
+    return {"paragraph": number, "find": " ".join(spellings[at : at + 3]), "replace": " ".join(replacement)}
 
 
 def exercises(page):
@@ -94,7 +85,7 @@ def check(texts, pages_before, old, new, report):
 
 def add(chair, book, one_word_more):
     assert chair.call(400, "/editions", {**book, **one_word_more})["error"] == "too_long"
-    return "/editions/" + chair.call(201, "/editions", book)["id"]
+    return chair.add_edition(book)
 
 
 def reprint(chair, edition, texts):
@@ -102,26 +93,21 @@ def reprint(chair, edition, texts):
     for draft in drafts[:-1]:
         chair.call(201, edition + "/corrections", draft)
     assert chair.call(409, edition + "/corrections", drafts[-1])["error"] == "too_many"
-    release(chair, edition)
-
-
-def release(chair, edition):
-    revision = chair.call(200, edition + "/plan")["revision"]
-    chair.call(201, edition + "/printings", {"revision": revision})
+    chair.release(edition)
 
 
 def fix_typos(chair, edition):
     """Drops a letter from a word on each of many pages, and checks that no other line has changed."""
-    expected, fixed = pages(chair, edition + "/printings/1"), []
+    expected, fixed = chair.pages(edition, 1), []
     for page in rng.sample([page for page in expected if page["lines"]], MAX_OPEN):
         line = max(page["lines"], key=lambda line: len(line["text"]))
         draft = {"paragraph": line["paragraph"], "find": line["text"], "replace": line["text"][1:]}
         chair.call(201, edition + "/corrections", draft)
         line["text"] = draft["replace"]
         fixed.append(line)
-    release(chair, edition)
+    chair.release(edition)
 
-    for page, new_page in zip(expected, pages(chair, edition + "/printings/2"), strict=True):
+    for page, new_page in zip(expected, chair.pages(edition, 2), strict=True):
         for line, new in zip(page["lines"], new_page["lines"], strict=True):
             assert new == line or (line in fixed and new["text"] == line["text"])
 
@@ -135,22 +121,21 @@ def main():
         set_here = add(chair, book, {"paragraphs": book["paragraphs"] + [one_more]})
         reprint(chair, set_here, texts)
 
-        sent = with_pictures(pages(chair, set_here + "/printings/1"))
+        sent = with_pictures(chair.pages(set_here, 1))
         plating = {**book["plating"], "pages_before": PAGES_BEFORE}
         printed = {"title": book["title"], "layout": layout, "plating": plating, "pages": sent}
         last_page = {"lines": [{**one_more, "paragraph": len(texts) + 1}]}
         taken_over = add(chair, printed, {"pages": sent + [last_page]})
         reprint(chair, taken_over, texts)
-        fix_typos(chair, "/editions/" + chair.call(201, "/editions", printed)["id"])
+        fix_typos(chair, chair.add_edition(printed))
 
         server.kill()
         server.wait()
         server = start()
-        assert pages(chair, taken_over + "/printings/1") == sent
+        assert chair.pages(taken_over, 1) == sent
         for edition, pages_before in (set_here, 0), (taken_over, PAGES_BEFORE):
-            first, second = edition + "/printings/1", edition + "/printings/2"
-            old, new = pages(chair, first), pages(chair, second)
-            check(list(texts), pages_before, old, new, chair.call(200, second))
+            old, new = chair.pages(edition, 1), chair.pages(edition, 2)
+            check(list(texts), pages_before, old, new, chair.call(200, edition + "/printings/2"))
     finally:
         server.terminate()
     assert server.wait(30) == 0

@@ -30,7 +30,7 @@ def take_over(chair, words, page_lines, line_words, spare_lines, spare_words):
         "plating": {"pages_per_plate": 1, "imposition": "consecutive"},
         "pages": [{"lines": lines[at : at + page_lines]} for at in range(0, len(lines), page_lines)],
     }
-    return "/editions/" + chair.call(201, "/editions", book)["id"]
+    return chair.add_edition(book)
 
 
 def draft(chair, edition, start, found, replacement):
@@ -39,15 +39,8 @@ def draft(chair, edition, start, found, replacement):
     chair.call(201, edition + "/corrections", body)
 
 
-def release(chair, edition):
-    """Returns the report, and each new page's words."""
-    revision = chair.call(200, edition + "/plan")["revision"]
-    report = chair.call(201, edition + "/printings", {"revision": revision})
-    assert not report["waiting"]
-    pages = []
-    for first in range(1, PAGES, 200):
-        pages += chair.call(200, f"{edition}/printings/2/pages?from={first}&limit=200")["pages"]
-    return report, [" ".join(line["text"] for line in page["lines"]).split() for page in pages]
+def words_by_page(pages):
+    return [" ".join(line["text"] for line in page["lines"]).split() for page in pages]
 
 
 def edit_both_ends(chair):
@@ -61,7 +54,8 @@ def edit_both_ends(chair):
         expected[start // PAGE_WORDS][:0] = [NEW] * 5
         del expected[(start + QUOTED_WORDS) // PAGE_WORDS - 1][-5:]
 
-    report, pages = release(chair, edition)
+    report, pages = chair.release(edition), words_by_page(chair.pages(edition, 2))
+    assert not report["waiting"]
     assert pages == expected and len(report["plates"]) == 2 * len(report["fitted"]) == 500
 
 
@@ -75,7 +69,8 @@ def spill_far(chair):
         draft(chair, edition, start, half[:900], half[:450] + [NEW] * 100 + half[450:900])
         expected += half[:450] + [NEW] * 100 + half[450:]
 
-    report, pages = release(chair, edition)
+    report, pages = chair.release(edition), words_by_page(chair.pages(edition, 2))
+    assert not report["waiting"]
     assert [word for page in pages for word in page] == expected and len(report["plates"]) == 200
 
 

@@ -10,10 +10,9 @@ EXAMPLE = pathlib.Path(__file__).parent.parent / "example" / "edition.json"
 DRAFT = {"paragraph": 1, "find": "ሦስት", "replace": "አምስት"}
 
 
-def add_edition(chair):
+def add_example(chair):
     """Returns the path of its corrections."""
-    edition = chair.call(201, "/editions", json.loads(EXAMPLE.read_bytes()))
-    return f"/editions/{edition['id']}/corrections"
+    return chair.add_edition(json.loads(EXAMPLE.read_bytes())) + "/corrections"
 
 
 def draft_and_withdraw(member, corrections):
@@ -25,7 +24,7 @@ def main():
     server = start()
     try:
         chair, bekele, chaltu = Client(), Client("bekele", "/join"), Client("chaltu", "/join")
-        corrections = add_edition(chair)
+        corrections = add_example(chair)
         for member in (bekele, chaltu):
             chair.call(204, f"/committee/{member.id}", method="PUT")
 
@@ -42,7 +41,7 @@ def main():
 
         draft_and_withdraw(chaltu, corrections)
         draft_and_withdraw(chair, corrections)
-        draft_and_withdraw(bekele, add_edition(chair))
+        draft_and_withdraw(bekele, add_example(chair))
     finally:
         server.terminate()
     assert server.wait(30) == 0

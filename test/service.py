@@ -31,3 +31,20 @@ class Client:
         content = reply.read()
         assert reply.status == status, (path, reply.status, content[:500])
         return json.loads(content) if content else None
+
+    def add_edition(self, book):
+        """Returns the new edition's path."""
+        return "/editions/" + self.call(201, "/editions", book)["id"]
+
+    def release(self, edition):
+        """Releases the plan as it stands, and returns its report."""
+        revision = self.call(200, edition + "/plan")["revision"]
+        return self.call(201, edition + "/printings", {"revision": revision})
+
+    def pages(self, edition, printing):
+        found, number = [], 1
+        while number:
+            reply = self.call(200, f"{edition}/printings/{printing}/pages?from={number}&limit=200")
+            found += reply["pages"]
+            number = reply.get("next")
+        return found
