@@ -4,7 +4,7 @@ import ./breaks
 import ./changes { Change }
 import ./flow { all_hold, all_words_fit, breaks_stay, exercises_stay, same_exercises, whole_text }
 import ./layouts { Layout, MaxLines }
-import ./resetting { holds }
+import ./lines { holds }
 import ./words { each_fits, Word }
 
 // The page with this index has words, and could have `page` in their place. The pages would then

@@ -5,8 +5,7 @@ part proofs/flow
 
 import ./books { exercises_are_whole }
 import ./layouts { Layout, MaxLines }
-import ./lines { lines_needed }
-import ./resetting { holds }
+import ./lines { holds, lines_needed }
 import ./words { each_fits, has_exercise, Word }
 
 pub type Obstacle = exercise_would_move | no_room

@@ -42,6 +42,11 @@ pub spec fn lines_needed(layout: Layout, words: [Word]) -> Int {
   1 + lines_needed(layout, words[..last_line_start(layout, words, 0)])
 }
 
+// A page of this many lines can hold these words, if need be at the tightest spacing.
+pub spec fn holds(layout: Layout, limit: Int, words: [Word]) -> Bool {
+  lines_needed(layout, words) <= limit
+}
+
 spec fn last_line_start(layout: Layout, words: [Word], from: Int) -> Int {
   require 0 <= from < words.size
   claim from <= result < words.size and can_be_a_line(layout, words[result..])

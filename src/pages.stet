@@ -1,4 +1,6 @@
 // Makes lines up into pages.
+part proofs/pages
+
 import ./books { exercises_are_whole, is_in_order, words_by_page }
 import ./layouts { Layout, MaxLines }
 import ./lines { Line, words_on }
@@ -137,20 +139,5 @@ spec fn has_exercises_up_to(book: [Page], last_number: Int) -> Bool {
     every number: Int {
       if has_exercise(words_on(page.lines), number) { number <= last_number }
     }
-  }
-}
-
-proof fn numbered_are_in_order(paragraphs: [List<Word>]) {
-  require are_numbered(paragraphs)
-  claim is_in_order(paragraphs.flat_map(words => words))
-  claim every word in paragraphs.flat_map(words => words) {
-    word.paragraph.number <= paragraphs.size
-  }
-
-  decreases paragraphs.size
-
-  if paragraphs.last() is some(last) {
-    earlier = paragraphs[..paragraphs.size - 1]
-    numbered_are_in_order(earlier)
   }
 }

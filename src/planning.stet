@@ -13,11 +13,11 @@ import ./flow {
   same_exercises, whole_text, words_before,
 }
 import ./layouts { Layout, MaxLines }
-import ./lines { words_on }
+import ./lines { holds, words_on }
 import ./pages { Page, words_in }
 import ./plates { Plating }
 import ./quoting { Kept }
-import ./resetting { holds, keeps_fixed_lines, keeps_unchanged_lines, wastes_no_lines }
+import ./resetting { keeps_fixed_lines, keeps_unchanged_lines, wastes_no_lines }
 import ./settling { Made }
 import ./spilling { nearby_pages }
 import ./splicing { is_place, Place }

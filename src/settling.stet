@@ -7,8 +7,8 @@ import ./breaks { breaks_of, offsets_of }
 import ./changes { Change }
 import ./flow { all_hold, all_words_fit, is_solution, same_exercises, whole_text, words_before }
 import ./layouts { Layout, MaxLines }
+import ./lines { holds }
 import ./quoting { Kept }
-import ./resetting { holds }
 import ./words { each_fits, Word }
 
 // A change that has been made. `start` is its offset in the printed text.

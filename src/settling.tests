@@ -1,6 +1,5 @@
 import random
 import ./drawing { all_different, drawn_book, drawn_changes, drawn_words, with_room }
-import ./lines
 import ./models { moved_words }
 import ./pages { Page }
 import ./planning
