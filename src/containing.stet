@@ -31,55 +31,57 @@ pub spec fn differ_on_one_page(before: [List<Word>], after: [List<Word>]) -> Boo
   }
 }
 
-// `quoted` are the pages with the change's words, which begin at `start`. If the new words can be
-// had by changing just one of them, which can hold its own, this does so on the last such page.
-// Only the words that result matter, so "a b | a" can lose "b a" by losing "a b".
+// `quoted_pages` are the pages with the change's words, which begin at `start`. If the new words
+// can be had by changing just one of them, which can hold its own, this does so on the last such
+// page. Only the words that result matter, so "a b | a" can lose "b a" by losing "a b".
 pub fn on_one_page(
   layout: Layout,
   limits: [MaxLines],
-  quoted: [List<Word>],
+  quoted_pages: [List<Word>],
   start: Size,
   change: Change,
 ) -> List<List<Word>>? {
-  proved require has_found_at(whole_text(quoted), start, change)
-  proved require all_words_fit(layout, quoted) and each_fits(layout, change.replacement)
-  proved require all_hold(layout, limits, quoted)
+  proved require has_found_at(whole_text(quoted_pages), start, change)
+  proved require all_words_fit(layout, quoted_pages) and each_fits(layout, change.replacement)
+  proved require all_hold(layout, limits, quoted_pages)
   claim if result is some(pages) {
-    whole_text(pages) == replaced_at(whole_text(quoted), start, change)
-      and differ_on_one_page(quoted, pages)
-      and exercises_stay(quoted, pages)
+    whole_text(pages) == replaced_at(whole_text(quoted_pages), start, change)
+      and differ_on_one_page(quoted_pages, pages)
+      and exercises_stay(quoted_pages, pages)
       and all_hold(layout, limits, pages)
       and all_words_fit(layout, pages)
-      and if change.replacement.size == change.found.size { breaks_stay(quoted, pages) }
+      and if change.replacement.size == change.found.size { breaks_stay(quoted_pages, pages) }
   }
 
-  spec corrected = replaced_at(whole_text(quoted), start, change)
-  claim result is not none or every index in 0..quoted.size {
-    every page: List<Word> { not can_take(layout, limits, quoted, index, page, corrected) }
+  spec corrected = replaced_at(whole_text(quoted_pages), start, change)
+  claim result is not none or every index in 0..quoted_pages.size {
+    every page: List<Word> {
+      not can_take(layout, limits, quoted_pages, index, page, corrected)
+    }
   }
 
   claim never panics
 
-  was = quoted.flatten()
+  was = quoted_pages.flatten()
   words = was[..start] + change.replacement + was[start + change.found.size..]
   (prefix, suffix) = (was.common_prefix(words).size, was.common_suffix(words).size)
 
   var later: Size = 0
-  for index, page in reverse quoted {
-    invariant later == whole_text(quoted[index..]).size
-    invariant every tried in index..quoted.size {
+  for index, page in reverse quoted_pages {
+    invariant later == whole_text(quoted_pages[index..]).size
+    invariant every tried in index..quoted_pages.size {
       every other: List<Word> {
-        not can_take(layout, limits, quoted, tried, other, corrected)
+        not can_take(layout, limits, quoted_pages, tried, other, corrected)
       }
     }
 
-    proof flow.page_is_a_slice(quoted, index)
-    proof flow.run_is_a_slice(quoted, index, index + 1)
+    proof flow.page_is_a_slice(quoted_pages, index)
+    proof flow.run_is_a_slice(quoted_pages, index, index + 1)
     earlier = was.size - later - page.size
     if page.size > 0 and earlier <= prefix and later <= suffix and earlier + later <= words.size {
       new = words[earlier..words.size - later]
       if flow.can_hold(layout, limits[index], new) and breaks.have_same_exercises(page, new) {
-        return quoted[..index] + [copy new] + quoted[index + 1..]
+        return quoted_pages[..index] + [copy new] + quoted_pages[index + 1..]
       }
     }
 

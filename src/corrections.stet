@@ -18,8 +18,8 @@ pub fn add_routes(edit router: http.Router<Text>) {
   router.write("DELETE /editions/:id/corrections/:correction_id", withdraw)
 }
 
-type Passage = Text where it.char_count() <= 2_000
-data NewCorrection is Json { paragraph: Int, find: Passage, replace: Passage, reason: Reason = "" }
+type Wording = Text where it.char_count() <= 2_000
+data NewCorrection is Json { paragraph: Int, find: Wording, replace: Wording, reason: Reason = "" }
 
 fn draft(member: CommitteeMember, request: Request, id: Str, new: NewCorrection) -> Response {
   database.write(request, member.caller, (state, tx) => {

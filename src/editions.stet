@@ -38,15 +38,15 @@ data NewEdition is Json {
   pages: List<SentPage>?,
 }
 
-type Outcome = book(Frozen<List<Page>>) | mistakes(List<Problem>)
+type Typeset = book(Frozen<List<Page>>) | mistakes(List<Problem>)
 data Mistakes is Json { error: Text, message: Text, problems: List<Problem> }
 
 fn create(chair: Chair, request: Request, new: NewEdition) -> Response {
-  outcome = request.compute(() => {
-    Outcome.book(Frozen.of(first_printing(new))) catch BadPages(bad) { :mistakes(bad.problems) }
+  typeset = request.compute(() => {
+    Typeset.book(Frozen.of(first_printing(new))) catch BadPages(bad) { :mistakes(bad.problems) }
   })
 
-  book = match outcome {
+  book = match typeset {
     :book(book) => book
     :mistakes(problems) => {
       refusal = Mistakes { error: "bad_pages", message: "some lines have mistakes", problems }

@@ -151,8 +151,8 @@ fn push_forward(layout: Layout, limit: MaxLines, edit earlier: List<Word>, edit 
   claim is_pushed(layout, limit, earlier)
 
   held = if earlier.find_last_where(word => word.is_in_exercise()) is some(at) { at + 1 } else { 0 }
-  kept = max(leading_that_fit(layout, limit, earlier), held)
-  if kept < earlier.size { later = earlier.split_off(kept) + later }
+  staying = max(leading_that_fit(layout, limit, earlier), held)
+  if staying < earlier.size { later = earlier.split_off(staying) + later }
 }
 
 // The page holds its words or begins with an exercise, and has given up no more than it had to.

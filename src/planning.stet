@@ -16,12 +16,12 @@ import ./layouts { Layout, MaxLines }
 import ./lines { holds, words_on }
 import ./pages { Page, words_in }
 import ./plates { Plating }
-import ./quoting { Kept }
+import ./quoting { QuotedWord }
 import ./resetting { keeps_fixed_lines, keeps_unchanged_lines, wastes_no_lines }
 import ./settling { Made }
 import ./spilling { nearby_pages }
 import ./splicing { is_place, Place }
-import ./typos { are_fixes_for, Fix, has_fixes, is_located, is_mended, moves_no_word, Next }
+import ./typos { are_fixes_for, Fix, has_fixes, is_fix_if_typo, is_mended, moves_no_word, Next }
 import ./words { all_measured, are_no_wider, each_fits, Paragraph, Word }
 
 // `page` is where the correction begins in the new printing. It has to wait if there's an obstacle.
@@ -157,7 +157,7 @@ pub fn plan(layout: Layout, plating: Plating, printed: [Page], changes: [Change]
 
   // Typos are found before any word has moved, since they're fixed in the printed lines.
   proof can_be_counted(layout, limits, text)
-  located = changes.map(change => typos.locate(text, change))
+  located = changes.map(change => typos.fix_for(text, change))
   (made, obstacles) = fit_all(layout, limits, plating, edit text, changes)
   prove every index in 0..changes.size { has_start(whole_text(text), changes[index], made) } by {
     is_apart_from_the_rest(changes, made, index)
@@ -349,7 +349,7 @@ fn fit_all(
     .filled_by(changes.size, index => index)
     .sorted_by(index => min(growth(layout, changes[index]), 0))
 
-  kept = changes.map(change => quoting.kept_words(change))
+  quoted = changes.map(change => quoting.quoted_words(change))
   printed_breaks = breaks_of(text)
   starts = changes.map(change => {
     (page, start) = splicing.position(text, change.paragraph(), change.at)
@@ -373,7 +373,7 @@ fn fit_all(
     invariant exercises_stay(old text, text) and obstacles.size == changes.size
     invariant every i in 0..changes.size { made.has(changes[i]) == (obstacles[i] is none) }
     invariant made.size == obstacles.count(obstacle => obstacle is none)
-    invariant are_located(printed, made, placed) and settled <= max(made.size, 1)
+    invariant have_their_starts(printed, made, placed) and settled <= max(made.size, 1)
     invariant made.size <= 1
       or made.size > settled
       or stays_if_room(layout, limits, old text, made, text)
@@ -386,7 +386,7 @@ fn fit_all(
       invariant every i in 0..changes.size { made.has(changes[i]) == (obstacles[i] is none) }
       invariant made_earlier <= made.size == obstacles.count(obstacle => obstacle is none)
       invariant made.size > 0 or text == old text
-      invariant are_located(printed, made, placed)
+      invariant have_their_starts(printed, made, placed)
       invariant made.size <= 1
         or made.size > settled
         or stays_if_room(layout, limits, old text, made, text)
@@ -412,10 +412,10 @@ fn fit_all(
       prove made.size > 0 or change == changes[index]
       proof books.finds_the_words(whole_text(text), change)
       obstacles[index] =
-        fit(layout, limits, plating, edit text, edit spoiled_plates, change, kept[index])
+        make_change(layout, limits, plating, edit text, edit spoiled_plates, change, quoted[index])
       if obstacles[index] is not none { continue }
       made.push(changes[index])
-      placed.push(Made { start: starts[index], change: changes[index], kept: kept[index] })
+      placed.push(Made { start: starts[index], change: changes[index], quoted: quoted[index] })
     }
 
     if made.size > made_earlier { continue }
@@ -459,19 +459,19 @@ fn length_of(layout: Layout, words: [Word]) -> i128 {
 }
 
 // Makes the change, if the pages near it can hold it.
-fn fit(
+fn make_change(
   layout: Layout,
   limits: [MaxLines],
   plating: Plating,
   edit text: [List<Word>],
   edit spoiled_plates: Set<Int>,
   change: Change,
-  kept: [Kept],
+  quoted: [QuotedWord],
 ) -> Obstacle? {
   proved require is_in_order(whole_text(text))
   proved require is_at(paragraph_in(whole_text(text), change.paragraph()), change)
   proved require can_be_set(layout, limits, text) and each_fits(layout, change.replacement)
-  proved require quoting.are_within(change, kept)
+  proved require quoting.are_within(change, quoted)
   claim never panics
   claim can_be_set(layout, limits, text) and exercises_stay(old text, text)
   claim if result is not none { text == old text }
@@ -487,10 +487,11 @@ fn fit(
   proof can_be_counted(layout, limits, text)
   place = splicing.place_of(text, change)
   (own_first, own_end) = (place.first_page, place.last_page + 1)
-  (own_limits, quoted) = (limits[own_first..own_end], text[own_first..own_end])
+  (own_limits, quoted_pages) = (limits[own_first..own_end], text[own_first..own_end])
   proof run_has_the_words(text, change, place, own_first, own_end)
   proof quoted_pages_can_take_it(layout, limits, text, change, place)
-  if containing.on_one_page(layout, own_limits, quoted, place.start, change) is some(contained) {
+  if containing.on_one_page(layout, own_limits, quoted_pages, place.start, change)
+      is some(contained) {
     proof changing_a_run_changes_the_text(text, change, place, own_first, own_end, contained)
     write_back(plating, edit text, edit spoiled_plates, own_first, contained)
     return none
@@ -502,7 +503,7 @@ fn fit(
 
   var trial = copy nearby
   proof flow.run_is_a_slice(text, first, end)
-  splicing.splice(edit trial, place.first_page - first, place.start, change, kept)
+  splicing.splice(edit trial, place.first_page - first, place.start, change, quoted)
   spec offset = words_before(nearby, place.first_page - first) + place.start
   proof spliced_words_fit(layout, nearby, offset, change, trial)
   proof narrower_pages_hold(layout, limits[first..end], nearby, offset, change, trial)

@@ -5,18 +5,18 @@ import ./typos { is_typo_fix }
 import ./words { Word }
 
 // A word that's only quoted, by its index among the found words and in their replacement.
-pub data Kept { found: Size, replacement: Size }
+pub data QuotedWord { found: Size, replacement: Size }
 
-pub spec fn are_within(change: Change, kept: [Kept]) -> Bool {
-  every word in kept { word.replacement < change.replacement.size }
+pub spec fn are_within(change: Change, quoted: [QuotedWord]) -> Bool {
+  every word in quoted { word.replacement < change.replacement.size }
 }
 
-// A kept word is worth one more if the next is the same too. That only settles ties, since no
+// A quoted word is worth one more if the next is the same too. That only settles ties, since no
 // correction has this many words.
 const word_worth = 4_096
 
 // As many words as the two have in common, in the same order.
-pub fn kept_words(change: Change) -> List<Kept> {
+pub fn quoted_words(change: Change) -> List<QuotedWord> {
   claim are_within(change, result)
   claim never panics
   claim terminates
@@ -41,11 +41,11 @@ pub fn kept_words(change: Change) -> List<Kept> {
     best.push(row)
   }
 
-  var kept = List<Kept>(), i: Size = 0, j: Size = 0
+  var quoted = List<QuotedWord>(), i: Size = 0, j: Size = 0
   while i < was.size and j < new.size {
     (row, below) = (best[was.size - i], best[was.size - i - 1])
     if was[i] == new[j] and row[j] == below[j + 1] + worth(was[i..], new[j..]) {
-      kept.push(Kept { found: i, replacement: j })
+      quoted.push(QuotedWord { found: i, replacement: j })
       i += 1
       j += 1
     } else if row[j] == below[j] {
@@ -55,11 +55,11 @@ pub fn kept_words(change: Change) -> List<Kept> {
     }
   }
 
-  kept
+  quoted
 }
 
-spec fn is_row(row: [Int], size: Int, most_kept: Int) -> Bool {
-  row.size == size and every total in row { 0 <= total <= most_kept * (word_worth + 1) }
+spec fn is_row(row: [Int], size: Int, most_quoted: Int) -> Bool {
+  row.size == size and every total in row { 0 <= total <= most_quoted * (word_worth + 1) }
 }
 
 // Gives each spelling a number, which is quicker to compare.
@@ -77,11 +77,11 @@ fn worth(was: [Int], new: [Int]) -> Int {
   if was.size > 1 and new.size > 1 and was[1] == new[1] { word_worth + 1 } else { word_worth }
 }
 
-// Where a page break that's after `count` of the found words falls in the replacement. Each kept
+// Where a page break that's after `count` of the found words falls in the replacement. Each quoted
 // word stays on its side. Between two of them, the new words take the old ones' places in order,
 // and any more follow the last, or go after the break if there's no old one.
-pub fn counterpart(change: Change, kept: [Kept], count: Size) -> Size {
-  proved require count <= change.found.size and are_within(change, kept)
+pub fn counterpart(change: Change, quoted: [QuotedWord], count: Size) -> Size {
+  proved require count <= change.found.size and are_within(change, quoted)
   claim result <= change.replacement.size
   claim if count == change.found.size { result == change.replacement.size }
   claim if is_typo_fix(change) { result == count }
@@ -96,9 +96,9 @@ pub fn counterpart(change: Change, kept: [Kept], count: Size) -> Size {
   if count <= prefix { return count }
   if count >= found.size - suffix { return count + replacement.size - found.size }
 
-  last = kept.last_where(word => word.found < count)
-  next = kept.first_where(word => word.found >= count)
-    else Kept { found: found.size, replacement: replacement.size }
+  last = quoted.last_where(word => word.found < count)
+  next = quoted.first_where(word => word.found >= count)
+    else QuotedWord { found: found.size, replacement: replacement.size }
   (old_start, new_start) = if last is some(word) {
     (word.found + 1, word.replacement + 1)
   } else {

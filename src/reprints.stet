@@ -190,12 +190,12 @@ fn save_release(
     state.page_versions.insert((id, number, reprint.printing), reprint.plan.pages[number - 1])
   }
 
-  settle_corrections(edit state, id, reprint)
+  update_corrections(edit state, id, reprint)
   printing
 }
 
 // Closes the corrections that fit. The rest stay open, and follow their words into the new text.
-fn settle_corrections(edit state: State, id: Str, reprint: Reprint) {
+fn update_corrections(edit state: State, id: Str, reprint: Reprint) {
   claim state.corrections.count_in(:under(id)) == (old state).corrections.count_in(:under(id))
   claim state.corrections.rows_with(it => it.open_in, id).size()
     <= (old state).corrections.rows_with(it => it.open_in, id).size()
@@ -212,12 +212,12 @@ fn settle_corrections(edit state: State, id: Str, reprint: Reprint) {
     correction =
       state.corrections.get((id, correction_id)) else panic("corrections are never removed")
     if correction.status is not :open { panic("closing a correction raises the revision") }
-    settled = if reprint.plan.outcomes[index].obstacle is none {
+    updated = if reprint.plan.outcomes[index].obstacle is none {
       Correction { ..correction, status: :printed(reprint.printing) }
     } else {
       Correction { ..correction, change: reprint.plan.moved[index] }
     }
 
-    state.corrections.put((id, correction_id), settled)
+    state.corrections.put((id, correction_id), updated)
   }
 }

@@ -8,11 +8,11 @@ import ./changes { Change }
 import ./flow { all_hold, all_words_fit, is_solution, same_exercises, whole_text, words_before }
 import ./layouts { Layout, MaxLines }
 import ./lines { holds }
-import ./quoting { Kept }
+import ./quoting { QuotedWord }
 import ./words { each_fits, Word }
 
 // A change that has been made. `start` is its offset in the printed text.
-pub data Made { start: Size, change: read Change, kept: [Kept] }
+pub data Made { start: Size, change: read Change, quoted: [QuotedWord] }
 
 fn Made.end(self) -> Int { @start + @change.found.size }
 fn Made.growth(self) -> Int { @change.replacement.size - @change.found.size }
@@ -48,7 +48,7 @@ pub fn settle(
   proved require text.size <= books.max_pages and printed.size == text.size + 1
   proved require all_words_fit(layout, text) and all_hold(layout, limits, text)
   proved require whole_text(text).size <= Size.max_items()
-  proved require every each in made { quoting.are_within(each.change, each.kept) }
+  proved require every each in made { quoting.are_within(each.change, each.quoted) }
   claim is_solution(layout, limits, old text, text) and all_words_fit(layout, text)
   claim result or text == old text
   claim every own: List<List<Word>> {
@@ -76,7 +76,7 @@ pub fn settle(
 
     var choices = own_choices(made, words, printed[index + 1])
     if not choices.any(choice => choice.offset == now[index + 1]) {
-      choices.push(Choice { offset: now[index + 1], reason: :words_moved })
+      choices.push(Choice { offset: now[index + 1], grounds: :words_moved })
     }
 
     was_blank = printed[index] == printed[index + 1]
@@ -96,14 +96,14 @@ pub fn settle(
 }
 
 // Why a page break could fall at some offset. Each costs more than a whole book of the one before.
-table Reason  | cost: Int {
+table Grounds | cost: Int {
   own         | 0        // A change that quotes across it, if any does, edits only words after it.
   own_earlier | 1        // A change that quotes across it edits only words before it.
   own_by_rule | 1 << 12  // A change may edit words on both sides of it.
   words_moved | 1 << 24
 }
 
-data Choice { offset: Size, reason: Reason }
+data Choice { offset: Size, grounds: Grounds }
 
 // A way to place the breaks of the pages so far. `end` is the last of them.
 data Route { breaks: List<Int>, end: Size, cost: Int }
@@ -188,7 +188,11 @@ fn cheapest_to(
 // A page that was blank has no words of its own.
 fn Route.cost_with(self, choice: Choice, was_blank: Bool) -> Int {
   @cost
-    + if was_blank and choice.offset > @end { Reason.words_moved.cost } else { choice.reason.cost }
+    + if was_blank and choice.offset > @end {
+      Grounds.words_moved.cost
+    } else {
+      choice.grounds.cost
+    }
 }
 
 // The page could have the words from `start` to `end` in place of those that it has.
@@ -213,9 +217,9 @@ fn can_have(
 // which `can_have` checks.
 fn own_choices(made: [Made], words: [Word], offset: Size) -> List<Choice> {
   spec own = offset + shift_at(made, offset)
-  proved require every each in made { quoting.are_within(each.change, each.kept) }
+  proved require every each in made { quoting.are_within(each.change, each.quoted) }
   claim if 0 <= own <= words.size and not is_quoted(made, offset) {
-    result.size == 1 and result[0].offset == own and result[0].reason is :own
+    result.size == 1 and result[0].offset == own and result[0].grounds is :own
   }
 
   claim never panics
@@ -224,21 +228,21 @@ fn own_choices(made: [Made], words: [Word], offset: Size) -> List<Choice> {
   across = made.first_where(each => each.start < offset < each.end())
   start = Size.of((across?.start else offset) + shift) else return []
   if across is some(each) {
-    choices_within(each.change, each.kept, offset - each.start, words, start)
+    choices_within(each.change, each.quoted, offset - each.start, words, start)
   } else {
-    [Choice { offset: start, reason: :own }]
+    [Choice { offset: start, grounds: :own }]
   }
 }
 
 // The break is after `count` of the change's words, and its replacement is at `start` in `words`.
 fn choices_within(
   change: Change,
-  kept: [Kept],
+  quoted: [QuotedWord],
   count: Size,
   words: [Word],
   start: Size,
 ) -> List<Choice> {
-  proved require count <= change.found.size and quoting.are_within(change, kept)
+  proved require count <= change.found.size and quoting.are_within(change, quoted)
   claim never panics
 
   Change { found, replacement, .. } = change
@@ -246,16 +250,16 @@ fn choices_within(
   if end > words.size { return [] }
   var choices = List<Choice>()
   if words[start..].starts_with(found[..count]) {
-    choices.push(Choice { offset: start + count, reason: :own })
+    choices.push(Choice { offset: start + count, grounds: :own })
   }
 
   if words[..end].ends_with(found[count..]) {
-    choices.push(Choice { offset: end - (found.size - count), reason: :own_earlier })
+    choices.push(Choice { offset: end - (found.size - count), grounds: :own_earlier })
   }
 
   choices.push(Choice {
-    offset: start + quoting.counterpart(change, kept, count),
-    reason: :own_by_rule,
+    offset: start + quoting.counterpart(change, quoted, count),
+    grounds: :own_by_rule,
   })
 
   choices

@@ -7,7 +7,7 @@ import ./books {
 }
 import ./changes { Change, is_at }
 import ./flow { breaks_stay, exercises_stay, is_on_page, same_exercises, whole_text, words_before }
-import ./quoting { Kept }
+import ./quoting { QuotedWord }
 import ./typos { is_typo_fix }
 import ./words { has_exercise, Word }
 
@@ -64,13 +64,13 @@ pub fn splice(
   first_page: Size,
   start: Size,
   change: Change,
-  kept: [Kept],
+  quoted: [QuotedWord],
 ) {
   spec text = whole_text(old pages)
   spec offset = words_before(old pages, first_page) + start
   proved require is_on_page(pages, words_before(pages, first_page) + start, first_page)
   proved require has_found_at(whole_text(pages), words_before(pages, first_page) + start, change)
-  proved require exercises_are_whole(pages) and quoting.are_within(change, kept)
+  proved require exercises_are_whole(pages) and quoting.are_within(change, quoted)
   claim never panics
   claim exercises_stay(old pages, pages)
   claim whole_text(pages) == replaced_at(text, offset, change)
@@ -103,7 +103,7 @@ pub fn splice(
     end = min(done + pages[index].size - at, change.found.size)
     prove pages[index][at..at + end - done] == change.found[done..end]
     proof an_exercise_is_on_one_page(old pages, offset, first_page, change)
-    new_end = max(placed, quoting.counterpart(change, kept, end))
+    new_end = max(placed, quoting.counterpart(change, quoted, end))
     added = change.replacement[placed..new_end]
     splice_part(edit pages[index], at, at + end - done, added, proof_only(change))
     prove pages[..index + 1] == before[..index] + [pages[index]]

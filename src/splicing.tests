@@ -6,7 +6,7 @@ fn spliced(found: Str, replacement: Str) -> Text {
   var pages: List<List<Word>> = [prose("a b c"), [], prose("d e f")]
   change = changes.locate(prose("a b c d e f"), prose(found), prose(replacement))
   place = place_of(pages, change)
-  splice(edit pages, place.first_page, place.start, change, quoting.kept_words(change))
+  splice(edit pages, place.first_page, place.start, change, quoting.quoted_words(change))
   pages.map(page => words.joined(page)).join("|")
 }
 

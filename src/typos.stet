@@ -63,7 +63,7 @@ pub spec fn is_fix_for(printed: [List<Word>], change: Change, fix: Fix) -> Bool 
     and new_word(printed, change, words_before(printed, fix.page) + fix.at) == fix.word
 }
 
-pub spec fn is_located(printed: [List<Word>], change: Change, found: Fix?) -> Bool {
+pub spec fn is_fix_if_typo(printed: [List<Word>], change: Change, found: Fix?) -> Bool {
   if found is some(fix) { is_fix_for(printed, change, fix) } else { not is_typo_fix(change) }
 }
 
@@ -77,11 +77,11 @@ pub spec fn are_fixes_for(printed: [List<Word>], made: [Change], fixes: [Fix]) -
     }
 }
 
-pub fn locate(printed: [List<Word>], change: Change) -> Fix? {
+pub fn fix_for(printed: [List<Word>], change: Change) -> Fix? {
   proved require is_in_order(whole_text(printed))
   proved require is_at(paragraph_in(whole_text(printed), change.paragraph()), change)
   proved require whole_text(printed).size <= Size.max_items()
-  claim is_located(printed, change, result)
+  claim is_fix_if_typo(printed, change, result)
   claim never panics
 
   swapped = try swapped_word(change)

@@ -187,7 +187,7 @@ proof fn has_the_fixes_made(
   require are_fitted(located, obstacles, fixes), located.size == open.size
   require every change in made { open.has(change) }
   require every i in 0..open.size {
-    is_located(printed, open[i], located[i]) and made.has(open[i]) == (obstacles[i] is none)
+    is_fix_if_typo(printed, open[i], located[i]) and made.has(open[i]) == (obstacles[i] is none)
   }
 
   claim are_fixes_for(printed, made, fixes)
@@ -323,10 +323,10 @@ proof fn reads_alike_in_a_run(
   prove text[index + 1..] == run[index - first + 1..] + text[end..]
 }
 
-spec fn are_located(printed: [Word], made: [Change], placed: [Made]) -> Bool {
+spec fn have_their_starts(printed: [Word], made: [Change], placed: [Made]) -> Bool {
   placed.size == made.size and every index, each in placed {
     each.change == made[index]
       and each.start == offset_of(printed, made[index])
-      and quoting.are_within(each.change, each.kept)
+      and quoting.are_within(each.change, each.quoted)
   }
 }

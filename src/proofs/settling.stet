@@ -51,7 +51,7 @@ spec fn has_free_route(routes: [Route], breaks: [Int]) -> Bool {
 spec fn follows_freely(routes: [Route], choices: [Choice], new: Route) -> Bool {
   any route in routes {
     route.cost == 0 and any choice in choices {
-      choice.reason is :own and new.breaks == route.breaks + [choice.offset]
+      choice.grounds is :own and new.breaks == route.breaks + [choice.offset]
     }
   }
 }
@@ -67,7 +67,7 @@ spec fn can_go_on_freely(
 ) -> Bool {
   any route in routes {
     route.cost == 0 and any choice in choices {
-      choice.reason is :own
+      choice.grounds is :own
         and could_have(layout, limit, page, words, route.end, choice.offset)
         and (choice.offset == route.end or not was_blank)
     }

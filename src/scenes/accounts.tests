@@ -41,8 +41,8 @@ fn statuses_for(clients: [TestClient]) -> List<Int> {
 
 test "a token stops working once it's logged out, and the account's others don't" {
   with_server(() => {
-    (ended, kept) = (the_chair(), the_chair())
-    edition = add_edition(kept, example_edition)
+    (ended, other) = (the_chair(), the_chair())
+    edition = add_edition(other, example_edition)
     expect ended.post("/logout", "").status() == 204
     if each(false, true) {
       power_loss()
@@ -50,8 +50,8 @@ test "a token stops working once it's logged out, and the account's others don't
     }
 
     expect release_at(ended, edition, 1).status() == 401
-    expect kept.get(edition).int_at("latest_printing") == 1
-    expect release_at(kept, edition, 1).status() == 201
+    expect other.get(edition).int_at("latest_printing") == 1
+    expect release_at(other, edition, 1).status() == 201
   })
 }
 
