@@ -48,12 +48,12 @@ test "a correction that one of its pages could take alone changes only such a pa
   var rng = random.new(seed)
   vocabulary = each(:numbers(1), :numbers(2), :numbers(4), all_different)
   book = drawn_book(edit rng, wide_layout(), vocabulary, 6, spare: 1)
-  printed = text_of(book)
+  printed_words = text_of(book)
   plating = Plating { ..one_up, pages_per_plate: 1 + rng.below(3) }
-  for start in 0..printed.size {
-    change = drawn_change(edit rng, vocabulary, printed, start, most: 12)
+  for start in 0..printed_words.size {
+    change = drawn_change(edit rng, vocabulary, printed_words, start, most: 12)
     end = start + change.found.size
-    text = printed[..start] + change.replacement + printed[end..]
+    text = printed_words[..start] + change.replacement + printed_words[end..]
     able = pages_with(book, start, end).filter(number => can_take_alone(book, number, text))
     changed = planning.plan(wide_layout(), plating, book, [change]).changed_pages
     expect able.is_empty() or (changed.size == 1 and able.has(changed[0]))

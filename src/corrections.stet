@@ -71,12 +71,13 @@ pub fn a_withdrawn_draft_stops_nobody_else(
 
 fn change_for(state: State, id: Str, new: NewCorrection) -> Change {
   layout = error.found(state.editions.get(id)).layout
-  printed = state.latest_words(id, new.paragraph)
-  paragraph = error.check_field("paragraph", printed.first()?.paragraph, "isn't in this edition")
+  printed_words = state.latest_words(id, new.paragraph)
+  paragraph =
+    error.check_field("paragraph", printed_words.first()?.paragraph, "isn't in this edition")
   found = inputs.measure("find", layout, new.find, paragraph)
   replacement = inputs.measure("replace", layout, new.replace, paragraph)
 
-  changes.locate(printed, found, replacement) catch reason {
+  changes.locate(printed_words, found, replacement) catch reason {
     refusal = match reason {
       :not_found => error.conflict("the paragraph doesn't have these whole words", code: "no_match")
       :ambiguous =>

@@ -356,7 +356,7 @@ fn fit_all(
     printed_breaks[page] + start
   })
 
-  spec printed = whole_text(text)
+  spec printed_words = whole_text(text)
 
   // A change has an obstacle until it's made.
   var made = List<Change>(), placed = List<Made>(), spoiled_plates = Set<Int>()
@@ -367,13 +367,13 @@ fn fit_all(
 
   // Any change may free a line, as by splitting a word, so those that wait get another round.
   loop {
-    invariant is_corrected(printed, made, whole_text(text))
+    invariant is_corrected(printed_words, made, whole_text(text))
 
     // No round moves an exercise, so they all end where they began.
     invariant exercises_stay(old text, text) and obstacles.size == changes.size
     invariant every i in 0..changes.size { made.has(changes[i]) == (obstacles[i] is none) }
     invariant made.size == obstacles.count(obstacle => obstacle is none)
-    invariant have_their_starts(printed, made, placed) and settled <= max(made.size, 1)
+    invariant have_their_starts(printed_words, made, placed) and settled <= max(made.size, 1)
     invariant made.size <= 1
       or made.size > settled
       or stays_if_room(layout, limits, old text, made, text)
@@ -382,11 +382,11 @@ fn fit_all(
     made_earlier = made.size
     for turn, index in order {
       // Whatever their order, the text has just the changes that have been made so far.
-      invariant is_corrected(printed, made, whole_text(text))
+      invariant is_corrected(printed_words, made, whole_text(text))
       invariant every i in 0..changes.size { made.has(changes[i]) == (obstacles[i] is none) }
       invariant made_earlier <= made.size == obstacles.count(obstacle => obstacle is none)
       invariant made.size > 0 or text == old text
-      invariant have_their_starts(printed, made, placed)
+      invariant have_their_starts(printed_words, made, placed)
       invariant made.size <= 1
         or made.size > settled
         or stays_if_room(layout, limits, old text, made, text)
@@ -405,10 +405,10 @@ fn fit_all(
 
       if obstacles[index] is none { continue }
       proof is_apart_from_the_rest(changes, made, index)
-      proof starts_in_its_paragraph(printed, made, whole_text(text), changes[index])
+      proof starts_in_its_paragraph(printed_words, made, whole_text(text), changes[index])
       proof can_be_counted(layout, limits, text)
       change = changes[index].after(made)
-      proof books.corrects_one_more(printed, made, whole_text(text), changes[index], change)
+      proof books.corrects_one_more(printed_words, made, whole_text(text), changes[index], change)
       prove made.size > 0 or change == changes[index]
       proof books.finds_the_words(whole_text(text), change)
       obstacles[index] =
@@ -661,15 +661,15 @@ fn set_page(
   mended = typos.mend(layout, page, fixed, next)
   if mended.words() == words { return mended }
 
-  runs_on = words.last() is some(last) and last.paragraph == next.new
+  runs_on = words.last() is some(last) and last.paragraph == next.now
   resetting.reset(layout, page, mended, words, runs_on)
 }
 
-spec fn is_reprint(layout: Layout, printed: Page, words: [Word], new: Page) -> Bool {
+spec fn is_reprint(layout: Layout, printed_page: Page, words: [Word], new: Page) -> Bool {
   words_on(new.lines) == words
-    and new.max_lines == printed.max_lines
-    and if words == words_on(printed.lines) {
-      new == printed
+    and new.max_lines == printed_page.max_lines
+    and if words == words_on(printed_page.lines) {
+      new == printed_page
     } else {
       pages.is_allowed(layout, new)
     }
@@ -688,7 +688,7 @@ pub spec fn keeps_lines(
   require 0 <= index < printed.size and text.size == printed.size
 
   was = words_by_page(printed)
-  next = Next { printed: paragraph_after(was, index), new: paragraph_after(text, index) }
+  next = Next { was: paragraph_after(was, index), now: paragraph_after(text, index) }
   any fixed: List<Word> {
     has_fixes(was, made, index, fixed) and any mended: Page {
       is_mended(layout, printed[index], fixed, next, mended)
@@ -697,11 +697,11 @@ pub spec fn keeps_lines(
   }
 }
 
-spec fn follows(layout: Layout, printed: Page, mended: Page, new: Page) -> Bool {
+spec fn follows(layout: Layout, printed_page: Page, mended: Page, new: Page) -> Bool {
   new == mended
-    or (keeps_fixed_lines(layout, printed, mended, new)
-      and keeps_unchanged_lines(layout, printed, mended, new)
-      and wastes_no_lines(layout, printed, mended, new))
+    or (keeps_fixed_lines(layout, printed_page, mended, new)
+      and keeps_unchanged_lines(layout, printed_page, mended, new)
+      and wastes_no_lines(layout, printed_page, mended, new))
 }
 
 spec fn paragraph_after(text: [List<Word>], index: Int) -> Paragraph? {
@@ -717,8 +717,8 @@ fn overleaf(printed: [Page], text: [List<Word>], index: Size) -> Next {
     every line in page.lines { line.words.size > 0 }
   }
 
-  claim result.printed == paragraph_after(words_by_page(printed), index)
-  claim result.new == paragraph_after(text, index)
+  claim result.was == paragraph_after(words_by_page(printed), index)
+  claim result.now == paragraph_after(text, index)
   claim never panics
 
   proof flow.starts_past_blank_pages(
@@ -736,7 +736,7 @@ fn overleaf(printed: [Page], text: [List<Word>], index: Size) -> Next {
 
   now = text[index + 1..].first_where(page => not page.is_empty())
   Next {
-    printed: was.map(page => page.lines[0].words[0].paragraph),
-    new: now.map(page => page[0].paragraph),
+    was: was.map(page => page.lines[0].words[0].paragraph),
+    now: now.map(page => page[0].paragraph),
   }
 }

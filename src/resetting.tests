@@ -6,8 +6,8 @@ import ./samples {
 
 fn after_reset(before: [Str], after: [Str], lines_per_page: Int = 3) -> Text {
   layout = Layout { ..small_layout(), lines_per_page }
-  printed = book_of(before, layout)[0]
-  shown(reset(layout, printed, printed, words_of(after), runs_on: false).lines)
+  printed_page = book_of(before, layout)[0]
+  shown(reset(layout, printed_page, printed_page, words_of(after), runs_on: false).lines)
 }
 
 test "a line is tightened to take a new word, and the others stand" {
@@ -33,15 +33,15 @@ test "the nearest paragraph gives up a line, and only if the page is full" {
 
 fn reset_by_hand(before: [Str], after: [Str], lines_per_page: Int) -> List<Line> {
   layout = Layout { ..small_layout(), lines_per_page }
-  printed = printed_by_hand(before)[0]
-  reset(layout, printed, printed, words_of(after), runs_on: true).lines
+  printed_page = printed_by_hand(before)[0]
+  reset(layout, printed_page, printed_page, words_of(after), runs_on: true).lines
 }
 
 test "unchanged paragraphs keep their lines and spaces, even if the last now runs on" {
   before: [Str] = ["a / b c", "dd", "e f / g h"]
-  (printed, new) =
+  (old_lines, new) =
     (printed_by_hand(before)[0].lines, reset_by_hand(before, ["a b c", "xx", "e f g h"], 5))
-  expect new[..2] == printed[..2] and new[3..] == printed[3..]
+  expect new[..2] == old_lines[..2] and new[3..] == old_lines[3..]
 }
 
 test "a changed paragraph gives up its lines before an unchanged one that's nearer" {
@@ -109,8 +109,8 @@ fn expect_no_waste(edit rng: random.Rng) {
   })
 
   layout = wide_layout()
-  printed = printed_by_hand(texts.map(text => text[..]), space: 5)[0]
-  var spare = printed.lines.size - lines.fewest_lines(layout, printed.words())
+  printed_page = printed_by_hand(texts.map(text => text[..]), space: 5)[0]
+  var spare = printed_page.lines.size - lines.fewest_lines(layout, printed_page.words())
   for index, text in texts {
     new = ["a", "a", "x", "x y", "jjjjjjjjj kkkkkkkkk a"][rng.below(if spare >= 2 { 5 } else { 3 })]
     if new.size > 1 { spare -= 2 }
@@ -118,12 +118,12 @@ fn expect_no_waste(edit rng: random.Rng) {
     fixed.push(text.replace("a", new))
   }
 
-  page = all_fitted(printed.lines.size, texts.map(text => text[..]), corrections).pages[0]
+  page = all_fitted(printed_page.lines.size, texts.map(text => text[..]), corrections).pages[0]
   for index, text in texts {
     if fixed[index].size > text.size { continue }
-    (was, now) = (printed.lines_of(index + 1), page.lines_of(index + 1))
+    (was, now) = (printed_page.lines_of(index + 1), page.lines_of(index + 1))
     expect samples.shown(now) == fixed[index]
-      or was.size - now.size > printed.lines.size - page.lines.size
+      or was.size - now.size > printed_page.lines.size - page.lines.size
   }
 }
 

@@ -18,8 +18,8 @@ fn Made.end(self) -> Int { @start + @change.found.size }
 fn Made.growth(self) -> Int { @change.replacement.size - @change.found.size }
 
 // No change quotes across any of these printed breaks, and `breaks` are between the same words.
-pub spec fn are_own(printed: [Size], made: [Made], breaks: [Int]) -> Bool {
-  breaks.size == printed.size and every index, offset in printed {
+pub spec fn are_own(printed_breaks: [Size], made: [Made], breaks: [Int]) -> Bool {
+  breaks.size == printed_breaks.size and every index, offset in printed_breaks {
     not is_quoted(made, offset) and breaks[index] == offset + shift_at(made, offset)
   }
 }
@@ -35,24 +35,25 @@ pub spec fn shift_at(made: [Made], offset: Int) -> Int {
   })
 }
 
-// `printed` has the last printing's page breaks, and `text` has the changes in `made`. As many
-// breaks as can go back between the words that they were printed between do so, and the rest stay
-// where they are. Returns whether any has moved.
+// `printed_breaks` has the last printing's page breaks, and `text` has the changes in `made`. As
+// many breaks as can go back between the words that they were printed between do so, and the rest
+// stay where they are. Returns whether any has moved.
 pub fn settle(
   layout: Layout,
   limits: [MaxLines],
-  printed: [Size],
+  printed_breaks: [Size],
   made: [Made],
   edit text: [List<Word>],
 ) -> Bool {
-  proved require text.size <= books.max_pages and printed.size == text.size + 1
+  proved require text.size <= books.max_pages and printed_breaks.size == text.size + 1
   proved require all_words_fit(layout, text) and all_hold(layout, limits, text)
   proved require whole_text(text).size <= Size.max_items()
   proved require every each in made { quoting.are_within(each.change, each.quoted) }
   claim is_solution(layout, limits, old text, text) and all_words_fit(layout, text)
   claim result or text == old text
   claim every own: List<List<Word>> {
-    if is_solution(layout, limits, old text, own) and are_own(printed, made, offsets_of(own)) {
+    if is_solution(layout, limits, old text, own)
+        and are_own(printed_breaks, made, offsets_of(own)) {
       offsets_of(text) == offsets_of(own)
     }
   }
@@ -60,8 +61,8 @@ pub fn settle(
   claim never panics
 
   (words, now) = (text.flatten(), breaks_of(text))
-  spec own = printed.map(offset => offset + shift_at(made, offset))
-  spec has_room = are_own(printed, made, own)
+  spec own = printed_breaks.map(offset => offset + shift_at(made, offset))
+  spec has_room = are_own(printed_breaks, made, own)
     and could_begin(layout, limits, text, words, own)
     and own[text.size] == words.size
   proof solutions_are_routes(layout, limits, text)
@@ -74,12 +75,12 @@ pub fn settle(
 
     invariant if has_room { has_free_route(routes, own[..index + 1]) }
 
-    var choices = own_choices(made, words, printed[index + 1])
+    var choices = own_choices(made, words, printed_breaks[index + 1])
     if not choices.any(choice => choice.offset == now[index + 1]) {
       choices.push(Choice { offset: now[index + 1], grounds: :words_moved })
     }
 
-    was_blank = printed[index] == printed[index + 1]
+    was_blank = printed_breaks[index] == printed_breaks[index + 1]
     routes =
       extended(layout, limits[..index + 1], text[..index + 1], words, routes, choices, was_blank)
   }

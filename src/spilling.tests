@@ -132,7 +132,7 @@ fn numbered_words(edit rng: random.Rng, first: Int, most: Int) -> Text {
 
 // Tries every pair of page breaks. Returns none if no pair makes room.
 fn fewest_plates_of_any_breaks(plating: Plating, book: [Page], text: [Word]) -> Int? {
-  (layout, printed) = (small_layout(), book.map(page => page.words()))
+  (layout, printed_text) = (small_layout(), book.map(page => page.words()))
   var counts = List<Int>()
   for a in 0..=text.size {
     if not can_replace(layout, book[0], text[..a]) { continue }
@@ -142,7 +142,7 @@ fn fewest_plates_of_any_breaks(plating: Plating, book: [Page], text: [Word]) -> 
         continue
       }
 
-      changed = [0, 1, 2].filter(index => new[index] != printed[index])
+      changed = [0, 1, 2].filter(index => new[index] != printed_text[index])
       counts.push(Set.of(changed.map(index => plating.plate_of(index + 1))).size)
     }
   }
@@ -227,7 +227,7 @@ test "a correction that needs its neighbors takes the run with the fewest plates
   var rng = random.new(seed)
   (layout, vocabulary) = (wide_layout(), each(:numbers(3), all_different))
   book = drawn_book(edit rng, wide_layout(), vocabulary, 8, spare: rng.below(2))
-  printed = text_of(book)
+  printed_words = text_of(book)
   pages_per_plate = [1, 1, 2, 4][rng.below(4)]
   is_folded = pages_per_plate > 1 and rng.below(2) == 0
   plating = Plating {
@@ -236,8 +236,8 @@ test "a correction that needs its neighbors takes the run with the fewest plates
     pages_before: rng.below(4),
   }
 
-  for start in rng.below(3)..printed.size by 3 {
-    change = drawn_change(edit rng, vocabulary, printed, start, most: 24)
+  for start in rng.below(3)..printed_words.size by 3 {
+    change = drawn_change(edit rng, vocabulary, printed_words, start, most: 24)
     own = planning.plan(layout, plating, with_room(book), [change]).pages
     if every index, page in own { can_hold(wide_layout(), book[index], page.words()) } { continue }
 

@@ -89,7 +89,7 @@ test "a book that the service set comes back the same, with or without its space
   })
 
   (book, has_spaces) = (book_of(texts.map(text => text[..])), each(false, true))
-  sent = book.map(printed => page(printed.lines.map(set => {
+  sent = book.map(printed_page => page(printed_page.lines.map(set => {
     Paragraph { number, kind } = set.words[0].paragraph
     line(number, words.joined(set.words), if has_spaces { Int(set.space) } else { none }, kind)
   })))

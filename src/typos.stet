@@ -31,61 +31,74 @@ fn swapped_word(change: Change) -> Size? {
 }
 
 // The word that the change puts at this offset in the printed text, if it fixes a typo there.
-spec fn new_word(printed: [List<Word>], change: Change, offset: Int) -> Word? {
-  at = offset - offset_of(whole_text(printed), change)
+spec fn new_word(printed_text: [List<Word>], change: Change, offset: Int) -> Word? {
+  at = offset - offset_of(whole_text(printed_text), change)
   if swaps(change, at) { change.replacement[at] } else { none }
 }
 
 // `words` are those of the page with this index, with just the typo fixes among `made`.
-pub spec fn has_fixes(printed: [List<Word>], made: [Change], page: Int, words: [Word]) -> Bool {
-  0 <= page < printed.size and words.size == printed[page].size and every at, word in words {
-    is_fixed_word(printed, made, words_before(printed, page) + at, printed[page][at], word)
-  }
+pub spec fn has_fixes(
+  printed_text: [List<Word>],
+  made: [Change],
+  page: Int,
+  words: [Word],
+) -> Bool {
+  0 <= page < printed_text.size
+    and words.size == printed_text[page].size
+    and every at, word in words {
+      is_fixed_word(
+        printed_text,
+        made,
+        words_before(printed_text, page) + at,
+        printed_text[page][at],
+        word,
+      )
+    }
 }
 
 spec fn is_fixed_word(
-  printed: [List<Word>],
+  printed_text: [List<Word>],
   made: [Change],
   offset: Int,
   was: Word,
   word: Word,
 ) -> Bool {
-  (any change in made { new_word(printed, change, offset) == word })
-    or (word == was and every change in made { new_word(printed, change, offset) is none })
+  (any change in made { new_word(printed_text, change, offset) == word })
+    or (word == was and every change in made { new_word(printed_text, change, offset) is none })
 }
 
 // A typo fix's new word. `page` is an index, and `at` is the old word's among that page's words.
 pub data Fix { page: Size, at: Size, word: Word }
 
-pub spec fn is_fix_for(printed: [List<Word>], change: Change, fix: Fix) -> Bool {
-  fix.page < printed.size
-    and fix.at < printed[fix.page].size
-    and new_word(printed, change, words_before(printed, fix.page) + fix.at) == fix.word
+pub spec fn is_fix_for(printed_text: [List<Word>], change: Change, fix: Fix) -> Bool {
+  fix.page < printed_text.size
+    and fix.at < printed_text[fix.page].size
+    and new_word(printed_text, change, words_before(printed_text, fix.page) + fix.at) == fix.word
 }
 
-pub spec fn is_fix_if_typo(printed: [List<Word>], change: Change, found: Fix?) -> Bool {
-  if found is some(fix) { is_fix_for(printed, change, fix) } else { not is_typo_fix(change) }
+pub spec fn is_fix_if_typo(printed_text: [List<Word>], change: Change, found: Fix?) -> Bool {
+  if found is some(fix) { is_fix_for(printed_text, change, fix) } else { not is_typo_fix(change) }
 }
 
 // `fixes` are for the typo fixes among `made`, and leave none out.
-pub spec fn are_fixes_for(printed: [List<Word>], made: [Change], fixes: [Fix]) -> Bool {
+pub spec fn are_fixes_for(printed_text: [List<Word>], made: [Change], fixes: [Fix]) -> Bool {
   (every fix in fixes {
-    any change in made { is_fix_for(printed, change, fix) }
+    any change in made { is_fix_for(printed_text, change, fix) }
   })
     and every change in made {
-      not is_typo_fix(change) or any fix in fixes { is_fix_for(printed, change, fix) }
+      not is_typo_fix(change) or any fix in fixes { is_fix_for(printed_text, change, fix) }
     }
 }
 
-pub fn fix_for(printed: [List<Word>], change: Change) -> Fix? {
-  proved require is_in_order(whole_text(printed))
-  proved require is_at(paragraph_in(whole_text(printed), change.paragraph()), change)
-  proved require whole_text(printed).size <= Size.max_items()
-  claim is_fix_if_typo(printed, change, result)
+pub fn fix_for(printed_text: [List<Word>], change: Change) -> Fix? {
+  proved require is_in_order(whole_text(printed_text))
+  proved require is_at(paragraph_in(whole_text(printed_text), change.paragraph()), change)
+  proved require whole_text(printed_text).size <= Size.max_items()
+  claim is_fix_if_typo(printed_text, change, result)
   claim never panics
 
   swapped = try swapped_word(change)
-  (page, at) = splicing.position(printed, change.paragraph(), change.at + swapped)
+  (page, at) = splicing.position(printed_text, change.paragraph(), change.at + swapped)
   Fix { page, at, word: change.replacement[swapped] }
 }
 
@@ -102,15 +115,15 @@ pub fn fixed_words(take words: List<Word>, page: Size, fixes: [Fix]) -> List<Wor
   words
 }
 
-pub spec fn are_swapped_in(printed: [Word], page: Int, fixes: [Fix], words: [Word]) -> Bool {
-  words.size == printed.size and every at, word in words {
+pub spec fn are_swapped_in(printed_words: [Word], page: Int, fixes: [Fix], words: [Word]) -> Bool {
+  words.size == printed_words.size and every at, word in words {
     (any fix in fixes { fix.page == page and fix.at == at and fix.word == word })
-      or (word == printed[at] and every fix in fixes { fix.page != page or fix.at != at })
+      or (word == printed_words[at] and every fix in fixes { fix.page != page or fix.at != at })
   }
 }
 
 // The paragraph that the next line belongs to, in the last printing and in the new one.
-pub data Next { printed: Paragraph?, new: Paragraph? }
+pub data Next { was: Paragraph?, now: Paragraph? }
 
 pub spec fn is_mended(
   layout: Layout,
@@ -142,7 +155,7 @@ spec fn share_of(page: Page, fixed: [Word], index: Int) -> [Word] {
 spec fn what_follows(page: Page, index: Int, overleaf: Next) -> Next {
   if index == page.lines.size - 1 { return overleaf }
   below = page.lines.get(index + 1)?.words.first()?.paragraph
-  Next { printed: below, new: below }
+  Next { was: below, now: below }
 }
 
 spec fn is_mended_line(layout: Layout, line: Line, words: [Word], next: Next, new: Line) -> Bool {
@@ -150,10 +163,10 @@ spec fn is_mended_line(layout: Layout, line: Line, words: [Word], next: Next, ne
 
   paragraph = line.words.first()?.paragraph
   could_widen = line.space < layout.space.loosest and fit(layout, line.words, line.space + 1)
-  was_full = line.words.size > 1 and not could_widen and next.printed == paragraph
+  was_full = line.words.size > 1 and not could_widen and next.was == paragraph
   wanted = if not was_full {
     line.space
-  } else if next.new == paragraph {
+  } else if next.now == paragraph {
     layout.space.loosest
   } else {
     layout.space.normal
@@ -165,9 +178,9 @@ spec fn is_mended_line(layout: Layout, line: Line, words: [Word], next: Next, ne
 }
 
 // Each line has as many words as it had, and is exactly as it was unless one of them has changed.
-pub spec fn moves_no_word(printed: Page, new: Page) -> Bool {
-  new.lines.size == printed.lines.size and every index, line in new.lines {
-    was = printed.lines[index]
+pub spec fn moves_no_word(printed_page: Page, new: Page) -> Bool {
+  new.lines.size == printed_page.lines.size and every index, line in new.lines {
+    was = printed_page.lines[index]
     line == was or (line.words != was.words and line.words.size == was.words.size)
   }
 }
@@ -203,7 +216,7 @@ pub fn mend(layout: Layout, page: Page, fixed: [Word], overleaf: Next) -> Page {
 
 fn next_after(page: Page, index: Size, overleaf: Next) -> Next {
   below = page.lines.get(index + 1) else return overleaf
-  Next { printed: below.words[0].paragraph, new: below.words[0].paragraph }
+  Next { was: below.words[0].paragraph, now: below.words[0].paragraph }
 }
 
 fn mend_line(layout: Layout, line: Line, words: [Word], next: Next) -> Line {
@@ -213,8 +226,8 @@ fn mend_line(layout: Layout, line: Line, words: [Word], next: Next) -> Line {
 
   if words == line.words or not has_room(layout, words, layout.space.tightest) { return line }
   paragraph = line.words[0].paragraph
-  if is_full(layout, line, is_last: next.printed != paragraph) {
-    return lines.spaced(layout, words, is_justified: next.new == paragraph)
+  if is_full(layout, line, is_last: next.was != paragraph) {
+    return lines.spaced(layout, words, is_justified: next.now == paragraph)
   }
 
   // No line may be too wide, so a wider word can cost it some of its space.

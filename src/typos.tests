@@ -20,11 +20,11 @@ test "a typo fix swaps one word, and may quote others on either side" {
 }
 
 // Returns none if the line is left with its old words.
-fn new_space(printed: Str, space: Int, fixed: Str, is_last: Bool = false) -> Int? {
+fn new_space(printed_words: Str, space: Int, fixed: Str, is_last: Bool = false) -> Int? {
   words = prose(fixed)
   next: Paragraph? = if is_last { none } else { words[0].paragraph }
-  line = Line { words: prose(printed), space }
-  mended = mend_line(small_layout(), line, words, Next { printed: next, new: next })
+  line = Line { words: prose(printed_words), space }
+  mended = mend_line(small_layout(), line, words, Next { was: next, now: next })
   if mended.words == words { mended.space } else { none }
 }
 

@@ -36,30 +36,31 @@ proof fn paragraph_is_a_slice(text: [Word], number: Int) {
 
 // `moved` is `change`, where its words are now. Replacing them there adds it to those made.
 pub proof fn corrects_one_more(
-  printed: [Word],
+  printed_words: [Word],
   made: [Change],
   now: [Word],
   change: Change,
   moved: Change,
 ) {
-  require is_corrected(printed, made, now), are_apart(made)
-  require is_at(paragraph_in(printed, change.paragraph()), change)
+  require is_corrected(printed_words, made, now), are_apart(made)
+  require is_at(paragraph_in(printed_words, change.paragraph()), change)
   require every other in made { not other.overlaps(change) }
   require changes.is_moved(change, made, moved)
   claim is_at(paragraph_in(now, moved.paragraph()), moved)
-  claim is_corrected(printed, made + [change], replaced_at(now, offset_of(now, moved), moved))
+  claim is_corrected(printed_words, made + [change], replaced_at(now, offset_of(now, moved), moved))
 
-  changes.follows_its_words(paragraph_in(printed, change.paragraph()), made, change)
+  changes.follows_its_words(paragraph_in(printed_words, change.paragraph()), made, change)
   finds_the_words(now, moved)
   offset = offset_of(now, moved)
   next = replaced_at(now, offset, moved)
   counts_to_offset(now, moved.paragraph(), offset)
   prove every number: Int {
-    paragraph_in(next, number) == corrected(paragraph_in(printed, number), number, made + [change])
+    paragraph_in(next, number)
+      == corrected(paragraph_in(printed_words, number), number, made + [change])
   } by {
     replaces_in_one_paragraph(now, offset, moved, number)
     if number != change.paragraph() {
-      changes.leaves_other_paragraphs(paragraph_in(printed, number), number, made, change)
+      changes.leaves_other_paragraphs(paragraph_in(printed_words, number), number, made, change)
     }
   }
 }

@@ -12,13 +12,18 @@ spec fn has_start(text: [Word], change: Change, made: [Change]) -> Bool {
   0 <= new_start(change, made) < paragraph_in(text, change.paragraph()).size
 }
 
-proof fn starts_in_its_paragraph(printed: [Word], made: [Change], now: [Word], change: Change) {
-  require is_corrected(printed, made, now), are_apart(made)
-  require is_at(paragraph_in(printed, change.paragraph()), change)
+proof fn starts_in_its_paragraph(
+  printed_words: [Word],
+  made: [Change],
+  now: [Word],
+  change: Change,
+) {
+  require is_corrected(printed_words, made, now), are_apart(made)
+  require is_at(paragraph_in(printed_words, change.paragraph()), change)
   require made.has(change) or every other in made { not other.overlaps(change) }
   claim has_start(now, change, made)
 
-  words = paragraph_in(printed, change.paragraph())
+  words = paragraph_in(printed_words, change.paragraph())
   if made.has(change) {
     changes.finds_its_replacement(words, made, change)
   } else {
@@ -103,14 +108,14 @@ proof fn pages_add_up(text: [List<Word>]) {
 
 proof fn waiting_changes_are_placed(
   layout: Layout,
-  printed: [Word],
+  printed_words: [Word],
   open: [Change],
   made: [Change],
   now: [Word],
   moved: [Change],
   outcomes: [Outcome],
 ) {
-  require are_placed(layout, printed, open), is_corrected(printed, made, now)
+  require are_placed(layout, printed_words, open), is_corrected(printed_words, made, now)
   require are_apart(made), every change in made { open.has(change) }
   require moved.size == open.size, outcomes.size == open.size
   require every i in 0..open.size {
@@ -125,7 +130,7 @@ proof fn waiting_changes_are_placed(
         and every other in made { not other.overlaps(open[i]) }
     }
   } by {
-    books.corrects_one_more(printed, made, now, open[i], moved[i])
+    books.corrects_one_more(printed_words, made, now, open[i], moved[i])
   }
 
   prove every j in 0..open.size {
@@ -136,7 +141,7 @@ proof fn waiting_changes_are_placed(
     }
   } by {
     if open[i].paragraph() == open[j].paragraph() {
-      words = paragraph_in(printed, open[i].paragraph())
+      words = paragraph_in(printed_words, open[i].paragraph())
       if open[i].at < open[j].at {
         changes.stay_apart(words, made, open[i], open[j])
       } else {
@@ -177,7 +182,7 @@ spec fn are_fitted(located: [Fix?], obstacles: [Obstacle?], fixes: [Fix]) -> Boo
 }
 
 proof fn has_the_fixes_made(
-  printed: [List<Word>],
+  printed_text: [List<Word>],
   open: [Change],
   located: [Fix?],
   obstacles: [Obstacle?],
@@ -187,14 +192,15 @@ proof fn has_the_fixes_made(
   require are_fitted(located, obstacles, fixes), located.size == open.size
   require every change in made { open.has(change) }
   require every i in 0..open.size {
-    is_fix_if_typo(printed, open[i], located[i]) and made.has(open[i]) == (obstacles[i] is none)
+    is_fix_if_typo(printed_text, open[i], located[i])
+      and made.has(open[i]) == (obstacles[i] is none)
   }
 
-  claim are_fixes_for(printed, made, fixes)
+  claim are_fixes_for(printed_text, made, fixes)
 
   prove every i in 0..open.size {
     if obstacles[i] is none and located[i] is some(fix) {
-      fixes.has(fix) and typos.is_fix_for(printed, open[i], fix)
+      fixes.has(fix) and typos.is_fix_for(printed_text, open[i], fix)
     }
   }
 }
@@ -238,19 +244,19 @@ proof fn narrower_pages_hold(
 }
 
 proof fn narrow_fix_gives_the_page(
-  printed: [List<Word>],
+  printed_text: [List<Word>],
   made: [Change],
   text: [List<Word>],
   index: Int,
   fixed: [Word],
 ) {
-  require has_fixes(printed, made, index, fixed)
-  claim if has_narrow_fix(printed, made, text) {
-    fixed == text[index] and are_no_wider(printed[index], fixed)
+  require has_fixes(printed_text, made, index, fixed)
+  claim if has_narrow_fix(printed_text, made, text) {
+    fixed == text[index] and are_no_wider(printed_text[index], fixed)
   }
 
-  if has_narrow_fix(printed, made, text) {
-    typos.one_fix_is_the_change(printed, made[0], text, index, fixed)
+  if has_narrow_fix(printed_text, made, text) {
+    typos.one_fix_is_the_change(printed_text, made[0], text, index, fixed)
   }
 }
 
@@ -323,10 +329,10 @@ proof fn reads_alike_in_a_run(
   prove text[index + 1..] == run[index - first + 1..] + text[end..]
 }
 
-spec fn have_their_starts(printed: [Word], made: [Change], placed: [Made]) -> Bool {
+spec fn have_their_starts(printed_words: [Word], made: [Change], placed: [Made]) -> Bool {
   placed.size == made.size and every index, each in placed {
     each.change == made[index]
-      and each.start == offset_of(printed, made[index])
+      and each.start == offset_of(printed_words, made[index])
       and quoting.are_within(each.change, each.quoted)
   }
 }

@@ -193,8 +193,8 @@ fn follows_the_model(actions: [Action]) {
   for step, action in actions.list() + [Action.release] {
     match action {
       :draft(paragraph, at, more_found, more_added) => {
-        printed = text[paragraph - 1]
-        found = copy printed[2 * at % printed.size..].first_items(1 + more_found)
+        printed_words = text[paragraph - 1]
+        found = copy printed_words[2 * at % printed_words.size..].first_items(1 + more_found)
         replacement = List.filled_by(1 + more_added, index => "w{step}x{index}")
         reply = draft(chair, edition, paragraph, found.join(" "), replacement.join(" "))
         overlaps = open.any(other => other.found.any(word => found.has(word)))

@@ -19,8 +19,8 @@ const line_setting: [Str] = ["text", "space", "width"]
 fn expect_reprint(edition: Str, corrections: [(Int, Str, Str)], page: Int, was: Str, new: Str) {
   chair = the_chair()
   latest = chair.get(edition).int_at("latest_printing")
-  printed = read_book(chair, "{edition}/printings/{latest}", line_setting)
-  expect printed.count(was) == 1
+  before = read_book(chair, "{edition}/printings/{latest}", line_setting)
+  expect before.count(was) == 1
   for (paragraph, find, replacement) in corrections {
     expect draft(chair, edition, paragraph, find, replacement).status() == 201
   }
@@ -30,7 +30,7 @@ fn expect_reprint(edition: Str, corrections: [(Int, Str, Str)], page: Int, was: 
     expect report.int_at("fitted.size") == corrections.size
     expect report.json_at("changed_pages") == "[{page}]"
     expect report.json_at("plates") == "[\{\"number\":{page},\"pages\":[{page}]}]"
-    expect read_book(chair, path, line_setting) == printed.replace(was, new)
+    expect read_book(chair, path, line_setting) == before.replace(was, new)
     if path.ends_with("plan") {
       expect release(chair, edition).status() == 201
       kill()
