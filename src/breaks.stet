@@ -1,7 +1,7 @@
 // Sees a run of pages as one text and its `breaks`, which are the offsets where each page begins
 // and where the last one ends.
-import ./flow { same_exercises, whole_text, words_before }
-import ./words { has_exercise, Word }
+import ./flow { whole_text, words_before }
+import ./words { Word }
 
 pub spec fn offsets_of(pages: [List<Word>]) -> [Int] {
   range_list(0, pages.size + 1).map(index => words_before(pages, index))
@@ -46,22 +46,4 @@ pub fn cut(words: [Word], breaks: [Int], edit pages: [List<Word>]) {
 
     pages[index] = words[breaks[index]..breaks[index + 1]]
   }
-}
-
-pub fn have_same_exercises(one: [Word], other: [Word]) -> Bool {
-  claim result == same_exercises(one, other)
-  claim never panics
-
-  exercises_in(one) == exercises_in(other)
-}
-
-fn exercises_in(words: [Word]) -> Set<Int> {
-  claim every number: Int { result.has(number) == has_exercise(words, number) }
-
-  var numbers = Set<Int>()
-  for word in words {
-    if word.is_in_exercise() { numbers.add(word.paragraph.number) }
-  }
-
-  numbers
 }

@@ -1,6 +1,5 @@
 // Keeps a change to one page, however many it quotes.
 import ./books { has_found_at, replaced_at }
-import ./breaks
 import ./changes { Change }
 import ./flow { all_hold, all_words_fit, breaks_stay, exercises_stay, same_exercises, whole_text }
 import ./layouts { Layout, MaxLines }
@@ -80,7 +79,7 @@ pub fn on_one_page(
     earlier = was.size - later - page.size
     if page.size > 0 and earlier <= prefix and later <= suffix and earlier + later <= words.size {
       new = words[earlier..words.size - later]
-      if flow.can_hold(layout, limits[index], new) and breaks.have_same_exercises(page, new) {
+      if flow.can_have(layout, limits[index], page, new) {
         return quoted_pages[..index] + [copy new] + quoted_pages[index + 1..]
       }
     }

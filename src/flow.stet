@@ -60,13 +60,14 @@ pub spec fn is_solution(
 // Shares the words out so that each of these pages can hold its own, or says why there's no way to.
 // What doesn't fit is pushed toward the last page, and what's stuck then toward the first.
 pub fn share_out(layout: Layout, limits: [MaxLines], edit pages: [List<Word>]) -> Obstacle? {
-  proved require limits.size == pages.size
-  proved require all_words_fit(layout, pages) and exercises_are_whole(pages)
+  proved require limits.size == pages.size and all_words_fit(layout, pages)
   claim exercises_stay(old pages, pages)
   claim whole_text(pages) == whole_text(old pages) and all_words_fit(layout, pages)
   claim (result is none) == all_hold(layout, limits, pages)
-  claim result is none
-    or every other: List<List<Word>> { not is_solution(layout, limits, old pages, other) }
+  claim if result is not none and exercises_are_whole(old pages) {
+    every other: List<List<Word>> { not is_solution(layout, limits, old pages, other) }
+  }
+
   claim never panics
 
   for index in 1..pages.size {
@@ -93,7 +94,7 @@ pub fn share_out(layout: Layout, limits: [MaxLines], edit pages: [List<Word>]) -
     }
 
     invariant every other: List<List<Word>> {
-      if is_solution(layout, limits, old pages, other) {
+      if exercises_are_whole(old pages) and is_solution(layout, limits, old pages, other) {
         keeps_up(layout, limits, pages, other, index - 1)
       }
     }
@@ -103,7 +104,7 @@ pub fn share_out(layout: Layout, limits: [MaxLines], edit pages: [List<Word>]) -
     pull_back(layout, limits[index], edit pages[index - 1], edit pages[index])
     proof moving_a_break_keeps_the_text(before, pages, index)
     prove every other: List<List<Word>> {
-      if is_solution(layout, limits, old pages, other) {
+      if exercises_are_whole(old pages) and is_solution(layout, limits, old pages, other) {
         keeps_up(layout, limits, pages, other, index - 1)
       }
     } by {
@@ -112,7 +113,9 @@ pub fn share_out(layout: Layout, limits: [MaxLines], edit pages: [List<Word>]) -
   }
 
   prove every other: List<List<Word>> {
-    if is_solution(layout, limits, old pages, other) { all_hold(layout, limits, pages) }
+    if exercises_are_whole(old pages) and is_solution(layout, limits, old pages, other) {
+      all_hold(layout, limits, pages)
+    }
   } by {
     first_page_keeps_up(layout, limits, pages, other)
   }
@@ -135,6 +138,26 @@ pub fn can_hold(layout: Layout, limit: MaxLines, words: [Word]) -> Bool {
   claim never panics
 
   leading_that_fit(layout, limit, words) == words.size
+}
+
+// The page could have the new words in place of its own.
+pub fn can_have(layout: Layout, limit: MaxLines, page: [Word], new: [Word]) -> Bool {
+  proved require each_fits(layout, new)
+  claim result == (holds(layout, limit, new) and same_exercises(page, new))
+  claim never panics
+
+  can_hold(layout, limit, new) and exercises_in(page) == exercises_in(new)
+}
+
+fn exercises_in(words: [Word]) -> Set<Int> {
+  claim every number: Int { result.has(number) == has_exercise(words, number) }
+
+  var numbers = Set<Int>()
+  for word in words {
+    if word.is_in_exercise() { numbers.add(word.paragraph.number) }
+  }
+
+  numbers
 }
 
 // The page holds its words, or has passed on all that follow its last exercise.

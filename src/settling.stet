@@ -177,7 +177,8 @@ fn cheapest_to(
 
   var best: Size? = none
   for index, route in routes {
-    if not can_have(layout, limit, page, words, route.end, choice.offset) { continue }
+    new = words.slice(route.end, choice.offset) else continue
+    if not flow.can_have(layout, limit, page, new) { continue }
     cost = route.cost_with(choice, was_blank)
     if best is some(at) and routes[at].cost_with(choice, was_blank) <= cost { continue }
     best = index
@@ -196,26 +197,9 @@ fn Route.cost_with(self, choice: Choice, was_blank: Bool) -> Int {
     }
 }
 
-// The page could have the words from `start` to `end` in place of those that it has.
-fn can_have(
-  layout: Layout,
-  limit: MaxLines,
-  page: [Word],
-  words: [Word],
-  start: Int,
-  end: Int,
-) -> Bool {
-  proved require each_fits(layout, words)
-  claim result == could_have(layout, limit, page, words, start, end)
-  claim never panics
-
-  new = words.slice(start, end) else return false
-  flow.can_hold(layout, limit, new) and breaks.have_same_exercises(page, new)
-}
-
 // Where a break at this offset in the printed text could fall in the new `words`, without a word
 // changing pages. There may be a choice if a change quotes across it. These are only proposals,
-// which `can_have` checks.
+// which `cheapest_to` checks.
 fn own_choices(made: [Made], words: [Word], offset: Size) -> List<Choice> {
   spec own = offset + shift_at(made, offset)
   proved require every each in made { quoting.are_within(each.change, each.quoted) }

@@ -49,7 +49,7 @@ fn cheapest(
   before: [List<Word>],
   corrected: [List<Word>],
 ) -> List<List<Word>>? {
-  proved require all_words_fit(layout, corrected) and exercises_are_whole(corrected)
+  proved require all_words_fit(layout, corrected)
   proved require plates.size == limits.size == corrected.size == before.size
   proved require whole_text(before).size <= Size.max_items()
   claim if result is some(pages) {
@@ -211,7 +211,7 @@ fn shared_within(
   words: [Word],
   corrected: [List<Word>],
 ) -> List<List<Word>>? {
-  proved require all_words_fit(layout, corrected) and exercises_are_whole(corrected)
+  proved require all_words_fit(layout, corrected)
   proved require run.first < run.end <= corrected.size == limits.size
   proved require words == whole_text(corrected) and offsets.size == corrected.size + 1
   claim if result is some(pages) {
@@ -224,19 +224,17 @@ fn shared_within(
   if not breaks.can_be_cut(words, offsets) { return none }
   var pages = List.filled(corrected.size, List<Word>())
   breaks.cut(words, offsets, edit pages)
-  if any index, page in pages { not breaks.have_same_exercises(corrected[index], page) } {
-    return none
-  }
-
   spec confined = pages
   _ = flow.share_out(layout, limits[first..end], edit pages[first..end])
   prove pages == confined[..first] + pages[first..end] + confined[end..]
   proof flow.replacing_a_run(confined, first, end, pages[first..end])
   proof flow.run_is_a_slice(confined, first, end)
   prove whole_text(pages) == whole_text(confined)
+  proof flow.words_fit_by_page(layout, corrected)
+  proof flow.words_fit_by_page(layout, pages)
+  for index, page in pages {
+    if not flow.can_have(layout, limits[index], corrected[index], page) { return none }
+  }
 
-  // Each page is a part of the words, which all fit.
-  prove each_fits(layout, whole_text(pages))
-  prove all_words_fit(layout, pages)
-  if flow.can_all_hold(layout, limits, pages) { pages } else { none }
+  pages
 }

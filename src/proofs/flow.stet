@@ -35,6 +35,10 @@ pub proof fn page_is_a_slice(pages: [List<Word>], index: Int) {
   claim 0 <= start <= stop <= text.size and pages[index] == text[start..stop]
 }
 
+pub proof fn words_fit_by_page(layout: Layout, pages: [List<Word>]) {
+  claim all_words_fit(layout, pages) == each_fits(layout, whole_text(pages))
+}
+
 pub proof fn pages_start_alike(before: [List<Word>], after: [List<Word>], index: Int) {
   require breaks_stay(before, after), 0 <= index <= after.size
   claim words_before(after, index) == words_before(before, index)
