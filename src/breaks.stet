@@ -7,10 +7,15 @@ pub spec fn offsets_of(pages: [List<Word>]) -> [Int] {
   range_list(0, pages.size + 1).map(index => words_before(pages, index))
 }
 
+pub spec fn are_breaks_of(pages: [List<Word>], breaks: [Size]) -> Bool {
+  breaks.size == pages.size + 1
+    and breaks[0] == 0
+    and every index, page in pages { breaks[index + 1] == breaks[index] + page.size }
+}
+
 pub fn breaks_of(pages: [List<Word>]) -> List<Size> {
   proved require whole_text(pages).size <= Size.max_items()
-  claim result.size == pages.size + 1 and result[0] == 0
-  claim every index, page in pages { result[index + 1] == result[index] + page.size }
+  claim are_breaks_of(pages, result)
   claim every index, offset in result {
     offset == words_before(pages, index) <= whole_text(pages).size
   }

@@ -1,7 +1,7 @@
 // Chooses the pages that take what a correction's own can't hold, so as to replace the fewest
 // plates.
 import ./books { exercises_are_whole }
-import ./breaks { breaks_of }
+import ./breaks { are_breaks_of, breaks_of }
 import ./flow { all_hold, all_words_fit, is_solution, Obstacle, whole_text }
 import ./layouts { Layout, MaxLines }
 import ./words { each_fits, Word }
@@ -59,65 +59,80 @@ fn cheapest(
   claim never panics
 
   words = corrected.flatten()
-  (own, was) = (breaks_of(corrected), breaks_of(before))
+  own = breaks_of(corrected)
   leeways = own.map(offset => leeway(words, offset))
-  is_edited = List.filled_by(before.size, index => corrected[index] != before[index])
+  edited =
+    List.filled_by(before.size, index => index).filter(index => corrected[index] != before[index])
 
   // Words that were added at a page's foot or head can all go on its neighbor, and leave it as it
   // was before. That may leave a line short, so it's only done to save a plate.
-  runs = shortest_runs(layout, limits, words, leeways, corrected, leaves_edits_out: false)
-    + shortest_runs(layout, limits, words, leeways, before, leaves_edits_out: true)
+  was = breaks_of(before)
+  with_edits = Outside { pages: corrected, breaks: own, changed: edited, displaced: [] }
+  as_before = Outside { pages: before, breaks: was, changed: [], displaced: edited }
+  runs = shortest_runs(layout, limits, words, leeways, with_edits)
+    + shortest_runs(layout, limits, words, leeways, as_before)
 
-  for run in runs.sorted_by(run => run.cost(is_edited, limits, plates, spoiled_plates)) {
-    offsets = run.breaks(if run.leaves_edits_out { was[..] } else { own[..] }, own)
-    if shared_within(layout, limits, run, offsets, words, corrected) is some(pages) { return pages }
+  priced = runs.map(run => (run.cost(limits, plates, spoiled_plates), run))
+  for (_, run) in priced.sorted_by(((cost, _)) => cost) {
+    if shared_within(layout, limits, run, run.breaks(own), words, corrected) is some(pages) {
+      return pages
+    }
   }
 
   none
 }
 
-// The indexes of neighboring pages, up to but not including `end`. The other pages have their own
-// corrected words, unless it `leaves_edits_out` and they're as they were before.
-data Run { first: Size, end: Size, leaves_edits_out: Bool }
+// The words that pages are left with if they're outside a run.
+data Outside {
+  pages: [List<Word>],
+  breaks: [Size],
+  changed: [Int],    // The indexes of those that aren't as they were before the correction.
+  displaced: [Int],  // Of those that go without their edits, which the run has to take.
+}
 
-// For each page that could begin one, from the last, the shortest run that can hold what's left of
-// `words` when the other pages are as in `outside`. `leeways` has one for each page break.
+// The indexes of neighboring pages, up to but not including `end`.
+data Run { first: Size, end: Size, outside: Outside }
+
+// For each page that could begin one, from the last, the shortest run that can hold what the other
+// pages leave of `words`. `leeways` has one for each page break.
 fn shortest_runs(
   layout: Layout,
   limits: [MaxLines],
   words: [Word],
   leeways: [Leeway],
-  outside: [List<Word>],
-  leaves_edits_out: Bool,
+  outside: Outside,
 ) -> List<Run> {
-  proved require each_fits(layout, words) and whole_text(outside).size <= Size.max_items()
-  proved require outside.size == limits.size and leeways.size == outside.size + 1
-  claim every run in result { run.first < run.end <= outside.size }
+  proved require each_fits(layout, words) and are_breaks_of(outside.pages, outside.breaks)
+  proved require outside.pages.size == limits.size and leeways.size == limits.size + 1
+  claim every run in result {
+    run.first < run.end <= limits.size and run.outside == outside
+  }
+
   claim never panics
 
-  starts = breaks_of(outside)
-  growth = words.size - starts[outside.size]
-  last_needed = List.filled_by(outside.size, index => index).find_last_where(index => {
-    not stands(layout, limits[index], outside[index], words, starts[index] + growth)
+  Outside { pages, breaks: starts, .. } = outside
+  growth = words.size - starts[pages.size]
+  last_needed = List.filled_by(pages.size, index => index).find_last_where(index => {
+    not stands(layout, limits[index], pages[index], words, starts[index] + growth)
   }) else 0
 
   var runs = List<Run>()
-  for first in 0..outside.size {
+  for first in 0..pages.size {
     invariant starts[first] <= words.size
 
     // Each page takes as many words as it can.
     var reach = starts[first]
-    for last in first..outside.size {
+    for last in first..pages.size {
       taken = flow.leading_that_fit(layout, limits[last], words[reach..])
       reach = min(reach + taken, leeways[last + 1].latest)
       if reach < leeways[last + 1].earliest { break }
       if last >= last_needed and reach >= starts[last + 1] + growth {
-        runs.push(Run { first, end: last + 1, leaves_edits_out })
+        runs.push(Run { first, end: last + 1, outside })
         break
       }
     }
 
-    if not stands(layout, limits[first], outside[first], words, starts[first]) { break }
+    if not stands(layout, limits[first], pages[first], words, starts[first]) { break }
   }
 
   runs.reversed()
@@ -152,50 +167,36 @@ fn leeway(words: [Word], offset: Size) -> Leeway {
 // The plates that it would add to the list come first, then how far it takes added words from a
 // page that it leaves out. Prose crosses a page that's all pictures without changing it, so that
 // costs nothing.
-fn Run.cost(
-  self,
-  is_edited: [Bool],
-  limits: [MaxLines],
-  plates: [Int],
-  spoiled_plates: Set<Int>,
-) -> (Int, Int, Int) {
-  proved require is_edited.size == limits.size == plates.size
+fn Run.cost(self, limits: [MaxLines], plates: [Int], spoiled_plates: Set<Int>) -> (Int, Int, Int) {
+  proved require @first < @end <= limits.size == plates.size
+  proved require every index in @outside.changed + @outside.displaced { 0 <= index < limits.size }
   claim never panics
 
-  changed = List.filled_by(limits.size, index => index).filter(index => {
-    if @first <= index < @end {
-      limits[index] > 0
-    } else {
-      is_edited[index] and not @leaves_edits_out
-    }
-  })
-
+  within = List.filled_by(@end - @first, at => @first + at).filter(index => limits[index] > 0)
+  changed = within + @outside.changed.filter(index => not (@first <= index < @end))
   added = Set.of(changed.map(index => plates[index])).count(plate => not spoiled_plates.has(plate))
-  first_edit = is_edited.find(true) else @first
-  last_edit = is_edited.find_last(true) else @first
-  distance = if @leaves_edits_out {
-    max(max(@first - first_edit, last_edit + 1 - @end), 0)
-  } else {
-    0
-  }
 
+  first_displaced = @outside.displaced.first() else @first
+  last_displaced = @outside.displaced.last() else @first
+  distance = max(max(@first - first_displaced, last_displaced + 1 - @end), 0)
   (added, distance, changed.size)
 }
 
-// The breaks that leave the other pages with their sizes in `outside`, and are as near to their
-// `own` as can be within the run.
-fn Run.breaks(self, outside: [Size], own: [Size]) -> List<Int> {
-  proved require @first < @end < own.size and outside.size == own.size
+// The breaks that leave the outside pages with their sizes, and are as near to their `own` as can
+// be within the run.
+fn Run.breaks(self, own: [Size]) -> List<Int> {
+  proved require @first < @end < own.size and @outside.breaks.size == own.size
   claim result.size == own.size
   claim never panics
 
-  growth = own[own.size - 1] - outside[own.size - 1]
-  (start, stop) = (outside[@first], outside[@end] + growth)
+  fixed = @outside.breaks
+  growth = own[own.size - 1] - fixed[own.size - 1]
+  (start, stop) = (fixed[@first], fixed[@end] + growth)
   List.filled_by(own.size, index => {
     if index <= @first {
-      outside[index]
+      fixed[index]
     } else if index >= @end {
-      outside[index] + growth
+      fixed[index] + growth
     } else {
       min(max(own[index], start), stop)
     }
