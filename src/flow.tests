@@ -1,4 +1,3 @@
-import ./resetting { passages_of }
 import ./samples { small_layout, words_of }
 import ./words
 
@@ -49,7 +48,7 @@ fn can_be_shared(layout: Layout, limits: [MaxLines], all: [Word], first: Int, se
       crossing = all[min(a, first)..max(a, first)] + all[min(b, second)..max(b, second)]
       if crossing.any(word => word.is_in_exercise()) { continue }
       needed = [all[..a], all[a..b], all[b..]].map(page => {
-        passages_of(page).sum(passage => lines.fewest_lines(layout, passage))
+        page.chunks_by(word => word.paragraph).sum(passage => lines.fewest_lines(layout, passage))
       })
 
       if [0, 1, 2].all(index => needed[index] <= limits[index]) { return true }

@@ -1,0 +1,21 @@
+// Shows that nobody goes without if there are lines enough for all.
+part of budgets
+
+pub proof fn all_are_served(limit: Int, given: [Size], wanted: [Size]) {
+  require given.size == wanted.size
+  require every i in 0..given.size {
+    given[i] <= wanted[i] and is_served(given[i], wanted[i], limit - given.sum())
+  }
+
+  claim if wanted.sum() <= limit { given == wanted }
+
+  prove every i in 0..given.size { wanted[i] - given[i] <= wanted.sum() - given.sum() } by {
+    leaves_room_for(given, wanted, i)
+  }
+}
+
+proof fn leaves_room_for(given: [Size], wanted: [Size], index: Int) {
+  require given.size == wanted.size, 0 <= index < given.size
+  require every i in 0..given.size { given[i] <= wanted[i] }
+  claim wanted[index] - given[index] <= wanted.sum() - given.sum()
+}
