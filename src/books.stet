@@ -3,7 +3,7 @@ part proofs/books
 
 import ./changes { are_apart, Change, corrected, is_at }
 import ./flow
-import ./layouts { Layout }
+import ./layouts { Layout, MaxLines }
 import ./lines { words_on }
 import ./pages { Page, words_in }
 import ./words { each_fits, has_exercise, Word }
@@ -25,6 +25,10 @@ pub spec fn are_placed(layout: Layout, text: [Word], open: [Change]) -> Bool {
 }
 
 pub spec fn words_by_page(book: [Page]) -> [List<Word>] { book.map(page => words_on(page.lines)) }
+
+pub spec fn limits_of(layout: Layout, book: [Page]) -> [MaxLines] {
+  book.map(page => page.max_lines else layout.lines_per_page)
+}
 
 pub spec fn is_in_order(text: [Word]) -> Bool {
   every j in 0..text.size {
@@ -70,6 +74,11 @@ pub spec fn has_found_at(text: [Word], offset: Int, change: Change) -> Bool {
 pub spec fn replaced_at(text: [Word], offset: Int, change: Change) -> [Word] {
   if not has_found_at(text, offset, change) { return text }
   text[..offset] + change.replacement + text[offset + change.found.size..]
+}
+
+pub spec fn has_change(before: [List<Word>], change: Change, after: [List<Word>]) -> Bool {
+  text = flow.whole_text(before)
+  flow.whole_text(after) == replaced_at(text, offset_of(text, change), change)
 }
 
 pub fn can_be_planned(layout: Layout, book: [Page], open: [Change]) -> Bool {

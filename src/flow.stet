@@ -36,6 +36,13 @@ pub spec fn all_hold(layout: Layout, limits: [MaxLines], pages: [List<Word>]) ->
     and every index in 0..pages.size { holds(layout, limits[index], pages[index]) }
 }
 
+pub spec fn can_be_set(layout: Layout, limits: [MaxLines], text: [List<Word>]) -> Bool {
+  text.size <= books.max_pages
+    and all_words_fit(layout, text)
+    and exercises_are_whole(text)
+    and all_hold(layout, limits, text)
+}
+
 pub spec fn words_before(pages: [List<Word>], index: Int) -> Int {
   whole_text(pages[..index.clamp(0, pages.size)]).size
 }

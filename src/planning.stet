@@ -2,26 +2,29 @@
 part proofs/planning
 
 import ./books {
-  are_placed, exercises_are_whole, has_found_at, is_corrected, is_in_order, is_sound, offset_of,
-  paragraph_in, replaced_at, words_by_page,
+  are_placed, is_corrected, is_in_order, is_sound, limits_of, offset_of, paragraph_in,
+  words_by_page,
 }
 import ./breaks { breaks_of, offsets_of }
 import ./changes { are_apart, Change, is_at, is_moved, new_start }
-import ./containing { can_take, differ_on_one_page }
+import ./containing { differ_on_one_page }
 import ./flow {
-  all_hold, all_words_fit, breaks_stay, exercises_stay, is_on_page, is_solution, Obstacle,
-  same_exercises, whole_text, words_before,
+  can_be_set, exercises_stay, is_on_page, is_solution, Obstacle, same_exercises, whole_text,
+  words_before,
 }
 import ./layouts { Layout, MaxLines }
 import ./lines { holds, words_on }
+import ./making { has_no_room, is_containable }
 import ./pages { Page, words_in }
 import ./plates { Plating }
-import ./quoting { QuotedWord }
+import ./quoting
 import ./resetting { keeps_fixed_lines, keeps_unchanged_lines, wastes_no_lines }
 import ./settling { Made }
-import ./spilling { nearby_pages }
-import ./splicing { is_place, Place }
-import ./typos { are_fixes_for, Fix, has_fixes, is_fix_if_typo, is_mended, moves_no_word, Next }
+import ./splicing
+import ./typos {
+  are_fixes_for, Fix, has_fixes, has_narrow_fix, is_fix_if_typo, is_mended, is_one_narrow_fix,
+  moves_no_word, Next,
+}
 import ./words { all_measured, are_no_wider, each_fits, Paragraph, Word }
 
 // `page` is where the correction begins in the new printing. It has to wait if there's an obstacle.
@@ -156,7 +159,7 @@ pub fn plan(layout: Layout, plating: Plating, printed: [Page], changes: [Change]
   }
 
   // Typos are found before any word has moved, since they're fixed in the printed lines.
-  proof can_be_counted(layout, limits, text)
+  proof flow.can_be_counted(layout, limits, text)
   located = changes.map(change => typos.fix_for(text, change))
   (made, obstacles) = fit_all(layout, limits, plating, edit text, changes)
   prove every index in 0..changes.size { has_start(whole_text(text), changes[index], made) } by {
@@ -164,7 +167,7 @@ pub fn plan(layout: Layout, plating: Plating, printed: [Page], changes: [Change]
     starts_in_its_paragraph(words_in(printed), made, whole_text(text), changes[index])
   }
 
-  proof can_be_counted(layout, limits, text)
+  proof flow.can_be_counted(layout, limits, text)
   moved = changes.map(change => change.after(made))
   outcomes = List.filled_by(changes.size, index => {
     Outcome { page: page_of(text, moved[index]), obstacle: obstacles[index] }
@@ -196,27 +199,6 @@ pub fn plan(layout: Layout, plating: Plating, printed: [Page], changes: [Change]
   }
 }
 
-pub spec fn limits_of(layout: Layout, book: [Page]) -> [MaxLines] {
-  book.map(page => page.max_lines else layout.lines_per_page)
-}
-
-// There's just one change, and it's a typo fix whose new word is no wider than the old.
-pub spec fn is_one_narrow_fix(changes: [Change]) -> Bool {
-  changes.size == 1 and is_narrow_fix(changes[0])
-}
-
-spec fn is_narrow_fix(change: Change) -> Bool {
-  typos.is_typo_fix(change) and are_no_wider(change.found, change.replacement)
-}
-
-// `after` has such a fix, and no word has changed pages.
-spec fn has_narrow_fix(before: [List<Word>], made: [Change], after: [List<Word>]) -> Bool {
-  is_one_narrow_fix(made)
-    and has_found_at(whole_text(before), offset_of(whole_text(before), made[0]), made[0])
-    and has_change(before, made[0], after)
-    and breaks_stay(before, after)
-}
-
 // There's just one change, and one of the pages that it quotes has room for all that it changes.
 pub spec fn is_lone_and_containable(
   layout: Layout,
@@ -225,22 +207,6 @@ pub spec fn is_lone_and_containable(
   changes: [Change],
 ) -> Bool {
   changes.size == 1 and is_containable(layout, limits, text, changes[0])
-}
-
-spec fn is_containable(
-  layout: Layout,
-  limits: [MaxLines],
-  text: [List<Word>],
-  change: Change,
-) -> Bool {
-  offset = offset_of(whole_text(text), change)
-  any index in 0..text.size {
-    words_before(text, index) < offset + change.found.size
-      and offset < words_before(text, index + 1)
-      and any page: List<Word> {
-        can_take(layout, limits, text, index, page, replaced_at(whole_text(text), offset, change))
-      }
-  }
 }
 
 // If the new words could be shared out with each on its own page, that's how `after` has them.
@@ -300,13 +266,6 @@ fn page_of(text: [List<Word>], change: Change) -> Int {
 
   (index, _) = splicing.position(text, change.paragraph(), change.at)
   index + 1
-}
-
-spec fn can_be_set(layout: Layout, limits: [MaxLines], text: [List<Word>]) -> Bool {
-  text.size <= books.max_pages
-    and all_words_fit(layout, text)
-    and exercises_are_whole(text)
-    and all_hold(layout, limits, text)
 }
 
 // Returns the changes that it made, and each one's obstacle.
@@ -406,13 +365,20 @@ fn fit_all(
       if obstacles[index] is none { continue }
       proof is_apart_from_the_rest(changes, made, index)
       proof starts_in_its_paragraph(printed_words, made, whole_text(text), changes[index])
-      proof can_be_counted(layout, limits, text)
+      proof flow.can_be_counted(layout, limits, text)
       change = changes[index].after(made)
       proof books.corrects_one_more(printed_words, made, whole_text(text), changes[index], change)
       prove made.size > 0 or change == changes[index]
       proof books.finds_the_words(whole_text(text), change)
-      obstacles[index] =
-        make_change(layout, limits, plating, edit text, edit spoiled_plates, change, quoted[index])
+      obstacles[index] = making.make_change(
+        layout,
+        limits,
+        plating,
+        edit text,
+        edit spoiled_plates,
+        change,
+        quoted[index],
+      )
       if obstacles[index] is not none { continue }
       made.push(changes[index])
       placed.push(Made { start: starts[index], change: changes[index], quoted: quoted[index] })
@@ -456,135 +422,6 @@ fn length_of(layout: Layout, words: [Word]) -> i128 {
   claim never panics
 
   words.sum(word => i128(word.width + layout.space.tightest))
-}
-
-// Makes the change, if the pages near it can hold it.
-fn make_change(
-  layout: Layout,
-  limits: [MaxLines],
-  plating: Plating,
-  edit text: [List<Word>],
-  edit spoiled_plates: Set<Int>,
-  change: Change,
-  quoted: [QuotedWord],
-) -> Obstacle? {
-  proved require is_in_order(whole_text(text))
-  proved require is_at(paragraph_in(whole_text(text), change.paragraph()), change)
-  proved require can_be_set(layout, limits, text) and each_fits(layout, change.replacement)
-  proved require quoting.are_within(change, quoted)
-  claim never panics
-  claim can_be_set(layout, limits, text) and exercises_stay(old text, text)
-  claim if result is not none { text == old text }
-  claim if result is none { has_change(old text, change, text) }
-  claim if result is not none { has_no_room(layout, limits, text, change) }
-  claim far_pages_stay(old text, change, text)
-  claim if is_narrow_fix(change) { result is none and breaks_stay(old text, text) }
-
-  claim if is_containable(layout, limits, old text, change) {
-    result is none and differ_on_one_page(old text, text)
-  }
-
-  proof can_be_counted(layout, limits, text)
-  place = splicing.place_of(text, change)
-  (own_first, own_end) = (place.first_page, place.last_page + 1)
-  (own_limits, quoted_pages) = (limits[own_first..own_end], text[own_first..own_end])
-  proof run_has_the_words(text, change, place, own_first, own_end)
-  proof quoted_pages_can_take_it(layout, limits, text, change, place)
-  if containing.on_one_page(layout, own_limits, quoted_pages, place.start, change)
-      is some(contained) {
-    proof changing_a_run_changes_the_text(text, change, place, own_first, own_end, contained)
-    write_back(plating, edit text, edit spoiled_plates, own_first, contained)
-    return none
-  }
-
-  first = max(place.first_page - nearby_pages, 0)
-  end = min(place.last_page + 1 + nearby_pages, text.size)
-  nearby = text[first..end]
-
-  var trial = copy nearby
-  proof flow.run_is_a_slice(text, first, end)
-  splicing.splice(edit trial, place.first_page - first, place.start, change, quoted)
-  spec offset = words_before(nearby, place.first_page - first) + place.start
-  proof spliced_words_fit(layout, nearby, offset, change, trial)
-  proof narrower_pages_hold(layout, limits[first..end], nearby, offset, change, trial)
-
-  plates = List.filled_by(nearby.size, index => plating.plate_of(first + index + 1))
-  if spilling.make_room(layout, limits[first..end], plates, spoiled_plates, nearby, edit trial)
-      is some(obstacle) {
-    return obstacle
-  }
-
-  proof changing_a_run_changes_the_text(text, change, place, first, end, trial)
-  write_back(plating, edit text, edit spoiled_plates, first, trial)
-  none
-}
-
-// Every page that's more than two from the change's words has just the words that it had.
-spec fn far_pages_stay(before: [List<Word>], change: Change, after: [List<Word>]) -> Bool {
-  after.size == before.size and any place: Place {
-    is_place(before, change, place) and every index in 0..before.size {
-      place.first_page - 2 <= index <= place.last_page + 2 or after[index] == before[index]
-    }
-  }
-}
-
-// No page breaks within two pages of the change would let it be made.
-pub spec fn has_no_room(
-  layout: Layout,
-  limits: [MaxLines],
-  text: [List<Word>],
-  change: Change,
-) -> Bool {
-  limits.size == text.size and any place: Place {
-    is_place(text, change, place) and {
-      first = max(place.first_page - 2, 0)
-      end = min(place.last_page + 3, text.size)
-      nearby = text[first..end]
-      cannot_take(
-        layout,
-        limits[first..end],
-        nearby,
-        words_before(nearby, place.first_page - first) + place.start,
-        change,
-      )
-    }
-  }
-}
-
-spec fn cannot_take(
-  layout: Layout,
-  limits: [MaxLines],
-  nearby: [List<Word>],
-  offset: Int,
-  change: Change,
-) -> Bool {
-  not any other: List<List<Word>> {
-    whole_text(other) == replaced_at(whole_text(nearby), offset, change)
-      and exercises_stay(nearby, other)
-      and all_hold(layout, limits, other)
-  }
-}
-
-spec fn has_change(before: [List<Word>], change: Change, after: [List<Word>]) -> Bool {
-  text = whole_text(before)
-  whole_text(after) == replaced_at(text, offset_of(text, change), change)
-}
-
-fn write_back(
-  plating: Plating,
-  edit text: [List<Word>],
-  edit spoiled_plates: Set<Int>,
-  first: Size,
-  trial: [List<Word>],
-) {
-  proved require first + trial.size <= text.size
-  claim text == (old text)[..first] + trial + (old text)[first + trial.size..]
-
-  for offset, page in trial {
-    if text[first + offset] == page { continue }
-    text[first + offset] = page
-    spoiled_plates.add(plating.plate_of(first + offset + 1))
-  }
 }
 
 fn fitted_fixes(located: [Fix?], obstacles: [Obstacle?]) -> List<Fix> {

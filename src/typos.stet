@@ -1,7 +1,7 @@
 // Fixes typos as a compositor would, by touching only the lines that have them.
 part proofs/typos
 
-import ./books { is_in_order, offset_of, paragraph_in, replaced_at }
+import ./books { has_change, has_found_at, is_in_order, offset_of, paragraph_in, replaced_at }
 import ./changes { Change, is_at }
 import ./flow { breaks_stay, whole_text, words_before }
 import ./layouts { Layout }
@@ -12,6 +12,23 @@ import ./words { are_no_wider, Paragraph, Word }
 
 pub spec fn is_typo_fix(change: Change) -> Bool {
   any at in 0..change.found.size { swaps(change, at) }
+}
+
+pub spec fn is_narrow_fix(change: Change) -> Bool {
+  is_typo_fix(change) and are_no_wider(change.found, change.replacement)
+}
+
+// There's just one change, and it's a typo fix whose new word is no wider than the old.
+pub spec fn is_one_narrow_fix(changes: [Change]) -> Bool {
+  changes.size == 1 and is_narrow_fix(changes[0])
+}
+
+// `after` has such a fix, and no word has changed pages.
+pub spec fn has_narrow_fix(before: [List<Word>], made: [Change], after: [List<Word>]) -> Bool {
+  is_one_narrow_fix(made)
+    and has_found_at(whole_text(before), offset_of(whole_text(before), made[0]), made[0])
+    and has_change(before, made[0], after)
+    and breaks_stay(before, after)
 }
 
 // The change swaps the word with this index and only quotes its others.

@@ -67,6 +67,24 @@ pub proof fn replacing_a_run(before: [List<Word>], first: Int, end: Int, run: [L
   run_is_a_slice(before, first, end)
 }
 
+// No count of the book's words overflows.
+pub proof fn can_be_counted(layout: Layout, limits: [MaxLines], text: [List<Word>]) {
+  require can_be_set(layout, limits, text)
+  claim whole_text(text).size <= Size.max_items()
+
+  prove every page in text { page.size <= 1 << 30 } by { lines.limits_the_words(layout, page) }
+
+  pages_add_up(text)
+}
+
+proof fn pages_add_up(text: [List<Word>]) {
+  require every page in text { page.size <= 1 << 30 }
+  claim whole_text(text).size <= text.size * (1 << 30)
+  decreases text.size
+
+  if text.size > 0 { pages_add_up(text[..text.size - 1]) }
+}
+
 // Sharing out is on course to do as well as `other`. The pages after `at` hold their words, and
 // page `at` does too, or else ends no later than it does in `other`.
 spec fn keeps_up(

@@ -46,7 +46,7 @@ pub proof fn one_fix_is_the_change(
   require is_typo_fix(change),
     has_fixes(printed_text, [change], page, words),
     breaks_stay(printed_text, text)
-  require books.has_found_at(
+  require has_found_at(
     whole_text(printed_text),
     offset_of(whole_text(printed_text), change),
     change,
