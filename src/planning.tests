@@ -56,8 +56,12 @@ test "printing after printing, the text has just the corrections that fit" (seed
   layout = Layout { ..small_layout(), lines_per_page: 3 + rng.below(6) }
   texts = List.filled_by(1 + rng.below(12), _ => {
     (mark, most) = if rng.below(3) == 0 { ("*1 ", 2) } else { ("", 25) }
-    drawn =
-      drawn_words(edit rng, :letters, Paragraph { number: 1, kind: :prose }, 1 + rng.below(most))
+    drawn = drawn_words(
+      edit rng,
+      :letters,
+      words.Paragraph { number: 1, kind: :prose },
+      1 + rng.below(most),
+    )
     mark + words.joined(drawn)
   })
 

@@ -130,23 +130,6 @@ proof fn has_the_fixes_made(
   }
 }
 
-proof fn narrow_fix_gives_the_page(
-  printed_text: [List<Word>],
-  made: [Change],
-  text: [List<Word>],
-  index: Int,
-  fixed: [Word],
-) {
-  require has_fixes(printed_text, made, index, fixed)
-  claim if has_narrow_fix(printed_text, made, text) {
-    fixed == text[index] and are_no_wider(printed_text[index], fixed)
-  }
-
-  if has_narrow_fix(printed_text, made, text) {
-    typos.one_fix_is_the_change(printed_text, made[0], text, index, fixed)
-  }
-}
-
 spec fn have_their_starts(printed_words: [Word], made: [Change], placed: [Made]) -> Bool {
   placed.size == made.size and every index, each in placed {
     each.change == made[index]
