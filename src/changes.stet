@@ -113,14 +113,15 @@ pub fn Change.overlaps(self, other: Change) -> Bool {
 }
 
 // The same change, for the text in which these others have been made. None may overlap it.
-pub fn Change.after(self, made: [Change]) -> Change {
-  proved require 0 <= new_start(self, made) <= Size.max_items()
+pub fn Change.after(self, made: [read Change]) -> Change {
+  spec others = made.map(other => other)
+  proved require 0 <= new_start(self, others) <= Size.max_items()
   claim never panics
-  claim is_moved(self, made, result)
+  claim is_moved(self, others, result)
 
   var at = i128(@at)
   for index, other in made {
-    invariant at == shifted(@paragraph(), @at, made[..index])
+    invariant at == shifted(@paragraph(), @at, others[..index])
 
     if other.paragraph() == @paragraph() and other.at < @at {
       at += other.replacement.size - other.found.size

@@ -11,6 +11,7 @@ import ./resetting { keeps_fixed_lines, keeps_unchanged_lines, wastes_no_lines }
 import ./typos { are_fixes_for, Fix, has_fixes, has_narrow_fix, is_mended, moves_no_word, Next }
 import ./words { are_no_wider, each_fits, Paragraph, Word }
 
+// `text` has each page's new words, and `fixes` are the typo fixes among the changes in `made`.
 pub fn set_changed_pages(
   layout: Layout,
   printed: [Page],

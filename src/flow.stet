@@ -1,6 +1,6 @@
 // Moves prose across page breaks, when a page can't hold its words even at the tightest spacing.
-// Here a page is only its words, which are broken into lines once they've settled. Beside the
-// pages goes a list of `limits`, with the most lines that each may have.
+// Here a page is only its words, which are broken into lines afterward. Beside the pages goes
+// a list of `limits`, with the most lines that each may have.
 part proofs/flow
 
 import ./books { exercises_are_whole }

@@ -45,6 +45,8 @@ pub fn make_change(
   }
 
   proof flow.can_be_counted(layout, limits, text)
+
+  // One of the pages that it quotes may be able to take it alone.
   place = splicing.place_of(text, change)
   (own_first, own_end) = (place.first_page, place.last_page + 1)
   (own_limits, quoted_pages) = (limits[own_first..own_end], text[own_first..own_end])
@@ -57,6 +59,7 @@ pub fn make_change(
     return none
   }
 
+  // If not, it's tried on a copy of the pages near it, so that waiting changes nothing.
   first = max(place.first_page - nearby_pages, 0)
   end = min(place.last_page + 1 + nearby_pages, text.size)
   nearby = text[first..end]
@@ -79,6 +82,7 @@ pub fn make_change(
   none
 }
 
+// Puts these pages in the text from `first` on, and notes the plates of those that differ.
 fn write_back(
   plating: Plating,
   edit text: [List<Word>],

@@ -11,7 +11,7 @@ pub spec fn are_within(change: Change, quoted: [QuotedWord]) -> Bool {
   every word in quoted { word.replacement < change.replacement.size }
 }
 
-// A quoted word is worth one more if the next is the same too. That only settles ties, since no
+// A quoted word is worth one more if the next is the same too. That only breaks ties, since no
 // correction has this many words.
 const word_worth = 4_096
 

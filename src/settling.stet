@@ -4,6 +4,7 @@ part proofs/settling
 
 import ./books
 import ./breaks { breaks_of, offsets_of }
+import ./candidates { Candidate }
 import ./changes { Change }
 import ./flow { all_hold, all_words_fit, is_solution, same_exercises, whole_text, words_before }
 import ./layouts { Layout, MaxLines }
@@ -11,24 +12,18 @@ import ./lines { holds }
 import ./quoting { QuotedWord }
 import ./words { each_fits, Word }
 
-// A change that has been made. `start` is its offset in the printed text.
-pub data Made { start: Size, change: read Change, quoted: [QuotedWord] }
-
-fn Made.end(self) -> Int { @start + @change.found.size }
-fn Made.growth(self) -> Int { @change.replacement.size - @change.found.size }
-
 // No change quotes across any of these printed breaks, and `breaks` are between the same words.
-pub spec fn are_own(printed_breaks: [Size], made: [Made], breaks: [Int]) -> Bool {
+pub spec fn are_own(printed_breaks: [Size], made: [Candidate], breaks: [Int]) -> Bool {
   breaks.size == printed_breaks.size and every index, offset in printed_breaks {
     not is_quoted(made, offset) and breaks[index] == offset + shift_at(made, offset)
   }
 }
 
-spec fn is_quoted(made: [Made], offset: Int) -> Bool {
+spec fn is_quoted(made: [Candidate], offset: Int) -> Bool {
   any each in made { each.start < offset < each.start + each.change.found.size }
 }
 
-pub spec fn shift_at(made: [Made], offset: Int) -> Int {
+pub spec fn shift_at(made: [Candidate], offset: Int) -> Int {
   made.sum(each => {
     Change { found, replacement, .. } = each.change
     if each.start + found.size <= offset { replacement.size - found.size } else { 0 }
@@ -42,7 +37,7 @@ pub fn settle(
   layout: Layout,
   limits: [MaxLines],
   printed_breaks: [Size],
-  made: [Made],
+  made: [Candidate],
   edit text: [List<Word>],
 ) -> Bool {
   proved require text.size <= books.max_pages and printed_breaks.size == text.size + 1
@@ -200,7 +195,7 @@ fn Route.cost_with(self, choice: Choice, was_blank: Bool) -> Int {
 // Where a break at this offset in the printed text could fall in the new `words`, without a word
 // changing pages. There may be a choice if a change quotes across it. These are only proposals,
 // which `cheapest_to` checks.
-fn own_choices(made: [Made], words: [Word], offset: Size) -> List<Choice> {
+fn own_choices(made: [Candidate], words: [Word], offset: Size) -> List<Choice> {
   spec own = offset + shift_at(made, offset)
   proved require every each in made { quoting.are_within(each.change, each.quoted) }
   claim if 0 <= own <= words.size and not is_quoted(made, offset) {
@@ -209,7 +204,7 @@ fn own_choices(made: [Made], words: [Word], offset: Size) -> List<Choice> {
 
   claim never panics
 
-  shift = made.sum(each => if each.end() <= offset { i128(each.growth()) } else { 0 })
+  shift = made.sum(each => if each.end() <= offset { i128(each.added_words()) } else { 0 })
   across = made.first_where(each => each.start < offset < each.end())
   start = Size.of((across?.start else offset) + shift) else return []
   if across is some(each) {

@@ -91,3 +91,37 @@ proof fn in_three_parts(first: [Word], middle: [Word], last: [Word], its_number:
 pub proof fn by_page_is_the_text(book: [Page]) {
   claim flow.whole_text(words_by_page(book)) == words_in(book)
 }
+
+pub spec fn has_start(text: [Word], change: Change, made: [Change]) -> Bool {
+  0 <= changes.new_start(change, made) < paragraph_in(text, change.paragraph()).size
+}
+
+pub proof fn starts_in_its_paragraph(
+  printed_words: [Word],
+  made: [Change],
+  now: [Word],
+  change: Change,
+) {
+  require is_corrected(printed_words, made, now), are_apart(made)
+  require is_at(paragraph_in(printed_words, change.paragraph()), change)
+  require made.has(change) or every other in made { not other.overlaps(change) }
+  claim has_start(now, change, made)
+
+  words = paragraph_in(printed_words, change.paragraph())
+  if made.has(change) {
+    changes.finds_its_replacement(words, made, change)
+  } else {
+    changes.follows_its_words(words, made, change)
+  }
+}
+
+pub proof fn starts_uncorrected(text: [Word]) {
+  require is_in_order(text)
+  claim is_corrected(text, [], text)
+
+  prove every number: Int {
+    corrected(paragraph_in(text, number), number, []) == paragraph_in(text, number)
+  } by {
+    changes.none_changes_nothing(paragraph_in(text, number), number)
+  }
+}

@@ -43,6 +43,12 @@ pub proof fn stay_apart(words: [Word], made: [Change], first: Change, second: Ch
   around(words, made, first, second.at)
 }
 
+pub proof fn none_changes_nothing(words: [Word], number: Int) {
+  claim corrected(words, number, []) == words
+
+  untouched(words, number, [], 0, words.size)
+}
+
 pub proof fn leaves_other_paragraphs(words: [Word], number: Int, made: [Change], change: Change) {
   require number != change.paragraph()
   claim corrected(words, number, made + [change]) == corrected(words, number, made)
@@ -174,4 +180,11 @@ proof fn covered_word(word: Word, number: Int, at: Int, made: [Change], change: 
   if made[made.size - 1] != change {
     covered_word(word, number, at, made[..made.size - 1], change)
   }
+}
+
+pub proof fn is_apart_from_the_rest(open: [Change], made: [Change], index: Int) {
+  require are_apart(open), 0 <= index < open.size
+  require every change in made { open.has(change) }
+  claim every i in 0..open.size { i == index or open[i] != open[index] }
+  claim made.has(open[index]) or every other in made { not other.overlaps(open[index]) }
 }

@@ -1,35 +1,5 @@
-// Ties what's done to a run of pages, and to one change, to the whole book and all of the changes.
+// Shows that the changes that wait can be planned again from the new printing.
 part of planning
-
-proof fn is_apart_from_the_rest(open: [Change], made: [Change], index: Int) {
-  require are_apart(open), 0 <= index < open.size
-  require every change in made { open.has(change) }
-  claim every i in 0..open.size { i == index or open[i] != open[index] }
-  claim made.has(open[index]) or every other in made { not other.overlaps(open[index]) }
-}
-
-spec fn has_start(text: [Word], change: Change, made: [Change]) -> Bool {
-  0 <= new_start(change, made) < paragraph_in(text, change.paragraph()).size
-}
-
-proof fn starts_in_its_paragraph(
-  printed_words: [Word],
-  made: [Change],
-  now: [Word],
-  change: Change,
-) {
-  require is_corrected(printed_words, made, now), are_apart(made)
-  require is_at(paragraph_in(printed_words, change.paragraph()), change)
-  require made.has(change) or every other in made { not other.overlaps(change) }
-  claim has_start(now, change, made)
-
-  words = paragraph_in(printed_words, change.paragraph())
-  if made.has(change) {
-    changes.finds_its_replacement(words, made, change)
-  } else {
-    changes.follows_its_words(words, made, change)
-  }
-}
 
 proof fn waiting_changes_are_placed(
   layout: Layout,
@@ -97,43 +67,5 @@ proof fn picks_the_waiting(moved: [Change], outcomes: [Outcome]) {
 
   if moved.size > 0 {
     picks_the_waiting(moved[..moved.size - 1], outcomes[..moved.size - 1])
-  }
-}
-
-spec fn are_fitted(located: [Fix?], obstacles: [Obstacle?], fixes: [Fix]) -> Bool {
-  located.size == obstacles.size and every fix: Fix {
-    fixes.has(fix) == any i in 0..located.size { obstacles[i] is none and located[i] == fix }
-  }
-}
-
-proof fn has_the_fixes_made(
-  printed_text: [List<Word>],
-  open: [Change],
-  located: [Fix?],
-  obstacles: [Obstacle?],
-  made: [Change],
-  fixes: [Fix],
-) {
-  require are_fitted(located, obstacles, fixes), located.size == open.size
-  require every change in made { open.has(change) }
-  require every i in 0..open.size {
-    is_fix_if_typo(printed_text, open[i], located[i])
-      and made.has(open[i]) == (obstacles[i] is none)
-  }
-
-  claim are_fixes_for(printed_text, made, fixes)
-
-  prove every i in 0..open.size {
-    if obstacles[i] is none and located[i] is some(fix) {
-      fixes.has(fix) and typos.is_fix_for(printed_text, open[i], fix)
-    }
-  }
-}
-
-spec fn have_their_starts(printed_words: [Word], made: [Change], placed: [Made]) -> Bool {
-  placed.size == made.size and every index, each in placed {
-    each.change == made[index]
-      and each.start == offset_of(printed_words, made[index])
-      and quoting.are_within(each.change, each.quoted)
   }
 }
