@@ -30,7 +30,6 @@ pub fn hand_out(
   var spare = limit - budgets.sum()
   for turn, index in order {
     invariant budgets.size == wanted.size and spare >= 0 and budgets.sum() + spare == limit
-    invariant every i in 0..budgets.size { budgets[i] >= (old budgets)[i] }
     invariant if shortfall is :nothing {
       (every i in 0..budgets.size { budgets[i] == (old budgets)[i] or budgets[i] == wanted[i] })
         and every i in order[..turn] { is_served(budgets[i], wanted[i], spare) }

@@ -85,7 +85,6 @@ pub fn fit_all(
   }
 
   proof books.starts_uncorrected(whole_text(text))
-  prove changes_of(progress.made) == []
   _ = progress.fit_waiting(job, edit text)
 
   // One change alone frees no room for its own words.
@@ -103,7 +102,6 @@ fn Progress.fit_waiting(edit self, job: Job, edit text: [List<Word>]) -> Bool {
 
   made_earlier = @made.size
   loop {
-    invariant is_on_course(job, @made, @waiting, text)
     invariant @made.size > made_earlier or (@made == old @made and text == old text)
     decreases job.changes.size - @made.size
 
@@ -126,11 +124,13 @@ fn Progress.play_round(edit self, job: Job, edit text: [List<Word>]) -> Bool {
   made_earlier = @made.size
   queue = replace(edit @waiting, [])
   for turn, candidate in queue {
+    // Those that are yet to have their turn are waiting too.
     invariant is_on_course(job, @made, @waiting + queue[turn..], text)
+
+    // Until one is made, the text is the same, so those that have been tried are still stuck.
     invariant @made.size > made_earlier
       or (@made == old @made and text == old text and are_stuck(job, @made, @waiting, text))
 
-    prove @waiting + queue[turn..] == @waiting + [candidate] + queue[turn + 1..]
     @take_turn(job, candidate, proof_only(queue[turn + 1..]), edit text)
   }
 

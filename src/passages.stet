@@ -69,7 +69,6 @@ pub fn compare(
 
   number = words[0].paragraph.number
   (printed_lines, mended_lines) = (printed_page.lines_of(number), mended.lines_of(number))
-  prove printed_lines == lines_for(printed_page, words) and mended_lines == lines_for(mended, words)
   (difference, standing): (Difference, List<Line>) = if reads_as(printed_lines, words) {
     (:unchanged, printed_lines)
   } else if reads_as(mended_lines, words) {

@@ -227,7 +227,6 @@ fn shared_within(
   breaks.cut(words, offsets, edit pages)
   spec confined = pages
   _ = flow.share_out(layout, limits[first..end], edit pages[first..end])
-  prove pages == confined[..first] + pages[first..end] + confined[end..]
   proof flow.replacing_a_run(confined, first, end, pages[first..end])
   proof flow.run_is_a_slice(confined, first, end)
   prove whole_text(pages) == whole_text(confined)

@@ -8,14 +8,4 @@ pub proof fn all_are_served(limit: Int, given: [Size], wanted: [Size]) {
   }
 
   claim if wanted.sum() <= limit { given == wanted }
-
-  prove every i in 0..given.size { wanted[i] - given[i] <= wanted.sum() - given.sum() } by {
-    leaves_room_for(given, wanted, i)
-  }
-}
-
-proof fn leaves_room_for(given: [Size], wanted: [Size], index: Int) {
-  require given.size == wanted.size, 0 <= index < given.size
-  require every i in 0..given.size { given[i] <= wanted[i] }
-  claim wanted[index] - given[index] <= wanted.sum() - given.sum()
 }

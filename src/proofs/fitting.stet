@@ -46,18 +46,6 @@ spec fn are_stuck(job: Job, made: [Candidate], waiting: [Candidate], text: [List
   }
 }
 
-proof fn is_listed_once(open: [Change]) {
-  require are_apart(open)
-  claim every change: Change { open.count(each => each == change) <= 1 }
-  decreases open.size
-
-  if open.last() is some(last) {
-    earlier = open[..open.size - 1]
-    is_listed_once(earlier)
-    prove not earlier.has(last)
-  }
-}
-
 proof fn is_on_one_list(open: [Change], made: [Candidate], waiting: [Candidate]) {
   require are_apart(open), are_shared_out(open, made, waiting)
   claim every change in open {
@@ -65,8 +53,6 @@ proof fn is_on_one_list(open: [Change], made: [Candidate], waiting: [Candidate])
   }
 
   claim every change in changes_of(made) + changes_of(waiting) { open.has(change) }
-
-  is_listed_once(open)
 }
 
 proof fn has_its_turn(
@@ -81,10 +67,6 @@ proof fn has_its_turn(
   claim every other in changes_of(made) { not other.overlaps(candidate.change) }
 
   is_on_one_list(open, made, earlier + [candidate] + later)
-  prove changes_of(earlier + [candidate] + later)[earlier.size] == candidate.change
-  if open.find(candidate.change) is some(index) {
-    changes.is_apart_from_the_rest(open, changes_of(made), index)
-  }
 }
 
 proof fn stays_on_one_list(

@@ -50,13 +50,6 @@ proof fn enough_to_keep_them(
 
   claim if on_page.sum(passage => need_if_fixed(passage)) <= limit { after_fixes == fixed }
   claim if on_page.sum(passage => need_if_kept(passage)) <= limit { for_all.sum() <= limit }
-
-  prove fixed.sum() == on_page.sum(passage => need_if_fixed(passage))
-  prove fixed.sum() <= on_page.sum(passage => need_if_kept(passage))
-
-  if after_fixes == fixed {
-    prove for_all.sum() == on_page.sum(passage => need_if_kept(passage))
-  }
 }
 
 proof fn are_within_budget(sets: [List<Line>], allowed: [Size]) {
